@@ -1,0 +1,37 @@
+// Short ways to write the values that tests need.
+import time { Date }
+import ./history { History, Job, Leave, Percent }
+
+pub fn date(text: Str) -> Date { Date.read(text) else panic("a test's dates are valid") }
+
+// A job that qualifies under `history_of`.
+pub fn kura_job(from: Str, to: Str?, percent: Percent = 100) -> Job {
+  Job {
+    school: "Te Kura o Awanui",
+    kind: :kura_kaupapa,
+    from: date(from),
+    to: to.map(text => date(text)),
+    percent,
+  }
+}
+
+// A full-time job that doesn't qualify under `history_of` unless it's accepted.
+pub fn other_job(from: Str, to: Str?, accepted: Str? = none) -> Job {
+  Job {
+    ..kura_job(from, to),
+    school: "Harbour College",
+    kind: :english_medium,
+    accepted: accepted.map(text => date(text)),
+  }
+}
+
+// Leave that was approved on its first day.
+pub fn approved_leave(from: Str, to: Str) -> Leave {
+  Leave { from: date(from), to: date(to), approved: date(from) }
+}
+
+pub fn unapproved_leave(from: Str, to: Str) -> Leave { Leave { from: date(from), to: date(to) } }
+
+pub fn history_of(take jobs: List<Job>, take leave: List<Leave> = []) -> History {
+  History { qualifying: [:kura_kaupapa, :wharekura], jobs, leave }
+}

@@ -1,0 +1,80 @@
+// A graduate's jobs and leave, and the credit that each day earns.
+import time { Date }
+
+// A workload, where 100 is full time.
+pub type Percent = Int where 1 <= it <= 100
+
+// Credit is counted in hundredths of a day, so that part-time work is never rounded.
+pub const full_day = 100
+pub type DayCredit = Int where 0 <= it <= full_day
+
+pub type SchoolKind =
+  | kohanga_reo
+  | kura_kaupapa
+  | kura_a_iwi
+  | wharekura
+  | bilingual_unit
+  | english_medium
+  | other
+
+// A spell at one school with one workload. A change to either starts another job.
+pub data Job {
+  school: Text,
+  kind: SchoolKind,
+  from: Date,
+  to: Date? = none,  // The last day, or none if the job carries on.
+  percent: Percent = 100,
+  accepted: Date? = none,  // When the trust agreed to count the job, whatever its kind.
+} where not ends_before(to, from), "a job can't end before it starts"
+
+// An absence from all of a graduate's jobs.
+pub data Leave { from: Date, to: Date, approved: Date? = none }
+  where from <= to, "leave can't end before it starts"
+
+pub data History {
+  qualifying: List<SchoolKind>,  // The kinds of school where teaching counts.
+  jobs: List<Job> = [],
+  leave: List<Leave> = [],
+}
+
+fn ends_before(last: Date?, date: Date) -> Bool { last is some(end) and end < date }
+
+// A decision that's dated after `today` hasn't been made yet.
+fn is_decided(decision: Date?, today: Date) -> Bool { decision is some(made) and made <= today }
+
+fn Job.covers(self, date: Date) -> Bool { @from <= date and not ends_before(@to, date) }
+
+fn Leave.covers(self, date: Date) -> Bool { @from <= date <= @to }
+
+// Accepting a job reaches back to its first day.
+pub fn History.qualifies(self, job: Job, today: Date) -> Bool {
+  claim result == (@qualifying.has(job.kind) or (job.accepted is some(made) and made <= today))
+
+  is_decided(job.accepted, today) or @qualifying.has(job.kind)
+}
+
+// The workloads of the qualifying jobs that are held on `date`, added up.
+pub spec fn History.workload_on(self, date: Date, today: Date) -> Int {
+  @jobs.sum(job => {
+    is_held = job.from <= date and (job.to is none or (job.to is some(last) and date <= last))
+    if is_held and @qualifies(job, today) { job.percent } else { 0 }
+  })
+}
+
+// Returns the credit that `date` earns, going by what the trust has decided up to `today`.
+pub fn History.credit_on(self, date: Date, today: Date) -> DayCredit {
+  // Leave earns nothing, and any other day earns its qualifying workload, up to one full day.
+  claim result
+    == if @leave.any(leave => leave.from <= date <= leave.to) {
+      0
+    } else {
+      min(@workload_on(date, today), 100)
+    }
+
+  if @leave.any(leave => leave.covers(date)) { return 0 }
+  workload = @jobs.sum(job => {
+    if job.covers(date) and @qualifies(job, today) { job.percent } else { 0 }
+  })
+
+  min(workload, full_day)
+}
