@@ -78,3 +78,15 @@ pub fn History.credit_on(self, date: Date, today: Date) -> DayCredit {
 
   min(workload, full_day)
 }
+
+// Says whether deadlines stand still on `date`. Approval reaches back to the leave's first day.
+pub fn History.is_paused_on(self, date: Date, today: Date) -> Bool {
+  claim result == @leave.any(leave => {
+    leave.from <= date <= leave.to and leave.approved is some(made) and made <= today
+  })
+
+  // Approved leave earns no credit.
+  claim if result { @credit_on(date, today) == 0 }
+
+  @leave.any(leave => leave.covers(date) and is_decided(leave.approved, today))
+}
