@@ -2,7 +2,8 @@
 import time { Date, DayNumber }
 import ./history { History }
 
-// The number of 9999-12-31, the last day that a Date can hold.
+// The numbers of 0000-01-01 and 9999-12-31, the first and last days that a Date can hold.
+pub const calendar_start = -719_528
 pub const calendar_end = 2_932_896
 
 // How many of the days from `first` to `last` weren't approved leave.
