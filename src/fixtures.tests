@@ -1,5 +1,6 @@
 // Short ways to write the values that tests need.
 import time { Date }
+import ./awards { Award, DayCount, Money }
 import ./history { History, Job, Leave, Percent }
 
 pub fn date(text: Str) -> Date { Date.read(text) else panic("a test's dates are valid") }
@@ -34,4 +35,14 @@ pub fn unapproved_leave(from: Str, to: Str) -> Leave { Leave { from: date(from),
 
 pub fn history_of(take jobs: List<Job>, take leave: List<Leave> = []) -> History {
   History { qualifying: [:kura_kaupapa, :wharekura], jobs, leave }
+}
+
+pub fn award(
+  name: Str,
+  amount: Money,
+  service_days: DayCount,
+  starts: Str,
+  deadline: Str,
+) -> Award {
+  Award { name, amount, service_days, starts: date(starts), deadline: date(deadline) }
 }

@@ -1,0 +1,67 @@
+import ./fixtures { approved_leave, award, date, history_of, kura_job, other_job }
+import ./history { Job, Leave }
+
+// Each is worth $100 for each day of service, and $50 for the second.
+fn degree() -> Award { award("Degree", 10_000, 100, "2025-01-01", "2025-12-31") }
+
+fn diploma() -> Award { award("Diploma", 2_500, 50, "2025-01-01", "2026-12-31") }
+
+fn statement(today: Str, awards: [Award], jobs: [Job], leave: [Leave] = []) -> Statement {
+  assess(Graduate { awards, history: history_of(jobs, leave) }, date(today))
+}
+
+test "part-time work and leave revise what remains, the deadline and the price" {
+  jobs = [kura_job("2025-01-01", "2025-01-20"), kura_job("2025-01-21", none, 50)]
+  leave = [approved_leave("2025-01-25", "2025-01-27")]
+  result = statement("2025-01-31", [degree(), diploma()], jobs, leave)
+  expect result.awards[0].served == 24 and result.awards[0].remaining == 76
+  expect result.awards[0].deadline == date("2026-01-03") and result.awards[0].price == 7_600
+  expect result.awards[1].served == 0 and result.awards[1].deadline == date("2027-01-03")
+  expect result.remaining == 126 and result.price == 10_100
+}
+
+test "an award is completed on its last day of service, and then owes nothing" {
+  jobs = [kura_job("2025-01-01", none)]
+  expect statement("2025-04-09", [degree()], jobs).price == 100
+
+  result = statement(each("2025-04-10", "2040-01-01"), [degree()], jobs)
+  expect result.awards[0].status == :completed and result.awards[0].served == 100
+  expect result.remaining == 0 and result.price == 0
+}
+
+test "an award is overdue from the day after its deadline, and later work doesn't lower its price" {
+  jobs = [kura_job("2025-12-22", none)]
+  expect statement("2025-12-31", [degree()], jobs).awards[0].status != :overdue
+
+  result = statement(each("2026-01-01", "2030-01-01"), [degree()], jobs)
+  expect result.awards[0].status == :overdue and result.price == 9_000
+}
+
+test "accepting a past job can complete an overdue award, and frees later work for the next" {
+  jobs = [
+    other_job("2025-01-01", "2025-03-31", accepted: "2026-06-01"),
+    kura_job("2025-12-01", "2025-12-31"),
+  ]
+
+  before = statement("2026-05-31", [degree(), diploma()], jobs)
+  expect before.awards.map(award => award.price) == [6_900, 2_500]
+
+  after = statement("2026-06-01", [degree(), diploma()], jobs)
+  expect after.awards[0].status == :completed
+  expect after.awards.map(award => award.price) == [0, 1_450]
+}
+
+test "a graduate with no awards owes nothing" { expect statement("2025-01-01", [], []).price == 0 }
+
+test "a deadline or a total that can't be held is refused" {
+  endless = award("Endless", 1, 1, "9999-12-01", "9999-12-31")
+  expect statement(
+    "9999-12-31",
+    [endless],
+    [],
+    [approved_leave("9999-12-05", "9999-12-05")],
+  ) fails Problem.deadline_too_late("Endless")
+
+  huge = Award { ..degree(), amount: Money.units(Int.max_value()) }
+  expect statement("2025-01-01", [huge, degree()], []) fails Problem.total_too_large
+}
