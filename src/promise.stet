@@ -1,4 +1,5 @@
 // The library's entry: `assess` says where a graduate stands on a date.
+import json { Json }
 import time { Date }
 import ./accounts { Account, after_days, credit_to_date }
 import ./awards { Award, Money }
@@ -6,7 +7,7 @@ import ./deadlines
 import ./history { History }
 
 // All that the trust knows of one graduate. The awards are served in the order that they're listed.
-pub data Graduate { awards: List<Award>, history: History }
+pub data Graduate is Json { awards: List<Award>, history: History }
 
 // Days of full-time teaching.
 pub type Days = Decimal(2)
@@ -23,7 +24,7 @@ pub data Standing {
   price: Money,  // What it costs to settle now.
 }
 
-pub data Statement {
+pub data Statement is Json {
   as_of: Date,
   awards: List<Standing>,
   remaining: Days,
@@ -40,6 +41,10 @@ Problem is Shown {
     }
   }
 }
+
+// Reads a graduate's record. An unknown field is refused, since a misspelled "to" or "approved"
+// would otherwise change what's owed without a word.
+pub fn Graduate.from_json(source: [u8]) -> Graduate { json.decode_strict<Graduate>(source) }
 
 // Says where the graduate stands at the end of `today`. It goes through the whole history again, so
 // a decision that the trust has made since is applied to the past too.
