@@ -13,3 +13,8 @@
 4. Once I've completed an award or paid it off, I owe nothing on it.
 5. My awards are served in order, and no credit is lost while an open award still needs it.
 6. I'm never asked for more than the share of an award that I haven't served.
+
+## Other rules
+- A variation applies to the award's whole history, and not only to the days after it was agreed. Of two that were agreed on one date, the one that's listed last wins.
+- Overlapping leave counts once. Leave before an award starts, or after its deadline has passed, doesn't move that deadline.
+- Leave is from every job at once. To step away from one of two jobs, end that job.

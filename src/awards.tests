@@ -1,8 +1,32 @@
-import ./fixtures { award }
+import ./fixtures { award, date }
+
+fn terms_with(variations: [Variation], today: Str = "2027-01-01") -> Terms {
+  Award { ..award("A", 1000, 10, "2025-03-01", "2025-03-31"), variations }.terms_on(date(today))
+}
 
 test "the time allowed includes the first day and the deadline" {
-  expect award("A", 1000, 10, "2025-03-01", "2025-03-31").terms().days_allowed == 31
-  expect award("A", 1000, 1, "2025-03-01", "2025-03-01").terms().days_allowed == 1
+  expect terms_with([]).days_allowed == 31
+  expect award("A", 1000, 1, "2025-03-01", "2025-03-01").terms_on(date("2027-01-01")).days_allowed
+    == 1
+}
+
+test "a variation changes only what it names, from the day that it's agreed" {
+  variation = Variation { agreed: date("2025-06-01"), service_days: 8 }
+  expect terms_with([variation], today: "2025-05-31") == terms_with([])
+  expect terms_with([variation], today: "2025-06-01")
+    == Terms { amount: 1000, service_days: 8, days_allowed: 31 }
+}
+
+test "the latest variation wins wherever it's listed, and extensions add up" {
+  july = Variation { agreed: date("2025-07-01"), amount: 700, extra_days: 5 }
+  june = Variation { agreed: date("2025-06-01"), amount: 600, service_days: 6, extra_days: 10 }
+  expect terms_with(each([july, june], [june, july]))
+    == Terms { amount: 700, service_days: 6, days_allowed: 46 }
+}
+
+test "of two variations on one date, the one that's listed last wins" {
+  first = Variation { agreed: date("2025-06-01"), amount: 700 }
+  expect terms_with([first, Variation { ..first, amount: 600 }]).amount == 600
 }
 
 test "the price is the unserved share of the amount, rounded down" {

@@ -57,7 +57,7 @@ pub fn assess(graduate: Graduate, today: Date) -> Statement {
 }
 
 fn open_account(award: Award, history: History, today: Date) -> Account {
-  terms = award.terms()
+  terms = award.terms_on(today)
   first_day = award.starts.day_number()
   last_day = deadlines.last_day(history, first_day, terms.days_allowed, today)
     else fail Problem.deadline_too_late(award.name)
@@ -65,7 +65,7 @@ fn open_account(award: Award, history: History, today: Date) -> Account {
 }
 
 fn standing(award: Award, account: Account, today: Date) -> Standing {
-  terms = award.terms()
+  terms = award.terms_on(today)
   deadline = Date.from_day_number(account.last_day)
   Standing {
     name: award.name,

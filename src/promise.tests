@@ -1,3 +1,4 @@
+import ./awards { Variation }
 import ./fixtures { approved_leave, award, date, history_of, kura_job, other_job }
 import ./history { Job, Leave }
 
@@ -49,6 +50,29 @@ test "accepting a past job can complete an overdue award, and frees later work f
   after = statement("2026-06-01", [degree(), diploma()], jobs)
   expect after.awards[0].status == :completed
   expect after.awards.map(award => award.price) == [0, 1_450]
+}
+
+test "an extension rescues work that was done after the old deadline, and leave adds to it" {
+  extension = Variation { agreed: date("2026-06-01"), extra_days: 85 }
+  extended = Award { ..degree(), variations: [extension] }
+  jobs = [kura_job("2025-12-22", none)]
+  leave = [approved_leave("2026-02-01", "2026-02-10")]
+  expect statement("2026-05-31", [extended], jobs, leave).remaining == 90
+
+  result = statement("2026-06-01", [extended], jobs, leave)
+  expect result.awards[0].deadline == date("2026-04-05") and result.remaining == 5
+}
+
+test "cutting an award's service below what's been given passes the rest to the next" {
+  cut = Award {
+    ..degree(),
+    variations: [Variation { agreed: date("2025-01-30"), service_days: 20 }],
+  }
+
+  result = statement("2025-01-30", [cut, diploma()], [kura_job("2025-01-01", none)])
+  expect result.awards[0].status == :completed
+  expect result.awards.map(award => award.served) == [20, 10]
+  expect result.price == 2_000
 }
 
 test "a graduate with no awards owes nothing" { expect statement("2025-01-01", [], []).price == 0 }
