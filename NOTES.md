@@ -18,3 +18,4 @@
 - A variation applies to the award's whole history, and not only to the days after it was agreed. Of two that were agreed on one date, the one that's listed last wins.
 - Overlapping leave counts once. Leave before an award starts, or after its deadline has passed, doesn't move that deadline.
 - Leave is from every job at once. To step away from one of two jobs, end that job.
+- A recorded payment closes its award whatever its amount, so a payment of 0 records a waiver. Teaching on the day of the payment still counts for that award.

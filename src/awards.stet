@@ -16,6 +16,7 @@ pub data Award {
   starts: Date,            // The first day that can count.
   deadline: Date,          // The last day that can count, before any leave.
   variations: List<Variation> = [],
+  paid_off: Payment? = none,
 } where starts <= deadline, "an award's deadline can't be before it starts"
 
 // A change to an award's terms. What it leaves out stays as it was.
@@ -25,6 +26,9 @@ pub data Variation {
   service_days: DayCount? = none,  // The new total, including what has been served.
   extra_days: DayCount? = none,    // Added to the time allowed.
 }
+
+// A payment that the trust took in place of all the service that was left.
+pub data Payment { on: Date, amount: Money }
 
 // The terms that are in force on some date.
 pub data Terms { amount: Money, service_days: DayCount, days_allowed: Int } where days_allowed >= 1

@@ -36,6 +36,15 @@ test "--json prints the library's statement" with scenarios {
   })
 }
 
+test "an overpayment is printed, with no control characters from the award's name" with scenarios {
+  paid = `"Tohu\u001b", "paid_off": {"on": "2026-11-01", "amount": 18701.36}`
+  with_tool(() => {
+    result = run_command("--on 2027-01-09", input: hana.replace(`"Tohu Paetahi"`, paid))
+    expect result.stdout.contains("  paid off  ")
+    expect result.stdout.ends_with("Overpaid on Tohu\u{fffd}: $10,000.00\n")
+  })
+}
+
 test "the date is today's in the local time zone" with scenarios {
   with_tool(() => {
     // At any moment, these two zones are on different dates.

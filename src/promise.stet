@@ -1,10 +1,10 @@
 // The library's entry: `assess` says where a graduate stands on a date.
 import json { Json }
 import time { Date }
-import ./accounts { Account, after_days, credit_to_date }
+import ./accounts { Credit, credit_to_date }
 import ./awards { Award, Money }
-import ./deadlines
 import ./history { History }
+import ./obligations { Obligation }
 
 // All that the trust knows of one graduate. The awards are served in the order that they're listed.
 pub data Graduate is Json { awards: List<Award>, history: History }
@@ -12,7 +12,7 @@ pub data Graduate is Json { awards: List<Award>, history: History }
 // Days of full-time teaching.
 pub type Days = Decimal(2)
 
-pub type Status = completed | serving | overdue
+pub type Status = completed | paid_off | serving | overdue
 
 // Where one award stands.
 pub data Standing {
@@ -21,7 +21,8 @@ pub data Standing {
   served: Days,
   remaining: Days,
   deadline: Date,
-  price: Money,  // What it costs to settle now.
+  price: Money,     // What it costs to settle now.
+  overpaid: Money,  // What the payment for it exceeds its price by, as the history now stands.
 }
 
 pub data Statement is Json {
@@ -49,38 +50,35 @@ pub fn Graduate.from_json(source: [u8]) -> Graduate { json.decode_strict<Graduat
 // Says where the graduate stands at the end of `today`. It goes through the whole history again, so
 // a decision that the trust has made since is applied to the past too.
 pub fn assess(graduate: Graduate, today: Date) -> Statement {
-  opening = graduate.awards.map(award => open_account(award, graduate.history, today))
+  revised = graduate.awards.map(award => {
+    obligations.revise(award, graduate.history, today)
+      else fail Problem.deadline_too_late(award.name)
+  })
+
+  opening = revised.map(obligation => obligation.opening_account())
   current = credit_to_date(opening, graduate.history, today)
-  standings = List.filled_by(current.size, at => standing(graduate.awards[at], current[at], today))
+  standings = List.filled_by(revised.size, at => standing(revised[at], current[at].owed, today))
   remaining = standings.sum(award => award.remaining)
   Statement { as_of: today, remaining, price: total_price(standings), awards: standings }
 }
 
-fn open_account(award: Award, history: History, today: Date) -> Account {
-  terms = award.terms_on(today)
-  first_day = award.starts.day_number()
-  last_day = deadlines.last_day(history, first_day, terms.days_allowed, today)
-    else fail Problem.deadline_too_late(award.name)
-  Account { first_day, last_day, owed: terms.required() }
+fn standing(obligation: Obligation, untaught: Credit, today: Date) -> Standing {
+  remaining = obligation.remaining(untaught)
+  Standing {
+    name: obligation.name,
+    status: status(obligation, untaught, today),
+    served: Days.units(obligation.terms.required() - untaught),
+    remaining: Days.units(remaining),
+    deadline: Date.from_day_number(obligation.deadline),
+    price: obligation.terms.price(remaining),
+    overpaid: obligation.overpaid(untaught),
+  }
 }
 
-fn standing(award: Award, account: Account, today: Date) -> Standing {
-  terms = award.terms_on(today)
-  deadline = Date.from_day_number(account.last_day)
-  Standing {
-    name: award.name,
-    status: if account.owed == 0 {
-      :completed
-    } else if today > deadline {
-      :overdue
-    } else {
-      :serving
-    },
-    served: Days.units(terms.required() - account.owed),
-    remaining: Days.units(account.owed),
-    deadline,
-    price: terms.price(account.owed),
-  }
+fn status(obligation: Obligation, untaught: Credit, today: Date) -> Status {
+  if obligation.paid_off is not none { return :paid_off }
+  if untaught == 0 { return :completed }
+  if today.day_number() > obligation.deadline { :overdue } else { :serving }
 }
 
 fn total_price(standings: [Standing]) -> Money {

@@ -1,4 +1,4 @@
-import ./awards { Variation }
+import ./awards { Payment, Variation }
 import ./fixtures { approved_leave, award, date, history_of, kura_job, other_job }
 import ./history { Job, Leave }
 
@@ -73,6 +73,40 @@ test "cutting an award's service below what's been given passes the rest to the 
   expect result.awards[0].status == :completed
   expect result.awards.map(award => award.served) == [20, 10]
   expect result.price == 2_000
+}
+
+fn degree_paid_off(on: Str, amount: Money) -> Award {
+  Award { ..degree(), paid_off: Payment { on: date(on), amount } }
+}
+
+test "paying the quoted price closes an award, and later work goes to the next" {
+  jobs = [kura_job("2025-01-01", none)]
+  quote = statement("2025-01-30", [degree(), diploma()], jobs).awards[0].price
+  awards = [degree_paid_off("2025-01-30", quote), diploma()]
+  expect statement("2025-01-29", awards, jobs)
+    == statement("2025-01-29", [degree(), diploma()], jobs)
+
+  result = statement("2025-02-09", awards, jobs)
+  paid = result.awards[0]
+  expect paid.status == :paid_off and paid.served == 30 and paid.remaining == 0
+  expect paid.price == 0 and paid.overpaid == 0
+  expect result.remaining == 40 and result.price == 2_000
+}
+
+test "the trust may take less than the price, even for an overdue award" {
+  result =
+    statement("2026-03-01", [degree_paid_off("2026-03-01", 0)], [kura_job("2026-01-01", none)])
+  expect result.awards[0].status == :paid_off and result.awards[0].served == 0
+  expect result.price == 0 and result.awards[0].overpaid == 0
+}
+
+test "a job that's accepted after an award was paid off shows as an overpayment" {
+  jobs = [other_job("2025-01-01", "2025-01-10", accepted: "2025-09-01")]
+  awards = [degree_paid_off("2025-06-01", 10_000), diploma()]
+  expect statement("2025-08-31", awards, jobs).awards[0].overpaid == 0
+
+  result = statement("2025-09-01", awards, jobs)
+  expect result.awards[0].overpaid == 1_000 and result.price == 2_500
 }
 
 test "a graduate with no awards owes nothing" { expect statement("2025-01-01", [], []).price == 0 }

@@ -1,4 +1,5 @@
 // Lays out a statement for a person to read.
+import printf
 import unicode
 import ./awards { Money }
 import ./promise { Days, Standing, Statement, Status }
@@ -6,12 +7,16 @@ import ./promise { Days, Standing, Statement, Status }
 pub fn text(statement: Statement) -> Text {
   var rows: List<List<Text>> = [["Award", "Status", "Served", "Remaining", "Deadline", "Price"]]
   for award in statement.awards { rows.push(row(award)) }
-  lines = [
+  var lines: List<Text> = [
     "As of {statement.as_of}\n",
     unicode.format_table(rows, [:left, :left, :right, :right, :left, :right]),
     "Full-time days remaining: {days(statement.remaining)}",
     "Price of settling now: {dollars(statement.price)}",
   ]
+
+  for award in statement.awards.filter(each => each.overpaid > 0) {
+    lines.push("Overpaid on {printf.replace_control_chars(award.name)}: {dollars(award.overpaid)}")
+  }
 
   lines.join("\n") + "\n"
 }

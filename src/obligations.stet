@@ -1,0 +1,46 @@
+// An award as it stands once its variations, approved leave and payment are taken into account.
+import time { Date, DayNumber }
+import ./accounts { Account, Credit }
+import ./awards { Award, Money, Payment, Terms }
+import ./deadlines
+import ./history { History }
+
+pub data Obligation {
+  name: Text,
+  terms: Terms,
+  first_day: DayNumber,
+  deadline: DayNumber,
+  paid_off: Payment?,
+}
+
+// Returns none if the deadline would be past the end of the calendar.
+pub fn revise(award: Award, history: History, today: Date) -> Obligation? {
+  terms = award.terms_on(today)
+  first_day = award.starts.day_number()
+  deadline = try deadlines.last_day(history, first_day, terms.days_allowed, today)
+  is_paid = award.paid_off is some(payment) and payment.on <= today
+  paid_off = if is_paid { award.paid_off } else { none }
+  Obligation { name: award.name, terms, first_day, deadline, paid_off }
+}
+
+// A payment covers what was left at the end of its day, so later work goes to the next award.
+pub fn Obligation.opening_account(self) -> Account {
+  last_day = match @paid_off {
+    some(payment) => min(@deadline, payment.on.day_number())
+    none => @deadline
+  }
+
+  Account { first_day: @first_day, last_day, owed: @terms.required() }
+}
+
+// Returns the service that the graduate still owes, given how much of it wasn't taught.
+pub fn Obligation.remaining(self, untaught: Credit) -> Credit {
+  if @paid_off is none { untaught } else { 0 }
+}
+
+// Returns how much more was paid than the untaught service now turns out to be worth.
+pub fn Obligation.overpaid(self, untaught: Credit) -> Money {
+  payment = @paid_off else return 0
+  price = @terms.price(untaught)
+  if payment.amount > price { payment.amount - price } else { 0 }
+}
