@@ -19,3 +19,4 @@
 - Overlapping leave counts once. Leave before an award starts, or after its deadline has passed, doesn't move that deadline.
 - Leave is from every job at once. To step away from one of two jobs, end that job.
 - A recorded payment closes its award whatever its amount, so a payment of 0 records a waiver. Teaching on the day of the payment still counts for that award.
+- The forecast takes future jobs and leave as they're recorded. A job with no last day carries on, and leave that isn't approved yet uses up the deadline.

@@ -11,11 +11,12 @@ fn with_tool(scene: fn()) {
 const hana_statement: Str = """
   As of 2027-01-09
 
-  Award         Status   Served  Remaining  Deadline        Price
-  Tohu Paetahi  serving  818.80     276.20  2028-07-27  $7,567.12
-  Rumaki        serving    0.00     365.00  2029-07-28  $8,000.00
+  Award         Status    Served  Remaining  Deadline    Finishes        Price
+  Tohu Paetahi  on track  818.80     276.20  2028-07-27  2028-04-14  $7,567.12
+  Rumaki        behind      0.00     365.00  2029-07-28  2029-12-13  $8,000.00
 
   Full-time days remaining: 641.20
+  Finishing date: 2029-12-13, if the trust extends the time allowed
   Price of settling now: $15,567.12
 
   """
@@ -42,6 +43,17 @@ test "an overpayment is printed, with no control characters from the award's nam
     result = run_command("--on 2027-01-09", input: hana.replace(`"Tohu Paetahi"`, paid))
     expect result.stdout.contains("  paid off  ")
     expect result.stdout.ends_with("Overpaid on Tohu\u{fffd}: $10,000.00\n")
+  })
+}
+
+test "the finishing date has a caveat only if an award is late, and may be missing" with scenarios {
+  with_tool(() => {
+    expect run_command("--on 2027-01-09", input: hana.replace(": 60", ": 100")).stdout
+      .contains("Finishing date: 2028-07-26\n")
+    expect run_command(
+      "--on 2027-01-09",
+      input: hana.replace(`"percent": 60`, `"to": "2026-12-31"`),
+    ).stdout.contains("Finishing date: none, going by the recorded jobs\n")
   })
 }
 

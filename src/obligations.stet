@@ -33,6 +33,17 @@ pub fn Obligation.opening_account(self) -> Account {
   Account { first_day: @first_day, last_day, owed: @terms.required() }
 }
 
+// The account as it would be if the trust extended the deadline for as long as it takes.
+pub fn Obligation.extended_account(self) -> Account {
+  account = @opening_account()
+  if @paid_off is none { Account { ..account, last_day: deadlines.calendar_end } } else { account }
+}
+
+// Returns the day that it was paid off, or else `served_by`, the day that its service ends.
+pub fn Obligation.finishing_date(self, served_by: DayNumber?) -> Date? {
+  @paid_off?.on else served_by.map(day => Date.from_day_number(day))
+}
+
 // Returns the service that the graduate still owes, given how much of it wasn't taught.
 pub fn Obligation.remaining(self, untaught: Credit) -> Credit {
   if @paid_off is none { untaught } else { 0 }

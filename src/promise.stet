@@ -1,8 +1,9 @@
 // The library's entry: `assess` says where a graduate stands on a date.
 import json { Json }
-import time { Date }
+import time { Date, DayNumber }
 import ./accounts { Credit, credit_to_date }
 import ./awards { Award, Money }
+import ./forecast { finishing_days }
 import ./history { History }
 import ./obligations { Obligation }
 
@@ -12,7 +13,12 @@ pub data Graduate is Json { awards: List<Award>, history: History }
 // Days of full-time teaching.
 pub type Days = Decimal(2)
 
-pub type Status = completed | paid_off | serving | overdue
+pub type Status =
+  | completed  // All of its service has been taught.
+  | paid_off
+  | on_track  // The recorded jobs will finish it by its deadline.
+  | behind    // They won't, but the deadline hasn't passed.
+  | overdue
 
 // Where one award stands.
 pub data Standing {
@@ -21,16 +27,20 @@ pub data Standing {
   served: Days,
   remaining: Days,
   deadline: Date,
+  finishes: Date?,  // If it's behind or overdue, this supposes that the deadlines are extended.
   price: Money,     // What it costs to settle now.
   overpaid: Money,  // What the payment for it exceeds its price by, as the history now stands.
 }
 
-pub data Statement is Json {
+pub data Statement {
   as_of: Date,
   awards: List<Standing>,
   remaining: Days,
-  price: Money,  // What it costs to settle every award now.
+  finishes: Date?,  // When the last award ends, if any deadline that's in the way is extended.
+  price: Money,     // What it costs to settle every award now.
 }
+
+Statement is Json { writes_null = true }
 
 pub type Problem = deadline_too_late(award: Text) | total_too_large
 
@@ -57,28 +67,53 @@ pub fn assess(graduate: Graduate, today: Date) -> Statement {
 
   opening = revised.map(obligation => obligation.opening_account())
   current = credit_to_date(opening, graduate.history, today)
-  standings = List.filled_by(revised.size, at => standing(revised[at], current[at].owed, today))
-  remaining = standings.sum(award => award.remaining)
-  Statement { as_of: today, remaining, price: total_price(standings), awards: standings }
+  in_time = finishing_days(opening, graduate.history, today)
+  extended = revised.map(obligation => obligation.extended_account())
+  at_last = finishing_days(extended, graduate.history, today)
+  standings = List.filled_by(revised.size, at => {
+    standing(revised[at], current[at].owed, in_time[at] else at_last[at], today)
+  })
+
+  Statement {
+    as_of: today,
+    remaining: standings.sum(award => award.remaining),
+    finishes: last_finish(revised, at_last),
+    price: total_price(standings),
+    awards: standings,
+  }
 }
 
-fn standing(obligation: Obligation, untaught: Credit, today: Date) -> Standing {
+fn standing(
+  obligation: Obligation,
+  untaught: Credit,
+  served_by: DayNumber?,
+  today: Date,
+) -> Standing {
   remaining = obligation.remaining(untaught)
   Standing {
     name: obligation.name,
-    status: status(obligation, untaught, today),
+    status: status(obligation, untaught, served_by, today),
     served: Days.units(obligation.terms.required() - untaught),
     remaining: Days.units(remaining),
     deadline: Date.from_day_number(obligation.deadline),
+    finishes: obligation.finishing_date(served_by),
     price: obligation.terms.price(remaining),
     overpaid: obligation.overpaid(untaught),
   }
 }
 
-fn status(obligation: Obligation, untaught: Credit, today: Date) -> Status {
+fn status(obligation: Obligation, untaught: Credit, served_by: DayNumber?, today: Date) -> Status {
   if obligation.paid_off is not none { return :paid_off }
   if untaught == 0 { return :completed }
-  if today.day_number() > obligation.deadline { :overdue } else { :serving }
+  if today.day_number() > obligation.deadline { return :overdue }
+  if served_by is some(day) and day <= obligation.deadline { :on_track } else { :behind }
+}
+
+// Returns none if there are no awards, or if one of them never ends.
+fn last_finish(revised: [Obligation], served_by: [DayNumber?]) -> Date? {
+  var dates = List<Date>()
+  for at, obligation in revised { dates.push(try obligation.finishing_date(served_by[at])) }
+  dates.max()
 }
 
 fn total_price(standings: [Standing]) -> Money {

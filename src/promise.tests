@@ -32,7 +32,7 @@ test "an award is completed on its last day of service, and then owes nothing" {
 
 test "an award is overdue from the day after its deadline, and later work doesn't lower its price" {
   jobs = [kura_job("2025-12-22", none)]
-  expect statement("2025-12-31", [degree()], jobs).awards[0].status != :overdue
+  expect statement("2025-12-31", [degree()], jobs).awards[0].status == :behind
 
   result = statement(each("2026-01-01", "2030-01-01"), [degree()], jobs)
   expect result.awards[0].status == :overdue and result.price == 9_000
@@ -122,4 +122,53 @@ test "a deadline or a total that can't be held is refused" {
 
   huge = Award { ..degree(), amount: Money.units(Int.max_value()) }
   expect statement("2025-01-01", [huge, degree()], []) fails Problem.total_too_large
+}
+
+test "going part time and taking leave put the finishing date back" {
+  full_time = statement("2025-01-01", [degree(), diploma()], [kura_job("2025-01-01", none)])
+  expect full_time.awards[0].finishes == date("2025-04-10")
+  expect full_time.finishes == date("2025-05-30")
+
+  // 20 days, then 80 more at half speed, and 10 days away.
+  jobs = [kura_job("2025-01-01", "2025-01-20"), kura_job("2025-01-21", none, 50)]
+  result = statement("2025-01-01", [degree()], jobs, [approved_leave("2025-02-01", "2025-02-10")])
+  expect result.awards[0].status == :on_track and result.finishes == date("2025-07-09")
+}
+
+test "a completed award keeps the date that it was completed on" {
+  result = statement("2030-01-01", [degree()], [kura_job("2025-01-01", none)])
+  expect result.awards[0].finishes == date("2025-04-10") and result.finishes == date("2025-04-10")
+}
+
+test "finishing on the deadline is on track, and a day later is behind" {
+  on_time = statement("2025-01-01", [degree()], [kura_job("2025-09-23", none)]).awards[0]
+  expect on_time.status == :on_track and on_time.finishes == date("2025-12-31")
+
+  late = statement("2025-01-01", [degree()], [kura_job("2025-09-24", none)]).awards[0]
+  expect late.status == :behind and late.finishes == date("2026-01-01")
+}
+
+test "the overall finishing date allows for serving a late award in full before the next" {
+  result = statement("2025-01-01", [degree(), diploma()], [kura_job("2025-12-22", none)])
+  expect result.awards.map(award => award.status) == [Status.behind, Status.on_track]
+  expect result.awards[0].finishes == date("2026-03-31")
+  expect result.awards[1].finishes == date("2026-02-19")
+  expect result.finishes == date("2026-05-20")
+}
+
+test "there's no finishing date if the recorded jobs fall short" {
+  job = each(kura_job("2025-01-01", "2025-04-09"), other_job("2025-01-01", none))
+  result = statement("2025-01-01", [degree()], [job])
+  expect result.awards[0].status == :behind
+  expect result.awards[0].finishes is none and result.finishes is none
+}
+
+test "there's no finishing date past the end of the calendar" {
+  last = award("Last", 100, 32, "9999-12-01", "9999-12-31")
+  expect statement("9999-12-31", [last], [kura_job("9999-01-01", none)]).finishes is none
+}
+
+test "an award that's paid off finishes on the day of the payment" {
+  expect statement("2025-06-01", [degree_paid_off("2025-05-01", 10_000)], []).finishes
+    == date("2025-05-01")
 }

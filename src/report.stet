@@ -5,12 +5,15 @@ import ./awards { Money }
 import ./promise { Days, Standing, Statement, Status }
 
 pub fn text(statement: Statement) -> Text {
-  var rows: List<List<Text>> = [["Award", "Status", "Served", "Remaining", "Deadline", "Price"]]
+  var rows: List<List<Text>> = [
+    ["Award", "Status", "Served", "Remaining", "Deadline", "Finishes", "Price"],
+  ]
   for award in statement.awards { rows.push(row(award)) }
   var lines: List<Text> = [
     "As of {statement.as_of}\n",
-    unicode.format_table(rows, [:left, :left, :right, :right, :left, :right]),
+    unicode.format_table(rows, [:left, :left, :right, :right, :left, :left, :right]),
     "Full-time days remaining: {days(statement.remaining)}",
+    "Finishing date: {finishing_date(statement)}",
     "Price of settling now: {dollars(statement.price)}",
   ]
 
@@ -28,8 +31,15 @@ fn row(award: Standing) -> List<Text> {
     days(award.served),
     days(award.remaining),
     "{award.deadline}",
+    award.finishes.map(date => "{date}") else "-",
     dollars(award.price),
   ]
+}
+
+fn finishing_date(statement: Statement) -> Text {
+  date = statement.finishes else return "none, going by the recorded jobs"
+  is_late = statement.awards.any(award => award.status is :behind | :overdue)
+  if is_late { "{date}, if the trust extends the time allowed" } else { "{date}" }
 }
 
 fn status(status: Status) -> Text { status.name.replace("_", " ") }
