@@ -36,6 +36,13 @@ pub data Terms { amount: Money, service_days: DayCount, days_allowed: Int } wher
 // Applies the variations that were agreed by `today`, oldest first. Those of one date are applied
 // as they're listed.
 pub fn Award.terms_on(self, today: Date) -> Terms {
+  // The time allowed is what was signed, plus each extension that has been agreed.
+  claim result.days_allowed
+    == @deadline.day_number()
+      - @starts.day_number()
+      + 1
+      + @variations.filter(each => each.agreed <= today).sum(each => each.extra_days else 0)
+
   days_allowed = @deadline.day_number() - @starts.day_number() + 1
   var terms = Terms { amount: @amount, service_days: @service_days, days_allowed }
   for variation in @variations.filter(each => each.agreed <= today).sorted_by(each => each.agreed) {

@@ -2,7 +2,7 @@
 import time { Date, DayNumber }
 import ./accounts { Account, Credit }
 import ./awards { Award, Money, Payment, Terms }
-import ./deadlines
+import ./deadlines { days_used }
 import ./history { History }
 
 pub data Obligation {
@@ -15,6 +15,15 @@ pub data Obligation {
 
 // Returns none if the deadline would be past the end of the calendar.
 pub fn revise(award: Award, history: History, today: Date) -> Obligation? {
+  claim if result is some(revised) {
+    revised.terms == award.terms_on(today) and revised.first_day == award.starts.day_number()
+  }
+
+  // The graduate gets all of the time allowed, not counting approved leave.
+  claim if result is some(revised) {
+    days_used(history, revised.first_day, revised.deadline, today) == revised.terms.days_allowed
+  }
+
   terms = award.terms_on(today)
   first_day = award.starts.day_number()
   deadline = try deadlines.last_day(history, first_day, terms.days_allowed, today)
@@ -25,6 +34,9 @@ pub fn revise(award: Award, history: History, today: Date) -> Obligation? {
 
 // A payment covers what was left at the end of its day, so later work goes to the next award.
 pub fn Obligation.opening_account(self) -> Account {
+  claim result.owed == @terms.service_days * 100 and result.first_day == @first_day
+  claim if @paid_off is none { result.last_day == @deadline } else { result.last_day <= @deadline }
+
   last_day = match @paid_off {
     some(payment) => min(@deadline, payment.on.day_number())
     none => @deadline

@@ -1,7 +1,7 @@
 // The library's entry: `assess` says where a graduate stands on a date.
 import json { Json }
 import time { Date, DayNumber }
-import ./accounts { Credit, credit_to_date }
+import ./accounts { Account, Credit, after_days, credit_to_date }
 import ./awards { Award, Money }
 import ./forecast { finishing_days }
 import ./history { History }
@@ -60,11 +60,34 @@ pub fn Graduate.from_json(source: [u8]) -> Graduate { json.decode_strict<Graduat
 // Says where the graduate stands at the end of `today`. It goes through the whole history again, so
 // a decision that the trust has made since is applied to the past too.
 pub fn assess(graduate: Graduate, today: Date) -> Statement {
-  revised = graduate.awards.map(award => {
-    obligations.revise(award, graduate.history, today)
-      else fail Problem.deadline_too_late(award.name)
-  })
+  claim if succeeds {
+    revise_all(graduate, today) returns revised
+      and result.awards.size == revised.size
+      and every at in 0..revised.size {
+        reports(
+          result.awards[at],
+          revised[at],
+          accounts_on(revised, graduate.history, today)[at].owed,
+        )
+      }
+  }
 
+  claim if succeeds {
+    result.price.units == result.awards.sum(award => award.price.units)
+  }
+
+  // An award that's completed or paid off owes nothing, and every other one has service left.
+  claim if succeeds {
+    every award in result.awards {
+      if award.status is :completed | :paid_off {
+        award.remaining == 0 and award.price == 0
+      } else {
+        award.remaining > 0
+      }
+    }
+  }
+
+  revised = revise_all(graduate, today)
   opening = revised.map(obligation => obligation.opening_account())
   current = credit_to_date(opening, graduate.history, today)
   in_time = finishing_days(opening, graduate.history, today)
@@ -81,6 +104,33 @@ pub fn assess(graduate: Graduate, today: Date) -> Statement {
     price: total_price(standings),
     awards: standings,
   }
+}
+
+pub fn revise_all(graduate: Graduate, today: Date) -> List<Obligation> {
+  claim if succeeds {
+    result.size == graduate.awards.size and every at in 0..result.size {
+      obligations.revise(graduate.awards[at], graduate.history, today) == result[at]
+    }
+  }
+
+  graduate.awards.map(award => {
+    obligations.revise(award, graduate.history, today)
+      else fail Problem.deadline_too_late(award.name)
+  })
+}
+
+// The awards' accounts at the end of `today`.
+pub spec fn accounts_on(revised: [Obligation], history: History, today: Date) -> [Account] {
+  after_days(revised.map(each => each.opening_account()), history, today.day_number(), today)
+}
+
+// Says that `award` has the right figures for an obligation with `owed` of its service untaught.
+pub spec fn reports(award: Standing, obligation: Obligation, owed: Int) -> Bool {
+  required = obligation.terms.service_days * 100
+  award.deadline.day_number() == obligation.deadline
+    and award.served.units == required - owed
+    and award.remaining.units == (if obligation.paid_off is none { owed } else { 0 })
+    and award.price.units == obligation.terms.amount.units * award.remaining.units / required
 }
 
 fn standing(
