@@ -1,9 +1,8 @@
-import ./fixtures { approved_leave, date, history_of, unapproved_leave }
-import ./history { Leave }
+import ./fixtures { approved_leave, date, unapproved_leave }
 
 // Returns the deadline of an award that was given the 31 days of March 2025.
-fn march_deadline(take leave: List<Leave>, today: Str = "2027-01-01") -> Text {
-  last = last_day(history_of([], leave), date("2025-03-01").day_number(), 31, date(today))
+fn march_deadline(leave: [Leave], today: Str = "2027-01-01") -> Text {
+  last = last_day(leave, date("2025-03-01").day_number(), 31, date(today))
     else panic("the calendar has room")
   "{Date.from_day_number(last)}"
 }
@@ -22,7 +21,7 @@ test "leave that's approved afterward moves it from the day of the approval" {
 
 test "overlapping leave counts once" {
   leave = [approved_leave("2025-03-12", "2025-03-16"), approved_leave("2025-03-10", "2025-03-14")]
-  expect march_deadline(copy leave[..]) == "2025-04-07"
+  expect march_deadline(leave) == "2025-04-07"
 }
 
 test "leave before the start doesn't count" {
@@ -41,6 +40,6 @@ test "leave after the deadline counts only if earlier leave has moved the deadli
 
 test "a deadline can be the calendar's last day, but no later" {
   expect Date.from_day_number(calendar_end) == date("9999-12-31")
-  expect last_day(history_of([]), calendar_end - 1, 2, date("2027-01-01")) == calendar_end
-  expect last_day(history_of([]), calendar_end - 1, 3, date("2027-01-01")) is none
+  expect last_day([], calendar_end - 1, 2, date("2027-01-01")) == calendar_end
+  expect last_day([], calendar_end - 1, 3, date("2027-01-01")) is none
 }

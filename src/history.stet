@@ -71,6 +71,9 @@ pub fn History.credit_on(self, date: Date, today: Date) -> DayCredit {
       min(@workload_on(date, today), 100)
     }
 
+  // No day both pauses a deadline and earns credit.
+  claim if is_paused_on(@leave, date, today) { result == 0 }
+
   if @leave.any(leave => leave.covers(date)) { return 0 }
   workload = @jobs.sum(job => {
     if job.covers(date) and @qualifies(job, today) { job.percent } else { 0 }
@@ -80,13 +83,10 @@ pub fn History.credit_on(self, date: Date, today: Date) -> DayCredit {
 }
 
 // Says whether deadlines stand still on `date`. Approval reaches back to the leave's first day.
-pub fn History.is_paused_on(self, date: Date, today: Date) -> Bool {
-  claim result == @leave.any(leave => {
-    leave.from <= date <= leave.to and leave.approved is some(made) and made <= today
+pub fn is_paused_on(leave: [Leave], date: Date, today: Date) -> Bool {
+  claim result == leave.any(away => {
+    away.from <= date <= away.to and away.approved is some(made) and made <= today
   })
 
-  // Approved leave earns no credit.
-  claim if result { @credit_on(date, today) == 0 }
-
-  @leave.any(leave => leave.covers(date) and is_decided(leave.approved, today))
+  leave.any(away => away.covers(date) and is_decided(away.approved, today))
 }

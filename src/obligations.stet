@@ -3,7 +3,7 @@ import time { Date, DayNumber }
 import ./accounts { Account, Credit }
 import ./awards { Award, Money, Payment, Terms }
 import ./deadlines { days_used }
-import ./history { History }
+import ./history { Leave }
 
 pub data Obligation {
   name: Text,
@@ -14,19 +14,19 @@ pub data Obligation {
 }
 
 // Returns none if the deadline would be past the end of the calendar.
-pub fn revise(award: Award, history: History, today: Date) -> Obligation? {
+pub fn revise(award: Award, leave: [Leave], today: Date) -> Obligation? {
   claim if result is some(revised) {
     revised.terms == award.terms_on(today) and revised.first_day == award.starts.day_number()
   }
 
   // The graduate gets all of the time allowed, not counting approved leave.
   claim if result is some(revised) {
-    days_used(history, revised.first_day, revised.deadline, today) == revised.terms.days_allowed
+    days_used(leave, revised.first_day, revised.deadline, today) == revised.terms.days_allowed
   }
 
   terms = award.terms_on(today)
   first_day = award.starts.day_number()
-  deadline = try deadlines.last_day(history, first_day, terms.days_allowed, today)
+  deadline = try deadlines.last_day(leave, first_day, terms.days_allowed, today)
   is_paid = award.paid_off is some(payment) and payment.on <= today
   paid_off = if is_paid { award.paid_off } else { none }
   Obligation { name: award.name, terms, first_day, deadline, paid_off }

@@ -4,7 +4,7 @@ import time { Date, DayNumber }
 import ./accounts { Account, Credit, after_days, credit_to_date }
 import ./awards { Award, Money }
 import ./forecast { finishing_days }
-import ./history { History }
+import ./history { History, Leave }
 import ./obligations { Obligation }
 
 // All that the trust knows of one graduate. The awards are served in the order that they're listed.
@@ -61,7 +61,7 @@ pub fn Graduate.from_json(source: [u8]) -> Graduate { json.decode_strict<Graduat
 // a decision that the trust has made since is applied to the past too.
 pub fn assess(graduate: Graduate, today: Date) -> Statement {
   claim if succeeds {
-    revise_all(graduate, today) returns revised
+    revise_all(graduate.awards, graduate.history.leave, today) returns revised
       and result.awards.size == revised.size
       and every at in 0..revised.size {
         reports(
@@ -87,7 +87,7 @@ pub fn assess(graduate: Graduate, today: Date) -> Statement {
     }
   }
 
-  revised = revise_all(graduate, today)
+  revised = revise_all(graduate.awards, graduate.history.leave, today)
   opening = revised.map(obligation => obligation.opening_account())
   current = credit_to_date(opening, graduate.history, today)
   in_time = finishing_days(opening, graduate.history, today)
@@ -106,16 +106,15 @@ pub fn assess(graduate: Graduate, today: Date) -> Statement {
   }
 }
 
-pub fn revise_all(graduate: Graduate, today: Date) -> List<Obligation> {
+// Fails if a deadline would be past the end of the calendar.
+pub fn revise_all(awards: [Award], leave: [Leave], today: Date) -> List<Obligation> {
   claim if succeeds {
-    result.size == graduate.awards.size and every at in 0..result.size {
-      obligations.revise(graduate.awards[at], graduate.history, today) == result[at]
-    }
+    result.size == awards.size
+      and every at in 0..result.size { obligations.revise(awards[at], leave, today) == result[at] }
   }
 
-  graduate.awards.map(award => {
-    obligations.revise(award, graduate.history, today)
-      else fail Problem.deadline_too_late(award.name)
+  awards.map(award => {
+    obligations.revise(award, leave, today) else fail Problem.deadline_too_late(award.name)
   })
 }
 
