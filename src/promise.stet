@@ -88,7 +88,7 @@ pub fn assess(graduate: Graduate, today: Date) -> Statement {
   }
 
   revised = revise_all(graduate.awards, graduate.history.leave, today)
-  opening = revised.map(obligation => obligation.opening_account())
+  opening = opening_accounts(revised)
   current = credit_to_date(opening, graduate.history, today)
   in_time = finishing_days(opening, graduate.history, today)
   extended = revised.map(obligation => obligation.extended_account())
@@ -118,9 +118,13 @@ pub fn revise_all(awards: [Award], leave: [Leave], today: Date) -> List<Obligati
   })
 }
 
+pub fn opening_accounts(revised: [Obligation]) -> List<Account> {
+  revised.map(obligation => obligation.opening_account())
+}
+
 // The awards' accounts at the end of `today`.
 pub spec fn accounts_on(revised: [Obligation], history: History, today: Date) -> [Account] {
-  after_days(revised.map(each => each.opening_account()), history, today.day_number(), today)
+  after_days(opening_accounts(revised), history, today.day_number(), today)
 }
 
 // Says that `award` has the right figures for an obligation with `owed` of its service untaught.

@@ -1,0 +1,125 @@
+// The rules that compare two statements, or that cover a whole history. Nothing here runs.
+import time { Date, DayNumber }
+import ./accounts { Account, after_day, after_days, total_owed, wanted }
+import ./deadlines { calendar_end, calendar_start }
+import ./history { History, Job }
+import ./obligations { Obligation }
+import ./promise { Graduate, Standing, accounts_on, assess, opening_accounts, reports, revise_all }
+
+// The two histories have the same leave, and `more` has at least as much qualifying work each day.
+pub spec fn has_more_service(more: History, less: History, today: Date) -> Bool {
+  more.leave == less.leave and every date: Date {
+    more.workload_on(date, today) >= less.workload_on(date, today)
+  }
+}
+
+pub proof fn more_service_never_raises_a_price(more: Graduate, less: Graduate, today: Date) {
+  require more.awards == less.awards, has_more_service(more.history, less.history, today)
+
+  claim if assess(more, today) returns lower and assess(less, today) returns higher {
+    lower.price <= higher.price
+      and every at in 0..more.awards.size { lower.awards[at].price <= higher.awards[at].price }
+  }
+
+  if assess(more, today) returns lower
+      and assess(less, today) returns higher
+      and revise_all(more.awards, more.history.leave, today) returns revised {
+    opening = opening_accounts(revised)
+    more_service_leaves_less(opening, more.history, less.history, today.day_number(), today)
+    ahead = accounts_on(revised, more.history, today)
+    behind = accounts_on(revised, less.history, today)
+    prove is_ahead(ahead, behind)
+    prove every at in 0..revised.size { lower.awards[at].price <= higher.awards[at].price } by {
+      less_owed_costs_no_more(
+        revised[at],
+        lower.awards[at],
+        ahead[at].owed,
+        higher.awards[at],
+        behind[at].owed,
+      )
+    }
+
+    lower_prices_add_up_to_less(lower.awards, higher.awards)
+  }
+}
+
+// A new job is more service, wherever it's listed and whether or not it qualifies.
+pub proof fn another_job_is_more_service(more: History, less: History, at: Int, today: Date) {
+  require more.qualifying == less.qualifying, more.leave == less.leave
+  require 0 <= at < more.jobs.size, less.jobs == more.jobs.without(at)
+
+  claim has_more_service(more, less, today)
+}
+
+pub proof fn accepting_a_job_is_more_service(more: History, less: History, at: Int, today: Date) {
+  require more.qualifying == less.qualifying, more.leave == less.leave
+  require 0 <= at < more.jobs.size,
+    less.jobs == more.jobs.with_item_at(at, Job { ..more.jobs[at], accepted: none })
+
+  claim has_more_service(more, less, today)
+}
+
+// The accounts are open on the same days, and none in `ahead` is owed more than it is in `behind`.
+spec fn is_ahead(ahead: [Account], behind: [Account]) -> Bool {
+  ahead.size == behind.size and every at in 0..ahead.size {
+    ahead[at].first_day == behind[at].first_day
+      and ahead[at].last_day == behind[at].last_day
+      and ahead[at].owed <= behind[at].owed
+  }
+}
+
+proof fn ahead_wants_less(ahead: [Account], behind: [Account], day: Int) {
+  require is_ahead(ahead, behind)
+  claim wanted(ahead, day) <= wanted(behind, day)
+}
+
+// The earlier accounts want less of a larger credit, so more of it reaches each later one.
+proof fn stays_ahead(ahead: [Account], behind: [Account], day: Int, more: Int, less: Int) {
+  require is_ahead(ahead, behind), more >= less
+  claim is_ahead(after_day(ahead, day, more), after_day(behind, day, less))
+
+  prove every at in 0..ahead.size { wanted(ahead[..at], day) <= wanted(behind[..at], day) } by {
+    ahead_wants_less(ahead[..at], behind[..at], day)
+  }
+}
+
+proof fn more_service_leaves_less(
+  opening: [Account],
+  more: History,
+  less: History,
+  last: Int,
+  today: Date,
+) {
+  require last <= calendar_end, has_more_service(more, less, today)
+  decreases max(last - calendar_start + 1, 0)
+  claim is_ahead(after_days(opening, more, last, today), after_days(opening, less, last, today))
+
+  if last >= calendar_start {
+    more_service_leaves_less(opening, more, less, last - 1, today)
+    date = Date.from_day_number(last)
+    stays_ahead(
+      after_days(opening, more, last - 1, today),
+      after_days(opening, less, last - 1, today),
+      last,
+      more.credit_on(date, today),
+      less.credit_on(date, today),
+    )
+  }
+}
+
+proof fn less_owed_costs_no_more(
+  obligation: Obligation,
+  lower: Standing,
+  less: Int,
+  higher: Standing,
+  more: Int,
+) {
+  require 0 <= less <= more, reports(lower, obligation, less), reports(higher, obligation, more)
+  claim lower.price <= higher.price
+}
+
+proof fn lower_prices_add_up_to_less(lower: [Standing], higher: [Standing]) {
+  require lower.size == higher.size,
+    every at in 0..lower.size { lower[at].price <= higher[at].price }
+  claim lower.sum(award => award.price.units) <= higher.sum(award => award.price.units)
+}
