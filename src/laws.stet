@@ -6,6 +6,42 @@ import ./history { History, Job }
 import ./obligations { Obligation }
 import ./promise { Graduate, Standing, accounts_on, assess, opening_accounts, reports, revise_all }
 
+// What any one day adds across all the awards is what it earned, which is at most a full day. Less
+// is added only if the open awards need less.
+pub proof fn a_day_counts_once(opening: [Account], history: History, day: DayNumber, today: Date) {
+  spec before = after_days(opening, history, day - 1, today)
+  spec added = total_owed(before) - total_owed(after_days(opening, history, day, today))
+  spec earned = history.credit_on(Date.from_day_number(day), today)
+
+  claim added <= 100
+  claim added == min(earned, wanted(before, day))
+
+  day_is_shared_out(before, day, earned)
+}
+
+// All the credit that was earned on the days up to `last`.
+pub spec fn earned_by(history: History, last: Int, today: Date) -> Int {
+  require last <= calendar_end
+  decreases max(last - calendar_start + 1, 0)
+
+  if last < calendar_start { return 0 }
+  earned_by(history, last - 1, today) + history.credit_on(Date.from_day_number(last), today)
+}
+
+pub proof fn no_more_is_served_than_was_earned(graduate: Graduate, today: Date) {
+  claim if assess(graduate, today) returns statement {
+    statement.awards.sum(award => award.served.units)
+      <= earned_by(graduate.history, today.day_number(), today)
+  }
+
+  if assess(graduate, today) returns statement
+      and revise_all(graduate.awards, graduate.history.leave, today) returns revised {
+    opening = opening_accounts(revised)
+    days_add_up(opening, graduate.history, today.day_number(), today)
+    served_adds_up(statement.awards, opening, accounts_on(revised, graduate.history, today))
+  }
+}
+
 // The two histories have the same leave, and `more` has at least as much qualifying work each day.
 pub spec fn has_more_service(more: History, less: History, today: Date) -> Bool {
   more.leave == less.leave and every date: Date {
@@ -57,6 +93,33 @@ pub proof fn accepting_a_job_is_more_service(more: History, less: History, at: I
     less.jobs == more.jobs.with_item_at(at, Job { ..more.jobs[at], accepted: none })
 
   claim has_more_service(more, less, today)
+}
+
+proof fn day_is_shared_out(accounts: [Account], day: Int, credit: Int) {
+  require credit >= 0
+  claim total_owed(accounts) - total_owed(after_day(accounts, day, credit))
+    == min(credit, wanted(accounts, day))
+}
+
+proof fn days_add_up(opening: [Account], history: History, last: Int, today: Date) {
+  require last <= calendar_end
+  decreases max(last - calendar_start + 1, 0)
+  claim total_owed(opening) - total_owed(after_days(opening, history, last, today))
+    <= earned_by(history, last, today)
+
+  if last >= calendar_start {
+    days_add_up(opening, history, last - 1, today)
+    a_day_counts_once(opening, history, last, today)
+  }
+}
+
+proof fn served_adds_up(awards: [Standing], opening: [Account], current: [Account]) {
+  require awards.size == opening.size == current.size
+  require every at in 0..awards.size {
+    awards[at].served.units == opening[at].owed - current[at].owed
+  }
+
+  claim awards.sum(award => award.served.units) == total_owed(opening) - total_owed(current)
 }
 
 // The accounts are open on the same days, and none in `ahead` is owed more than it is in `behind`.
