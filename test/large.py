@@ -1,0 +1,43 @@
+#!/usr/bin/env python3
+# Runs the built program, $PROGRAM, on a very long career and on the whole calendar.
+import json
+import os
+import subprocess
+from datetime import date, timedelta
+
+
+def assess(awards, jobs, leave, on):
+    history = {"qualifying": ["wharekura"], "jobs": jobs, "leave": leave}
+    record = json.dumps({"awards": awards, "history": history}, default=str)
+    command = [os.environ["PROGRAM"], "--on", str(on), "--json"]
+    done = subprocess.run(command, input=record, text=True, stdout=subprocess.PIPE, check=True)
+    return json.loads(done.stdout)
+
+
+def award(service_days, starts, deadline):
+    terms = {"service_days": service_days, "starts": starts, "deadline": deadline}
+    return {"name": "Tohu", "amount": 1000, **terms}
+
+
+def job(first, last, percent):
+    return {"school": "Awanui", "kind": "wharekura", "from": first, "to": last, "percent": percent}
+
+
+def test_relief_teacher():
+    # Each of 15,000 days is a half-time job of its own, and every tenth one is approved leave.
+    days = [date(1990, 1, 1) + timedelta(n) for n in range(15_000)]
+    jobs = [job(day, day, 50) for day in days]
+    leave = [{"from": day, "to": day, "approved": day} for day in days[::10]]
+    statement = assess([award(365, days[0], days[-1])] * 20, jobs, leave, days[-1])
+    assert statement["remaining"] == 20 * 365 - 13_500 / 2, statement
+    assert statement["awards"][-1]["deadline"] == str(days[-1] + timedelta(1_500)), statement
+
+
+def test_whole_calendar():
+    first, last = "0000-01-01", "9999-12-31"
+    statement = assess([award(3_652_425, first, last)], [job(first, None, 100)], [], last)
+    assert statement["finishes"] == last and statement["price"] == 0, statement
+
+
+test_relief_teacher()
+test_whole_calendar()
