@@ -19,6 +19,15 @@ pub fn revise(award: Award, leave: [Leave], today: Date) -> Obligation? {
     revised.terms == award.terms_on(today) and revised.first_day == award.starts.day_number()
   }
 
+  // A payment counts from the day that it's made.
+  claim if result is some(revised) {
+    if award.paid_off is some(payment) and payment.on <= today {
+      revised.paid_off == payment
+    } else {
+      revised.paid_off is none
+    }
+  }
+
   // The graduate gets all of the time allowed, not counting approved leave.
   claim if result is some(revised) {
     days_used(leave, revised.first_day, revised.deadline, today) == revised.terms.days_allowed
@@ -35,7 +44,8 @@ pub fn revise(award: Award, leave: [Leave], today: Date) -> Obligation? {
 // A payment covers what was left at the end of its day, so later work goes to the next award.
 pub fn Obligation.opening_account(self) -> Account {
   claim result.owed == @terms.service_days * 100 and result.first_day == @first_day
-  claim if @paid_off is none { result.last_day == @deadline } else { result.last_day <= @deadline }
+  claim if @paid_off is none { result.last_day == @deadline }
+  claim if @paid_off is some(payment) { result.last_day == min(@deadline, payment.on.day_number()) }
 
   last_day = match @paid_off {
     some(payment) => min(@deadline, payment.on.day_number())

@@ -74,6 +74,7 @@ pub fn assess(graduate: Graduate, today: Date) -> Statement {
 
   claim if succeeds {
     result.price.units == result.awards.sum(award => award.price.units)
+      and result.remaining.units == result.awards.sum(award => award.remaining.units)
   }
 
   // An award that's completed or paid off owes nothing, and every other one has service left.
