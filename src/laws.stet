@@ -131,19 +131,10 @@ spec fn is_ahead(ahead: [Account], behind: [Account]) -> Bool {
   }
 }
 
-proof fn ahead_wants_less(ahead: [Account], behind: [Account], day: Int) {
-  require is_ahead(ahead, behind)
-  claim wanted(ahead, day) <= wanted(behind, day)
-}
-
 // The earlier accounts want less of a larger credit, so more of it reaches each later one.
 proof fn stays_ahead(ahead: [Account], behind: [Account], day: Int, more: Int, less: Int) {
   require is_ahead(ahead, behind), more >= less
   claim is_ahead(after_day(ahead, day, more), after_day(behind, day, less))
-
-  prove every at in 0..ahead.size { wanted(ahead[..at], day) <= wanted(behind[..at], day) } by {
-    ahead_wants_less(ahead[..at], behind[..at], day)
-  }
 }
 
 proof fn more_service_leaves_less(
