@@ -37,6 +37,13 @@ test "--json prints the library's statement" with scenarios {
   })
 }
 
+test "--json writes null for each finishing date that's missing" with scenarios {
+  ended = hana.replace(`"percent": 60`, `"to": "2026-12-31"`)
+  with_tool(() => {
+    expect run_command("--on 2027-01-09 --json", input: ended).stdout.count(`"finishes": null`) == 3
+  })
+}
+
 test "an overpayment is printed, with no control characters from the award's name" with scenarios {
   paid = `"Tohu\u001b", "paid_off": {"on": "2026-11-01", "amount": 18701.36}`
   with_tool(() => {

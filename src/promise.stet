@@ -29,7 +29,7 @@ pub data Standing {
   deadline: Date,
   finishes: Date?,  // If it's behind or overdue, this supposes that the deadlines are extended.
   price: Money,     // What it costs to settle now.
-  overpaid: Money,  // What the payment for it exceeds its price by, as the history now stands.
+  overpaid: Money,  // If it's paid off, how much more was paid than its price now comes to.
 }
 
 pub data Statement {
@@ -40,6 +40,7 @@ pub data Statement {
   price: Money,     // What it costs to settle every award now.
 }
 
+Standing is Json { writes_null = true }
 Statement is Json { writes_null = true }
 
 pub type Problem = deadline_too_late(award: Text) | total_too_large
