@@ -6,6 +6,20 @@ import ./history { Leave, is_paused_on }
 pub const calendar_start = -719_528
 pub const calendar_end = 2_932_896
 
+// A graduate's leave, earliest first, so that a deadline takes one pass over it.
+pub type Absences { pub readonly leave: List<Leave> }
+  claim every at in 0..@leave.size {
+    every later in at..@leave.size {
+      @leave[at].from.day_number() <= @leave[later].from.day_number()
+    }
+  }
+
+pub fn Absences.new(leave: [Leave]) -> Absences {
+  claim is_permutation(result.leave, leave)
+
+  Absences { leave: leave.sorted_by(away => away.from.day_number()) }
+}
+
 // How many of the days from `first` to `last` weren't approved leave.
 pub spec fn days_used(leave: [Leave], first: DayNumber, last: Int, today: Date) -> Int {
   require last <= calendar_end
@@ -18,25 +32,99 @@ pub spec fn days_used(leave: [Leave], first: DayNumber, last: Int, today: Date) 
 
 // Returns the day on which `days_allowed` run out, counting from `first` and skipping approved
 // leave. Returns none if that's past the end of the calendar.
-pub fn last_day(leave: [Leave], first: DayNumber, days_allowed: Int, today: Date) -> DayNumber? {
+pub fn last_day(
+  absences: Absences,
+  first: DayNumber,
+  days_allowed: Int,
+  today: Date,
+) -> DayNumber? {
   require days_allowed >= 1
 
   // Approved leave uses up none of the time allowed, and adds none to it.
   claim if result is some(last) {
-    days_used(leave, first, last, today) == days_allowed
-      and days_used(leave, first, last - 1, today) == days_allowed - 1
+    days_used(absences.leave, first, last, today) == days_allowed
+      and days_used(absences.leave, first, last - 1, today) == days_allowed - 1
   }
 
-  claim if result is none { days_used(leave, first, calendar_end, today) < days_allowed }
-
-  var used = 0
-  for day in first..calendar_end + 1 {
-    invariant used == days_used(leave, first, day - 1, today) and used < days_allowed
-
-    if is_paused_on(leave, Date.from_day_number(day), today) { continue }
-    used += 1
-    if used == days_allowed { return day }
+  claim if result is none {
+    days_used(absences.leave, first, calendar_end, today) < days_allowed
   }
 
-  none
+  var next: Int = first, left = days_allowed
+  for at, away in absences.leave {
+    invariant next >= first and next <= calendar_end + 1 and left >= 1
+    invariant days_used(absences.leave, first, next - 1, today) == days_allowed - left
+    invariant every earlier in absences.leave[..at] {
+      if earlier.is_approved(today) { earlier.to.day_number() < next }
+    }
+
+    if not away.is_approved(today) or away.to.day_number() < next { continue }
+    days_before = max(away.from.day_number() - next, 0)
+    if days_before >= left {
+      proof days_between_leave_are_used(absences.leave, first, next, next + left - 1, today)
+      break
+    }
+
+    proof days_between_leave_are_used(absences.leave, first, next, next + days_before - 1, today)
+    proof leave_uses_no_days(
+      absences.leave,
+      at,
+      first,
+      next + days_before,
+      away.to.day_number(),
+      today,
+    )
+    left -= days_before
+    next = away.to.day_number() + 1
+  }
+
+  proof days_between_leave_are_used(
+    absences.leave,
+    first,
+    next,
+    min(next + left - 1, calendar_end),
+    today,
+  )
+  if left > calendar_end - next + 1 { return none }
+  proof days_between_leave_are_used(absences.leave, first, next, next + left - 2, today)
+  next + left - 1
+}
+
+proof fn days_between_leave_are_used(
+  leave: [Leave],
+  first: DayNumber,
+  from: Int,
+  to: Int,
+  today: Date,
+) {
+  require first <= from <= to + 1, to <= calendar_end
+  require every away in leave {
+    if away.is_approved(today) {
+      away.to.day_number() < from or to < away.from.day_number() or to < from
+    }
+  }
+
+  decreases to - from + 1
+  claim days_used(leave, first, to, today)
+    == days_used(leave, first, from - 1, today) + to - from + 1
+
+  if from <= to {
+    days_between_leave_are_used(leave, first, from, to - 1, today)
+  }
+}
+
+proof fn leave_uses_no_days(
+  leave: [Leave],
+  at: Int,
+  first: DayNumber,
+  from: Int,
+  to: Int,
+  today: Date,
+) {
+  require 0 <= at < leave.size, leave[at].is_approved(today), first <= from <= to + 1
+  require leave[at].from.day_number() <= from, to <= leave[at].to.day_number()
+  decreases to - from + 1
+  claim days_used(leave, first, to, today) == days_used(leave, first, from - 1, today)
+
+  if from <= to { leave_uses_no_days(leave, at, first, from, to - 1, today) }
 }

@@ -2,7 +2,7 @@ import ./fixtures { approved_leave, date, unapproved_leave }
 
 // Returns the deadline of an award that was given the 31 days of March 2025.
 fn march_deadline(leave: [Leave], today: Str = "2027-01-01") -> Text {
-  last = last_day(leave, date("2025-03-01").day_number(), 31, date(today))
+  last = last_day(Absences(leave), date("2025-03-01").day_number(), 31, date(today))
     else panic("the calendar has room")
   "{Date.from_day_number(last)}"
 }
@@ -40,6 +40,6 @@ test "leave after the deadline counts only if earlier leave has moved the deadli
 
 test "a deadline can be the calendar's last day, but no later" {
   expect Date.from_day_number(calendar_end) == date("9999-12-31")
-  expect last_day([], calendar_end - 1, 2, date("2027-01-01")) == calendar_end
-  expect last_day([], calendar_end - 1, 3, date("2027-01-01")) is none
+  expect last_day(Absences([]), calendar_end - 1, 2, date("2027-01-01")) == calendar_end
+  expect last_day(Absences([]), calendar_end - 1, 3, date("2027-01-01")) is none
 }

@@ -46,6 +46,8 @@ fn Job.covers(self, date: Date) -> Bool { @from <= date and not ends_before(@to,
 
 fn Leave.covers(self, date: Date) -> Bool { @from <= date <= @to }
 
+pub fn Leave.is_approved(self, today: Date) -> Bool { is_decided(@approved, today) }
+
 // Accepting a job reaches back to its first day.
 pub fn History.qualifies(self, job: Job, today: Date) -> Bool {
   claim result == (@qualifying.has(job.kind) or (job.accepted is some(made) and made <= today))
@@ -88,5 +90,5 @@ pub fn is_paused_on(leave: [Leave], date: Date, today: Date) -> Bool {
     away.from <= date <= away.to and away.approved is some(made) and made <= today
   })
 
-  leave.any(away => away.covers(date) and is_decided(away.approved, today))
+  leave.any(away => away.covers(date) and away.is_approved(today))
 }

@@ -1,7 +1,7 @@
 // The rules that compare two statements, or that cover a whole history. Nothing here runs.
 import time { Date, DayNumber }
 import ./accounts { Account, after_day, after_days, total_owed, wanted }
-import ./deadlines { calendar_end, calendar_start }
+import ./deadlines { Absences, calendar_end, calendar_start }
 import ./history { History, Job }
 import ./obligations { Obligation }
 import ./promise { Graduate, Standing, accounts_on, assess, opening_accounts, reports, revise_all }
@@ -35,7 +35,7 @@ pub proof fn no_more_is_served_than_was_earned(graduate: Graduate, today: Date) 
   }
 
   if assess(graduate, today) returns statement
-      and revise_all(graduate.awards, graduate.history.leave, today) returns revised {
+      and revise_all(graduate.awards, Absences(graduate.history.leave), today) returns revised {
     opening = opening_accounts(revised)
     days_add_up(opening, graduate.history, today.day_number(), today)
     served_adds_up(statement.awards, opening, accounts_on(revised, graduate.history, today))
@@ -59,7 +59,7 @@ pub proof fn more_service_never_raises_a_price(more: Graduate, less: Graduate, t
 
   if assess(more, today) returns lower
       and assess(less, today) returns higher
-      and revise_all(more.awards, more.history.leave, today) returns revised {
+      and revise_all(more.awards, Absences(more.history.leave), today) returns revised {
     opening = opening_accounts(revised)
     more_service_leaves_less(opening, more.history, less.history, today.day_number(), today)
     ahead = accounts_on(revised, more.history, today)

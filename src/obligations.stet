@@ -2,8 +2,7 @@
 import time { Date, DayNumber }
 import ./accounts { Account, Credit }
 import ./awards { Award, Money, Payment, Terms }
-import ./deadlines { days_used }
-import ./history { Leave }
+import ./deadlines { Absences, days_used }
 
 pub data Obligation {
   name: Text,
@@ -14,7 +13,7 @@ pub data Obligation {
 }
 
 // Returns none if the deadline would be past the end of the calendar.
-pub fn revise(award: Award, leave: [Leave], today: Date) -> Obligation? {
+pub fn revise(award: Award, absences: Absences, today: Date) -> Obligation? {
   claim if result is some(revised) {
     revised.terms == award.terms_on(today) and revised.first_day == award.starts.day_number()
   }
@@ -30,12 +29,13 @@ pub fn revise(award: Award, leave: [Leave], today: Date) -> Obligation? {
 
   // The graduate gets all of the time allowed, not counting approved leave.
   claim if result is some(revised) {
-    days_used(leave, revised.first_day, revised.deadline, today) == revised.terms.days_allowed
+    days_used(absences.leave, revised.first_day, revised.deadline, today)
+      == revised.terms.days_allowed
   }
 
   terms = award.terms_on(today)
   first_day = award.starts.day_number()
-  deadline = try deadlines.last_day(leave, first_day, terms.days_allowed, today)
+  deadline = try deadlines.last_day(absences, first_day, terms.days_allowed, today)
   is_paid = award.paid_off is some(payment) and payment.on <= today
   paid_off = if is_paid { award.paid_off } else { none }
   Obligation { name: award.name, terms, first_day, deadline, paid_off }

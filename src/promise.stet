@@ -3,8 +3,9 @@ import json { Json }
 import time { Date, DayNumber }
 import ./accounts { Account, Credit, after_days, credit_to_date }
 import ./awards { Award, Money }
+import ./deadlines { Absences }
 import ./forecast { finishing_days }
-import ./history { History, Leave }
+import ./history { History }
 import ./obligations { Obligation }
 
 // All that the trust knows of one graduate. The awards are served in the order that they're listed.
@@ -62,7 +63,7 @@ pub fn Graduate.from_json(source: [u8]) -> Graduate { json.decode_strict<Graduat
 // a decision that the trust has made since is applied to the past too.
 pub fn assess(graduate: Graduate, today: Date) -> Statement {
   claim if succeeds {
-    revise_all(graduate.awards, graduate.history.leave, today) returns revised
+    revise_all(graduate.awards, Absences(graduate.history.leave), today) returns revised
       and result.awards.size == revised.size
       and every at in 0..revised.size {
         reports(
@@ -89,7 +90,7 @@ pub fn assess(graduate: Graduate, today: Date) -> Statement {
     }
   }
 
-  revised = revise_all(graduate.awards, graduate.history.leave, today)
+  revised = revise_all(graduate.awards, Absences(graduate.history.leave), today)
   opening = opening_accounts(revised)
   current = credit_to_date(opening, graduate.history, today)
   in_time = finishing_days(opening, graduate.history, today)
@@ -109,14 +110,15 @@ pub fn assess(graduate: Graduate, today: Date) -> Statement {
 }
 
 // Fails if a deadline would be past the end of the calendar.
-pub fn revise_all(awards: [Award], leave: [Leave], today: Date) -> List<Obligation> {
+pub fn revise_all(awards: [Award], absences: Absences, today: Date) -> List<Obligation> {
   claim if succeeds {
-    result.size == awards.size
-      and every at in 0..result.size { obligations.revise(awards[at], leave, today) == result[at] }
+    result.size == awards.size and every at in 0..result.size {
+      obligations.revise(awards[at], absences, today) == result[at]
+    }
   }
 
   awards.map(award => {
-    obligations.revise(award, leave, today) else fail Problem.deadline_too_late(award.name)
+    obligations.revise(award, absences, today) else fail Problem.deadline_too_late(award.name)
   })
 }
 
