@@ -1,0 +1,175 @@
+// Whole statements for a graduate with two awards, after the trust has made a later decision.
+import ./awards { Award, Payment, Variation }
+import ./fixtures { award, date, history_of, kura_job, other_job, unapproved_leave }
+import ./history { Job, Leave }
+import ./promise { Graduate, assess }
+import ./report
+
+fn tohu() -> Award { award("Tohu", 6_000, 730, "2022-01-01", "2023-12-31") }
+
+fn rumaki() -> Award { award("Rumaki", 20_000, 365, "2022-01-01", "2026-12-31") }
+
+fn extended_tohu() -> Award {
+  Award { ..tohu(), variations: [Variation { agreed: date("2025-03-01"), extra_days: 730 }] }
+}
+
+fn printed(today: Str, awards: [Award], jobs: [Job], leave: [Leave] = []) -> Text {
+  report.text(assess(Graduate { awards, history: history_of(jobs, leave) }, date(today)))
+}
+
+test "an extension doesn't reopen the next award" {
+  awards = [extended_tohu(), rumaki()]
+  jobs = [kura_job("2023-01-01", "2024-12-30")]
+  expect printed("2025-03-01", awards, jobs) == """
+    As of 2025-03-01
+
+    Award   Status     Served  Remaining  Deadline    Finishes        Price
+    Tohu    behind     365.00     365.00  2025-12-30  -           $3,000.00
+    Rumaki  completed  365.00       0.00  2026-12-31  2024-12-30      $0.00
+
+    Full-time days remaining: 365.00
+    Finishing date: none, going by the recorded jobs
+    Price of settling now: $3,000.00
+
+    """
+}
+
+test "leave that's approved after a payoff doesn't reopen the next award" {
+  awards = [
+    Award { ..tohu(), paid_off: Payment { on: date("2025-01-15"), amount: 3_000 } },
+    rumaki(),
+  ]
+  jobs = [kura_job("2023-01-01", "2024-12-30")]
+  leave = [Leave { ..unapproved_leave("2022-01-01", "2022-12-31"), approved: date("2025-03-01") }]
+  expect printed("2025-03-01", awards, jobs, leave) == """
+    As of 2025-03-01
+
+    Award   Status     Served  Remaining  Deadline    Finishes    Price
+    Tohu    paid off   365.00       0.00  2024-12-30  2025-01-15  $0.00
+    Rumaki  completed  365.00       0.00  2027-12-31  2024-12-30  $0.00
+
+    Full-time days remaining: 0.00
+    Finishing date: 2025-01-15
+    Price of settling now: $0.00
+
+    """
+}
+
+test "a rise in service gets only the days that the next award didn't need" {
+  rise = Variation { agreed: date("2025-03-01"), service_days: 730 }
+  awards = [
+    Award { ..tohu(), service_days: 365, deadline: date("2026-12-31"), variations: [rise] },
+    rumaki(),
+  ]
+  jobs = [kura_job("2023-01-01", "2025-01-31")]
+  expect printed("2025-03-01", awards, jobs) == """
+    As of 2025-03-01
+
+    Award   Status     Served  Remaining  Deadline    Finishes        Price
+    Tohu    behind     397.00     333.00  2026-12-31  -           $2,736.98
+    Rumaki  completed  365.00       0.00  2026-12-31  2024-12-30      $0.00
+
+    Full-time days remaining: 333.00
+    Finishing date: none, going by the recorded jobs
+    Price of settling now: $2,736.98
+
+    """
+}
+
+test "an award has its listed place again from the date of the decision" {
+  awards = [extended_tohu(), rumaki()]
+  jobs = [kura_job("2023-01-01", "2023-12-31"), kura_job("2024-01-01", none, 60)]
+  expect printed("2025-03-10", awards, jobs) == """
+    As of 2025-03-10
+
+    Award   Status    Served  Remaining  Deadline    Finishes        Price
+    Tohu    behind    371.00     359.00  2025-12-30  2026-10-30  $2,950.68
+    Rumaki  on track  255.00     110.00  2026-12-31  2026-07-02  $6,027.39
+
+    Full-time days remaining: 469.00
+    Finishing date: 2027-05-01, if the trust extends the time allowed
+    Price of settling now: $8,978.07
+
+    """
+}
+
+test "a finishing date supposes an extension that's agreed the next day" {
+  awards = [tohu(), rumaki()]
+  jobs = [kura_job("2023-01-01", "2024-12-30"), kura_job("2025-02-01", none)]
+  expect printed("2025-02-28", awards, jobs) == """
+    As of 2025-02-28
+
+    Award   Status     Served  Remaining  Deadline    Finishes        Price
+    Tohu    overdue    365.00     365.00  2023-12-31  2026-01-31  $3,000.00
+    Rumaki  completed  365.00       0.00  2026-12-31  2024-12-30      $0.00
+
+    Full-time days remaining: 365.00
+    Finishing date: 2026-01-31, if the trust extends the time allowed
+    Price of settling now: $3,000.00
+
+    """
+}
+
+test "what's left of a day goes to the earliest decision first" {
+  first = Variation { agreed: date("2024-06-01"), extra_days: 335 }
+  second = Variation { ..first, agreed: date("2024-07-01") }
+  awards = [
+    Award { ..award("Tohu", 1_000, 10, "2024-01-01", "2024-01-31"), variations: [second] },
+    Award { ..award("Rumaki", 2_000, 10, "2024-01-01", "2024-01-31"), variations: [first] },
+  ]
+  jobs = [kura_job("2024-03-01", "2024-03-14")]
+  expect printed("2024-07-01", awards, jobs) == """
+    As of 2024-07-01
+
+    Award   Status     Served  Remaining  Deadline    Finishes      Price
+    Tohu    behind       4.00       6.00  2024-12-31  -           $600.00
+    Rumaki  completed   10.00       0.00  2024-12-31  2024-03-10    $0.00
+
+    Full-time days remaining: 6.00
+    Finishing date: none, going by the recorded jobs
+    Price of settling now: $600.00
+
+    """
+}
+
+test "a job that's accepted afterward is shared as if it had always qualified" {
+  awards = [extended_tohu(), rumaki()]
+  jobs = [
+    kura_job("2023-01-01", "2023-12-31"),
+    other_job("2024-01-01", "2025-01-31", accepted: "2025-06-01"),
+  ]
+  expect printed("2025-06-01", awards, jobs) == """
+    As of 2025-06-01
+
+    Award   Status     Served  Remaining  Deadline    Finishes        Price
+    Tohu    behind     397.00     333.00  2025-12-30  -           $2,736.98
+    Rumaki  completed  365.00       0.00  2026-12-31  2024-12-30      $0.00
+
+    Full-time days remaining: 333.00
+    Finishing date: none, going by the recorded jobs
+    Price of settling now: $2,736.98
+
+    """
+}
+
+test "a rise doesn't take back the surplus that a cut passed on" {
+  cut = Variation { agreed: date("2024-03-01"), service_days: 10 }
+  rise = Variation { agreed: date("2024-04-01"), service_days: 20 }
+  awards = [
+    Award { ..award("Tohu", 1_000, 20, "2024-01-01", "2024-12-31"), variations: [cut, rise] },
+    award("Rumaki", 2_000, 8, "2024-01-01", "2024-12-31"),
+  ]
+  jobs = [kura_job("2024-01-01", "2024-01-20")]
+  expect printed("2024-04-01", awards, jobs) == """
+    As of 2024-04-01
+
+    Award   Status     Served  Remaining  Deadline    Finishes      Price
+    Tohu    behind      12.00       8.00  2024-12-31  -           $400.00
+    Rumaki  completed    8.00       0.00  2024-12-31  2024-01-18    $0.00
+
+    Full-time days remaining: 8.00
+    Finishing date: none, going by the recorded jobs
+    Price of settling now: $400.00
+
+    """
+}
