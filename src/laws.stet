@@ -1,6 +1,7 @@
 // The rules that compare two statements, or that cover a whole history. Nothing here runs.
 import time { Date, DayNumber }
 import ./accounts { Account, after_day, after_days, total_owed, wanted }
+import ./awards { Award }
 import ./deadlines { Absences, calendar_end, calendar_start }
 import ./history { History, Job }
 import ./obligations { Obligation }
@@ -39,6 +40,51 @@ pub proof fn no_more_is_served_than_was_earned(graduate: Graduate, today: Date) 
     opening = opening_accounts(revised)
     days_add_up(opening, graduate.history, today.day_number(), today)
     served_adds_up(statement.awards, opening, accounts_on(revised, graduate.history, today))
+  }
+}
+
+// The service that's set for the award on `day`.
+pub spec fn service_on(award: Award, day: DayNumber) -> Int {
+  award.terms_on(Date.from_day_number(day)).service_days * 100
+}
+
+// Whatever an award has been credited, it still has on every later statement, unless its own
+// service is cut below that in between.
+pub proof fn credit_is_never_taken_back(
+  graduate: Graduate,
+  earlier: Date,
+  later: Date,
+  at: Int,
+  kept: Int,
+) {
+  require earlier <= later, 0 <= at < graduate.awards.size
+  require every day in earlier.day_number()..=later.day_number() {
+    service_on(graduate.awards[at], day) >= kept
+  }
+
+  claim if assess(graduate, earlier) returns before and assess(graduate, later) returns after {
+    if before.awards[at].served.units >= kept { after.awards[at].served.units >= kept }
+  }
+}
+
+// A payment that's recorded for a completed award shows it as paid off.
+pub proof fn a_completed_award_stays_completed(
+  graduate: Graduate,
+  earlier: Date,
+  later: Date,
+  at: Int,
+) {
+  require earlier <= later, 0 <= at < graduate.awards.size
+  require every day in earlier.day_number()..later.day_number() {
+    service_on(graduate.awards[at], day + 1) <= service_on(graduate.awards[at], day)
+  }
+
+  claim if assess(graduate, earlier) returns before and assess(graduate, later) returns after {
+    if before.awards[at].status == :completed {
+      is_paid = graduate.awards[at].paid_off is some(payment) and payment.on <= later
+      after.awards[at].status == (if is_paid { :paid_off } else { :completed })
+        and after.awards[at].price == 0
+    }
   }
 }
 

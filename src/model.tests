@@ -191,3 +191,21 @@ test "teaching as recorded completes an award on the date that was forecast" (wo
     expect assess(graduate, finishes).awards[at].status == :completed
   }
 }
+
+test "no day's decisions take credit from an award, or reopen it unless they raise its service" (
+  world: World,
+) {
+  graduate = world.graduate()
+  statements = List.filled_by(21, day => assess(graduate, on(day)))
+  for day in 1..statements.size {
+    for at, award in present(world.awards) {
+      before = statements[day - 1].awards[at]
+      after = statements[day].awards[at]
+      required = World { ..world, today: day }.revised(award).required
+      expect after.served.units >= min(before.served.units, required)
+      if before.status == :completed and required <= before.served.units {
+        expect after.status is :completed | :paid_off and after.price == 0
+      }
+    }
+  }
+}
