@@ -1,22 +1,24 @@
 # Notes
 
 ## Open questions
-1. **May two awards accept different kinds of school?** Here they can't: the trust's list, and each job that it accepts later, cover all of a graduate's awards. Otherwise "in order" and "more qualifying service never raises the repayment" conflict. If the trust accepted a past job for a cheap first award alone, that award would take days that a dearer second one had been given, and the repayment would rise.
-2. **What does settling cost?** The spec has no formula. Here it's the award's amount times the share of its service that remains, rounded down to the cent, with no interest or penalty.
-3. **Does teaching after a deadline count?** Here it doesn't count for that award until the trust extends the deadline, and meanwhile it goes to the next award. So an extension, or leave that's approved late, can move past days back from a later award to an earlier one. That can reopen the later one, and raise the total price if it's the dearer.
-4. **Is a graduate refunded if they pay off an award, and the trust then accepts an earlier job?** Here the award stays closed, and the difference is reported as overpaid for the trust to decide. It isn't set against other awards.
+1. **Should an award that's completed, and then has a payment recorded, still read "completed"?** Here it reads "paid off", costs nothing, and shows the payment as overpaid. "Completed stays completed" could be taken to forbid that, but changing it would change the answer for a graduate with one award.
 
 ## Rules that must always hold
 1. A day's work never earns me more than one day of credit, across all my jobs and awards.
 2. My approved leave earns no credit, and doesn't use up my deadline.
-3. More qualifying service never raises what I'd have to repay.
+3. More qualifying service never raises the price of any of my awards.
 4. Once I've completed an award or paid it off, I owe nothing on it.
-5. My awards are served in order, and no credit is lost while an open award still needs it.
+5. Each day goes first to my awards in order, by their deadlines and service as they stood on that day, and no credit is lost while an open award still needs it.
 6. I'm never asked for more than the share of an award that I haven't served.
+7. No later decision takes credit from one of my awards to give to another, except the surplus from a cut in its own service.
+8. An award that I've completed stays completed on every later statement, unless a variation raises its own service.
 
 ## Other rules
-- A variation applies to the award's whole history, and not only to the days after it was agreed. Of two that were agreed on one date, the one that's listed last wins.
+- One list of qualifying schools, and each job that the trust accepts later, cover all of a graduate's awards.
+- Settling costs the unserved share of the amount, with no interest or penalty.
+- An overpayment is reported, but isn't refunded or set against another award. The award stays closed.
+- Of two variations that were agreed on one date, the one that's listed last wins. So a cut that's undone on its own date passes nothing on.
 - Overlapping leave counts once. Leave before an award starts, or after its deadline has passed, doesn't move that deadline.
 - Leave is from every job at once. To step away from one of two jobs, end that job.
-- A recorded payment closes its award whatever its amount, so a payment of 0 records a waiver. Teaching on the day of the payment still counts for that award.
+- A recorded payment closes its award whatever its amount, so a payment of 0 records a waiver. Teaching on the day of the payment still counts for that award, and a later decision can still give it earlier days that no award could use.
 - The forecast takes future jobs and leave as they're recorded. A job with no last day carries on, and leave that isn't approved yet uses up the deadline.

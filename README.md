@@ -42,14 +42,20 @@ Build it with `stet build`, which writes tmp/main. Then:
 | Leave | `from`, `to`, [`approved`, the date of the approval] |
 
 - Days are calendar days, including weekends and school holidays, and a range includes both of its ends. A day at 60% earns 0.60 of a day. For a change of school or hours, end one job and start another.
-- A variation, acceptance, approval or payment that's dated after the statement is ignored. The others apply to the whole history.
+- A variation, acceptance, approval or payment that's dated after the statement is ignored. The others reach back, as the next section says.
 - Leave earns nothing, and only approved leave moves a deadline. Teaching counts for an award from `starts` to its revised deadline.
 - The price is the award's amount times the share of its service that remains, rounded down to the cent.
 
-## The statement
-An award is `completed`, `paid_off`, `on_track`, `behind` (the recorded jobs won't finish it in time) or `overdue` (its deadline has passed). If it's behind or overdue, its finishing date supposes that the deadlines are extended, and so does the overall one. There's no date if the recorded jobs never finish it. `overpaid` shows when a payment was more than the price, as happens if an earlier job is accepted afterward.
+## How a day is shared
+- A day goes first to the awards in their listed order, by the deadlines and service as they stood on that day.
+- An extension, an approval of leave or a rise in service reaches back only for what's left: the earliest decision first, and in the listed order for decisions of one date. From its date on, that date included, the award has its listed place again.
+- A job that's accepted afterward is shared in the same way, as if it had always qualified.
+- A cut in service passes the surplus on, as if the award had never needed more. A later rise doesn't take it back.
 
-[NOTES.md](NOTES.md) has the questions that the trust should decide.
+## The statement
+An award is `completed`, `paid_off`, `on_track`, `behind` (the recorded jobs won't finish it in time) or `overdue` (its deadline has passed). If it's behind or overdue, its finishing date supposes that the deadlines are extended on the day after the statement, and so does the overall one. There's no date if the recorded jobs never finish it. `overpaid` shows when a payment was more than the price, as happens if an earlier job is accepted afterward.
+
+[NOTES.md](NOTES.md) has the rest of the rules, and a question for the trust.
 
 ## What's proved
 These hold for every statement that `assess` returns. The claims are beside the code, and in src/laws.stet.

@@ -6,95 +6,121 @@ import ./history { DayCredit, History }
 // An amount of service, in hundredths of a day.
 pub type Credit = Int where 0 <= it <= Int.max_value()
 
-// The service that one award still needs, and the days on which it can be given.
-pub data Account { first_day: DayNumber, last_day: DayNumber, owed: Credit }
+// The service that one award needs in all, and the days on which it can be given.
+pub data Account { first_day: DayNumber, last_day: DayNumber, required: Credit }
+
+// A stretch of time with no new decision, and each award's account as it stood then. A period takes
+// over from the one before it, and also reaches back for the credit that the earlier ones leave.
+pub data Period { ends: DayNumber, accounts: List<Account> }
 
 pub fn Account.is_open_on(self, day: DayNumber) -> Bool { @first_day <= day <= @last_day }
 
+// The credit that an account could use on `day`, once it has been given `served`.
+pub spec fn need(account: Account, served: Int, day: Int) -> Int {
+  if account.first_day <= day <= account.last_day { max(account.required - served, 0) } else { 0 }
+}
+
 // The credit that these accounts could use on `day`.
-pub spec fn wanted(accounts: [Account], day: Int) -> Int {
+pub spec fn wanted(accounts: [Account], served: [Int], day: Int) -> Int {
+  require accounts.size <= served.size
   claim result >= 0
 
-  accounts.sum(account => if account.first_day <= day <= account.last_day {
-    account.owed
-  } else {
-    0
+  last = accounts.last() else return 0
+  at = accounts.size - 1
+  wanted(accounts[..at], served, day) + need(last, served[at], day)
+}
+
+// An account gets whatever the accounts before it can't use, up to what it needs.
+pub spec fn after_share(served: [Int], accounts: [Account], day: Int, credit: Int) -> [Int] {
+  require accounts.size == served.size
+
+  range_list(0, served.size).map(at => {
+    spare = max(credit - wanted(accounts[..at], served, day), 0)
+    served[at] + min(spare, need(accounts[at], served[at], day))
   })
 }
 
-// An account that's open gets whatever the accounts before it can't use, up to what it's owed.
-pub spec fn after_day(accounts: [Account], day: Int, credit: Int) -> [Account] {
-  claim result.size == accounts.size
-  claim every at in 0..accounts.size {
-    result[at].first_day == accounts[at].first_day
-      and result[at].last_day == accounts[at].last_day
-      and result[at].owed
-        == if accounts[at].first_day <= day <= accounts[at].last_day {
-          max(accounts[at].owed - max(credit - wanted(accounts[..at], day), 0), 0)
-        } else {
-          accounts[at].owed
-        }
-  }
+// Shares out credit in the listed order, and returns what's left.
+fn share_out(
+  edit served: [Credit],
+  accounts: [Account],
+  day: DayNumber,
+  credit: DayCredit,
+) -> DayCredit {
+  require accounts.size == served.size
+  claim served == after_share(old served, accounts, day, credit)
 
-  last = accounts.last() else return []
-  earlier = accounts[..accounts.size - 1]
-  share = if last.first_day <= day <= last.last_day {
-    max(credit - wanted(earlier, day), 0)
-  } else {
-    0
-  }
-
-  after_day(earlier, day, credit) + [Account { ..last, owed: max(last.owed - share, 0) }]
-}
-
-pub spec fn total_owed(accounts: [Account]) -> Int { accounts.sum(account => account.owed) }
-
-// Shares out the credit that one day earned.
-pub fn credit_day(edit accounts: [Account], day: DayNumber, credit: DayCredit) {
-  claim accounts == after_day(old accounts, day, credit)
-
-  // The accounts gain no more than the day earned, and none is lost while one of them wants it.
-  claim total_owed(old accounts) - total_owed(accounts) == min(credit, wanted(old accounts, day))
+  // The accounts gain no more than the credit, and none is left while one of them wants it.
+  claim served.sum() - (old served).sum() == credit - result
+  claim result == max(credit - wanted(accounts, old served, day), 0)
 
   var spare: DayCredit = credit
-  for at, edit account in accounts {
-    invariant spare == max(credit - wanted((old accounts)[..at], day), 0)
-    invariant total_owed(old accounts) - total_owed(accounts) == credit - spare
-
-    if not account.is_open_on(day) { continue }
-    share = min(spare, account.owed)
-    account.owed -= share
+  for at, account in accounts {
+    if not account.is_open_on(day) or served[at] >= account.required { continue }
+    share = min(spare, account.required - served[at])
+    served[at] += share
     spare -= share
   }
+
+  spare
 }
 
-// The accounts once every day of the calendar up to `last` has been credited.
-pub spec fn after_days(accounts: [Account], history: History, last: Int, today: Date) -> [Account] {
-  require last <= calendar_end
+pub spec fn has_awards(periods: [Period], count: Int) -> Bool {
+  every period in periods { period.accounts.size == count }
+}
+
+// The period that `day` is in shares it out first, and then each later one shares what's left.
+pub spec fn after_day(served: [Int], periods: [Period], day: Int, credit: Int) -> [Int] {
+  require has_awards(periods, served.size)
+  claim result.size == served.size
+
+  last = periods.last() else return served
+  before = after_day(served, periods[..periods.size - 1], day, credit)
+  if day > last.ends { return before }
+  after_share(before, last.accounts, day, credit - (before.sum() - served.sum()))
+}
+
+// Shares out the credit that one day earned.
+pub fn credit_day(edit served: [Credit], periods: [Period], day: DayNumber, credit: DayCredit) {
+  claim if has_awards(periods, served.size) {
+    served == after_day(old served, periods, day, credit)
+  }
+
+  var spare = credit
+  for period in periods {
+    if spare > 0 and day <= period.ends {
+      spare = share_out(edit served, period.accounts, day, spare)
+    }
+  }
+}
+
+// What each of `count` awards has been given, once the days from `first` to `last` are credited.
+pub spec fn after_days(
+  periods: [Period],
+  count: Int,
+  history: History,
+  last: Int,
+  today: Date,
+) -> [Int] {
+  require last <= calendar_end, count >= 0, has_awards(periods, count)
   decreases max(last - calendar_start + 1, 0)
-  claim result.size == accounts.size
-  claim every at in 0..accounts.size {
-    result[at].first_day == accounts[at].first_day
-      and result[at].last_day == accounts[at].last_day
-      and result[at].owed <= accounts[at].owed
-  }
+  claim result.size == count
 
-  if last < calendar_start or accounts.all(account => last < account.first_day) { return accounts }
+  if last < calendar_start { return range_list(0, count).map(_ => 0) }
   credit = history.credit_on(Date.from_day_number(last), today)
-  after_day(after_days(accounts, history, last - 1, today), last, credit)
+  after_day(after_days(periods, count, history, last - 1, today), periods, last, credit)
 }
 
-// Returns the accounts as they stand at the end of `today`.
-pub fn credit_to_date(opening: [Account], history: History, today: Date) -> List<Account> {
-  claim result == after_days(opening, history, today.day_number(), today)
+// Returns what each award has been given by the end of `today`.
+pub fn credit_to_date(periods: [Period], history: History, today: Date) -> List<Credit> {
+  require periods.size > 0
 
-  var accounts = copy opening
-  first = opening.min_by(account => account.first_day)?.first_day else return accounts
+  latest = periods[periods.size - 1].accounts
+  var served = List<Credit>.filled(latest.size, 0)
+  first = latest.min_by(account => account.first_day)?.first_day else return served
   for day in first..today.day_number() + 1 {
-    invariant accounts == after_days(opening, history, day - 1, today)
-
-    credit_day(edit accounts, day, history.credit_on(Date.from_day_number(day), today))
+    credit_day(edit served, periods, day, history.credit_on(Date.from_day_number(day), today))
   }
 
-  accounts
+  served
 }

@@ -1,11 +1,13 @@
 import ./fixtures { approved_leave, date, history_of, kura_job }
 
-fn account(first: Str, last: Str, owed: Credit) -> Account {
-  Account { first_day: date(first).day_number(), last_day: date(last).day_number(), owed }
+fn account(first: Str, last: Str, required: Credit) -> Account {
+  Account { first_day: date(first).day_number(), last_day: date(last).day_number(), required }
 }
 
 fn owed_on(today: Str, opening: [Account], history: History) -> List<Int> {
-  credit_to_date(opening, history, date(today)).map(account => Int(account.owed))
+  period = Period { ends: date(today).day_number(), accounts: opening }
+  served = credit_to_date([period], history, date(today))
+  List.filled_by(opening.size, at => opening[at].required - served[at])
 }
 
 test "the second award gets nothing until the first is served, and then the rest of that day" {

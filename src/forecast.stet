@@ -1,23 +1,34 @@
 // Works out when each award's service ends, if the jobs and leave go as they're recorded.
 import time { Date, DayNumber }
-import ./accounts { Account, credit_day }
+import ./accounts { Account, Credit, Period, credit_day }
 import ./deadlines { calendar_end }
 import ./history { History }
 
-// Returns the day, past or future, that brings each account to zero. It's none for an account that
-// closes first, or that the recorded jobs never finish.
-pub fn finishing_days(opening: [Account], history: History, today: Date) -> List<DayNumber?> {
-  claim result.size == opening.size
+// Returns the day, past or future, that completes each account, if `accounts` take over from the
+// `past` periods. It's none for an account that closes first, or that the recorded jobs never
+// finish.
+pub fn finishing_days(
+  past: [Period],
+  accounts: [Account],
+  history: History,
+  today: Date,
+) -> List<DayNumber?> {
+  claim result.size == accounts.size
 
-  var accounts = copy opening, finishes = List<DayNumber?>.filled(opening.size, none)
-  first = opening.min_by(account => account.first_day)?.first_day else return finishes
+  periods = past + [Period { ends: calendar_end, accounts }]
+  var served = List<Credit>.filled(accounts.size, 0)
+  var finishes = List<DayNumber?>.filled(accounts.size, none)
+  first = accounts.min_by(account => account.first_day)?.first_day else return finishes
   last = last_teaching_day(history, today) else return finishes
   for day in first..last + 1 {
-    if accounts.all(account => account.owed == 0 or day > account.last_day) { break }
-    credit_day(edit accounts, day, history.credit_on(Date.from_day_number(day), today))
+    credit_day(edit served, periods, day, history.credit_on(Date.from_day_number(day), today))
+    var is_over = true
     for at, account in accounts {
-      if account.owed == 0 and finishes[at] is none { finishes[at] = day }
+      if served[at] == account.required and finishes[at] is none { finishes[at] = day }
+      if served[at] < account.required and day < account.last_day { is_over = false }
     }
+
+    if is_over { break }
   }
 
   finishes

@@ -1,5 +1,6 @@
 // Compares `assess` with a slow model, on records that are crowded into a few weeks. The model
-// shares no code with the library, and goes award by award where the library goes day by day.
+// shares no code with the library, and goes date by date through what the trust knew, where the
+// library shares out each day once.
 import time { Date }
 import ./awards { Award, Money, Payment, Variation }
 import ./fixtures { date }
@@ -113,28 +114,59 @@ fn World.revised(self, award: SmallAward) -> Revised {
   Revised { cents, required: days * 100, starts: award.starts, deadline, paid_off }
 }
 
-data Progress { served: Int = 0, finishes: Int? = none }
+// `given` includes the days to come, and `served` doesn't.
+data Progress { given: Int = 0, served: Int = 0, last_given: Int? = none }
 
-// Lets each award in turn take what it needs from the days that the earlier ones have left.
-fn World.progress(self, awards: [Revised], has_deadlines: Bool) -> List<Progress> {
-  var credit = @daily_credit(), all = List<Progress>()
-  for award in awards {
-    var progress = Progress {}, needed = award.required
-    for day in award.starts..horizon {
-      if award.paid_off is some((paid, _)) and day > min(paid, award.deadline) { break }
-      if needed == 0 or (has_deadlines and day > award.deadline) { break }
-      taken = min(credit[day], needed)
-      credit[day] -= taken
-      needed -= taken
-      if day <= @today { progress.served += taken }
-      if needed == 0 { progress.finishes = day }
+// The award as it stood on `day`, needing no more service than it has at any time since.
+fn World.as_it_stood(self, award: SmallAward, day: Day) -> Revised {
+  var stood = World { ..self, today: day }.revised(award)
+  for later in day..=@today {
+    stood.required = min(stood.required, World { ..self, today: later }.revised(award).required)
+  }
+
+  stood
+}
+
+// Takes what the award needs from the credit that's left on the days up to `last`.
+fn World.serve(self, award: Revised, last: Int, edit credit: [Int], edit progress: Progress) {
+  for day in award.starts..=last {
+    if award.paid_off is some((paid, _)) and day > min(paid, award.deadline) { break }
+    taken = min(credit[day], award.required - progress.given)
+    credit[day] -= taken
+    progress.given += taken
+    if day <= @today { progress.served += taken }
+    if taken > 0 { progress.last_given = day }
+  }
+}
+
+// Lives through the dates in order. On each, every award in turn takes what it needs from all the
+// days so far, and nothing is ever handed back. Then they do the same with the days to come.
+fn World.progress(self, has_deadlines: Bool) -> List<Progress> {
+  awards = present(@awards)
+  var credit = @daily_credit(), all = List.filled(awards.size, Progress {})
+  for day in 0..=@today {
+    for at, award in awards {
+      stood = @as_it_stood(award, day)
+      @serve(stood, min(day, stood.deadline), edit credit, edit all[at])
     }
+  }
 
-    if award.paid_off is some((paid, _)) { progress.finishes = paid }
-    all.push(progress)
+  for at, award in awards {
+    revised = @revised(award)
+    @serve(
+      revised,
+      if has_deadlines { revised.deadline } else { horizon - 1 },
+      edit credit,
+      edit all[at],
+    )
   }
 
   all
+}
+
+fn Progress.finishes(self, award: Revised) -> Int? {
+  if award.paid_off is some((paid, _)) { return paid }
+  if @given == award.required { @last_given } else { none }
 }
 
 fn World.standing(self, award: Revised, progress: Progress, extended: Progress) -> Standing {
@@ -143,7 +175,7 @@ fn World.standing(self, award: Revised, progress: Progress, extended: Progress) 
   is_paid = award.paid_off is not none
   status: Status = if is_paid {
     :paid_off
-  } else if progress.finishes is some(day) {
+  } else if progress.finishes(award) is some(day) {
     if day <= @today { :completed } else { :on_track }
   } else if award.deadline < @today {
     :overdue
@@ -157,7 +189,7 @@ fn World.standing(self, award: Revised, progress: Progress, extended: Progress) 
     served: Days.units(progress.served),
     remaining: Days.units(if is_paid { 0 } else { untaught }),
     deadline: on(award.deadline),
-    finishes: (progress.finishes else extended.finishes).map(day => on(day)),
+    finishes: (progress.finishes(award) else extended.finishes(award)).map(day => on(day)),
     price: money(if is_paid { 0 } else { worth }),
     overpaid: money(max(Int(award.paid_off?.1 else 0) - worth, 0)),
   }
@@ -165,11 +197,11 @@ fn World.standing(self, award: Revised, progress: Progress, extended: Progress) 
 
 test "the whole statement matches the model's" (world: World) {
   revised = present(world.awards).map(award => world.revised(award))
-  progress = world.progress(revised, has_deadlines: true)
-  extended = world.progress(revised, has_deadlines: false)
+  progress = world.progress(has_deadlines: true)
+  extended = world.progress(has_deadlines: false)
   awards =
     List.filled_by(revised.size, at => world.standing(revised[at], progress[at], extended[at]))
-  ends = extended.filter_map(award => award.finishes)
+  ends = present(List.filled_by(revised.size, at => extended[at].finishes(revised[at])))
   expect assess(world.graduate(), on(world.today)) == Statement {
     as_of: on(world.today),
     remaining: Days.units(awards.sum(award => award.remaining.units)),

@@ -43,7 +43,7 @@ pub fn revise(award: Award, absences: Absences, today: Date) -> Obligation? {
 
 // A payment covers what was left at the end of its day, so later work goes to the next award.
 pub fn Obligation.opening_account(self) -> Account {
-  claim result.owed == @terms.service_days * 100 and result.first_day == @first_day
+  claim result.required == @terms.service_days * 100 and result.first_day == @first_day
   claim if @paid_off is none { result.last_day == @deadline }
   claim if @paid_off is some(payment) { result.last_day == min(@deadline, payment.on.day_number()) }
 
@@ -52,7 +52,7 @@ pub fn Obligation.opening_account(self) -> Account {
     none => @deadline
   }
 
-  Account { first_day: @first_day, last_day, owed: @terms.required() }
+  Account { first_day: @first_day, last_day, required: @terms.required() }
 }
 
 // The account as it would be if the trust extended the deadline for as long as it takes.

@@ -1,9 +1,10 @@
 // The library's entry: `assess` says where a graduate stands on a date.
 import json { Json }
 import time { Date, DayNumber }
-import ./accounts { Account, Credit, after_days, credit_to_date }
+import ./accounts { Credit, after_days, credit_to_date }
 import ./awards { Award, Money }
 import ./deadlines { Absences }
+import ./decisions { periods_to }
 import ./forecast { finishing_days }
 import ./history { History }
 import ./obligations { Obligation }
@@ -28,7 +29,7 @@ pub data Standing {
   served: Days,
   remaining: Days,
   deadline: Date,
-  finishes: Date?,  // If it's behind or overdue, this supposes that the deadlines are extended.
+  finishes: Date?,  // If it's behind or overdue, this supposes an extension on the next day.
   price: Money,     // What it costs to settle now.
   overpaid: Money,  // If it's paid off, how much more was paid than its price now comes to.
 }
@@ -60,17 +61,13 @@ Problem is Shown {
 pub fn Graduate.from_json(source: [u8]) -> Graduate { json.decode_strict<Graduate>(source) }
 
 // Says where the graduate stands at the end of `today`. It goes through the whole history again, so
-// a decision that the trust has made since is applied to the past too.
+// a decision that the trust has made since reaches back, for the credit that no other award uses.
 pub fn assess(graduate: Graduate, today: Date) -> Statement {
   claim if succeeds {
     revise_all(graduate.awards, Absences(graduate.history.leave), today) returns revised
       and result.awards.size == revised.size
       and every at in 0..revised.size {
-        reports(
-          result.awards[at],
-          revised[at],
-          accounts_on(revised, graduate.history, today)[at].owed,
-        )
+        reports(result.awards[at], revised[at], served_on(graduate, today)[at])
       }
   }
 
@@ -90,14 +87,17 @@ pub fn assess(graduate: Graduate, today: Date) -> Statement {
     }
   }
 
-  revised = revise_all(graduate.awards, Absences(graduate.history.leave), today)
-  opening = opening_accounts(revised)
-  current = credit_to_date(opening, graduate.history, today)
-  in_time = finishing_days(opening, graduate.history, today)
+  absences = Absences(graduate.history.leave)
+  revised = revise_all(graduate.awards, absences, today)
+  periods = periods_to(graduate.awards, absences, today)
+  served = credit_to_date(periods, graduate.history, today)
+  current = revised.map(obligation => obligation.opening_account())
+  in_time = finishing_days(periods, current, graduate.history, today)
   extended = revised.map(obligation => obligation.extended_account())
-  at_last = finishing_days(extended, graduate.history, today)
+  at_last = finishing_days(periods, extended, graduate.history, today)
   standings = List.filled_by(revised.size, at => {
-    standing(revised[at], current[at].owed, in_time[at] else at_last[at], today)
+    untaught = revised[at].terms.required() - served[at]
+    standing(revised[at], untaught, in_time[at] else at_last[at], today)
   })
 
   Statement {
@@ -122,21 +122,18 @@ pub fn revise_all(awards: [Award], absences: Absences, today: Date) -> List<Obli
   })
 }
 
-pub fn opening_accounts(revised: [Obligation]) -> List<Account> {
-  revised.map(obligation => obligation.opening_account())
+// What each award has been given by the end of `today`.
+pub spec fn served_on(graduate: Graduate, today: Date) -> [Int] {
+  periods = periods_to(graduate.awards, Absences(graduate.history.leave), today)
+  after_days(periods, graduate.awards.size, graduate.history, today.day_number(), today)
 }
 
-// The awards' accounts at the end of `today`.
-pub spec fn accounts_on(revised: [Obligation], history: History, today: Date) -> [Account] {
-  after_days(opening_accounts(revised), history, today.day_number(), today)
-}
-
-// Says that `award` has the right figures for an obligation with `owed` of its service untaught.
-pub spec fn reports(award: Standing, obligation: Obligation, owed: Int) -> Bool {
+// Says that `award` has the right figures for an obligation that has been given `served`.
+pub spec fn reports(award: Standing, obligation: Obligation, served: Int) -> Bool {
   required = obligation.terms.service_days * 100
   award.deadline.day_number() == obligation.deadline
-    and award.served.units == required - owed
-    and award.remaining.units == (if obligation.paid_off is none { owed } else { 0 })
+    and award.served.units == served
+    and award.remaining.units == (if obligation.paid_off is none { required - served } else { 0 })
     and award.price.units == obligation.terms.amount.units * award.remaining.units / required
 }
 
