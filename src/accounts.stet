@@ -87,14 +87,19 @@ pub fn credit_day(edit served: [Credit], periods: [Period], day: DayNumber, cred
   }
 
   var spare = credit
-  for period in periods {
+  for at, period in periods {
+    invariant spare == credit - (served.sum() - (old served).sum())
+    invariant if has_awards(periods, served.size) {
+      served == after_day(old served, periods[..at], day, credit)
+    }
+
     if spare > 0 and day <= period.ends {
       spare = share_out(edit served, period.accounts, day, spare)
     }
   }
 }
 
-// What each of `count` awards has been given, once the days from `first` to `last` are credited.
+// What each of `count` awards has been given, once every day up to `last` has been credited.
 pub spec fn after_days(
   periods: [Period],
   count: Int,
@@ -111,16 +116,79 @@ pub spec fn after_days(
   after_day(after_days(periods, count, history, last - 1, today), periods, last, credit)
 }
 
+// No period lets an award use credit that the latest one wouldn't.
+pub spec fn is_nested(periods: [Period], count: Int) -> Bool {
+  latest = periods.last() else return false
+  has_awards(periods, count) and every period in periods {
+    every at in 0..count {
+      period.accounts[at].first_day == latest.accounts[at].first_day
+        and period.accounts[at].required <= latest.accounts[at].required
+        and min(period.accounts[at].last_day, period.ends)
+          <= max(latest.accounts[at].last_day, latest.accounts[at].first_day - 1)
+    }
+  }
+}
+
 // Returns what each award has been given by the end of `today`.
 pub fn credit_to_date(periods: [Period], history: History, today: Date) -> List<Credit> {
   require periods.size > 0
+  spec count = periods[periods.size - 1].accounts.size
+  claim if is_nested(periods, count) {
+    result == after_days(periods, count, history, today.day_number(), today)
+  }
 
   latest = periods[periods.size - 1].accounts
   var served = List<Credit>.filled(latest.size, 0)
   first = latest.min_by(account => account.first_day)?.first_day else return served
+  prove if is_nested(periods, count) {
+    served == after_days(periods, count, history, min(first - 1, today.day_number()), today)
+  } by {
+    nothing_is_served_early(periods, count, history, min(first - 1, today.day_number()), today)
+  }
+
   for day in first..today.day_number() + 1 {
+    invariant if is_nested(periods, count) {
+      served == after_days(periods, count, history, min(day - 1, today.day_number()), today)
+    }
+
     credit_day(edit served, periods, day, history.credit_on(Date.from_day_number(day), today))
   }
 
   served
+}
+
+proof fn nothing_is_served_early(
+  periods: [Period],
+  count: Int,
+  history: History,
+  last: Int,
+  today: Date,
+) {
+  require last <= calendar_end, is_nested(periods, count)
+  require every account in periods[periods.size - 1].accounts { last < account.first_day }
+  decreases max(last - calendar_start + 1, 0)
+  claim every served in after_days(periods, count, history, last, today) { served == 0 }
+
+  if last >= calendar_start {
+    nothing_is_served_early(periods, count, history, last - 1, today)
+    closed_accounts_get_nothing(
+      after_days(periods, count, history, last - 1, today),
+      periods,
+      last,
+      history.credit_on(Date.from_day_number(last), today),
+    )
+  }
+}
+
+proof fn closed_accounts_get_nothing(served: [Int], periods: [Period], day: Int, credit: Int) {
+  require has_awards(periods, served.size)
+  require every period in periods {
+    every account in period.accounts { day < account.first_day }
+  }
+
+  claim after_day(served, periods, day, credit) == served
+
+  if periods.size > 0 {
+    closed_accounts_get_nothing(served, periods[..periods.size - 1], day, credit)
+  }
 }

@@ -33,15 +33,16 @@ pub data Payment { on: Date, amount: Money }
 // The terms that are in force on some date.
 pub data Terms { amount: Money, service_days: DayCount, days_allowed: Int } where days_allowed >= 1
 
+// The time allowed is what was signed, plus each extension that has been agreed.
+pub spec fn Award.days_allowed_on(self, today: Date) -> Int {
+  extra_days = @variations.filter(each => each.agreed <= today).sum(each => each.extra_days else 0)
+  @deadline.day_number() - @starts.day_number() + 1 + extra_days
+}
+
 // Applies the variations that were agreed by `today`, oldest first. Those of one date are applied
 // as they're listed.
 pub fn Award.terms_on(self, today: Date) -> Terms {
-  // The time allowed is what was signed, plus each extension that has been agreed.
-  claim result.days_allowed
-    == @deadline.day_number()
-      - @starts.day_number()
-      + 1
-      + @variations.filter(each => each.agreed <= today).sum(each => each.extra_days else 0)
+  claim result.days_allowed == @days_allowed_on(today)
 
   days_allowed = @deadline.day_number() - @starts.day_number() + 1
   var terms = Terms { amount: @amount, service_days: @service_days, days_allowed }

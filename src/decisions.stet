@@ -1,45 +1,305 @@
 // Divides a graduate's past into periods, with a new one for each date that the trust varied an
 // award or approved leave.
 import time { Date, DayNumber }
-import ./accounts { Account, Period }
+import ./accounts { Account, Period, has_awards, is_nested }
 import ./awards { Award }
-import ./deadlines { Absences, calendar_start }
+import ./deadlines { Absences, calendar_end, calendar_start, days_used }
 import ./history { Leave }
 import ./obligations
 
-// Returns the periods up to `today`, oldest first. Every deadline has to be in the calendar then.
-pub fn periods_to(awards: [Award], absences: Absences, today: Date) -> List<Period> {
-  var periods = period_ends(awards, absences.leave, today).map(ends => {
-    Period { ends, accounts: awards.map(award => account_on(award, absences, ends)) }
-  })
+pub spec fn is_decision_day(awards: [Award], leave: [Leave], day: Int) -> Bool {
+  (any award in awards {
+    any variation in award.variations { variation.agreed.day_number() == day }
+  }) or (any away in leave { away.approved is some(made) and made.day_number() == day })
+}
 
-  // A cut in service reaches back, as if the award had never needed more.
-  for later in reverse 1..periods.size {
-    for at in 0..awards.size {
-      required_later = periods[later].accounts[at].required
-      edit account = periods[later - 1].accounts[at]
-      account.required = min(account.required, required_later)
+// The service that's set for the award on `day`.
+pub spec fn service_on(award: Award, day: DayNumber) -> Int {
+  award.terms_on(Date.from_day_number(day)).service_days * 100
+}
+
+// Says that teaching on `day` isn't too late for the award, going by its deadline on `as_of`.
+pub spec fn is_in_time(award: Award, leave: [Leave], day: DayNumber, as_of: DayNumber) -> Bool {
+  date = Date.from_day_number(as_of)
+  days_used(leave, award.starts.day_number(), day - 1, date) < award.days_allowed_on(date)
+    and not (award.paid_off is some(payment) and payment.on.day_number() < day)
+}
+
+// Says that the account is open on the days that counted for the award on `as_of`.
+pub spec fn has_days_of(account: Account, award: Award, leave: [Leave], as_of: DayNumber) -> Bool {
+  opaque
+  account.first_day == award.starts.day_number() and every day in account.first_day..=as_of {
+    (day <= account.last_day) == is_in_time(award, leave, day, as_of)
+  }
+}
+
+// Says that a new period begins on each day of a decision, and on no other.
+pub spec fn divides(ends: [DayNumber], awards: [Award], leave: [Leave], today: DayNumber) -> Bool {
+  opaque
+  ends.size > 0
+    and ends[ends.size - 1] == today
+    and (every at in 0..ends.size {
+      every later in at + 1..ends.size { ends[at] < ends[later] }
+    })
+    and every day in calendar_start..today {
+      ends.has(day) == is_decision_day(awards, leave, day + 1)
+    }
+}
+
+// Says that each period has each award's deadline as it stood then, and the least service that the
+// award has needed since.
+pub spec fn has_terms(periods: [Period], awards: [Award], leave: [Leave]) -> Bool {
+  has_awards(periods, awards.size) and every index, period in periods {
+    every at, award in awards {
+      has_days_of(period.accounts[at], award, leave, period.ends)
+        and award.terms_on(Date.from_day_number(period.ends)) returns _
+        and period.accounts[at].required
+          == if index + 1 < periods.size {
+            min(service_on(award, period.ends), periods[index + 1].accounts[at].required)
+          } else {
+            service_on(award, period.ends)
+          }
     }
   }
+}
 
+// Returns the periods up to `today`, oldest first. Every deadline has to be in the calendar then.
+pub fn periods_to(awards: [Award], absences: Absences, today: Date) -> List<Period> {
+  claim divides(result.map(period => period.ends), awards, absences.leave, today.day_number())
+  claim has_terms(result, awards, absences.leave)
+  claim is_nested(result, awards.size) by {
+    periods_are_nested(result, awards, absences.leave, today.day_number())
+  }
+
+  var periods =
+    period_ends(awards, absences.leave, today).map(ends => period_to(awards, absences, ends))
+  spec stood = periods
+  for later in reverse 1..periods.size {
+    invariant periods.size == stood.size and has_awards(periods, awards.size)
+    invariant every index in 0..periods.size {
+      periods[index].ends == stood[index].ends
+        and if later - 1 <= index < periods.size - 1 {
+          is_cut_to(periods[index].accounts, stood[index].accounts, periods[index + 1].accounts)
+        } else {
+          periods[index] == stood[index]
+        }
+    }
+
+    periods[later - 1].accounts = cut_to(periods[later - 1].accounts, periods[later].accounts)
+  }
+
+  prove periods.map(period => period.ends) == period_ends(awards, absences.leave, today)
   periods
+}
+
+spec fn is_cut_to(cut: [Account], accounts: [Account], later: [Account]) -> Bool {
+  cut.size == accounts.size == later.size and every at in 0..cut.size {
+    cut[at] == Account { ..accounts[at], required: min(accounts[at].required, later[at].required) }
+  }
+}
+
+// A cut in service reaches back, as if the award had never needed more.
+fn cut_to(accounts: [Account], later: [Account]) -> List<Account> {
+  require accounts.size == later.size
+  claim is_cut_to(result, accounts, later)
+
+  List.filled_by(accounts.size, at => Account {
+    ..accounts[at],
+    required: min(accounts[at].required, later[at].required),
+  })
+}
+
+fn period_to(awards: [Award], absences: Absences, ends: DayNumber) -> Period {
+  claim result.ends == ends and result.accounts.size == awards.size
+  claim every at, award in awards {
+    has_days_of(result.accounts[at], award, absences.leave, ends)
+      and award.terms_on(Date.from_day_number(ends)) returns _
+      and result.accounts[at].required == service_on(award, ends)
+  }
+
+  Period { ends, accounts: awards.map(award => account_on(award, absences, ends)) }
 }
 
 // A period ends on the day before a decision, and the last one ends today.
 fn period_ends(awards: [Award], leave: [Leave], today: Date) -> List<DayNumber> {
-  agreed = awards.flat_map(award => award.variations.map(variation => variation.agreed))
+  claim divides(result, awards, leave, today.day_number())
+
+  days = decision_days(awards, leave)
   var ends: List<DayNumber> = [today.day_number()]
-  for date in agreed + leave.filter_map(away => away.approved) {
-    if calendar_start < date.day_number() <= today.day_number() { ends.push(date.day_number() - 1) }
+  for at, day in days {
+    invariant ends.has(today.day_number()) and every end in ends { end <= today.day_number() }
+    invariant every end in calendar_start..today.day_number() {
+      ends.has(end) == days[..at].has(end + 1)
+    }
+
+    if calendar_start < day <= today.day_number() { ends.push(day - 1) }
   }
 
+  spec unsorted = ends
   ends.sort()
   ends.dedup()
+  prove every end: DayNumber { ends.has(end) == unsorted.has(end) }
+  prove ends.has(today.day_number()) and every end in ends { end <= today.day_number() }
   ends
 }
 
+fn decision_days(awards: [Award], leave: [Leave]) -> List<DayNumber> {
+  claim every day: DayNumber { result.has(day) == is_decision_day(awards, leave, day) }
+
+  var days = List<DayNumber>()
+  for at, award in awards {
+    invariant every day: DayNumber { days.has(day) == is_decision_day(awards[..at], [], day) }
+
+    spec before = days
+    for done, variation in award.variations {
+      invariant every day: DayNumber {
+        days.has(day)
+          == (before.has(day)
+            or any each in award.variations[..done] { each.agreed.day_number() == day })
+      }
+
+      days.push(variation.agreed.day_number())
+    }
+  }
+
+  for at, away in leave {
+    invariant every day: DayNumber { days.has(day) == is_decision_day(awards, leave[..at], day) }
+
+    if away.approved is some(date) { days.push(date.day_number()) }
+  }
+
+  days
+}
+
 fn account_on(award: Award, absences: Absences, day: DayNumber) -> Account {
+  claim has_days_of(result, award, absences.leave, day)
+  claim award.terms_on(Date.from_day_number(day)) returns _
+    and result.required == service_on(award, day)
+
   obligation = obligations.revise(award, absences, Date.from_day_number(day))
     else panic("a deadline is never later than it is today")
+  prove every other in obligation.first_day..=day {
+    (other <= obligation.deadline)
+      == (days_used(absences.leave, obligation.first_day, other - 1, Date.from_day_number(day))
+        < obligation.terms.days_allowed)
+  } by {
+    more_days_use_more(
+      absences.leave,
+      obligation.first_day,
+      min(other, obligation.deadline + 1) - 1,
+      max(other - 1, obligation.deadline - 1),
+      Date.from_day_number(day),
+    )
+  }
+
   obligation.opening_account()
+}
+
+proof fn more_days_use_more(leave: [Leave], first: DayNumber, last: Int, later: Int, today: Date) {
+  require last <= later <= calendar_end
+  decreases later - last
+  claim days_used(leave, first, last, today) <= days_used(leave, first, later, today)
+
+  if last < later { more_days_use_more(leave, first, last, later - 1, today) }
+}
+
+proof fn approvals_give_days_back(
+  leave: [Leave],
+  first: DayNumber,
+  last: Int,
+  earlier: Date,
+  later: Date,
+) {
+  require last <= calendar_end, earlier <= later
+  decreases max(last - first + 1, 0)
+  claim days_used(leave, first, last, later) <= days_used(leave, first, last, earlier)
+
+  if last >= first {
+    approvals_give_days_back(leave, first, last - 1, earlier, later)
+  }
+}
+
+proof fn extensions_add_up(award: Award, earlier: Date, later: Date) {
+  require earlier <= later
+  claim award.days_allowed_on(earlier) <= award.days_allowed_on(later)
+}
+
+proof fn days_stay_open(
+  account: Account,
+  latest: Account,
+  award: Award,
+  leave: [Leave],
+  ends: DayNumber,
+  today: DayNumber,
+) {
+  require ends <= today,
+    has_days_of(account, award, leave, ends),
+    has_days_of(latest, award, leave, today)
+  claim account.first_day == latest.first_day
+  claim min(account.last_day, ends) <= max(latest.last_day, latest.first_day - 1)
+
+  day = min(account.last_day, ends)
+  approvals_give_days_back(
+    leave,
+    account.first_day,
+    day - 1,
+    Date.from_day_number(ends),
+    Date.from_day_number(today),
+  )
+  extensions_add_up(award, Date.from_day_number(ends), Date.from_day_number(today))
+  prove if day >= account.first_day {
+    is_in_time(award, leave, day, ends) and is_in_time(award, leave, day, today)
+  }
+}
+
+pub proof fn service_only_rises(
+  periods: [Period],
+  awards: [Award],
+  leave: [Leave],
+  index: Int,
+  later: Int,
+  at: Int,
+) {
+  require has_terms(periods, awards, leave),
+    0 <= index <= later < periods.size,
+    0 <= at < awards.size
+  decreases later - index
+  claim periods[index].accounts[at].required <= periods[later].accounts[at].required
+
+  if index < later {
+    service_only_rises(periods, awards, leave, index + 1, later, at)
+  }
+}
+
+proof fn periods_are_nested(periods: [Period], awards: [Award], leave: [Leave], today: DayNumber) {
+  require divides(periods.map(period => period.ends), awards, leave, today),
+    has_terms(periods, awards, leave)
+  claim is_nested(periods, awards.size)
+
+  prove periods.size > 0
+
+  latest = periods[periods.size - 1]
+  prove latest.ends == today
+  prove every index in 0..periods.size { periods[index].ends <= today } by {
+    prove periods.map(period => period.ends)[index] <= today
+  }
+
+  prove every index in 0..periods.size {
+    every at in 0..awards.size {
+      periods[index].accounts[at].first_day == latest.accounts[at].first_day
+        and periods[index].accounts[at].required <= latest.accounts[at].required
+        and min(periods[index].accounts[at].last_day, periods[index].ends)
+          <= max(latest.accounts[at].last_day, latest.accounts[at].first_day - 1)
+    }
+  } by {
+    service_only_rises(periods, awards, leave, index, periods.size - 1, at)
+    days_stay_open(
+      periods[index].accounts[at],
+      latest.accounts[at],
+      awards[at],
+      leave,
+      periods[index].ends,
+      today,
+    )
+  }
 }

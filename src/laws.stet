@@ -1,25 +1,33 @@
 // The rules that compare two statements, or that cover a whole history. Nothing here runs.
 import time { Date, DayNumber }
-import ./accounts { after_days, wanted }
-import ./awards { Award }
+import ./accounts {
+  Account, Period, after_day, after_days, after_share, has_awards, is_nested, need, wanted,
+}
 import ./deadlines { Absences, calendar_end, calendar_start }
-import ./decisions { periods_to }
+import ./decisions { periods_to, service_on }
 import ./history { History, Job }
-import ./promise { Graduate, assess }
+import ./obligations { Obligation }
+import ./promise { Graduate, Standing, assess, reports, revise_all, served_on }
 
 // What any one day adds across all the awards is what it earned, which is at most a full day. Less
 // is added only if the awards that are open by today's terms need less.
-pub proof fn a_day_counts_once(graduate: Graduate, day: DayNumber, today: Date) {
-  require day <= today.day_number()
+pub proof fn a_day_counts_once(
+  periods: [Period],
+  count: Int,
+  history: History,
+  day: DayNumber,
+  today: Date,
+) {
+  require is_nested(periods, count), day <= periods[periods.size - 1].ends
 
-  spec periods = periods_to(graduate.awards, Absences(graduate.history.leave), today)
-  spec before = after_days(periods, graduate.awards.size, graduate.history, day - 1, today)
-  spec after = after_days(periods, graduate.awards.size, graduate.history, day, today)
-  spec earned = graduate.history.credit_on(Date.from_day_number(day), today)
+  spec before = after_days(periods, count, history, day - 1, today)
+  spec added = after_days(periods, count, history, day, today).sum() - before.sum()
+  spec earned = history.credit_on(Date.from_day_number(day), today)
 
-  claim after.sum() - before.sum() <= 100
-  claim after.sum() - before.sum()
-    == min(earned, wanted(periods[periods.size - 1].accounts, before, day))
+  claim added <= 100
+  claim added == min(earned, wanted(periods[periods.size - 1].accounts, before, day))
+
+  day_is_shared_out(before, periods, day, earned)
 }
 
 // All the credit that was earned on the days up to `last`.
@@ -36,11 +44,12 @@ pub proof fn no_more_is_served_than_was_earned(graduate: Graduate, today: Date) 
     statement.awards.sum(award => award.served.units)
       <= earned_by(graduate.history, today.day_number(), today)
   }
-}
 
-// The service that's set for the award on `day`.
-pub spec fn service_on(award: Award, day: DayNumber) -> Int {
-  award.terms_on(Date.from_day_number(day)).service_days * 100
+  if assess(graduate, today) returns statement
+      and periods_to(graduate.awards, Absences(graduate.history.leave), today) returns periods {
+    days_add_up(periods, graduate.awards.size, graduate.history, today.day_number(), today)
+    served_adds_up(statement.awards, served_on(graduate, periods, today))
+  }
 }
 
 // Whatever an award has been credited, it still has on every later statement, unless its own
@@ -97,6 +106,41 @@ pub proof fn more_service_never_raises_a_price(more: Graduate, less: Graduate, t
     lower.price <= higher.price
       and every at in 0..more.awards.size { lower.awards[at].price <= higher.awards[at].price }
   }
+
+  if assess(more, today) returns lower
+      and assess(less, today) returns higher
+      and revise_all(more.awards, Absences(more.history.leave), today) returns revised
+      and periods_to(more.awards, Absences(more.history.leave), today) returns periods {
+    latest = periods[periods.size - 1].accounts
+    prove carries_on(periods, periods, latest, today.day_number())
+    days_stay_ahead(
+      periods,
+      more.history,
+      today,
+      periods,
+      less.history,
+      today,
+      latest,
+      today.day_number(),
+    )
+    ahead = served_on(more, periods, today)
+    behind = served_on(less, periods, today)
+    prove every at in 0..revised.size {
+      latest[at].required == revised[at].terms.service_days * 100
+    }
+
+    prove every at in 0..revised.size { lower.awards[at].price <= higher.awards[at].price } by {
+      more_served_costs_no_more(
+        revised[at],
+        lower.awards[at],
+        ahead[at],
+        higher.awards[at],
+        behind[at],
+      )
+    }
+
+    lower_prices_add_up_to_less(lower.awards, higher.awards)
+  }
 }
 
 // A new job is more service, wherever it's listed and whether or not it qualifies.
@@ -113,4 +157,334 @@ pub proof fn accepting_a_job_is_more_service(more: History, less: History, at: I
     less.jobs == more.jobs.with_item_at(at, Job { ..more.jobs[at], accepted: none })
 
   claim has_more_service(more, less, today)
+}
+
+proof fn credit_is_shared_out(
+  served: [Int],
+  accounts: [Account],
+  day: Int,
+  credit: Int,
+  count: Int,
+) {
+  require accounts.size == served.size, credit >= 0, 0 <= count <= served.size
+  decreases count
+  claim after_share(served, accounts, day, credit)[..count].sum() - served[..count].sum()
+    == min(credit, wanted(accounts[..count], served, day))
+
+  if count > 0 {
+    credit_is_shared_out(served, accounts, day, credit, count - 1)
+  }
+}
+
+// The credit that's left of a day once these periods have shared it out.
+spec fn left_by(periods: [Period], served: [Int], day: Int, credit: Int) -> Int {
+  require has_awards(periods, served.size)
+
+  credit - (after_day(served, periods, day, credit).sum() - served.sum())
+}
+
+proof fn periods_share_what_is_left(served: [Int], periods: [Period], day: Int, credit: Int) {
+  require has_awards(periods, served.size), credit >= 0
+  claim 0 <= left_by(periods, served, day, credit) <= credit
+  claim if periods.last() is some(last) {
+    earlier = periods[..periods.size - 1]
+    used = if day <= last.ends {
+      wanted(last.accounts, after_day(served, earlier, day, credit), day)
+    } else {
+      0
+    }
+
+    left_by(periods, served, day, credit) == max(left_by(earlier, served, day, credit) - used, 0)
+  }
+
+  if periods.last() is some(last) {
+    earlier = periods[..periods.size - 1]
+    periods_share_what_is_left(served, earlier, day, credit)
+    credit_is_shared_out(
+      after_day(served, earlier, day, credit),
+      last.accounts,
+      day,
+      left_by(earlier, served, day, credit),
+      served.size,
+    )
+  }
+}
+
+// Says that each account has gone from `before` to `after` on credit that it could use on `day`.
+spec fn has_used(accounts: [Account], before: [Int], after: [Int], day: Int) -> Bool {
+  accounts.size == before.size == after.size and every at in 0..accounts.size {
+    0 <= after[at] - before[at] <= need(accounts[at], before[at], day)
+  }
+}
+
+proof fn only_needed_credit_is_used(
+  served: [Int],
+  periods: [Period],
+  count: Int,
+  day: Int,
+  credit: Int,
+) {
+  require is_nested(periods, served.size), 0 <= count <= periods.size
+  decreases count
+  claim has_used(
+    periods[periods.size - 1].accounts,
+    served,
+    after_day(served, periods[..count], day, credit),
+    day,
+  )
+
+  if count > 0 {
+    only_needed_credit_is_used(served, periods, count - 1, day, credit)
+    prove periods[..count][..count - 1] == periods[..count - 1]
+  }
+}
+
+proof fn used_credit_is_no_longer_wanted(
+  accounts: [Account],
+  before: [Int],
+  after: [Int],
+  day: Int,
+  count: Int,
+) {
+  require has_used(accounts, before, after, day), 0 <= count <= accounts.size
+  decreases count
+  claim wanted(accounts[..count], before, day) - wanted(accounts[..count], after, day)
+    == after[..count].sum() - before[..count].sum()
+
+  if count > 0 {
+    used_credit_is_no_longer_wanted(accounts, before, after, day, count - 1)
+  }
+}
+
+proof fn day_is_shared_out(served: [Int], periods: [Period], day: Int, credit: Int) {
+  require is_nested(periods, served.size), day <= periods[periods.size - 1].ends, credit >= 0
+  claim after_day(served, periods, day, credit).sum() - served.sum()
+    == min(credit, wanted(periods[periods.size - 1].accounts, served, day))
+
+  earlier = periods[..periods.size - 1]
+  periods_share_what_is_left(served, periods, day, credit)
+  periods_share_what_is_left(served, earlier, day, credit)
+  only_needed_credit_is_used(served, periods, periods.size - 1, day, credit)
+  used_credit_is_no_longer_wanted(
+    periods[periods.size - 1].accounts,
+    served,
+    after_day(served, earlier, day, credit),
+    day,
+    served.size,
+  )
+}
+
+proof fn days_add_up(periods: [Period], count: Int, history: History, last: Int, today: Date) {
+  require last <= calendar_end, count >= 0, has_awards(periods, count)
+  decreases max(last - calendar_start + 1, 0)
+  claim after_days(periods, count, history, last, today).sum() <= earned_by(history, last, today)
+
+  if last >= calendar_start {
+    days_add_up(periods, count, history, last - 1, today)
+    periods_share_what_is_left(
+      after_days(periods, count, history, last - 1, today),
+      periods,
+      last,
+      history.credit_on(Date.from_day_number(last), today),
+    )
+  }
+}
+
+proof fn served_adds_up(awards: [Standing], served: [Int]) {
+  require awards.size == served.size,
+    every at in 0..awards.size { awards[at].served.units == served[at] }
+  claim awards.sum(award => award.served.units) == served.sum()
+}
+
+// Each award has as much in `ahead` as it has in `behind`, or else all that `limits` require.
+spec fn is_ahead(ahead: [Int], behind: [Int], limits: [Account]) -> Bool {
+  ahead.size == behind.size == limits.size
+    and every at in 0..ahead.size { ahead[at] >= min(behind[at], limits[at].required) }
+}
+
+// Up to `last`, the new accounts are open on the same days as the old, and they need the same
+// service unless `limits` cut it.
+spec fn has_same_terms(new: [Account], was: [Account], limits: [Account], last: Int) -> Bool {
+  new.size == was.size == limits.size and every at in 0..new.size {
+    new[at].first_day == was[at].first_day
+      and new[at].required == min(was[at].required, limits[at].required)
+      and max(min(new[at].last_day, last), new[at].first_day - 1)
+        == max(min(was[at].last_day, last), was[at].first_day - 1)
+  }
+}
+
+// Says that `new` begins with the periods of `was`, as far as the days up to `last` can tell.
+spec fn carries_on(new: [Period], was: [Period], limits: [Account], last: Int) -> Bool {
+  was.size <= new.size
+    and has_awards(new, limits.size)
+    and has_awards(was, limits.size)
+    and every index in 0..was.size {
+      min(new[index].ends, last) == min(was[index].ends, last)
+        and has_same_terms(
+          new[index].accounts,
+          was[index].accounts,
+          limits,
+          min(was[index].ends, last),
+        )
+    }
+}
+
+proof fn less_is_wanted(
+  ahead: [Int],
+  new: [Account],
+  behind: [Int],
+  was: [Account],
+  limits: [Account],
+  day: Int,
+  last: Int,
+  count: Int,
+) {
+  require is_ahead(ahead, behind, limits),
+    has_same_terms(new, was, limits, last),
+    day <= last,
+    0 <= count <= limits.size
+  decreases count
+  claim wanted(new[..count], ahead, day) <= wanted(was[..count], behind, day)
+
+  if count > 0 {
+    less_is_wanted(ahead, new, behind, was, limits, day, last, count - 1)
+  }
+}
+
+// The earlier accounts want less of a larger credit, so more of it reaches each later one.
+proof fn share_stays_ahead(
+  ahead: [Int],
+  new: [Account],
+  more: Int,
+  behind: [Int],
+  was: [Account],
+  less: Int,
+  limits: [Account],
+  day: Int,
+  last: Int,
+) {
+  require is_ahead(ahead, behind, limits),
+    has_same_terms(new, was, limits, last),
+    day <= last,
+    more >= less
+  claim is_ahead(after_share(ahead, new, day, more), after_share(behind, was, day, less), limits)
+
+  prove every at in 0..limits.size {
+    wanted(new[..at], ahead, day) <= wanted(was[..at], behind, day)
+  } by {
+    less_is_wanted(ahead, new, behind, was, limits, day, last, at)
+  }
+}
+
+// Any periods that `new` has beyond those of `was` only add to what the awards have.
+proof fn day_stays_ahead(
+  ahead: [Int],
+  new: [Period],
+  more: Int,
+  behind: [Int],
+  was: [Period],
+  less: Int,
+  limits: [Account],
+  day: Int,
+  last: Int,
+) {
+  require is_ahead(ahead, behind, limits),
+    carries_on(new, was, limits, last),
+    day <= last,
+    more >= less >= 0
+  decreases new.size
+  claim is_ahead(after_day(ahead, new, day, more), after_day(behind, was, day, less), limits)
+  claim if new.size == was.size {
+    left_by(new, ahead, day, more) >= left_by(was, behind, day, less)
+  }
+
+  end = new.size - 1
+  if new.size > was.size {
+    day_stays_ahead(ahead, new[..end], more, behind, was, less, limits, day, last)
+  } else if end >= 0 {
+    day_stays_ahead(ahead, new[..end], more, behind, was[..end], less, limits, day, last)
+    periods_share_what_is_left(ahead, new, day, more)
+    periods_share_what_is_left(behind, was, day, less)
+    periods_share_what_is_left(ahead, new[..end], day, more)
+    periods_share_what_is_left(behind, was[..end], day, less)
+    if day <= was[end].ends {
+      now_ahead = after_day(ahead, new[..end], day, more)
+      now_behind = after_day(behind, was[..end], day, less)
+      until = min(was[end].ends, last)
+      less_is_wanted(
+        now_ahead,
+        new[end].accounts,
+        now_behind,
+        was[end].accounts,
+        limits,
+        day,
+        until,
+        limits.size,
+      )
+      share_stays_ahead(
+        now_ahead,
+        new[end].accounts,
+        left_by(new[..end], ahead, day, more),
+        now_behind,
+        was[end].accounts,
+        left_by(was[..end], behind, day, less),
+        limits,
+        day,
+        until,
+      )
+    }
+  }
+}
+
+proof fn days_stay_ahead(
+  new: [Period],
+  more: History,
+  later: Date,
+  was: [Period],
+  less: History,
+  earlier: Date,
+  limits: [Account],
+  last: Int,
+) {
+  require last <= calendar_end, carries_on(new, was, limits, last)
+  require every date: Date { more.credit_on(date, later) >= less.credit_on(date, earlier) }
+  decreases max(last - calendar_start + 1, 0)
+  claim is_ahead(
+    after_days(new, limits.size, more, last, later),
+    after_days(was, limits.size, less, last, earlier),
+    limits,
+  )
+
+  if last >= calendar_start {
+    days_stay_ahead(new, more, later, was, less, earlier, limits, last - 1)
+    date = Date.from_day_number(last)
+    day_stays_ahead(
+      after_days(new, limits.size, more, last - 1, later),
+      new,
+      more.credit_on(date, later),
+      after_days(was, limits.size, less, last - 1, earlier),
+      was,
+      less.credit_on(date, earlier),
+      limits,
+      last,
+      last,
+    )
+  }
+}
+
+proof fn more_served_costs_no_more(
+  obligation: Obligation,
+  lower: Standing,
+  more: Int,
+  higher: Standing,
+  less: Int,
+) {
+  require less <= more, reports(lower, obligation, more), reports(higher, obligation, less)
+  claim lower.price <= higher.price
+}
+
+proof fn lower_prices_add_up_to_less(lower: [Standing], higher: [Standing]) {
+  require lower.size == higher.size,
+    every at in 0..lower.size { lower[at].price <= higher[at].price }
+  claim lower.sum(award => award.price.units) <= higher.sum(award => award.price.units)
 }

@@ -30,7 +30,9 @@ pub fn revise(award: Award, absences: Absences, today: Date) -> Obligation? {
   // The graduate gets all of the time allowed, not counting approved leave.
   claim if result is some(revised) {
     days_used(absences.leave, revised.first_day, revised.deadline, today)
-      == revised.terms.days_allowed
+        == revised.terms.days_allowed
+      and days_used(absences.leave, revised.first_day, revised.deadline - 1, today)
+        < revised.terms.days_allowed
   }
 
   terms = award.terms_on(today)

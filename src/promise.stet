@@ -1,7 +1,7 @@
 // The library's entry: `assess` says where a graduate stands on a date.
 import json { Json }
 import time { Date, DayNumber }
-import ./accounts { Credit, after_days, credit_to_date }
+import ./accounts { Credit, Period, after_days, credit_to_date, has_awards }
 import ./awards { Award, Money }
 import ./deadlines { Absences }
 import ./decisions { periods_to }
@@ -63,11 +63,17 @@ pub fn Graduate.from_json(source: [u8]) -> Graduate { json.decode_strict<Graduat
 // Says where the graduate stands at the end of `today`. It goes through the whole history again, so
 // a decision that the trust has made since reaches back, for the credit that no other award uses.
 pub fn assess(graduate: Graduate, today: Date) -> Statement {
+  spec leave = Absences(graduate.history.leave)
   claim if succeeds {
-    revise_all(graduate.awards, Absences(graduate.history.leave), today) returns revised
+    revise_all(graduate.awards, leave, today) returns revised
+      and periods_to(graduate.awards, leave, today) returns _
       and result.awards.size == revised.size
       and every at in 0..revised.size {
-        reports(result.awards[at], revised[at], served_on(graduate, today)[at])
+        reports(
+          result.awards[at],
+          revised[at],
+          served_on(graduate, periods_to(graduate.awards, leave, today), today)[at],
+        )
       }
   }
 
@@ -123,8 +129,9 @@ pub fn revise_all(awards: [Award], absences: Absences, today: Date) -> List<Obli
 }
 
 // What each award has been given by the end of `today`.
-pub spec fn served_on(graduate: Graduate, today: Date) -> [Int] {
-  periods = periods_to(graduate.awards, Absences(graduate.history.leave), today)
+pub spec fn served_on(graduate: Graduate, periods: [Period], today: Date) -> [Int] {
+  require has_awards(periods, graduate.awards.size)
+
   after_days(periods, graduate.awards.size, graduate.history, today.day_number(), today)
 }
 
@@ -133,6 +140,7 @@ pub spec fn reports(award: Standing, obligation: Obligation, served: Int) -> Boo
   required = obligation.terms.service_days * 100
   award.deadline.day_number() == obligation.deadline
     and award.served.units == served
+    and 0 <= served <= required
     and award.remaining.units == (if obligation.paid_off is none { required - served } else { 0 })
     and award.price.units == obligation.terms.amount.units * award.remaining.units / required
 }
