@@ -39,19 +39,38 @@ pub spec fn Award.days_allowed_on(self, today: Date) -> Int {
   @deadline.day_number() - @starts.day_number() + 1 + extra_days
 }
 
+// The service that the last of these variations to name one sets, or else what was signed for.
+pub spec fn Award.service_days_after(self, variations: [Variation]) -> Int {
+  last = variations.last() else return @service_days
+  last.service_days else @service_days_after(variations[..variations.size - 1])
+}
+
+pub spec fn Award.service_days_on(self, today: Date) -> Int {
+  @service_days_after(
+    @variations.filter(each => each.agreed <= today).sorted_by(each => each.agreed)
+  )
+}
+
 // Applies the variations that were agreed by `today`, oldest first. Those of one date are applied
 // as they're listed.
 pub fn Award.terms_on(self, today: Date) -> Terms {
   claim result.days_allowed == @days_allowed_on(today)
+  claim result.service_days == @service_days_on(today)
 
   days_allowed = @deadline.day_number() - @starts.day_number() + 1
   var terms = Terms { amount: @amount, service_days: @service_days, days_allowed }
-  for variation in @variations.filter(each => each.agreed <= today).sorted_by(each => each.agreed) {
+  agreed = @variations.filter(each => each.agreed <= today).sorted_by(each => each.agreed)
+  for at, variation in agreed {
+    invariant terms.service_days == @service_days_after(agreed[..at])
+    invariant terms.days_allowed == days_allowed + agreed[..at].sum(each => each.extra_days else 0)
+
+    prove agreed[..at + 1][..at] == agreed[..at]
     if variation.amount is some(amount) { terms.amount = amount }
     if variation.service_days is some(days) { terms.service_days = days }
     if variation.extra_days is some(days) { terms.days_allowed += days }
   }
 
+  prove terms.service_days == @service_days_after(agreed)
   terms
 }
 

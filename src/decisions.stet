@@ -15,7 +15,7 @@ pub spec fn is_decision_day(awards: [Award], leave: [Leave], day: Int) -> Bool {
 
 // The service that's set for the award on `day`.
 pub spec fn service_on(award: Award, day: DayNumber) -> Int {
-  award.terms_on(Date.from_day_number(day)).service_days * 100
+  award.service_days_on(Date.from_day_number(day)) * 100
 }
 
 // Says that teaching on `day` isn't too late for the award, going by its deadline on `as_of`.
@@ -52,7 +52,6 @@ pub spec fn has_terms(periods: [Period], awards: [Award], leave: [Leave]) -> Boo
   has_awards(periods, awards.size) and every index, period in periods {
     every at, award in awards {
       has_days_of(period.accounts[at], award, leave, period.ends)
-        and award.terms_on(Date.from_day_number(period.ends)) returns _
         and period.accounts[at].required
           == if index + 1 < periods.size {
             min(service_on(award, period.ends), periods[index + 1].accounts[at].required)
@@ -113,7 +112,6 @@ fn period_to(awards: [Award], absences: Absences, ends: DayNumber) -> Period {
   claim result.ends == ends and result.accounts.size == awards.size
   claim every at, award in awards {
     has_days_of(result.accounts[at], award, absences.leave, ends)
-      and award.terms_on(Date.from_day_number(ends)) returns _
       and result.accounts[at].required == service_on(award, ends)
   }
 
@@ -173,8 +171,7 @@ fn decision_days(awards: [Award], leave: [Leave]) -> List<DayNumber> {
 
 fn account_on(award: Award, absences: Absences, day: DayNumber) -> Account {
   claim has_days_of(result, award, absences.leave, day)
-  claim award.terms_on(Date.from_day_number(day)) returns _
-    and result.required == service_on(award, day)
+  claim result.required == service_on(award, day)
 
   obligation = obligations.revise(award, absences, Date.from_day_number(day))
     else panic("a deadline is never later than it is today")
@@ -302,4 +299,66 @@ proof fn periods_are_nested(periods: [Period], awards: [Award], leave: [Leave], 
       today,
     )
   }
+}
+
+// Says that nothing was decided after `earlier`, up to and including `later`.
+pub spec fn is_quiet(
+  awards: [Award],
+  leave: [Leave],
+  earlier: DayNumber,
+  later: DayNumber,
+) -> Bool {
+  earlier <= later and every day in earlier + 1..=later { not is_decision_day(awards, leave, day) }
+}
+
+// So a period's terms, which are those of its last day, stood on every one of its days.
+pub proof fn terms_change_only_by_decisions(
+  awards: [Award],
+  leave: [Leave],
+  earlier: DayNumber,
+  later: DayNumber,
+  at: Int,
+) {
+  require is_quiet(awards, leave, earlier, later), 0 <= at < awards.size
+
+  claim service_on(awards[at], earlier) == service_on(awards[at], later)
+
+  claim every day: DayNumber {
+    is_in_time(awards[at], leave, day, earlier) == is_in_time(awards[at], leave, day, later)
+  } by {
+    same_days_are_used(
+      leave,
+      awards[at].starts.day_number(),
+      day - 1,
+      Date.from_day_number(earlier),
+      Date.from_day_number(later),
+    )
+  }
+
+  from = Date.from_day_number(earlier)
+  to = Date.from_day_number(later)
+  prove every each in awards[at].variations { (each.agreed <= from) == (each.agreed <= to) } by {
+    prove is_decision_day(awards, leave, each.agreed.day_number())
+  }
+
+  prove every away in leave { away.is_approved(from) == away.is_approved(to) } by {
+    prove if away.approved is some(made) { is_decision_day(awards, leave, made.day_number()) }
+  }
+
+  filter_same(awards[at].variations, each => each.agreed <= from, each => each.agreed <= to)
+}
+
+proof fn same_days_are_used(
+  leave: [Leave],
+  first: DayNumber,
+  last: Int,
+  earlier: Date,
+  later: Date,
+) {
+  require last <= calendar_end,
+    every away in leave { away.is_approved(earlier) == away.is_approved(later) }
+  decreases max(last - first + 1, 0)
+  claim days_used(leave, first, last, later) == days_used(leave, first, last, earlier)
+
+  if last >= first { same_days_are_used(leave, first, last - 1, earlier, later) }
 }

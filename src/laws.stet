@@ -3,9 +3,13 @@ import time { Date, DayNumber }
 import ./accounts {
   Account, Period, after_day, after_days, after_share, has_awards, is_nested, need, wanted,
 }
+import ./awards { Award }
 import ./deadlines { Absences, calendar_end, calendar_start }
-import ./decisions { periods_to, service_on }
-import ./history { History, Job }
+import ./decisions {
+  divides, has_days_of, has_terms, is_quiet, periods_to, service_on, terms_change_only_by_decisions,
+  is_in_time,
+}
+import ./history { History, Job, Leave }
 import ./obligations { Obligation }
 import ./promise { Graduate, Standing, assess, reports, revise_all, served_on }
 
@@ -69,6 +73,36 @@ pub proof fn credit_is_never_taken_back(
   claim if assess(graduate, earlier) returns before and assess(graduate, later) returns after {
     if before.awards[at].served.units >= kept { after.awards[at].served.units >= kept }
   }
+
+  absences = Absences(graduate.history.leave)
+  if assess(graduate, earlier) returns before
+      and assess(graduate, later) returns after
+      and periods_to(graduate.awards, absences, earlier) returns was
+      and periods_to(graduate.awards, absences, later) returns new {
+    last = earlier.day_number()
+    periods_carry_on(new, was, graduate.awards, absences.leave, last, later.day_number())
+    limits = new[was.size - 1].accounts
+    limit_is_kept(
+      new,
+      graduate.awards,
+      absences.leave,
+      last,
+      later.day_number(),
+      was.size - 1,
+      at,
+      kept,
+    )
+    prove every date: Date {
+      graduate.history.credit_on(date, later) >= graduate.history.credit_on(date, earlier)
+    } by {
+      acceptances_add_work(graduate.history, date, earlier, later)
+    }
+
+    days_stay_ahead(new, graduate.history, later, was, graduate.history, earlier, limits, last)
+    credit_only_grows(new, limits.size, graduate.history, last, later.day_number(), later, at)
+    prove before.awards[at].served.units == served_on(graduate, was, earlier)[at]
+    prove after.awards[at].served.units == served_on(graduate, new, later)[at]
+  }
 }
 
 // A payment that's recorded for a completed award shows it as paid off.
@@ -89,6 +123,18 @@ pub proof fn a_completed_award_stays_completed(
       after.awards[at].status == (if is_paid { :paid_off } else { :completed })
         and after.awards[at].price == 0
     }
+  }
+
+  award = graduate.awards[at]
+  required = service_on(award, later.day_number())
+  service_only_falls(award, earlier.day_number(), later.day_number())
+  prove service_on(award, earlier.day_number()) >= required
+  if assess(graduate, earlier) returns before {
+    prove if before.awards[at].status == :completed {
+      before.awards[at].served.units == service_on(award, earlier.day_number())
+    }
+
+    credit_is_never_taken_back(graduate, earlier, later, at, required)
   }
 }
 
@@ -302,15 +348,18 @@ spec fn is_ahead(ahead: [Int], behind: [Int], limits: [Account]) -> Bool {
     and every at in 0..ahead.size { ahead[at] >= min(behind[at], limits[at].required) }
 }
 
-// Up to `last`, the new accounts are open on the same days as the old, and they need the same
-// service unless `limits` cut it.
+// Up to `last`, the two are open on the same days. They need the same service, unless `limit` cuts
+// it.
+spec fn is_same_account(new: Account, was: Account, limit: Int, last: Int) -> Bool {
+  new.first_day == was.first_day
+    and new.required == min(was.required, limit)
+    and max(min(new.last_day, last), new.first_day - 1)
+      == max(min(was.last_day, last), was.first_day - 1)
+}
+
 spec fn has_same_terms(new: [Account], was: [Account], limits: [Account], last: Int) -> Bool {
-  new.size == was.size == limits.size and every at in 0..new.size {
-    new[at].first_day == was[at].first_day
-      and new[at].required == min(was[at].required, limits[at].required)
-      and max(min(new[at].last_day, last), new[at].first_day - 1)
-        == max(min(was[at].last_day, last), was[at].first_day - 1)
-  }
+  new.size == was.size == limits.size
+    and every at in 0..new.size { is_same_account(new[at], was[at], limits[at].required, last) }
 }
 
 // Says that `new` begins with the periods of `was`, as far as the days up to `last` can tell.
@@ -487,4 +536,267 @@ proof fn lower_prices_add_up_to_less(lower: [Standing], higher: [Standing]) {
   require lower.size == higher.size,
     every at in 0..lower.size { lower[at].price <= higher[at].price }
   claim lower.sum(award => award.price.units) <= higher.sum(award => award.price.units)
+}
+
+proof fn acceptances_add_work(history: History, date: Date, earlier: Date, later: Date) {
+  require earlier <= later
+  claim history.workload_on(date, earlier) <= history.workload_on(date, later)
+}
+
+proof fn credit_only_grows(
+  periods: [Period],
+  count: Int,
+  history: History,
+  earlier: Int,
+  later: Int,
+  today: Date,
+  at: Int,
+) {
+  require is_nested(periods, count),
+    0 <= at < count,
+    calendar_start <= earlier <= later <= calendar_end
+  decreases later - earlier
+  claim after_days(periods, count, history, earlier, today)[at]
+    <= after_days(periods, count, history, later, today)[at]
+
+  if earlier < later {
+    credit_only_grows(periods, count, history, earlier, later - 1, today, at)
+    only_needed_credit_is_used(
+      after_days(periods, count, history, later - 1, today),
+      periods,
+      periods.size,
+      later,
+      history.credit_on(Date.from_day_number(later), today),
+    )
+  }
+}
+
+proof fn service_only_falls(award: Award, earlier: DayNumber, later: DayNumber) {
+  require earlier <= later,
+    every day in earlier..later { service_on(award, day + 1) <= service_on(award, day) }
+  decreases later - earlier
+  claim every day in earlier..=later { service_on(award, day) >= service_on(award, later) }
+
+  if earlier < later { service_only_falls(award, earlier + 1, later) }
+}
+
+proof fn ends_agree(
+  new: [DayNumber],
+  was: [DayNumber],
+  awards: [Award],
+  leave: [Leave],
+  earlier: DayNumber,
+  later: DayNumber,
+  count: Int,
+) {
+  require earlier <= later,
+    divides(was, awards, leave, earlier),
+    divides(new, awards, leave, later),
+    0 <= count < was.size
+  decreases count
+  claim count < new.size and every index in 0..count { new[index] == was[index] }
+
+  if count > 0 {
+    ends_agree(new, was, awards, leave, earlier, later, count - 1)
+    prove was[count - 1] < earlier and was.has(was[count - 1])
+    prove new.has(was[count - 1])
+    prove new[count - 1] <= was[count - 1]
+    prove new.has(new[count - 1])
+    prove was.has(new[count - 1])
+    prove new[count - 1] == was[count - 1]
+  }
+}
+
+// The period that ended with the earlier statement runs on until the next decision.
+proof fn last_period_runs_on(
+  new: [DayNumber],
+  was: [DayNumber],
+  awards: [Award],
+  leave: [Leave],
+  earlier: DayNumber,
+  later: DayNumber,
+) {
+  require earlier <= later, divides(was, awards, leave, earlier), divides(new, awards, leave, later)
+  claim 0 < was.size <= new.size
+    and was[was.size - 1] == earlier
+    and every index in 0..was.size - 1 { new[index] == was[index] }
+  claim is_quiet(awards, leave, earlier, new[was.size - 1])
+
+  end = was.size - 1
+  ends_agree(new, was, awards, leave, earlier, later, end)
+  prove new.has(new[end]) and new[end] <= later
+  prove if new[end] < earlier { was.has(new[end]) }
+  prove new[end] >= earlier
+  prove every day in earlier + 1..=new[end] {
+    not decisions.is_decision_day(awards, leave, day)
+  } by {
+    prove not new.has(day - 1)
+  }
+}
+
+proof fn same_days_count(
+  new: Account,
+  was: Account,
+  award: Award,
+  leave: [Leave],
+  earlier: DayNumber,
+  later: DayNumber,
+  last: Int,
+) {
+  require has_days_of(was, award, leave, earlier),
+    has_days_of(new, award, leave, later),
+    last <= earlier <= later
+  require every day: DayNumber {
+    is_in_time(award, leave, day, earlier) == is_in_time(award, leave, day, later)
+  }
+
+  claim new.first_day == was.first_day
+  claim max(min(new.last_day, last), new.first_day - 1)
+    == max(min(was.last_day, last), was.first_day - 1)
+
+  day = max(min(new.last_day, was.last_day) + 1, was.first_day)
+  prove if day <= last {
+    (day <= was.last_day) == is_in_time(award, leave, day, earlier)
+      and (day <= new.last_day) == is_in_time(award, leave, day, later)
+  }
+}
+
+proof fn cuts_reach_back(
+  new: [Period],
+  was: [Period],
+  awards: [Award],
+  leave: [Leave],
+  index: Int,
+  at: Int,
+) {
+  require has_terms(new, awards, leave),
+    has_terms(was, awards, leave),
+    0 <= index < was.size <= new.size,
+    0 <= at < awards.size
+  require every each in 0..was.size {
+    service_on(awards[at], new[each].ends) == service_on(awards[at], was[each].ends)
+  }
+
+  decreases was.size - index
+  claim new[index].accounts[at].required
+    == min(was[index].accounts[at].required, new[was.size - 1].accounts[at].required)
+
+  if index + 1 < was.size { cuts_reach_back(new, was, awards, leave, index + 1, at) }
+}
+
+proof fn periods_carry_on(
+  new: [Period],
+  was: [Period],
+  awards: [Award],
+  leave: [Leave],
+  earlier: DayNumber,
+  later: DayNumber,
+) {
+  require earlier <= later, has_terms(new, awards, leave), has_terms(was, awards, leave)
+  require divides(was.map(period => period.ends), awards, leave, earlier),
+    divides(new.map(period => period.ends), awards, leave, later)
+  claim 0 < was.size <= new.size and new[was.size - 1].ends >= earlier
+  claim carries_on(new, was, new[was.size - 1].accounts, earlier)
+
+  last_period_runs_on(
+    new.map(period => period.ends),
+    was.map(period => period.ends),
+    awards,
+    leave,
+    earlier,
+    later,
+  )
+  prove every index in 0..was.size {
+    min(new[index].ends, earlier) == min(was[index].ends, earlier)
+      and is_quiet(awards, leave, was[index].ends, new[index].ends)
+  } by {
+    prove new.map(period => period.ends)[index] == new[index].ends
+      and was.map(period => period.ends)[index] == was[index].ends
+  }
+
+  prove every at in 0..awards.size {
+    every index in 0..was.size {
+      service_on(awards[at], new[index].ends) == service_on(awards[at], was[index].ends)
+    }
+  } by {
+    terms_change_only_by_decisions(awards, leave, was[index].ends, new[index].ends, at)
+  }
+
+  prove every index in 0..was.size {
+    has_same_terms(
+      new[index].accounts,
+      was[index].accounts,
+      new[was.size - 1].accounts,
+      min(was[index].ends, earlier),
+    )
+  } by {
+    period_carries_on(new, was, awards, leave, index, min(was[index].ends, earlier))
+  }
+}
+
+proof fn period_carries_on(
+  new: [Period],
+  was: [Period],
+  awards: [Award],
+  leave: [Leave],
+  index: Int,
+  last: Int,
+) {
+  require has_terms(new, awards, leave),
+    has_terms(was, awards, leave),
+    0 <= index < was.size <= new.size
+  require last <= was[index].ends, is_quiet(awards, leave, was[index].ends, new[index].ends)
+  require every at in 0..awards.size {
+    every each in 0..was.size {
+      service_on(awards[at], new[each].ends) == service_on(awards[at], was[each].ends)
+    }
+  }
+
+  claim has_same_terms(new[index].accounts, was[index].accounts, new[was.size - 1].accounts, last)
+
+  prove every at in 0..awards.size {
+    is_same_account(
+      new[index].accounts[at],
+      was[index].accounts[at],
+      new[was.size - 1].accounts[at].required,
+      last,
+    )
+  } by {
+    cuts_reach_back(new, was, awards, leave, index, at)
+    terms_change_only_by_decisions(awards, leave, was[index].ends, new[index].ends, at)
+    same_days_count(
+      new[index].accounts[at],
+      was[index].accounts[at],
+      awards[at],
+      leave,
+      was[index].ends,
+      new[index].ends,
+      last,
+    )
+  }
+}
+
+proof fn limit_is_kept(
+  periods: [Period],
+  awards: [Award],
+  leave: [Leave],
+  earlier: DayNumber,
+  later: DayNumber,
+  index: Int,
+  at: Int,
+  kept: Int,
+) {
+  require has_terms(periods, awards, leave),
+    divides(periods.map(period => period.ends), awards, leave, later)
+  require 0 <= index < periods.size, 0 <= at < awards.size, periods[index].ends >= earlier
+  require every day in earlier..=later { service_on(awards[at], day) >= kept }
+  decreases periods.size - index
+  claim periods[index].accounts[at].required >= kept
+
+  prove periods.map(period => period.ends)[index] <= later
+
+  if index + 1 < periods.size {
+    prove periods.map(period => period.ends)[index] < periods.map(period => period.ends)[index + 1]
+    limit_is_kept(periods, awards, leave, earlier, later, index + 1, at, kept)
+  }
 }

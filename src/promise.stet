@@ -141,6 +141,8 @@ pub spec fn reports(award: Standing, obligation: Obligation, served: Int) -> Boo
   award.deadline.day_number() == obligation.deadline
     and award.served.units == served
     and 0 <= served <= required
+    and (award.status == :paid_off) == (obligation.paid_off is not none)
+    and (award.status == :completed) == (obligation.paid_off is none and served == required)
     and award.remaining.units == (if obligation.paid_off is none { required - served } else { 0 })
     and award.price.units == obligation.terms.amount.units * award.remaining.units / required
 }
