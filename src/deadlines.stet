@@ -52,7 +52,6 @@ pub fn last_day(
 
   var next: Int = first, left = days_allowed
   for at, away in absences.leave {
-    invariant next >= first and next <= calendar_end + 1 and left >= 1
     invariant days_used(absences.leave, first, next - 1, today) == days_allowed - left
     invariant every earlier in absences.leave[..at] {
       if earlier.is_approved(today) { earlier.to.day_number() < next }
@@ -60,10 +59,7 @@ pub fn last_day(
 
     if not away.is_approved(today) or away.to.day_number() < next { continue }
     days_before = max(away.from.day_number() - next, 0)
-    if days_before >= left {
-      proof days_between_leave_are_used(absences.leave, first, next, next + left - 1, today)
-      break
-    }
+    if days_before >= left { break }
 
     proof days_between_leave_are_used(absences.leave, first, next, next + days_before - 1, today)
     proof leave_uses_no_days(

@@ -137,7 +137,6 @@ fn period_ends(awards: [Award], leave: [Leave], today: Date) -> List<DayNumber> 
   ends.sort()
   ends.dedup()
   prove every end: DayNumber { ends.has(end) == unsorted.has(end) }
-  prove ends.has(today.day_number()) and every end in ends { end <= today.day_number() }
   ends
 }
 
@@ -160,9 +159,7 @@ fn decision_days(awards: [Award], leave: [Leave]) -> List<DayNumber> {
     }
   }
 
-  for at, away in leave {
-    invariant every day: DayNumber { days.has(day) == is_decision_day(awards, leave[..at], day) }
-
+  for away in leave {
     if away.approved is some(date) { days.push(date.day_number()) }
   }
 
@@ -244,9 +241,6 @@ proof fn days_stay_open(
     Date.from_day_number(today),
   )
   extensions_add_up(award, Date.from_day_number(ends), Date.from_day_number(today))
-  prove if day >= account.first_day {
-    is_in_time(award, leave, day, ends) and is_in_time(award, leave, day, today)
-  }
 }
 
 pub proof fn service_only_rises(
@@ -273,13 +267,7 @@ proof fn periods_are_nested(periods: [Period], awards: [Award], leave: [Leave], 
     has_terms(periods, awards, leave)
   claim is_nested(periods, awards.size)
 
-  prove periods.size > 0
-
   latest = periods[periods.size - 1]
-  prove latest.ends == today
-  prove every index in 0..periods.size { periods[index].ends <= today } by {
-    prove periods.map(period => period.ends)[index] <= today
-  }
 
   prove every index in 0..periods.size {
     every at in 0..awards.size {

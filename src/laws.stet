@@ -158,7 +158,6 @@ pub proof fn more_service_never_raises_a_price(more: Graduate, less: Graduate, t
       and revise_all(more.awards, Absences(more.history.leave), today) returns revised
       and periods_to(more.awards, Absences(more.history.leave), today) returns periods {
     latest = periods[periods.size - 1].accounts
-    prove carries_on(periods, periods, latest, today.day_number())
     days_stay_ahead(
       periods,
       more.history,
@@ -184,8 +183,6 @@ pub proof fn more_service_never_raises_a_price(more: Graduate, less: Graduate, t
         behind[at],
       )
     }
-
-    lower_prices_add_up_to_less(lower.awards, higher.awards)
   }
 }
 
@@ -281,7 +278,6 @@ proof fn only_needed_credit_is_used(
 
   if count > 0 {
     only_needed_credit_is_used(served, periods, count - 1, day, credit)
-    prove periods[..count][..count - 1] == periods[..count - 1]
   }
 }
 
@@ -309,7 +305,6 @@ proof fn day_is_shared_out(served: [Int], periods: [Period], day: Int, credit: I
 
   earlier = periods[..periods.size - 1]
   periods_share_what_is_left(served, periods, day, credit)
-  periods_share_what_is_left(served, earlier, day, credit)
   only_needed_credit_is_used(served, periods, periods.size - 1, day, credit)
   used_credit_is_no_longer_wanted(
     periods[periods.size - 1].accounts,
@@ -417,12 +412,6 @@ proof fn share_stays_ahead(
     day <= last,
     more >= less
   claim is_ahead(after_share(ahead, new, day, more), after_share(behind, was, day, less), limits)
-
-  prove every at in 0..limits.size {
-    wanted(new[..at], ahead, day) <= wanted(was[..at], behind, day)
-  } by {
-    less_is_wanted(ahead, new, behind, was, limits, day, last, at)
-  }
 }
 
 // Any periods that `new` has beyond those of `was` only add to what the awards have.
@@ -454,8 +443,6 @@ proof fn day_stays_ahead(
     day_stays_ahead(ahead, new[..end], more, behind, was[..end], less, limits, day, last)
     periods_share_what_is_left(ahead, new, day, more)
     periods_share_what_is_left(behind, was, day, less)
-    periods_share_what_is_left(ahead, new[..end], day, more)
-    periods_share_what_is_left(behind, was[..end], day, less)
     if day <= was[end].ends {
       now_ahead = after_day(ahead, new[..end], day, more)
       now_behind = after_day(behind, was[..end], day, less)
@@ -532,12 +519,6 @@ proof fn more_served_costs_no_more(
   claim lower.price <= higher.price
 }
 
-proof fn lower_prices_add_up_to_less(lower: [Standing], higher: [Standing]) {
-  require lower.size == higher.size,
-    every at in 0..lower.size { lower[at].price <= higher[at].price }
-  claim lower.sum(award => award.price.units) <= higher.sum(award => award.price.units)
-}
-
 proof fn acceptances_add_work(history: History, date: Date, earlier: Date, later: Date) {
   require earlier <= later
   claim history.workload_on(date, earlier) <= history.workload_on(date, later)
@@ -599,11 +580,7 @@ proof fn ends_agree(
   if count > 0 {
     ends_agree(new, was, awards, leave, earlier, later, count - 1)
     prove was[count - 1] < earlier and was.has(was[count - 1])
-    prove new.has(was[count - 1])
-    prove new[count - 1] <= was[count - 1]
     prove new.has(new[count - 1])
-    prove was.has(new[count - 1])
-    prove new[count - 1] == was[count - 1]
   }
 }
 
@@ -624,14 +601,6 @@ proof fn last_period_runs_on(
 
   end = was.size - 1
   ends_agree(new, was, awards, leave, earlier, later, end)
-  prove new.has(new[end]) and new[end] <= later
-  prove if new[end] < earlier { was.has(new[end]) }
-  prove new[end] >= earlier
-  prove every day in earlier + 1..=new[end] {
-    not decisions.is_decision_day(awards, leave, day)
-  } by {
-    prove not new.has(day - 1)
-  }
 }
 
 proof fn same_days_count(
@@ -706,13 +675,6 @@ proof fn periods_carry_on(
     earlier,
     later,
   )
-  prove every index in 0..was.size {
-    min(new[index].ends, earlier) == min(was[index].ends, earlier)
-      and is_quiet(awards, leave, was[index].ends, new[index].ends)
-  } by {
-    prove new.map(period => period.ends)[index] == new[index].ends
-      and was.map(period => period.ends)[index] == was[index].ends
-  }
 
   prove every at in 0..awards.size {
     every index in 0..was.size {
@@ -793,10 +755,7 @@ proof fn limit_is_kept(
   decreases periods.size - index
   claim periods[index].accounts[at].required >= kept
 
-  prove periods.map(period => period.ends)[index] <= later
-
   if index + 1 < periods.size {
-    prove periods.map(period => period.ends)[index] < periods.map(period => period.ends)[index + 1]
     limit_is_kept(periods, awards, leave, earlier, later, index + 1, at, kept)
   }
 }
