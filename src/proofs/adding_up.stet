@@ -1,0 +1,137 @@
+// Lemmas that add up what a day's credit gives to the awards.
+part of laws
+
+proof fn credit_is_shared_out(
+  served: [Int],
+  accounts: [Account],
+  day: Int,
+  credit: Int,
+  count: Int,
+) {
+  require accounts.size == served.size, credit >= 0, 0 <= count <= served.size
+  decreases count
+  claim after_share(served, accounts, day, credit)[..count].sum() - served[..count].sum()
+    == min(credit, wanted(accounts[..count], served, day))
+
+  if count > 0 {
+    credit_is_shared_out(served, accounts, day, credit, count - 1)
+  }
+}
+
+// The credit that's left of a day once these periods have shared it out.
+spec fn left_by(periods: [Period], served: [Int], day: Int, credit: Int) -> Int {
+  require has_awards(periods, served.size)
+
+  credit - (after_day(served, periods, day, credit).sum() - served.sum())
+}
+
+proof fn periods_share_what_is_left(served: [Int], periods: [Period], day: Int, credit: Int) {
+  require has_awards(periods, served.size), credit >= 0
+  claim 0 <= left_by(periods, served, day, credit) <= credit
+  claim if periods.last() is some(last) {
+    earlier = periods[..periods.size - 1]
+    used = if day <= last.ends {
+      wanted(last.accounts, after_day(served, earlier, day, credit), day)
+    } else {
+      0
+    }
+
+    left_by(periods, served, day, credit) == max(left_by(earlier, served, day, credit) - used, 0)
+  }
+
+  if periods.last() is some(last) {
+    earlier = periods[..periods.size - 1]
+    periods_share_what_is_left(served, earlier, day, credit)
+    credit_is_shared_out(
+      after_day(served, earlier, day, credit),
+      last.accounts,
+      day,
+      left_by(earlier, served, day, credit),
+      served.size,
+    )
+  }
+}
+
+// Says that each account has gone from `before` to `after` on credit that it could use on `day`.
+spec fn has_used(accounts: [Account], before: [Int], after: [Int], day: Int) -> Bool {
+  accounts.size == before.size == after.size and every at in 0..accounts.size {
+    0 <= after[at] - before[at] <= need(accounts[at], before[at], day)
+  }
+}
+
+proof fn only_needed_credit_is_used(
+  served: [Int],
+  periods: [Period],
+  count: Int,
+  day: Int,
+  credit: Int,
+) {
+  require is_nested(periods, served.size), 0 <= count <= periods.size
+  decreases count
+  claim has_used(
+    periods[periods.size - 1].accounts,
+    served,
+    after_day(served, periods[..count], day, credit),
+    day,
+  )
+
+  if count > 0 {
+    only_needed_credit_is_used(served, periods, count - 1, day, credit)
+  }
+}
+
+proof fn used_credit_is_no_longer_wanted(
+  accounts: [Account],
+  before: [Int],
+  after: [Int],
+  day: Int,
+  count: Int,
+) {
+  require has_used(accounts, before, after, day), 0 <= count <= accounts.size
+  decreases count
+  claim wanted(accounts[..count], before, day) - wanted(accounts[..count], after, day)
+    == after[..count].sum() - before[..count].sum()
+
+  if count > 0 {
+    used_credit_is_no_longer_wanted(accounts, before, after, day, count - 1)
+  }
+}
+
+proof fn day_is_shared_out(served: [Int], periods: [Period], day: Int, credit: Int) {
+  require is_nested(periods, served.size), day <= periods[periods.size - 1].ends, credit >= 0
+  claim after_day(served, periods, day, credit).sum() - served.sum()
+    == min(credit, wanted(periods[periods.size - 1].accounts, served, day))
+
+  earlier = periods[..periods.size - 1]
+  periods_share_what_is_left(served, periods, day, credit)
+  only_needed_credit_is_used(served, periods, periods.size - 1, day, credit)
+  used_credit_is_no_longer_wanted(
+    periods[periods.size - 1].accounts,
+    served,
+    after_day(served, earlier, day, credit),
+    day,
+    served.size,
+  )
+}
+
+proof fn days_add_up(periods: [Period], count: Int, history: History, last: Int, today: Date) {
+  require last <= calendar_end, count >= 0, has_awards(periods, count)
+  decreases max(last - calendar_start + 1, 0)
+  claim after_days(periods, count, history, last, today).sum() <= earned_by(history, last, today)
+
+  if last >= calendar_start {
+    days_add_up(periods, count, history, last - 1, today)
+    periods_share_what_is_left(
+      after_days(periods, count, history, last - 1, today),
+      periods,
+      last,
+      history.credit_on(Date.from_day_number(last), today),
+    )
+  }
+}
+
+proof fn served_adds_up(awards: [Standing], served: [Int]) {
+  require awards.size == served.size,
+    every at in 0..awards.size { awards[at].served.units == served[at] }
+  claim awards.sum(award => award.served.units) == served.sum()
+}

@@ -1,0 +1,243 @@
+// Lemmas that show that a later statement's periods carry on from an earlier one's.
+part of laws
+
+proof fn acceptances_add_work(history: History, date: Date, earlier: Date, later: Date) {
+  require earlier <= later
+  claim history.workload_on(date, earlier) <= history.workload_on(date, later)
+}
+
+proof fn credit_only_grows(
+  periods: [Period],
+  count: Int,
+  history: History,
+  earlier: Int,
+  later: Int,
+  today: Date,
+  at: Int,
+) {
+  require is_nested(periods, count),
+    0 <= at < count,
+    calendar_start <= earlier <= later <= calendar_end
+  decreases later - earlier
+  claim after_days(periods, count, history, earlier, today)[at]
+    <= after_days(periods, count, history, later, today)[at]
+
+  if earlier < later {
+    credit_only_grows(periods, count, history, earlier, later - 1, today, at)
+    only_needed_credit_is_used(
+      after_days(periods, count, history, later - 1, today),
+      periods,
+      periods.size,
+      later,
+      history.credit_on(Date.from_day_number(later), today),
+    )
+  }
+}
+
+proof fn service_only_falls(award: Award, earlier: DayNumber, later: DayNumber) {
+  require earlier <= later,
+    every day in earlier..later { service_on(award, day + 1) <= service_on(award, day) }
+  decreases later - earlier
+  claim every day in earlier..=later { service_on(award, day) >= service_on(award, later) }
+
+  if earlier < later { service_only_falls(award, earlier + 1, later) }
+}
+
+proof fn ends_agree(
+  new: [DayNumber],
+  was: [DayNumber],
+  awards: [Award],
+  leave: [Leave],
+  earlier: DayNumber,
+  later: DayNumber,
+  count: Int,
+) {
+  require earlier <= later,
+    divides(was, awards, leave, earlier),
+    divides(new, awards, leave, later),
+    0 <= count < was.size
+  decreases count
+  claim count < new.size and every index in 0..count { new[index] == was[index] }
+
+  if count > 0 {
+    ends_agree(new, was, awards, leave, earlier, later, count - 1)
+    prove was[count - 1] < earlier and was.has(was[count - 1])
+    prove new.has(new[count - 1])
+  }
+}
+
+// The period that ended with the earlier statement runs on until the next decision.
+proof fn last_period_runs_on(
+  new: [DayNumber],
+  was: [DayNumber],
+  awards: [Award],
+  leave: [Leave],
+  earlier: DayNumber,
+  later: DayNumber,
+) {
+  require earlier <= later, divides(was, awards, leave, earlier), divides(new, awards, leave, later)
+  claim 0 < was.size <= new.size
+    and was[was.size - 1] == earlier
+    and every index in 0..was.size - 1 { new[index] == was[index] }
+  claim is_quiet(awards, leave, earlier, new[was.size - 1])
+
+  end = was.size - 1
+  ends_agree(new, was, awards, leave, earlier, later, end)
+}
+
+proof fn same_days_count(
+  new: Account,
+  was: Account,
+  award: Award,
+  leave: [Leave],
+  earlier: DayNumber,
+  later: DayNumber,
+  last: Int,
+) {
+  require has_days_of(was, award, leave, earlier),
+    has_days_of(new, award, leave, later),
+    last <= earlier <= later
+  require every day: DayNumber {
+    is_in_time(award, leave, day, earlier) == is_in_time(award, leave, day, later)
+  }
+
+  claim new.first_day == was.first_day
+  claim max(min(new.last_day, last), new.first_day - 1)
+    == max(min(was.last_day, last), was.first_day - 1)
+
+  day = max(min(new.last_day, was.last_day) + 1, was.first_day)
+  prove if day <= last {
+    (day <= was.last_day) == is_in_time(award, leave, day, earlier)
+      and (day <= new.last_day) == is_in_time(award, leave, day, later)
+  }
+}
+
+proof fn cuts_reach_back(
+  new: [Period],
+  was: [Period],
+  awards: [Award],
+  leave: [Leave],
+  index: Int,
+  at: Int,
+) {
+  require has_terms(new, awards, leave),
+    has_terms(was, awards, leave),
+    0 <= index < was.size <= new.size,
+    0 <= at < awards.size
+  require every each in 0..was.size {
+    service_on(awards[at], new[each].ends) == service_on(awards[at], was[each].ends)
+  }
+
+  decreases was.size - index
+  claim new[index].accounts[at].required
+    == min(was[index].accounts[at].required, new[was.size - 1].accounts[at].required)
+
+  if index + 1 < was.size { cuts_reach_back(new, was, awards, leave, index + 1, at) }
+}
+
+proof fn periods_carry_on(
+  new: [Period],
+  was: [Period],
+  awards: [Award],
+  leave: [Leave],
+  earlier: DayNumber,
+  later: DayNumber,
+) {
+  require earlier <= later, has_terms(new, awards, leave), has_terms(was, awards, leave)
+  require divides(was.map(period => period.ends), awards, leave, earlier),
+    divides(new.map(period => period.ends), awards, leave, later)
+  claim 0 < was.size <= new.size and new[was.size - 1].ends >= earlier
+  claim carries_on(new, was, new[was.size - 1].accounts, earlier)
+
+  last_period_runs_on(
+    new.map(period => period.ends),
+    was.map(period => period.ends),
+    awards,
+    leave,
+    earlier,
+    later,
+  )
+
+  prove every at in 0..awards.size {
+    every index in 0..was.size {
+      service_on(awards[at], new[index].ends) == service_on(awards[at], was[index].ends)
+    }
+  } by {
+    terms_change_only_by_decisions(awards, leave, was[index].ends, new[index].ends, at)
+  }
+
+  prove every index in 0..was.size {
+    has_same_terms(
+      new[index].accounts,
+      was[index].accounts,
+      new[was.size - 1].accounts,
+      min(was[index].ends, earlier),
+    )
+  } by {
+    period_carries_on(new, was, awards, leave, index, min(was[index].ends, earlier))
+  }
+}
+
+proof fn period_carries_on(
+  new: [Period],
+  was: [Period],
+  awards: [Award],
+  leave: [Leave],
+  index: Int,
+  last: Int,
+) {
+  require has_terms(new, awards, leave),
+    has_terms(was, awards, leave),
+    0 <= index < was.size <= new.size
+  require last <= was[index].ends, is_quiet(awards, leave, was[index].ends, new[index].ends)
+  require every at in 0..awards.size {
+    every each in 0..was.size {
+      service_on(awards[at], new[each].ends) == service_on(awards[at], was[each].ends)
+    }
+  }
+
+  claim has_same_terms(new[index].accounts, was[index].accounts, new[was.size - 1].accounts, last)
+
+  prove every at in 0..awards.size {
+    is_same_account(
+      new[index].accounts[at],
+      was[index].accounts[at],
+      new[was.size - 1].accounts[at].required,
+      last,
+    )
+  } by {
+    cuts_reach_back(new, was, awards, leave, index, at)
+    terms_change_only_by_decisions(awards, leave, was[index].ends, new[index].ends, at)
+    same_days_count(
+      new[index].accounts[at],
+      was[index].accounts[at],
+      awards[at],
+      leave,
+      was[index].ends,
+      new[index].ends,
+      last,
+    )
+  }
+}
+
+proof fn limit_is_kept(
+  periods: [Period],
+  awards: [Award],
+  leave: [Leave],
+  earlier: DayNumber,
+  later: DayNumber,
+  index: Int,
+  at: Int,
+  kept: Int,
+) {
+  require has_terms(periods, awards, leave),
+    divides(periods.map(period => period.ends), awards, leave, later)
+  require 0 <= index < periods.size, 0 <= at < awards.size, periods[index].ends >= earlier
+  require every day in earlier..=later { service_on(awards[at], day) >= kept }
+  decreases periods.size - index
+  claim periods[index].accounts[at].required >= kept
+
+  if index + 1 < periods.size {
+    limit_is_kept(periods, awards, leave, earlier, later, index + 1, at, kept)
+  }
+}
