@@ -2,7 +2,7 @@
 import ./awards { Award, Payment, Variation }
 import ./fixtures { award, date, history_of, kura_job, other_job, unapproved_leave }
 import ./history { Job, Leave }
-import ./promise { Graduate, assess }
+import ./promise { Days, Graduate, assess }
 import ./report
 
 fn tohu() -> Award { award("Tohu", 6_000, 730, "2022-01-01", "2023-12-31") }
@@ -172,4 +172,42 @@ test "a rise doesn't take back the surplus that a cut passed on" {
     Price of settling now: $400.00
 
     """
+}
+
+fn served(today: Str, awards: [Award], jobs: [Job]) -> List<Days> {
+  statement = assess(Graduate { awards, history: history_of(jobs) }, date(today))
+  statement.awards.map(award => award.served)
+}
+
+test "decisions of one date share what's left in the listed order" {
+  extension = Variation { agreed: date("2024-06-01"), extra_days: 335 }
+  late = Award { ..award("Tohu", 1_000, 10, "2024-01-01", "2024-01-31"), variations: [extension] }
+  expect served("2024-06-01", [late, late], [kura_job("2024-03-01", "2024-03-14")]) == [10, 4]
+}
+
+test "a cut that's undone on its own date passes nothing on" {
+  cut = Variation { agreed: date("2025-03-01"), service_days: 1 }
+  undone = Award { ..tohu(), variations: [cut, Variation { ..cut, service_days: 730 }] }
+  expect served("2025-03-01", [undone, rumaki()], [kura_job("2023-01-01", "2023-12-31")])
+    == [365, 0]
+}
+
+test "a decision may be on the calendar's first or last day" {
+  (agreed, starts, today, expected) = each(
+    ("0000-01-01", "0000-01-01", "0000-01-03", 3),
+    ("9999-12-31", "9999-12-29", "9999-12-31", 2),
+  )
+  extension = Variation { agreed: date(agreed), extra_days: 2 }
+  first = Award { ..award("Tohu", 1, 3, starts, starts), variations: [extension] }
+  result = served(today, [first, award("Rumaki", 1, 3, starts, today)], [kura_job(starts, none)])
+  expect result.map(days => days.units) == [expected * 100, 300 - expected * 100]
+}
+
+test "a payment for a completed award shows it as paid off, and overpaid" {
+  paid = Award { ..rumaki(), paid_off: Payment { on: date("2025-01-15"), amount: 100 } }
+  graduate = Graduate { awards: [paid], history: history_of([kura_job("2023-01-01", none)]) }
+  expect assess(graduate, date("2025-01-14")).awards[0].status == :completed
+
+  after = assess(graduate, date("2025-01-15")).awards[0]
+  expect after.status == :paid_off and after.price == 0 and after.overpaid == 100
 }

@@ -33,6 +33,16 @@ def test_relief_teacher():
     assert statement["awards"][-1]["deadline"] == str(days[-1] + timedelta(1_500)), statement
 
 
+def test_many_late_decisions():
+    # Each of 1,500 days of leave is approved on a date of its own, after all the teaching. Together
+    # they let the first award reach 1,500 more days, but the others have had 950 of those.
+    days = [date(1990, 1, 1) + timedelta(n) for n in range(15_000)]
+    leave = [{"from": days[n], "to": days[n], "approved": days[-1 - n]} for n in range(1_500)]
+    awards = [award(5_000, days[0], days[1_999])] + [award(50, days[0], days[-1])] * 19
+    statement = assess(awards, [job(days[0], days[13_000], 100)], leave, days[-1])
+    assert [each["served"] for each in statement["awards"]] == [500 + 550] + [50] * 19, statement
+
+
 def test_whole_calendar():
     first, last = "0000-01-01", "9999-12-31"
     statement = assess([award(3_652_425, first, last)], [job(first, None, 100)], [], last)
@@ -40,4 +50,5 @@ def test_whole_calendar():
 
 
 test_relief_teacher()
+test_many_late_decisions()
 test_whole_calendar()
