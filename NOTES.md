@@ -7,7 +7,7 @@
 1. A day's work never earns me more than one day of credit, across all my jobs and awards.
 2. My approved leave earns no credit, and doesn't use up my deadline.
 3. More qualifying service never raises the price of any of my awards.
-4. Once I've completed an award or paid it off, I owe nothing on it.
+4. I owe nothing on an award that's completed or paid off.
 5. Each day goes first to my awards in order, by their deadlines and service as they stood on that day, and no credit is lost while an open award still needs it.
 6. I'm never asked for more than the share of an award that I haven't served.
 7. No later decision takes credit from one of my awards to give to another, except the surplus from a cut in its own service.

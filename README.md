@@ -58,15 +58,17 @@ An award is `completed`, `paid_off`, `on_track`, `behind` (the recorded jobs won
 [NOTES.md](NOTES.md) has the rest of the rules, and a question for the trust.
 
 ## What's proved
-These hold for every statement that `assess` returns. The claims are beside the code, and in src/laws.stet.
-- A day earns its qualifying workload, up to one day, and adds no more than that across all the awards. It goes to the open awards in order, and none is lost while one of them needs it.
+These hold for every statement that `assess` returns. The claims are beside the code, and in src/laws.stet, and their lemmas are in src/proofs.
+- A day earns its qualifying workload, up to one day, and adds no more than that across all the awards. It's shared as "How a day is shared" says, and none is lost while an open award needs it.
+- Of two statements of one record, the later never shows less served on an award, unless its own service was cut in between. Then it keeps at least the lowest total that it was cut to, or what it had if that's less.
+- An award that's completed is completed on every later statement of that record, unless a variation raises its own service. If a payment is recorded for it, it reads as paid off.
 - Approved leave earns nothing. A deadline gives exactly the time that was signed for and added since, not counting approved leave.
 - With the same awards and leave, more qualifying work never raises any award's price, or the total. That includes adding a job and accepting a past one.
 - An award that's completed or paid off has no service remaining, and costs nothing.
 - A price is the unserved share of the amount, rounded down, and the totals are the sums of the awards' figures.
 
 ## What's only tested
-- Finishing dates, the choice among on track, behind and overdue, overpayments, and which variation sets the amount and the service. Whole statements are compared with an independent model in src/model.tests.
-- That `assess` only refuses a record whose deadline passes the year 9999, or whose total price is too large to hold.
+- Finishing dates, the choice among on track, behind and overdue, overpayments, and which variation sets the amount, and which of one date sets the service. Whole statements are compared with an independent model in src/model.tests.
+- That `assess` only refuses a record whose deadline passes the year 9999, or whose total price is too large to hold, and that it never panics.
 - Reading a record, printing a statement, and the command. Ranges and the order of dates are checked as a record is read.
-- Speed. The work grows with the number of days times the number of entries. 15,000 jobs over 41 years take about a second.
+- Speed. The work grows with the number of days times the number of entries, where each date with a decision counts once for every award. 15,000 jobs, 20 awards and 1,500 decisions over 41 years take about a second.
