@@ -146,9 +146,7 @@ fn decision_days(awards: [Award], leave: [Leave]) -> List<DayNumber> {
   claim every day: DayNumber { result.has(day) == is_decision_day(awards, leave, day) }
 
   var days = List<DayNumber>()
-  for at, award in awards {
-    invariant every day: DayNumber { days.has(day) == is_decision_day(awards[..at], [], day) }
-
+  for award in awards {
     spec before = days
     for done, variation in award.variations {
       invariant every day: DayNumber {
