@@ -33,44 +33,103 @@ pub data Payment { on: Date, amount: Money }
 // The terms that are in force on some date.
 pub data Terms { amount: Money, service_days: DayCount, days_allowed: Int } where days_allowed >= 1
 
-// The time allowed is what was signed, plus each extension that has been agreed.
-pub spec fn Award.days_allowed_on(self, today: Date) -> Int {
-  extra_days = @variations.filter(each => each.agreed <= today).sum(each => each.extra_days else 0)
-  @deadline.day_number() - @starts.day_number() + 1 + extra_days
+pub spec fn Award.extra_days_on(self, today: Date) -> Int {
+  @variations.sum(each => if each.agreed <= today { each.extra_days else 0 } else { 0 })
 }
 
-// The service that the last of these variations to name one sets, or else what was signed for.
-pub spec fn Award.service_days_after(self, variations: [Variation]) -> Int {
-  last = variations.last() else return @service_days
-  last.service_days else @service_days_after(variations[..variations.size - 1])
+// The time allowed is what was signed, plus each extension that has been agreed.
+pub spec fn Award.days_allowed_on(self, today: Date) -> Int {
+  @deadline.day_number() - @starts.day_number() + 1 + @extra_days_on(today)
+}
+
+// The terms that a variation can replace.
+pub type Term = amount | service_days
+
+pub spec fn Variation.names(self, term: Term) -> Bool {
+  match term {
+    :amount => @amount is not none
+    :service_days => @service_days is not none
+  }
+}
+
+// The position of the variation that sets `term` on `today`, if any does.
+pub spec fn last_word(variations: [Variation], term: Term, today: Date) -> Int? {
+  claim (result is none) == every each in variations { each.agreed > today or not each.names(term) }
+
+  // It's the latest so far to name the term, and of those of its date, it's listed last.
+  claim if result is some(at) {
+    0 <= at < variations.size
+      and variations[at].agreed <= today
+      and variations[at].names(term)
+      and every other, rival in variations {
+        if rival.agreed <= today and rival.names(term) {
+          rival.agreed < variations[at].agreed
+            or (rival.agreed == variations[at].agreed and other <= at)
+        }
+      }
+  }
+
+  last = variations.last() else return none
+  before = last_word(variations[..variations.size - 1], term, today)
+  is_older = before is some(at) and last.agreed < variations[at].agreed
+  if last.agreed > today or not last.names(term) or is_older { before } else { variations.size - 1 }
+}
+
+pub spec fn Award.setter(self, term: Term, today: Date) -> Variation? {
+  at = try last_word(@variations, term, today)
+  @variations[at]
+}
+
+// What was signed for stands until a variation names something else.
+pub spec fn Award.amount_on(self, today: Date) -> Money {
+  @setter(:amount, today)?.amount else @amount
 }
 
 pub spec fn Award.service_days_on(self, today: Date) -> Int {
-  @service_days_after(
-    @variations.filter(each => each.agreed <= today).sorted_by(each => each.agreed)
-  )
+  @setter(:service_days, today)?.service_days else @service_days
 }
 
-// Applies the variations that were agreed by `today`, oldest first. Those of one date are applied
-// as they're listed.
+spec fn last_to_name(variations: [Variation], term: Term) -> Variation? {
+  variations.last_where(each => each.names(term))
+}
+
+// Returns the variations that were agreed by `today`, oldest first. Those of one date stay as
+// they're listed.
+fn Award.agreed_by(self, today: Date) -> List<Variation> {
+  claim result.sum(each => each.extra_days else 0) == @extra_days_on(today)
+  claim every term: Term {
+    if last_word(@variations, term, today) is some(at) {
+      last_to_name(result, term) == @variations[at]
+    }
+  }
+
+  claim every term: Term {
+    if last_word(@variations, term, today) is none { last_to_name(result, term) is none }
+  }
+
+  @variations.filter(each => each.agreed <= today).sorted_by(each => each.agreed)
+}
+
+// Applies the variations that were agreed by `today`.
 pub fn Award.terms_on(self, today: Date) -> Terms {
-  claim result.days_allowed == @days_allowed_on(today)
+  claim result.amount == @amount_on(today)
   claim result.service_days == @service_days_on(today)
+  claim result.days_allowed == @days_allowed_on(today)
 
   days_allowed = @deadline.day_number() - @starts.day_number() + 1
   var terms = Terms { amount: @amount, service_days: @service_days, days_allowed }
-  agreed = @variations.filter(each => each.agreed <= today).sorted_by(each => each.agreed)
+  agreed = @agreed_by(today)
   for at, variation in agreed {
-    invariant terms.service_days == @service_days_after(agreed[..at])
+    invariant terms.amount == (last_to_name(agreed[..at], :amount)?.amount else @amount)
+    invariant terms.service_days
+      == (last_to_name(agreed[..at], :service_days)?.service_days else @service_days)
     invariant terms.days_allowed == days_allowed + agreed[..at].sum(each => each.extra_days else 0)
 
-    prove agreed[..at + 1][..at] == agreed[..at]
     if variation.amount is some(amount) { terms.amount = amount }
     if variation.service_days is some(days) { terms.service_days = days }
     if variation.extra_days is some(days) { terms.days_allowed += days }
   }
 
-  prove terms.service_days == @service_days_after(agreed)
   terms
 }
 

@@ -29,6 +29,14 @@ test "of two variations on one date, the one that's listed last wins" {
   expect terms_with([first, Variation { ..first, amount: 600 }]).amount == 600
 }
 
+test "a later variation that doesn't name the amount leaves the last one that did in force" {
+  june = Variation { agreed: date("2025-06-01"), amount: 600 }
+  july = Variation { agreed: date("2025-07-01"), service_days: 6 }
+  unagreed = Variation { agreed: date("2027-01-02"), amount: 1, service_days: 1 }
+  expect terms_with(each([june, july, unagreed], [unagreed, july, june]))
+    == Terms { amount: 600, service_days: 6, days_allowed: 31 }
+}
+
 test "the price is the unserved share of the amount, rounded down" {
   terms = Terms { amount: 1000, service_days: 3, days_allowed: 10 }
   expect terms.price(300) == 1000
