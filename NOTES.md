@@ -2,6 +2,7 @@
 
 ## Open questions
 1. **Should an award that's completed, and then has a payment recorded, still read "completed"?** Here it reads "paid off", costs nothing, and shows the payment as overpaid. "Completed stays completed" could be taken to forbid that, but changing it would change the answer for a graduate with one award.
+2. **Is teaching in place of approved leave "more qualifying service"?** Here it isn't, since it also uses up days that the leave would have added to the deadline, and so it can raise the price. Say that 10 days are owed within 10 days, for $1,000. Someone who takes those days as approved leave and then teaches full time owes nothing. Someone who teaches them at half time and then goes full time owes $500. Preventing that would take a new rule, such as moving a deadline for part-time work.
 
 ## Rules that must always hold
 1. A day's work never earns me more than one day of credit, across all my jobs and awards.

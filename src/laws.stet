@@ -1,14 +1,14 @@
 // The rules that compare two statements, or that cover a whole history. Nothing here runs.
-part proofs/adding_up, proofs/later_statements, proofs/staying_ahead
+part proofs/adding_up, proofs/later_statements, proofs/same_approvals, proofs/staying_ahead
 
 import time { Date, DayNumber }
 import ./accounts {
   Account, Period, after_day, after_days, after_share, has_awards, is_nested, need, wanted,
 }
 import ./awards { Award }
-import ./deadlines { Absences, calendar_end, calendar_start }
+import ./deadlines { Absences, calendar_end, calendar_start, days_used }
 import ./decisions {
-  divides, has_days_of, has_terms, is_in_time, is_quiet, periods_to, service_on,
+  divides, has_days_of, has_terms, is_decision_day, is_in_time, is_quiet, periods_to, service_on,
   terms_change_only_by_decisions,
 }
 import ./history { History, Job, Leave }
@@ -140,11 +140,16 @@ pub proof fn a_completed_award_stays_completed(
   }
 }
 
-// The two histories have the same leave, and `more` has at least as much qualifying work each day.
+// The two differ at most in their order, and in leave that hasn't been approved by `today`.
+pub spec fn has_same_approvals(one: [Leave], other: [Leave], today: Date) -> Bool {
+  (every away in one { not away.is_approved(today) or other.has(away) })
+    and every away in other { not away.is_approved(today) or one.has(away) }
+}
+
+// The two histories have the same approved leave, and no day earns less in `more`.
 pub spec fn has_more_service(more: History, less: History, today: Date) -> Bool {
-  more.leave == less.leave and every date: Date {
-    more.workload_on(date, today) >= less.workload_on(date, today)
-  }
+  has_same_approvals(more.leave, less.leave, today)
+    and every date: Date { more.credit_on(date, today) >= less.credit_on(date, today) }
 }
 
 pub proof fn more_service_never_raises_a_price(more: Graduate, less: Graduate, today: Date) {
@@ -155,37 +160,50 @@ pub proof fn more_service_never_raises_a_price(more: Graduate, less: Graduate, t
       and every at in 0..more.awards.size { lower.awards[at].price <= higher.awards[at].price }
   }
 
+  awards = more.awards
+  last = today.day_number()
   if assess(more, today) returns lower
       and assess(less, today) returns higher
-      and revise_all(more.awards, Absences(more.history.leave), today) returns revised
-      and periods_to(more.awards, Absences(more.history.leave), today) returns periods {
-    latest = periods[periods.size - 1].accounts
-    days_stay_ahead(
-      periods,
-      more.history,
-      today,
-      periods,
-      less.history,
-      today,
-      latest,
-      today.day_number(),
+      and Absences(more.history.leave) returns more_absences
+      and Absences(less.history.leave) returns less_absences
+      and revise_all(awards, more_absences, today) returns more_revised
+      and revise_all(awards, less_absences, today) returns less_revised
+      and periods_to(awards, more_absences, today) returns new
+      and periods_to(awards, less_absences, today) returns was {
+    prove has_same_approvals(more_absences.leave, less_absences.leave, today)
+    same_approvals_give_same_periods(
+      new, was, awards, more_absences.leave, less_absences.leave, today,
     )
-    ahead = served_on(more, periods, today)
-    behind = served_on(less, periods, today)
-    prove every at in 0..revised.size {
-      latest[at].required == revised[at].terms.service_days * 100
+    latest = new[new.size - 1].accounts
+    days_stay_ahead(new, more.history, today, was, less.history, today, latest, last)
+    ahead = served_on(more, new, today)
+    behind = served_on(less, was, today)
+    prove Date.from_day_number(new[new.size - 1].ends) == today
+    prove every at in 0..awards.size {
+      latest[at].required == awards[at].service_days_on(today) * 100
     }
 
-    prove every at in 0..revised.size { lower.awards[at].price <= higher.awards[at].price } by {
+    prove every at in 0..awards.size { lower.awards[at].price <= higher.awards[at].price } by {
       more_served_costs_no_more(
-        revised[at],
+        more_revised[at],
         lower.awards[at],
         ahead[at],
+        less_revised[at],
         higher.awards[at],
         behind[at],
       )
     }
   }
+}
+
+// Longer jobs, higher workloads and more kinds of qualifying school are all covered by this.
+pub proof fn more_work_is_more_service(more: History, less: History, today: Date) {
+  require more.leave == less.leave
+  require every date: Date {
+    more.workload_on(date, today) >= less.workload_on(date, today)
+  }
+
+  claim has_more_service(more, less, today)
 }
 
 // A new job is more service, wherever it's listed and whether or not it qualifies.
@@ -200,6 +218,31 @@ pub proof fn accepting_a_job_is_more_service(more: History, less: History, at: I
   require more.qualifying == less.qualifying, more.leave == less.leave
   require 0 <= at < more.jobs.size,
     less.jobs == more.jobs.with_item_at(at, Job { ..more.jobs[at], accepted: none })
+
+  claim has_more_service(more, less, today)
+}
+
+// So is teaching in place of any of the days of leave that hasn't been approved.
+pub proof fn less_unapproved_leave_is_more_service(more: History, less: History, today: Date) {
+  require more.qualifying == less.qualifying, more.jobs == less.jobs
+  require has_same_approvals(more.leave, less.leave, today)
+  require every away in more.leave {
+    any longer in less.leave { longer.from <= away.from and away.to <= longer.to }
+  }
+
+  claim has_more_service(more, less, today)
+}
+
+pub proof fn skipping_unapproved_leave_is_more_service(
+  more: History,
+  less: History,
+  at: Int,
+  today: Date,
+) {
+  require more.qualifying == less.qualifying, more.jobs == less.jobs
+  require 0 <= at < less.leave.size,
+    not less.leave[at].is_approved(today),
+    more.leave == less.leave.without(at)
 
   claim has_more_service(more, less, today)
 }

@@ -1,5 +1,5 @@
 import ./awards { Payment, Variation }
-import ./fixtures { approved_leave, award, date, history_of, kura_job, other_job }
+import ./fixtures { approved_leave, award, date, history_of, kura_job, other_job, unapproved_leave }
 import ./history { Job, Leave }
 
 // Each is worth $100 for each day of service, and $50 for the second.
@@ -73,6 +73,24 @@ test "cutting an award's service below what's been given passes the rest to the 
   expect result.awards[0].status == :completed
   expect result.awards.map(award => award.served) == [20, 10]
   expect result.price == 2_000
+}
+
+test "teaching in place of leave that isn't approved lowers the price, and moves no deadline" {
+  jobs = [kura_job("2025-01-01", none)]
+  approved = each(none, date("2025-02-01"))
+  leave = Leave { ..unapproved_leave("2025-01-11", "2025-01-20"), approved }
+  away = statement("2025-01-31", [degree()], jobs, [leave]).awards[0]
+  teaching = statement("2025-01-31", [degree()], jobs).awards[0]
+  expect away.price == 7_900 and teaching.price == 6_900 and away.deadline == teaching.deadline
+}
+
+// This is the open question about approved leave in NOTES.md.
+test "teaching part time in place of approved leave uses up the deadline, and can cost more" {
+  short = award("Short", 1_000, 10, "2025-01-01", "2025-01-10")
+  jobs = [kura_job("2025-01-01", "2025-01-10", 50), kura_job("2025-01-11", none)]
+  leave = [approved_leave("2025-01-01", "2025-01-10")]
+  expect statement("2025-01-20", [short], jobs, leave).price == 0
+  expect statement("2025-01-20", [short], jobs).price == 500
 }
 
 fn degree_paid_off(on: Str, amount: Money) -> Award {

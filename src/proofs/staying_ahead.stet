@@ -173,12 +173,14 @@ proof fn days_stay_ahead(
 }
 
 proof fn more_served_costs_no_more(
-  obligation: Obligation,
+  ahead: Obligation,
   lower: Standing,
   more: Int,
+  behind: Obligation,
   higher: Standing,
   less: Int,
 ) {
-  require less <= more, reports(lower, obligation, more), reports(higher, obligation, less)
+  require ahead.terms == behind.terms, ahead.paid_off == behind.paid_off
+  require less <= more, reports(lower, ahead, more), reports(higher, behind, less)
   claim lower.price <= higher.price
 }
