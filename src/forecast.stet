@@ -1,8 +1,48 @@
 // Works out when each award's service ends, if the jobs and leave go as they're recorded.
+part proofs/forecast
+
 import time { Date, DayNumber }
-import ./accounts { Account, Credit, Period, credit_day }
-import ./deadlines { calendar_end }
+import ./accounts {
+  Account, Credit, Period, after_days, credit_day, credit_only_grows, is_nested,
+  no_more_is_served_than_is_required, nothing_is_served_early, nothing_is_served_late,
+}
+import ./deadlines { calendar_end, calendar_start }
 import ./history { History }
+
+// The past periods, and then one in which `accounts` stand for good.
+pub spec fn outlook(past: [Period], accounts: [Account]) -> [Period] {
+  past + [Period { ends: calendar_end, accounts }]
+}
+
+// Says that the award at `at` has been given all of its service by the end of `day`.
+pub spec fn is_served_by(
+  periods: [Period],
+  history: History,
+  today: Date,
+  at: Int,
+  day: Int,
+) -> Bool {
+  latest = periods.last() else return false
+  count = latest.accounts.size
+  day <= calendar_end
+    and is_nested(periods, count)
+    and 0 <= at < count
+    and after_days(periods, count, history, day, today)[at] == latest.accounts[at].required
+}
+
+// Says that the award is served from `finish` on and not before, or never if that's none.
+pub spec fn finishes_on(
+  periods: [Period],
+  history: History,
+  today: Date,
+  at: Int,
+  finish: DayNumber?,
+) -> Bool {
+  opaque
+  every day: DayNumber {
+    is_served_by(periods, history, today, at, day) == (finish is some(last) and last <= day)
+  }
+}
 
 // Returns the day, past or future, that completes each account, if `accounts` take over from the
 // `past` periods. It's none for an account that closes first, or that the recorded jobs never
@@ -13,28 +53,74 @@ pub fn finishing_days(
   history: History,
   today: Date,
 ) -> List<DayNumber?> {
-  claim result.size == accounts.size
+  spec count = accounts.size
+  proved require is_nested(outlook(past, accounts), count)
+  proved require every account in accounts { account.required > 0 }
+  claim result.size == count
+  claim every at in 0..count {
+    finishes_on(outlook(past, accounts), history, today, at, result[at])
+  }
 
   periods = past + [Period { ends: calendar_end, accounts }]
   var served = List<Credit>.filled(accounts.size, 0)
   var finishes = List<DayNumber?>.filled(accounts.size, none)
   first = accounts.min_by(account => account.first_day)?.first_day else return finishes
-  last = last_teaching_day(history, today) else return finishes
+  last = last_teaching_day(history, today) else first - 1  // No day earns anything.
+  proof nothing_is_served_early(periods, count, history, first - 1, today)
+  spec var reached = first - 1
   for day in first..last + 1 {
+    invariant reached == day - 1
+    invariant served == after_days(periods, count, history, reached, today)
+    invariant finishes.size == count
+    invariant every at in 0..count {
+      is_found_by(periods, history, today, at, reached, finishes[at])
+    }
+
     credit_day(edit served, periods, day, history.credit_on(Date.from_day_number(day), today))
+    spec reached = day
+    prove served == after_days(periods, count, history, day, today)
+    spec before = finishes
     var is_over = true
     for at, account in accounts {
+      invariant finishes.size == count
+      invariant every other in 0..count {
+        if other < at and served[other] == accounts[other].required and before[other] is none {
+          finishes[other] == day
+        } else {
+          finishes[other] == before[other]
+        }
+      }
+
+      invariant if is_over {
+        every other in 0..at {
+          served[other] >= accounts[other].required or day >= accounts[other].last_day
+        }
+      }
+
       if served[at] == account.required and finishes[at] is none { finishes[at] = day }
       if served[at] < account.required and day < account.last_day { is_over = false }
     }
 
+    prove every at in 0..count {
+      is_found_by(periods, history, today, at, reached, finishes[at])
+    }
+
     if is_over { break }
+  }
+
+  prove every at in 0..count { finishes_on(periods, history, today, at, finishes[at]) } by {
+    search_is_over(periods, history, today, at, reached, finishes[at])
   }
 
   finishes
 }
 
 fn last_teaching_day(history: History, today: Date) -> DayNumber? {
+  claim every day: DayNumber {
+    (result is some(last) and day <= last)
+      or history.credit_on(Date.from_day_number(day), today) == 0
+  }
+
   history.jobs
     .filter(job => history.qualifies(job, today))
     .map(job => job.to?.day_number() else calendar_end)

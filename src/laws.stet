@@ -3,7 +3,8 @@ part proofs/adding_up, proofs/later_statements, proofs/same_approvals, proofs/st
 
 import time { Date, DayNumber }
 import ./accounts {
-  Account, Period, after_day, after_days, after_share, has_awards, is_nested, need, wanted,
+  Account, Period, after_day, after_days, after_share, credit_only_grows, has_awards, has_used,
+  is_nested, need, only_needed_credit_is_used, wanted,
 }
 import ./awards { Award }
 import ./deadlines { Absences, calendar_end, calendar_start, days_used }

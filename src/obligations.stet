@@ -59,6 +59,10 @@ pub fn Obligation.opening_account(self) -> Account {
 
 // The account as it would be if the trust extended the deadline for as long as it takes.
 pub fn Obligation.extended_account(self) -> Account {
+  claim result.required == @terms.service_days * 100 and result.first_day == @first_day
+  claim result.last_day
+    == if @paid_off is none { deadlines.calendar_end } else { @opening_account().last_day }
+
   account = @opening_account()
   if @paid_off is none { Account { ..account, last_day: deadlines.calendar_end } } else { account }
 }

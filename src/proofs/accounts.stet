@@ -1,7 +1,7 @@
-// Lemmas that let the crediting begin on the first day of an award.
+// Lemmas about how an award's credit grows from day to day.
 part of accounts
 
-proof fn nothing_is_served_early(
+pub proof fn nothing_is_served_early(
   periods: [Period],
   count: Int,
   history: History,
@@ -34,5 +34,130 @@ proof fn closed_accounts_get_nothing(served: [Int], periods: [Period], day: Int,
 
   if periods.size > 0 {
     closed_accounts_get_nothing(served, periods[..periods.size - 1], day, credit)
+  }
+}
+
+// Says that each account has gone from `before` to `after` on credit that it could use on `day`.
+pub spec fn has_used(accounts: [Account], before: [Int], after: [Int], day: Int) -> Bool {
+  accounts.size == before.size == after.size and every at in 0..accounts.size {
+    0 <= after[at] - before[at] <= need(accounts[at], before[at], day)
+  }
+}
+
+pub proof fn only_needed_credit_is_used(
+  served: [Int],
+  periods: [Period],
+  count: Int,
+  day: Int,
+  credit: Int,
+) {
+  require is_nested(periods, served.size), 0 <= count <= periods.size
+  decreases count
+  claim has_used(
+    periods[periods.size - 1].accounts,
+    served,
+    after_day(served, periods[..count], day, credit),
+    day,
+  )
+
+  if count > 0 {
+    only_needed_credit_is_used(served, periods, count - 1, day, credit)
+  }
+}
+
+pub proof fn credit_only_grows(
+  periods: [Period],
+  count: Int,
+  history: History,
+  earlier: Int,
+  later: Int,
+  today: Date,
+  at: Int,
+) {
+  require is_nested(periods, count),
+    0 <= at < count,
+    calendar_start - 1 <= earlier <= later <= calendar_end
+  decreases later - earlier
+  claim after_days(periods, count, history, earlier, today)[at]
+    <= after_days(periods, count, history, later, today)[at]
+
+  if earlier < later {
+    credit_only_grows(periods, count, history, earlier, later - 1, today, at)
+    only_needed_credit_is_used(
+      after_days(periods, count, history, later - 1, today),
+      periods,
+      periods.size,
+      later,
+      history.credit_on(Date.from_day_number(later), today),
+    )
+  }
+}
+
+pub proof fn no_more_is_served_than_is_required(
+  periods: [Period],
+  count: Int,
+  history: History,
+  last: Int,
+  today: Date,
+) {
+  require last <= calendar_end, is_nested(periods, count)
+  decreases max(last - calendar_start + 1, 0)
+  claim every at in 0..count {
+    0
+      <= after_days(periods, count, history, last, today)[at]
+      <= periods[periods.size - 1].accounts[at].required
+  }
+
+  if last >= calendar_start {
+    no_more_is_served_than_is_required(periods, count, history, last - 1, today)
+    only_needed_credit_is_used(
+      after_days(periods, count, history, last - 1, today),
+      periods,
+      periods.size,
+      last,
+      history.credit_on(Date.from_day_number(last), today),
+    )
+  }
+}
+
+proof fn no_credit_gives_nothing(served: [Int], periods: [Period], day: Int) {
+  require has_awards(periods, served.size)
+  claim after_day(served, periods, day, 0) == served
+
+  if periods.size > 0 {
+    no_credit_gives_nothing(served, periods[..periods.size - 1], day)
+  }
+}
+
+// An award gains nothing once it has closed, or once the teaching has stopped.
+pub proof fn nothing_is_served_late(
+  periods: [Period],
+  count: Int,
+  history: History,
+  earlier: Int,
+  later: Int,
+  today: Date,
+  at: Int,
+) {
+  require is_nested(periods, count),
+    0 <= at < count,
+    calendar_start - 1 <= earlier <= later <= calendar_end
+  require earlier >= periods[periods.size - 1].accounts[at].last_day
+    or every day in earlier + 1..=later { history.credit_on(Date.from_day_number(day), today) == 0 }
+  decreases later - earlier
+  claim after_days(periods, count, history, earlier, today)[at]
+    == after_days(periods, count, history, later, today)[at]
+
+  if earlier < later {
+    nothing_is_served_late(periods, count, history, earlier, later - 1, today, at)
+    served = after_days(periods, count, history, later - 1, today)
+    no_credit_gives_nothing(served, periods, later)
+    only_needed_credit_is_used(
+      served,
+      periods,
+      periods.size,
+      later,
+      history.credit_on(Date.from_day_number(later), today),
+    )
   }
 }

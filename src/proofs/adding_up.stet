@@ -52,34 +52,6 @@ proof fn periods_share_what_is_left(served: [Int], periods: [Period], day: Int, 
   }
 }
 
-// Says that each account has gone from `before` to `after` on credit that it could use on `day`.
-spec fn has_used(accounts: [Account], before: [Int], after: [Int], day: Int) -> Bool {
-  accounts.size == before.size == after.size and every at in 0..accounts.size {
-    0 <= after[at] - before[at] <= need(accounts[at], before[at], day)
-  }
-}
-
-proof fn only_needed_credit_is_used(
-  served: [Int],
-  periods: [Period],
-  count: Int,
-  day: Int,
-  credit: Int,
-) {
-  require is_nested(periods, served.size), 0 <= count <= periods.size
-  decreases count
-  claim has_used(
-    periods[periods.size - 1].accounts,
-    served,
-    after_day(served, periods[..count], day, credit),
-    day,
-  )
-
-  if count > 0 {
-    only_needed_credit_is_used(served, periods, count - 1, day, credit)
-  }
-}
-
 proof fn used_credit_is_no_longer_wanted(
   accounts: [Account],
   before: [Int],

@@ -6,34 +6,6 @@ proof fn acceptances_add_work(history: History, date: Date, earlier: Date, later
   claim history.workload_on(date, earlier) <= history.workload_on(date, later)
 }
 
-proof fn credit_only_grows(
-  periods: [Period],
-  count: Int,
-  history: History,
-  earlier: Int,
-  later: Int,
-  today: Date,
-  at: Int,
-) {
-  require is_nested(periods, count),
-    0 <= at < count,
-    calendar_start <= earlier <= later <= calendar_end
-  decreases later - earlier
-  claim after_days(periods, count, history, earlier, today)[at]
-    <= after_days(periods, count, history, later, today)[at]
-
-  if earlier < later {
-    credit_only_grows(periods, count, history, earlier, later - 1, today, at)
-    only_needed_credit_is_used(
-      after_days(periods, count, history, later - 1, today),
-      periods,
-      periods.size,
-      later,
-      history.credit_on(Date.from_day_number(later), today),
-    )
-  }
-}
-
 proof fn service_only_falls(award: Award, earlier: DayNumber, later: DayNumber) {
   require earlier <= later,
     every day in earlier..later { service_on(award, day + 1) <= service_on(award, day) }

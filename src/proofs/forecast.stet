@@ -1,0 +1,75 @@
+// Lemmas that show that the search for a finishing day can stop where it does.
+part of forecast
+
+// Says that `finish` is right, as far as the days up to `reached` can tell.
+spec fn is_found_by(
+  periods: [Period],
+  history: History,
+  today: Date,
+  at: Int,
+  reached: Int,
+  finish: DayNumber?,
+) -> Bool {
+  match finish {
+    some(day) => is_served_by(periods, history, today, at, day)
+      and not is_served_by(periods, history, today, at, day - 1)
+    none => not is_served_by(periods, history, today, at, reached)
+  }
+}
+
+proof fn served_stays_served(
+  periods: [Period],
+  history: History,
+  today: Date,
+  at: Int,
+  earlier: Int,
+  later: Int,
+) {
+  require calendar_start - 1 <= earlier <= later <= calendar_end
+  claim if is_served_by(periods, history, today, at, earlier) {
+    is_served_by(periods, history, today, at, later)
+  }
+
+  if is_served_by(periods, history, today, at, earlier) {
+    count = periods[periods.size - 1].accounts.size
+    credit_only_grows(periods, count, history, earlier, later, today, at)
+    no_more_is_served_than_is_required(periods, count, history, later, today)
+  }
+}
+
+proof fn search_is_over(
+  periods: [Period],
+  history: History,
+  today: Date,
+  at: Int,
+  reached: Int,
+  finish: DayNumber?,
+) {
+  spec latest = periods[periods.size - 1].accounts
+
+  require periods.size > 0, is_nested(periods, latest.size), 0 <= at < latest.size
+  require calendar_start - 1 <= reached <= calendar_end,
+    is_found_by(periods, history, today, at, reached, finish)
+  require finish is not none
+    or after_days(periods, latest.size, history, reached, today)[at] >= latest[at].required
+    or reached >= latest[at].last_day
+    or every day in reached + 1..=calendar_end {
+      history.credit_on(Date.from_day_number(day), today) == 0
+    }
+
+  claim finishes_on(periods, history, today, at, finish)
+
+  if finish is some(last) {
+    prove every day: DayNumber {
+      is_served_by(periods, history, today, at, day) == (last <= day)
+    } by {
+      served_stays_served(periods, history, today, at, min(day, last), max(day, last - 1))
+    }
+  } else {
+    no_more_is_served_than_is_required(periods, latest.size, history, reached, today)
+    nothing_is_served_late(periods, latest.size, history, reached, calendar_end, today, at)
+    prove every day: DayNumber { not is_served_by(periods, history, today, at, day) } by {
+      served_stays_served(periods, history, today, at, day, calendar_end)
+    }
+  }
+}
