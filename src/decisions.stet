@@ -72,6 +72,11 @@ pub fn periods_to(awards: [Award], absences: Absences, today: Date) -> List<Peri
     periods_are_nested(result, awards, absences.leave, today.day_number())
   }
 
+  claim every at, award in awards {
+    obligations.revise(award, absences, today) is some(obligation)
+      and result[result.size - 1].accounts[at] == obligation.opening_account()
+  }
+
   var periods =
     period_ends(awards, absences.leave, today).map(ends => period_to(awards, absences, ends))
   spec stood = periods
@@ -115,6 +120,8 @@ fn period_to(awards: [Award], absences: Absences, ends: DayNumber) -> Period {
   claim every at, award in awards {
     has_days_of(result.accounts[at], award, absences.leave, ends)
       and result.accounts[at].required == service_on(award, ends)
+      and obligations.revise(award, absences, Date.from_day_number(ends)) is some(obligation)
+      and result.accounts[at] == obligation.opening_account()
   }
 
   Period { ends, accounts: awards.map(award => account_on(award, absences, ends)) }
@@ -169,6 +176,8 @@ fn decision_days(awards: [Award], leave: [Leave]) -> List<DayNumber> {
 fn account_on(award: Award, absences: Absences, day: DayNumber) -> Account {
   claim has_days_of(result, award, absences.leave, day)
   claim result.required == service_on(award, day)
+  claim obligations.revise(award, absences, Date.from_day_number(day)) is some(obligation)
+    and result == obligation.opening_account()
 
   obligation = obligations.revise(award, absences, Date.from_day_number(day))
     else panic("a deadline is never later than it is today")

@@ -15,7 +15,9 @@ pub data Obligation {
 // Returns none if the deadline would be past the end of the calendar.
 pub fn revise(award: Award, absences: Absences, today: Date) -> Obligation? {
   claim if result is some(revised) {
-    revised.terms == award.terms_on(today) and revised.first_day == award.starts.day_number()
+    revised.name == award.name
+      and revised.terms == award.terms_on(today)
+      and revised.first_day == award.starts.day_number()
   }
 
   // A payment counts from the day that it's made.
@@ -79,6 +81,10 @@ pub fn Obligation.remaining(self, untaught: Credit) -> Credit {
 
 // Returns how much more was paid than the untaught service now turns out to be worth.
 pub fn Obligation.overpaid(self, untaught: Credit) -> Money {
+  // Nobody is told that they overpaid more than they paid, or less if they'd taught it all.
+  claim result <= (@paid_off?.amount else 0)
+  claim if untaught == 0 { result == (@paid_off?.amount else 0) }
+
   payment = @paid_off else return 0
   price = @terms.price(untaught)
   if payment.amount > price { payment.amount - price } else { 0 }

@@ -5,7 +5,7 @@ import ./accounts { Credit, Period, after_days, credit_to_date, has_awards }
 import ./awards { Award, Money }
 import ./deadlines { Absences }
 import ./decisions { periods_to }
-import ./forecast { finishing_days }
+import ./forecast { finishing_days, outlook_is_nested }
 import ./history { History }
 import ./obligations { Obligation }
 
@@ -93,13 +93,19 @@ pub fn assess(graduate: Graduate, today: Date) -> Statement {
     }
   }
 
+  claim if succeeds {
+    result.as_of == today and every award in result.awards { has_right_status(award, today) }
+  }
+
   absences = Absences(graduate.history.leave)
   revised = revise_all(graduate.awards, absences, today)
   periods = periods_to(graduate.awards, absences, today)
   served = credit_to_date(periods, graduate.history, today)
   current = revised.map(obligation => obligation.opening_account())
+  proof outlook_is_nested(periods, current)
   in_time = finishing_days(periods, current, graduate.history, today)
   extended = revised.map(obligation => obligation.extended_account())
+  proof outlook_is_nested(periods, extended)
   at_last = finishing_days(periods, extended, graduate.history, today)
   standings = List.filled_by(revised.size, at => {
     untaught = revised[at].terms.required() - served[at]
@@ -138,13 +144,25 @@ pub spec fn served_on(graduate: Graduate, periods: [Period], today: Date) -> [In
 // Says that `award` has the right figures for an obligation that has been given `served`.
 pub spec fn reports(award: Standing, obligation: Obligation, served: Int) -> Bool {
   required = obligation.terms.service_days * 100
-  award.deadline.day_number() == obligation.deadline
+  worth = obligation.terms.amount.units * (required - served) / required
+  award.name == obligation.name
+    and award.deadline.day_number() == obligation.deadline
     and award.served.units == served
     and 0 <= served <= required
     and (award.status == :paid_off) == (obligation.paid_off is not none)
     and (award.status == :completed) == (obligation.paid_off is none and served == required)
     and award.remaining.units == (if obligation.paid_off is none { required - served } else { 0 })
     and award.price.units == obligation.terms.amount.units * award.remaining.units / required
+    and award.overpaid.units == max((obligation.paid_off?.amount.units else 0) - worth, 0)
+}
+
+// An award with service left is overdue once its deadline has passed. Until then it's on track if
+// it finishes by the deadline, and behind if it doesn't.
+pub spec fn has_right_status(award: Standing, today: Date) -> Bool {
+  if award.remaining == 0 { return award.status is :completed | :paid_off }
+  if award.deadline < today { return award.status == :overdue }
+  is_in_time = award.finishes is some(date) and date <= award.deadline
+  award.status == if is_in_time { :on_track } else { :behind }
 }
 
 fn standing(
@@ -153,6 +171,9 @@ fn standing(
   served_by: DayNumber?,
   today: Date,
 ) -> Standing {
+  claim reports(result, obligation, obligation.terms.service_days * 100 - untaught)
+  claim has_right_status(result, today)
+
   remaining = obligation.remaining(untaught)
   Standing {
     name: obligation.name,

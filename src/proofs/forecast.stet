@@ -1,5 +1,19 @@
-// Lemmas that show that the search for a finishing day can stop where it does.
+// Lemmas that show where the search for a finishing day can begin and stop.
 part of forecast
+
+// Says that `later` differs from `accounts` at most in staying open for longer.
+pub spec fn stays_open_longer(later: [Account], accounts: [Account]) -> Bool {
+  later.size == accounts.size and every at in 0..accounts.size {
+    later[at].first_day == accounts[at].first_day
+      and later[at].required == accounts[at].required
+      and later[at].last_day >= accounts[at].last_day
+  }
+}
+
+pub proof fn outlook_is_nested(past: [Period], accounts: [Account]) {
+  require is_nested(past, accounts.size), stays_open_longer(accounts, past[past.size - 1].accounts)
+  claim is_nested(outlook(past, accounts), accounts.size)
+}
 
 // Says that `finish` is right, as far as the days up to `reached` can tell.
 spec fn is_found_by(
