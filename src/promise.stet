@@ -3,9 +3,9 @@ import json { Json }
 import time { Date, DayNumber }
 import ./accounts { Credit, Period, after_days, credit_to_date, has_awards }
 import ./awards { Award, Money }
-import ./deadlines { Absences }
+import ./deadlines { Absences, calendar_end }
 import ./decisions { periods_to }
-import ./forecast { finishing_days, outlook_is_nested }
+import ./forecast { finishes_on, finishing_days, is_served_by, outlook, outlook_is_nested }
 import ./history { History }
 import ./obligations { Obligation }
 
@@ -64,16 +64,13 @@ pub fn Graduate.from_json(source: [u8]) -> Graduate { json.decode_strict<Graduat
 // a decision that the trust has made since reaches back, for the credit that no other award uses.
 pub fn assess(graduate: Graduate, today: Date) -> Statement {
   spec leave = Absences(graduate.history.leave)
+  spec past = periods_to(graduate.awards, leave, today)
   claim if succeeds {
     revise_all(graduate.awards, leave, today) returns revised
       and periods_to(graduate.awards, leave, today) returns _
       and result.awards.size == revised.size
       and every at in 0..revised.size {
-        reports(
-          result.awards[at],
-          revised[at],
-          served_on(graduate, periods_to(graduate.awards, leave, today), today)[at],
-        )
+        reports(result.awards[at], revised[at], served_on(graduate, past, today)[at])
       }
   }
 
@@ -95,6 +92,15 @@ pub fn assess(graduate: Graduate, today: Date) -> Statement {
 
   claim if succeeds {
     result.as_of == today and every award in result.awards { has_right_status(award, today) }
+  }
+
+  claim if succeeds {
+    revise_all(graduate.awards, leave, today) returns revised
+      and periods_to(graduate.awards, leave, today) returns _
+      and (every at, award in result.awards {
+        has_right_finish(award, at, revised, past, graduate.history, today)
+      })
+      and is_last_finish(result.finishes, revised, past, graduate.history, today)
   }
 
   absences = Absences(graduate.history.leave)
@@ -165,6 +171,56 @@ pub spec fn has_right_status(award: Standing, today: Date) -> Bool {
   award.status == if is_in_time { :on_track } else { :behind }
 }
 
+// The past, and then today's terms from tomorrow on.
+pub spec fn as_agreed(past: [Period], revised: [Obligation]) -> [Period] {
+  outlook(past, revised.map(obligation => obligation.opening_account()))
+}
+
+// The same, if every deadline is extended tomorrow for as long as it takes.
+pub spec fn if_extended(past: [Period], revised: [Obligation]) -> [Period] {
+  outlook(past, revised.map(obligation => obligation.extended_account()))
+}
+
+// An award finishes on the day that it's paid off, or else on the first day that it's fully served.
+// An extension is only supposed if today's terms never get it there.
+pub spec fn has_right_finish(
+  award: Standing,
+  at: Int,
+  revised: [Obligation],
+  past: [Period],
+  history: History,
+  today: Date,
+) -> Bool {
+  if revised.get(at)?.paid_off is some(payment) { return award.finishes == payment.on }
+  finish = award.finishes?.day_number()
+  if is_served_by(as_agreed(past, revised), history, today, at, calendar_end) {
+    finishes_on(as_agreed(past, revised), history, today, at, finish)
+  } else {
+    finishes_on(if_extended(past, revised), history, today, at, finish)
+  }
+}
+
+// Says that `finish` is the first day by which every award is paid off or, with the deadlines
+// extended, fully served. It's none if there's no such day, or no award.
+pub spec fn is_last_finish(
+  finish: Date?,
+  revised: [Obligation],
+  past: [Period],
+  history: History,
+  today: Date,
+) -> Bool {
+  opaque
+  every day: DayNumber {
+    (finish is some(last) and last.day_number() <= day)
+      == (revised.size > 0 and every at, obligation in revised {
+        match obligation.paid_off {
+          some(payment) => payment.on.day_number() <= day
+          none => is_served_by(if_extended(past, revised), history, today, at, day)
+        }
+      })
+  }
+}
+
 fn standing(
   obligation: Obligation,
   untaught: Credit,
@@ -173,6 +229,7 @@ fn standing(
 ) -> Standing {
   claim reports(result, obligation, obligation.terms.service_days * 100 - untaught)
   claim has_right_status(result, today)
+  claim result.finishes?.day_number() == (obligation.paid_off?.on.day_number() else served_by)
 
   remaining = obligation.remaining(untaught)
   Standing {
@@ -196,8 +253,23 @@ fn status(obligation: Obligation, untaught: Credit, served_by: DayNumber?, today
 
 // Returns none if there are no awards, or if one of them never ends.
 fn last_finish(revised: [Obligation], served_by: [DayNumber?]) -> Date? {
+  require revised.size == served_by.size
+  claim every day: DayNumber {
+    (result is some(last) and last.day_number() <= day)
+      == (revised.size > 0 and every at, obligation in revised {
+        (obligation.paid_off?.on.day_number() else served_by[at]) is some(ends) and ends <= day
+      })
+  }
+
   var dates = List<Date>()
-  for at, obligation in revised { dates.push(try obligation.finishing_date(served_by[at])) }
+  for at, obligation in revised {
+    invariant dates.size == at and every done in 0..at {
+      (revised[done].paid_off?.on.day_number() else served_by[done]) == dates[done].day_number()
+    }
+
+    dates.push(try obligation.finishing_date(served_by[at]))
+  }
+
   dates.max()
 }
 
