@@ -5,7 +5,7 @@ part proofs/nesting
 import time { Date, DayNumber }
 import ./accounts { Account, Period, has_awards, is_nested }
 import ./awards { Award }
-import ./deadlines { Absences, calendar_end, calendar_start, days_used }
+import ./deadlines { Absences, calendar_end, calendar_start, days_used, more_days_use_more }
 import ./history { Leave }
 import ./obligations
 

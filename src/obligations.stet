@@ -2,7 +2,8 @@
 import time { Date, DayNumber }
 import ./accounts { Account, Credit }
 import ./awards { Award, Money, Payment, Terms }
-import ./deadlines { Absences, days_used }
+import ./deadlines { Absences, calendar_end, days_used, more_days_use_more }
+import ./history { Leave }
 
 pub data Obligation {
   name: Text,
@@ -12,8 +13,19 @@ pub data Obligation {
   paid_off: Payment?,
 }
 
+// Says that the calendar has room for all of the time allowed, not counting approved leave.
+pub spec fn fits_calendar(award: Award, leave: [Leave], today: Date) -> Bool {
+  days_used(leave, award.starts.day_number(), calendar_end, today) >= award.days_allowed_on(today)
+}
+
 // Returns none if the deadline would be past the end of the calendar.
 pub fn revise(award: Award, absences: Absences, today: Date) -> Obligation? {
+  claim (result is not none) == fits_calendar(award, absences.leave, today) by {
+    if result is some(revised) {
+      more_days_use_more(absences.leave, revised.first_day, revised.deadline, calendar_end, today)
+    }
+  }
+
   claim if result is some(revised) {
     revised.name == award.name
       and revised.terms == award.terms_on(today)
@@ -63,10 +75,10 @@ pub fn Obligation.opening_account(self) -> Account {
 pub fn Obligation.extended_account(self) -> Account {
   claim result.required == @terms.service_days * 100 and result.first_day == @first_day
   claim result.last_day
-    == if @paid_off is none { deadlines.calendar_end } else { @opening_account().last_day }
+    == if @paid_off is none { calendar_end } else { @opening_account().last_day }
 
   account = @opening_account()
-  if @paid_off is none { Account { ..account, last_day: deadlines.calendar_end } } else { account }
+  if @paid_off is none { Account { ..account, last_day: calendar_end } } else { account }
 }
 
 // Returns the day that it was paid off, or else `served_by`, the day that its service ends.

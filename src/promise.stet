@@ -7,7 +7,7 @@ import ./deadlines { Absences, calendar_end }
 import ./decisions { periods_to }
 import ./forecast { finishes_on, finishing_days, is_served_by, outlook, outlook_is_nested }
 import ./history { History }
-import ./obligations { Obligation }
+import ./obligations { Obligation, fits_calendar }
 
 // All that the trust knows of one graduate. The awards are served in the order that they're listed.
 pub data Graduate is Json { awards: List<Award>, history: History }
@@ -65,6 +65,13 @@ pub fn Graduate.from_json(source: [u8]) -> Graduate { json.decode_strict<Graduat
 pub fn assess(graduate: Graduate, today: Date) -> Statement {
   spec leave = Absences(graduate.history.leave)
   spec past = periods_to(graduate.awards, leave, today)
+
+  // A record is only refused for a deadline after 9999, or for amounts that are too large to add.
+  spec fits = every award in graduate.awards { fits_calendar(award, leave.leave, today) }
+  spec funded = graduate.awards.sum(award => award.amount_on(today).units)
+  claim (fails Problem.deadline_too_late(_)) == not fits
+  claim if fits and funded <= Int.max_value() { succeeds }
+
   claim if succeeds {
     revise_all(graduate.awards, leave, today) returns revised
       and periods_to(graduate.awards, leave, today) returns _
@@ -118,6 +125,11 @@ pub fn assess(graduate: Graduate, today: Date) -> Statement {
     standing(revised[at], untaught, in_time[at] else at_last[at], today)
   })
 
+  prove every at in 0..standings.size {
+    standings[at].price <= graduate.awards[at].amount_on(today)
+  }
+
+  prove standings.sum(award => award.price.units) <= funded
   Statement {
     as_of: today,
     remaining: standings.sum(award => award.remaining),
@@ -129,6 +141,8 @@ pub fn assess(graduate: Graduate, today: Date) -> Statement {
 
 // Fails if a deadline would be past the end of the calendar.
 pub fn revise_all(awards: [Award], absences: Absences, today: Date) -> List<Obligation> {
+  claim succeeds == every award in awards { fits_calendar(award, absences.leave, today) }
+  claim if fails { fails Problem.deadline_too_late(_) }
   claim if succeeds {
     result.size == awards.size and every at in 0..result.size {
       obligations.revise(awards[at], absences, today) == result[at]
@@ -228,6 +242,7 @@ fn standing(
   today: Date,
 ) -> Standing {
   claim reports(result, obligation, obligation.terms.service_days * 100 - untaught)
+  claim result.price <= obligation.terms.amount
   claim has_right_status(result, today)
   claim result.finishes?.day_number() == (obligation.paid_off?.on.day_number() else served_by)
 
@@ -274,7 +289,12 @@ fn last_finish(revised: [Obligation], served_by: [DayNumber?]) -> Date? {
 }
 
 fn total_price(standings: [Standing]) -> Money {
-  claim if succeeds { result.units == standings.sum(award => award.price.units) }
+  spec total_cents = standings.sum(award => award.price.units)
+  claim if total_cents <= Int.max_value() {
+    succeeds and result.units == total_cents
+  } else {
+    fails Problem.total_too_large
+  }
 
   var total: Money = 0
   for award in standings {

@@ -142,6 +142,15 @@ test "a deadline or a total that can't be held is refused" {
   expect statement("2025-01-01", [huge, degree()], []) fails Problem.total_too_large
 }
 
+test "a deadline or a total that only just fits is accepted" {
+  late = award("Late", 1, 1, "9999-12-01", "9999-12-30")
+  result = statement("9999-12-31", [late], [], [approved_leave("9999-12-05", "9999-12-05")])
+  expect result.awards[0].deadline == date("9999-12-31")
+
+  huge = Award { ..degree(), amount: Money.units(Int.max_value() - degree().amount.units) }
+  expect statement("2025-01-01", [huge, degree()], []).price.units == Int.max_value()
+}
+
 test "going part time and taking leave put the finishing date back" {
   full_time = statement("2025-01-01", [degree(), diploma()], [kura_job("2025-01-01", none)])
   expect full_time.awards[0].finishes == date("2025-04-10")

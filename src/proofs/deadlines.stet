@@ -39,3 +39,17 @@ proof fn leave_uses_no_days(
 
   if from <= to { leave_uses_no_days(leave, at, first, from, to - 1, today) }
 }
+
+pub proof fn more_days_use_more(
+  leave: [Leave],
+  first: DayNumber,
+  last: Int,
+  later: Int,
+  today: Date,
+) {
+  require last <= later <= calendar_end
+  decreases later - last
+  claim days_used(leave, first, last, today) <= days_used(leave, first, later, today)
+
+  if last < later { more_days_use_more(leave, first, last, later - 1, today) }
+}

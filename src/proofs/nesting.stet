@@ -1,14 +1,6 @@
 // Lemmas that show that no period allows more than the latest one does.
 part of decisions
 
-proof fn more_days_use_more(leave: [Leave], first: DayNumber, last: Int, later: Int, today: Date) {
-  require last <= later <= calendar_end
-  decreases later - last
-  claim days_used(leave, first, last, today) <= days_used(leave, first, later, today)
-
-  if last < later { more_days_use_more(leave, first, last, later - 1, today) }
-}
-
 proof fn approvals_give_days_back(
   leave: [Leave],
   first: DayNumber,
