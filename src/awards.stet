@@ -6,7 +6,11 @@ import ./history { full_day }
 pub type Money = Decimal(2) where it >= 0
 
 // No promise is for more days than the calendar has.
-pub type DayCount = Int where 1 <= it <= 3_652_425
+pub const calendar_days = 3_652_425
+pub type DayCount = Int where 1 <= it <= calendar_days
+
+// With more than this, which is trillions, the time allowed could overflow.
+const most_variations = Int.max_value() / calendar_days - 1
 
 // An award as it was signed, and what has been agreed since.
 pub data Award {
@@ -17,7 +21,9 @@ pub data Award {
   deadline: Date,          // The last day that can count, before any leave.
   variations: List<Variation> = [],
   paid_off: Payment? = none,
-} where starts <= deadline, "an award's deadline can't be before it starts"
+}
+  where starts <= deadline, "an award's deadline can't be before it starts",
+    variations.size <= most_variations, "an award has too many variations"
 
 // A change to an award's terms. What it leaves out stays as it was.
 pub data Variation {
@@ -96,6 +102,7 @@ spec fn last_to_name(variations: [Variation], term: Term) -> Variation? {
 // Returns the variations that were agreed by `today`, oldest first. Those of one date stay as
 // they're listed.
 fn Award.agreed_by(self, today: Date) -> List<Variation> {
+  claim result.size <= @variations.size
   claim result.sum(each => each.extra_days else 0) == @extra_days_on(today)
   claim every term: Term {
     if last_word(@variations, term, today) is some(at) {
@@ -124,6 +131,7 @@ pub fn Award.terms_on(self, today: Date) -> Terms {
     invariant terms.service_days
       == (last_to_name(agreed[..at], :service_days)?.service_days else @service_days)
     invariant terms.days_allowed == days_allowed + agreed[..at].sum(each => each.extra_days else 0)
+    invariant terms.days_allowed <= (at + 1) * calendar_days
 
     if variation.amount is some(amount) { terms.amount = amount }
     if variation.service_days is some(days) { terms.service_days = days }

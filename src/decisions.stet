@@ -7,7 +7,7 @@ import ./accounts { Account, Period, has_awards, is_nested }
 import ./awards { Award }
 import ./deadlines { Absences, calendar_end, calendar_start, days_used, more_days_use_more }
 import ./history { Leave }
-import ./obligations
+import ./obligations { fits_calendar }
 
 pub spec fn is_decision_day(awards: [Award], leave: [Leave], day: Int) -> Bool {
   (any award in awards {
@@ -66,22 +66,50 @@ pub spec fn has_terms(periods: [Period], awards: [Award], leave: [Leave]) -> Boo
 
 // Returns the periods up to `today`, oldest first. Every deadline has to be in the calendar then.
 pub fn periods_to(awards: [Award], absences: Absences, today: Date) -> List<Period> {
+  proved require every award in awards { fits_calendar(award, absences.leave, today) }
   claim divides(result.map(period => period.ends), awards, absences.leave, today.day_number())
   claim has_terms(result, awards, absences.leave)
-  claim is_nested(result, awards.size) by {
-    periods_are_nested(result, awards, absences.leave, today.day_number())
-  }
-
+  claim is_nested(result, awards.size)
   claim every at, award in awards {
     obligations.revise(award, absences, today) is some(obligation)
       and result[result.size - 1].accounts[at] == obligation.opening_account()
   }
 
-  var periods =
-    period_ends(awards, absences.leave, today).map(ends => period_to(awards, absences, ends))
+  last_days = period_ends(awards, absences.leave, today)
+  prove every ends in last_days {
+    every award in awards {
+      fits_calendar(award, absences.leave, Date.from_day_number(ends))
+    }
+  } by {
+    earlier_deadlines_fit(award, absences.leave, Date.from_day_number(ends), today)
+  }
+
+  var periods = last_days.map(ends => period_to(awards, absences, ends))
   spec stood = periods
+  pass_cuts_back(edit periods)
+  prove periods.map(period => period.ends) == last_days
+  proof cut_periods_have_terms(periods, stood, awards, absences.leave)
+  proof periods_are_nested(periods, awards, absences.leave, today.day_number())
+  periods
+}
+
+spec fn has_cuts_passed_back(periods: [Period], stood: [Period]) -> Bool {
+  periods.size == stood.size > 0
+    and periods[periods.size - 1] == stood[periods.size - 1]
+    and every index in 0..periods.size - 1 {
+      periods[index].ends == stood[index].ends
+        and is_cut_to(periods[index].accounts, stood[index].accounts, periods[index + 1].accounts)
+    }
+}
+
+// Leaves no period needing more service than the next one does.
+fn pass_cuts_back(edit periods: [Period]) {
+  spec stood = old periods
+  proved require periods.size > 0 and has_awards(periods, periods[0].accounts.size)
+  claim has_cuts_passed_back(periods, stood)
+
   for later in reverse 1..periods.size {
-    invariant periods.size == stood.size and has_awards(periods, awards.size)
+    invariant has_awards(periods, stood[0].accounts.size)
     invariant every index in 0..periods.size {
       periods[index].ends == stood[index].ends
         and if later - 1 <= index < periods.size - 1 {
@@ -93,9 +121,6 @@ pub fn periods_to(awards: [Award], absences: Absences, today: Date) -> List<Peri
 
     periods[later - 1].accounts = cut_to(periods[later - 1].accounts, periods[later].accounts)
   }
-
-  prove periods.map(period => period.ends) == period_ends(awards, absences.leave, today)
-  periods
 }
 
 spec fn is_cut_to(cut: [Account], accounts: [Account], later: [Account]) -> Bool {
@@ -116,6 +141,10 @@ fn cut_to(accounts: [Account], later: [Account]) -> List<Account> {
 }
 
 fn period_to(awards: [Award], absences: Absences, ends: DayNumber) -> Period {
+  proved require every award in awards {
+    fits_calendar(award, absences.leave, Date.from_day_number(ends))
+  }
+
   claim result.ends == ends and result.accounts.size == awards.size
   claim every at, award in awards {
     has_days_of(result.accounts[at], award, absences.leave, ends)
@@ -174,6 +203,8 @@ fn decision_days(awards: [Award], leave: [Leave]) -> List<DayNumber> {
 }
 
 fn account_on(award: Award, absences: Absences, day: DayNumber) -> Account {
+  proved require fits_calendar(award, absences.leave, Date.from_day_number(day))
+  claim never panics
   claim has_days_of(result, award, absences.leave, day)
   claim result.required == service_on(award, day)
   claim obligations.revise(award, absences, Date.from_day_number(day)) is some(obligation)

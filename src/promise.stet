@@ -1,16 +1,22 @@
 // The library's entry: `assess` says where a graduate stands on a date.
 import json { Json }
 import time { Date, DayNumber }
-import ./accounts { Credit, Period, after_days, credit_to_date, has_awards }
-import ./awards { Award, Money }
+import ./accounts {
+  Credit, Period, after_days, credit_to_date, has_awards, no_more_is_served_than_is_required,
+}
+import ./awards { Award, Money, calendar_days }
 import ./deadlines { Absences, calendar_end }
 import ./decisions { periods_to }
 import ./forecast { finishes_on, finishing_days, is_served_by, outlook, outlook_is_nested }
-import ./history { History }
+import ./history { History, full_day }
 import ./obligations { Obligation, fits_calendar }
+
+// With more than this, which is billions, the service that remains could overflow.
+const most_awards = Int.max_value() / (calendar_days * full_day)
 
 // All that the trust knows of one graduate. The awards are served in the order that they're listed.
 pub data Graduate is Json { awards: List<Award>, history: History }
+  where awards.size <= most_awards, "a graduate has too many awards"
 
 // Days of full-time teaching.
 pub type Days = Decimal(2)
@@ -66,6 +72,9 @@ pub fn assess(graduate: Graduate, today: Date) -> Statement {
   spec leave = Absences(graduate.history.leave)
   spec past = periods_to(graduate.awards, leave, today)
 
+  claim never panics
+  claim terminates
+
   // A record is only refused for a deadline after 9999, or for amounts that are too large to add.
   spec fits = every award in graduate.awards { fits_calendar(award, leave.leave, today) }
   spec funded = graduate.awards.sum(award => award.amount_on(today).units)
@@ -114,6 +123,14 @@ pub fn assess(graduate: Graduate, today: Date) -> Statement {
   revised = revise_all(graduate.awards, absences, today)
   periods = periods_to(graduate.awards, absences, today)
   served = credit_to_date(periods, graduate.history, today)
+  proof no_more_is_served_than_is_required(
+    periods,
+    revised.size,
+    graduate.history,
+    today.day_number(),
+    today,
+  )
+  prove every at in 0..revised.size { served[at] <= revised[at].terms.service_days * 100 }
   current = revised.map(obligation => obligation.opening_account())
   proof outlook_is_nested(periods, current)
   in_time = finishing_days(periods, current, graduate.history, today)
@@ -129,6 +146,7 @@ pub fn assess(graduate: Graduate, today: Date) -> Statement {
     standings[at].price <= graduate.awards[at].amount_on(today)
   }
 
+  prove every award in standings { 0 <= award.remaining.units <= calendar_days * full_day }
   prove standings.sum(award => award.price.units) <= funded
   Statement {
     as_of: today,

@@ -22,6 +22,14 @@ proof fn extensions_add_up(award: Award, earlier: Date, later: Date) {
   claim award.days_allowed_on(earlier) <= award.days_allowed_on(later)
 }
 
+proof fn earlier_deadlines_fit(award: Award, leave: [Leave], earlier: Date, later: Date) {
+  require earlier <= later, fits_calendar(award, leave, later)
+  claim fits_calendar(award, leave, earlier)
+
+  approvals_give_days_back(leave, award.starts.day_number(), calendar_end, earlier, later)
+  extensions_add_up(award, earlier, later)
+}
+
 proof fn days_stay_open(
   account: Account,
   latest: Account,
@@ -45,6 +53,50 @@ proof fn days_stay_open(
     Date.from_day_number(today),
   )
   extensions_add_up(award, Date.from_day_number(ends), Date.from_day_number(today))
+}
+
+proof fn closing_days_decide(
+  one: Account,
+  other: Account,
+  award: Award,
+  leave: [Leave],
+  as_of: DayNumber,
+) {
+  require one.first_day == other.first_day, one.last_day == other.last_day
+  require has_days_of(other, award, leave, as_of)
+  claim has_days_of(one, award, leave, as_of)
+}
+
+proof fn cut_periods_have_terms(
+  periods: [Period],
+  stood: [Period],
+  awards: [Award],
+  leave: [Leave],
+) {
+  require has_cuts_passed_back(periods, stood), has_awards(stood, awards.size)
+  require every period in stood {
+    every at, award in awards {
+      has_days_of(period.accounts[at], award, leave, period.ends)
+        and period.accounts[at].required == service_on(award, period.ends)
+    }
+  }
+
+  claim has_terms(periods, awards, leave)
+
+  prove has_awards(periods, awards.size)
+  prove every index in 0..periods.size {
+    every at in 0..awards.size {
+      has_days_of(periods[index].accounts[at], awards[at], leave, periods[index].ends)
+    }
+  } by {
+    closing_days_decide(
+      periods[index].accounts[at],
+      stood[index].accounts[at],
+      awards[at],
+      leave,
+      stood[index].ends,
+    )
+  }
 }
 
 proof fn later_periods_need_no_less(
