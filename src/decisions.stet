@@ -249,22 +249,24 @@ pub proof fn terms_change_only_by_decisions(
 ) {
   require is_quiet(awards, leave, earlier, later), 0 <= at < awards.size
 
+  spec from = Date.from_day_number(earlier)
+  spec to = Date.from_day_number(later)
+  spec first = awards[at].starts.day_number()
   claim service_on(awards[at], earlier) == service_on(awards[at], later)
+  claim awards[at].days_allowed_on(from) == awards[at].days_allowed_on(to)
+
+  claim every last: DayNumber {
+    days_used(leave, first, last, from) == days_used(leave, first, last, to)
+  } by {
+    same_days_are_used(leave, first, last, from, to)
+  }
 
   claim every day: DayNumber {
     is_in_time(awards[at], leave, day, earlier) == is_in_time(awards[at], leave, day, later)
   } by {
-    same_days_are_used(
-      leave,
-      awards[at].starts.day_number(),
-      day - 1,
-      Date.from_day_number(earlier),
-      Date.from_day_number(later),
-    )
+    same_days_are_used(leave, first, day - 1, from, to)
   }
 
-  from = Date.from_day_number(earlier)
-  to = Date.from_day_number(later)
   prove every each in awards[at].variations { (each.agreed <= from) == (each.agreed <= to) } by {
     prove is_decision_day(awards, leave, each.agreed.day_number())
   }

@@ -1,20 +1,28 @@
 // The rules that compare two statements, or that cover a whole history. Nothing here runs.
-part proofs/adding_up, proofs/later_statements, proofs/same_approvals, proofs/staying_ahead
+part proofs/adding_up
+part proofs/coming_true
+part proofs/later_statements
+part proofs/same_approvals
+part proofs/staying_ahead
 
 import time { Date, DayNumber }
 import ./accounts {
   Account, Period, after_day, after_days, after_share, credit_only_grows, has_awards, has_used,
-  is_nested, need, only_needed_credit_is_used, wanted,
+  is_nested, need, no_more_is_served_than_is_required, only_needed_credit_is_used, wanted,
 }
 import ./awards { Award }
-import ./deadlines { Absences, calendar_end, calendar_start, days_used }
+import ./deadlines { Absences, calendar_end, calendar_start, days_used, more_days_use_more }
 import ./decisions {
   divides, has_days_of, has_terms, is_decision_day, is_in_time, is_quiet, periods_to, service_on,
   terms_change_only_by_decisions,
 }
+import ./forecast { finishes_on, is_served_by, outlook, outlook_is_nested }
 import ./history { History, Job, Leave }
-import ./obligations { Obligation }
-import ./promise { Graduate, Standing, assess, reports, revise_all, served_on }
+import ./obligations { Obligation, revise }
+import ./promise {
+  Graduate, Standing, as_agreed, assess, has_right_finish, has_right_status, if_extended, reports,
+  revise_all, served_on,
+}
 
 // What any one day adds across all the awards is what it earned, which is at most a full day. Less
 // is added only if the awards that are open by today's terms need less.
@@ -139,6 +147,18 @@ pub proof fn a_completed_award_stays_completed(
 
     credit_is_never_taken_back(graduate, earlier, later, at, required)
   }
+}
+
+// Says that no variation, approval, acceptance or payment is dated after `earlier`, up to and
+// including `later`.
+pub spec fn is_uneventful(graduate: Graduate, earlier: Date, later: Date) -> Bool {
+  is_quiet(graduate.awards, graduate.history.leave, earlier.day_number(), later.day_number())
+    and (every job in graduate.history.jobs {
+      not (job.accepted is some(made) and earlier < made <= later)
+    })
+    and every award in graduate.awards {
+      not (award.paid_off is some(payment) and earlier < payment.on <= later)
+    }
 }
 
 // The two differ at most in their order, and in leave that hasn't been approved by `today`.

@@ -1,0 +1,280 @@
+// Lemmas that show that a later statement shares each day as the forecast did, if nothing more is
+// decided.
+part of laws
+
+spec fn are_alike_on(one: [Account], other: [Account], day: Int) -> Bool {
+  one.size == other.size and every at in 0..one.size {
+    one[at].required == other[at].required
+      and (one[at].first_day <= day <= one[at].last_day)
+        == (other[at].first_day <= day <= other[at].last_day)
+  }
+}
+
+proof fn alike_accounts_want_the_same(
+  served: [Int],
+  one: [Account],
+  other: [Account],
+  day: Int,
+  count: Int,
+) {
+  require are_alike_on(one, other, day), one.size == served.size, 0 <= count <= one.size
+  decreases count
+  claim wanted(one[..count], served, day) == wanted(other[..count], served, day)
+
+  if count > 0 {
+    alike_accounts_want_the_same(served, one, other, day, count - 1)
+  }
+}
+
+proof fn alike_periods_share_alike(
+  served: [Int],
+  one: [Period],
+  other: [Period],
+  day: Int,
+  credit: Int,
+) {
+  require one.size == other.size, has_awards(one, served.size), has_awards(other, served.size)
+  require every index in 0..one.size {
+    (day <= one[index].ends) == (day <= other[index].ends)
+      and (day > one[index].ends or are_alike_on(one[index].accounts, other[index].accounts, day))
+  }
+
+  decreases one.size
+  claim after_day(served, one, day, credit) == after_day(served, other, day, credit)
+
+  end = one.size - 1
+  if end >= 0 {
+    alike_periods_share_alike(served, one[..end], other[..end], day, credit)
+    before = after_day(served, one[..end], day, credit)
+    if day <= one[end].ends {
+      prove every at in 0..served.size {
+        wanted(one[end].accounts[..at], before, day)
+          == wanted(other[end].accounts[..at], before, day)
+      } by {
+        alike_accounts_want_the_same(before, one[end].accounts, other[end].accounts, day, at)
+      }
+    }
+  }
+}
+
+proof fn each_need_is_wanted(served: [Int], accounts: [Account], day: Int) {
+  require accounts.size <= served.size
+  claim every at in 0..accounts.size {
+    wanted(accounts[..at], served, day) + need(accounts[at], served[at], day)
+      <= wanted(accounts, served, day)
+  }
+
+  if accounts.size > 0 {
+    each_need_is_wanted(served, accounts[..accounts.size - 1], day)
+  }
+}
+
+proof fn sharing_again_adds_nothing(served: [Int], accounts: [Account], day: Int, credit: Int) {
+  require accounts.size == served.size, credit >= 0
+
+  spec once = after_share(served, accounts, day, credit)
+  claim after_share(once, accounts, day, credit - (once.sum() - served.sum())) == once
+
+  credit_is_shared_out(served, accounts, day, credit, served.size)
+  each_need_is_wanted(served, accounts, day)
+}
+
+// Says that `new` is `was` with its last period running on to `later`.
+spec fn runs_on(new: [Period], was: [Period], count: Int, later: Int) -> Bool {
+  end = was.size - 1
+  new.size == was.size > 0
+    and has_awards(new, count)
+    and has_awards(was, count)
+    and was[end].ends <= later
+    and new[end].ends == later
+    and new[end].accounts == was[end].accounts
+    and every index in 0..end {
+      new[index].ends == was[index].ends
+        and has_same_terms(
+          new[index].accounts,
+          was[index].accounts,
+          was[index].accounts,
+          was[index].ends,
+        )
+    }
+}
+
+proof fn day_comes_true(
+  served: [Int],
+  new: [Period],
+  was: [Period],
+  later: Int,
+  day: Int,
+  credit: Int,
+) {
+  require runs_on(new, was, served.size, later), day <= later, credit >= 0
+
+  spec ahead = outlook(was, was[was.size - 1].accounts)
+  claim after_day(served, ahead, day, credit) == after_day(served, new, day, credit)
+
+  end = was.size - 1
+  prove ahead[..ahead.size - 1] == was
+  alike_periods_share_alike(served, new[..end], was[..end], day, credit)
+  periods_share_what_is_left(served, was[..end], day, credit)
+  sharing_again_adds_nothing(
+    after_day(served, was[..end], day, credit),
+    was[end].accounts,
+    day,
+    left_by(was[..end], served, day, credit),
+  )
+}
+
+proof fn days_come_true(
+  new: [Period],
+  was: [Period],
+  count: Int,
+  history: History,
+  today: Date,
+  later: Date,
+  last: Int,
+) {
+  require runs_on(new, was, count, later.day_number()), last <= later.day_number()
+  require every date: Date {
+    history.credit_on(date, today) == history.credit_on(date, later)
+  }
+
+  decreases max(last - calendar_start + 1, 0)
+  claim after_days(outlook(was, was[was.size - 1].accounts), count, history, last, today)
+    == after_days(new, count, history, last, later)
+
+  if last >= calendar_start {
+    days_come_true(new, was, count, history, today, later, last - 1)
+    day_comes_true(
+      after_days(new, count, history, last - 1, later),
+      new,
+      was,
+      later.day_number(),
+      last,
+      history.credit_on(Date.from_day_number(last), later),
+    )
+  }
+}
+
+proof fn quiet_periods_run_on(
+  new: [Period],
+  was: [Period],
+  awards: [Award],
+  leave: [Leave],
+  earlier: DayNumber,
+  later: DayNumber,
+) {
+  require is_quiet(awards, leave, earlier, later),
+    has_terms(new, awards, leave),
+    has_terms(was, awards, leave)
+  require divides(was.map(period => period.ends), awards, leave, earlier),
+    divides(new.map(period => period.ends), awards, leave, later)
+  require is_nested(was, awards.size),
+    new.size > 0,
+    new[new.size - 1].accounts == was[was.size - 1].accounts
+  claim runs_on(new, was, awards.size, later)
+
+  ends = new.map(period => period.ends)
+  last_period_runs_on(ends, was.map(period => period.ends), awards, leave, earlier, later)
+  periods_carry_on(new, was, awards, leave, earlier, later)
+  prove ends.has(ends[was.size - 1])
+  prove ends[was.size - 1] == later
+  prove new.size == was.size
+  prove every index in 0..was.size { was[index].ends <= earlier }
+}
+
+proof fn quiet_obligations_stay(
+  awards: [Award],
+  absences: Absences,
+  earlier: Date,
+  later: Date,
+  at: Int,
+  was: Obligation,
+  new: Obligation,
+) {
+  require is_quiet(awards, absences.leave, earlier.day_number(), later.day_number()),
+    0 <= at < awards.size
+  require not (awards[at].paid_off is some(payment) and earlier < payment.on <= later)
+  require revise(awards[at], absences, earlier) == was, revise(awards[at], absences, later) == new
+  claim new.paid_off == was.paid_off and new.opening_account() == was.opening_account()
+
+  terms_change_only_by_decisions(
+    awards,
+    absences.leave,
+    earlier.day_number(),
+    later.day_number(),
+    at,
+  )
+  prove new.terms.days_allowed == was.terms.days_allowed
+  prove new.terms.service_days == was.terms.service_days
+  more_days_use_more(
+    absences.leave,
+    was.first_day,
+    min(was.deadline, new.deadline),
+    max(max(was.deadline, new.deadline) - 1, min(was.deadline, new.deadline)),
+    later,
+  )
+  prove new.deadline == was.deadline
+}
+
+proof fn same_jobs_earn_the_same(history: History, date: Date, earlier: Date, later: Date) {
+  require earlier <= later,
+    every job in history.jobs { not (job.accepted is some(made) and earlier < made <= later) }
+  claim history.credit_on(date, earlier) == history.credit_on(date, later)
+
+  prove history.workload_on(date, earlier) == history.workload_on(date, later)
+}
+
+// If the trust decides nothing more, a later statement completes just the awards that the forecast
+// had fully served by then.
+pub proof fn the_outlook_comes_true(graduate: Graduate, today: Date, later: Date, at: Int) {
+  require is_uneventful(graduate, today, later), 0 <= at < graduate.awards.size
+
+  spec absences = Absences(graduate.history.leave)
+  claim if assess(graduate, today) returns _
+      and assess(graduate, later) returns after
+      and revise_all(graduate.awards, absences, today) returns revised {
+    ahead = as_agreed(periods_to(graduate.awards, absences, today), revised)
+    (after.awards[at].status == :completed)
+      == (revised[at].paid_off is none
+        and is_served_by(ahead, graduate.history, today, at, later.day_number()))
+  }
+
+  awards = graduate.awards
+  history = graduate.history
+  if assess(graduate, today) returns _
+      and assess(graduate, later) returns after
+      and revise_all(awards, absences, today) returns revised
+      and revise_all(awards, absences, later) returns revised_later
+      and periods_to(awards, absences, today) returns was
+      and periods_to(awards, absences, later) returns new {
+    prove every each in 0..awards.size {
+      revised_later[each].paid_off == revised[each].paid_off
+        and revised_later[each].opening_account() == revised[each].opening_account()
+    } by {
+      quiet_obligations_stay(
+        awards,
+        absences,
+        today,
+        later,
+        each,
+        revised[each],
+        revised_later[each],
+      )
+    }
+
+    current = was[was.size - 1].accounts
+    prove current == revised.map(obligation => obligation.opening_account())
+    prove new[new.size - 1].accounts == current
+    quiet_periods_run_on(new, was, awards, absences.leave, today.day_number(), later.day_number())
+    prove every date: Date {
+      history.credit_on(date, today) == history.credit_on(date, later)
+    } by {
+      same_jobs_earn_the_same(history, date, today, later)
+    }
+
+    days_come_true(new, was, awards.size, history, today, later, later.day_number())
+    outlook_is_nested(was, current)
+    prove as_agreed(was, revised) == outlook(was, current)
+    prove reports(after.awards[at], revised_later[at], served_on(graduate, new, later)[at])
+  }
+}
