@@ -1,6 +1,7 @@
 // The rules that compare two statements, or that cover a whole history. Nothing here runs.
 part proofs/adding_up
 part proofs/coming_true
+part proofs/extending
 part proofs/later_statements
 part proofs/same_approvals
 part proofs/staying_ahead
@@ -8,7 +9,8 @@ part proofs/staying_ahead
 import time { Date, DayNumber }
 import ./accounts {
   Account, Period, after_day, after_days, after_share, credit_only_grows, has_awards, has_used,
-  is_nested, need, no_more_is_served_than_is_required, only_needed_credit_is_used, wanted,
+  is_nested, need, no_more_is_served_than_is_required, nothing_is_served_late,
+  only_needed_credit_is_used, wanted,
 }
 import ./awards { Award }
 import ./deadlines { Absences, calendar_end, calendar_start, days_used, more_days_use_more }
@@ -16,7 +18,9 @@ import ./decisions {
   divides, has_days_of, has_terms, is_decision_day, is_in_time, is_quiet, periods_to, service_on,
   terms_change_only_by_decisions,
 }
-import ./forecast { finishes_on, is_served_by, outlook, outlook_is_nested }
+import ./forecast {
+  finishes_on, is_served_by, outlook, outlook_is_nested, served_stays_served, stays_open_longer,
+}
 import ./history { History, Job, Leave }
 import ./obligations { Obligation, revise }
 import ./promise {
@@ -159,6 +163,40 @@ pub spec fn is_uneventful(graduate: Graduate, earlier: Date, later: Date) -> Boo
     and every award in graduate.awards {
       not (award.paid_off is some(payment) and earlier < payment.on <= later)
     }
+}
+
+// If the trust decides nothing more, an award that's on track is completed on its finishing date,
+// and not before. One that's behind or overdue never is.
+pub proof fn the_forecast_comes_true(graduate: Graduate, today: Date, later: Date, at: Int) {
+  require is_uneventful(graduate, today, later), 0 <= at < graduate.awards.size
+
+  claim if assess(graduate, today) returns before and assess(graduate, later) returns after {
+    forecast = before.awards[at]
+    is_due = forecast.finishes is some(date) and date <= later
+    (after.awards[at].status == :completed)
+      == (forecast.status is :on_track | :completed and is_due)
+  }
+
+  absences = Absences(graduate.history.leave)
+  the_outlook_comes_true(graduate, today, later, at)
+  the_outlook_comes_true(graduate, today, today, at)
+  if assess(graduate, today) returns before
+      and revise_all(graduate.awards, absences, today) returns revised
+      and periods_to(graduate.awards, absences, today) returns past {
+    prove past[past.size - 1].accounts == revised.map(obligation => obligation.opening_account())
+    prove reports(before.awards[at], revised[at], served_on(graduate, past, today)[at])
+    if revised[at].paid_off is none {
+      status_follows_the_outlook(
+        before.awards[at],
+        at,
+        revised,
+        past,
+        graduate.history,
+        today,
+        later.day_number(),
+      )
+    }
+  }
 }
 
 // The two differ at most in their order, and in leave that hasn't been approved by `today`.

@@ -226,7 +226,7 @@ proof fn same_jobs_earn_the_same(history: History, date: Date, earlier: Date, la
 
 // If the trust decides nothing more, a later statement completes just the awards that the forecast
 // had fully served by then.
-pub proof fn the_outlook_comes_true(graduate: Graduate, today: Date, later: Date, at: Int) {
+proof fn the_outlook_comes_true(graduate: Graduate, today: Date, later: Date, at: Int) {
   require is_uneventful(graduate, today, later), 0 <= at < graduate.awards.size
 
   spec absences = Absences(graduate.history.leave)

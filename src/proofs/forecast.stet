@@ -31,7 +31,7 @@ spec fn is_found_by(
   }
 }
 
-proof fn served_stays_served(
+pub proof fn served_stays_served(
   periods: [Period],
   history: History,
   today: Date,
