@@ -49,6 +49,7 @@ test "an overpayment is printed, with no control characters from the award's nam
   with_tool(() => {
     result = run_command("--on 2027-01-09", input: hana.replace(`"Tohu Paetahi"`, paid))
     expect result.stdout.contains("  paid off  ")
+    expect not result.stdout.contains("\u{1b}")
     expect result.stdout.ends_with("Overpaid on Tohu\u{fffd}: $10,000.00\n")
   })
 }
@@ -83,6 +84,12 @@ test "a mistake in the record is refused, and the message says where it is" with
   with_tool(() => {
     expect_refusal(": 60", ": 160", `"history.jobs[2].percent": must be 1 to 100`)
     expect_refusal("30000", "-1", `"awards[0].amount": must be at least 0`)
+    expect_refusal(
+      "30000",
+      "30000.005",
+      `"awards[0].amount": must have at most 2 digits after the point`,
+    )
+    expect_refusal(": 60", `: 60, "percent": 100`, `"history.jobs[2].percent": appears twice`)
     expect_refusal("1095", "0", `"awards[0].service_days": must be 1 to 3652425`)
     expect_refusal(
       "2025-01-27",
@@ -108,11 +115,20 @@ test "a mistake in the record is refused, and the message says where it is" with
   })
 }
 
-test "a missing file or a wrong option exits with 2" with scenarios {
+test "prices that are too large to add up are refused" with scenarios {
+  huge = hana.replace("30000", "92233720368547758").replace("8000", "92233720368547758")
+  with_tool(() => {
+    expect run_command("--on 2027-01-09", input: huge)
+      == CommandResult { exit_code: 1, stderr: "promise: the total price is too large to hold\n" }
+  })
+}
+
+test "a missing file, a wrong option or an unknown time zone exits with 2" with scenarios {
   with_tool(() => {
     expect run_command("x --on 2027-01-09")
       == CommandResult { exit_code: 2, stderr: "promise: \"x\": no such file or folder\n" }
     expect run_command("hana.json --on 2027-02-30").exit_code == 2
+    expect run_command("TZ=No/Where hana.json").exit_code == 2
   })
 }
 

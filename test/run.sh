@@ -42,5 +42,11 @@ expect_exit 1 "$PROGRAM" empty.json
 expect_exit 2 "$PROGRAM" missing
 expect_text err 'no such file or folder'
 
+# A statement that couldn't be written mustn't look like a success. Only some systems have /dev/full.
+if [ -c /dev/full ]; then
+  expect_exit 3 sh -c '"$PROGRAM" record.json --on 2020-01-20 > /dev/full'
+  expect_text err 'the output is incomplete'
+fi
+
 expect_exit 0 "$PROGRAM" --help
 expect_text out usage
