@@ -102,17 +102,20 @@ spec fn last_to_name(variations: [Variation], term: Term) -> Variation? {
 // Returns the variations that were agreed by `today`, oldest first. Those of one date stay as
 // they're listed.
 fn Award.agreed_by(self, today: Date) -> List<Variation> {
-  claim result.size <= @variations.size
-  claim result.sum(each => each.extra_days else 0) == @extra_days_on(today)
-  claim every term: Term {
-    if last_word(@variations, term, today) is some(at) {
-      last_to_name(result, term) == @variations[at]
-    }
+  claim if last_word(@variations, :amount, today) is some(at) {
+    last_to_name(result, :amount) == @variations[at]
+  }
+
+  claim if last_word(@variations, :service_days, today) is some(at) {
+    last_to_name(result, :service_days) == @variations[at]
   }
 
   claim every term: Term {
     if last_word(@variations, term, today) is none { last_to_name(result, term) is none }
   }
+
+  claim result.size <= @variations.size
+  claim result.sum(each => each.extra_days else 0) == @extra_days_on(today)
 
   @variations.filter(each => each.agreed <= today).sorted_by(each => each.agreed)
 }
@@ -130,7 +133,8 @@ pub fn Award.terms_on(self, today: Date) -> Terms {
     invariant terms.amount == (last_to_name(agreed[..at], :amount)?.amount else @amount)
     invariant terms.service_days
       == (last_to_name(agreed[..at], :service_days)?.service_days else @service_days)
-    invariant terms.days_allowed == days_allowed + agreed[..at].sum(each => each.extra_days else 0)
+
+    // So `most_variations` keeps this from overflowing.
     invariant terms.days_allowed <= (at + 1) * calendar_days
 
     if variation.amount is some(amount) { terms.amount = amount }

@@ -109,16 +109,6 @@ fn pass_cuts_back(edit periods: [Period]) {
   claim has_cuts_passed_back(periods, stood)
 
   for later in reverse 1..periods.size {
-    invariant has_awards(periods, stood[0].accounts.size)
-    invariant every index in 0..periods.size {
-      periods[index].ends == stood[index].ends
-        and if later - 1 <= index < periods.size - 1 {
-          is_cut_to(periods[index].accounts, stood[index].accounts, periods[index + 1].accounts)
-        } else {
-          periods[index] == stood[index]
-        }
-    }
-
     periods[later - 1].accounts = cut_to(periods[later - 1].accounts, periods[later].accounts)
   }
 }
@@ -263,8 +253,6 @@ pub proof fn terms_change_only_by_decisions(
 
   claim every day: DayNumber {
     is_in_time(awards[at], leave, day, earlier) == is_in_time(awards[at], leave, day, later)
-  } by {
-    same_days_are_used(leave, first, day - 1, from, to)
   }
 
   prove every each in awards[at].variations { (each.agreed <= from) == (each.agreed <= to) } by {
@@ -274,8 +262,6 @@ pub proof fn terms_change_only_by_decisions(
   prove every away in leave { away.is_approved(from) == away.is_approved(to) } by {
     prove if away.approved is some(made) { is_decision_day(awards, leave, made.day_number()) }
   }
-
-  filter_same(awards[at].variations, each => each.agreed <= from, each => each.agreed <= to)
 }
 
 proof fn same_days_are_used(

@@ -184,7 +184,6 @@ pub proof fn the_forecast_comes_true(graduate: Graduate, today: Date, later: Dat
       and revise_all(graduate.awards, absences, today) returns revised
       and periods_to(graduate.awards, absences, today) returns past {
     prove past[past.size - 1].accounts == revised.map(obligation => obligation.opening_account())
-    prove reports(before.awards[at], revised[at], served_on(graduate, past, today)[at])
     if revised[at].paid_off is none {
       status_follows_the_outlook(
         before.awards[at],
@@ -229,7 +228,6 @@ pub proof fn more_service_never_raises_a_price(more: Graduate, less: Graduate, t
       and revise_all(awards, less_absences, today) returns less_revised
       and periods_to(awards, more_absences, today) returns new
       and periods_to(awards, less_absences, today) returns was {
-    prove has_same_approvals(more_absences.leave, less_absences.leave, today)
     same_approvals_give_same_periods(
       new, was, awards, more_absences.leave, less_absences.leave, today,
     )
@@ -237,7 +235,6 @@ pub proof fn more_service_never_raises_a_price(more: Graduate, less: Graduate, t
     days_stay_ahead(new, more.history, today, was, less.history, today, latest, last)
     ahead = served_on(more, new, today)
     behind = served_on(less, was, today)
-    prove Date.from_day_number(new[new.size - 1].ends) == today
     prove every at in 0..awards.size {
       latest[at].required == awards[at].service_days_on(today) * 100
     }

@@ -2,7 +2,7 @@
 import time { Date, DayNumber }
 import ./accounts { Account, Credit }
 import ./awards { Award, Money, Payment, Terms }
-import ./deadlines { Absences, calendar_end, days_used, more_days_use_more }
+import ./deadlines { Absences, calendar_end, days_used }
 import ./history { Leave }
 
 pub data Obligation {
@@ -20,11 +20,7 @@ pub spec fn fits_calendar(award: Award, leave: [Leave], today: Date) -> Bool {
 
 // Returns none if the deadline would be past the end of the calendar.
 pub fn revise(award: Award, absences: Absences, today: Date) -> Obligation? {
-  claim (result is not none) == fits_calendar(award, absences.leave, today) by {
-    if result is some(revised) {
-      more_days_use_more(absences.leave, revised.first_day, revised.deadline, calendar_end, today)
-    }
-  }
+  claim (result is not none) == fits_calendar(award, absences.leave, today)
 
   claim if result is some(revised) {
     revised.name == award.name

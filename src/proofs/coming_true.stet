@@ -10,22 +10,6 @@ spec fn are_alike_on(one: [Account], other: [Account], day: Int) -> Bool {
   }
 }
 
-proof fn alike_accounts_want_the_same(
-  served: [Int],
-  one: [Account],
-  other: [Account],
-  day: Int,
-  count: Int,
-) {
-  require are_alike_on(one, other, day), one.size == served.size, 0 <= count <= one.size
-  decreases count
-  claim wanted(one[..count], served, day) == wanted(other[..count], served, day)
-
-  if count > 0 {
-    alike_accounts_want_the_same(served, one, other, day, count - 1)
-  }
-}
-
 proof fn alike_periods_share_alike(
   served: [Int],
   one: [Period],
@@ -50,8 +34,6 @@ proof fn alike_periods_share_alike(
       prove every at in 0..served.size {
         wanted(one[end].accounts[..at], before, day)
           == wanted(other[end].accounts[..at], before, day)
-      } by {
-        alike_accounts_want_the_same(before, one[end].accounts, other[end].accounts, day, at)
       }
     }
   }
@@ -113,7 +95,6 @@ proof fn day_comes_true(
   claim after_day(served, ahead, day, credit) == after_day(served, new, day, credit)
 
   end = was.size - 1
-  prove ahead[..ahead.size - 1] == was
   alike_periods_share_alike(served, new[..end], was[..end], day, credit)
   periods_share_what_is_left(served, was[..end], day, credit)
   sharing_again_adds_nothing(
@@ -174,12 +155,8 @@ proof fn quiet_periods_run_on(
   claim runs_on(new, was, awards.size, later)
 
   ends = new.map(period => period.ends)
-  last_period_runs_on(ends, was.map(period => period.ends), awards, leave, earlier, later)
   periods_carry_on(new, was, awards, leave, earlier, later)
   prove ends.has(ends[was.size - 1])
-  prove ends[was.size - 1] == later
-  prove new.size == was.size
-  prove every index in 0..was.size { was[index].ends <= earlier }
 }
 
 proof fn quiet_obligations_stay(
@@ -204,8 +181,6 @@ proof fn quiet_obligations_stay(
     later.day_number(),
     at,
   )
-  prove new.terms.days_allowed == was.terms.days_allowed
-  prove new.terms.service_days == was.terms.service_days
   more_days_use_more(
     absences.leave,
     was.first_day,
@@ -213,15 +188,6 @@ proof fn quiet_obligations_stay(
     max(max(was.deadline, new.deadline) - 1, min(was.deadline, new.deadline)),
     later,
   )
-  prove new.deadline == was.deadline
-}
-
-proof fn same_jobs_earn_the_same(history: History, date: Date, earlier: Date, later: Date) {
-  require earlier <= later,
-    every job in history.jobs { not (job.accepted is some(made) and earlier < made <= later) }
-  claim history.credit_on(date, earlier) == history.credit_on(date, later)
-
-  prove history.workload_on(date, earlier) == history.workload_on(date, later)
 }
 
 // If the trust decides nothing more, a later statement completes just the awards that the forecast
@@ -266,14 +232,8 @@ proof fn the_outlook_comes_true(graduate: Graduate, today: Date, later: Date, at
     prove current == revised.map(obligation => obligation.opening_account())
     prove new[new.size - 1].accounts == current
     quiet_periods_run_on(new, was, awards, absences.leave, today.day_number(), later.day_number())
-    prove every date: Date {
-      history.credit_on(date, today) == history.credit_on(date, later)
-    } by {
-      same_jobs_earn_the_same(history, date, today, later)
-    }
 
     days_come_true(new, was, awards.size, history, today, later, later.day_number())
-    outlook_is_nested(was, current)
     prove as_agreed(was, revised) == outlook(was, current)
     prove reports(after.awards[at], revised_later[at], served_on(graduate, new, later)[at])
   }

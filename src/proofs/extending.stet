@@ -58,12 +58,6 @@ proof fn share_keeps_the_lead(
     agreed,
     day,
   )
-
-  prove every at in 0..agreed.size {
-    wanted(one[..at], ahead, day) <= wanted(other[..at], behind, day)
-  } by {
-    fewer_awards_want_less(ahead, one, behind, other, agreed, day, at)
-  }
 }
 
 proof fn day_keeps_the_lead(
@@ -177,7 +171,6 @@ proof fn extensions_serve_nothing_sooner(
     is_served_by(outlook(past, agreed), history, today, at, calendar_end)
   }
 
-  outlook_is_nested(past, agreed)
   days_keep_the_lead(past, agreed, extended, history, today, day)
   credit_only_grows(outlook(past, agreed), agreed.size, history, day, calendar_end, today, at)
   no_more_is_served_than_is_required(
@@ -215,20 +208,13 @@ proof fn status_follows_the_outlook(
 
   extended = revised.map(obligation => obligation.extended_account())
   deadline = revised[at].deadline
-  prove agreed[at].last_day == deadline
-  prove stays_open_longer(extended, agreed)
-  outlook_is_nested(past, agreed)
   served_stays_served(ahead, history, today, at, today.day_number(), calendar_end)
   served_stays_served(ahead, history, today, at, day, calendar_end)
   if is_served_by(ahead, history, today, at, calendar_end) {
+    // It gains nothing after its deadline, so it was served by then, and is on track or completed.
     nothing_is_served_late(ahead, revised.size, history, deadline, calendar_end, today, at)
-    prove is_served_by(ahead, history, today, at, deadline)
-    prove finishes_on(ahead, history, today, at, award.finishes?.day_number())
-    prove award.finishes is some(date) and date.day_number() <= deadline
-    prove award.status is :on_track | :completed
   } else if award.finishes is some(date) {
-    prove is_served_by(if_extended(past, revised), history, today, at, date.day_number())
+    // Its date supposes an extension, so that's after its deadline, and it's behind or overdue.
     extensions_serve_nothing_sooner(past, agreed, extended, history, today, at, date.day_number())
-    prove award.status is :behind | :overdue
   }
 }

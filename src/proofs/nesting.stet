@@ -27,7 +27,6 @@ proof fn earlier_deadlines_fit(award: Award, leave: [Leave], earlier: Date, late
   claim fits_calendar(award, leave, earlier)
 
   approvals_give_days_back(leave, award.starts.day_number(), calendar_end, earlier, later)
-  extensions_add_up(award, earlier, later)
 }
 
 proof fn days_stay_open(
@@ -55,18 +54,6 @@ proof fn days_stay_open(
   extensions_add_up(award, Date.from_day_number(ends), Date.from_day_number(today))
 }
 
-proof fn closing_days_decide(
-  one: Account,
-  other: Account,
-  award: Award,
-  leave: [Leave],
-  as_of: DayNumber,
-) {
-  require one.first_day == other.first_day, one.last_day == other.last_day
-  require has_days_of(other, award, leave, as_of)
-  claim has_days_of(one, award, leave, as_of)
-}
-
 proof fn cut_periods_have_terms(
   periods: [Period],
   stood: [Period],
@@ -83,19 +70,10 @@ proof fn cut_periods_have_terms(
 
   claim has_terms(periods, awards, leave)
 
-  prove has_awards(periods, awards.size)
   prove every index in 0..periods.size {
     every at in 0..awards.size {
       has_days_of(periods[index].accounts[at], awards[at], leave, periods[index].ends)
     }
-  } by {
-    closing_days_decide(
-      periods[index].accounts[at],
-      stood[index].accounts[at],
-      awards[at],
-      leave,
-      stood[index].ends,
-    )
   }
 }
 

@@ -29,7 +29,6 @@ proof fn same_approvals_open_same_days(
   require has_days_of(account, award, other, as_of)
   claim has_days_of(account, award, one, as_of)
 
-  prove has_same_approvals(one, other, Date.from_day_number(as_of))
   prove every day in account.first_day..=as_of {
     is_in_time(award, one, day, as_of) == is_in_time(award, other, day, as_of)
   } by {
@@ -40,21 +39,6 @@ proof fn same_approvals_open_same_days(
       day - 1,
       Date.from_day_number(as_of),
     )
-  }
-}
-
-proof fn same_approvals_divide_alike(
-  ends: [DayNumber],
-  awards: [Award],
-  one: [Leave],
-  other: [Leave],
-  today: Date,
-) {
-  require has_same_approvals(one, other, today), divides(ends, awards, other, today.day_number())
-  claim divides(ends, awards, one, today.day_number())
-
-  prove every day in calendar_start..today.day_number() {
-    is_decision_day(awards, one, day + 1) == is_decision_day(awards, other, day + 1)
   }
 }
 
@@ -76,8 +60,6 @@ proof fn same_approvals_give_same_periods(
   claim new.size > 0 and new[new.size - 1].ends == last
   claim carries_on(new, was, new[new.size - 1].accounts, last)
 
-  same_approvals_divide_alike(was.map(period => period.ends), awards, one, other, today)
-  prove every index in 0..was.size { was[index].ends <= last }
   prove every index in 0..was.size {
     every at in 0..awards.size {
       has_days_of(was[index].accounts[at], awards[at], one, was[index].ends)
@@ -94,5 +76,4 @@ proof fn same_approvals_give_same_periods(
   }
 
   periods_carry_on(new, was, awards, one, last, last)
-  prove new.size == was.size
 }
