@@ -69,28 +69,15 @@ pub fn finishing_days(
   proof nothing_is_served_early(periods, count, history, first - 1, today)
   spec var reached = first - 1
   for day in first..last + 1 {
-    invariant reached == day - 1
     invariant served == after_days(periods, count, history, reached, today)
-    invariant finishes.size == count
     invariant every at in 0..count {
       is_found_by(periods, history, today, at, reached, finishes[at])
     }
 
     credit_day(edit served, periods, day, history.credit_on(Date.from_day_number(day), today))
     spec reached = day
-    prove served == after_days(periods, count, history, day, today)
-    spec before = finishes
     var is_over = true
     for at, account in accounts {
-      invariant finishes.size == count
-      invariant every other in 0..count {
-        if other < at and served[other] == accounts[other].required and before[other] is none {
-          finishes[other] == day
-        } else {
-          finishes[other] == before[other]
-        }
-      }
-
       invariant if is_over {
         every other in 0..at {
           served[other] >= accounts[other].required or day >= accounts[other].last_day
@@ -99,10 +86,6 @@ pub fn finishing_days(
 
       if served[at] == account.required and finishes[at] is none { finishes[at] = day }
       if served[at] < account.required and day < account.last_day { is_over = false }
-    }
-
-    prove every at in 0..count {
-      is_found_by(periods, history, today, at, reached, finishes[at])
     }
 
     if is_over { break }

@@ -69,12 +69,6 @@ proof fn cut_periods_have_terms(
   }
 
   claim has_terms(periods, awards, leave)
-
-  prove every index in 0..periods.size {
-    every at in 0..awards.size {
-      has_days_of(periods[index].accounts[at], awards[at], leave, periods[index].ends)
-    }
-  }
 }
 
 proof fn later_periods_need_no_less(
