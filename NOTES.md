@@ -23,3 +23,4 @@
 - Leave is from every job at once. To step away from one of two jobs, end that job.
 - A recorded payment closes its award whatever its amount, so a payment of 0 records a waiver. Teaching on the day of the payment still counts for that award, and a later decision can still give it earlier days that no award could use.
 - The forecast takes future jobs and leave as they're recorded. A job with no last day carries on, and leave that isn't approved yet uses up the deadline.
+- A finishing date that supposes an extension can be in the past, if teaching since the deadline would already have been enough. The overall date can be later than every award's own, since an extended award takes days that one on track was counting on.
