@@ -7,7 +7,7 @@ import json
 import system
 import time { Date }
 import zone
-import ./promise { Graduate }
+import promise { Graduate }
 import ./report
 
 // Says what teaching service a graduate still owes, and the price of settling now.

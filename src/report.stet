@@ -1,8 +1,7 @@
 // Lays out a statement for a person to read.
 import printf
 import unicode
-import ./awards { Money }
-import ./promise { Days, Standing, Statement, Status }
+import promise { Days, Money, Standing, Statement, Status }
 
 pub fn text(statement: Statement) -> Text {
   var rows: List<List<Text>> = [

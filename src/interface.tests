@@ -1,0 +1,49 @@
+// Uses the library as another project does, so only its public names can be seen here.
+import json
+import promise {
+  Award, DayCount, Days, Graduate, History, Job, Leave, Money, Payment, Percent, Problem,
+  SchoolKind, Standing, Statement, Status, Variation,
+}
+import time { Date }
+
+fn january(day: Int) -> Date {
+  Date.read("2025-01-{day.zero_pad(2)}") else panic("a test's dates are valid")
+}
+
+fn tohu() -> Award {
+  Award { name: "Tohu", amount: 1_000, service_days: 20, starts: january(1), deadline: january(20) }
+}
+
+test "a caller can build every part of a record, and name every part of its statement" {
+  variation = Variation { agreed: january(2), service_days: DayCount(10) }
+  awards = [
+    Award { ..tohu(), variations: [variation] },
+    Award { ..tohu(), name: "Rumaki", paid_off: Payment { on: january(3), amount: Money(1_200) } },
+  ]
+  history = History {
+    qualifying: [SchoolKind.wharekura],
+    jobs: [Job { school: "Awanui", kind: :wharekura, from: january(1), percent: Percent(50) }],
+    leave: [Leave { from: january(5), to: january(6), approved: january(4) }],
+  }
+
+  statement: Statement = promise.assess(Graduate { awards, history }, january(10))
+  expect statement.awards[0] == Standing {
+    name: "Tohu",
+    status: Status.on_track,
+    served: Days(4),
+    remaining: 6,
+    deadline: january(22),
+    finishes: january(22),
+    price: 600,
+    overpaid: 0,
+  }
+  expect statement.awards[1].overpaid == 200
+}
+
+test "a caller can tell why a record was refused" {
+  expect Graduate.from_json("[]") fails json.Error { .. }
+
+  endless = Award { ..tohu(), variations: [Variation { agreed: january(1), extra_days: 3_000_000 }] }
+  graduate = Graduate { awards: [endless], history: History { qualifying: [] } }
+  expect promise.assess(graduate, january(1)) fails Problem.deadline_too_late("Tohu")
+}
