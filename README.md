@@ -19,15 +19,16 @@ Build it with `stet build`, which writes tmp/main. Then:
 `--on` defaults to today, `--json` prints JSON, and with no file it reads standard input. It exits with 1 for a mistake in the record, 2 for a wrong option or a file or time zone that can't be read, and 3 if output was lost.
 
 ## The library
-`promise.assess` takes a `Graduate` and a date, and returns a `Statement`. It reads no file and no clock. From a module in src/:
+`promise.assess` takes a `Graduate` and a date, and returns a `Statement`. It reads no file and no clock. In your own project, run `stet add DIR trust/promise`, where DIR is this folder. Then:
 
     import time { Date }
-    import ./awards { Money }
-    import ./promise { Graduate }
+    import trust/promise { Graduate, Money }
 
     pub fn quote(record: [u8], today: Date) -> Money {
       promise.assess(Graduate.from_json(record), today).price
     }
+
+[promise.stet](promise.stet) lists all that a caller can use.
 
 ## A graduate's record
 [examples/hana.json](examples/hana.json) is a whole one. It has `awards`, in the order that they're served, and a `history` with `qualifying`, `jobs` and `leave`. Fields in brackets are optional, and unknown ones are refused.

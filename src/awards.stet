@@ -39,19 +39,19 @@ pub data Payment { on: Date, amount: Money }
 // The terms that are in force on some date.
 pub data Terms { amount: Money, service_days: DayCount, days_allowed: Int } where days_allowed >= 1
 
-pub spec fn Award.extra_days_on(self, today: Date) -> Int {
+internal spec fn Award.extra_days_on(self, today: Date) -> Int {
   @variations.sum(each => if each.agreed <= today { each.extra_days else 0 } else { 0 })
 }
 
 // The time allowed is what was signed, plus each extension that has been agreed.
-pub spec fn Award.days_allowed_on(self, today: Date) -> Int {
+internal spec fn Award.days_allowed_on(self, today: Date) -> Int {
   @deadline.day_number() - @starts.day_number() + 1 + @extra_days_on(today)
 }
 
 // The terms that a variation can replace.
 pub type Term = amount | service_days
 
-pub spec fn Variation.names(self, term: Term) -> Bool {
+internal spec fn Variation.names(self, term: Term) -> Bool {
   match term {
     :amount => @amount is not none
     :service_days => @service_days is not none
@@ -81,17 +81,17 @@ pub spec fn last_word(variations: [Variation], term: Term, today: Date) -> Int? 
   if last.agreed > today or not last.names(term) or is_older { before } else { variations.size - 1 }
 }
 
-pub spec fn Award.setter(self, term: Term, today: Date) -> Variation? {
+internal spec fn Award.setter(self, term: Term, today: Date) -> Variation? {
   at = try last_word(@variations, term, today)
   @variations[at]
 }
 
 // What was signed for stands until a variation names something else.
-pub spec fn Award.amount_on(self, today: Date) -> Money {
+internal spec fn Award.amount_on(self, today: Date) -> Money {
   @setter(:amount, today)?.amount else @amount
 }
 
-pub spec fn Award.service_days_on(self, today: Date) -> Int {
+internal spec fn Award.service_days_on(self, today: Date) -> Int {
   @setter(:service_days, today)?.service_days else @service_days
 }
 
@@ -121,7 +121,7 @@ fn Award.agreed_by(self, today: Date) -> List<Variation> {
 }
 
 // Applies the variations that were agreed by `today`.
-pub fn Award.terms_on(self, today: Date) -> Terms {
+internal fn Award.terms_on(self, today: Date) -> Terms {
   claim result.amount == @amount_on(today)
   claim result.service_days == @service_days_on(today)
   claim result.days_allowed == @days_allowed_on(today)

@@ -6,7 +6,7 @@ import ./awards { Award, Money, Payment, Variation }
 import ./fixtures { date }
 import ./history { History, Job, Leave, Percent, SchoolKind }
 import ./model { Model }
-import ./promise { Graduate, Statement, Status, assess }
+import ./statements { Graduate, Statement, Status, assess }
 
 const year = 365
 

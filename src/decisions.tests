@@ -2,7 +2,7 @@
 import ./awards { Award, Payment, Variation }
 import ./fixtures { award, date, history_of, kura_job, other_job, unapproved_leave }
 import ./history { Job, Leave }
-import ./promise { Days, Graduate, assess }
+import ./statements { Days, Graduate, assess }
 import ./report
 
 fn tohu() -> Award { award("Tohu", 6_000, 730, "2022-01-01", "2023-12-31") }

@@ -46,17 +46,17 @@ fn Job.covers(self, date: Date) -> Bool { @from <= date and not ends_before(@to,
 
 fn Leave.covers(self, date: Date) -> Bool { @from <= date <= @to }
 
-pub fn Leave.is_approved(self, today: Date) -> Bool { is_decided(@approved, today) }
+internal fn Leave.is_approved(self, today: Date) -> Bool { is_decided(@approved, today) }
 
 // Accepting a job reaches back to its first day.
-pub fn History.qualifies(self, job: Job, today: Date) -> Bool {
+internal fn History.qualifies(self, job: Job, today: Date) -> Bool {
   claim result == (@qualifying.has(job.kind) or (job.accepted is some(made) and made <= today))
 
   is_decided(job.accepted, today) or @qualifying.has(job.kind)
 }
 
 // The workloads of the qualifying jobs that are held on `date`, added up.
-pub spec fn History.workload_on(self, date: Date, today: Date) -> Int {
+internal spec fn History.workload_on(self, date: Date, today: Date) -> Int {
   @jobs.sum(job => {
     is_held = job.from <= date and (job.to is none or (job.to is some(last) and date <= last))
     if is_held and @qualifies(job, today) { job.percent } else { 0 }
@@ -64,7 +64,7 @@ pub spec fn History.workload_on(self, date: Date, today: Date) -> Int {
 }
 
 // Returns the credit that `date` earns, going by what the trust has decided up to `today`.
-pub fn History.credit_on(self, date: Date, today: Date) -> DayCredit {
+internal fn History.credit_on(self, date: Date, today: Date) -> DayCredit {
   // Leave earns nothing, and any other day earns its qualifying workload, up to one full day.
   claim result
     == if @leave.any(leave => leave.from <= date <= leave.to) {

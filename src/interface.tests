@@ -37,13 +37,18 @@ test "a caller can build every part of a record, and name every part of its stat
     price: 600,
     overpaid: 0,
   }
+
   expect statement.awards[1].overpaid == 200
 }
 
 test "a caller can tell why a record was refused" {
   expect Graduate.from_json("[]") fails json.Error { .. }
 
-  endless = Award { ..tohu(), variations: [Variation { agreed: january(1), extra_days: 3_000_000 }] }
+  endless = Award {
+    ..tohu(),
+    variations: [Variation { agreed: january(1), extra_days: 3_000_000 }],
+  }
+
   graduate = Graduate { awards: [endless], history: History { qualifying: [] } }
   expect promise.assess(graduate, january(1)) fails Problem.deadline_too_late("Tohu")
 }

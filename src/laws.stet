@@ -23,7 +23,7 @@ import ./forecast {
 }
 import ./history { History, Job, Leave }
 import ./obligations { Obligation, revise }
-import ./promise {
+import ./statements {
   Graduate, Standing, as_agreed, assess, has_right_finish, has_right_status, if_extended, reports,
   revise_all, served_on,
 }

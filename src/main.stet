@@ -4,10 +4,10 @@
 import cli
 import io
 import json
+import promise { Graduate }
 import system
 import time { Date }
 import zone
-import promise { Graduate }
 import ./report
 
 // Says what teaching service a graduate still owes, and the price of settling now.

@@ -2,7 +2,7 @@
 // the trust knew, where the library shares out each day once.
 import time { Date }
 import ./awards { Award, Money, Payment, Variation }
-import ./promise { Days, Graduate, Standing, Statement, Status }
+import ./statements { Days, Graduate, Standing, Statement, Status }
 
 pub data Model { graduate: Graduate, today: Date }
 

@@ -1,7 +1,7 @@
 // Lays out a statement for a person to read.
 import printf
-import unicode
 import promise { Days, Money, Standing, Statement, Status }
+import unicode
 
 pub fn text(statement: Statement) -> Text {
   var rows: List<List<Text>> = [

@@ -4,7 +4,7 @@ import ./awards { Award, Money, Payment, Variation }
 import ./fixtures { date }
 import ./history { History, Job, Leave, Percent }
 import ./model { Model }
-import ./promise { Graduate, assess }
+import ./statements { Graduate, assess }
 
 type Day = Int where 0 <= it <= 20
 type Few = Int where 1 <= it <= 6

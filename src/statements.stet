@@ -1,4 +1,4 @@
-// The library's entry: `assess` says where a graduate stands on a date.
+// Puts together the statement of where a graduate stands on a date.
 import json { Json }
 import time { Date, DayNumber }
 import ./accounts {
@@ -64,7 +64,9 @@ Problem is Shown {
 
 // Reads a graduate's record. An unknown field is refused, since a misspelled "to" or "approved"
 // would otherwise change what's owed without a word.
-pub fn Graduate.from_json(source: [u8]) -> Graduate { json.decode_strict<Graduate>(source) }
+pub fn Graduate.from_json(source: [u8]) -> Graduate fails json.Error {
+  json.decode_strict<Graduate>(source)
+}
 
 // Says where the graduate stands at the end of `today`. It goes through the whole history again, so
 // a decision that the trust has made since reaches back, for the credit that no other award uses.

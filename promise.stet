@@ -1,0 +1,42 @@
+// Works out the teaching that a graduate still owes for their scholarships, when they'll finish,
+// and the price of settling now.
+pub module
+
+import time { Date }
+import ./src/awards
+import ./src/history
+import ./src/statements
+
+// A graduate's record. `Graduate.from_json` reads one.
+pub type Graduate = statements.Graduate
+pub type Award = awards.Award
+pub type Variation = awards.Variation
+pub type Payment = awards.Payment
+pub type Money = awards.Money
+pub type DayCount = awards.DayCount
+pub type History = history.History
+pub type Job = history.Job
+pub type Leave = history.Leave
+pub type SchoolKind = history.SchoolKind
+pub type Percent = history.Percent
+
+// What `assess` says of it.
+pub type Statement = statements.Statement
+pub type Standing = statements.Standing
+pub type Status = statements.Status
+pub type Days = statements.Days
+pub type Problem = statements.Problem
+
+// Says where the graduate stands at the end of `today`. It reads no file and no clock.
+pub fn assess(graduate: Graduate, today: Date) -> Statement fails Problem {
+  // It answers just as `statements.assess` does, whose claims say what the answer is.
+  claim never panics
+  claim terminates
+  claim if succeeds {
+    statements.assess(graduate, today) returns statement and result == statement
+  }
+
+  claim if statements.assess(graduate, today) returns _ { succeeds }
+
+  statements.assess(graduate, today)
+}
