@@ -56,7 +56,7 @@ Build it with `stet build`, which writes tmp/main. Then:
 ## The statement
 An award is `completed`, `paid_off`, `on_track`, `behind` (the recorded jobs won't finish it in time) or `overdue` (its deadline has passed). If it's behind or overdue, its finishing date supposes that the deadlines are extended on the day after the statement, and so does the overall one. There's no date if the recorded jobs never finish it. `overpaid` shows when a payment was more than the price, as happens if an earlier job is accepted afterward.
 
-[NOTES.md](NOTES.md) has the rest of the rules, and two questions for the trust.
+[NOTES.md](NOTES.md) has the rest of the rules, and the open questions for the trust.
 
 ## What's proved
 The proofs cover `assess`, from the `Graduate` that it's given to the `Statement` that it returns. The claims are beside the code and in src/laws.stet, and their lemmas are in src/proofs.

@@ -1,7 +1,7 @@
 // Whole statements for a graduate with two awards, after the trust has made a later decision.
-import ./awards { Award, Payment, Variation }
+import ./awards { Award, Money, Payment, Variation }
 import ./fixtures { award, date, history_of, kura_job, other_job, unapproved_leave }
-import ./history { Job, Leave }
+import ./history { History, Job, Leave }
 import ./statements { Days, Graduate, assess }
 import ./report
 
@@ -210,4 +210,42 @@ test "a payment for a completed award shows it as paid off, and overpaid" {
 
   after = assess(graduate, date("2025-01-15")).awards[0]
   expect after.status == :paid_off and after.price == 0 and after.overpaid == 100
+}
+
+fn prices(today: Str, awards: [Award], history: History) -> List<Money> {
+  assess(Graduate { awards, history }, date(today)).awards.map(award => award.price)
+}
+
+// The rest are open questions in NOTES.md.
+test "a new award that starts in the past can reopen one that an extension completed" {
+  history = history_of([kura_job("2023-01-01", "2024-12-30")])
+  expect prices("2025-06-01", [extended_tohu()], history) == [0]
+  expect prices("2025-06-01", [extended_tohu(), rumaki()], history) == [3_000, 0]
+
+  from_today = Award { ..rumaki(), starts: date("2025-06-01") }
+  expect prices("2025-06-01", [extended_tohu(), from_today], history) == [0, 20_000]
+}
+
+test "taking a kind of school off the list reopens an award that was served there" {
+  history = history_of([kura_job("2023-01-01", "2024-12-30")])
+  expect prices("2025-06-01", [rumaki()], history) == [0]
+  expect prices("2025-06-01", [rumaki()], History { ..history, qualifying: [:wharekura] })
+    == [20_000]
+}
+
+test "an extension that's agreed on the day that the next award was completed takes that day" {
+  history = history_of([kura_job("2023-01-01", "2024-12-30")])
+  expect prices("2024-12-30", [tohu(), rumaki()], history) == [3_000, 0]
+
+  extension = Variation { agreed: date("2024-12-30"), extra_days: 730 }
+  extended = Award { ..tohu(), variations: [extension] }
+  expect prices("2024-12-31", [extended, rumaki()], history) == [2_991.78, 54.79]
+}
+
+test "a job that's accepted after a waiver still goes to the award that was waived" {
+  waived = Award { ..tohu(), paid_off: Payment { on: date("2025-01-15"), amount: 0 } }
+  history = history_of([other_job("2023-01-01", "2023-12-31", accepted: "2025-06-01")])
+  result = assess(Graduate { awards: [waived, rumaki()], history }, date("2025-06-01"))
+  expect result.awards[0].served == 365 and result.awards[0].overpaid == 0
+  expect result.awards[1].served == 0 and result.price == 20_000
 }

@@ -93,6 +93,18 @@ test "teaching part time in place of approved leave uses up the deadline, and ca
   expect statement("2025-01-20", [short], jobs).price == 500
 }
 
+// So is this.
+test "teaching full time in place of approved leave can leave the dearer award unserved" {
+  awards = [
+    award("Tohu", 1_000, 10, "2025-01-01", "2025-01-10"),
+    award("Rumaki", 5_000, 10, "2025-01-01", "2025-01-20"),
+  ]
+  jobs = [kura_job("2025-01-01", "2025-01-10"), kura_job("2025-01-21", "2025-01-30")]
+  leave = [approved_leave("2025-01-01", "2025-01-10")]
+  expect statement("2025-01-31", awards, jobs, leave).price == 1_000
+  expect statement("2025-01-31", awards, jobs).price == 5_000
+}
+
 fn degree_paid_off(on: Str, amount: Money) -> Award {
   Award { ..degree(), paid_off: Payment { on: date(on), amount } }
 }
@@ -181,6 +193,14 @@ test "the overall finishing date allows for serving a late award in full before 
   expect result.awards[0].finishes == date("2026-03-31")
   expect result.awards[1].finishes == date("2026-02-19")
   expect result.finishes == date("2026-05-20")
+}
+
+test "the overall finishing date can be missing though each award has one" {
+  job = kura_job("2025-12-22", "2026-03-31")
+  result = statement("2025-01-01", [degree(), diploma()], [job])
+  expect result.awards[0].finishes == date("2026-03-31")
+  expect result.awards[1].finishes == date("2026-02-19")
+  expect result.finishes is none
 }
 
 test "there's no finishing date if the recorded jobs fall short" {
