@@ -72,6 +72,8 @@ The proofs cover `assess`, from the `Graduate` that it's given to the `Statement
 - Of two statements of one record, the later never shows less served on an award, unless its own service was cut in between. Then it keeps at least the lowest total that it was cut to, or what it had if that's less.
 - An award that's completed is completed on every later statement of that record, unless a variation raises its own service. If a payment is recorded for it, it reads as paid off.
 
+The rules about later statements compare one record on two dates. They don't cover an edit to what an earlier statement went by: a corrected job, past leave that's only now recorded, a new award, a change to `qualifying`, or a decision that's dated on or before that statement. Any of those can reopen a completed award, and NOTES.md asks the trust about the last three.
+
 ## What's checked at run time
 Ranges and the order of dates are checked as a record is read or built. So are the numbers of awards and of variations, whose limits are in the billions and only keep sums from overflowing.
 
@@ -79,4 +81,5 @@ Ranges and the order of dates are checked as a record is read or built. So are t
 - That the claims say what the rules mean. Whole statements are compared with an independent model (src/model.tests), on records that are crowded into a few weeks (src/weeks.tests) and on careers of several years (src/careers.tests).
 - That really agreeing a supposed extension gives the dates that were supposed, that paying a quoted price leaves nothing overpaid, and that a whole statement is the same without the decisions that are dated after it.
 - Reading a record, printing a statement, and the command, including that they don't panic.
-- Speed. The work grows with the number of days times the number of entries, where each date with a decision counts once for every award. 15,000 jobs, 20 awards and 1,500 decisions over 41 years take a second or two.
+- That another project can add the library and call it.
+- Speed. The work grows with the number of days, past and forecast, times the number of entries, where each date with a decision counts once for every award. 15,000 jobs, 20 awards and 1,500 decisions over 41 years take a second or two. With that many jobs, a forecast of 2,000 years at 1% takes about 20 seconds.
