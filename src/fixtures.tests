@@ -2,6 +2,8 @@
 import time { Date }
 import ./awards { Award, DayCount, Money }
 import ./history { History, Job, Leave, Percent }
+import ./report
+import ./statements { Graduate, assess }
 
 pub fn date(text: Str) -> Date { Date.read(text) else panic("a test's dates are valid") }
 
@@ -45,4 +47,9 @@ pub fn award(
   deadline: Str,
 ) -> Award {
   Award { name, amount, service_days, starts: date(starts), deadline: date(deadline) }
+}
+
+// What the command prints for a record in JSON.
+pub fn printed_for(record: Str, today: Str) -> Text {
+  report.text(assess(Graduate.from_json(record), date(today)))
 }
