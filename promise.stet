@@ -7,6 +7,8 @@ import ./src/awards
 import ./src/history
 import ./src/statements
 
+pub type Withdrawal = history.Withdrawal
+
 // A graduate's record. `Graduate.from_json` reads one.
 pub type Graduate = statements.Graduate
 pub type Award = awards.Award

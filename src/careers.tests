@@ -4,11 +4,12 @@ import random { Rng }
 import time { Date }
 import ./awards { Award, Money, Payment, Variation }
 import ./fixtures { date }
-import ./history { History, Job, Leave, Percent, SchoolKind }
+import ./history { History, Job, Leave, Percent, SchoolKind, Withdrawal }
 import ./model { Model }
 import ./statements { Graduate, Statement, Status, assess }
 
 const year = 365
+const qualifying: List<SchoolKind> = [:kura_kaupapa, :kura_a_iwi, :wharekura]
 
 fn after(start: Date, days: Int) -> Date {
   start.plus_days(days) else panic("it's in the calendar")
@@ -49,6 +50,16 @@ fn draw_jobs(edit rng: Rng, graduated: Date) -> List<Job> {
   if rng.chance(0.7) { jobs.push(draw_job(edit rng, from, none)) }
   rng.shuffle(edit jobs)
   jobs
+}
+
+fn draw_withdrawals(edit rng: Rng, graduated: Date) -> List<Withdrawal> {
+  var withdrawn = List<Withdrawal>()
+  for kind in qualifying {
+    from = after(graduated, rng.below(9 * year))
+    if rng.chance(0.3) { withdrawn.push(Withdrawal { kind, from }) }
+  }
+
+  withdrawn
 }
 
 // Leave may be approved in advance, years afterward or never.
@@ -100,6 +111,7 @@ fn draw_today(edit rng: Rng, graduate: Graduate, graduated: Date) -> Date {
   standings = assess(graduate, any_day).awards
   changes = decision_dates(graduate)
     + graduate.history.jobs.filter_map(job => job.accepted)
+    + graduate.history.withdrawn.map(withdrawal => withdrawal.from)
     + graduate.awards.filter_map(award => award.paid_off?.on)
     + standings.map(award => award.deadline)
     + standings.filter_map(award => award.finishes)
@@ -112,7 +124,8 @@ fn draw_career(seed: u32) -> (Graduate, Date) {
   graduate = Graduate {
     awards: List.filled_by(rng.between(1, 3), at => draw_award(edit rng, "Tohu {at}", graduated)),
     history: History {
-      qualifying: [:kura_kaupapa, :kura_a_iwi, :wharekura],
+      qualifying,
+      withdrawn: draw_withdrawals(edit rng, graduated),
       jobs: draw_jobs(edit rng, graduated),
       leave: List.filled_by(rng.below(4), _ => draw_leave(edit rng, graduated)),
     },
@@ -171,6 +184,26 @@ fn known_on(graduate: Graduate, today: Date) -> Graduate {
 test "nothing that's decided after a statement's date changes it" (seed: u32) {
   (graduate, today) = draw_career(seed)
   expect assess(graduate, today) == assess(known_on(graduate, today), today)
+}
+
+test "withdrawing every kind of school tomorrow leaves what was served, and adds no more" (
+  seed: u32,
+) {
+  (graduate, today) = draw_career(seed)
+  var withdrawn = known_on(graduate, today)
+  withdrawn.history.withdrawn = qualifying.map(kind => {
+    earlier =
+      graduate.history.withdrawn.first_where(each => each.kind == kind and each.from <= today)
+    Withdrawal { kind, from: earlier?.from else after(today, 1) }
+  })
+
+  has_accepted_job = withdrawn.history.jobs.any(job => job.accepted is not none)
+  later = assess(withdrawn, after(today, year)).awards
+  for at, award in assess(graduate, today).awards {
+    if award.status == :completed { expect later[at].status == :completed }
+    expect later[at].served >= award.served
+    if not has_accepted_job { expect later[at].served == award.served }
+  }
 }
 
 test "really extending the deadlines on the next day gives the dates that were supposed" (

@@ -31,8 +31,12 @@ pub data Job {
 pub data Leave { from: Date, to: Date, approved: Date? = none }
   where from <= to, "leave can't end before it starts"
 
+// A kind of school where teaching no longer counts, starting on `from`.
+pub data Withdrawal { kind: SchoolKind, from: Date }
+
 pub data History {
-  qualifying: List<SchoolKind>,  // The kinds of school where teaching counts.
+  qualifying: List<SchoolKind>,  // The kinds of school where teaching counts, or used to.
+  withdrawn: List<Withdrawal> = [],
   jobs: List<Job> = [],
   leave: List<Leave> = [],
 }
@@ -55,11 +59,18 @@ internal fn History.qualifies(self, job: Job, today: Date) -> Bool {
   is_decided(job.accepted, today) or @qualifying.has(job.kind)
 }
 
+// A job counts on every day once it's accepted, and otherwise until its kind is withdrawn.
+internal spec fn History.counts_on(self, job: Job, date: Date, today: Date) -> Bool {
+  (job.accepted is some(made) and made <= today)
+    or (@qualifying.has(job.kind)
+      and every each in @withdrawn { each.kind != job.kind or date < each.from })
+}
+
 // The workloads of the qualifying jobs that are held on `date`, added up.
 internal spec fn History.workload_on(self, date: Date, today: Date) -> Int {
   @jobs.sum(job => {
     is_held = job.from <= date and (job.to is none or (job.to is some(last) and date <= last))
-    if is_held and @qualifies(job, today) { job.percent } else { 0 }
+    if is_held and @counts_on(job, date, today) { job.percent } else { 0 }
   })
 }
 

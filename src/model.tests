@@ -63,6 +63,7 @@ fn Model.horizon(self) -> Int {
     + @graduate.awards.map(award => award.starts)
     + history.jobs.map(job => job.to else job.from)
     + history.leave.map(away => away.to)
+    + history.withdrawn.map(withdrawal => withdrawal.from)
   lowest = history.jobs.filter(job => job.to is none).map(job => job.percent).min() else 100
   required = @graduate.awards.sum(award => required_on(award, @today))
   (changes.max() else @today).day_number() + required.ceil_div(lowest)
@@ -74,8 +75,15 @@ fn Model.calendar(self) -> Calendar {
   last = @horizon()
   var credit = List.filled(last - first + 1, 0)
   for job in history.jobs {
-    if not history.qualifying.has(job.kind) and not has_come(job.accepted, @today) { continue }
-    for day in max(job.from.day_number(), first)..=(job.to?.day_number() else last) {
+    var until: Int = job.to?.day_number() else last
+    if not has_come(job.accepted, @today) {
+      if not history.qualifying.has(job.kind) { continue }
+      for withdrawal in history.withdrawn.filter(each => each.kind == job.kind) {
+        until = min(until, withdrawal.from.day_number() - 1)
+      }
+    }
+
+    for day in max(job.from.day_number(), first)..=until {
       credit[day - first] = min(credit[day - first] + job.percent, 100)
     }
   }

@@ -2,14 +2,21 @@
 import time { Date }
 import ./awards { Award, Money, Payment, Variation }
 import ./fixtures { date }
-import ./history { History, Job, Leave, Percent }
+import ./history { History, Job, Leave, Percent, SchoolKind, Withdrawal }
 import ./model { Model }
 import ./statements { Graduate, assess }
 
 type Day = Int where 0 <= it <= 20
 type Few = Int where 1 <= it <= 6
 
-data SmallJob { from: Day, length: Day?, percent: Percent, is_kura: Bool, accepted: Day? }
+// Only a bilingual unit is ever withdrawn, and the last kind never qualifies.
+table SmallKind | real: SchoolKind {
+  kura          | :kura_kaupapa
+  bilingual     | :bilingual_unit
+  other         | :other
+}
+
+data SmallJob { from: Day, length: Day?, percent: Percent, kind: SmallKind, accepted: Day? }
 data SmallLeave { from: Day, length: Few, approved: Day? }
 data SmallVariation { agreed: Day, cents: u16?, service_days: Few?, extra_days: Few? }
 
@@ -22,7 +29,13 @@ data SmallAward {
   paid_off: (Day, u16)?,
 }
 
-data World { awards: [SmallAward?; 4], jobs: [SmallJob?; 5], leave: [SmallLeave?; 3], today: Day }
+data World {
+  awards: [SmallAward?; 4],
+  withdrawn: Day?,
+  jobs: [SmallJob?; 5],
+  leave: [SmallLeave?; 3],
+  today: Day,
+}
 
 fn present<T: Copy + Owned>(slots: [T?]) -> List<T> { slots.filter_map(slot => slot) }
 
@@ -53,7 +66,7 @@ fn SmallAward.real(self) -> Award {
 fn World.graduate(self) -> Graduate {
   jobs = present(@jobs).map(job => Job {
     school: "S",
-    kind: if job.is_kura { :kura_kaupapa } else { :other },
+    kind: job.kind.real,
     from: on(job.from),
     to: job.length.map(length => on(job.from + length)),
     percent: job.percent,
@@ -66,7 +79,8 @@ fn World.graduate(self) -> Graduate {
     approved: away.approved.map(day => on(day)),
   })
 
-  history = History { qualifying: [:kura_kaupapa], jobs, leave }
+  withdrawn = present([@withdrawn]).map(day => Withdrawal { kind: :bilingual_unit, from: on(day) })
+  history = History { qualifying: [:kura_kaupapa, :bilingual_unit], withdrawn, jobs, leave }
   Graduate { awards: present(@awards).map(award => award.real()), history }
 }
 
