@@ -31,7 +31,7 @@ Build it with `stet build`, which writes tmp/main. Then:
 [promise.stet](promise.stet) lists all that a caller can use.
 
 ## A graduate's record
-[examples/hana.json](examples/hana.json) is a whole one. It has `awards`, in the order that they're served, and a `history` with `qualifying`, `jobs` and `leave`. Fields in brackets are optional, and unknown ones are refused.
+[examples/hana.json](examples/hana.json) is a whole one. It has `awards`, in the order that they're served, and a `history` with `qualifying`, [`withdrawn`], [`jobs`] and [`leave`]. Fields in brackets are optional, and unknown ones are refused.
 
 | Part | Fields |
 |-|-|
@@ -39,11 +39,13 @@ Build it with `stet build`, which writes tmp/main. Then:
 | A variation | `agreed` (a date), [a new `amount`], [a new total of `service_days`], [`extra_days` of time allowed] |
 | `paid_off` | `on` (a date), `amount` |
 | `qualifying` | The kinds of school that count, out of `kohanga_reo`, `kura_kaupapa`, `kura_a_iwi`, `wharekura`, `bilingual_unit`, `english_medium` and `other` |
+| `withdrawn` | The kinds that have stopped counting, or will, as in `[{"kind": "bilingual_unit", "from": "2025-03-01"}]`. Each stays in `qualifying`, and is withdrawn only once |
 | A job | `school`, `kind`, `from`, [`to`], [`percent` of full time, 100 by default], [`accepted`, the date that the trust agreed to count it whatever its kind] |
 | Leave | `from`, `to`, [`approved`, the date of the approval] |
 
 - Days are calendar days, including weekends and school holidays, and a range includes both of its ends. A day at 60% earns 0.60 of a day. For a change of school or hours, end one job and start another.
 - A variation, acceptance, approval or payment that's dated after the statement is ignored. The others reach back, as the next section says.
+- Teaching at a withdrawn kind counts before `from`, and earns nothing from that day on, even in the middle of a job. The forecast allows for a `from` that's still to come. A job that the trust has accepted still counts in full.
 - Leave earns nothing, and only approved leave moves a deadline. Teaching counts for an award from `starts` to its revised deadline.
 - The price is the award's amount times the share of its service that remains, rounded down to the cent.
 

@@ -7,8 +7,6 @@ import ./src/awards
 import ./src/history
 import ./src/statements
 
-pub type Withdrawal = history.Withdrawal
-
 // A graduate's record. `Graduate.from_json` reads one.
 pub type Graduate = statements.Graduate
 pub type Award = awards.Award
@@ -17,6 +15,7 @@ pub type Payment = awards.Payment
 pub type Money = awards.Money
 pub type DayCount = awards.DayCount
 pub type History = history.History
+pub type Withdrawal = history.Withdrawal
 pub type Job = history.Job
 pub type Leave = history.Leave
 pub type SchoolKind = history.SchoolKind

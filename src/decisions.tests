@@ -226,7 +226,7 @@ test "a new award that starts in the past can reopen one that an extension compl
   expect prices("2025-06-01", [extended_tohu(), from_today], history) == [0, 20_000]
 }
 
-test "taking a kind of school off the list reopens an award that was served there" {
+test "taking a kind of school off the list corrects the record, and can reopen an award" {
   history = history_of([kura_job("2023-01-01", "2024-12-30")])
   expect prices("2025-06-01", [rumaki()], history) == [0]
   expect prices("2025-06-01", [rumaki()], History { ..history, qualifying: [:wharekura] })

@@ -98,6 +98,7 @@ pub fn finishing_days(
   finishes
 }
 
+// No later day earns anything, so the search can stop there.
 fn last_teaching_day(history: History, today: Date) -> DayNumber? {
   claim every day: DayNumber {
     (result is some(last) and day <= last)
@@ -105,7 +106,9 @@ fn last_teaching_day(history: History, today: Date) -> DayNumber? {
   }
 
   history.jobs
-    .filter(job => history.qualifies(job, today))
-    .map(job => job.to?.day_number() else calendar_end)
+    .filter(job => history.qualifies(job, job.from, today))
+    .map(job => min(day_or_never(job.to), day_or_never(history.cutoff(job, today))))
     .max()
 }
+
+fn day_or_never(date: Date?) -> DayNumber { date?.day_number() else calendar_end }

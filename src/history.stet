@@ -40,6 +40,13 @@ pub data History {
   jobs: List<Job> = [],
   leave: List<Leave> = [],
 }
+  where not has_repeats(withdrawn), "a kind of school can't be withdrawn twice",
+    withdrawn.all(each => qualifying.has(each.kind)),
+    "a kind of school that's withdrawn has to stay in qualifying"
+
+fn has_repeats(withdrawn: [Withdrawal]) -> Bool {
+  withdrawn.any(each => withdrawn.count(other => other.kind == each.kind) > 1)
+}
 
 fn ends_before(last: Date?, date: Date) -> Bool { last is some(end) and end < date }
 
@@ -52,10 +59,17 @@ fn Leave.covers(self, date: Date) -> Bool { @from <= date <= @to }
 
 internal fn Leave.is_approved(self, today: Date) -> Bool { is_decided(@approved, today) }
 
-// Accepting a job reaches back to its first day.
-internal fn History.qualifies(self, job: Job, today: Date) -> Bool {
-  claim result == (@qualifying.has(job.kind) or (job.accepted is some(made) and made <= today))
+// Returns the day from which a withdrawal stops the job from counting, if one does.
+internal fn History.cutoff(self, job: Job, today: Date) -> Date? {
+  if is_decided(job.accepted, today) { return none }
+  @withdrawn.first_where(each => each.kind == job.kind)?.from
+}
 
+// Says whether teaching on `date` would count. Accepting a job reaches back to its first day.
+internal fn History.qualifies(self, job: Job, date: Date, today: Date) -> Bool {
+  claim result == @counts_on(job, date, today)
+
+  if @cutoff(job, today) is some(from) and from <= date { return false }
   is_decided(job.accepted, today) or @qualifying.has(job.kind)
 }
 
@@ -89,7 +103,7 @@ internal fn History.credit_on(self, date: Date, today: Date) -> DayCredit {
 
   if @leave.any(leave => leave.covers(date)) { return 0 }
   workload = @jobs.sum(job => {
-    if job.covers(date) and @qualifies(job, today) { job.percent } else { 0 }
+    if job.covers(date) and @qualifies(job, date, today) { job.percent } else { 0 }
   })
 
   min(workload, full_day)

@@ -45,3 +45,32 @@ test "another kind of school earns nothing until it's accepted, and then counts 
   expect credit(history, "2025-01-01", today: "2026-05-31") == 0
   expect credit(history, "2025-01-01", today: "2026-06-01") == 100
 }
+
+fn withdrawing(kind: SchoolKind, from: Str, jobs: [Job]) -> History {
+  History { ..history_of(jobs), withdrawn: [Withdrawal { kind, from: date(from) }] }
+}
+
+test "a withdrawn kind earns nothing from that day on, even in the middle of a job" {
+  jobs = [
+    kura_job("2025-01-01", none, 60),
+    Job { ..kura_job("2025-01-01", none, 30), kind: :wharekura },
+  ]
+  history = withdrawing(:kura_kaupapa, "2025-03-01", jobs)
+  today = each("2025-01-01", "2027-01-01")
+  expect credit(history, "2025-02-28", today) == 90
+  expect credit(history, "2025-03-01", today) == 30
+}
+
+test "a job at a withdrawn kind counts in full once it's accepted" {
+  job = Job { ..kura_job("2025-01-01", none), accepted: date("2026-06-01") }
+  history = withdrawing(:kura_kaupapa, "2025-03-01", [job])
+  expect credit(history, "2025-03-01", today: "2026-05-31") == 0
+  expect credit(history, "2025-03-01", today: "2026-06-01") == 100
+}
+
+test "a withdrawal may be on the calendar's first or last day" {
+  jobs = [kura_job("0000-01-01", none)]
+  expect credit(withdrawing(:kura_kaupapa, "0000-01-01", jobs), "0000-01-01") == 0
+  expect credit(withdrawing(:kura_kaupapa, "9999-12-31", jobs), "9999-12-30") == 100
+  expect credit(withdrawing(:kura_kaupapa, "9999-12-31", jobs), "9999-12-31") == 0
+}

@@ -2,7 +2,7 @@
 import json
 import promise {
   Award, DayCount, Days, Graduate, History, Job, Leave, Money, Payment, Percent, Problem,
-  SchoolKind, Standing, Statement, Status, Variation,
+  SchoolKind, Standing, Statement, Status, Variation, Withdrawal,
 }
 import time { Date }
 
@@ -22,6 +22,7 @@ test "a caller can build every part of a record, and name every part of its stat
   ]
   history = History {
     qualifying: [SchoolKind.wharekura],
+    withdrawn: [Withdrawal { kind: :wharekura, from: january(23) }],
     jobs: [Job { school: "Awanui", kind: :wharekura, from: january(1), percent: Percent(50) }],
     leave: [Leave { from: january(5), to: january(6), approved: january(4) }],
   }

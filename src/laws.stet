@@ -262,16 +262,21 @@ pub proof fn more_work_is_more_service(more: History, less: History, today: Date
   claim has_more_service(more, less, today)
 }
 
+// The same kinds of school count in both, and on the same days.
+pub spec fn has_same_policy(one: History, other: History) -> Bool {
+  one.qualifying == other.qualifying and one.withdrawn == other.withdrawn
+}
+
 // A new job is more service, wherever it's listed and whether or not it qualifies.
 pub proof fn another_job_is_more_service(more: History, less: History, at: Int, today: Date) {
-  require more.qualifying == less.qualifying, more.leave == less.leave
+  require has_same_policy(more, less), more.leave == less.leave
   require 0 <= at < more.jobs.size, less.jobs == more.jobs.without(at)
 
   claim has_more_service(more, less, today)
 }
 
 pub proof fn accepting_a_job_is_more_service(more: History, less: History, at: Int, today: Date) {
-  require more.qualifying == less.qualifying, more.leave == less.leave
+  require has_same_policy(more, less), more.leave == less.leave
   require 0 <= at < more.jobs.size,
     less.jobs == more.jobs.with_item_at(at, Job { ..more.jobs[at], accepted: none })
 
@@ -280,7 +285,7 @@ pub proof fn accepting_a_job_is_more_service(more: History, less: History, at: I
 
 // So is teaching in place of any of the days of leave that hasn't been approved.
 pub proof fn less_unapproved_leave_is_more_service(more: History, less: History, today: Date) {
-  require more.qualifying == less.qualifying, more.jobs == less.jobs
+  require has_same_policy(more, less), more.jobs == less.jobs
   require has_same_approvals(more.leave, less.leave, today)
   require every away in more.leave {
     any longer in less.leave { longer.from <= away.from and away.to <= longer.to }
@@ -295,7 +300,7 @@ pub proof fn skipping_unapproved_leave_is_more_service(
   at: Int,
   today: Date,
 ) {
-  require more.qualifying == less.qualifying, more.jobs == less.jobs
+  require has_same_policy(more, less), more.jobs == less.jobs
   require 0 <= at < less.leave.size,
     not less.leave[at].is_approved(today),
     more.leave == less.leave.without(at)

@@ -115,6 +115,23 @@ test "a mistake in the record is refused, and the message says where it is" with
   })
 }
 
+test "a withdrawn kind that isn't in qualifying, or is withdrawn twice, is refused" with scenarios {
+  with_tool(() => {
+    expect_refusal(
+      `"jobs"`,
+      `"withdrawn": [{"kind": "bilingual_unit", "from": "2025-03-01"}], "jobs"`,
+      `"history": a kind of school that's withdrawn has to stay in qualifying`,
+    )
+    twice =
+      `{"kind": "wharekura", "from": "2025-03-01"}, {"kind": "wharekura", "from": "2030-01-01"}`
+    expect_refusal(
+      `"jobs"`,
+      "\"withdrawn\": [{twice}], \"jobs\"",
+      `"history": a kind of school can't be withdrawn twice`,
+    )
+  })
+}
+
 test "prices that are too large to add up are refused" with scenarios {
   huge = hana.replace("30000", "92233720368547758").replace("8000", "92233720368547758")
   with_tool(() => {

@@ -31,3 +31,24 @@ test "withdrawing a kind of school doesn't reopen an award that was served there
 
     """
 }
+
+test "the forecast allows for a withdrawal that's to come, and an accepted job carries on" {
+  jobs = `
+    {"school": "Harbour", "kind": "bilingual_unit", "from": "2025-01-01"},
+    {
+      "school": "Totara", "kind": "bilingual_unit", "from": "2025-01-01",
+      "percent": 20, "accepted": "2025-01-15"
+    }
+    `
+  expect printed_for(record.replace("JOBS", jobs), "2025-01-31") == """
+    As of 2025-01-31
+
+    Award   Status  Served  Remaining  Deadline    Finishes         Price
+    Rumaki  behind   31.00     334.00  2026-12-31  2029-05-08  $18,301.36
+
+    Full-time days remaining: 334.00
+    Finishing date: 2029-05-08, if the trust extends the time allowed
+    Price of settling now: $18,301.36
+
+    """
+}

@@ -6,8 +6,8 @@ import subprocess
 from datetime import date, timedelta
 
 
-def assess(awards, jobs, leave, on):
-    history = {"qualifying": ["wharekura"], "jobs": jobs, "leave": leave}
+def assess(awards, jobs, leave, on, withdrawn=()):
+    history = {"qualifying": ["wharekura"], "withdrawn": withdrawn, "jobs": jobs, "leave": leave}
     record = json.dumps({"awards": awards, "history": history}, default=str)
     command = [os.environ["PROGRAM"], "--on", str(on), "--json"]
     done = subprocess.run(command, input=record, text=True, stdout=subprocess.PIPE, check=True)
@@ -43,6 +43,14 @@ def test_many_late_decisions():
     assert [each["served"] for each in statement["awards"]] == [500 + 550] + [50] * 19, statement
 
 
+def test_withdrawal_ends_the_forecast():
+    # None of these jobs has a last day. A forecast that went on to the year 9999 would take minutes.
+    jobs = [job("2025-01-01", None, 100)] * 15_000
+    withdrawn = [{"kind": "wharekura", "from": "2025-03-01"}]
+    statement = assess([award(365, "2025-01-01", "2026-12-31")], jobs, [], "2025-06-01", withdrawn)
+    assert statement["remaining"] == 365 - 59 and statement["finishes"] is None, statement
+
+
 def test_whole_calendar():
     first, last = "0000-01-01", "9999-12-31"
     statement = assess([award(3_652_425, first, last)], [job(first, None, 100)], [], last)
@@ -51,4 +59,5 @@ def test_whole_calendar():
 
 test_relief_teacher()
 test_many_late_decisions()
+test_withdrawal_ends_the_forecast()
 test_whole_calendar()
