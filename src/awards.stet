@@ -19,6 +19,7 @@ pub data Award {
   service_days: DayCount,  // The calendar days of full-time teaching that are owed for it.
   starts: Date,            // The first day that can count.
   deadline: Date,          // The last day that can count, before any leave.
+  agreed: Date? = none,    // When it was made. With none, it has always been there.
   variations: List<Variation> = [],
   paid_off: Payment? = none,
 }

@@ -5,7 +5,7 @@ import time { Date }
 import ./awards { Award, Money, Payment, Variation }
 import ./fixtures { date }
 import ./history { History, Job, Leave, Percent, SchoolKind, Withdrawal }
-import ./model { Model }
+import ./model
 import ./statements { Graduate, Statement, Status, assess }
 
 const year = 365
@@ -83,11 +83,12 @@ fn draw_variation(edit rng: Rng, graduated: Date) -> Variation {
   }
 }
 
+// An award may be made before it starts or years afterward, but not after it's varied or paid off.
 fn draw_award(edit rng: Rng, name: Str, graduated: Date) -> Award {
   starts = after(graduated, pick(edit rng, [0, 0, year, 3 * year]))
   service_days = year * rng.between(1, 3)
   payment = Payment { on: after(starts, rng.below(7 * year)), amount: draw_amount(edit rng) }
-  Award {
+  var award = Award {
     name,
     amount: draw_amount(edit rng),
     service_days,
@@ -96,11 +97,19 @@ fn draw_award(edit rng: Rng, name: Str, graduated: Date) -> Award {
     variations: List.filled_by(rng.below(4), _ => draw_variation(edit rng, graduated)),
     paid_off: if rng.chance(0.2) { payment } else { none },
   }
+
+  dates = award.variations.map(variation => variation.agreed) + [payment.on]
+  if rng.chance(0.4) {
+    award.agreed = (dates + [after(starts, rng.between(-year, 5 * year))]).min()
+  }
+
+  award
 }
 
-// Every variation and approval, whether or not its date has come.
+// Every new award, variation and approval, whether or not its date has come.
 fn decision_dates(graduate: Graduate) -> List<Date> {
   graduate.awards.flat_map(award => award.variations.map(variation => variation.agreed))
+    + graduate.awards.filter_map(award => award.agreed)
     + graduate.history.leave.filter_map(away => away.approved)
 }
 
@@ -151,7 +160,7 @@ test "the drawn careers reach every kind of answer" {
 test "a career's whole statement matches the model's" (seed: u32) {
   (graduate, today) = draw_career(seed)
   eves = decision_dates(graduate).filter(made => made <= today).map(made => after(made, -1))
-  expect assess(graduate, today) == Model { graduate, today }.statement(eves.sorted() + [today])
+  expect assess(graduate, today) == model.statement(graduate, today, eves.sorted() + [today])
 }
 
 test "a career reads back from JSON as it was, and so does its statement" (seed: u32) {
@@ -165,6 +174,7 @@ test "a career reads back from JSON as it was, and so does its statement" (seed:
 // The record as the trust had it on `today`, with the jobs and leave that were still to come.
 fn known_on(graduate: Graduate, today: Date) -> Graduate {
   var known = copy graduate
+  known.awards.retain(award => model.is_made(award, today))
   for edit award in known.awards {
     award.variations.retain(variation => variation.agreed <= today)
     if award.paid_off is some(payment) and payment.on > today { award.paid_off = none }

@@ -4,7 +4,7 @@ import time { Date }
 import ./awards { Award, Money, Payment, Variation }
 import ./statements { Days, Graduate, Standing, Statement, Status }
 
-pub data Model { graduate: Graduate, today: Date }
+data Model { graduate: Graduate, today: Date }
 
 fn has_come(date: Date?, today: Date) -> Bool { date is some(known) and known <= today }
 
@@ -18,6 +18,8 @@ fn latest(award: Award, today: Date, names: fn(Variation) -> Bool) -> Variation?
 
   found
 }
+
+pub fn is_made(award: Award, today: Date) -> Bool { (award.agreed else today) <= today }
 
 pub fn required_on(award: Award, today: Date) -> Int {
   variation = latest(award, today, each => each.service_days is not none)
@@ -118,6 +120,8 @@ fn Model.progress(self, dates: [Date], has_deadlines: Bool) -> List<Progress> {
   var calendar = @calendar(), all = List.filled(@graduate.awards.size, Progress {})
   for index, date in dates {
     for at, award in @graduate.awards {
+      if not is_made(award, date) { continue }
+
       // An award needs no more service than it has at any time since.
       var stood = @revised(award, date)
       for later in dates[index..] {
@@ -173,7 +177,12 @@ fn Model.standing(self, signed: Award, progress: Progress, extended: Progress) -
 
 // `dates` are the dates to live through, in order. They have to include today, and the day before
 // each decision.
-pub fn Model.statement(self, dates: [Date]) -> Statement {
+pub fn statement(graduate: Graduate, today: Date, dates: [Date]) -> Statement {
+  awards = graduate.awards.filter(award => is_made(award, today))
+  Model { graduate: Graduate { ..graduate, awards }, today }.statement(dates)
+}
+
+fn Model.statement(self, dates: [Date]) -> Statement {
   signed = @graduate.awards
   progress = @progress(dates, has_deadlines: true)
   extended = @progress(dates, has_deadlines: false)

@@ -3,8 +3,8 @@ import time { Date }
 import ./awards { Award, Money, Payment, Variation }
 import ./fixtures { date }
 import ./history { History, Job, Leave, Percent, SchoolKind, Withdrawal }
-import ./model { Model }
-import ./statements { Graduate, assess }
+import ./model
+import ./statements { Graduate, Standing, Statement, assess }
 
 type Day = Int where 0 <= it <= 20
 type Few = Int where 1 <= it <= 6
@@ -25,6 +25,7 @@ data SmallAward {
   service_days: Few,
   starts: Day,
   length: Day,
+  agreed: Day?,
   variations: [SmallVariation?; 3],
   paid_off: (Day, u16)?,
 }
@@ -46,20 +47,26 @@ fn on(day: Int) -> Date {
 
 fn money(cents: Int) -> Money { Money.units(cents) }
 
-fn SmallAward.real(self) -> Award {
+// A variation or a payment that's drawn for before the award was made is moved to that day.
+fn SmallAward.real(self, name: Str) -> Award {
+  made = @agreed else 0
   Award {
-    name: "A",
+    name,
     amount: money(@cents),
     service_days: @service_days,
     starts: on(@starts),
     deadline: on(@starts + @length),
+    agreed: @agreed.map(day => on(day)),
     variations: present(@variations).map(variation => Variation {
-      agreed: on(variation.agreed),
+      agreed: on(max(variation.agreed, made)),
       amount: variation.cents.map(cents => money(cents)),
       service_days: variation.service_days,
       extra_days: variation.extra_days,
     }),
-    paid_off: @paid_off.map(((day, cents)) => Payment { on: on(day), amount: money(cents) }),
+    paid_off: @paid_off.map(((day, cents)) => Payment {
+      on: on(max(day, made)),
+      amount: money(cents),
+    }),
   }
 }
 
@@ -81,13 +88,14 @@ fn World.graduate(self) -> Graduate {
 
   withdrawn = present([@withdrawn]).map(day => Withdrawal { kind: :bilingual_unit, from: on(day) })
   history = History { qualifying: [:kura_kaupapa, :bilingual_unit], withdrawn, jobs, leave }
-  Graduate { awards: present(@awards).map(award => award.real()), history }
+  awards = present(@awards)
+  Graduate { awards: List.filled_by(awards.size, at => awards[at].real("Tohu {at}")), history }
 }
 
 test "the whole statement matches the model's" (world: World) {
   today = on(world.today)
-  expect assess(world.graduate(), today)
-    == Model { graduate: world.graduate(), today }.statement(on(0).through(today))
+  graduate = world.graduate()
+  expect assess(graduate, today) == model.statement(graduate, today, on(0).through(today))
 }
 
 test "teaching as recorded completes an award on the date that was forecast" (world: World) {
@@ -103,20 +111,45 @@ test "teaching as recorded completes an award on the date that was forecast" (wo
   }
 }
 
+fn standing_of(award: Award, statement: Statement) -> Standing? {
+  statement.awards.first_where(standing => standing.name == award.name)
+}
+
 test "no day's decisions take credit from an award, or reopen it unless they raise its service" (
   world: World,
 ) {
   graduate = world.graduate()
   statements = List.filled_by(21, day => assess(graduate, on(day)))
   for day in 1..statements.size {
-    for at, award in graduate.awards {
-      before = statements[day - 1].awards[at]
-      after = statements[day].awards[at]
+    for award in graduate.awards {
+      before = standing_of(award, statements[day - 1]) else continue
+      after = standing_of(award, statements[day]) else panic("an award is never dropped")
       required = model.required_on(award, on(day))
       expect after.served.units >= min(before.served.units, required)
       if before.status == :completed and required <= before.served.units {
         expect after.status is :completed | :paid_off and after.price == 0
       }
     }
+  }
+}
+
+test "an award that's added after a statement, anywhere in the list, takes nothing that it showed" (
+  world: World,
+  added: SmallAward,
+  position: u8,
+) {
+  graduate = world.graduate()
+  agreed = max(added.agreed else 0, 1)
+  var enlarged = copy graduate
+  at = Int(position) % (graduate.awards.size + 1)
+  enlarged.awards.insert(at, SmallAward { ..added, agreed }.real("Rumaki"))
+
+  before = assess(graduate, on(agreed - 1))
+  expect assess(enlarged, on(agreed - 1)) == before
+  after = assess(enlarged, on(agreed))
+  for award in graduate.awards {
+    was = standing_of(award, before) else continue
+    now = standing_of(award, after) else panic("an award is never dropped")
+    expect now.served.units >= min(was.served.units, model.required_on(award, on(agreed)))
   }
 }
