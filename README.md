@@ -35,7 +35,7 @@ Build it with `stet build`, which writes tmp/main. Then:
 
 | Part | Fields |
 |-|-|
-| An award | `name`, `amount`, `service_days`, `starts`, `deadline`, [`variations`], [`paid_off`] |
+| An award | `name`, `amount`, `service_days`, `starts`, `deadline`, [`agreed`, the date that it was made], [`variations`], [`paid_off`] |
 | A variation | `agreed` (a date), [a new `amount`], [a new total of `service_days`], [`extra_days` of time allowed] |
 | `paid_off` | `on` (a date), `amount` |
 | `qualifying` | The kinds of school that count, out of `kohanga_reo`, `kura_kaupapa`, `kura_a_iwi`, `wharekura`, `bilingual_unit`, `english_medium` and `other` |
@@ -44,14 +44,15 @@ Build it with `stet build`, which writes tmp/main. Then:
 | Leave | `from`, `to`, [`approved`, the date of the approval] |
 
 - Days are calendar days, including weekends and school holidays, and a range includes both of its ends. A day at 60% earns 0.60 of a day. For a change of school or hours, end one job and start another.
-- A variation, acceptance, approval or payment that's dated after the statement is ignored. The others reach back, as the next section says.
+- An award, variation, acceptance, approval or payment that's dated after the statement is left out, just as if it weren't in the record. The others reach back, as the next section says.
+- An award may be `agreed` before or after it starts, as in `"starts": "2022-01-01", "agreed": "2025-06-01"`, but not after one of its variations or its payment. With no `agreed`, it has always been there.
 - Teaching at a withdrawn kind counts before `from`, and earns nothing from that day on, even in the middle of a job. The forecast allows for a `from` that's still to come. A job that the trust has accepted still counts in full.
 - Leave earns nothing, and only approved leave moves a deadline. Teaching counts for an award from `starts` to its revised deadline.
 - The price is the award's amount times the share of its service that remains, rounded down to the cent.
 
 ## How a day is shared
 - A day goes first to the awards in their listed order, by the deadlines and service as they stood on that day.
-- An extension, an approval of leave or a rise in service reaches back only for what's left: the earliest decision first, and in the listed order for decisions of one date. From its date on, that date included, the award has its listed place again.
+- A new award, an extension, an approval of leave or a rise in service reaches back only for what's left: the earliest decision first, and in the listed order for decisions of one date. From its date on, that date included, the award has its listed place.
 - A job that's accepted afterward is shared in the same way, as if it had always qualified.
 - A cut in service passes the surplus on, as if the award had never needed more. A later rise doesn't take it back.
 

@@ -24,7 +24,19 @@ pub data Award {
   paid_off: Payment? = none,
 }
   where starts <= deadline, "an award's deadline can't be before it starts",
-    variations.size <= most_variations, "an award has too many variations"
+    variations.size <= most_variations, "an award has too many variations",
+    variations.all(variation => is_made_by(agreed, variation.agreed)),
+    "an award can't be varied before it's agreed",
+    paid_off is none or (paid_off is some(payment) and is_made_by(agreed, payment.on)),
+    "an award can't be paid off before it's agreed"
+
+fn is_made_by(agreed: Date?, date: Date) -> Bool { (agreed else date) <= date }
+
+internal fn Award.is_made(self, today: Date) -> Bool {
+  claim result == not (@agreed is some(made) and today < made)
+
+  is_made_by(@agreed, today)
+}
 
 // A change to an award's terms. What it leaves out stays as it was.
 pub data Variation {

@@ -1,5 +1,5 @@
-// Divides a graduate's past into periods, with a new one for each date that the trust varied an
-// award or approved leave.
+// Divides a graduate's past into periods, with a new one for each date that the trust made or
+// varied an award, or approved leave.
 part proofs/nesting
 
 import time { Date, DayNumber }
@@ -11,13 +11,15 @@ import ./obligations { fits_calendar }
 
 pub spec fn is_decision_day(awards: [Award], leave: [Leave], day: Int) -> Bool {
   (any award in awards {
-    any variation in award.variations { variation.agreed.day_number() == day }
+    award.agreed?.day_number() == day
+      or any variation in award.variations { variation.agreed.day_number() == day }
   }) or (any away in leave { away.approved is some(made) and made.day_number() == day })
 }
 
-// The service that's set for the award on `day`.
+// The service that's set for the award on `day`. There's none until the award is made.
 pub spec fn service_on(award: Award, day: DayNumber) -> Int {
-  award.service_days_on(Date.from_day_number(day)) * 100
+  date = Date.from_day_number(day)
+  if award.is_made(date) { award.service_days_on(date) * 100 } else { 0 }
 }
 
 // Says that teaching on `day` isn't too late for the award, going by its deadline on `as_of`.
@@ -71,8 +73,10 @@ pub fn periods_to(awards: [Award], absences: Absences, today: Date) -> List<Peri
   claim has_terms(result, awards, absences.leave)
   claim is_nested(result, awards.size)
   claim every at, award in awards {
-    obligations.revise(award, absences, today) is some(obligation)
-      and result[result.size - 1].accounts[at] == obligation.opening_account()
+    if award.is_made(today) {
+      obligations.revise(award, absences, today) is some(obligation)
+        and result[result.size - 1].accounts[at] == obligation.opening_account()
+    }
   }
 
   last_days = period_ends(awards, absences.leave, today)
@@ -140,7 +144,8 @@ fn period_to(awards: [Award], absences: Absences, ends: DayNumber) -> Period {
     has_days_of(result.accounts[at], award, absences.leave, ends)
       and result.accounts[at].required == service_on(award, ends)
       and obligations.revise(award, absences, Date.from_day_number(ends)) is some(obligation)
-      and result.accounts[at] == obligation.opening_account()
+      and result.accounts[at]
+        == Account { ..obligation.opening_account(), required: result.accounts[at].required }
   }
 
   Period { ends, accounts: awards.map(award => account_on(award, absences, ends)) }
@@ -173,6 +178,7 @@ fn decision_days(awards: [Award], leave: [Leave]) -> List<DayNumber> {
 
   var days = List<DayNumber>()
   for award in awards {
+    if award.agreed is some(date) { days.push(date.day_number()) }
     spec before = days
     for done, variation in award.variations {
       invariant every day: DayNumber {
@@ -198,7 +204,7 @@ fn account_on(award: Award, absences: Absences, day: DayNumber) -> Account {
   claim has_days_of(result, award, absences.leave, day)
   claim result.required == service_on(award, day)
   claim obligations.revise(award, absences, Date.from_day_number(day)) is some(obligation)
-    and result == obligation.opening_account()
+    and result == Account { ..obligation.opening_account(), required: result.required }
 
   obligation = obligations.revise(award, absences, Date.from_day_number(day))
     else panic("a deadline is never later than it is today")
@@ -216,7 +222,13 @@ fn account_on(award: Award, absences: Absences, day: DayNumber) -> Account {
     )
   }
 
-  obligation.opening_account()
+  // An award needs nothing until it's made, so it reaches back just as a rise in service does.
+  account = obligation.opening_account()
+  if award.is_made(Date.from_day_number(day)) {
+    account
+  } else {
+    Account { ..account, required: 0 }
+  }
 }
 
 // Says that nothing was decided after `earlier`, up to and including `later`.

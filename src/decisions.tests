@@ -217,7 +217,7 @@ fn prices(today: Str, awards: [Award], history: History) -> List<Money> {
 }
 
 // The rest are open questions in NOTES.md.
-test "a new award that starts in the past can reopen one that an extension completed" {
+test "a new award with no date corrects the record, and can reopen one that was completed" {
   history = history_of([kura_job("2023-01-01", "2024-12-30")])
   expect prices("2025-06-01", [extended_tohu()], history) == [0]
   expect prices("2025-06-01", [extended_tohu(), rumaki()], history) == [3_000, 0]

@@ -17,7 +17,7 @@ fn tohu() -> Award {
 test "a caller can build every part of a record, and name every part of its statement" {
   variation = Variation { agreed: january(2), service_days: DayCount(10) }
   awards = [
-    Award { ..tohu(), variations: [variation] },
+    Award { ..tohu(), agreed: january(1), variations: [variation] },
     Award { ..tohu(), name: "Rumaki", paid_off: Payment { on: january(3), amount: Money(1_200) } },
   ]
   history = History {

@@ -132,6 +132,24 @@ test "a withdrawn kind that isn't in qualifying, or is withdrawn twice, is refus
   })
 }
 
+test "a variation or payment may be on the day that its award is agreed, and no sooner"
+    with scenarios {
+  (change, message) = each(
+    (`"variations": [{"agreed": "2025-05-31", "extra_days": 10}]`, "varied"),
+    (`"paid_off": {"on": "2025-05-31", "amount": 10}`, "paid off"),
+  )
+  fields = `"Rumaki", "agreed": "2025-06-01", ` + change
+  with_tool(() => {
+    expect_refusal(
+      `"Rumaki"`,
+      fields,
+      "\"awards[1]\": an award can't be {message} before it's agreed",
+    )
+    same_day = hana.replace(`"Rumaki"`, fields.replace("05-31", "06-01"))
+    expect run_command("--on 2027-01-09", input: same_day).exit_code == 0
+  })
+}
+
 test "prices that are too large to add up are refused" with scenarios {
   huge = hana.replace("30000", "92233720368547758").replace("8000", "92233720368547758")
   with_tool(() => {

@@ -68,24 +68,30 @@ pub fn Graduate.from_json(source: [u8]) -> Graduate fails json.Error {
   json.decode_strict<Graduate>(source)
 }
 
+// Returns the awards that have been made by `today`. A statement knows of no others.
+internal fn Graduate.awards_on(self, today: Date) -> List<Award> {
+  @awards.filter(award => award.is_made(today))
+}
+
 // Says where the graduate stands at the end of `today`. It goes through the whole history again, so
 // a decision that the trust has made since reaches back, for the credit that no other award uses.
 pub fn assess(graduate: Graduate, today: Date) -> Statement {
+  spec made = graduate.awards_on(today)
   spec leave = Absences(graduate.history.leave)
-  spec past = periods_to(graduate.awards, leave, today)
+  spec past = periods_to(made, leave, today)
 
   claim never panics
   claim terminates
 
   // A record is only refused for a deadline after 9999, or for amounts that are too large to add.
-  spec fits = every award in graduate.awards { fits_calendar(award, leave.leave, today) }
-  spec funded = graduate.awards.sum(award => award.amount_on(today).units)
+  spec fits = every award in made { fits_calendar(award, leave.leave, today) }
+  spec funded = made.sum(award => award.amount_on(today).units)
   claim (fails Problem.deadline_too_late(_)) == not fits
   claim if fits and funded <= Int.max_value() { succeeds }
 
   claim if succeeds {
-    revise_all(graduate.awards, leave, today) returns revised
-      and periods_to(graduate.awards, leave, today) returns _
+    revise_all(made, leave, today) returns revised
+      and periods_to(made, leave, today) returns _
       and result.awards.size == revised.size
       and every at in 0..revised.size {
         reports(result.awards[at], revised[at], served_on(graduate, past, today)[at])
@@ -113,17 +119,18 @@ pub fn assess(graduate: Graduate, today: Date) -> Statement {
   }
 
   claim if succeeds {
-    revise_all(graduate.awards, leave, today) returns revised
-      and periods_to(graduate.awards, leave, today) returns _
+    revise_all(made, leave, today) returns revised
+      and periods_to(made, leave, today) returns _
       and (every at, award in result.awards {
         has_right_finish(award, at, revised, past, graduate.history, today)
       })
       and is_last_finish(result.finishes, revised, past, graduate.history, today)
   }
 
+  awards = graduate.awards_on(today)
   absences = Absences(graduate.history.leave)
-  revised = revise_all(graduate.awards, absences, today)
-  periods = periods_to(graduate.awards, absences, today)
+  revised = revise_all(awards, absences, today)
+  periods = periods_to(awards, absences, today)
   served = credit_to_date(periods, graduate.history, today)
   proof no_more_is_served_than_is_required(
     periods,
@@ -144,9 +151,7 @@ pub fn assess(graduate: Graduate, today: Date) -> Statement {
     standing(revised[at], untaught, in_time[at] else at_last[at], today)
   })
 
-  prove every at in 0..standings.size {
-    standings[at].price <= graduate.awards[at].amount_on(today)
-  }
+  prove every at in 0..standings.size { standings[at].price <= awards[at].amount_on(today) }
 
   prove every award in standings { 0 <= award.remaining.units <= calendar_days * full_day }
   prove standings.sum(award => award.price.units) <= funded
@@ -176,9 +181,9 @@ pub fn revise_all(awards: [Award], absences: Absences, today: Date) -> List<Obli
 
 // What each award has been given by the end of `today`.
 pub spec fn served_on(graduate: Graduate, periods: [Period], today: Date) -> [Int] {
-  require has_awards(periods, graduate.awards.size)
+  require has_awards(periods, graduate.awards_on(today).size)
 
-  after_days(periods, graduate.awards.size, graduate.history, today.day_number(), today)
+  after_days(periods, graduate.awards_on(today).size, graduate.history, today.day_number(), today)
 }
 
 // Says that `award` has the right figures for an obligation that has been given `served`.
