@@ -250,3 +250,22 @@ test "paying the quoted prices leaves nothing owed, and nothing overpaid" (seed:
   expect statement.awards.map(award => award.served) == quotes.map(award => award.served)
   expect statement.awards.map(award => award.overpaid) == quotes.map(award => award.overpaid)
 }
+
+test "a payment on a completed award, on any day since it was served, only shows as overpaid" (
+  seed: u32,
+  delay: u16,
+) {
+  (graduate, today) = draw_career(seed)
+  var paid = known_on(graduate, today)
+  var expected = assess(paid, today)
+  for at, award in copy expected.awards {
+    if award.status != :completed or paid.awards[at].paid_off is not none { continue }
+    served = award.finishes else panic("a completed award has a finishing date")
+    first = max(served, paid.awards[at].agreed else served)
+    on = after(first, Int(delay) % (today.day_number() - first.day_number() + 1))
+    paid.awards[at].paid_off = Payment { on, amount: 100 }
+    expected.awards[at].overpaid = 100
+  }
+
+  expect assess(paid, today) == expected
+}

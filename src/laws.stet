@@ -120,7 +120,6 @@ pub proof fn credit_is_never_taken_back(
   }
 }
 
-// A payment that's recorded for a completed award shows it as paid off.
 pub proof fn a_completed_award_stays_completed(
   graduate: Graduate,
   earlier: Date,
@@ -134,9 +133,7 @@ pub proof fn a_completed_award_stays_completed(
 
   claim if assess(graduate, earlier) returns before and assess(graduate, later) returns after {
     if before.awards[at].status == :completed {
-      is_paid = graduate.awards[at].paid_off is some(payment) and payment.on <= later
-      after.awards[at].status == (if is_paid { :paid_off } else { :completed })
-        and after.awards[at].price == 0
+      after.awards[at].status == :completed and after.awards[at].price == 0
     }
   }
 

@@ -144,8 +144,7 @@ fn Model.progress(self, dates: [Date], has_deadlines: Bool) -> List<Progress> {
 fn date_of(day: Int) -> Date { Date.from_day_number(day) }
 
 fn Progress.finishes(self, award: Revised) -> Date? {
-  if award.paid_off is some(payment) { return payment.on }
-  if @given == award.required { @last_given.map(day => date_of(day)) } else { none }
+  if @given == award.required { @last_given.map(day => date_of(day)) } else { award.paid_off?.on }
 }
 
 fn Model.standing(self, signed: Award, progress: Progress, extended: Progress) -> Standing {
@@ -153,7 +152,7 @@ fn Model.standing(self, signed: Award, progress: Progress, extended: Progress) -
   untaught = award.required - progress.served
   worth = award.cents * untaught / award.required
   is_paid = award.paid_off is not none
-  status: Status = if is_paid {
+  status: Status = if is_paid and untaught > 0 {
     :paid_off
   } else if progress.finishes(award) is some(date) {
     if date <= @today { :completed } else { :on_track }

@@ -194,8 +194,8 @@ pub spec fn reports(award: Standing, obligation: Obligation, served: Int) -> Boo
     and award.deadline.day_number() == obligation.deadline
     and award.served.units == served
     and 0 <= served <= required
-    and (award.status == :paid_off) == (obligation.paid_off is not none)
-    and (award.status == :completed) == (obligation.paid_off is none and served == required)
+    and (award.status == :completed) == (served == required)
+    and (award.status == :paid_off) == (obligation.paid_off is not none and served < required)
     and award.remaining.units == (if obligation.paid_off is none { required - served } else { 0 })
     and award.price.units == obligation.terms.amount.units * award.remaining.units / required
     and award.overpaid.units == max((obligation.paid_off?.amount.units else 0) - worth, 0)
@@ -220,8 +220,8 @@ pub spec fn if_extended(past: [Period], revised: [Obligation]) -> [Period] {
   outlook(past, revised.map(obligation => obligation.extended_account()))
 }
 
-// An award finishes on the day that it's paid off, or else on the first day that it's fully served.
-// An extension is only supposed if today's terms never get it there.
+// An award finishes on the first day that it's fully served, unless a payment took the place of
+// some of its service. An extension is only supposed if today's terms never get it there.
 pub spec fn has_right_finish(
   award: Standing,
   at: Int,
@@ -230,7 +230,7 @@ pub spec fn has_right_finish(
   history: History,
   today: Date,
 ) -> Bool {
-  if revised.get(at)?.paid_off is some(payment) { return award.finishes == payment.on }
+  if award.status == :paid_off { return award.finishes == revised.get(at)?.paid_off?.on }
   finish = award.finishes?.day_number()
   if is_served_by(as_agreed(past, revised), history, today, at, calendar_end) {
     finishes_on(as_agreed(past, revised), history, today, at, finish)

@@ -127,7 +127,7 @@ test "no day's decisions take credit from an award, or reopen it unless they rai
       required = model.required_on(award, on(day))
       expect after.served.units >= min(before.served.units, required)
       if before.status == :completed and required <= before.served.units {
-        expect after.status is :completed | :paid_off and after.price == 0
+        expect after.status == :completed and after.price == 0
       }
     }
   }
