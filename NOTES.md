@@ -1,10 +1,9 @@
 # Notes
 
 ## Open questions
-1. **Should an award that's completed, and then has a payment recorded, still read "completed"?** Here it reads "paid off", costs nothing, and shows the payment as overpaid. "Completed stays completed" could be taken to forbid that, but changing it would change the answer for a graduate with one award.
-2. **Is teaching in place of approved leave "more qualifying service"?** Here it isn't, since it also uses up days that the leave would have added to the deadline, and so it can raise the price. Say that 10 days are owed within 10 days, for $1,000. Someone who takes those days as approved leave and then teaches full time owes nothing. Someone who teaches them at half time and then goes full time owes $500. With two awards, even full-time teaching can do it: the days go to the first award, and the dearer second one loses the time that the leave would have added. Preventing that would take a new rule, such as never charging more than if the days had been approved leave.
-3. **Should a decision be able to change a statement that was issued earlier on the same day?** Here it can, since a statement counts all of its own day, and a decision applies from the start of its day. If one award is completed on the day that an earlier one is extended, the earlier one takes that day, and the completed one owes a day again. The alternative is for a decision to take its listed place from the next day. Until then, only confirm that an award is completed once every decision up to that date is in the record.
-4. **Should a job that's accepted after an award was waived or paid off go to the next award?** Here it goes to the closed one, as if it had always qualified. After a payment in full, that shows as an overpayment. After a waiver, the graduate gains nothing by it, and can still owe all of the next award. The alternative is for a closed award to take no more credit, which would also end those overpayments.
+1. **Is teaching in place of approved leave "more qualifying service"?** Here it isn't, since it also uses up days that the leave would have added to the deadline, and so it can raise the price. Say that 10 days are owed within 10 days, for $1,000. Someone who takes those days as approved leave and then teaches full time owes nothing. Someone who teaches them at half time and then goes full time owes $500. With two awards, even full-time teaching can do it: the days go to the first award, and the dearer second one loses the time that the leave would have added. Preventing that would take a new rule, such as never charging more than if the days had been approved leave.
+2. **Should a decision be able to change a statement that was issued earlier on the same day?** Here it can, since a statement counts all of its own day, and a decision applies from the start of its day. If one award is completed on the day that an earlier one is extended, the earlier one takes that day, and the completed one owes a day again. The alternative is for a decision to take its listed place from the next day. Until then, only confirm that an award is completed once every decision up to that date is in the record.
+3. **Should a job that's accepted after an award was waived or paid off go to the next award?** Here it goes to the closed one, as if it had always qualified. After a payment in full, that shows as an overpayment. After a waiver, the graduate gains nothing by it, and can still owe all of the next award. The alternative is for a closed award to take no more credit, which would also end those overpayments.
 
 ## Rules that must always hold
 1. A day's work never earns me more than one day of credit, across all my jobs and awards.
@@ -14,8 +13,9 @@
 5. Each day goes first to my awards in order, by their deadlines and service as they stood on that day, and no credit is lost while an open award still needs it.
 6. I'm never asked for more than the share of an award that I haven't served.
 7. No later decision takes credit from one of my awards to give to another, except the surplus from a cut in its own service.
-8. An award that I've completed stays completed on every later statement, unless a variation raises its own service. Questions 1 and 3 are about where this stops.
+8. An award that I've completed stays completed on every later statement, unless a variation raises its own service. Question 2 is about where this stops.
 9. Neither a withdrawal nor an award that's dated after my statement reopens an award that it showed as completed.
+10. A payment never stops my completed award from reading "completed".
 
 ## Other rules
 - One list of qualifying schools, each withdrawal, and each job that the trust accepts later, cover all of a graduate's awards.

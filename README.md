@@ -57,7 +57,7 @@ Build it with `stet build`, which writes tmp/main. Then:
 - A cut in service passes the surplus on, as if the award had never needed more. A later rise doesn't take it back.
 
 ## The statement
-An award is `completed`, `paid_off`, `on_track`, `behind` (the recorded jobs won't finish it in time) or `overdue` (its deadline has passed). If it's behind or overdue, its finishing date supposes that the deadlines are extended on the day after the statement, and so does the overall one. There's no date if the recorded jobs never finish it. `overpaid` shows when a payment was more than the price, as happens if an earlier job is accepted afterward.
+An award is `completed`, `paid_off`, `on_track`, `behind` (the recorded jobs won't finish it in time) or `overdue` (its deadline has passed). One that's served in full is `completed`, and finishes on the day that it was served, even if it has a payment and a later decision filled it in. A payment closes its award to later teaching. If an award is behind or overdue, its finishing date supposes that the deadlines are extended on the day after the statement, and so does the overall one. There's no date if the recorded jobs never finish it. `overpaid` shows when a payment was more than the price, as happens if an earlier job is accepted afterward.
 
 [NOTES.md](NOTES.md) has the rest of the rules, and the open questions for the trust.
 

@@ -203,13 +203,13 @@ test "a decision may be on the calendar's first or last day" {
   expect result.map(days => days.units) == [expected * 100, 300 - expected * 100]
 }
 
-test "a payment for a completed award shows it as paid off, and overpaid" {
+test "a payment for a completed award leaves it completed, and shows as overpaid" {
   paid = Award { ..rumaki(), paid_off: Payment { on: date("2025-01-15"), amount: 100 } }
   graduate = Graduate { awards: [paid], history: history_of([kura_job("2023-01-01", none)]) }
   expect assess(graduate, date("2025-01-14")).awards[0].status == :completed
 
   after = assess(graduate, date("2025-01-15")).awards[0]
-  expect after.status == :paid_off and after.price == 0 and after.overpaid == 100
+  expect after.status == :completed and after.price == 0 and after.overpaid == 100
 }
 
 fn prices(today: Str, awards: [Award], history: History) -> List<Money> {

@@ -77,9 +77,11 @@ pub fn Obligation.extended_account(self) -> Account {
   if @paid_off is none { Account { ..account, last_day: calendar_end } } else { account }
 }
 
-// Returns the day that it was paid off, or else `served_by`, the day that its service ends.
-pub fn Obligation.finishing_date(self, served_by: DayNumber?) -> Date? {
-  @paid_off?.on else served_by.map(day => Date.from_day_number(day))
+// Returns the day that its untaught service was paid off, or else `served_by`, the day that its
+// service ends.
+pub fn Obligation.finishing_date(self, untaught: Credit, served_by: DayNumber?) -> Date? {
+  if untaught > 0 and @paid_off is some(payment) { return payment.on }
+  served_by.map(day => Date.from_day_number(day))
 }
 
 // Returns the service that the graduate still owes, given how much of it wasn't taught.

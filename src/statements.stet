@@ -22,10 +22,10 @@ pub data Graduate is Json { awards: List<Award>, history: History }
 pub type Days = Decimal(2)
 
 pub type Status =
-  | completed  // All of its service has been taught.
-  | paid_off
-  | on_track  // The recorded jobs will finish it by its deadline.
-  | behind    // They won't, but the deadline hasn't passed.
+  | completed  // All of its service has been taught, whether or not anything was paid.
+  | paid_off   // A payment took the place of the service that was left.
+  | on_track   // The recorded jobs will finish it by its deadline.
+  | behind     // They won't, but the deadline hasn't passed.
   | overdue
 
 // Where one award stands.
@@ -37,7 +37,7 @@ pub data Standing {
   deadline: Date,
   finishes: Date?,  // If it's behind or overdue, this supposes an extension on the next day.
   price: Money,     // What it costs to settle now.
-  overpaid: Money,  // If it's paid off, how much more was paid than its price now comes to.
+  overpaid: Money,  // If there was a payment, how much more it was than its price now comes to.
 }
 
 pub data Statement {
@@ -124,7 +124,7 @@ pub fn assess(graduate: Graduate, today: Date) -> Statement {
       and (every at, award in result.awards {
         has_right_finish(award, at, revised, past, graduate.history, today)
       })
-      and is_last_finish(result.finishes, revised, past, graduate.history, today)
+      and is_last_finish(result.finishes, result.awards, revised, past, graduate.history, today)
   }
 
   awards = graduate.awards_on(today)
@@ -158,7 +158,7 @@ pub fn assess(graduate: Graduate, today: Date) -> Statement {
   Statement {
     as_of: today,
     remaining: standings.sum(award => award.remaining),
-    finishes: last_finish(revised, at_last),
+    finishes: last_finish(standings, at_last),
     price: total_price(standings),
     awards: standings,
   }
@@ -239,10 +239,12 @@ pub spec fn has_right_finish(
   }
 }
 
-// Says that `finish` is the first day by which every award is paid off or, with the deadlines
-// extended, fully served. It's none if there's no such day, or no award.
+// Says that `finish` is the first day by which every award that has ended has reached its own
+// date, and every other is fully served with the deadlines extended. It's none if there's no such
+// day, or no award.
 pub spec fn is_last_finish(
   finish: Date?,
+  awards: [Standing],
   revised: [Obligation],
   past: [Period],
   history: History,
@@ -251,10 +253,11 @@ pub spec fn is_last_finish(
   opaque
   every day: DayNumber {
     (finish is some(last) and last.day_number() <= day)
-      == (revised.size > 0 and every at, obligation in revised {
-        match obligation.paid_off {
-          some(payment) => payment.on.day_number() <= day
-          none => is_served_by(if_extended(past, revised), history, today, at, day)
+      == (awards.size > 0 and every at, award in awards {
+        if award.status is :completed | :paid_off {
+          award.finishes is some(date) and date.day_number() <= day
+        } else {
+          is_served_by(if_extended(past, revised), history, today, at, day)
         }
       })
   }
@@ -269,7 +272,11 @@ fn standing(
   claim reports(result, obligation, obligation.terms.service_days * 100 - untaught)
   claim result.price <= obligation.terms.amount
   claim has_right_status(result, today)
-  claim result.finishes?.day_number() == (obligation.paid_off?.on.day_number() else served_by)
+  claim if result.status == :paid_off {
+    result.finishes == obligation.paid_off?.on
+  } else {
+    result.finishes?.day_number() == served_by
+  }
 
   remaining = obligation.remaining(untaught)
   Standing {
@@ -278,39 +285,43 @@ fn standing(
     served: Days.units(obligation.terms.required() - untaught),
     remaining: Days.units(remaining),
     deadline: Date.from_day_number(obligation.deadline),
-    finishes: obligation.finishing_date(served_by),
+    finishes: obligation.finishing_date(untaught, served_by),
     price: obligation.terms.price(remaining),
     overpaid: obligation.overpaid(untaught),
   }
 }
 
 fn status(obligation: Obligation, untaught: Credit, served_by: DayNumber?, today: Date) -> Status {
-  if obligation.paid_off is not none { return :paid_off }
   if untaught == 0 { return :completed }
+  if obligation.paid_off is not none { return :paid_off }
   if today.day_number() > obligation.deadline { return :overdue }
   if served_by is some(day) and day <= obligation.deadline { :on_track } else { :behind }
 }
 
 // Returns none if there are no awards, or if one of them never ends.
-fn last_finish(revised: [Obligation], served_by: [DayNumber?]) -> Date? {
-  require revised.size == served_by.size
+fn last_finish(standings: [Standing], served_by: [DayNumber?]) -> Date? {
+  require standings.size == served_by.size
   claim every day: DayNumber {
     (result is some(last) and last.day_number() <= day)
-      == (revised.size > 0 and every at, obligation in revised {
-        (obligation.paid_off?.on.day_number() else served_by[at]) is some(ends) and ends <= day
+      == (standings.size > 0 and every at, award in standings {
+        last_day(award, served_by[at]) is some(ends) and ends <= day
       })
   }
 
-  var dates = List<Date>()
-  for at, obligation in revised {
-    invariant dates.size == at and every done in 0..at {
-      (revised[done].paid_off?.on.day_number() else served_by[done]) == dates[done].day_number()
-    }
+  var days = List<DayNumber>()
+  for at, award in standings {
+    invariant days.size == at
+      and every done in 0..at { last_day(standings[done], served_by[done]) == days[done] }
 
-    dates.push(try obligation.finishing_date(served_by[at]))
+    days.push(try last_day(award, served_by[at]))
   }
 
-  dates.max()
+  days.max().map(day => Date.from_day_number(day))
+}
+
+// An award that has ended keeps its own date, and any other goes on until `served_by`.
+fn last_day(award: Standing, served_by: DayNumber?) -> DayNumber? {
+  if award.status is :completed | :paid_off { award.finishes?.day_number() } else { served_by }
 }
 
 fn total_price(standings: [Standing]) -> Money {
