@@ -38,6 +38,11 @@ internal fn Award.is_made(self, today: Date) -> Bool {
   is_made_by(@agreed, today)
 }
 
+// The awards that a statement of `today` lists.
+pub spec fn made_by(awards: [Award], today: Date) -> [Award] {
+  awards.filter(award => award.is_made(today))
+}
+
 // A change to an award's terms. What it leaves out stays as it was.
 pub data Variation {
   agreed: Date,

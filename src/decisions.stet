@@ -267,6 +267,10 @@ pub proof fn terms_change_only_by_decisions(
     is_in_time(awards[at], leave, day, earlier) == is_in_time(awards[at], leave, day, later)
   }
 
+  prove awards[at].is_made(from) == awards[at].is_made(to) by {
+    prove if awards[at].agreed is some(made) { is_decision_day(awards, leave, made.day_number()) }
+  }
+
   prove every each in awards[at].variations { (each.agreed <= from) == (each.agreed <= to) } by {
     prove is_decision_day(awards, leave, each.agreed.day_number())
   }

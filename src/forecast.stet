@@ -7,7 +7,7 @@ import ./accounts {
   no_more_is_served_than_is_required, nothing_is_served_early, nothing_is_served_late,
 }
 import ./deadlines { calendar_end, calendar_start }
-import ./history { History }
+import ./history { History, Job }
 
 // The past periods, and then one in which `accounts` stand for good.
 pub spec fn outlook(past: [Period], accounts: [Account]) -> [Period] {
@@ -105,10 +105,21 @@ fn last_teaching_day(history: History, today: Date) -> DayNumber? {
       or history.credit_on(Date.from_day_number(day), today) == 0
   }
 
-  history.jobs
-    .filter(job => history.qualifies(job, job.from, today))
-    .map(job => min(day_or_never(job.to), day_or_never(history.cutoff(job, today))))
-    .max()
+  history.jobs.filter_map(job => last_counted_day(history, job, today)).max()
+}
+
+// The job earns nothing after this day. It's none if the job never earns anything.
+fn last_counted_day(history: History, job: Job, today: Date) -> DayNumber? {
+  claim every day: DayNumber {
+    date = Date.from_day_number(day)
+    (result is some(last) and day <= last)
+      or date < job.from
+      or (job.to is some(to) and to < date)
+      or not history.counts_on(job, date, today)
+  }
+
+  if not history.qualifies(job, job.from, today) { return none }
+  min(day_or_never(job.to), day_or_never(history.cutoff(job, today)))
 }
 
 fn day_or_never(date: Date?) -> DayNumber { date?.day_number() else calendar_end }

@@ -12,7 +12,7 @@ import ./accounts {
   is_nested, need, no_more_is_served_than_is_required, nothing_is_served_late,
   only_needed_credit_is_used, wanted,
 }
-import ./awards { Award }
+import ./awards { Award, made_by }
 import ./deadlines { Absences, calendar_end, calendar_start, days_used, more_days_use_more }
 import ./decisions {
   divides, has_days_of, has_terms, is_decision_day, is_in_time, is_quiet, periods_to, service_on,
@@ -65,8 +65,9 @@ pub proof fn no_more_is_served_than_was_earned(graduate: Graduate, today: Date) 
   }
 
   if assess(graduate, today) returns statement
-      and periods_to(graduate.awards, Absences(graduate.history.leave), today) returns periods {
-    days_add_up(periods, graduate.awards.size, graduate.history, today.day_number(), today)
+      and graduate.awards_on(today) returns awards
+      and periods_to(awards, Absences(graduate.history.leave), today) returns periods {
+    days_add_up(periods, awards.size, graduate.history, today.day_number(), today)
     served_adds_up(statement.awards, served_on(graduate, periods, today))
   }
 }
@@ -150,8 +151,8 @@ pub proof fn a_completed_award_stays_completed(
   }
 }
 
-// Says that no variation, approval, acceptance or payment is dated after `earlier`, up to and
-// including `later`.
+// Says that no award, variation, approval, acceptance or payment is dated after `earlier`, up to
+// and including `later`.
 pub spec fn is_uneventful(graduate: Graduate, earlier: Date, later: Date) -> Bool {
   is_quiet(graduate.awards, graduate.history.leave, earlier.day_number(), later.day_number())
     and (every job in graduate.history.jobs {
@@ -165,7 +166,9 @@ pub spec fn is_uneventful(graduate: Graduate, earlier: Date, later: Date) -> Boo
 // If the trust decides nothing more, an award that's on track is completed on its finishing date,
 // and not before. One that's behind or overdue never is.
 pub proof fn the_forecast_comes_true(graduate: Graduate, today: Date, later: Date, at: Int) {
-  require is_uneventful(graduate, today, later), 0 <= at < graduate.awards.size
+  spec awards = graduate.awards_on(today)
+
+  require is_uneventful(graduate, today, later), 0 <= at < awards.size
 
   claim if assess(graduate, today) returns before and assess(graduate, later) returns after {
     forecast = before.awards[at]
@@ -175,13 +178,15 @@ pub proof fn the_forecast_comes_true(graduate: Graduate, today: Date, later: Dat
   }
 
   absences = Absences(graduate.history.leave)
+  quiet_days_make_no_award(graduate.awards, graduate.history.leave, today, later)
+  prove graduate.awards_on(later) == awards
   the_outlook_comes_true(graduate, today, later, at)
   the_outlook_comes_true(graduate, today, today, at)
   if assess(graduate, today) returns before
-      and revise_all(graduate.awards, absences, today) returns revised
-      and periods_to(graduate.awards, absences, today) returns past {
+      and revise_all(awards, absences, today) returns revised
+      and periods_to(awards, absences, today) returns past {
     prove past[past.size - 1].accounts == revised.map(obligation => obligation.opening_account())
-    if revised[at].paid_off is none {
+    if before.awards[at].status != :paid_off {
       status_follows_the_outlook(
         before.awards[at],
         at,
@@ -190,6 +195,17 @@ pub proof fn the_forecast_comes_true(graduate: Graduate, today: Date, later: Dat
         graduate.history,
         today,
         later.day_number(),
+      )
+    } else {
+      // The payment closed it, so it gains nothing more.
+      nothing_is_served_late(
+        as_agreed(past, revised),
+        awards.size,
+        graduate.history,
+        today.day_number(),
+        later.day_number(),
+        today,
+        at,
       )
     }
   }
@@ -212,11 +228,13 @@ pub proof fn more_service_never_raises_a_price(more: Graduate, less: Graduate, t
 
   claim if assess(more, today) returns lower and assess(less, today) returns higher {
     lower.price <= higher.price
-      and every at in 0..more.awards.size { lower.awards[at].price <= higher.awards[at].price }
+      and lower.awards.size == higher.awards.size
+      and every at in 0..lower.awards.size { lower.awards[at].price <= higher.awards[at].price }
   }
 
-  awards = more.awards
+  awards = more.awards_on(today)
   last = today.day_number()
+  prove less.awards_on(today) == awards
   if assess(more, today) returns lower
       and assess(less, today) returns higher
       and Absences(more.history.leave) returns more_absences

@@ -4,7 +4,7 @@ import time { Date, DayNumber }
 import ./accounts {
   Credit, Period, after_days, credit_to_date, has_awards, no_more_is_served_than_is_required,
 }
-import ./awards { Award, Money, calendar_days }
+import ./awards { Award, Money, calendar_days, made_by }
 import ./deadlines { Absences, calendar_end }
 import ./decisions { periods_to }
 import ./forecast { finishes_on, finishing_days, is_served_by, outlook, outlook_is_nested }
@@ -70,6 +70,8 @@ pub fn Graduate.from_json(source: [u8]) -> Graduate fails json.Error {
 
 // Returns the awards that have been made by `today`. A statement knows of no others.
 internal fn Graduate.awards_on(self, today: Date) -> List<Award> {
+  claim result == made_by(@awards, today)
+
   @awards.filter(award => award.is_made(today))
 }
 

@@ -190,23 +190,36 @@ proof fn quiet_obligations_stay(
   )
 }
 
+proof fn quiet_days_make_no_award(awards: [Award], leave: [Leave], earlier: Date, later: Date) {
+  require is_quiet(awards, leave, earlier.day_number(), later.day_number())
+  claim made_by(awards, later) == made_by(awards, earlier)
+  claim is_quiet(made_by(awards, earlier), leave, earlier.day_number(), later.day_number())
+
+  prove every award in awards { award.is_made(earlier) == award.is_made(later) } by {
+    prove if award.agreed is some(made) { is_decision_day(awards, leave, made.day_number()) }
+  }
+}
+
 // If the trust decides nothing more, a later statement completes just the awards that the forecast
 // had fully served by then.
 proof fn the_outlook_comes_true(graduate: Graduate, today: Date, later: Date, at: Int) {
-  require is_uneventful(graduate, today, later), 0 <= at < graduate.awards.size
+  spec awards = graduate.awards_on(today)
+
+  require is_uneventful(graduate, today, later), 0 <= at < awards.size
 
   spec absences = Absences(graduate.history.leave)
   claim if assess(graduate, today) returns _
       and assess(graduate, later) returns after
-      and revise_all(graduate.awards, absences, today) returns revised {
-    ahead = as_agreed(periods_to(graduate.awards, absences, today), revised)
+      and revise_all(awards, absences, today) returns revised {
+    ahead = as_agreed(periods_to(awards, absences, today), revised)
     (after.awards[at].status == :completed)
-      == (revised[at].paid_off is none
-        and is_served_by(ahead, graduate.history, today, at, later.day_number()))
+      == is_served_by(ahead, graduate.history, today, at, later.day_number())
   }
 
-  awards = graduate.awards
   history = graduate.history
+  quiet_days_make_no_award(graduate.awards, history.leave, today, later)
+  prove graduate.awards_on(later) == awards
+  prove is_quiet(awards, absences.leave, today.day_number(), later.day_number())
   if assess(graduate, today) returns _
       and assess(graduate, later) returns after
       and revise_all(awards, absences, today) returns revised

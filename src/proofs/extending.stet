@@ -195,7 +195,9 @@ proof fn status_follows_the_outlook(
   spec ahead = as_agreed(past, revised)
 
   require is_nested(past, revised.size), past[past.size - 1].accounts == agreed
-  require 0 <= at < revised.size, revised[at].paid_off is none, award.status != :paid_off
+  require 0 <= at < revised.size,
+    award.status != :paid_off,
+    revised[at].paid_off is none or award.status == :completed
   require award.deadline.day_number() == revised[at].deadline
   require has_right_status(award, today), has_right_finish(award, at, revised, past, history, today)
   require (award.status == :completed)
