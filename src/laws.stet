@@ -3,6 +3,8 @@ part proofs/adding_up
 part proofs/coming_true
 part proofs/extending
 part proofs/later_statements
+part proofs/leaving_out
+part proofs/new_awards
 part proofs/same_approvals
 part proofs/staying_ahead
 
@@ -72,6 +74,14 @@ pub proof fn no_more_is_served_than_was_earned(graduate: Graduate, today: Date) 
   }
 }
 
+// Where the award at `at` comes on a statement of `today`, once it has been made.
+pub spec fn row(awards: [Award], at: Int, today: Date) -> Int {
+  require 0 <= at <= awards.size
+  claim result >= 0
+
+  made_by(awards[..at], today).size
+}
+
 // Whatever an award has been credited, it still has on every later statement, unless its own
 // service is cut below that in between.
 pub proof fn credit_is_never_taken_back(
@@ -81,70 +91,71 @@ pub proof fn credit_is_never_taken_back(
   at: Int,
   kept: Int,
 ) {
-  require earlier <= later, 0 <= at < graduate.awards.size
+  require earlier <= later, 0 <= at < graduate.awards.size, graduate.awards[at].is_made(earlier)
   require every day in earlier.day_number()..=later.day_number() {
     service_on(graduate.awards[at], day) >= kept
   }
 
+  spec was_at = row(graduate.awards, at, earlier)
+  spec now_at = row(graduate.awards, at, later)
   claim if assess(graduate, earlier) returns before and assess(graduate, later) returns after {
-    if before.awards[at].served.units >= kept { after.awards[at].served.units >= kept }
+    if before.awards[was_at].served.units >= kept { after.awards[now_at].served.units >= kept }
   }
 
   absences = Absences(graduate.history.leave)
+  rows_line_up(graduate.awards, earlier, at)
+  rows_line_up(graduate.awards, later, at)
+  later_rows_keep_their_order(graduate.awards, earlier, later, at)
   if assess(graduate, earlier) returns before
       and assess(graduate, later) returns after
-      and periods_to(graduate.awards, absences, earlier) returns was
-      and periods_to(graduate.awards, absences, later) returns new {
-    last = earlier.day_number()
-    periods_carry_on(new, was, graduate.awards, absences.leave, last, later.day_number())
-    limits = new[was.size - 1].accounts
-    limit_is_kept(
-      new,
-      graduate.awards,
-      absences.leave,
-      last,
-      later.day_number(),
-      was.size - 1,
-      at,
-      kept,
-    )
+      and graduate.awards_on(earlier) returns old_awards
+      and graduate.awards_on(later) returns awards
+      and periods_to(old_awards, absences, earlier) returns was
+      and periods_to(awards, absences, later) returns new {
     prove every date: Date {
       graduate.history.credit_on(date, later) >= graduate.history.credit_on(date, earlier)
     } by {
       acceptances_add_work(graduate.history, date, earlier, later)
     }
 
-    days_stay_ahead(new, graduate.history, later, was, graduate.history, earlier, limits, last)
-    credit_only_grows(new, limits.size, graduate.history, last, later.day_number(), later, at)
-    prove before.awards[at].served.units == served_on(graduate, was, earlier)[at]
-    prove after.awards[at].served.units == served_on(graduate, new, later)[at]
+    later_periods_keep_credit(
+      new, graduate.history, later, was, graduate.history, earlier, awards, absences.leave, now_at,
+      kept,
+    )
+    prove before.awards[was_at].served.units == served_on(graduate, was, earlier)[was_at]
+    prove after.awards[now_at].served.units == served_on(graduate, new, later)[now_at]
   }
 }
 
+// Nothing that's decided or paid in between reopens an award, short of a rise in its own service.
 pub proof fn a_completed_award_stays_completed(
   graduate: Graduate,
   earlier: Date,
   later: Date,
   at: Int,
 ) {
-  require earlier <= later, 0 <= at < graduate.awards.size
+  require earlier <= later, 0 <= at < graduate.awards.size, graduate.awards[at].is_made(earlier)
   require every day in earlier.day_number()..later.day_number() {
     service_on(graduate.awards[at], day + 1) <= service_on(graduate.awards[at], day)
   }
 
+  spec was_at = row(graduate.awards, at, earlier)
+  spec now_at = row(graduate.awards, at, later)
   claim if assess(graduate, earlier) returns before and assess(graduate, later) returns after {
-    if before.awards[at].status == :completed {
-      after.awards[at].status == :completed and after.awards[at].price == 0
+    if before.awards[was_at].status == :completed {
+      after.awards[now_at].status == :completed and after.awards[now_at].price == 0
     }
   }
 
   award = graduate.awards[at]
   required = service_on(award, later.day_number())
+  rows_line_up(graduate.awards, earlier, at)
+  rows_line_up(graduate.awards, later, at)
   service_only_falls(award, earlier.day_number(), later.day_number())
   prove service_on(award, earlier.day_number()) >= required
   if assess(graduate, earlier) returns before {
-    prove if before.awards[at].status == :completed {
-      before.awards[at].served.units == service_on(award, earlier.day_number())
+    prove if before.awards[was_at].status == :completed {
+      before.awards[was_at].served.units == service_on(award, earlier.day_number())
     }
 
     credit_is_never_taken_back(graduate, earlier, later, at, required)

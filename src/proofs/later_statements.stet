@@ -213,3 +213,51 @@ proof fn limit_is_kept(
     limit_is_kept(periods, awards, leave, earlier, later, index + 1, at, kept)
   }
 }
+
+// The earlier periods leave out the awards that were made since. So those are first filled in as
+// needing nothing yet, which changes no other award's credit.
+proof fn later_periods_keep_credit(
+  new: [Period],
+  more: History,
+  later: Date,
+  was: [Period],
+  less: History,
+  earlier: Date,
+  awards: [Award],
+  leave: [Leave],
+  at: Int,
+  kept: Int,
+) {
+  spec made = made_by(awards, earlier)
+  spec last = earlier.day_number()
+
+  require earlier <= later, 0 <= at < awards.size, awards[at].is_made(earlier)
+  require has_terms(was, made, leave), divides(was.map(period => period.ends), made, leave, last)
+  require has_terms(new, awards, leave),
+    divides(new.map(period => period.ends), awards, leave, later.day_number()),
+    is_nested(new, awards.size)
+  require every date: Date { more.credit_on(date, later) >= less.credit_on(date, earlier) }
+  require every day in last..=later.day_number() { service_on(awards[at], day) >= kept }
+
+  claim row(awards, at, earlier) < made.size
+    and after_days(new, awards.size, more, later.day_number(), later)[at]
+      >= min(after_days(was, made.size, less, last, earlier)[row(awards, at, earlier)], kept)
+
+  rows = rows_on(awards, earlier)
+  rows_number_the_awards(awards, earlier)
+  ends = was.map(period => period.ends)
+  unmade_awards_start_no_period(ends, awards, leave, earlier)
+  last_period_runs_on(new.map(period => period.ends), ends, awards, leave, last, later.day_number())
+  all = range_list(0, was.size).map(index => filled_in(was[index], new[index], rows))
+  prove every index in 0..was.size {
+    was[index].ends <= last and is_quiet(awards, leave, was[index].ends, new[index].ends)
+  }
+
+  filled_periods_have_terms(all, was, new, awards, leave, rows, earlier)
+  days_skip_gaps(all, awards.size, was, made.size, rows, less, last, earlier)
+  prove all.map(period => period.ends) == ends
+  periods_carry_on(new, all, awards, leave, last, later.day_number())
+  limit_is_kept(new, awards, leave, last, later.day_number(), all.size - 1, at, kept)
+  days_stay_ahead(new, more, later, all, less, earlier, new[all.size - 1].accounts, last)
+  credit_only_grows(new, awards.size, more, last, later.day_number(), later, at)
+}
