@@ -82,75 +82,159 @@ pub spec fn row(awards: [Award], at: Int, today: Date) -> Int {
   made_by(awards[..at], today).size
 }
 
+pub proof fn a_statement_lists_the_awards_that_are_made(graduate: Graduate, today: Date, at: Int) {
+  require 0 <= at < graduate.awards.size
+
+  spec award = graduate.awards[at]
+  claim if assess(graduate, today) returns statement {
+    statement.awards.size == graduate.awards.count(each => each.is_made(today))
+      and (not award.is_made(today)
+        or statement.awards[row(graduate.awards, at, today)].name == award.name)
+  }
+
+  rows_line_up(graduate.awards, today, at)
+}
+
+// Says that `new` is `was`, apart from a payment that has been recorded for `today` or later.
+pub spec fn is_same_award(new: Award, was: Award, today: Date) -> Bool {
+  new.name == was.name
+    and new.amount == was.amount
+    and new.service_days == was.service_days
+    and new.starts == was.starts
+    and new.deadline == was.deadline
+    and new.agreed == was.agreed
+    and new.variations == was.variations
+    and (new.paid_off == was.paid_off
+      or (was.paid_off is none and new.paid_off is some(payment) and today <= payment.on))
+}
+
+// Says that `new` has the same jobs, leave and qualifying schools as `was`, and that any withdrawal
+// that it adds is dated after `today`.
+pub spec fn has_same_past(new: History, was: History, today: Date) -> Bool {
+  new.qualifying == was.qualifying
+    and new.jobs == was.jobs
+    and new.leave == was.leave
+    and every each in new.withdrawn { today < each.from or was.withdrawn.has(each) }
+}
+
+// Says that `updated` is `graduate` with any awards, withdrawals and payments that have come since
+// the statement of `today`.
+pub spec fn is_update_of(updated: Graduate, graduate: Graduate, today: Date) -> Bool {
+  new = made_by(updated.awards, today)
+  was = made_by(graduate.awards, today)
+  has_same_past(updated.history, graduate.history, today)
+    and new.size == was.size
+    and every at in 0..new.size { is_same_award(new[at], was[at], today) }
+}
+
+// So the laws about an update also cover two statements of one record.
+pub proof fn no_change_is_an_update(graduate: Graduate, today: Date) {
+  claim is_update_of(graduate, graduate, today)
+}
+
+// An award that's agreed after the statement may be listed anywhere, and start on any date.
+pub proof fn a_later_award_is_an_update(
+  updated: Graduate,
+  graduate: Graduate,
+  at: Int,
+  today: Date,
+) {
+  require 0 <= at < updated.awards.size, updated.awards[at].agreed is some(made) and today < made
+  require graduate.awards == updated.awards.without(at), graduate.history == updated.history
+
+  claim is_update_of(updated, graduate, today)
+
+  awards = updated.awards
+  filter_join(awards[..at], awards[at + 1..], award => award.is_made(today))
+  filter_join(awards[..at], awards[at..], award => award.is_made(today))
+  filter_join([awards[at]], awards[at + 1..], award => award.is_made(today))
+  prove made_by(updated.awards, today) == made_by(graduate.awards, today)
+}
+
 // Whatever an award has been credited, it still has on every later statement, unless its own
-// service is cut below that in between.
+// service is cut below that in between. The record may have been updated since.
 pub proof fn credit_is_never_taken_back(
   graduate: Graduate,
+  updated: Graduate,
   earlier: Date,
   later: Date,
   at: Int,
   kept: Int,
 ) {
-  require earlier <= later, 0 <= at < graduate.awards.size, graduate.awards[at].is_made(earlier)
+  require earlier <= later, is_update_of(updated, graduate, earlier)
+  require 0 <= at < updated.awards.size, updated.awards[at].is_made(earlier)
   require every day in earlier.day_number()..=later.day_number() {
-    service_on(graduate.awards[at], day) >= kept
+    service_on(updated.awards[at], day) >= kept
   }
 
-  spec was_at = row(graduate.awards, at, earlier)
-  spec now_at = row(graduate.awards, at, later)
-  claim if assess(graduate, earlier) returns before and assess(graduate, later) returns after {
+  spec was_at = row(updated.awards, at, earlier)
+  spec now_at = row(updated.awards, at, later)
+  claim if assess(graduate, earlier) returns before and assess(updated, later) returns after {
     if before.awards[was_at].served.units >= kept { after.awards[now_at].served.units >= kept }
   }
 
   absences = Absences(graduate.history.leave)
-  rows_line_up(graduate.awards, earlier, at)
-  rows_line_up(graduate.awards, later, at)
-  later_rows_keep_their_order(graduate.awards, earlier, later, at)
+  rows_line_up(updated.awards, earlier, at)
+  rows_line_up(updated.awards, later, at)
+  later_rows_keep_their_order(updated.awards, earlier, later, at)
   if assess(graduate, earlier) returns before
-      and assess(graduate, later) returns after
+      and assess(updated, later) returns after
       and graduate.awards_on(earlier) returns old_awards
-      and graduate.awards_on(later) returns awards
+      and updated.awards_on(later) returns awards
       and periods_to(old_awards, absences, earlier) returns was
       and periods_to(awards, absences, later) returns new {
     prove every date: Date {
-      graduate.history.credit_on(date, later) >= graduate.history.credit_on(date, earlier)
+      date > earlier
+        or updated.history.credit_on(date, later) >= graduate.history.credit_on(date, earlier)
     } by {
-      acceptances_add_work(graduate.history, date, earlier, later)
+      past_work_still_counts(updated.history, graduate.history, date, earlier, later)
     }
 
+    later_payments_leave_the_periods(
+      was,
+      made_by(updated.awards, earlier),
+      old_awards,
+      absences.leave,
+      earlier,
+    )
     later_periods_keep_credit(
-      new, graduate.history, later, was, graduate.history, earlier, awards, absences.leave, now_at,
+      new, updated.history, later, was, graduate.history, earlier, awards, absences.leave, now_at,
       kept,
     )
     prove before.awards[was_at].served.units == served_on(graduate, was, earlier)[was_at]
-    prove after.awards[now_at].served.units == served_on(graduate, new, later)[now_at]
+    prove after.awards[now_at].served.units == served_on(updated, new, later)[now_at]
   }
 }
 
-// Nothing that's decided or paid in between reopens an award, short of a rise in its own service.
+// No later decision, withdrawal, award or payment reopens an award, short of a rise in its own
+// service.
 pub proof fn a_completed_award_stays_completed(
   graduate: Graduate,
+  updated: Graduate,
   earlier: Date,
   later: Date,
   at: Int,
 ) {
-  require earlier <= later, 0 <= at < graduate.awards.size, graduate.awards[at].is_made(earlier)
+  require earlier <= later, is_update_of(updated, graduate, earlier)
+  require 0 <= at < updated.awards.size, updated.awards[at].is_made(earlier)
   require every day in earlier.day_number()..later.day_number() {
-    service_on(graduate.awards[at], day + 1) <= service_on(graduate.awards[at], day)
+    service_on(updated.awards[at], day + 1) <= service_on(updated.awards[at], day)
   }
 
-  spec was_at = row(graduate.awards, at, earlier)
-  spec now_at = row(graduate.awards, at, later)
-  claim if assess(graduate, earlier) returns before and assess(graduate, later) returns after {
+  spec was_at = row(updated.awards, at, earlier)
+  spec now_at = row(updated.awards, at, later)
+  claim if assess(graduate, earlier) returns before and assess(updated, later) returns after {
     if before.awards[was_at].status == :completed {
       after.awards[now_at].status == :completed and after.awards[now_at].price == 0
     }
   }
 
-  award = graduate.awards[at]
+  award = updated.awards[at]
   required = service_on(award, later.day_number())
-  rows_line_up(graduate.awards, earlier, at)
-  rows_line_up(graduate.awards, later, at)
+  rows_line_up(updated.awards, earlier, at)
+  rows_line_up(updated.awards, later, at)
+  prove made_by(graduate.awards, earlier)[was_at].service_days_on(earlier)
+    == award.service_days_on(earlier)
   service_only_falls(award, earlier.day_number(), later.day_number())
   prove service_on(award, earlier.day_number()) >= required
   if assess(graduate, earlier) returns before {
@@ -158,7 +242,7 @@ pub proof fn a_completed_award_stays_completed(
       before.awards[was_at].served.units == service_on(award, earlier.day_number())
     }
 
-    credit_is_never_taken_back(graduate, earlier, later, at, required)
+    credit_is_never_taken_back(graduate, updated, earlier, later, at, required)
   }
 }
 

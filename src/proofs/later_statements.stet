@@ -1,9 +1,69 @@
 // Lemmas that show that a later statement's periods carry on from an earlier one's.
 part of laws
 
-proof fn acceptances_add_work(history: History, date: Date, earlier: Date, later: Date) {
-  require earlier <= later
-  claim history.workload_on(date, earlier) <= history.workload_on(date, later)
+proof fn past_work_still_counts(
+  new: History,
+  was: History,
+  date: Date,
+  earlier: Date,
+  later: Date,
+) {
+  require earlier <= later, has_same_past(new, was, earlier)
+  claim date > earlier or was.workload_on(date, earlier) <= new.workload_on(date, later)
+
+  prove every job in was.jobs {
+    if date <= earlier and was.counts_on(job, date, earlier) { new.counts_on(job, date, later) }
+  }
+}
+
+proof fn later_payment_leaves_the_days(
+  account: Account,
+  new: Award,
+  was: Award,
+  leave: [Leave],
+  as_of: DayNumber,
+  today: Date,
+) {
+  require is_same_award(new, was, today),
+    as_of <= today.day_number(),
+    has_days_of(account, was, leave, as_of)
+  claim has_days_of(account, new, leave, as_of) and service_on(new, as_of) == service_on(was, as_of)
+}
+
+proof fn later_payments_leave_the_periods(
+  periods: [Period],
+  new: [Award],
+  was: [Award],
+  leave: [Leave],
+  today: Date,
+) {
+  spec ends = periods.map(period => period.ends)
+
+  require new.size == was.size, every at in 0..new.size { is_same_award(new[at], was[at], today) }
+  require has_terms(periods, was, leave), divides(ends, was, leave, today.day_number())
+
+  claim has_terms(periods, new, leave) and divides(ends, new, leave, today.day_number())
+
+  prove every day: Int {
+    is_decision_day(new, leave, day) == is_decision_day(was, leave, day)
+  }
+
+  prove every index in 0..periods.size { periods[index].ends <= today.day_number() }
+  prove every index in 0..periods.size {
+    every at in 0..new.size {
+      has_days_of(periods[index].accounts[at], new[at], leave, periods[index].ends)
+        and service_on(new[at], periods[index].ends) == service_on(was[at], periods[index].ends)
+    }
+  } by {
+    later_payment_leaves_the_days(
+      periods[index].accounts[at],
+      new[at],
+      was[at],
+      leave,
+      periods[index].ends,
+      today,
+    )
+  }
 }
 
 proof fn service_only_falls(award: Award, earlier: DayNumber, later: DayNumber) {
@@ -236,7 +296,10 @@ proof fn later_periods_keep_credit(
   require has_terms(new, awards, leave),
     divides(new.map(period => period.ends), awards, leave, later.day_number()),
     is_nested(new, awards.size)
-  require every date: Date { more.credit_on(date, later) >= less.credit_on(date, earlier) }
+  require every date: Date {
+    date > earlier or more.credit_on(date, later) >= less.credit_on(date, earlier)
+  }
+
   require every day in last..=later.day_number() { service_on(awards[at], day) >= kept }
 
   claim row(awards, at, earlier) < made.size

@@ -147,7 +147,10 @@ proof fn days_stay_ahead(
   last: Int,
 ) {
   require last <= calendar_end, carries_on(new, was, limits, last)
-  require every date: Date { more.credit_on(date, later) >= less.credit_on(date, earlier) }
+  require every date: Date {
+    date.day_number() > last or more.credit_on(date, later) >= less.credit_on(date, earlier)
+  }
+
   decreases max(last - calendar_start + 1, 0)
   claim is_ahead(
     after_days(new, limits.size, more, last, later),
