@@ -85,6 +85,7 @@ pub fn periods_to(awards: [Award], absences: Absences, today: Date) -> List<Peri
       fits_calendar(award, absences.leave, Date.from_day_number(ends))
     }
   } by {
+    // A deadline only ever moves later, so one that fits today fitted then.
     earlier_deadlines_fit(award, absences.leave, Date.from_day_number(ends), today)
   }
 

@@ -143,12 +143,6 @@ pub proof fn a_later_award_is_an_update(
   require graduate.awards == updated.awards.without(at), graduate.history == updated.history
 
   claim is_update_of(updated, graduate, today)
-
-  awards = updated.awards
-  filter_join(awards[..at], awards[at + 1..], award => award.is_made(today))
-  filter_join(awards[..at], awards[at..], award => award.is_made(today))
-  filter_join([awards[at]], awards[at + 1..], award => award.is_made(today))
-  prove made_by(updated.awards, today) == made_by(graduate.awards, today)
 }
 
 // Whatever an award has been credited, it still has on every later statement, unless its own
@@ -274,7 +268,6 @@ pub proof fn the_forecast_comes_true(graduate: Graduate, today: Date, later: Dat
 
   absences = Absences(graduate.history.leave)
   quiet_days_make_no_award(graduate.awards, graduate.history.leave, today, later)
-  prove graduate.awards_on(later) == awards
   the_outlook_comes_true(graduate, today, later, at)
   the_outlook_comes_true(graduate, today, today, at)
   if assess(graduate, today) returns before

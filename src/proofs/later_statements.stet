@@ -48,7 +48,6 @@ proof fn later_payments_leave_the_periods(
     is_decision_day(new, leave, day) == is_decision_day(was, leave, day)
   }
 
-  prove every index in 0..periods.size { periods[index].ends <= today.day_number() }
   prove every index in 0..periods.size {
     every at in 0..new.size {
       has_days_of(periods[index].accounts[at], new[at], leave, periods[index].ends)
@@ -312,13 +311,9 @@ proof fn later_periods_keep_credit(
   unmade_awards_start_no_period(ends, awards, leave, earlier)
   last_period_runs_on(new.map(period => period.ends), ends, awards, leave, last, later.day_number())
   all = range_list(0, was.size).map(index => filled_in(was[index], new[index], rows))
-  prove every index in 0..was.size {
-    was[index].ends <= last and is_quiet(awards, leave, was[index].ends, new[index].ends)
-  }
 
   filled_periods_have_terms(all, was, new, awards, leave, rows, earlier)
   days_skip_gaps(all, awards.size, was, made.size, rows, less, last, earlier)
-  prove all.map(period => period.ends) == ends
   periods_carry_on(new, all, awards, leave, last, later.day_number())
   limit_is_kept(new, awards, leave, last, later.day_number(), all.size - 1, at, kept)
   days_stay_ahead(new, more, later, all, less, earlier, new[all.size - 1].accounts, last)

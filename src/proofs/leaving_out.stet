@@ -77,10 +77,9 @@ proof fn share_skips_gaps(
   prove every at in 0..all.size + 1 {
     wanted(all[..at], served, day) == wanted(few[..rows[at]], shown, day)
   } by {
+    // So as much of the credit reaches each award that's kept.
     gaps_want_nothing(served, all, shown, few, rows, day, at)
   }
-
-  gaps_want_nothing(served, all, shown, few, rows, day, all.size)
 }
 
 proof fn day_skips_gaps(

@@ -9,9 +9,6 @@ proof fn rows_line_up(awards: [Award], today: Date, at: Int) {
   claim if awards[at].is_made(today) {
     made_by(awards, today)[row(awards, at, today)] == awards[at]
   }
-
-  filter_join(awards[..at], [awards[at]], award => award.is_made(today))
-  filter_join(awards[..at + 1], awards[at + 1..], award => award.is_made(today))
 }
 
 proof fn made_awards_stay_made(awards: [Award], earlier: Date, later: Date) {
@@ -22,9 +19,6 @@ proof fn made_awards_stay_made(awards: [Award], earlier: Date, later: Date) {
   if awards.last() is some(last) {
     before = awards[..awards.size - 1]
     made_awards_stay_made(before, earlier, later)
-    filter_join(before, [last], award => award.is_made(earlier))
-    filter_join(before, [last], award => award.is_made(later))
-    filter_join(made_by(before, later), made_by([last], later), award => award.is_made(earlier))
   }
 }
 
@@ -34,20 +28,10 @@ proof fn later_rows_keep_their_order(awards: [Award], earlier: Date, later: Date
   claim row(awards, at, later) <= made_by(awards, later).size
   claim row(made_by(awards, later), row(awards, at, later), earlier) == row(awards, at, earlier)
 
-  filter_join(awards[..at], awards[at..], award => award.is_made(later))
-  prove made_by(awards, later)[..row(awards, at, later)] == made_by(awards[..at], later)
   made_awards_stay_made(awards[..at], earlier, later)
-  made_awards_stay_made(awards, earlier, later)
 }
 
-// Nothing is decided about an award before it's made.
-proof fn unmade_awards_decide_nothing(awards: [Award], leave: [Leave], today: Date, day: Int) {
-  require day <= today.day_number()
-  claim is_decision_day(awards, leave, day) == is_decision_day(made_by(awards, today), leave, day)
-
-  filter_is(awards, award => award.is_made(today))
-}
-
+// A record can have no variation that's dated before its award was made.
 proof fn unmade_awards_start_no_period(
   ends: [DayNumber],
   awards: [Award],
@@ -60,8 +44,6 @@ proof fn unmade_awards_start_no_period(
   prove every day in calendar_start..today.day_number() {
     is_decision_day(awards, leave, day + 1)
       == is_decision_day(made_by(awards, today), leave, day + 1)
-  } by {
-    unmade_awards_decide_nothing(awards, leave, today, day + 1)
   }
 }
 
