@@ -1,9 +1,7 @@
 # Notes
 
 ## Open questions
-1. **Is teaching in place of approved leave "more qualifying service"?** Here it isn't, since it also uses up days that the leave would have added to the deadline, and so it can raise the price. Say that 10 days are owed within 10 days, for $1,000. Someone who takes those days as approved leave and then teaches full time owes nothing. Someone who teaches them at half time and then goes full time owes $500. With two awards, even full-time teaching can do it: the days go to the first award, and the dearer second one loses the time that the leave would have added. Preventing that would take a new rule, such as never charging more than if the days had been approved leave.
-2. **Should a decision be able to change a statement that was issued earlier on the same day?** Here it can, since a statement counts all of its own day, and a decision applies from the start of its day. If one award is completed on the day that an earlier one is extended, the earlier one takes that day, and the completed one owes a day again. The alternative is for a decision to take its listed place from the next day. Until then, only confirm that an award is completed once every decision up to that date is in the record.
-3. **Should a job that's accepted after an award was waived or paid off go to the next award?** Here it goes to the closed one, as if it had always qualified. After a payment in full, that shows as an overpayment. After a waiver, the graduate gains nothing by it, and can still owe all of the next award. The alternative is for a closed award to take no more credit, which would also end those overpayments.
+None.
 
 ## Rules that must always hold
 1. A day's work never earns me more than one day of credit, across all my jobs and awards.
@@ -13,11 +11,18 @@
 5. Each day goes first to my awards in order, by their deadlines and service as they stood on that day, and no credit is lost while an open award still needs it.
 6. I'm never asked for more than the share of an award that I haven't served.
 7. No later decision takes credit from one of my awards to give to another, except the surplus from a cut in its own service.
-8. An award that I've completed stays completed on every later statement, unless a variation raises its own service. Question 2 is about where this stops.
+8. An award that I've completed stays completed on every later statement, unless a variation raises its own service.
 9. Neither a withdrawal nor an award that's dated after my statement reopens an award that it showed as completed.
 10. A payment never stops my completed award from reading "completed".
 
+Rules 7 to 10 are about what comes later. README.md says which edits correct the record instead.
+
 ## Other rules
+- Teaching in place of approved leave also gives up the leave, so it isn't only "more service", and can raise a price. Say that 10 days are owed within 10 days, for $1,000. Someone who takes those days as approved leave and then teaches full time owes nothing, and someone who teaches them at half time and then goes full time owes $500. With two awards, even full-time teaching can do it.
+- A decision applies from the start of its own day, so it can change a statement that was issued earlier that day. If one award is completed on the day that an earlier one is extended or agreed, the earlier one takes that day.
+- A job that's accepted after a waiver or payment is shared as if it had always qualified, so it can go to the closed award and leave all of the next one owing.
+- A variation or payment that's dated before its award's `agreed` gets the record refused on any date, even one on which the award would be left out.
+- An award that's completed and has a payment reads "paid off" if its service is then raised, and still owes nothing.
 - One list of qualifying schools, each withdrawal, and each job that the trust accepts later, cover all of a graduate's awards.
 - Settling costs the unserved share of the amount, with no interest or penalty.
 - An overpayment is reported, but isn't refunded or set against another award. The award stays closed.

@@ -216,7 +216,7 @@ fn prices(today: Str, awards: [Award], history: History) -> List<Money> {
   assess(Graduate { awards, history }, date(today)).awards.map(award => award.price)
 }
 
-// The rest are open questions in NOTES.md.
+// The rest are ways that a graduate can lose out, which README.md and NOTES.md give as rules.
 test "a new award with no date corrects the record, and can reopen one that was completed" {
   history = history_of([kura_job("2023-01-01", "2024-12-30")])
   expect prices("2025-06-01", [extended_tohu()], history) == [0]

@@ -84,7 +84,7 @@ test "teaching in place of leave that isn't approved lowers the price, and moves
   expect away.price == 7_900 and teaching.price == 6_900 and away.deadline == teaching.deadline
 }
 
-// This is the open question about approved leave in NOTES.md.
+// Giving up approved leave isn't only more service, as NOTES.md says.
 test "teaching part time in place of approved leave uses up the deadline, and can cost more" {
   short = award("Short", 1_000, 10, "2025-01-01", "2025-01-10")
   jobs = [kura_job("2025-01-01", "2025-01-10", 50), kura_job("2025-01-11", none)]
@@ -93,7 +93,6 @@ test "teaching part time in place of approved leave uses up the deadline, and ca
   expect statement("2025-01-20", [short], jobs).price == 500
 }
 
-// So is this.
 test "teaching full time in place of approved leave can leave the dearer award unserved" {
   awards = [
     award("Tohu", 1_000, 10, "2025-01-01", "2025-01-10"),
