@@ -43,6 +43,15 @@ def test_many_late_decisions():
     assert [each["served"] for each in statement["awards"]] == [500 + 550] + [50] * 19, statement
 
 
+def test_many_new_awards():
+    # Each of 200 awards is agreed on a date of its own, after all the teaching, and the last listed
+    # is the first agreed. So the 10,000 days go to the second half of the list.
+    days = [date(1990, 1, 1) + timedelta(n) for n in range(15_000)]
+    awards = [{**award(100, days[0], days[-1]), "agreed": days[-1 - n]} for n in range(200)]
+    statement = assess(awards, [job(days[0], days[9_999], 100)], [], days[-1])
+    assert [each["served"] for each in statement["awards"]] == [0] * 100 + [100] * 100, statement
+
+
 def test_withdrawal_ends_the_forecast():
     # None of these jobs has a last day. A forecast that went on to the year 9999 would take minutes.
     jobs = [job("2025-01-01", None, 100)] * 15_000
@@ -59,5 +68,6 @@ def test_whole_calendar():
 
 test_relief_teacher()
 test_many_late_decisions()
+test_many_new_awards()
 test_withdrawal_ends_the_forecast()
 test_whole_calendar()
