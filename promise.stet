@@ -11,6 +11,7 @@ import ./src/statements
 pub type Graduate = statements.Graduate
 pub type Award = awards.Award
 pub type Variation = awards.Variation
+pub type Repayment = awards.Repayment
 pub type Payment = awards.Payment
 pub type Money = awards.Money
 pub type DayCount = awards.DayCount

@@ -21,6 +21,7 @@ pub data Award {
   deadline: Date,          // The last day that can count, before any leave.
   agreed: Date? = none,    // When it was made. With none, it has always been there.
   variations: List<Variation> = [],
+  repayments: List<Repayment> = [],
   paid_off: Payment? = none,
 }
   where starts <= deadline, "an award's deadline can't be before it starts",
@@ -28,7 +29,15 @@ pub data Award {
     variations.all(variation => is_made_by(agreed, variation.agreed)),
     "an award can't be varied before it's agreed",
     paid_off is none or (paid_off is some(payment) and is_made_by(agreed, payment.on)),
-    "an award can't be paid off before it's agreed"
+    "an award can't be paid off before it's agreed",
+    repayments.all(repayment => is_made_by(agreed, repayment.on)),
+    "an award can't have repayments before it's agreed",
+    can_be_added(repayments, paid_off), "an award's repayments are too large to add up"
+
+fn can_be_added(repayments: [Repayment], paid_off: Payment?) -> Bool {
+  repayments.sum(each => i128(each.amount.units)) + i128(paid_off?.amount.units else 0)
+    <= Int.max_value()
+}
 
 fn is_made_by(agreed: Date?, date: Date) -> Bool { (agreed else date) <= date }
 
@@ -53,6 +62,10 @@ pub data Variation {
 
 // A payment that the trust took in place of all the service that was left.
 pub data Payment { on: Date, amount: Money }
+
+// A part of the price. It takes effect at the end of its day, and doesn't close the award.
+pub data Repayment { on: Date, amount: Money }
+  where amount > 0, "a repayment has to be more than $0"
 
 // The terms that are in force on some date.
 pub data Terms { amount: Money, service_days: DayCount, days_allowed: Int } where days_allowed >= 1

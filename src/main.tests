@@ -150,6 +150,39 @@ test "a variation or payment may be on the day that its award is agreed, and no 
   })
 }
 
+test "a repayment of $0, or from before its award was agreed, is refused" with scenarios {
+  fields = `"Rumaki", "agreed": "2025-06-01", "repayments": [{"on": "2025-06-01", "amount": 0.01}]`
+  with_tool(() => {
+    expect run_command("--on 2027-01-09", input: hana.replace(`"Rumaki"`, fields)).exit_code == 0
+    expect_refusal(
+      `"Rumaki"`,
+      fields.replace(`"on": "2025-06-01"`, `"on": "2025-05-31"`),
+      `"awards[1]": an award can't have repayments before it's agreed`,
+    )
+    expect_refusal(
+      `"Rumaki"`,
+      fields.replace("0.01", "0"),
+      `"awards[1].repayments[0]": a repayment has to be more than $0`,
+    )
+  })
+}
+
+test "repayments that are too large to add up are refused" with scenarios {
+  most = `{"on": "2025-06-01", "amount": 92233720368547758.07}`
+  cent = `{"on": "2025-06-02", "amount": 0.01}`
+  rest = each(", {cent}]", "], \"paid_off\": {cent}")
+  fields = `"Rumaki", "repayments": [` + most
+  with_tool(() => {
+    expect run_command("--on 2027-01-09", input: hana.replace(`"Rumaki"`, fields + "]")).exit_code
+      == 0
+    expect_refusal(
+      `"Rumaki"`,
+      fields + rest,
+      `"awards[1]": an award's repayments are too large to add up`,
+    )
+  })
+}
+
 test "prices that are too large to add up are refused" with scenarios {
   huge = hana.replace("30000", "92233720368547758").replace("8000", "92233720368547758")
   with_tool(() => {
