@@ -189,3 +189,34 @@ pub fn Terms.price(self, owed: Credit) -> Money {
 
   @amount.mul_div(owed, @required(), :floor) else panic("a share is no more than the amount")
 }
+
+// The service that `cents` of repayments buy, where all of `required` costs `amount` cents.
+pub spec fn bought_with(cents: Int, amount: Int, required: Int) -> Int {
+  opaque
+
+  require amount >= 0, required > 0
+  claim 0 <= result <= required
+
+  // With nothing repaid, nothing is bought. Otherwise it's the most service whose price is covered.
+  claim if cents <= 0 { result == 0 }
+  claim if cents > 0 {
+    amount * result / required <= cents
+      and (result == required or amount * (result + 1) / required > cents)
+  }
+
+  if cents <= 0 { return 0 }
+  if cents >= amount { required } else { ((cents + 1) * required - 1) / amount }
+}
+
+// Returns the most service whose rounded-down price `repaid` covers.
+pub fn Terms.buys(self, repaid: Money) -> Credit {
+  claim result == bought_with(repaid.units, @amount.units, @service_days * 100)
+
+  if repaid == 0 { return 0 }
+  if repaid >= @amount { return @required() }
+
+  // This is the least service that costs a cent more than was repaid.
+  too_dear = (repaid.units + 1).mul_div(@required(), @amount.units, :ceiling)
+    else panic("a share is no more than the service")
+  too_dear - 1
+}

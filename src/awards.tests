@@ -49,3 +49,22 @@ test "the largest amount and the longest service don't overflow" {
   terms = Terms { amount: Money.units(Int.max_value()), service_days: 3_652_425, days_allowed: 1 }
   expect terms.price(terms.required()) == terms.amount
 }
+
+test "a repayment buys the most service whose rounded-down price it covers" {
+  terms = Terms { amount: 1000, service_days: 3, days_allowed: 10 }
+  expect terms.buys(3.32) == 0
+  expect terms.buys(666.65) == 199
+  expect terms.buys(666.66) == 200
+  expect terms.buys(each(1000, 5000)) == 300
+}
+
+test "with nothing repaid, not even service that costs nothing is bought" {
+  terms = Terms { amount: each(0, 0.01), service_days: 3, days_allowed: 10 }
+  expect terms.price(1) == 0 and terms.buys(0) == 0 and terms.buys(0.01) == 300
+}
+
+test "what's bought is covered, and a hundredth of a day more isn't" (terms: Terms, repaid: Money) {
+  bought = terms.buys(repaid)
+  expect terms.price(bought) <= repaid
+  expect repaid == 0 or bought == terms.required() or terms.price(bought + 1) > repaid
+}
