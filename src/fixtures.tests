@@ -1,6 +1,6 @@
 // Short ways to write the values that tests need.
 import time { Date }
-import ./awards { Award, DayCount, Money }
+import ./awards { Award, DayCount, Money, Repayment }
 import ./history { History, Job, Leave, Percent }
 import ./report
 import ./statements { Graduate, assess }
@@ -48,6 +48,8 @@ pub fn award(
 ) -> Award {
   Award { name, amount, service_days, starts: date(starts), deadline: date(deadline) }
 }
+
+pub fn repayment(on: Str, amount: Money) -> Repayment { Repayment { on: date(on), amount } }
 
 // What the command prints for a record in JSON.
 pub fn printed_for(record: Str, today: Str) -> Text {
