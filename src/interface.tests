@@ -1,7 +1,7 @@
 // Uses the library as another project does, so only its public names can be seen here.
 import json
 import promise {
-  Award, DayCount, Days, Graduate, History, Job, Leave, Money, Payment, Percent, Problem,
+  Award, DayCount, Days, Graduate, History, Job, Leave, Money, Payment, Percent, Problem, Repayment,
   SchoolKind, Standing, Statement, Status, Variation, Withdrawal,
 }
 import time { Date }
@@ -40,6 +40,22 @@ test "a caller can build every part of a record, and name every part of its stat
   }
 
   expect statement.awards[1].overpaid == 200
+}
+
+test "a caller can record repayments, and read what they bought" {
+  awards = [Award { ..tohu(), repayments: [Repayment { on: january(2), amount: 200 }] }]
+  graduate = Graduate { awards, history: History { qualifying: [] } }
+  award = promise.assess(graduate, january(2)).awards[0]
+  expect award.repaid == Money(200) and award.bought == Days(4) and award.price == 800
+}
+
+test "a statement that was saved before there were repayments still reads" {
+  saved = """
+    \{"name": "Tohu", "status": "behind", "served": 0, "remaining": 20, "deadline": "2025-01-20",
+     "finishes": null, "price": 1000, "overpaid": 0}
+    """
+  award = json.decode_strict<Standing>(saved)
+  expect award.repaid == 0 and award.bought == 0
 }
 
 test "a caller can tell why a record was refused" {

@@ -54,6 +54,22 @@ test "an overpayment is printed, with no control characters from the award's nam
   })
 }
 
+test "repayments are printed, with no control characters from the award's name" with scenarios {
+  repaid = `"Tohu\u001b", "repayments": [{"on": "2027-01-09", "amount": 30000}]`
+  with_tool(() => {
+    result = run_command("--on 2027-01-09", input: hana.replace(`"Tohu Paetahi"`, repaid))
+    expect result.stdout.contains("\nRepaid on Tohu\u{fffd}: $30,000.00, in place of 276.20 days\n")
+  })
+}
+
+test "--json ends each award with what was repaid and bought, even if that's nothing"
+    with scenarios {
+  with_tool(() => {
+    ending = "\"overpaid\": 0.00,\n      \"repaid\": 0.00,\n      \"bought\": 0.00\n    }"
+    expect run_command("hana.json --on 2027-01-09 --json").stdout.count(ending) == 2
+  })
+}
+
 test "the finishing date has a caveat only if an award is late, and may be missing" with scenarios {
   with_tool(() => {
     expect run_command("--on 2027-01-09", input: hana.replace(": 60", ": 100")).stdout

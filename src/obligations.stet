@@ -1,9 +1,10 @@
-// An award as it stands once its variations, approved leave and payment are taken into account.
+// An award as it stands once its variations, approved leave and payments are taken into account.
 import time { Date, DayNumber }
 import ./accounts { Account, Credit }
 import ./awards { Award, Money, Payment, Terms }
 import ./deadlines { Absences, calendar_end, days_used }
 import ./history { Leave }
+import ./ledger { Ledger, repaid_by }
 
 pub data Obligation {
   name: Text,
@@ -11,6 +12,13 @@ pub data Obligation {
   first_day: DayNumber,
   deadline: DayNumber,
   paid_off: Payment?,
+  ledger: Ledger,  // The repayments that buy service, which those after `paid_off` don't.
+  repaid: Money,   // All of the repayments so far.
+} where ledger.total() <= repaid, (paid_off?.amount.units else 0) <= Int.max_value() - repaid.units
+
+// The cents that count toward the award's service by the end of `day`.
+pub spec fn counted_by(award: Award, day: Int) -> Int {
+  repaid_by(award.repayments, min(day, award.paid_off?.on.day_number() else day))
 }
 
 // Says that the calendar has room for all of the time allowed, not counting approved leave.
@@ -37,6 +45,13 @@ pub fn revise(award: Award, absences: Absences, today: Date) -> Obligation? {
     }
   }
 
+  // So does a repayment, though one that comes after that payment buys nothing.
+  claim if result is some(revised) {
+    revised.repaid.units == repaid_by(award.repayments, today.day_number()) and every day: Int {
+      repaid_by(revised.ledger.repayments, day) == counted_by(award, min(day, today.day_number()))
+    }
+  }
+
   // The graduate gets all of the time allowed, not counting approved leave.
   claim if result is some(revised) {
     days_used(absences.leave, revised.first_day, revised.deadline, today)
@@ -50,7 +65,15 @@ pub fn revise(award: Award, absences: Absences, today: Date) -> Obligation? {
   deadline = try deadlines.last_day(absences, first_day, terms.days_allowed, today)
   is_paid = award.paid_off is some(payment) and payment.on <= today
   paid_off = if is_paid { award.paid_off } else { none }
-  Obligation { name: award.name, terms, first_day, deadline, paid_off }
+  Obligation {
+    name: award.name,
+    terms,
+    first_day,
+    deadline,
+    paid_off,
+    ledger: Ledger(award.repayments, (paid_off?.on else today).day_number()),
+    repaid: award.repayments.sum(each => if each.on <= today { each.amount } else { 0 }),
+  }
 }
 
 // A payment covers what was left at the end of its day, so later work goes to the next award.
@@ -84,18 +107,33 @@ pub fn Obligation.finishing_date(self, untaught: Credit, served_by: DayNumber?) 
   served_by.map(day => Date.from_day_number(day))
 }
 
-// Returns the service that the graduate still owes, given how much of it wasn't taught.
-pub fn Obligation.remaining(self, untaught: Credit) -> Credit {
-  if @paid_off is none { untaught } else { 0 }
+// Returns how much of the untaught service the repayments have bought.
+pub fn Obligation.bought(self, untaught: Credit) -> Credit {
+  min(@terms.buys(@ledger.total()), untaught)
 }
 
-// Returns how much more was paid than the untaught service now turns out to be worth.
+// Returns the service that the graduate still owes, given how much of it wasn't taught.
+pub fn Obligation.remaining(self, untaught: Credit) -> Credit {
+  if @paid_off is none { untaught - @bought(untaught) } else { 0 }
+}
+
+// Returns what it costs to settle now.
+pub fn Obligation.price(self, untaught: Credit) -> Money {
+  if @paid_off is none { excess(@terms.price(untaught), @ledger.total()) } else { 0 }
+}
+
+// Returns how much more was paid than the untaught service now turns out to be worth, and all that
+// was repaid after the award was closed.
 pub fn Obligation.overpaid(self, untaught: Credit) -> Money {
   // Nobody is told that they overpaid more than they paid, or less if they'd taught it all.
-  claim result <= (@paid_off?.amount else 0)
-  claim if untaught == 0 { result == (@paid_off?.amount else 0) }
+  claim result <= (@paid_off?.amount else 0) + @repaid
+  claim if untaught == 0 { result == (@paid_off?.amount else 0) + @repaid }
 
-  payment = @paid_off else return 0
-  price = @terms.price(untaught)
-  if payment.amount > price { payment.amount - price } else { 0 }
+  paid = (@paid_off?.amount else 0) + @ledger.total()
+  too_late = @repaid - @ledger.total()
+  excess(paid, @terms.price(untaught)) + too_late
+}
+
+fn excess(amount: Money, limit: Money) -> Money {
+  if amount > limit { amount - limit } else { 0 }
 }

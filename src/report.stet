@@ -16,8 +16,14 @@ pub fn text(statement: Statement) -> Text {
     "Price of settling now: {dollars(statement.price)}",
   ]
 
+  for award in statement.awards.filter(each => each.repaid > 0) {
+    lines.push(
+      "Repaid on {name(award)}: {dollars(award.repaid)}, in place of {days(award.bought)} days"
+    )
+  }
+
   for award in statement.awards.filter(each => each.overpaid > 0) {
-    lines.push("Overpaid on {printf.replace_control_chars(award.name)}: {dollars(award.overpaid)}")
+    lines.push("Overpaid on {name(award)}: {dollars(award.overpaid)}")
   }
 
   lines.join("\n") + "\n"
@@ -40,6 +46,8 @@ fn finishing_date(statement: Statement) -> Text {
   is_late = statement.awards.any(award => award.status is :behind | :overdue)
   if is_late { "{date}, if the trust extends the time allowed" } else { "{date}" }
 }
+
+fn name(award: Standing) -> Text { printf.replace_control_chars(award.name) }
 
 fn status(status: Status) -> Text { status.name.replace("_", " ") }
 

@@ -4,11 +4,12 @@ import time { Date, DayNumber }
 import ./accounts {
   Credit, Period, after_days, credit_to_date, has_awards, no_more_is_served_than_is_required,
 }
-import ./awards { Award, Money, calendar_days, made_by }
+import ./awards { Award, Money, bought_with, calendar_days, made_by }
 import ./deadlines { Absences, calendar_end }
 import ./decisions { periods_to }
 import ./forecast { finishes_on, finishing_days, is_served_by, outlook, outlook_is_nested }
 import ./history { History, full_day }
+import ./ledger { repaid_by }
 import ./obligations { Obligation, fits_calendar }
 
 // With more than this, which is billions, the service that remains could overflow.
@@ -23,7 +24,7 @@ pub type Days = Decimal(2)
 
 pub type Status =
   | completed  // All of its service has been taught, whether or not anything was paid.
-  | paid_off   // A payment took the place of the service that was left.
+  | paid_off   // Payments took the place of the service that was left.
   | on_track   // The recorded jobs will finish it by its deadline.
   | behind     // They won't, but the deadline hasn't passed.
   | overdue
@@ -35,9 +36,11 @@ pub data Standing {
   served: Days,
   remaining: Days,
   deadline: Date,
-  finishes: Date?,  // If it's behind or overdue, this supposes an extension on the next day.
-  price: Money,     // What it costs to settle now.
-  overpaid: Money,  // If there was a payment, how much more it was than its price now comes to.
+  finishes: Date?,    // If it's behind or overdue, this supposes an extension on the next day.
+  price: Money,       // What it costs to settle now.
+  overpaid: Money,    // How much more has been paid than its price now comes to.
+  repaid: Money = 0,  // The repayments so far, without any `paid_off`.
+  bought: Days = 0,   // The unserved days that they take the place of.
 }
 
 pub data Statement {
@@ -191,16 +194,24 @@ pub spec fn served_on(graduate: Graduate, periods: [Period], today: Date) -> [In
 // Says that `award` has the right figures for an obligation that has been given `served`.
 pub spec fn reports(award: Standing, obligation: Obligation, served: Int) -> Bool {
   required = obligation.terms.service_days * 100
-  worth = obligation.terms.amount.units * (required - served) / required
+  amount = obligation.terms.amount.units
+  worth = amount * (required - served) / required
+  counted = repaid_by(obligation.ledger.repayments, calendar_end)
+  bought = min(bought_with(counted, amount, required), required - served)
+  paid = (obligation.paid_off?.amount.units else 0) + counted
+  is_closed = obligation.paid_off is not none
   award.name == obligation.name
     and award.deadline.day_number() == obligation.deadline
     and award.served.units == served
     and 0 <= served <= required
     and (award.status == :completed) == (served == required)
-    and (award.status == :paid_off) == (obligation.paid_off is not none and served < required)
-    and award.remaining.units == (if obligation.paid_off is none { required - served } else { 0 })
-    and award.price.units == obligation.terms.amount.units * award.remaining.units / required
-    and award.overpaid.units == max((obligation.paid_off?.amount.units else 0) - worth, 0)
+    and (award.status == :paid_off)
+      == (served < required and (is_closed or served + bought == required))
+    and award.repaid == obligation.repaid
+    and award.bought.units == bought
+    and award.remaining.units == (if is_closed { 0 } else { required - served - bought })
+    and award.price.units == (if is_closed { 0 } else { max(worth - counted, 0) })
+    and award.overpaid.units == max(paid - worth, 0) + obligation.repaid.units - counted
 }
 
 // An award with service left is overdue once its deadline has passed. Until then it's on track if
@@ -280,22 +291,23 @@ fn standing(
     result.finishes?.day_number() == served_by
   }
 
-  remaining = obligation.remaining(untaught)
   Standing {
     name: obligation.name,
     status: status(obligation, untaught, served_by, today),
     served: Days.units(obligation.terms.required() - untaught),
-    remaining: Days.units(remaining),
+    remaining: Days.units(obligation.remaining(untaught)),
     deadline: Date.from_day_number(obligation.deadline),
     finishes: obligation.finishing_date(untaught, served_by),
-    price: obligation.terms.price(remaining),
+    price: obligation.price(untaught),
     overpaid: obligation.overpaid(untaught),
+    repaid: obligation.repaid,
+    bought: Days.units(obligation.bought(untaught)),
   }
 }
 
 fn status(obligation: Obligation, untaught: Credit, served_by: DayNumber?, today: Date) -> Status {
   if untaught == 0 { return :completed }
-  if obligation.paid_off is not none { return :paid_off }
+  if obligation.remaining(untaught) == 0 { return :paid_off }
   if today.day_number() > obligation.deadline { return :overdue }
   if served_by is some(day) and day <= obligation.deadline { :on_track } else { :behind }
 }

@@ -1,0 +1,85 @@
+// Whole statements for a graduate who repays an award in parts.
+import ./awards { Award, Money, Payment, Repayment, Variation }
+import ./fixtures { award, date, history_of, kura_job, repayment }
+import ./history { Job }
+import ./report
+import ./statements { Graduate, Statement, assess }
+
+// Each day of service is worth $10.
+fn tohu(take repayments: List<Repayment>) -> Award {
+  Award { ..award("Tohu", 1_000, 100, "2024-01-01", "2024-12-31"), repayments }
+}
+
+// Each day of service is worth $60.
+fn rumaki(take repayments: List<Repayment> = []) -> Award {
+  Award { ..award("Rumaki", 3_000, 50, "2024-01-01", "2024-12-31"), repayments }
+}
+
+fn paid_off(award: Award, on: Str, amount: Money) -> Award {
+  Award { ..award, paid_off: Payment { on: date(on), amount } }
+}
+
+fn statement(today: Str, awards: [Award], jobs: [Job] = []) -> Statement {
+  assess(Graduate { awards, history: history_of(jobs) }, date(today))
+}
+
+test "a repayment lowers the price and what remains from its own date, and moves no deadline" {
+  awards = [tohu([repayment("2024-03-01", 200)])]
+  jobs = [kura_job("2024-01-01", "2024-01-10")]
+  expect statement("2024-02-29", awards, jobs) == statement("2024-02-29", [tohu([])], jobs)
+
+  result = statement("2024-03-01", awards, jobs).awards[0]
+  expect result.price == 700 and result.repaid == 200 and result.overpaid == 0
+  expect result.served == 10 and result.bought == 20 and result.remaining == 70
+  expect result.deadline == date("2024-12-31")
+}
+
+test "it's the total that buys service, so small repayments lose nothing to rounding" {
+  cents = List.filled(100, repayment("2024-03-01", 0.01))
+  result = statement("2024-03-01", [tohu(cents)]).awards[0]
+  expect result.price == 999 and result.bought == 0.10
+}
+
+test "repayments pay an award off even after its deadline, until a variation raises its terms" {
+  agreed = date("2025-06-01")
+  (rise, price) = each(
+    (Variation { agreed, amount: 2_000 }, Money(450)),
+    (Variation { agreed, service_days: 200 }, Money(200)),
+  )
+  awards = [Award { ..tohu([repayment("2025-03-01", 550)]), variations: [rise] }]
+  jobs = [kura_job("2024-01-01", "2024-02-19")]
+  before = statement("2025-05-31", awards, jobs).awards[0]
+  expect before.status == :paid_off and before.remaining == 0 and before.bought == 50
+  expect before.price == 0 and before.overpaid == 50
+
+  after = statement("2025-06-01", awards, jobs).awards[0]
+  expect after.status == :overdue and after.price == price and after.overpaid == 0
+}
+
+test "repayments up to a paid_off are added to it, and later ones are wholly overpaid" {
+  monthly = [
+    repayment("2024-03-01", 200),
+    repayment("2024-04-01", 200),
+    repayment("2024-05-01", 200),
+  ]
+  awards = [
+    paid_off(tohu(monthly), "2024-04-01", 250),
+    paid_off(rumaki([repayment("2024-05-01", 75)]), "2024-04-01", 0),
+  ]
+  expect report.text(statement("2024-06-01", awards, [kura_job("2024-01-01", "2024-02-09")])) == """
+    As of 2024-06-01
+
+    Award   Status    Served  Remaining  Deadline    Finishes    Price
+    Tohu    paid off   40.00       0.00  2024-12-31  2024-04-01  $0.00
+    Rumaki  paid off    0.00       0.00  2024-12-31  2024-04-01  $0.00
+
+    Full-time days remaining: 0.00
+    Finishing date: 2024-04-01
+    Price of settling now: $0.00
+    Repaid on Tohu: $600.00, in place of 40.00 days
+    Repaid on Rumaki: $75.00, in place of 0.00 days
+    Overpaid on Tohu: $250.00
+    Overpaid on Rumaki: $75.00
+
+    """
+}
