@@ -2,14 +2,25 @@
 part proofs/accounts
 
 import time { Date, DayNumber }
+import ./awards { Terms, bought_with }
 import ./deadlines { calendar_end, calendar_start }
 import ./history { DayCredit, History }
+import ./ledger { Ledger, repaid_by }
 
 // An amount of service, in hundredths of a day.
 pub type Credit = Int where 0 <= it <= Int.max_value()
 
 // The service that one award needs in all, and the days on which it can be given.
-pub data Account { first_day: DayNumber, last_day: DayNumber, required: Credit }
+pub data Account {
+  first_day: DayNumber,
+  last_day: DayNumber,
+  required: Credit,
+  buyout: Frozen<Buyout>? = none,  // Behind a pointer, since every period has every account.
+}
+
+// An award's repayments, and the terms at which they buy its service. A later cut lowers an
+// account's `required` but not these terms, so it passes on only the teaching beyond the new total.
+pub data Buyout { terms: Terms, ledger: Ledger }
 
 // A stretch of time with no new decision, and each award's account as it stood then. A period takes
 // over from the one before it, and also reaches back for the credit that the earlier ones leave.
@@ -17,9 +28,31 @@ pub data Period { ends: DayNumber, accounts: List<Account> }
 
 pub fn Account.is_open_on(self, day: DayNumber) -> Bool { @first_day <= day <= @last_day }
 
-// The credit that an account could use on `day`, once it has been given `served`.
+// The teaching that an account needs in all, once the repayments up to the end of `day` are made.
+pub spec fn due_after(account: Account, day: Int) -> Int {
+  opaque
+
+  claim 0 <= result <= account.required
+  claim if account.buyout is none { result == account.required }
+
+  buyout = account.buyout else return account.required
+  service = buyout.terms.service_days * 100
+  cents = repaid_by(buyout.ledger.repayments, day)
+  min(account.required, service - bought_with(cents, buyout.terms.amount.units, service))
+}
+
+pub fn Account.required_after(self, day: Int) -> Credit {
+  claim result == due_after(self, day)
+
+  buyout = @buyout else return @required
+  min(@required, buyout.terms.required() - buyout.terms.buys(buyout.ledger.total_by(day)))
+}
+
+// The credit that an account could use on `day`, once it has been given `served`. A repayment only
+// takes effect at the end of its day.
 pub spec fn need(account: Account, served: Int, day: Int) -> Int {
-  if account.first_day <= day <= account.last_day { max(account.required - served, 0) } else { 0 }
+  is_open = account.first_day <= day <= account.last_day
+  if is_open { max(due_after(account, day - 1) - served, 0) } else { 0 }
 }
 
 // The credit that these accounts could use on `day`.
@@ -59,7 +92,7 @@ fn share_out(
   var spare: DayCredit = credit
   for at, account in accounts {
     if not account.is_open_on(day) or served[at] >= account.required { continue }
-    share = min(spare, account.required - served[at])
+    share = min(spare, max(account.required_after(day - 1) - served[at], 0))
     served[at] += share
     spare -= share
   }
@@ -118,7 +151,7 @@ pub spec fn after_days(
   after_day(after_days(periods, count, history, last - 1, today), periods, last, credit)
 }
 
-// No period lets an award use credit that the latest one wouldn't.
+// No period gives an award more service, or more days, than the latest one does.
 pub spec fn is_nested(periods: [Period], count: Int) -> Bool {
   latest = periods.last() else return false
   has_awards(periods, count) and every period in periods {

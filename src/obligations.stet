@@ -1,6 +1,6 @@
 // An award as it stands once its variations, approved leave and payments are taken into account.
 import time { Date, DayNumber }
-import ./accounts { Account, Credit }
+import ./accounts { Account, Buyout, Credit }
 import ./awards { Award, Money, Payment, Terms }
 import ./deadlines { Absences, calendar_end, days_used }
 import ./history { Leave }
@@ -87,7 +87,12 @@ pub fn Obligation.opening_account(self) -> Account {
     none => @deadline
   }
 
-  Account { first_day: @first_day, last_day, required: @terms.required() }
+  Account { first_day: @first_day, last_day, required: @terms.required(), buyout: @buyout() }
+}
+
+fn Obligation.buyout(self) -> Frozen<Buyout>? {
+  if @ledger.repayments.is_empty() { return none }
+  Frozen.of(Buyout { terms: @terms, ledger: @ledger })
 }
 
 // The account as it would be if the trust extended the deadline for as long as it takes.

@@ -1,9 +1,9 @@
 // Whole statements for a graduate who repays an award in parts.
 import ./awards { Award, Money, Payment, Repayment, Variation }
-import ./fixtures { award, date, history_of, kura_job, repayment }
+import ./fixtures { award, date, history_of, kura_job, other_job, repayment }
 import ./history { Job }
 import ./report
-import ./statements { Graduate, Statement, assess }
+import ./statements { Days, Graduate, Statement, assess }
 
 // Each day of service is worth $10.
 fn tohu(take repayments: List<Repayment>) -> Award {
@@ -82,4 +82,43 @@ test "repayments up to a paid_off are added to it, and later ones are wholly ove
     Overpaid on Rumaki: $75.00
 
     """
+}
+
+fn served(today: Str, awards: [Award], jobs: [Job]) -> List<Days> {
+  statement(today, awards, jobs).awards.map(award => award.served)
+}
+
+test "a repayment lets the next award have its turn from the day after" {
+  awards = [tohu([repayment("2024-01-10", 1_000)]), rumaki()]
+  jobs = [kura_job("2024-01-01", none)]
+  expect served("2024-01-10", awards, jobs) == [10, 0]
+  expect served("2024-01-11", awards, jobs) == [10, 1]
+}
+
+test "a day is split where the teaching reaches what was bought" {
+  awards = [tohu([repayment("2023-12-01", 985)]), rumaki()]
+  expect served("2024-01-02", awards, [kura_job("2024-01-01", none)]) == [1.50, 0.50]
+}
+
+test "repricing takes no teaching back, and a higher price reaches back only for what's left" {
+  (amount, expected) = each((Money(500), Days(50)), (Money(2_000), Days(60)))
+  variations = [Variation { agreed: date("2024-06-01"), amount }]
+  awards = [Award { ..tohu([repayment("2024-01-10", 500)]), variations }, rumaki()]
+  jobs = [kura_job("2024-01-01", "2024-04-19")]
+  expect served("2024-05-31", awards, jobs) == [50, 50]
+  expect served("2024-06-01", awards, jobs) == [expected, 50]
+}
+
+test "a cut in service passes on only the teaching beyond the new total" {
+  (service_days, expected) = each((80, [Days(50), Days(10)]), (45, [Days(45), Days(15)]))
+  variations = [Variation { agreed: date("2024-06-01"), service_days }]
+  awards = [Award { ..tohu([repayment("2024-01-10", 500)]), variations }, rumaki()]
+  expect served("2024-06-01", awards, [kura_job("2024-01-01", "2024-02-29")]) == expected
+}
+
+test "an accepted job fills in the days before a repayment, which is then overpaid" {
+  awards = [tohu([repayment("2024-05-01", 400)]), rumaki([repayment("2023-12-01", 600)])]
+  jobs = [other_job("2024-01-01", "2024-05-31", accepted: "2024-08-01")]
+  expect served("2024-08-01", awards, jobs) == [100, 40]
+  expect statement("2024-08-01", awards, jobs).awards[0].overpaid == 400
 }
