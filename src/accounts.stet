@@ -48,6 +48,11 @@ pub fn Account.required_after(self, day: Int) -> Credit {
   min(@required, buyout.terms.required() - buyout.terms.buys(buyout.ledger.total_by(day)))
 }
 
+pub fn Account.repayment_days(self) -> List<DayNumber> {
+  buyout = @buyout else return []
+  buyout.ledger.repayments.map(repayment => repayment.on.day_number())
+}
+
 // The credit that an account could use on `day`, once it has been given `served`. A repayment only
 // takes effect at the end of its day.
 pub spec fn need(account: Account, served: Int, day: Int) -> Int {

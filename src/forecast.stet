@@ -3,7 +3,7 @@ part proofs/forecast
 
 import time { Date, DayNumber }
 import ./accounts {
-  Account, Credit, Period, after_days, credit_day, credit_only_grows, is_nested,
+  Account, Credit, Period, after_days, credit_day, credit_only_grows, due_after, is_nested,
   no_more_is_served_than_is_required, nothing_is_served_early, nothing_is_served_late,
 }
 import ./deadlines { calendar_end, calendar_start }
@@ -14,8 +14,9 @@ pub spec fn outlook(past: [Period], accounts: [Account]) -> [Period] {
   past + [Period { ends: calendar_end, accounts }]
 }
 
-// Says that the award at `at` has been given all of its service by the end of `day`.
-pub spec fn is_served_by(
+// Says that teaching and repayments together cover the award at `at` by the end of `day`, at its
+// latest terms.
+pub spec fn is_covered_by(
   periods: [Period],
   history: History,
   today: Date,
@@ -27,10 +28,10 @@ pub spec fn is_served_by(
   day <= calendar_end
     and is_nested(periods, count)
     and 0 <= at < count
-    and after_days(periods, count, history, day, today)[at] == latest.accounts[at].required
+    and after_days(periods, count, history, day, today)[at] >= due_after(latest.accounts[at], day)
 }
 
-// Says that the award is served from `finish` on and not before, or never if that's none.
+// Says that the award is covered from `finish` on and not before, or never if that's none.
 pub spec fn finishes_on(
   periods: [Period],
   history: History,
@@ -40,13 +41,13 @@ pub spec fn finishes_on(
 ) -> Bool {
   opaque
   every day: DayNumber {
-    is_served_by(periods, history, today, at, day) == (finish is some(last) and last <= day)
+    is_covered_by(periods, history, today, at, day) == (finish is some(last) and last <= day)
   }
 }
 
-// Returns the day, past or future, that completes each account, if `accounts` take over from the
-// `past` periods. It's none for an account that closes first, or that the recorded jobs never
-// finish.
+// Returns the first day, past or future, by which each account is covered, if `accounts` take over
+// from the `past` periods. It's none for an account that closes first, or that the recorded jobs
+// never finish.
 pub fn finishing_days(
   past: [Period],
   accounts: [Account],
@@ -64,8 +65,12 @@ pub fn finishing_days(
   periods = past + [Period { ends: calendar_end, accounts }]
   var served = List<Credit>.filled(accounts.size, 0)
   var finishes = List<DayNumber?>.filled(accounts.size, none)
-  first = accounts.min_by(account => account.first_day)?.first_day else return finishes
-  last = last_teaching_day(history, today) else first - 1  // No day earns anything.
+
+  // A repayment can finish an award before it starts, or after its deadline or all the teaching.
+  repaid_on = accounts.flat_map(account => account.repayment_days())
+  first = (accounts.map(account => account.first_day) + repaid_on).min() else return finishes
+  last_repaid = repaid_on.max() else first - 1
+  last = max(last_teaching_day(history, today) else first - 1, last_repaid)
   proof nothing_is_served_early(periods, count, history, first - 1, today)
   spec var reached = first - 1
   for day in first..last + 1 {
@@ -80,12 +85,16 @@ pub fn finishing_days(
     for at, account in accounts {
       invariant if is_over {
         every other in 0..at {
-          served[other] >= accounts[other].required or day >= accounts[other].last_day
+          finishes[other] is not none or day >= max(accounts[other].last_day, last_repaid)
         }
       }
 
-      if served[at] == account.required and finishes[at] is none { finishes[at] = day }
-      if served[at] < account.required and day < account.last_day { is_over = false }
+      if finishes[at] is not none { continue }
+      if served[at] >= account.required_after(day) {
+        finishes[at] = day
+      } else if day < max(account.last_day, last_repaid) {
+        is_over = false
+      }
     }
 
     if is_over { break }

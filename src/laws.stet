@@ -21,7 +21,7 @@ import ./decisions {
   terms_change_only_by_decisions,
 }
 import ./forecast {
-  finishes_on, is_served_by, outlook, outlook_is_nested, served_stays_served, stays_open_longer,
+  finishes_on, is_covered_by, outlook, outlook_is_nested, covered_stays_covered, stays_open_longer,
 }
 import ./history { History, Job, Leave }
 import ./obligations { Obligation, revise }
@@ -276,7 +276,7 @@ pub proof fn the_forecast_comes_true(graduate: Graduate, today: Date, later: Dat
     prove past[past.size - 1].accounts == revised.map(obligation => obligation.opening_account())
     if before.awards[at].status != :paid_off {
       status_follows_the_outlook(
-        before.awards[at],
+        before.awards,
         at,
         revised,
         past,

@@ -28,6 +28,33 @@ test "a statement is printed for a file or for standard input" with scenarios {
   })
 }
 
+test "repayments in any order are read from the record, and printed after the price"
+    with scenarios {
+  tohu = `{"on": "2026-12-01", "amount": 1800}, {"on": "2027-02-01", "amount": 200}, `
+    + `{"on": "2026-11-01", "amount": 200}`
+  rumaki = `{"on": "2027-01-09", "amount": 1000}`
+  record = hana
+    .replace(`"Tohu Paetahi"`, "\"Tohu Paetahi\", \"repayments\": [{tohu}]")
+    .replace(`"Rumaki"`, "\"Rumaki\", \"repayments\": [{rumaki}]")
+  stdout = """
+    As of 2027-01-09
+
+    Award         Status    Served  Remaining  Deadline    Finishes        Price
+    Tohu Paetahi  on track  818.80     203.20  2028-07-27  2027-12-14  $5,567.12
+    Rumaki        on track    0.00     319.38  2029-07-28  2029-05-29  $7,000.00
+
+    Full-time days remaining: 522.58
+    Finishing date: 2029-05-29
+    Price of settling now: $12,567.12
+    Repaid on Tohu Paetahi: $2,000.00, in place of 73.00 days
+    Repaid on Rumaki: $1,000.00, in place of 45.62 days
+
+    """
+  with_tool(() => {
+    expect run_command("--on 2027-01-09", input: record) == CommandResult { stdout }
+  })
+}
+
 test "--json prints the library's statement" with scenarios {
   with_tool(() => {
     result = run_command("hana.json --on 2027-01-09 --json")

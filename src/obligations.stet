@@ -95,21 +95,20 @@ fn Obligation.buyout(self) -> Frozen<Buyout>? {
   Frozen.of(Buyout { terms: @terms, ledger: @ledger })
 }
 
-// The account as it would be if the trust extended the deadline for as long as it takes.
-pub fn Obligation.extended_account(self) -> Account {
-  claim result.required == @terms.service_days * 100 and result.first_day == @first_day
-  claim result.last_day
-    == if @paid_off is none { calendar_end } else { @opening_account().last_day }
+// The account as it would be if the trust extended the deadline for as long as it takes. It has no
+// reason to once no service remains.
+pub fn Obligation.extended_account(self, remaining: Int) -> Account {
+  claim result == Account { ..@opening_account(), last_day: result.last_day }
+  claim result.last_day == if remaining > 0 { calendar_end } else { @opening_account().last_day }
 
   account = @opening_account()
-  if @paid_off is none { Account { ..account, last_day: calendar_end } } else { account }
+  if remaining > 0 { Account { ..account, last_day: calendar_end } } else { account }
 }
 
-// Returns the day that its untaught service was paid off, or else `served_by`, the day that its
-// service ends.
-pub fn Obligation.finishing_date(self, untaught: Credit, served_by: DayNumber?) -> Date? {
-  if untaught > 0 and @paid_off is some(payment) { return payment.on }
-  served_by.map(day => Date.from_day_number(day))
+// Returns the day that it ends, given the first by which it's covered as agreed and if extended.
+// Nothing after a `paid_off` counts, so an award with one is covered by that day or never.
+pub fn Obligation.finishing_day(self, in_time: DayNumber?, at_last: DayNumber?) -> DayNumber? {
+  in_time else @paid_off?.on.day_number() else at_last
 }
 
 // Returns how much of the untaught service the repayments have bought.

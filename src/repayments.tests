@@ -1,4 +1,5 @@
 // Whole statements for a graduate who repays an award in parts.
+import json
 import ./awards { Award, Money, Payment, Repayment, Variation }
 import ./fixtures { award, date, history_of, kura_job, other_job, repayment }
 import ./history { Job }
@@ -119,6 +120,180 @@ test "a cut in service passes on only the teaching beyond the new total" {
 test "an accepted job fills in the days before a repayment, which is then overpaid" {
   awards = [tohu([repayment("2024-05-01", 400)]), rumaki([repayment("2023-12-01", 600)])]
   jobs = [other_job("2024-01-01", "2024-05-31", accepted: "2024-08-01")]
-  expect served("2024-08-01", awards, jobs) == [100, 40]
-  expect statement("2024-08-01", awards, jobs).awards[0].overpaid == 400
+  expect report.text(statement("2024-08-01", awards, jobs)) == """
+    As of 2024-08-01
+
+    Award   Status     Served  Remaining  Deadline    Finishes    Price
+    Tohu    completed  100.00       0.00  2024-12-31  2024-04-09  $0.00
+    Rumaki  paid off    40.00       0.00  2024-12-31  2024-05-19  $0.00
+
+    Full-time days remaining: 0.00
+    Finishing date: 2024-05-19
+    Price of settling now: $0.00
+    Repaid on Tohu: $400.00, in place of 0.00 days
+    Repaid on Rumaki: $600.00, in place of 10.00 days
+    Overpaid on Tohu: $400.00
+
+    """
+}
+
+test "a variation reprices what was repaid, and the forecast counts the bought days" {
+  variations = [Variation { agreed: date("2024-06-01"), amount: 2_000 }]
+  awards = [Award { ..tohu([repayment("2024-01-10", 500)]), variations }, rumaki()]
+  jobs = [kura_job("2024-01-01", "2024-04-09"), kura_job("2024-07-01", none)]
+  expect report.text(statement("2024-06-01", awards, jobs)) == """
+    As of 2024-06-01
+
+    Award   Status     Served  Remaining  Deadline    Finishes      Price
+    Tohu    on track    50.00      25.00  2024-12-31  2024-07-25  $500.00
+    Rumaki  completed   50.00       0.00  2024-12-31  2024-04-09    $0.00
+
+    Full-time days remaining: 25.00
+    Finishing date: 2024-07-25
+    Price of settling now: $500.00
+    Repaid on Tohu: $500.00, in place of 25.00 days
+
+    """
+}
+
+test "an extension fills in days up to the repayment that then finishes the award" {
+  variations = [Variation { agreed: date("2024-06-01"), extra_days: 200 }]
+  awards = [
+    Award { ..tohu([repayment("2024-03-20", 300)]), deadline: date("2024-01-31"), variations },
+  ]
+  jobs = [kura_job("2024-01-01", "2024-05-31")]
+  expect report.text(statement("2024-06-01", awards, jobs)) == """
+    As of 2024-06-01
+
+    Award  Status    Served  Remaining  Deadline    Finishes    Price
+    Tohu   paid off   80.00       0.00  2024-08-18  2024-03-20  $0.00
+
+    Full-time days remaining: 0.00
+    Finishing date: 2024-03-20
+    Price of settling now: $0.00
+    Repaid on Tohu: $300.00, in place of 20.00 days
+    Overpaid on Tohu: $100.00
+
+    """
+}
+
+test "after a cut, an award finishes on the first day that covers it at its new terms" {
+  variations = [Variation { agreed: date("2024-06-01"), service_days: 80 }]
+  awards = [
+    Award { ..tohu([repayment("2024-01-10", 500)]), variations },
+    Award { ..rumaki(), service_days: 60 },
+  ]
+  jobs = [kura_job("2024-01-01", "2024-04-09")]
+  expect report.text(statement("2024-06-01", awards, jobs)) == """
+    As of 2024-06-01
+
+    Award   Status    Served  Remaining  Deadline    Finishes      Price
+    Tohu    paid off   50.00       0.00  2024-12-31  2024-02-09    $0.00
+    Rumaki  behind     50.00      10.00  2024-12-31  -           $500.00
+
+    Full-time days remaining: 10.00
+    Finishing date: none, going by the recorded jobs
+    Price of settling now: $500.00
+    Repaid on Tohu: $500.00, in place of 30.00 days
+    Overpaid on Tohu: $125.00
+
+    """
+}
+
+// NOTES.md asks the trust about this one.
+test "so does one that the cut completes" {
+  variations = [Variation { agreed: date("2024-06-01"), service_days: 50 }]
+  awards = [Award { ..tohu([repayment("2024-01-10", 500)]), variations }]
+  result = statement("2024-06-01", awards, [kura_job("2024-01-01", none)]).awards[0]
+  expect result.status == :completed and result.finishes == date("2024-01-25")
+}
+
+test "a repayment can finish an award before it starts, or after its deadline and all the teaching" {
+  on = each("0000-01-01", "2023-06-01", "2025-06-01")
+  jobs = each(List<Job>(), [kura_job("2024-01-01", "2024-01-10")])
+  result = statement("2026-01-01", [tohu([repayment(on, 1_000)])], jobs)
+  expect result.awards[0].status == :paid_off and result.finishes == date(on)
+}
+
+test "an award with a paid_off finishes on that date, unless it was covered sooner" {
+  (on, finishes) = each(("2024-02-01", "2024-02-01"), ("2024-04-01", "2024-03-01"))
+  awards = [paid_off(tohu([repayment("2024-03-01", 1_000)]), on, 0)]
+  expect statement("2024-06-01", awards).finishes == date(finishes)
+}
+
+test "no extension is supposed for an award that's paid off, so it takes no days from a late one" {
+  deadline = date("2024-01-31")
+  awards = [
+    Award { ..tohu([repayment("2024-06-01", 1_000)]), deadline },
+    Award { ..rumaki(), deadline },
+  ]
+  result = statement("2024-06-01", awards, [kura_job("2024-02-01", "2024-03-21")])
+  expect result.awards[0].finishes == date("2024-06-01")
+  expect result.awards[1].status == :overdue and result.awards[1].finishes == date("2024-03-21")
+}
+
+test "an award that's a cent short is still overdue, and its JSON says what was bought" {
+  short = Award { ..tohu([]), service_days: 3, deadline: date("2024-01-01") }
+  second = date("2024-01-02")
+  awards = [
+    Award {
+      ..short,
+      repayments: [repayment("2024-03-01", 333.33), repayment("2024-04-01", 333.33)],
+    },
+    Award {
+      ..short,
+      name: "Rumaki",
+      starts: second,
+      deadline: second,
+      repayments: [repayment("2024-03-01", 666.65)],
+    },
+    award("Reo", 500, 10, "2024-01-01", "2024-12-31"),
+  ]
+  result = statement("2024-04-01", awards, [kura_job("2024-01-01", "2024-01-02")])
+  expect json.pretty(json.encode(result)) == """
+    \{
+      "as_of": "2024-04-01",
+      "awards": [
+        \{
+          "name": "Tohu",
+          "status": "paid_off",
+          "served": 1.00,
+          "remaining": 0.00,
+          "deadline": "2024-01-01",
+          "finishes": "2024-04-01",
+          "price": 0.00,
+          "overpaid": 0.00,
+          "repaid": 666.66,
+          "bought": 2.00
+        },
+        \{
+          "name": "Rumaki",
+          "status": "overdue",
+          "served": 1.00,
+          "remaining": 0.01,
+          "deadline": "2024-01-02",
+          "finishes": null,
+          "price": 0.01,
+          "overpaid": 0.00,
+          "repaid": 666.65,
+          "bought": 1.99
+        },
+        \{
+          "name": "Reo",
+          "status": "behind",
+          "served": 0.00,
+          "remaining": 10.00,
+          "deadline": "2024-12-31",
+          "finishes": null,
+          "price": 500.00,
+          "overpaid": 0.00,
+          "repaid": 0.00,
+          "bought": 0.00
+        }
+      ],
+      "remaining": 10.01,
+      "finishes": null,
+      "price": 500.01
+    }
+    """
 }

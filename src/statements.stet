@@ -7,7 +7,7 @@ import ./accounts {
 import ./awards { Award, Money, bought_with, calendar_days, made_by }
 import ./deadlines { Absences, calendar_end }
 import ./decisions { periods_to }
-import ./forecast { finishes_on, finishing_days, is_served_by, outlook, outlook_is_nested }
+import ./forecast { finishes_on, finishing_days, is_covered_by, outlook, outlook_is_nested }
 import ./history { History, full_day }
 import ./ledger { repaid_by }
 import ./obligations { Obligation, fits_calendar }
@@ -126,8 +126,8 @@ pub fn assess(graduate: Graduate, today: Date) -> Statement {
   claim if succeeds {
     revise_all(made, leave, today) returns revised
       and periods_to(made, leave, today) returns _
-      and (every at, award in result.awards {
-        has_right_finish(award, at, revised, past, graduate.history, today)
+      and (every at in 0..result.awards.size {
+        has_right_finish(result.awards, at, revised, past, graduate.history, today)
       })
       and is_last_finish(result.finishes, result.awards, revised, past, graduate.history, today)
   }
@@ -148,12 +148,15 @@ pub fn assess(graduate: Graduate, today: Date) -> Statement {
   current = revised.map(obligation => obligation.opening_account())
   proof outlook_is_nested(periods, current)
   in_time = finishing_days(periods, current, graduate.history, today)
-  extended = revised.map(obligation => obligation.extended_account())
+  untaught = List<Credit>.filled_by(revised.size, at => revised[at].terms.required() - served[at])
+  extended = List.filled_by(revised.size, at => {
+    revised[at].extended_account(revised[at].remaining(untaught[at]))
+  })
+
   proof outlook_is_nested(periods, extended)
   at_last = finishing_days(periods, extended, graduate.history, today)
   standings = List.filled_by(revised.size, at => {
-    untaught = revised[at].terms.required() - served[at]
-    standing(revised[at], untaught, in_time[at] else at_last[at], today)
+    standing(revised[at], untaught[at], revised[at].finishing_day(in_time[at], at_last[at]), today)
   })
 
   prove every at in 0..standings.size { standings[at].price <= awards[at].amount_on(today) }
@@ -228,32 +231,40 @@ pub spec fn as_agreed(past: [Period], revised: [Obligation]) -> [Period] {
   outlook(past, revised.map(obligation => obligation.opening_account()))
 }
 
-// The same, if every deadline is extended tomorrow for as long as it takes.
-pub spec fn if_extended(past: [Period], revised: [Obligation]) -> [Period] {
-  outlook(past, revised.map(obligation => obligation.extended_account()))
+// The same, if each award with service remaining is extended tomorrow for as long as it takes.
+pub spec fn if_extended(past: [Period], revised: [Obligation], awards: [Standing]) -> [Period] {
+  require awards.size == revised.size
+
+  outlook(
+    past,
+    range_list(0, revised.size).map(at => revised[at].extended_account(awards[at].remaining.units)),
+  )
 }
 
-// An award finishes on the first day that it's fully served, unless a payment took the place of
-// some of its service. An extension is only supposed if today's terms never get it there.
+// An award finishes on the first day by which it's covered, or else on the day of its `paid_off`.
+// An extension is only supposed if today's terms never get it there.
 pub spec fn has_right_finish(
-  award: Standing,
+  awards: [Standing],
   at: Int,
   revised: [Obligation],
   past: [Period],
   history: History,
   today: Date,
 ) -> Bool {
-  if award.status == :paid_off { return award.finishes == revised.get(at)?.paid_off?.on }
-  finish = award.finishes?.day_number()
-  if is_served_by(as_agreed(past, revised), history, today, at, calendar_end) {
+  require 0 <= at < awards.size == revised.size
+
+  finish = awards[at].finishes?.day_number()
+  if is_covered_by(as_agreed(past, revised), history, today, at, calendar_end) {
     finishes_on(as_agreed(past, revised), history, today, at, finish)
+  } else if revised[at].paid_off is some(payment) {
+    awards[at].finishes == payment.on
   } else {
-    finishes_on(if_extended(past, revised), history, today, at, finish)
+    finishes_on(if_extended(past, revised, awards), history, today, at, finish)
   }
 }
 
 // Says that `finish` is the first day by which every award that has ended has reached its own
-// date, and every other is fully served with the deadlines extended. It's none if there's no such
+// date, and every other is covered with the deadlines extended. It's none if there's no such
 // day, or no award.
 pub spec fn is_last_finish(
   finish: Date?,
@@ -264,40 +275,34 @@ pub spec fn is_last_finish(
   today: Date,
 ) -> Bool {
   opaque
+
+  require awards.size == revised.size
+
   every day: DayNumber {
     (finish is some(last) and last.day_number() <= day)
       == (awards.size > 0 and every at, award in awards {
         if award.status is :completed | :paid_off {
           award.finishes is some(date) and date.day_number() <= day
         } else {
-          is_served_by(if_extended(past, revised), history, today, at, day)
+          is_covered_by(if_extended(past, revised, awards), history, today, at, day)
         }
       })
   }
 }
 
-fn standing(
-  obligation: Obligation,
-  untaught: Credit,
-  served_by: DayNumber?,
-  today: Date,
-) -> Standing {
+fn standing(obligation: Obligation, untaught: Credit, finish: DayNumber?, today: Date) -> Standing {
   claim reports(result, obligation, obligation.terms.service_days * 100 - untaught)
   claim result.price <= obligation.terms.amount
   claim has_right_status(result, today)
-  claim if result.status == :paid_off {
-    result.finishes == obligation.paid_off?.on
-  } else {
-    result.finishes?.day_number() == served_by
-  }
+  claim result.finishes?.day_number() == finish
 
   Standing {
     name: obligation.name,
-    status: status(obligation, untaught, served_by, today),
+    status: status(obligation, untaught, finish, today),
     served: Days.units(obligation.terms.required() - untaught),
     remaining: Days.units(obligation.remaining(untaught)),
     deadline: Date.from_day_number(obligation.deadline),
-    finishes: obligation.finishing_date(untaught, served_by),
+    finishes: finish.map(day => Date.from_day_number(day)),
     price: obligation.price(untaught),
     overpaid: obligation.overpaid(untaught),
     repaid: obligation.repaid,
@@ -305,37 +310,37 @@ fn standing(
   }
 }
 
-fn status(obligation: Obligation, untaught: Credit, served_by: DayNumber?, today: Date) -> Status {
+fn status(obligation: Obligation, untaught: Credit, finish: DayNumber?, today: Date) -> Status {
   if untaught == 0 { return :completed }
   if obligation.remaining(untaught) == 0 { return :paid_off }
   if today.day_number() > obligation.deadline { return :overdue }
-  if served_by is some(day) and day <= obligation.deadline { :on_track } else { :behind }
+  if finish is some(day) and day <= obligation.deadline { :on_track } else { :behind }
 }
 
 // Returns none if there are no awards, or if one of them never ends.
-fn last_finish(standings: [Standing], served_by: [DayNumber?]) -> Date? {
-  require standings.size == served_by.size
+fn last_finish(standings: [Standing], covered_by: [DayNumber?]) -> Date? {
+  require standings.size == covered_by.size
   claim every day: DayNumber {
     (result is some(last) and last.day_number() <= day)
       == (standings.size > 0 and every at, award in standings {
-        last_day(award, served_by[at]) is some(ends) and ends <= day
+        last_day(award, covered_by[at]) is some(ends) and ends <= day
       })
   }
 
   var days = List<DayNumber>()
   for at, award in standings {
     invariant days.size == at
-      and every done in 0..at { last_day(standings[done], served_by[done]) == days[done] }
+      and every done in 0..at { last_day(standings[done], covered_by[done]) == days[done] }
 
-    days.push(try last_day(award, served_by[at]))
+    days.push(try last_day(award, covered_by[at]))
   }
 
   days.max().map(day => Date.from_day_number(day))
 }
 
-// An award that has ended keeps its own date, and any other goes on until `served_by`.
-fn last_day(award: Standing, served_by: DayNumber?) -> DayNumber? {
-  if award.status is :completed | :paid_off { award.finishes?.day_number() } else { served_by }
+// An award that has ended keeps its own date, and any other goes on until `covered_by`.
+fn last_day(award: Standing, covered_by: DayNumber?) -> DayNumber? {
+  if award.status is :completed | :paid_off { award.finishes?.day_number() } else { covered_by }
 }
 
 fn total_price(standings: [Standing]) -> Money {

@@ -213,7 +213,7 @@ proof fn the_outlook_comes_true(graduate: Graduate, today: Date, later: Date, at
       and revise_all(awards, absences, today) returns revised {
     ahead = as_agreed(periods_to(awards, absences, today), revised)
     (after.awards[at].status == :completed)
-      == is_served_by(ahead, graduate.history, today, at, later.day_number())
+      == is_covered_by(ahead, graduate.history, today, at, later.day_number())
   }
 
   history = graduate.history

@@ -167,8 +167,8 @@ proof fn extensions_serve_nothing_sooner(
   require is_nested(past, agreed.size), past[past.size - 1].accounts == agreed
   require stays_open_longer(extended, agreed), 0 <= at < agreed.size
   claim if day <= agreed[at].last_day
-      and is_served_by(outlook(past, extended), history, today, at, day) {
-    is_served_by(outlook(past, agreed), history, today, at, calendar_end)
+      and is_covered_by(outlook(past, extended), history, today, at, day) {
+    is_covered_by(outlook(past, agreed), history, today, at, calendar_end)
   }
 
   days_keep_the_lead(past, agreed, extended, history, today, day)
@@ -183,7 +183,7 @@ proof fn extensions_serve_nothing_sooner(
 }
 
 proof fn status_follows_the_outlook(
-  award: Standing,
+  awards: [Standing],
   at: Int,
   revised: [Obligation],
   past: [Period],
@@ -193,26 +193,29 @@ proof fn status_follows_the_outlook(
 ) {
   spec agreed = revised.map(obligation => obligation.opening_account())
   spec ahead = as_agreed(past, revised)
+  spec award = awards[at]
 
   require is_nested(past, revised.size), past[past.size - 1].accounts == agreed
-  require 0 <= at < revised.size,
+  require 0 <= at < revised.size == awards.size,
     award.status != :paid_off,
     revised[at].paid_off is none or award.status == :completed
   require award.deadline.day_number() == revised[at].deadline
-  require has_right_status(award, today), has_right_finish(award, at, revised, past, history, today)
+  require has_right_status(award, today),
+    has_right_finish(awards, at, revised, past, history, today)
   require (award.status == :completed)
-    == is_served_by(ahead, history, today, at, today.day_number())
+    == is_covered_by(ahead, history, today, at, today.day_number())
 
-  claim is_served_by(ahead, history, today, at, day)
+  claim is_covered_by(ahead, history, today, at, day)
     == (award.status is :on_track | :completed
       and award.finishes is some(date)
       and date.day_number() <= day)
 
-  extended = revised.map(obligation => obligation.extended_account())
+  extended = range_list(0, revised.size)
+    .map(each => revised[each].extended_account(awards[each].remaining.units))
   deadline = revised[at].deadline
-  served_stays_served(ahead, history, today, at, today.day_number(), calendar_end)
-  served_stays_served(ahead, history, today, at, day, calendar_end)
-  if is_served_by(ahead, history, today, at, calendar_end) {
+  covered_stays_covered(ahead, history, today, at, today.day_number(), calendar_end)
+  covered_stays_covered(ahead, history, today, at, day, calendar_end)
+  if is_covered_by(ahead, history, today, at, calendar_end) {
     // It gains nothing after its deadline, so it was served by then, and is on track or completed.
     nothing_is_served_late(ahead, revised.size, history, deadline, calendar_end, today, at)
   } else if award.finishes is some(date) {

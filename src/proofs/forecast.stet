@@ -25,13 +25,13 @@ spec fn is_found_by(
   finish: DayNumber?,
 ) -> Bool {
   match finish {
-    some(day) => is_served_by(periods, history, today, at, day)
-      and not is_served_by(periods, history, today, at, day - 1)
-    none => not is_served_by(periods, history, today, at, reached)
+    some(day) => is_covered_by(periods, history, today, at, day)
+      and not is_covered_by(periods, history, today, at, day - 1)
+    none => not is_covered_by(periods, history, today, at, reached)
   }
 }
 
-pub proof fn served_stays_served(
+pub proof fn covered_stays_covered(
   periods: [Period],
   history: History,
   today: Date,
@@ -40,11 +40,11 @@ pub proof fn served_stays_served(
   later: Int,
 ) {
   require calendar_start - 1 <= earlier <= later <= calendar_end
-  claim if is_served_by(periods, history, today, at, earlier) {
-    is_served_by(periods, history, today, at, later)
+  claim if is_covered_by(periods, history, today, at, earlier) {
+    is_covered_by(periods, history, today, at, later)
   }
 
-  if is_served_by(periods, history, today, at, earlier) {
+  if is_covered_by(periods, history, today, at, earlier) {
     count = periods[periods.size - 1].accounts.size
     credit_only_grows(periods, count, history, earlier, later, today, at)
     no_more_is_served_than_is_required(periods, count, history, later, today)
@@ -75,15 +75,15 @@ proof fn search_is_over(
 
   if finish is some(last) {
     prove every day: DayNumber {
-      is_served_by(periods, history, today, at, day) == (last <= day)
+      is_covered_by(periods, history, today, at, day) == (last <= day)
     } by {
-      served_stays_served(periods, history, today, at, min(day, last), max(day, last - 1))
+      covered_stays_covered(periods, history, today, at, min(day, last), max(day, last - 1))
     }
   } else {
     no_more_is_served_than_is_required(periods, latest.size, history, reached, today)
     nothing_is_served_late(periods, latest.size, history, reached, calendar_end, today, at)
-    prove every day: DayNumber { not is_served_by(periods, history, today, at, day) } by {
-      served_stays_served(periods, history, today, at, day, calendar_end)
+    prove every day: DayNumber { not is_covered_by(periods, history, today, at, day) } by {
+      covered_stays_covered(periods, history, today, at, day, calendar_end)
     }
   }
 }
