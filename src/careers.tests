@@ -2,7 +2,7 @@
 import json
 import random { Rng }
 import time { Date }
-import ./awards { Award, Money, Payment, Variation }
+import ./awards { Award, Money, Payment, Repayment, Variation }
 import ./fixtures { date }
 import ./history { History, Job, Leave, Percent, SchoolKind, Withdrawal }
 import ./model
@@ -83,7 +83,25 @@ fn draw_variation(edit rng: Rng, graduated: Date) -> Variation {
   }
 }
 
-// An award may be made before it starts or years afterward, but not after it's varied or paid off.
+// Instalments and perhaps a lump sum, which come to anything from cents to more than the amount.
+fn draw_repayments(edit rng: Rng, starts: Date, amount: Money) -> List<Repayment> {
+  first = after(starts, rng.between(-90, 5 * year))
+  instalment = Money.units(rng.between(1, pick(edit rng, [10, amount.units / 20])))
+  var repayments = List.filled_by(rng.between(1, 12), month => Repayment {
+    on: after(first, 30 * month),
+    amount: instalment,
+  })
+
+  lump = Money.units(rng.between(1, amount.units))
+  if rng.chance(0.5) {
+    repayments.push(Repayment { on: after(starts, rng.below(7 * year)), amount: lump })
+  }
+
+  rng.shuffle(edit repayments)
+  repayments
+}
+
+// An award may be made before it starts or years afterward, but not after it's varied or paid on.
 fn draw_award(edit rng: Rng, name: Str, graduated: Date) -> Award {
   starts = after(graduated, pick(edit rng, [0, 0, year, 3 * year]))
   service_days = year * rng.between(1, 3)
@@ -98,7 +116,13 @@ fn draw_award(edit rng: Rng, name: Str, graduated: Date) -> Award {
     paid_off: if rng.chance(0.2) { payment } else { none },
   }
 
-  dates = award.variations.map(variation => variation.agreed) + [payment.on]
+  if rng.chance(0.4) {
+    award.repayments = draw_repayments(edit rng, starts, award.amount)
+  }
+
+  dates = award.variations.map(variation => variation.agreed)
+    + award.repayments.map(repayment => repayment.on)
+    + [payment.on]
   if rng.chance(0.4) {
     award.agreed = (dates + [after(starts, rng.between(-year, 5 * year))]).min()
   }
@@ -122,6 +146,7 @@ fn draw_today(edit rng: Rng, graduate: Graduate, graduated: Date) -> Date {
     + graduate.history.jobs.filter_map(job => job.accepted)
     + graduate.history.withdrawn.map(withdrawal => withdrawal.from)
     + graduate.awards.filter_map(award => award.paid_off?.on)
+    + graduate.awards.flat_map(award => award.repayments.map(repayment => repayment.on))
     + standings.map(award => award.deadline)
     + standings.filter_map(award => award.finishes)
   after(pick(edit rng, changes), rng.between(-1, 1))
@@ -145,7 +170,7 @@ fn draw_career(seed: u32) -> (Graduate, Date) {
 }
 
 test "the drawn careers reach every kind of answer" {
-  statements = List.filled_by(200, seed => {
+  statements = List.filled_by(400, seed => {
     (graduate, today) = draw_career(u32(seed))
     assess(graduate, today)
   })
@@ -153,14 +178,21 @@ test "the drawn careers reach every kind of answer" {
   awards = statements.flat_map(statement => statement.awards)
   for status in Status.all { expect awards.count(award => award.status == status) >= 10 }
   expect awards.count(award => award.overpaid > 0) >= 10
+  expect awards.count(award => award.bought > 0 and award.remaining > 0) >= 10
+  expect awards.count(award => award.bought > 0 and award.status == :paid_off) >= 10
   expect awards.count(award => award.finishes is none) >= 10
   expect awards.count(award => award.served > 1_000) >= 10
 }
 
+// The dates that the model has to live through.
+fn model_dates(graduate: Graduate, today: Date) -> List<Date> {
+  eves = decision_dates(graduate).filter(made => made <= today).map(made => after(made, -1))
+  eves.sorted() + [today]
+}
+
 test "a career's whole statement matches the model's" (seed: u32) {
   (graduate, today) = draw_career(seed)
-  eves = decision_dates(graduate).filter(made => made <= today).map(made => after(made, -1))
-  expect assess(graduate, today) == model.statement(graduate, today, eves.sorted() + [today])
+  expect assess(graduate, today) == model.statement(graduate, today, model_dates(graduate, today))
 }
 
 test "a career reads back from JSON as it was, and so does its statement" (seed: u32) {
@@ -177,6 +209,7 @@ fn known_on(graduate: Graduate, today: Date) -> Graduate {
   known.awards.retain(award => model.is_made(award, today))
   for edit award in known.awards {
     award.variations.retain(variation => variation.agreed <= today)
+    award.repayments.retain(repayment => repayment.on <= today)
     if award.paid_off is some(payment) and payment.on > today { award.paid_off = none }
   }
 
@@ -222,12 +255,12 @@ test "really extending the deadlines on the next day gives the dates that were s
   (graduate, today) = draw_career(seed)
   tomorrow = after(today, 1)
   var extended = known_on(graduate, today)
-  for edit award in extended.awards {
-    if award.paid_off is not none { continue }
+  supposed = assess(graduate, today)
+  for at, edit award in extended.awards {
+    if award.paid_off is not none or supposed.awards[at].status == :paid_off { continue }
     award.variations.push(Variation { agreed: tomorrow, extra_days: 5_000 * year })
   }
 
-  supposed = assess(graduate, today)
   real = assess(extended, tomorrow)
   expect real.finishes == supposed.finishes
   for at, award in supposed.awards {
@@ -258,13 +291,14 @@ test "a payment on a completed award, on any day since it was served, only shows
   (graduate, today) = draw_career(seed)
   var paid = known_on(graduate, today)
   var expected = assess(paid, today)
+  last_taught = model.last_taught(paid, today, model_dates(paid, today))
   for at, award in copy expected.awards {
     if award.status != :completed or paid.awards[at].paid_off is not none { continue }
-    served = award.finishes else panic("a completed award has a finishing date")
+    served = Date.from_day_number(last_taught[at] else panic("a completed award was taught"))
     first = max(served, paid.awards[at].agreed else served)
     on = after(first, Int(delay) % (today.day_number() - first.day_number() + 1))
     paid.awards[at].paid_off = Payment { on, amount: 100 }
-    expected.awards[at].overpaid = 100
+    expected.awards[at].overpaid += 100
   }
 
   expect assess(paid, today) == expected

@@ -1,10 +1,15 @@
 // A slow model of `assess`. It shares no code with the library, and goes date by date through what
 // the trust knew, where the library shares out each day once.
 import time { Date }
-import ./awards { Award, Money, Payment, Variation }
+import ./awards { Award, Money, Payment, Repayment, Variation }
 import ./statements { Days, Graduate, Standing, Statement, Status }
 
 data Model { graduate: Graduate, today: Date }
+
+fn Model.new(graduate: Graduate, today: Date) -> Model {
+  awards = graduate.awards.filter(award => is_made(award, today))
+  Model { graduate: Graduate { ..graduate, awards }, today }
+}
 
 fn has_come(date: Date?, today: Date) -> Bool { date is some(known) and known <= today }
 
@@ -27,7 +32,34 @@ pub fn required_on(award: Award, today: Date) -> Int {
 }
 
 // An award's terms on some date, with its days as day numbers.
-data Revised { cents: Int, required: Int, starts: Int, deadline: Int, paid_off: Payment? }
+data Revised {
+  cents: Int,
+  required: Int,
+  starts: Int,
+  deadline: Int,
+  paid_off: Payment?,
+  repayments: List<Repayment>,
+}
+
+fn Revised.price(self, service: Int) -> Int { @cents * service / @required }
+
+// The cents that count by the end of `day`. Those after a `paid_off` never do.
+fn Revised.repaid(self, day: Int) -> Int {
+  last = min(day, @paid_off?.on.day_number() else day)
+  @repayments.sum(each => if each.on.day_number() <= last { each.amount.units } else { 0 })
+}
+
+// Searches for the most service whose price has been repaid by the end of `day`.
+fn Revised.bought(self, day: Int) -> Int {
+  repaid = @repaid(day)
+  var covered = 0, too_much = if repaid == 0 { 1 } else { @required + 1 }
+  while too_much - covered > 1 {
+    middle = (covered + too_much) / 2
+    if @price(middle) <= repaid { covered = middle } else { too_much = middle }
+  }
+
+  covered
+}
 
 fn Model.revised(self, award: Award, today: Date) -> Revised {
   var deadline: Int = award.deadline.day_number()
@@ -50,6 +82,7 @@ fn Model.revised(self, award: Award, today: Date) -> Revised {
     starts: award.starts.day_number(),
     deadline,
     paid_off: if has_come(award.paid_off?.on, today) { award.paid_off } else { none },
+    repayments: award.repayments.filter(each => each.on <= today),
   }
 }
 
@@ -98,19 +131,29 @@ fn Model.calendar(self) -> Calendar {
 }
 
 // `given` includes the days to come, and `served` doesn't.
-data Progress { given: Int = 0, served: Int = 0, last_given: Int? = none }
+data Progress { given: Int = 0, served: Int = 0, shares: List<(Int, Int)> = [] }
 
-// Takes what the award needs from the credit that's left on the days up to `last`.
-fn Model.serve(self, award: Revised, last: Int, edit calendar: Calendar, edit progress: Progress) {
+// Takes what the award needs from the credit that's left on the days up to `last`, though no more
+// than `limit` in all.
+fn Model.serve(
+  self,
+  award: Revised,
+  last: Int,
+  limit: Int,
+  edit calendar: Calendar,
+  edit progress: Progress,
+) {
   today = @today.day_number()
   closes = award.paid_off.map(payment => min(payment.on.day_number(), award.deadline)) else last
   for day in award.starts..=min(min(last, closes), calendar.last()) {
     edit credit = calendar.credit[day - calendar.first]
-    taken = min(credit, award.required - progress.given)
+    if credit == 0 { continue }
+    taken = min(credit, min(award.required - award.bought(day - 1), limit) - progress.given)
+    if taken <= 0 { break }
     credit -= taken
     progress.given += taken
     if day <= today { progress.served += taken }
-    if taken > 0 { progress.last_given = day }
+    progress.shares.push((day, taken))
   }
 }
 
@@ -123,19 +166,18 @@ fn Model.progress(self, dates: [Date], has_deadlines: Bool) -> List<Progress> {
       if not is_made(award, date) { continue }
 
       // An award needs no more service than it has at any time since.
-      var stood = @revised(award, date)
-      for later in dates[index..] {
-        stood.required = min(stood.required, required_on(award, later))
-      }
-
-      @serve(stood, min(date.day_number(), stood.deadline), edit calendar, edit all[at])
+      stood = @revised(award, date)
+      var limit = stood.required
+      for later in dates[index..] { limit = min(limit, required_on(award, later)) }
+      @serve(stood, min(date.day_number(), stood.deadline), limit, edit calendar, edit all[at])
     }
   }
 
   for at, award in @graduate.awards {
     revised = @revised(award, @today)
-    last = if has_deadlines { revised.deadline } else { calendar.last() }
-    @serve(revised, last, edit calendar, edit all[at])
+    is_covered = all[at].served + revised.bought(@today.day_number()) >= revised.required
+    last = if has_deadlines or is_covered { revised.deadline } else { calendar.last() }
+    @serve(revised, last, revised.required, edit calendar, edit all[at])
   }
 
   all
@@ -144,18 +186,34 @@ fn Model.progress(self, dates: [Date], has_deadlines: Bool) -> List<Progress> {
 fn date_of(day: Int) -> Date { Date.from_day_number(day) }
 
 fn Progress.finishes(self, award: Revised) -> Date? {
-  if @given == award.required { @last_given.map(day => date_of(day)) } else { award.paid_off?.on }
+  var given = 0
+  for (day, share) in (
+    @shares + award.repayments.map(each => (Int(each.on.day_number()), 0))
+  ).sorted() {
+    given += share
+    if given + award.bought(day) >= award.required {
+      return min(date_of(day), award.paid_off?.on else date_of(day))
+    }
+  }
+
+  award.paid_off?.on
 }
 
 fn Model.standing(self, signed: Award, progress: Progress, extended: Progress) -> Standing {
   award = @revised(signed, @today)
   untaught = award.required - progress.served
-  worth = award.cents * untaught / award.required
+  worth = award.price(untaught)
+  repaid = award.repayments.sum(each => each.amount.units)
+  counted = award.repaid(@today.day_number())
+  paid = counted + (award.paid_off?.amount.units else 0)
+  bought = min(award.bought(@today.day_number()), untaught)
   is_paid = award.paid_off is not none
-  status: Status = if is_paid and untaught > 0 {
+  status: Status = if untaught == 0 {
+    :completed
+  } else if is_paid or bought == untaught {
     :paid_off
-  } else if progress.finishes(award) is some(date) {
-    if date <= @today { :completed } else { :on_track }
+  } else if progress.finishes(award) is not none {
+    :on_track
   } else if date_of(award.deadline) < @today {
     :overdue
   } else {
@@ -166,19 +224,26 @@ fn Model.standing(self, signed: Award, progress: Progress, extended: Progress) -
     name: signed.name,
     status,
     served: Days.units(progress.served),
-    remaining: Days.units(if is_paid { 0 } else { untaught }),
+    remaining: Days.units(if is_paid { 0 } else { untaught - bought }),
     deadline: date_of(award.deadline),
     finishes: progress.finishes(award) else extended.finishes(award),
-    price: Money.units(if is_paid { 0 } else { worth }),
-    overpaid: Money.units(max((award.paid_off?.amount.units else 0) - worth, 0)),
+    price: Money.units(if is_paid { 0 } else { max(worth - counted, 0) }),
+    overpaid: Money.units(max(paid - worth, 0) + repaid - counted),
+    repaid: Money.units(repaid),
+    bought: Days.units(bought),
   }
 }
 
 // `dates` are the dates to live through, in order. They have to include today, and the day before
 // each decision.
 pub fn statement(graduate: Graduate, today: Date, dates: [Date]) -> Statement {
-  awards = graduate.awards.filter(award => is_made(award, today))
-  Model { graduate: Graduate { ..graduate, awards }, today }.statement(dates)
+  Model(graduate, today).statement(dates)
+}
+
+// The last day of teaching that each award gets, past or future.
+pub fn last_taught(graduate: Graduate, today: Date, dates: [Date]) -> List<Int?> {
+  all = Model(graduate, today).progress(dates, has_deadlines: true)
+  all.map(progress => progress.shares.map(((day, _)) => day).max())
 }
 
 fn Model.statement(self, dates: [Date]) -> Statement {

@@ -1,10 +1,10 @@
 // Compares `assess` with the model, on records that are crowded into a few weeks.
 import time { Date }
-import ./awards { Award, Money, Payment, Variation }
+import ./awards { Award, Money, Payment, Repayment, Variation }
 import ./fixtures { date }
 import ./history { History, Job, Leave, Percent, SchoolKind, Withdrawal }
 import ./model
-import ./statements { Graduate, Standing, Statement, assess }
+import ./statements { Graduate, Standing, Statement, Status, assess }
 
 type Day = Int where 0 <= it <= 20
 type Few = Int where 1 <= it <= 6
@@ -20,6 +20,10 @@ data SmallJob { from: Day, length: Day?, percent: Percent, kind: SmallKind, acce
 data SmallLeave { from: Day, length: Few, approved: Day? }
 data SmallVariation { agreed: Day, cents: u16?, service_days: Few?, extra_days: Few? }
 
+// It's a cent, and then this share of the signed amount, so that most awards are only partly
+// repaid.
+data SmallRepayment { on: Day, percent: Int } where 0 <= percent <= 60
+
 data SmallAward {
   cents: u16,
   service_days: Few,
@@ -27,6 +31,7 @@ data SmallAward {
   length: Day,
   agreed: Day?,
   variations: [SmallVariation?; 3],
+  repayments: [SmallRepayment?; 3]?,
   paid_off: (Day, u16)?,
 }
 
@@ -63,6 +68,10 @@ fn SmallAward.real(self, name: Str) -> Award {
       service_days: variation.service_days,
       extra_days: variation.extra_days,
     }),
+    repayments: present(@repayments else [none; 3]).map(repayment => Repayment {
+      on: on(max(repayment.on, made)),
+      amount: money(1 + Int(@cents) * repayment.percent / 100),
+    }),
     paid_off: @paid_off.map(((day, cents)) => Payment {
       on: on(max(day, made)),
       amount: money(cents),
@@ -98,7 +107,7 @@ test "the whole statement matches the model's" (world: World) {
   expect assess(graduate, today) == model.statement(graduate, today, on(0).through(today))
 }
 
-test "teaching as recorded completes an award on the date that was forecast" (world: World) {
+test "teaching as recorded ends an award on the date that was forecast" (world: World) {
   // No decision is dated after day 20, so nothing but the passing days changes the later
   // statements.
   graduate = world.graduate()
@@ -107,7 +116,8 @@ test "teaching as recorded completes an award on the date that was forecast" (wo
     finishes = award.finishes else panic("an award that's on track has a finishing date")
     eve = finishes.plus_days(-1) else panic("it's in the calendar")
     expect assess(graduate, eve).awards[at].status == :on_track
-    expect assess(graduate, finishes).awards[at].status == :completed
+    expect assess(graduate, finishes).awards[at].status
+      == if award.bought > 0 { Status.paid_off } else { Status.completed }
   }
 }
 
