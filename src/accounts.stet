@@ -20,7 +20,7 @@ pub data Account {
 
 // An award's repayments, and the terms at which they buy its service. A later cut lowers an
 // account's `required` but not these terms, so it passes on only the teaching beyond the new total.
-pub data Buyout { terms: Terms, ledger: Ledger }
+pub data Buyout { terms: Terms, ledger: Frozen<Ledger> }
 
 // A stretch of time with no new decision, and each award's account as it stood then. A period takes
 // over from the one before it, and also reaches back for the credit that the earlier ones leave.

@@ -7,7 +7,8 @@ import ./accounts { Account, Period, has_awards, is_nested }
 import ./awards { Award }
 import ./deadlines { Absences, calendar_end, calendar_start, days_used, more_days_use_more }
 import ./history { Leave }
-import ./obligations { fits_calendar }
+import ./ledger { Ledger }
+import ./obligations { fits_calendar, has_room, ledger_on }
 
 pub spec fn is_decision_day(awards: [Award], leave: [Leave], day: Int) -> Bool {
   (any award in awards {
@@ -74,7 +75,7 @@ pub fn periods_to(awards: [Award], absences: Absences, today: Date) -> List<Peri
   claim is_nested(result, awards.size)
   claim every at, award in awards {
     if award.is_made(today) {
-      obligations.revise(award, absences, today) is some(obligation)
+      obligations.revise(award, ledger_on(award, today), absences, today) is some(obligation)
         and result[result.size - 1].accounts[at] == obligation.opening_account()
     }
   }
@@ -89,7 +90,8 @@ pub fn periods_to(awards: [Award], absences: Absences, today: Date) -> List<Peri
     earlier_deadlines_fit(award, absences.leave, Date.from_day_number(ends), today)
   }
 
-  var periods = last_days.map(ends => period_to(awards, absences, ends))
+  ledgers = awards.map(award => ledger_on(award, today))
+  var periods = last_days.map(ends => period_to(awards, ledgers, absences, ends))
   spec stood = periods
   pass_cuts_back(edit periods)
   prove periods.map(period => period.ends) == last_days
@@ -135,21 +137,29 @@ fn cut_to(accounts: [Account], later: [Account]) -> List<Account> {
   })
 }
 
-fn period_to(awards: [Award], absences: Absences, ends: DayNumber) -> Period {
-  proved require every award in awards {
+fn period_to(
+  awards: [Award],
+  ledgers: [Frozen<Ledger>],
+  absences: Absences,
+  ends: DayNumber,
+) -> Period {
+  proved require ledgers.size == awards.size and every at, award in awards {
     fits_calendar(award, absences.leave, Date.from_day_number(ends))
+      and has_room(ledgers[at].value, award.paid_off)
   }
 
   claim result.ends == ends and result.accounts.size == awards.size
   claim every at, award in awards {
     has_days_of(result.accounts[at], award, absences.leave, ends)
       and result.accounts[at].required == service_on(award, ends)
-      and obligations.revise(award, absences, Date.from_day_number(ends)) is some(obligation)
+      and obligations.revise(award, ledgers[at], absences, Date.from_day_number(ends))
+        is some(obligation)
       and result.accounts[at]
         == Account { ..obligation.opening_account(), required: result.accounts[at].required }
   }
 
-  Period { ends, accounts: awards.map(award => account_on(award, absences, ends)) }
+  accounts = List.filled_by(awards.size, at => account_on(awards[at], ledgers[at], absences, ends))
+  Period { ends, accounts }
 }
 
 // A period ends on the day before a decision, and the last one ends today.
@@ -199,15 +209,16 @@ fn decision_days(awards: [Award], leave: [Leave]) -> List<DayNumber> {
   days
 }
 
-fn account_on(award: Award, absences: Absences, day: DayNumber) -> Account {
+fn account_on(award: Award, ledger: Frozen<Ledger>, absences: Absences, day: DayNumber) -> Account {
+  proved require has_room(ledger.value, award.paid_off)
   proved require fits_calendar(award, absences.leave, Date.from_day_number(day))
   claim never panics
   claim has_days_of(result, award, absences.leave, day)
   claim result.required == service_on(award, day)
-  claim obligations.revise(award, absences, Date.from_day_number(day)) is some(obligation)
+  claim obligations.revise(award, ledger, absences, Date.from_day_number(day)) is some(obligation)
     and result == Account { ..obligation.opening_account(), required: result.required }
 
-  obligation = obligations.revise(award, absences, Date.from_day_number(day))
+  obligation = obligations.revise(award, ledger, absences, Date.from_day_number(day))
     else panic("a deadline is never later than it is today")
   prove every other in obligation.first_day..=day {
     (other <= obligation.deadline)

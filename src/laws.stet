@@ -24,7 +24,7 @@ import ./forecast {
   finishes_on, is_covered_by, outlook, outlook_is_nested, covered_stays_covered, stays_open_longer,
 }
 import ./history { History, Job, Leave }
-import ./obligations { Obligation, revise }
+import ./obligations { Obligation, ledger_on, revise }
 import ./statements {
   Graduate, Standing, as_agreed, assess, has_right_finish, has_right_status, if_extended, reports,
   revise_all, served_on,

@@ -9,15 +9,17 @@ pub spec fn repaid_by(repayments: [Repayment], day: Int) -> Int {
   repayments.sum(each => if each.on.day_number() <= day { each.amount.units } else { 0 })
 }
 
+// What had been repaid in all, once one more repayment was made on `day`.
+data Total { day: DayNumber, repaid: Money }
+
 // Repayments, earliest first, so that the total on a day takes one binary search.
-pub type Ledger { pub readonly repayments: List<Repayment>, totals: List<Money> }
-  claim every at in 0..@repayments.size {
-    every later in at..@repayments.size {
-      @repayments[at].on.day_number() <= @repayments[later].on.day_number()
-    }
+pub type Ledger { pub readonly repayments: List<Repayment>, totals: List<Total> }
+  claim every at in 0..@totals.size {
+    every later in at..@totals.size { @totals[at].day <= @totals[later].day }
   }
   claim @totals.size == @repayments.size and every at in 0..@totals.size {
-    @totals[at].units == @repayments[..at + 1].sum(each => each.amount.units)
+    @totals[at].day == @repayments[at].on.day_number()
+      and @totals[at].repaid.units == @repayments[..at + 1].sum(each => each.amount.units)
   }
 
 // Leaves out the repayments that are dated after `last`.
@@ -29,10 +31,10 @@ pub fn Ledger.new(all: [Repayment], last: DayNumber) -> Ledger {
 
   repayments =
     all.filter(each => each.on.day_number() <= last).sorted_by(each => each.on.day_number())
-  var totals = List<Money>(), total: Money = 0
+  var totals = List<Total>(), repaid: Money = 0
   for repayment in repayments {
-    total += repayment.amount
-    totals.push(total)
+    repaid += repayment.amount
+    totals.push(Total { day: repayment.on.day_number(), repaid })
   }
 
   Ledger { repayments, totals }
@@ -42,8 +44,8 @@ pub fn Ledger.new(all: [Repayment], last: DayNumber) -> Ledger {
 pub fn Ledger.total_by(self, day: Int) -> Money {
   claim result.units == repaid_by(@repayments, day)
 
-  count = @repayments.partition_point(each => each.on.day_number() <= day)
-  if count == 0 { 0 } else { @totals[count - 1] }
+  count = @totals.partition_point(total => total.day <= day)
+  if count == 0 { 0 } else { @totals[count - 1].repaid }
 }
 
-pub fn Ledger.total(self) -> Money { @totals.last() else 0 }
+pub fn Ledger.total(self) -> Money { @totals.last()?.repaid else 0 }

@@ -12,13 +12,24 @@ pub data Obligation {
   first_day: DayNumber,
   deadline: DayNumber,
   paid_off: Payment?,
-  ledger: Ledger,  // The repayments that buy service, which those after `paid_off` don't.
-  repaid: Money,   // All of the repayments so far.
-} where ledger.total() <= repaid, (paid_off?.amount.units else 0) <= Int.max_value() - repaid.units
+  ledger: Frozen<Ledger>,
+} where has_room(ledger.value, paid_off)
 
-// The cents that count toward the award's service by the end of `day`.
-pub spec fn counted_by(award: Award, day: Int) -> Int {
-  repaid_by(award.repayments, min(day, award.paid_off?.on.day_number() else day))
+// Says that everything that was paid can be added up.
+pub fn has_room(ledger: Ledger, paid_off: Payment?) -> Bool {
+  (paid_off?.amount.units else 0) <= Int.max_value() - ledger.total().units
+}
+
+// Returns the repayments so far. Every period shares this one copy of them, which keeps it quick to
+// search.
+pub fn ledger_on(award: Award, today: Date) -> Frozen<Ledger> {
+  claim never panics
+  claim has_room(result.value, award.paid_off)
+  claim every day: Int {
+    repaid_by(result.repayments, day) == repaid_by(award.repayments, min(day, today.day_number()))
+  }
+
+  Frozen.of(Ledger(award.repayments, today.day_number()))
 }
 
 // Says that the calendar has room for all of the time allowed, not counting approved leave.
@@ -27,13 +38,20 @@ pub spec fn fits_calendar(award: Award, leave: [Leave], today: Date) -> Bool {
 }
 
 // Returns none if the deadline would be past the end of the calendar.
-pub fn revise(award: Award, absences: Absences, today: Date) -> Obligation? {
+pub fn revise(
+  award: Award,
+  ledger: Frozen<Ledger>,
+  absences: Absences,
+  today: Date,
+) -> Obligation? {
+  proved require has_room(ledger.value, award.paid_off)
   claim (result is not none) == fits_calendar(award, absences.leave, today)
 
   claim if result is some(revised) {
     revised.name == award.name
       and revised.terms == award.terms_on(today)
       and revised.first_day == award.starts.day_number()
+      and revised.ledger == ledger
   }
 
   // A payment counts from the day that it's made.
@@ -42,13 +60,6 @@ pub fn revise(award: Award, absences: Absences, today: Date) -> Obligation? {
       revised.paid_off == payment
     } else {
       revised.paid_off is none
-    }
-  }
-
-  // So does a repayment, though one that comes after that payment buys nothing.
-  claim if result is some(revised) {
-    revised.repaid.units == repaid_by(award.repayments, today.day_number()) and every day: Int {
-      repaid_by(revised.ledger.repayments, day) == counted_by(award, min(day, today.day_number()))
     }
   }
 
@@ -65,15 +76,7 @@ pub fn revise(award: Award, absences: Absences, today: Date) -> Obligation? {
   deadline = try deadlines.last_day(absences, first_day, terms.days_allowed, today)
   is_paid = award.paid_off is some(payment) and payment.on <= today
   paid_off = if is_paid { award.paid_off } else { none }
-  Obligation {
-    name: award.name,
-    terms,
-    first_day,
-    deadline,
-    paid_off,
-    ledger: Ledger(award.repayments, (paid_off?.on else today).day_number()),
-    repaid: award.repayments.sum(each => if each.on <= today { each.amount } else { 0 }),
-  }
+  Obligation { name: award.name, terms, first_day, deadline, paid_off, ledger }
 }
 
 // A payment covers what was left at the end of its day, so later work goes to the next award.
@@ -106,14 +109,19 @@ pub fn Obligation.extended_account(self, remaining: Int) -> Account {
 }
 
 // Returns the day that it ends, given the first by which it's covered as agreed and if extended.
-// Nothing after a `paid_off` counts, so an award with one is covered by that day or never.
 pub fn Obligation.finishing_day(self, in_time: DayNumber?, at_last: DayNumber?) -> DayNumber? {
-  in_time else @paid_off?.on.day_number() else at_last
+  payment = @paid_off else return in_time else at_last
+  min(in_time else calendar_end, payment.on.day_number())
+}
+
+// Returns the repayments that buy service, which those after a `paid_off` don't.
+fn Obligation.counted(self) -> Money {
+  @ledger.total_by(@paid_off?.on.day_number() else calendar_end)
 }
 
 // Returns how much of the untaught service the repayments have bought.
 pub fn Obligation.bought(self, untaught: Credit) -> Credit {
-  min(@terms.buys(@ledger.total()), untaught)
+  min(@terms.buys(@counted()), untaught)
 }
 
 // Returns the service that the graduate still owes, given how much of it wasn't taught.
@@ -123,18 +131,18 @@ pub fn Obligation.remaining(self, untaught: Credit) -> Credit {
 
 // Returns what it costs to settle now.
 pub fn Obligation.price(self, untaught: Credit) -> Money {
-  if @paid_off is none { excess(@terms.price(untaught), @ledger.total()) } else { 0 }
+  if @paid_off is none { excess(@terms.price(untaught), @counted()) } else { 0 }
 }
 
 // Returns how much more was paid than the untaught service now turns out to be worth, and all that
 // was repaid after the award was closed.
 pub fn Obligation.overpaid(self, untaught: Credit) -> Money {
   // Nobody is told that they overpaid more than they paid, or less if they'd taught it all.
-  claim result <= (@paid_off?.amount else 0) + @repaid
-  claim if untaught == 0 { result == (@paid_off?.amount else 0) + @repaid }
+  claim result <= (@paid_off?.amount else 0) + @ledger.total()
+  claim if untaught == 0 { result == (@paid_off?.amount else 0) + @ledger.total() }
 
-  paid = (@paid_off?.amount else 0) + @ledger.total()
-  too_late = @repaid - @ledger.total()
+  paid = (@paid_off?.amount else 0) + @counted()
+  too_late = @ledger.total() - @counted()
   excess(paid, @terms.price(untaught)) + too_late
 }
 

@@ -10,7 +10,7 @@ import ./decisions { periods_to }
 import ./forecast { finishes_on, finishing_days, is_covered_by, outlook, outlook_is_nested }
 import ./history { History, full_day }
 import ./ledger { repaid_by }
-import ./obligations { Obligation, fits_calendar }
+import ./obligations { Obligation, fits_calendar, ledger_on }
 
 // With more than this, which is billions, the service that remains could overflow.
 const most_awards = Int.max_value() / (calendar_days * full_day)
@@ -178,12 +178,13 @@ pub fn revise_all(awards: [Award], absences: Absences, today: Date) -> List<Obli
   claim if fails { fails Problem.deadline_too_late(_) }
   claim if succeeds {
     result.size == awards.size and every at in 0..result.size {
-      obligations.revise(awards[at], absences, today) == result[at]
+      obligations.revise(awards[at], ledger_on(awards[at], today), absences, today) == result[at]
     }
   }
 
   awards.map(award => {
-    obligations.revise(award, absences, today) else fail Problem.deadline_too_late(award.name)
+    obligations.revise(award, ledger_on(award, today), absences, today)
+      else fail Problem.deadline_too_late(award.name)
   })
 }
 
@@ -199,7 +200,9 @@ pub spec fn reports(award: Standing, obligation: Obligation, served: Int) -> Boo
   required = obligation.terms.service_days * 100
   amount = obligation.terms.amount.units
   worth = amount * (required - served) / required
-  counted = repaid_by(obligation.ledger.repayments, calendar_end)
+  repaid = repaid_by(obligation.ledger.repayments, calendar_end)
+  counted =
+    repaid_by(obligation.ledger.repayments, obligation.paid_off?.on.day_number() else calendar_end)
   bought = min(bought_with(counted, amount, required), required - served)
   paid = (obligation.paid_off?.amount.units else 0) + counted
   is_closed = obligation.paid_off is not none
@@ -210,11 +213,11 @@ pub spec fn reports(award: Standing, obligation: Obligation, served: Int) -> Boo
     and (award.status == :completed) == (served == required)
     and (award.status == :paid_off)
       == (served < required and (is_closed or served + bought == required))
-    and award.repaid == obligation.repaid
+    and award.repaid.units == repaid
     and award.bought.units == bought
     and award.remaining.units == (if is_closed { 0 } else { required - served - bought })
     and award.price.units == (if is_closed { 0 } else { max(worth - counted, 0) })
-    and award.overpaid.units == max(paid - worth, 0) + obligation.repaid.units - counted
+    and award.overpaid.units == max(paid - worth, 0) + repaid - counted
 }
 
 // An award with service left is overdue once its deadline has passed. Until then it's on track if
@@ -241,8 +244,8 @@ pub spec fn if_extended(past: [Period], revised: [Obligation], awards: [Standing
   )
 }
 
-// An award finishes on the first day by which it's covered, or else on the day of its `paid_off`.
-// An extension is only supposed if today's terms never get it there.
+// An award finishes on the first day by which it's covered, or on that of its `paid_off` if that's
+// earlier. An extension is only supposed if today's terms never get it there.
 pub spec fn has_right_finish(
   awards: [Standing],
   at: Int,
@@ -254,7 +257,8 @@ pub spec fn has_right_finish(
   require 0 <= at < awards.size == revised.size
 
   finish = awards[at].finishes?.day_number()
-  if is_covered_by(as_agreed(past, revised), history, today, at, calendar_end) {
+  last = revised[at].paid_off?.on.day_number() else calendar_end
+  if is_covered_by(as_agreed(past, revised), history, today, at, last) {
     finishes_on(as_agreed(past, revised), history, today, at, finish)
   } else if revised[at].paid_off is some(payment) {
     awards[at].finishes == payment.on
@@ -305,7 +309,7 @@ fn standing(obligation: Obligation, untaught: Credit, finish: DayNumber?, today:
     finishes: finish.map(day => Date.from_day_number(day)),
     price: obligation.price(untaught),
     overpaid: obligation.overpaid(untaught),
-    repaid: obligation.repaid,
+    repaid: obligation.ledger.total(),
     bought: Days.units(obligation.bought(untaught)),
   }
 }

@@ -60,6 +60,22 @@ def test_withdrawal_ends_the_forecast():
     assert statement["remaining"] == 365 - 59 and statement["finishes"] is None, statement
 
 
+def weekly(first, amount):
+    return [{"on": first + timedelta(7 * week), "amount": amount} for week in reversed(range(522))]
+
+
+def test_weekly_repayments():
+    # Each of 20 awards has ten years of weekly repayments, which buy 522 of its 1,000 days, and 100
+    # approvals each reach back over them. All the teaching comes afterward, and is enough for 7.
+    days = [date(2015, 1, 1) + timedelta(n) for n in range(7_000)]
+    awards = [{**award(1_000, days[0], days[-1]), "repayments": weekly(days[0], 1)}] * 20
+    leave = [{"from": days[n], "to": days[n], "approved": days[-1 - n]} for n in range(100)]
+    statement = assess(awards, [job(days[-7 * 478], None, 100)], leave, days[-1])
+    assert [each["bought"] for each in statement["awards"]] == [522] * 20, statement
+    assert [each["served"] for each in statement["awards"]] == [478] * 7 + [0] * 13, statement
+    assert statement["price"] == 13 * 478, statement
+
+
 def test_whole_calendar():
     first, last = "0000-01-01", "9999-12-31"
     statement = assess([award(3_652_425, first, last)], [job(first, None, 100)], [], last)
@@ -70,4 +86,5 @@ test_relief_teacher()
 test_many_late_decisions()
 test_many_new_awards()
 test_withdrawal_ends_the_forecast()
+test_weekly_repayments()
 test_whole_calendar()

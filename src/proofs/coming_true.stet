@@ -171,7 +171,8 @@ proof fn quiet_obligations_stay(
   require is_quiet(awards, absences.leave, earlier.day_number(), later.day_number()),
     0 <= at < awards.size
   require not (awards[at].paid_off is some(payment) and earlier < payment.on <= later)
-  require revise(awards[at], absences, earlier) == was, revise(awards[at], absences, later) == new
+  require revise(awards[at], ledger_on(awards[at], earlier), absences, earlier) == was
+  require revise(awards[at], ledger_on(awards[at], later), absences, later) == new
   claim new.paid_off == was.paid_off and new.opening_account() == was.opening_account()
 
   terms_change_only_by_decisions(
