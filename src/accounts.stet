@@ -28,17 +28,19 @@ pub data Period { ends: DayNumber, accounts: List<Account> }
 
 pub fn Account.is_open_on(self, day: DayNumber) -> Bool { @first_day <= day <= @last_day }
 
+// The service that the repayments up to the end of `day` haven't bought.
+pub spec fn Buyout.left_after(self, day: Int) -> Int {
+  opaque
+  service = @terms.service_days * 100
+  service - bought_with(repaid_by(@ledger.repayments, day), @terms.amount.units, service)
+}
+
 // The teaching that an account needs in all, once the repayments up to the end of `day` are made.
 pub spec fn due_after(account: Account, day: Int) -> Int {
-  opaque
-
   claim 0 <= result <= account.required
-  claim if account.buyout is none { result == account.required }
 
   buyout = account.buyout else return account.required
-  service = buyout.terms.service_days * 100
-  cents = repaid_by(buyout.ledger.repayments, day)
-  min(account.required, service - bought_with(cents, buyout.terms.amount.units, service))
+  min(account.required, buyout.left_after(day))
 }
 
 pub fn Account.required_after(self, day: Int) -> Credit {
@@ -46,6 +48,12 @@ pub fn Account.required_after(self, day: Int) -> Credit {
 
   buyout = @buyout else return @required
   min(@required, buyout.terms.required() - buyout.terms.buys(buyout.ledger.total_by(day)))
+}
+
+// Says that none of the account's repayments is before `first` or after `last`.
+pub spec fn is_repaid_within(account: Account, first: Int, last: Int) -> Bool {
+  buyout = account.buyout else return true
+  every each in buyout.ledger.repayments { first <= each.on.day_number() <= last }
 }
 
 pub fn Account.repayment_days(self) -> List<DayNumber> {

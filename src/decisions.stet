@@ -3,11 +3,11 @@
 part proofs/nesting
 
 import time { Date, DayNumber }
-import ./accounts { Account, Period, has_awards, is_nested }
+import ./accounts { Account, Buyout, Period, has_awards, is_nested }
 import ./awards { Award }
 import ./deadlines { Absences, calendar_end, calendar_start, days_used, more_days_use_more }
 import ./history { Leave }
-import ./ledger { Ledger }
+import ./ledger { Ledger, repaid_by }
 import ./obligations { fits_calendar, has_room, ledger_on }
 
 pub spec fn is_decision_day(awards: [Award], leave: [Leave], day: Int) -> Bool {
@@ -38,6 +38,18 @@ pub spec fn has_days_of(account: Account, award: Award, leave: [Leave], as_of: D
   }
 }
 
+// Says that `buyout` has the award's repayments from before `as_of`, at its terms on that day.
+pub spec fn has_repayments_of(buyout: Frozen<Buyout>?, award: Award, as_of: DayNumber) -> Bool {
+  opaque
+  date = Date.from_day_number(as_of)
+  found = buyout else return repaid_by(award.repayments, as_of - 1) == 0
+  found.terms.amount == award.amount_on(date)
+    and found.terms.service_days == award.service_days_on(date)
+    and every day in calendar_start - 1..as_of {
+      repaid_by(found.ledger.repayments, day) == repaid_by(award.repayments, day)
+    }
+}
+
 // Says that a new period begins on each day of a decision, and on no other.
 pub spec fn divides(ends: [DayNumber], awards: [Award], leave: [Leave], today: DayNumber) -> Bool {
   opaque
@@ -51,12 +63,13 @@ pub spec fn divides(ends: [DayNumber], awards: [Award], leave: [Leave], today: D
     }
 }
 
-// Says that each period has each award's deadline as it stood then, and the least service that the
-// award has needed since.
+// Says that each period has each award's deadline and repayments as they stood then, and the least
+// service that the award has needed since.
 pub spec fn has_terms(periods: [Period], awards: [Award], leave: [Leave]) -> Bool {
   has_awards(periods, awards.size) and every index, period in periods {
     every at, award in awards {
       has_days_of(period.accounts[at], award, leave, period.ends)
+        and has_repayments_of(period.accounts[at].buyout, award, period.ends)
         and period.accounts[at].required
           == if index + 1 < periods.size {
             min(service_on(award, period.ends), periods[index + 1].accounts[at].required)
@@ -137,6 +150,12 @@ fn cut_to(accounts: [Account], later: [Account]) -> List<Account> {
   })
 }
 
+spec fn is_up_to_date(ledger: Ledger, award: Award, as_of: DayNumber) -> Bool {
+  every day in calendar_start - 1..as_of {
+    repaid_by(ledger.repayments, day) == repaid_by(award.repayments, day)
+  }
+}
+
 fn period_to(
   awards: [Award],
   ledgers: [Frozen<Ledger>],
@@ -148,9 +167,12 @@ fn period_to(
       and has_room(ledgers[at].value, award.paid_off)
   }
 
+  proved require every at, award in awards { is_up_to_date(ledgers[at].value, award, ends) }
+
   claim result.ends == ends and result.accounts.size == awards.size
   claim every at, award in awards {
     has_days_of(result.accounts[at], award, absences.leave, ends)
+      and has_repayments_of(result.accounts[at].buyout, award, ends)
       and result.accounts[at].required == service_on(award, ends)
       and obligations.revise(award, ledgers[at], absences, Date.from_day_number(ends))
         is some(obligation)
@@ -210,10 +232,11 @@ fn decision_days(awards: [Award], leave: [Leave]) -> List<DayNumber> {
 }
 
 fn account_on(award: Award, ledger: Frozen<Ledger>, absences: Absences, day: DayNumber) -> Account {
-  proved require has_room(ledger.value, award.paid_off)
+  proved require has_room(ledger.value, award.paid_off), is_up_to_date(ledger.value, award, day)
   proved require fits_calendar(award, absences.leave, Date.from_day_number(day))
   claim never panics
   claim has_days_of(result, award, absences.leave, day)
+  claim has_repayments_of(result.buyout, award, day)
   claim result.required == service_on(award, day)
   claim obligations.revise(award, ledger, absences, Date.from_day_number(day)) is some(obligation)
     and result == Account { ..obligation.opening_account(), required: result.required }
@@ -267,6 +290,8 @@ pub proof fn terms_change_only_by_decisions(
   spec to = Date.from_day_number(later)
   spec first = awards[at].starts.day_number()
   claim service_on(awards[at], earlier) == service_on(awards[at], later)
+  claim awards[at].amount_on(from) == awards[at].amount_on(to)
+  claim awards[at].service_days_on(from) == awards[at].service_days_on(to)
   claim awards[at].days_allowed_on(from) == awards[at].days_allowed_on(to)
 
   claim every last: DayNumber {

@@ -4,7 +4,8 @@ part proofs/forecast
 import time { Date, DayNumber }
 import ./accounts {
   Account, Credit, Period, after_days, credit_day, credit_only_grows, due_after, is_nested,
-  no_more_is_served_than_is_required, nothing_is_served_early, nothing_is_served_late,
+  is_repaid_within, less_is_due_later, only_repayments_change_what_is_due, nothing_is_served_early,
+  nothing_is_served_late,
 }
 import ./deadlines { calendar_end, calendar_start }
 import ./history { History, Job }
@@ -57,6 +58,7 @@ pub fn finishing_days(
   spec count = accounts.size
   proved require is_nested(outlook(past, accounts), count)
   proved require every account in accounts { account.required > 0 }
+  claim never panics
   claim result.size == count
   claim every at in 0..count {
     finishes_on(outlook(past, accounts), history, today, at, result[at])
@@ -72,6 +74,11 @@ pub fn finishing_days(
   last_repaid = repaid_on.max() else first - 1
   last = max(last_teaching_day(history, today) else first - 1, last_repaid)
   proof nothing_is_served_early(periods, count, history, first - 1, today)
+  prove every account in accounts { is_repaid_within(account, first, last_repaid) }
+  prove every account in accounts { due_after(account, first - 1) > 0 } by {
+    only_repayments_change_what_is_due(account, first, last_repaid, first - 1)
+  }
+
   spec var reached = first - 1
   for day in first..last + 1 {
     invariant served == after_days(periods, count, history, reached, today)

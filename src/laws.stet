@@ -10,24 +10,29 @@ part proofs/staying_ahead
 
 import time { Date, DayNumber }
 import ./accounts {
-  Account, Period, after_day, after_days, after_share, credit_only_grows, has_awards, has_used,
-  is_nested, need, no_more_is_served_than_is_required, nothing_is_served_late,
-  only_needed_credit_is_used, wanted,
+  Account, Buyout, Period, after_day, after_days, after_share, credit_only_grows, due_after,
+  is_repaid_within, only_repayments_change_what_is_due, has_awards, has_used, is_nested, need,
+  no_more_is_served_than_is_required, nothing_is_served_late, only_needed_credit_is_used, wanted,
 }
-import ./awards { Award, made_by }
+import ./awards { Award, bought_with, made_by }
 import ./deadlines { Absences, calendar_end, calendar_start, days_used, more_days_use_more }
 import ./decisions {
-  divides, has_days_of, has_terms, is_decision_day, is_in_time, is_quiet, periods_to, service_on,
-  terms_change_only_by_decisions,
+  divides, has_days_of, has_repayments_of, has_terms, is_decision_day, is_in_time, is_quiet,
+  periods_to, service_on, terms_change_only_by_decisions,
 }
 import ./forecast {
   finishes_on, is_covered_by, outlook, outlook_is_nested, covered_stays_covered, stays_open_longer,
 }
 import ./history { History, Job, Leave }
+import ./ledger { repaid_by, same_repayments_make_same_ledger }
 import ./obligations { Obligation, ledger_on, revise }
 import ./statements {
   Graduate, Standing, as_agreed, assess, has_right_finish, has_right_status, if_extended, reports,
   revise_all, served_on,
+}
+
+pub spec fn has_bought_nothing(accounts: [Account], day: Int) -> Bool {
+  every account in accounts { due_after(account, day - 1) == account.required }
 }
 
 // What any one day adds across all the awards is what it earned, which is at most a full day. Less
@@ -45,8 +50,13 @@ pub proof fn a_day_counts_once(
   spec added = after_days(periods, count, history, day, today).sum() - before.sum()
   spec earned = history.credit_on(Date.from_day_number(day), today)
 
-  claim added <= 100
-  claim added == min(earned, wanted(periods[periods.size - 1].accounts, before, day))
+  spec latest = periods[periods.size - 1].accounts
+
+  claim added <= earned <= 100
+  claim added >= min(earned, wanted(latest, before, day))
+
+  // More can be added only if repayments bought less at the terms of the time than at today's.
+  claim if has_bought_nothing(latest, day) { added == min(earned, wanted(latest, before, day)) }
 
   day_is_shared_out(before, periods, day, earned)
 }
@@ -95,7 +105,7 @@ pub proof fn a_statement_lists_the_awards_that_are_made(graduate: Graduate, toda
   rows_line_up(graduate.awards, today, at)
 }
 
-// Says that `new` is `was`, apart from a payment that has been recorded for `today` or later.
+// Says that `new` is `was`, apart from payments and repayments that are dated `today` or later.
 pub spec fn is_same_award(new: Award, was: Award, today: Date) -> Bool {
   new.name == was.name
     and new.amount == was.amount
@@ -104,6 +114,9 @@ pub spec fn is_same_award(new: Award, was: Award, today: Date) -> Bool {
     and new.deadline == was.deadline
     and new.agreed == was.agreed
     and new.variations == was.variations
+    and (every day in calendar_start - 1..today.day_number() {
+      repaid_by(new.repayments, day) == repaid_by(was.repayments, day)
+    })
     and (new.paid_off == was.paid_off
       or (was.paid_off is none and new.paid_off is some(payment) and today <= payment.on))
 }
@@ -240,20 +253,23 @@ pub proof fn a_completed_award_stays_completed(
   }
 }
 
-// Says that no award, variation, approval, acceptance or payment is dated after `earlier`, up to
-// and including `later`.
+// Says that no award, variation, approval, acceptance, payment or repayment is dated after
+// `earlier`, up to and including `later`.
 pub spec fn is_uneventful(graduate: Graduate, earlier: Date, later: Date) -> Bool {
   is_quiet(graduate.awards, graduate.history.leave, earlier.day_number(), later.day_number())
     and (every job in graduate.history.jobs {
       not (job.accepted is some(made) and earlier < made <= later)
     })
-    and every award in graduate.awards {
-      not (award.paid_off is some(payment) and earlier < payment.on <= later)
-    }
+    and every award in graduate.awards { is_unpaid_between(award, earlier, later) }
 }
 
-// If the trust decides nothing more, an award that's on track is completed on its finishing date,
-// and not before. One that's behind or overdue never is.
+pub spec fn is_unpaid_between(award: Award, earlier: Date, later: Date) -> Bool {
+  not (award.paid_off is some(payment) and earlier < payment.on <= later)
+    and every each in award.repayments { not (earlier < each.on <= later) }
+}
+
+// If the trust decides nothing more, an award that's on track ends on its finishing date, and not
+// before. One that's behind or overdue never does. With nothing repaid, it ends as completed.
 pub proof fn the_forecast_comes_true(graduate: Graduate, today: Date, later: Date, at: Int) {
   spec awards = graduate.awards_on(today)
 
@@ -262,8 +278,11 @@ pub proof fn the_forecast_comes_true(graduate: Graduate, today: Date, later: Dat
   claim if assess(graduate, today) returns before and assess(graduate, later) returns after {
     forecast = before.awards[at]
     is_due = forecast.finishes is some(date) and date <= later
-    (after.awards[at].status == :completed)
-      == (forecast.status is :on_track | :completed and is_due)
+    (after.awards[at].status is :completed | :paid_off)
+        == (forecast.status is not :behind | :overdue and is_due)
+      and (forecast.repaid > 0
+        or (after.awards[at].status == :completed)
+          == (forecast.status is :on_track | :completed and is_due))
   }
 
   absences = Absences(graduate.history.leave)
@@ -271,10 +290,25 @@ pub proof fn the_forecast_comes_true(graduate: Graduate, today: Date, later: Dat
   the_outlook_comes_true(graduate, today, later, at)
   the_outlook_comes_true(graduate, today, today, at)
   if assess(graduate, today) returns before
+      and assess(graduate, later) returns after
       and revise_all(awards, absences, today) returns revised
       and periods_to(awards, absences, today) returns past {
     prove past[past.size - 1].accounts == revised.map(obligation => obligation.opening_account())
-    if before.awards[at].status != :paid_off {
+    ahead = as_agreed(past, revised)
+    outlook_is_nested(past, past[past.size - 1].accounts)
+    if revised[at].paid_off is none {
+      figures_follow_the_cover(
+        before.awards[at],
+        revised[at],
+        before.awards[at].served.units,
+        today.day_number(),
+      )
+      figures_follow_the_cover(
+        after.awards[at],
+        revised[at],
+        after.awards[at].served.units,
+        later.day_number(),
+      )
       status_follows_the_outlook(
         before.awards,
         at,
@@ -285,9 +319,13 @@ pub proof fn the_forecast_comes_true(graduate: Graduate, today: Date, later: Dat
         later.day_number(),
       )
     } else {
+      prove has_right_finish(before.awards, at, revised, past, graduate.history, today)
+      prove revised[at].paid_off is some(payment) and payment.on <= today
+      prove before.awards[at].finishes is some(date) and date <= today
+
       // The payment closed it, so it gains nothing more.
       nothing_is_served_late(
-        as_agreed(past, revised),
+        ahead,
         awards.size,
         graduate.history,
         today.day_number(),

@@ -1,6 +1,7 @@
 // Keeps a running total of an award's repayments.
 import time { DayNumber }
 import ./awards { Money, Repayment }
+import ./deadlines { calendar_end }
 
 // The cents that have been repaid by the end of `day`.
 pub spec fn repaid_by(repayments: [Repayment], day: Int) -> Int {
@@ -22,15 +23,20 @@ pub type Ledger { pub readonly repayments: List<Repayment>, totals: List<Total> 
       and @totals[at].repaid.units == @repayments[..at + 1].sum(each => each.amount.units)
   }
 
+fn in_order(repayments: [Repayment]) -> List<Repayment> {
+  repayments.sorted_by(each => each.on.day_number())
+}
+
 // Leaves out the repayments that are dated after `last`.
 pub fn Ledger.new(all: [Repayment], last: DayNumber) -> Ledger {
   proved require all.sum(each => each.amount.units) <= Int.max_value()
+  claim result.repayments == in_order(all.filter(each => each.on.day_number() <= last))
+  claim every each in result.repayments { each.on.day_number() <= last }
   claim every day: Int {
     repaid_by(result.repayments, day) == repaid_by(all, min(day, last))
   }
 
-  repayments =
-    all.filter(each => each.on.day_number() <= last).sorted_by(each => each.on.day_number())
+  repayments = in_order(all.filter(each => each.on.day_number() <= last))
   var totals = List<Total>(), repaid: Money = 0
   for repayment in repayments {
     repaid += repayment.amount
@@ -48,4 +54,30 @@ pub fn Ledger.total_by(self, day: Int) -> Money {
   if count == 0 { 0 } else { @totals[count - 1].repaid }
 }
 
-pub fn Ledger.total(self) -> Money { @totals.last()?.repaid else 0 }
+pub fn Ledger.total(self) -> Money {
+  claim result.units == repaid_by(@repayments, calendar_end)
+
+  @totals.last()?.repaid else 0
+}
+
+pub proof fn same_repayments_make_same_ledger(
+  all: [Repayment],
+  earlier: DayNumber,
+  later: DayNumber,
+) {
+  require all.sum(each => each.amount.units) <= Int.max_value()
+  require every each in all {
+    (each.on.day_number() <= earlier) == (each.on.day_number() <= later)
+  }
+
+  claim Ledger(all, earlier) == Ledger(all, later)
+
+  prove all.filter(each => each.on.day_number() <= earlier)
+    == all.filter(each => each.on.day_number() <= later)
+
+  one = Ledger(all, earlier)
+  other = Ledger(all, later)
+  prove one.repayments == other.repayments
+  prove every at in 0..one.totals.size { one.totals[at] == other.totals[at] }
+  prove one.totals == other.totals
+}

@@ -25,6 +25,7 @@ pub fn has_room(ledger: Ledger, paid_off: Payment?) -> Bool {
 pub fn ledger_on(award: Award, today: Date) -> Frozen<Ledger> {
   claim never panics
   claim has_room(result.value, award.paid_off)
+  claim every each in result.repayments { each.on <= today }
   claim every day: Int {
     repaid_by(result.repayments, day) == repaid_by(award.repayments, min(day, today.day_number()))
   }
@@ -82,6 +83,11 @@ pub fn revise(
 // A payment covers what was left at the end of its day, so later work goes to the next award.
 pub fn Obligation.opening_account(self) -> Account {
   claim result.required == @terms.service_days * 100 and result.first_day == @first_day
+  claim match result.buyout {
+    some(buyout) => buyout.terms == @terms and buyout.ledger == @ledger
+    none => @ledger.repayments.is_empty()
+  }
+
   claim if @paid_off is none { result.last_day == @deadline }
   claim if @paid_off is some(payment) { result.last_day == min(@deadline, payment.on.day_number()) }
 

@@ -2,7 +2,8 @@
 import json { Json }
 import time { Date, DayNumber }
 import ./accounts {
-  Credit, Period, after_days, credit_to_date, has_awards, no_more_is_served_than_is_required,
+  Credit, Period, after_days, credit_to_date, has_awards, is_nested,
+  no_more_is_served_than_is_required,
 }
 import ./awards { Award, Money, bought_with, calendar_days, made_by }
 import ./deadlines { Absences, calendar_end }
@@ -145,20 +146,7 @@ pub fn assess(graduate: Graduate, today: Date) -> Statement {
     today,
   )
   prove every at in 0..revised.size { served[at] <= revised[at].terms.service_days * 100 }
-  current = revised.map(obligation => obligation.opening_account())
-  proof outlook_is_nested(periods, current)
-  in_time = finishing_days(periods, current, graduate.history, today)
-  untaught = List<Credit>.filled_by(revised.size, at => revised[at].terms.required() - served[at])
-  extended = List.filled_by(revised.size, at => {
-    revised[at].extended_account(revised[at].remaining(untaught[at]))
-  })
-
-  proof outlook_is_nested(periods, extended)
-  at_last = finishing_days(periods, extended, graduate.history, today)
-  standings = List.filled_by(revised.size, at => {
-    standing(revised[at], untaught[at], revised[at].finishing_day(in_time[at], at_last[at]), today)
-  })
-
+  (standings, finishes) = project(revised, served, periods, graduate.history, today)
   prove every at in 0..standings.size { standings[at].price <= awards[at].amount_on(today) }
 
   prove every award in standings { 0 <= award.remaining.units <= calendar_days * full_day }
@@ -166,7 +154,7 @@ pub fn assess(graduate: Graduate, today: Date) -> Statement {
   Statement {
     as_of: today,
     remaining: standings.sum(award => award.remaining),
-    finishes: last_finish(standings, at_last),
+    finishes,
     price: total_price(standings),
     awards: standings,
   }
@@ -186,6 +174,63 @@ pub fn revise_all(awards: [Award], absences: Absences, today: Date) -> List<Obli
     obligations.revise(award, ledger_on(award, today), absences, today)
       else fail Problem.deadline_too_late(award.name)
   })
+}
+
+// Returns where each award stands once it has been given `served`, and when the last one ends.
+fn project(
+  revised: [Obligation],
+  served: [Credit],
+  periods: [Period],
+  history: History,
+  today: Date,
+) -> (List<Standing>, Date?) {
+  proved require is_nested(periods, revised.size), served.size == revised.size
+  proved require every at in 0..revised.size {
+    periods[periods.size - 1].accounts[at] == revised[at].opening_account()
+      and served[at] <= revised[at].terms.service_days * 100
+  }
+
+  claim never panics
+  claim result.0.size == revised.size and every at, award in result.0 {
+    reports(award, revised[at], served[at])
+      and award.price <= revised[at].terms.amount
+      and has_right_status(award, today)
+  }
+
+  claim every at in 0..revised.size {
+    has_right_finish(result.0, at, revised, periods, history, today)
+  }
+
+  claim is_last_finish(result.1, result.0, revised, periods, history, today)
+
+  untaught = List<Credit>.filled_by(revised.size, at => revised[at].terms.required() - served[at])
+  current = revised.map(obligation => obligation.opening_account())
+  proof outlook_is_nested(periods, current)
+  in_time = finishing_days(periods, current, history, today)
+  extended = List.filled_by(revised.size, at => {
+    revised[at].extended_account(revised[at].remaining(untaught[at]))
+  })
+
+  proof outlook_is_nested(periods, extended)
+  at_last = finishing_days(periods, extended, history, today)
+  standings = List.filled_by(revised.size, at => {
+    standing(revised[at], untaught[at], revised[at].finishing_day(in_time[at], at_last[at]), today)
+  })
+
+  prove if_extended(periods, revised, standings) == outlook(periods, extended) by {
+    prove every at in 0..revised.size {
+      revised[at].extended_account(standings[at].remaining.units) == extended[at]
+    }
+  }
+
+  prove every at in 0..standings.size {
+    has_right_finish(standings, at, revised, periods, history, today)
+  } by {
+    finish_is_right(standings, at, revised, periods, history, today, in_time[at], at_last[at])
+  }
+
+  finishes = last_finish(standings, at_last)
+  (standings, finishes)
 }
 
 // What each award has been given by the end of `today`.
@@ -236,11 +281,11 @@ pub spec fn as_agreed(past: [Period], revised: [Obligation]) -> [Period] {
 
 // The same, if each award with service remaining is extended tomorrow for as long as it takes.
 pub spec fn if_extended(past: [Period], revised: [Obligation], awards: [Standing]) -> [Period] {
-  require awards.size == revised.size
+  require awards.size == revised.size <= Size.max_items()
 
   outlook(
     past,
-    range_list(0, revised.size).map(at => revised[at].extended_account(awards[at].remaining.units)),
+    List.filled_by(revised.size, at => revised[at].extended_account(awards[at].remaining.units)),
   )
 }
 
@@ -254,7 +299,7 @@ pub spec fn has_right_finish(
   history: History,
   today: Date,
 ) -> Bool {
-  require 0 <= at < awards.size == revised.size
+  require 0 <= at < awards.size, awards.size == revised.size <= Size.max_items()
 
   finish = awards[at].finishes?.day_number()
   last = revised[at].paid_off?.on.day_number() else calendar_end
@@ -265,6 +310,23 @@ pub spec fn has_right_finish(
   } else {
     finishes_on(if_extended(past, revised, awards), history, today, at, finish)
   }
+}
+
+proof fn finish_is_right(
+  awards: [Standing],
+  at: Int,
+  revised: [Obligation],
+  past: [Period],
+  history: History,
+  today: Date,
+  in_time: DayNumber?,
+  at_last: DayNumber?,
+) {
+  require 0 <= at < awards.size, awards.size == revised.size <= Size.max_items()
+  require finishes_on(as_agreed(past, revised), history, today, at, in_time)
+  require finishes_on(if_extended(past, revised, awards), history, today, at, at_last)
+  require awards[at].finishes?.day_number() == revised[at].finishing_day(in_time, at_last)
+  claim has_right_finish(awards, at, revised, past, history, today)
 }
 
 // Says that `finish` is the first day by which every award that has ended has reached its own
@@ -280,7 +342,7 @@ pub spec fn is_last_finish(
 ) -> Bool {
   opaque
 
-  require awards.size == revised.size
+  require awards.size == revised.size <= Size.max_items()
 
   every day: DayNumber {
     (finish is some(last) and last.day_number() <= day)
@@ -295,8 +357,11 @@ pub spec fn is_last_finish(
 }
 
 fn standing(obligation: Obligation, untaught: Credit, finish: DayNumber?, today: Date) -> Standing {
+  proved require untaught <= obligation.terms.service_days * 100
+  claim never panics
   claim reports(result, obligation, obligation.terms.service_days * 100 - untaught)
   claim result.price <= obligation.terms.amount
+  claim result.remaining.units == obligation.remaining(untaught)
   claim has_right_status(result, today)
   claim result.finishes?.day_number() == finish
 

@@ -37,10 +37,15 @@ proof fn closed_accounts_get_nothing(served: [Int], periods: [Period], day: Int,
   }
 }
 
-// Says that each account has gone from `before` to `after` on credit that it could use on `day`.
+// The credit that an account could use on `day` if nothing had been repaid.
+spec fn room(account: Account, served: Int, day: Int) -> Int {
+  if account.first_day <= day <= account.last_day { max(account.required - served, 0) } else { 0 }
+}
+
+// Says that each account has gone from `before` to `after` on credit that it had room for on `day`.
 pub spec fn has_used(accounts: [Account], before: [Int], after: [Int], day: Int) -> Bool {
   accounts.size == before.size == after.size and every at in 0..accounts.size {
-    0 <= after[at] - before[at] <= need(accounts[at], before[at], day)
+    0 <= after[at] - before[at] <= room(accounts[at], before[at], day)
   }
 }
 
@@ -159,5 +164,36 @@ pub proof fn nothing_is_served_late(
       later,
       history.credit_on(Date.from_day_number(later), today),
     )
+  }
+}
+
+pub proof fn less_is_due_later(account: Account, earlier: Int, later: Int) {
+  require earlier <= later
+  claim due_after(account, later) <= due_after(account, earlier)
+
+  if account.buyout is some(buyout) {
+    more_buys_no_less(
+      repaid_by(buyout.ledger.repayments, earlier),
+      repaid_by(buyout.ledger.repayments, later),
+      buyout.terms.amount.units,
+      buyout.terms.service_days * 100,
+    )
+  }
+}
+
+proof fn more_buys_no_less(less: Int, more: Int, amount: Int, required: Int) {
+  require less <= more, amount >= 0, required > 0
+  claim bought_with(less, amount, required) <= bought_with(more, amount, required)
+}
+
+pub proof fn only_repayments_change_what_is_due(account: Account, first: Int, last: Int, day: Int) {
+  require is_repaid_within(account, first, last)
+  claim if day < first and account.required > 0 { due_after(account, day) > 0 }
+  claim if day >= last { due_after(account, day) == due_after(account, last) }
+
+  if account.buyout is some(buyout) {
+    repayments = buyout.ledger.repayments
+    prove if day < first { repaid_by(repayments, day) == 0 }
+    prove if day >= last { repaid_by(repayments, day) == repaid_by(repayments, last) }
   }
 }

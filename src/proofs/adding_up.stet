@@ -61,8 +61,11 @@ proof fn used_credit_is_no_longer_wanted(
 ) {
   require has_used(accounts, before, after, day), 0 <= count <= accounts.size
   decreases count
-  claim wanted(accounts[..count], before, day) - wanted(accounts[..count], after, day)
-    == after[..count].sum() - before[..count].sum()
+
+  spec met = wanted(accounts[..count], before, day) - wanted(accounts[..count], after, day)
+  spec used = after[..count].sum() - before[..count].sum()
+  claim met <= used
+  claim if has_bought_nothing(accounts, day) { met == used }
 
   if count > 0 {
     used_credit_is_no_longer_wanted(accounts, before, after, day, count - 1)
@@ -71,8 +74,11 @@ proof fn used_credit_is_no_longer_wanted(
 
 proof fn day_is_shared_out(served: [Int], periods: [Period], day: Int, credit: Int) {
   require is_nested(periods, served.size), day <= periods[periods.size - 1].ends, credit >= 0
-  claim after_day(served, periods, day, credit).sum() - served.sum()
-    == min(credit, wanted(periods[periods.size - 1].accounts, served, day))
+
+  spec latest = periods[periods.size - 1].accounts
+  spec added = after_day(served, periods, day, credit).sum() - served.sum()
+  claim min(credit, wanted(latest, served, day)) <= added <= credit
+  claim if has_bought_nothing(latest, day) { added == min(credit, wanted(latest, served, day)) }
 
   earlier = periods[..periods.size - 1]
   periods_share_what_is_left(served, periods, day, credit)

@@ -4,9 +4,9 @@ part of laws
 
 spec fn are_alike_on(one: [Account], other: [Account], day: Int) -> Bool {
   one.size == other.size and every at in 0..one.size {
-    one[at].required == other[at].required
-      and (one[at].first_day <= day <= one[at].last_day)
-        == (other[at].first_day <= day <= other[at].last_day)
+    is_open = one[at].first_day <= day <= one[at].last_day
+    is_open == (other[at].first_day <= day <= other[at].last_day)
+      and (not is_open or due_after(one[at], day - 1) == due_after(other[at], day - 1))
   }
 }
 
@@ -159,6 +159,13 @@ proof fn quiet_periods_run_on(
   prove ends.has(ends[was.size - 1])
 }
 
+proof fn quiet_ledgers_stay(award: Award, earlier: Date, later: Date) {
+  require earlier <= later, is_unpaid_between(award, earlier, later)
+  claim ledger_on(award, later) == ledger_on(award, earlier)
+
+  same_repayments_make_same_ledger(award.repayments, earlier.day_number(), later.day_number())
+}
+
 proof fn quiet_obligations_stay(
   awards: [Award],
   absences: Absences,
@@ -170,11 +177,12 @@ proof fn quiet_obligations_stay(
 ) {
   require is_quiet(awards, absences.leave, earlier.day_number(), later.day_number()),
     0 <= at < awards.size
-  require not (awards[at].paid_off is some(payment) and earlier < payment.on <= later)
+  require is_unpaid_between(awards[at], earlier, later)
   require revise(awards[at], ledger_on(awards[at], earlier), absences, earlier) == was
   require revise(awards[at], ledger_on(awards[at], later), absences, later) == new
-  claim new.paid_off == was.paid_off and new.opening_account() == was.opening_account()
+  claim new == was
 
+  quiet_ledgers_stay(awards[at], earlier, later)
   terms_change_only_by_decisions(
     awards,
     absences.leave,
@@ -201,8 +209,8 @@ proof fn quiet_days_make_no_award(awards: [Award], leave: [Leave], earlier: Date
   }
 }
 
-// If the trust decides nothing more, a later statement completes just the awards that the forecast
-// had fully served by then.
+// If the trust decides nothing more, a later statement has the same terms, and the teaching that
+// the forecast had by then.
 proof fn the_outlook_comes_true(graduate: Graduate, today: Date, later: Date, at: Int) {
   spec awards = graduate.awards_on(today)
 
@@ -213,8 +221,8 @@ proof fn the_outlook_comes_true(graduate: Graduate, today: Date, later: Date, at
       and assess(graduate, later) returns after
       and revise_all(awards, absences, today) returns revised {
     ahead = as_agreed(periods_to(awards, absences, today), revised)
-    (after.awards[at].status == :completed)
-      == is_covered_by(ahead, graduate.history, today, at, later.day_number())
+    served = after_days(ahead, awards.size, graduate.history, later.day_number(), today)
+    reports(after.awards[at], revised[at], served[at])
   }
 
   history = graduate.history
@@ -227,10 +235,7 @@ proof fn the_outlook_comes_true(graduate: Graduate, today: Date, later: Date, at
       and revise_all(awards, absences, later) returns revised_later
       and periods_to(awards, absences, today) returns was
       and periods_to(awards, absences, later) returns new {
-    prove every each in 0..awards.size {
-      revised_later[each].paid_off == revised[each].paid_off
-        and revised_later[each].opening_account() == revised[each].opening_account()
-    } by {
+    prove every each in 0..awards.size { revised_later[each] == revised[each] } by {
       quiet_obligations_stay(
         awards,
         absences,
@@ -251,4 +256,23 @@ proof fn the_outlook_comes_true(graduate: Graduate, today: Date, later: Date, at
     prove as_agreed(was, revised) == outlook(was, current)
     prove reports(after.awards[at], revised_later[at], served_on(graduate, new, later)[at])
   }
+}
+
+// An award without a `paid_off` has no service remaining just when it's covered.
+proof fn figures_follow_the_cover(
+  award: Standing,
+  obligation: Obligation,
+  served: Int,
+  day: DayNumber,
+) {
+  spec account = obligation.opening_account()
+
+  require reports(award, obligation, served), obligation.paid_off is none
+  require is_repaid_within(account, calendar_start, day)
+
+  claim (award.remaining == 0) == (served >= due_after(account, day))
+  claim if award.repaid == 0 { award.status != :paid_off }
+
+  prove repaid_by(obligation.ledger.repayments, day)
+    == repaid_by(obligation.ledger.repayments, calendar_end)
 }

@@ -14,7 +14,7 @@ spec fn closes_sooner(one: [Account], other: [Account], agreed: [Account], day: 
     if day > agreed[at].last_day {
       not is_open
     } else {
-      one[at].required == other[at].required
+      due_after(one[at], day - 1) == due_after(other[at], day - 1)
         and is_open == (other[at].first_day <= day <= other[at].last_day)
     }
   }
@@ -172,14 +172,8 @@ proof fn extensions_serve_nothing_sooner(
   }
 
   days_keep_the_lead(past, agreed, extended, history, today, day)
-  credit_only_grows(outlook(past, agreed), agreed.size, history, day, calendar_end, today, at)
-  no_more_is_served_than_is_required(
-    outlook(past, agreed),
-    agreed.size,
-    history,
-    calendar_end,
-    today,
-  )
+  outlook_is_nested(past, agreed)
+  covered_stays_covered(outlook(past, agreed), history, today, at, day, calendar_end)
 }
 
 proof fn status_follows_the_outlook(
@@ -196,17 +190,17 @@ proof fn status_follows_the_outlook(
   spec award = awards[at]
 
   require is_nested(past, revised.size), past[past.size - 1].accounts == agreed
-  require 0 <= at < revised.size == awards.size,
-    award.status != :paid_off,
-    revised[at].paid_off is none or award.status == :completed
+  require 0 <= at < revised.size,
+    awards.size == revised.size <= Size.max_items(),
+    revised[at].paid_off is none,
+    is_repaid_within(agreed[at], calendar_start, today.day_number())
   require award.deadline.day_number() == revised[at].deadline
   require has_right_status(award, today),
     has_right_finish(awards, at, revised, past, history, today)
-  require (award.status == :completed)
-    == is_covered_by(ahead, history, today, at, today.day_number())
+  require (award.remaining == 0) == is_covered_by(ahead, history, today, at, today.day_number())
 
   claim is_covered_by(ahead, history, today, at, day)
-    == (award.status is :on_track | :completed
+    == (award.status is not :behind | :overdue
       and award.finishes is some(date)
       and date.day_number() <= day)
 
@@ -216,8 +210,11 @@ proof fn status_follows_the_outlook(
   covered_stays_covered(ahead, history, today, at, today.day_number(), calendar_end)
   covered_stays_covered(ahead, history, today, at, day, calendar_end)
   if is_covered_by(ahead, history, today, at, calendar_end) {
-    // It gains nothing after its deadline, so it was served by then, and is on track or completed.
-    nothing_is_served_late(ahead, revised.size, history, deadline, calendar_end, today, at)
+    // It gains nothing after its deadline, and no repayment is dated after today. So it's covered
+    // by the later of those, and is on track or has ended.
+    last = max(deadline, today.day_number())
+    nothing_is_served_late(ahead, revised.size, history, last, calendar_end, today, at)
+    only_repayments_change_what_is_due(agreed[at], calendar_start, last, calendar_end)
   } else if award.finishes is some(date) {
     // Its date supposes an extension, so that's after its deadline, and it's behind or overdue.
     extensions_serve_nothing_sooner(past, agreed, extended, history, today, at, date.day_number())

@@ -6,6 +6,7 @@ pub spec fn stays_open_longer(later: [Account], accounts: [Account]) -> Bool {
   later.size == accounts.size and every at in 0..accounts.size {
     later[at].first_day == accounts[at].first_day
       and later[at].required == accounts[at].required
+      and later[at].buyout == accounts[at].buyout
       and later[at].last_day >= accounts[at].last_day
   }
 }
@@ -47,7 +48,7 @@ pub proof fn covered_stays_covered(
   if is_covered_by(periods, history, today, at, earlier) {
     count = periods[periods.size - 1].accounts.size
     credit_only_grows(periods, count, history, earlier, later, today, at)
-    no_more_is_served_than_is_required(periods, count, history, later, today)
+    less_is_due_later(periods[periods.size - 1].accounts[at], earlier, later)
   }
 }
 
@@ -64,8 +65,8 @@ proof fn search_is_over(
   require periods.size > 0, is_nested(periods, latest.size), 0 <= at < latest.size
   require calendar_start - 1 <= reached <= calendar_end,
     is_found_by(periods, history, today, at, reached, finish)
+  require finish is not none or is_repaid_within(latest[at], calendar_start, reached)
   require finish is not none
-    or after_days(periods, latest.size, history, reached, today)[at] >= latest[at].required
     or reached >= latest[at].last_day
     or every day in reached + 1..=calendar_end {
       history.credit_on(Date.from_day_number(day), today) == 0
@@ -80,7 +81,7 @@ proof fn search_is_over(
       covered_stays_covered(periods, history, today, at, min(day, last), max(day, last - 1))
     }
   } else {
-    no_more_is_served_than_is_required(periods, latest.size, history, reached, today)
+    only_repayments_change_what_is_due(latest[at], calendar_start, reached, calendar_end)
     nothing_is_served_late(periods, latest.size, history, reached, calendar_end, today, at)
     prove every day: DayNumber { not is_covered_by(periods, history, today, at, day) } by {
       covered_stays_covered(periods, history, today, at, day, calendar_end)

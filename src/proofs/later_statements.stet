@@ -30,6 +30,18 @@ proof fn later_payment_leaves_the_days(
   claim has_days_of(account, new, leave, as_of) and service_on(new, as_of) == service_on(was, as_of)
 }
 
+proof fn later_repayments_leave_the_buyout(
+  buyout: Frozen<Buyout>?,
+  new: Award,
+  was: Award,
+  as_of: DayNumber,
+  today: Date,
+) {
+  require is_same_award(new, was, today), as_of <= today.day_number()
+  require has_repayments_of(buyout, was, as_of)
+  claim has_repayments_of(buyout, new, as_of)
+}
+
 proof fn later_payments_leave_the_periods(
   periods: [Period],
   new: [Award],
@@ -51,9 +63,17 @@ proof fn later_payments_leave_the_periods(
   prove every index in 0..periods.size {
     every at in 0..new.size {
       has_days_of(periods[index].accounts[at], new[at], leave, periods[index].ends)
+        and has_repayments_of(periods[index].accounts[at].buyout, new[at], periods[index].ends)
         and service_on(new[at], periods[index].ends) == service_on(was[at], periods[index].ends)
     }
   } by {
+    later_repayments_leave_the_buyout(
+      periods[index].accounts[at].buyout,
+      new[at],
+      was[at],
+      periods[index].ends,
+      today,
+    )
     later_payment_leaves_the_days(
       periods[index].accounts[at],
       new[at],
@@ -140,6 +160,45 @@ proof fn same_days_count(
   prove if day <= last {
     (day <= was.last_day) == is_in_time(award, leave, day, earlier)
       and (day <= new.last_day) == is_in_time(award, leave, day, later)
+  }
+}
+
+// What the award's repayments up to the end of `day` leave to be taught, at its terms on `as_of`.
+spec fn unbought(award: Award, day: Int, as_of: DayNumber) -> Int {
+  date = Date.from_day_number(as_of)
+  service = award.service_days_on(date) * 100
+  service - bought_with(repaid_by(award.repayments, day), award.amount_on(date).units, service)
+}
+
+proof fn what_is_due(account: Account, award: Award, as_of: DayNumber, day: Int) {
+  require has_repayments_of(account.buyout, award, as_of), calendar_start - 1 <= day < as_of
+  require account.required <= service_on(award, as_of)
+  claim due_after(account, day) == min(account.required, unbought(award, day, as_of))
+
+  prove repaid_by(award.repayments, day) <= repaid_by(award.repayments, as_of - 1)
+}
+
+proof fn same_teaching_is_due(
+  new: Account,
+  was: Account,
+  awards: [Award],
+  at: Int,
+  leave: [Leave],
+  earlier: DayNumber,
+  later: DayNumber,
+  limit: Int,
+) {
+  require is_quiet(awards, leave, earlier, later), 0 <= at < awards.size
+  require has_repayments_of(was.buyout, awards[at], earlier),
+    has_repayments_of(new.buyout, awards[at], later)
+  require was.required <= service_on(awards[at], earlier), new.required == min(was.required, limit)
+
+  claim every day in calendar_start - 1..earlier {
+    due_after(new, day) == min(due_after(was, day), limit)
+  } by {
+    terms_change_only_by_decisions(awards, leave, earlier, later, at)
+    what_is_due(was, awards[at], earlier, day)
+    what_is_due(new, awards[at], later, day)
   }
 }
 
@@ -239,6 +298,16 @@ proof fn period_carries_on(
   } by {
     cuts_reach_back(new, was, awards, leave, index, at)
     terms_change_only_by_decisions(awards, leave, was[index].ends, new[index].ends, at)
+    same_teaching_is_due(
+      new[index].accounts[at],
+      was[index].accounts[at],
+      awards,
+      at,
+      leave,
+      was[index].ends,
+      new[index].ends,
+      new[was.size - 1].accounts[at].required,
+    )
     same_days_count(
       new[index].accounts[at],
       was[index].accounts[at],

@@ -64,6 +64,7 @@ proof fn cut_periods_have_terms(
   require every period in stood {
     every at, award in awards {
       has_days_of(period.accounts[at], award, leave, period.ends)
+        and has_repayments_of(period.accounts[at].buyout, award, period.ends)
         and period.accounts[at].required == service_on(award, period.ends)
     }
   }

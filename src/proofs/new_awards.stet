@@ -104,10 +104,13 @@ proof fn quiet_days_keep_the_days(
 ) {
   require 0 <= at < awards.size,
     is_quiet(awards, leave, earlier, later),
-    has_days_of(account, awards[at], leave, later)
+    has_days_of(account, awards[at], leave, later),
+    has_repayments_of(account.buyout, awards[at], later)
+  claim has_repayments_of(account.buyout, awards[at], earlier)
   claim has_days_of(Account { ..account, required: 0 }, awards[at], leave, earlier)
 
   terms_change_only_by_decisions(awards, leave, earlier, later, at)
+  prove repaid_by(awards[at].repayments, earlier - 1) <= repaid_by(awards[at].repayments, later - 1)
 }
 
 // Filled in from a later statement's periods, the earlier one's have the terms of every award.
@@ -135,6 +138,7 @@ proof fn filled_periods_have_terms(
   prove every index in 0..all.size {
     every at in 0..awards.size {
       has_days_of(all[index].accounts[at], awards[at], leave, all[index].ends)
+        and has_repayments_of(all[index].accounts[at].buyout, awards[at], all[index].ends)
     }
   } by {
     if not is_kept(rows, at) {

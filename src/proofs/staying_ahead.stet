@@ -7,13 +7,16 @@ spec fn is_ahead(ahead: [Int], behind: [Int], limits: [Account]) -> Bool {
     and every at in 0..ahead.size { ahead[at] >= min(behind[at], limits[at].required) }
 }
 
-// Up to `last`, the two are open on the same days. They need the same service, unless `limit` cuts
-// it.
+// Up to `last`, the two are open on the same days. They need the same teaching on each, unless
+// `limit` cuts it.
 spec fn is_same_account(new: Account, was: Account, limit: Int, last: Int) -> Bool {
   new.first_day == was.first_day
     and new.required == min(was.required, limit)
     and max(min(new.last_day, last), new.first_day - 1)
       == max(min(was.last_day, last), was.first_day - 1)
+    and every day in calendar_start - 1..last {
+      due_after(new, day) == min(due_after(was, day), limit)
+    }
 }
 
 spec fn has_same_terms(new: [Account], was: [Account], limits: [Account], last: Int) -> Bool {
@@ -183,7 +186,9 @@ proof fn more_served_costs_no_more(
   higher: Standing,
   less: Int,
 ) {
-  require ahead.terms == behind.terms, ahead.paid_off == behind.paid_off
+  require ahead.terms == behind.terms,
+    ahead.paid_off == behind.paid_off,
+    ahead.ledger == behind.ledger
   require less <= more, reports(lower, ahead, more), reports(higher, behind, less)
   claim lower.price <= higher.price
 }
