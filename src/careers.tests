@@ -303,3 +303,23 @@ test "a payment on a completed award, on any day since it was served, only shows
 
   expect assess(paid, today) == expected
 }
+
+test "repaying the quoted prices leaves nothing owed, and no more overpaid" (seed: u32) {
+  (graduate, today) = draw_career(seed)
+  var settled = known_on(graduate, today)
+  quotes = assess(settled, today).awards
+  for at, quote in quotes {
+    if quote.price > 0 {
+      settled.awards[at].repayments.push(Repayment { on: today, amount: quote.price })
+    }
+  }
+
+  statement = assess(settled, after(today, each(0, year)))
+  expect statement.price == 0
+  for at, quote in quotes {
+    if quote.price == 0 { continue }
+    award = statement.awards[at]
+    expect award.status == :paid_off and award.finishes == today
+    expect award.served == quote.served and award.overpaid == 0
+  }
+}

@@ -5,6 +5,7 @@ part proofs/extending
 part proofs/later_statements
 part proofs/leaving_out
 part proofs/new_awards
+part proofs/repaying
 part proofs/same_approvals
 part proofs/staying_ahead
 
@@ -105,15 +106,20 @@ pub proof fn a_statement_lists_the_awards_that_are_made(graduate: Graduate, toda
   rows_line_up(graduate.awards, today, at)
 }
 
+// The two were signed and varied alike.
+pub spec fn has_same_contract(one: Award, other: Award) -> Bool {
+  one.name == other.name
+    and one.amount == other.amount
+    and one.service_days == other.service_days
+    and one.starts == other.starts
+    and one.deadline == other.deadline
+    and one.agreed == other.agreed
+    and one.variations == other.variations
+}
+
 // Says that `new` is `was`, apart from payments and repayments that are dated `today` or later.
 pub spec fn is_same_award(new: Award, was: Award, today: Date) -> Bool {
-  new.name == was.name
-    and new.amount == was.amount
-    and new.service_days == was.service_days
-    and new.starts == was.starts
-    and new.deadline == was.deadline
-    and new.agreed == was.agreed
-    and new.variations == was.variations
+  has_same_contract(new, was)
     and (every day in calendar_start - 1..today.day_number() {
       repaid_by(new.repayments, day) == repaid_by(was.repayments, day)
     })
@@ -130,7 +136,7 @@ pub spec fn has_same_past(new: History, was: History, today: Date) -> Bool {
     and every each in new.withdrawn { today < each.from or was.withdrawn.has(each) }
 }
 
-// Says that `updated` is `graduate` with any awards, withdrawals and payments that have come since
+// Says that `updated` is `graduate` with any awards, withdrawals, payments and repayments since
 // the statement of `today`.
 pub spec fn is_update_of(updated: Graduate, graduate: Graduate, today: Date) -> Bool {
   new = made_by(updated.awards, today)
@@ -156,6 +162,36 @@ pub proof fn a_later_award_is_an_update(
   require graduate.awards == updated.awards.without(at), graduate.history == updated.history
 
   claim is_update_of(updated, graduate, today)
+}
+
+// Says that `updated` is `graduate` with one more repayment, at `place` in the award at `at`.
+pub spec fn adds_repayment(updated: Graduate, graduate: Graduate, at: Int, place: Int) -> Bool {
+  0 <= at < updated.awards.size
+    and 0 <= place < updated.awards[at].repayments.size
+    and graduate.history == updated.history
+    and graduate.awards.size == updated.awards.size
+    and (every other in 0..updated.awards.size {
+      other == at or graduate.awards[other] == updated.awards[other]
+    })
+    and has_same_contract(updated.awards[at], graduate.awards[at])
+    and graduate.awards[at].paid_off == updated.awards[at].paid_off
+    and graduate.awards[at].repayments == updated.awards[at].repayments.without(place)
+}
+
+// So no repayment from the statement's date on takes away its teaching, or reopens an award.
+pub proof fn a_later_repayment_is_an_update(
+  updated: Graduate,
+  graduate: Graduate,
+  at: Int,
+  place: Int,
+  today: Date,
+) {
+  require adds_repayment(updated, graduate, at, place),
+    today <= updated.awards[at].repayments[place].on
+
+  claim is_update_of(updated, graduate, today)
+
+  repayment_leaves_the_past(updated, graduate, at, place, today)
 }
 
 // Whatever an award has been credited, it still has on every later statement, unless its own
@@ -213,8 +249,8 @@ pub proof fn credit_is_never_taken_back(
   }
 }
 
-// No later decision, withdrawal, award or payment reopens an award, short of a rise in its own
-// service.
+// No later decision, withdrawal, award, payment or repayment reopens an award, short of a rise in
+// its own service.
 pub proof fn a_completed_award_stays_completed(
   graduate: Graduate,
   updated: Graduate,
@@ -251,6 +287,74 @@ pub proof fn a_completed_award_stays_completed(
 
     credit_is_never_taken_back(graduate, updated, earlier, later, at, required)
   }
+}
+
+// On an award without a `paid_off`, every cent that has been repaid is off its price or overpaid.
+pub proof fn every_cent_counts(graduate: Graduate, today: Date, at: Int) {
+  spec awards = graduate.awards_on(today)
+
+  require 0 <= at < awards.size,
+    awards[at].paid_off is none or (awards[at].paid_off is some(payment) and today < payment.on)
+
+  spec cents =
+    awards[at].repayments.sum(each => if each.on <= today { each.amount.units } else { 0 })
+  spec service = awards[at].service_days_on(today) * 100
+  claim if assess(graduate, today) returns statement {
+    award = statement.awards[at]
+    share = awards[at].amount_on(today).units * (service - award.served.units) / service
+    award.repaid.units == cents
+      and award.price.units == max(share - cents, 0)
+      and award.overpaid.units == max(cents - share, 0)
+      and (cents == 0 or (award.remaining == 0) == (award.price == 0))
+  }
+
+  prove cents == repaid_by(awards[at].repayments, today.day_number())
+  if assess(graduate, today) returns statement
+      and revise_all(awards, Absences(graduate.history.leave), today) returns revised {
+    no_price_means_no_service(statement.awards[at], revised[at], statement.awards[at].served.units)
+  }
+}
+
+// A repayment on the day of a quote takes its whole amount off that quote, and the rest is
+// overpaid. So repaying the quoted price leaves nothing owing.
+pub proof fn a_repayment_comes_off_the_quote(
+  updated: Graduate,
+  graduate: Graduate,
+  at: Int,
+  place: Int,
+  today: Date,
+) {
+  require adds_repayment(updated, graduate, at, place), updated.awards[at].paid_off is none
+  require updated.awards[at].repayments[place].on == today
+
+  spec cents = updated.awards[at].repayments[place].amount.units
+  spec shown = row(updated.awards, at, today)
+  claim if assess(graduate, today) returns before and assess(updated, today) returns after {
+    quote = before.awards[shown]
+    award = after.awards[shown]
+    award.price.units == max(quote.price.units - cents, 0)
+      and award.overpaid.units == quote.overpaid.units + max(cents - quote.price.units, 0)
+      and (cents < quote.price.units or award.remaining == 0)
+  }
+
+  repayment_leaves_the_past(updated, graduate, at, place, today)
+  prove updated.awards[at].is_made(today)
+  rows_line_up(updated.awards, today, at)
+  rows_line_up(graduate.awards, today, at)
+  updates_leave_the_teaching(updated, graduate, at, today)
+  updates_leave_the_teaching(graduate, updated, at, today)
+  every_cent_counts(graduate, today, shown)
+  every_cent_counts(updated, today, shown)
+  prove updated.awards[at].repayments.sum(each => if each.on <= today {
+    each.amount.units
+  } else {
+    0
+  })
+    == graduate.awards[at].repayments.sum(each => if each.on <= today {
+      each.amount.units
+    } else {
+      0
+    }) + cents
 }
 
 // Says that no award, variation, approval, acceptance, payment or repayment is dated after

@@ -30,6 +30,7 @@ fn in_order(repayments: [Repayment]) -> List<Repayment> {
 // Leaves out the repayments that are dated after `last`.
 pub fn Ledger.new(all: [Repayment], last: DayNumber) -> Ledger {
   proved require all.sum(each => each.amount.units) <= Int.max_value()
+  claim never panics
   claim result.repayments == in_order(all.filter(each => each.on.day_number() <= last))
   claim every each in result.repayments { each.on.day_number() <= last }
   claim every day: Int {

@@ -31,6 +31,10 @@ pub fn required_on(award: Award, today: Date) -> Int {
   (variation?.service_days else award.service_days) * 100
 }
 
+pub fn cents_on(award: Award, today: Date) -> Int {
+  (latest(award, today, each => each.amount is not none)?.amount else award.amount).units
+}
+
 // An award's terms on some date, with its days as day numbers.
 data Revised {
   cents: Int,
@@ -77,7 +81,7 @@ fn Model.revised(self, award: Award, today: Date) -> Revised {
   }
 
   Revised {
-    cents: (latest(award, today, each => each.amount is not none)?.amount else award.amount).units,
+    cents: cents_on(award, today),
     required: required_on(award, today),
     starts: award.starts.day_number(),
     deadline,

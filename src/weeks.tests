@@ -163,3 +163,19 @@ test "an award that's added after a statement, anywhere in the list, takes nothi
     expect now.served.units >= min(was.served.units, model.required_on(award, on(agreed)))
   }
 }
+
+test "an award that's paid off owes again only if its amount or service is raised" (world: World) {
+  graduate = world.graduate()
+  statements = List.filled_by(21, day => assess(graduate, on(day)))
+  for day in 1..statements.size {
+    for award in graduate.awards {
+      before = standing_of(award, statements[day - 1]) else continue
+      after = standing_of(award, statements[day]) else panic("an award is never dropped")
+      is_raised = model.cents_on(award, on(day)) > model.cents_on(award, on(day - 1))
+        or model.required_on(award, on(day)) > model.required_on(award, on(day - 1))
+      if before.status == :paid_off and not is_raised {
+        expect after.remaining == 0 and after.price == 0
+      }
+    }
+  }
+}
