@@ -75,9 +75,7 @@ pub fn finishing_days(
   last = max(last_teaching_day(history, today) else first - 1, last_repaid)
   proof nothing_is_served_early(periods, count, history, first - 1, today)
   prove every account in accounts { is_repaid_within(account, first, last_repaid) }
-  prove every account in accounts { due_after(account, first - 1) > 0 } by {
-    only_repayments_change_what_is_due(account, first, last_repaid, first - 1)
-  }
+  prove every account in accounts { due_after(account, first - 1) > 0 }
 
   spec var reached = first - 1
   for day in first..last + 1 {

@@ -338,7 +338,6 @@ pub proof fn a_repayment_comes_off_the_quote(
   }
 
   repayment_leaves_the_past(updated, graduate, at, place, today)
-  prove updated.awards[at].is_made(today)
   rows_line_up(updated.awards, today, at)
   rows_line_up(graduate.awards, today, at)
   updates_leave_the_teaching(updated, graduate, at, today)

@@ -190,10 +190,4 @@ pub proof fn only_repayments_change_what_is_due(account: Account, first: Int, la
   require is_repaid_within(account, first, last)
   claim if day < first and account.required > 0 { due_after(account, day) > 0 }
   claim if day >= last { due_after(account, day) == due_after(account, last) }
-
-  if account.buyout is some(buyout) {
-    repayments = buyout.ledger.repayments
-    prove if day < first { repaid_by(repayments, day) == 0 }
-    prove if day >= last { repaid_by(repayments, day) == repaid_by(repayments, last) }
-  }
 }

@@ -249,11 +249,9 @@ proof fn the_outlook_comes_true(graduate: Graduate, today: Date, later: Date, at
 
     current = was[was.size - 1].accounts
     prove current == revised.map(obligation => obligation.opening_account())
-    prove new[new.size - 1].accounts == current
     quiet_periods_run_on(new, was, awards, absences.leave, today.day_number(), later.day_number())
 
     days_come_true(new, was, awards.size, history, today, later, later.day_number())
-    prove as_agreed(was, revised) == outlook(was, current)
     prove reports(after.awards[at], revised_later[at], served_on(graduate, new, later)[at])
   }
 }
@@ -272,7 +270,4 @@ proof fn figures_follow_the_cover(
 
   claim (award.remaining == 0) == (served >= due_after(account, day))
   claim if award.repaid == 0 { award.status != :paid_off }
-
-  prove repaid_by(obligation.ledger.repayments, day)
-    == repaid_by(obligation.ledger.repayments, calendar_end)
 }

@@ -172,7 +172,6 @@ proof fn extensions_serve_nothing_sooner(
   }
 
   days_keep_the_lead(past, agreed, extended, history, today, day)
-  outlook_is_nested(past, agreed)
   covered_stays_covered(outlook(past, agreed), history, today, at, day, calendar_end)
 }
 

@@ -174,8 +174,6 @@ proof fn what_is_due(account: Account, award: Award, as_of: DayNumber, day: Int)
   require has_repayments_of(account.buyout, award, as_of), calendar_start - 1 <= day < as_of
   require account.required <= service_on(award, as_of)
   claim due_after(account, day) == min(account.required, unbought(award, day, as_of))
-
-  prove repaid_by(award.repayments, day) <= repaid_by(award.repayments, as_of - 1)
 }
 
 proof fn same_teaching_is_due(
@@ -197,6 +195,8 @@ proof fn same_teaching_is_due(
     due_after(new, day) == min(due_after(was, day), limit)
   } by {
     terms_change_only_by_decisions(awards, leave, earlier, later, at)
+
+    // Both go by the same repayments, at the same terms.
     what_is_due(was, awards[at], earlier, day)
     what_is_due(new, awards[at], later, day)
   }

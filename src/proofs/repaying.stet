@@ -27,13 +27,8 @@ proof fn repayment_leaves_the_past(
   claim is_update_of(updated, graduate, today) and is_update_of(graduate, updated, today)
   claim row(updated.awards, at, today) == row(graduate.awards, at, today)
 
-  prove every day in calendar_start - 1..today.day_number() {
-    repaid_by(updated.awards[at].repayments, day) == repaid_by(graduate.awards[at].repayments, day)
-  }
-
   same_awards_line_up(updated.awards, graduate.awards, today)
   same_awards_line_up(graduate.awards, updated.awards, today)
-  same_awards_line_up(updated.awards[..at], graduate.awards[..at], today)
 }
 
 proof fn updates_leave_the_teaching(updated: Graduate, graduate: Graduate, at: Int, today: Date) {
