@@ -56,7 +56,7 @@ pub proof fn a_day_counts_once(
   claim added <= earned <= 100
   claim added >= min(earned, wanted(latest, before, day))
 
-  // More can be added only if repayments bought less at the terms of the time than at today's.
+  // They get no more than that, unless repayments bought less at earlier terms than they do now.
   claim if has_bought_nothing(latest, day) { added == min(earned, wanted(latest, before, day)) }
 
   day_is_shared_out(before, periods, day, earned)

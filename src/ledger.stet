@@ -1,4 +1,6 @@
 // Keeps a running total of an award's repayments.
+part proofs/ledger
+
 import time { DayNumber }
 import ./awards { Money, Repayment }
 import ./deadlines { calendar_end }
@@ -59,26 +61,4 @@ pub fn Ledger.total(self) -> Money {
   claim result.units == repaid_by(@repayments, calendar_end)
 
   @totals.last()?.repaid else 0
-}
-
-pub proof fn same_repayments_make_same_ledger(
-  all: [Repayment],
-  earlier: DayNumber,
-  later: DayNumber,
-) {
-  require all.sum(each => each.amount.units) <= Int.max_value()
-  require every each in all {
-    (each.on.day_number() <= earlier) == (each.on.day_number() <= later)
-  }
-
-  claim Ledger(all, earlier) == Ledger(all, later)
-
-  prove all.filter(each => each.on.day_number() <= earlier)
-    == all.filter(each => each.on.day_number() <= later)
-
-  one = Ledger(all, earlier)
-  other = Ledger(all, later)
-  prove one.repayments == other.repayments
-  prove every at in 0..one.totals.size { one.totals[at] == other.totals[at] }
-  prove one.totals == other.totals
 }
