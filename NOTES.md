@@ -1,7 +1,7 @@
 # Notes
 
 ## Open questions
-1. When does a completed award finish, if teaching and repayments covered it before it was served in full? That takes a variation. Say that $500 of $1,000 is repaid on day 10 of 100, 50 days are taught, and the service is then cut to 50. For now it finishes on day 25, the first by which it's covered at the statement's terms, like any other award. The other reading is day 50, when it was served.
+1. Which job shows the credit when jobs that are held together add up to more than full time? The ticket for `--jobs` gives each its workload times its days, but then a day would earn more than a day, against rule 1. So on just those days, the jobs share one day in the record's order: ten days in two jobs at 60% show 6.00 and 4.00, and 10.00 in all. Sharing in proportion would show 5.00 each, but needs rounding. The total and the awards are the same either way.
 
 ## Rules that must always hold
 1. A day's work never earns me more than one day of credit, across all my jobs and awards.
@@ -16,10 +16,14 @@
 10. A payment never stops my completed award from reading "completed".
 11. No repayment takes away teaching that an earlier statement credited, or reopens a completed award.
 12. On an award without a `paid_off`, every cent that I repay comes off its price or shows as overpaid, and repaying the quoted price leaves nothing owing.
+13. Asking for my jobs changes no other figure on my statement.
+14. My awards never show more days served than my jobs show earned.
 
 Rules 7 to 11 are about what comes later. README.md says which edits correct the record instead.
 
 ## Other rules
+- A job's credit is its workload times its days that count, up to and including the statement's date, whether or not an award could use it. Bought days aren't in it. The one exception is in the open question.
+- A completed award finishes on the first day by which teaching and repayments cover it at the statement's terms, even if it was served in full later. Say that $500 of $1,000 is repaid on day 10 of 100, 50 days are taught, and the service is then cut to 50. It finishes on day 25.
 - Teaching in place of approved leave also gives up the leave, so it isn't only "more service", and can raise a price. Say that 10 days are owed within 10 days, for $1,000. Someone who takes those days as approved leave and then teaches full time owes nothing, and someone who teaches them at half time and then goes full time owes $500. With two awards, even full-time teaching can do it.
 - A decision applies from the start of its own day, so it can change a statement that was issued earlier that day. If one award is completed on the day that an earlier one is extended or agreed, the earlier one takes that day.
 - A job that's accepted after a waiver or `paid_off` is shared as if it had always qualified, so it can go to the closed award and leave all of the next one owing.
