@@ -200,12 +200,34 @@ test "after a cut, an award finishes on the first day that covers it at its new 
     """
 }
 
-// NOTES.md asks the trust about this one.
-test "so does one that the cut completes" {
+test "so does one that the cut completes, though it was served in full later" {
   variations = [Variation { agreed: date("2024-06-01"), service_days: 50 }]
   awards = [Award { ..tohu([repayment("2024-01-10", 500)]), variations }]
   result = statement("2024-06-01", awards, [kura_job("2024-01-01", none)]).awards[0]
   expect result.status == :completed and result.finishes == date("2024-01-25")
+}
+
+test "that date is printed, and the repayment is then all overpaid" {
+  signed = Award {
+    ..award("Tohu", 1_000, 100, "2026-01-01", "2026-12-31"),
+    repayments: [repayment("2026-01-10", 500)],
+    variations: [Variation { agreed: date("2026-03-01"), service_days: 50 }],
+  }
+
+  jobs = [kura_job("2026-01-01", "2026-02-19")]
+  expect report.text(statement("2026-03-01", [signed], jobs)) == """
+    As of 2026-03-01
+
+    Award  Status     Served  Remaining  Deadline    Finishes    Price
+    Tohu   completed   50.00       0.00  2026-12-31  2026-01-25  $0.00
+
+    Full-time days remaining: 0.00
+    Finishing date: 2026-01-25
+    Price of settling now: $0.00
+    Repaid on Tohu: $500.00, in place of 0.00 days
+    Overpaid on Tohu: $500.00
+
+    """
 }
 
 test "a repayment can finish an award before it starts, or after its deadline and all the teaching" {
