@@ -4,6 +4,7 @@ pub module
 
 import time { Date }
 import ./src/awards
+import ./src/earnings { earnings_to }
 import ./src/history
 import ./src/statements
 
@@ -29,6 +30,10 @@ pub type Status = statements.Status
 pub type Days = statements.Days
 pub type Problem = statements.Problem
 
+// What `credit_earned` says of it.
+pub type Earnings = earnings.Earnings
+pub type JobCredit = earnings.JobCredit
+
 // Says where the graduate stands at the end of `today`. It reads no file and no clock.
 pub fn assess(graduate: Graduate, today: Date) -> Statement fails Problem {
   // It answers just as `statements.assess` does, whose claims say what the answer is.
@@ -41,4 +46,10 @@ pub fn assess(graduate: Graduate, today: Date) -> Statement fails Problem {
   claim if statements.assess(graduate, today) returns _ { succeeds }
 
   statements.assess(graduate, today)
+}
+
+// Says what each of the graduate's jobs has earned by the end of `today`, whether or not an award
+// could use it. Jobs that add up to more than full time share each day in their listed order.
+pub fn credit_earned(graduate: Graduate, today: Date) -> Earnings {
+  earnings_to(graduate.history, today)
 }

@@ -88,6 +88,11 @@ internal spec fn History.workload_on(self, date: Date, today: Date) -> Int {
   })
 }
 
+// Returns the job's workload if it's held on `date` and qualifies, and otherwise 0.
+internal fn History.workload_of(self, job: Job, date: Date, today: Date) -> Int {
+  if job.covers(date) and @qualifies(job, date, today) { job.percent } else { 0 }
+}
+
 // Returns the credit that `date` earns, going by what the trust has decided up to `today`.
 internal fn History.credit_on(self, date: Date, today: Date) -> DayCredit {
   // Leave earns nothing, and any other day earns its qualifying workload, up to one full day.
@@ -102,11 +107,7 @@ internal fn History.credit_on(self, date: Date, today: Date) -> DayCredit {
   claim if is_paused_on(@leave, date, today) { result == 0 }
 
   if @leave.any(leave => leave.covers(date)) { return 0 }
-  workload = @jobs.sum(job => {
-    if job.covers(date) and @qualifies(job, date, today) { job.percent } else { 0 }
-  })
-
-  min(workload, full_day)
+  min(@jobs.sum(job => @workload_of(job, date, today)), full_day)
 }
 
 // Says whether deadlines stand still on `date`. Approval reaches back to the leave's first day.

@@ -1,8 +1,8 @@
 // Uses the library as another project does, so only its public names can be seen here.
 import json
 import promise {
-  Award, DayCount, Days, Graduate, History, Job, Leave, Money, Payment, Percent, Problem, Repayment,
-  SchoolKind, Standing, Statement, Status, Variation, Withdrawal,
+  Award, DayCount, Days, Earnings, Graduate, History, Job, JobCredit, Leave, Money, Payment,
+  Percent, Problem, Repayment, SchoolKind, Standing, Statement, Status, Variation, Withdrawal,
 }
 import time { Date }
 
@@ -47,6 +47,15 @@ test "a caller can record repayments, and read what they bought" {
   graduate = Graduate { awards, history: History { qualifying: [] } }
   award = promise.assess(graduate, january(2)).awards[0]
   expect award.repaid == Money(200) and award.bought == Days(4) and award.price == 800
+}
+
+test "a caller can read what each job has earned, even with no award" {
+  jobs = [Job { school: "Awanui", kind: :wharekura, from: january(1), percent: 50 }]
+  graduate = Graduate { awards: [], history: History { qualifying: [:wharekura], jobs } }
+  expect promise.credit_earned(graduate, january(9)) == Earnings {
+    jobs: [JobCredit { school: "Awanui", from: january(1), to: none, percent: 50, credit: 4.50 }],
+    credit: 4.50,
+  }
 }
 
 test "a statement that was saved before there were repayments still reads" {
