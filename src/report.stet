@@ -1,6 +1,7 @@
 // Lays out a statement for a person to read.
 import printf
-import promise { Days, Money, Standing, Statement, Status }
+import promise { Days, Earnings, JobCredit, Money, Standing, Statement, Status }
+import time { Date }
 import unicode
 
 pub fn text(statement: Statement) -> Text {
@@ -36,9 +37,20 @@ fn row(award: Standing) -> List<Text> {
     days(award.served),
     days(award.remaining),
     "{award.deadline}",
-    award.finishes.map(date => "{date}") else "-",
+    date_or_dash(award.finishes),
     dollars(award.price),
   ]
+}
+
+pub fn jobs_text(earnings: Earnings) -> Text {
+  var rows: List<List<Text>> = [["School", "From", "To", "Workload", "Credit"]]
+  for job in earnings.jobs { rows.push(job_row(job)) }
+  unicode.format_table(rows, [:left, :left, :left, :right, :right])
+    + "\nCredit earned: {days(earnings.credit)}\n"
+}
+
+fn job_row(job: JobCredit) -> List<Text> {
+  [job.school, "{job.from}", date_or_dash(job.to), "{job.percent}%", days(job.credit)]
 }
 
 fn finishing_date(statement: Statement) -> Text {
@@ -50,6 +62,8 @@ fn finishing_date(statement: Statement) -> Text {
 fn name(award: Standing) -> Text { printf.replace_control_chars(award.name) }
 
 fn status(status: Status) -> Text { status.name.replace("_", " ") }
+
+fn date_or_dash(date: Date?) -> Text { date.map(known => "{known}") else "-" }
 
 fn days(count: Days) -> Text { count.text().with_commas() }
 
