@@ -3,6 +3,7 @@ import json
 import random { Rng }
 import time { Date }
 import ./awards { Award, Money, Payment, Repayment, Variation }
+import ./earnings { earnings_to }
 import ./fixtures { date }
 import ./history { History, Job, Leave, Percent, SchoolKind, Withdrawal }
 import ./model
@@ -152,7 +153,7 @@ fn draw_today(edit rng: Rng, graduate: Graduate, graduated: Date) -> Date {
   after(pick(edit rng, changes), rng.between(-1, 1))
 }
 
-fn draw_career(seed: u32) -> (Graduate, Date) {
+pub fn draw_career(seed: u32) -> (Graduate, Date) {
   var rng = random.new(seed)
   graduated = after(date("2015-01-01"), rng.below(12 * year))
   graduate = Graduate {
@@ -193,6 +194,15 @@ fn model_dates(graduate: Graduate, today: Date) -> List<Date> {
 test "a career's whole statement matches the model's" (seed: u32) {
   (graduate, today) = draw_career(seed)
   expect assess(graduate, today) == model.statement(graduate, today, model_dates(graduate, today))
+}
+
+test "a career's jobs earn what the model says, and no less than its awards were served" (
+  seed: u32,
+) {
+  (graduate, today) = draw_career(seed)
+  earned = earnings_to(graduate.history, today)
+  expect earned == model.earnings(graduate.history, today)
+  expect assess(graduate, today).awards.sum(award => award.served) <= earned.credit
 }
 
 test "a career reads back from JSON as it was, and so does its statement" (seed: u32) {

@@ -1,6 +1,7 @@
 // These tests run the real main on a simulated machine.
 import time
 import server/scenarios { CommandResult, run_command }
+import ./careers { draw_career }
 
 const hana: [u8] = embed "../examples/hana.json"
 
@@ -312,6 +313,19 @@ test "--jobs with --json adds the jobs and their total after the price" with sce
     """
   with_tool(() => {
     expect run_command("--on 2026-02-10 --jobs --json", input: record) == CommandResult { stdout }
+  })
+}
+
+test "asking for the jobs changes nothing else that's printed" (seed: u32) with scenarios {
+  (graduate, today) = draw_career(seed)
+  record = json.encode(graduate)
+  with_tool(() => {
+    text = run_command("--on {today}", input: record).stdout
+    expect run_command("--on {today} --jobs", input: record).stdout.starts_with("{text}\nSchool  ")
+
+    members = run_command("--on {today} --json", input: record).stdout.trim_suffix("\n}\n")
+    expect run_command("--on {today} --json --jobs", input: record).stdout
+      .starts_with("{members},\n  \"jobs\": [")
   })
 }
 

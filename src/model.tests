@@ -1,7 +1,9 @@
-// A slow model of `assess`. It shares no code with the library, and goes date by date through what
-// the trust knew, where the library shares out each day once.
+// A slow model of `assess` and `credit_earned`. It shares no code with the library, and goes date
+// by date through what the trust knew, where the library shares out each day once.
 import time { Date }
 import ./awards { Award, Money, Payment, Repayment, Variation }
+import ./earnings { Earnings, JobCredit }
+import ./history { History, Job }
 import ./statements { Days, Graduate, Standing, Statement, Status }
 
 data Model { graduate: Graduate, today: Date }
@@ -263,4 +265,47 @@ fn Model.statement(self, dates: [Date]) -> Statement {
     price: Money.units(awards.sum(award => award.price.units)),
     awards,
   }
+}
+
+// The job's days that count, up to and including `today`.
+fn counted_days(history: History, job: Job, today: Date) -> List<Int> {
+  var days = List<Int>()
+  for day in job.from.day_number()..=min(job.to else today, today).day_number() {
+    date = date_of(day)
+    is_withdrawn = history.withdrawn.any(each => each.kind == job.kind and each.from <= date)
+    is_listed = history.qualifying.has(job.kind) and not is_withdrawn
+    is_away = history.leave.any(away => away.from <= date <= away.to)
+    if (is_listed or has_come(job.accepted, today)) and not is_away { days.push(day) }
+  }
+
+  days
+}
+
+// Goes job by job, as the trust does by hand. Each earns its workload times its days that count,
+// less whatever takes one of those days over full time.
+pub fn earnings(history: History, today: Date) -> Earnings {
+  var workloads = Map<Int, Int>(), jobs = List<JobCredit>()
+  for job in history.jobs {
+    days = counted_days(history, job, today)
+    var excess = 0
+    for day in days {
+      edit workload = workloads.get_or_insert(day, 0)
+      workload += job.percent
+      if workload > 100 {
+        excess += workload - 100
+        workload = 100
+      }
+    }
+
+    credit = Days.units(job.percent * days.size - excess)
+    jobs.push(JobCredit {
+      school: job.school,
+      from: job.from,
+      to: job.to,
+      percent: job.percent,
+      credit,
+    })
+  }
+
+  Earnings { credit: jobs.sum(job => job.credit), jobs }
 }

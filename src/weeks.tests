@@ -1,6 +1,7 @@
 // Compares `assess` with the model, on records that are crowded into a few weeks.
 import time { Date }
 import ./awards { Award, Money, Payment, Repayment, Variation }
+import ./earnings { earnings_to }
 import ./fixtures { date }
 import ./history { History, Job, Leave, Percent, SchoolKind, Withdrawal }
 import ./model
@@ -105,6 +106,11 @@ test "the whole statement matches the model's" (world: World) {
   today = on(world.today)
   graduate = world.graduate()
   expect assess(graduate, today) == model.statement(graduate, today, on(0).through(today))
+}
+
+test "each job's credit matches the model's" (world: World) {
+  history = world.graduate().history
+  expect earnings_to(history, on(world.today)) == model.earnings(history, on(world.today))
 }
 
 test "teaching as recorded ends an award on the date that was forecast" (world: World) {

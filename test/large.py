@@ -6,10 +6,10 @@ import subprocess
 from datetime import date, timedelta
 
 
-def assess(awards, jobs, leave, on, withdrawn=()):
+def assess(awards, jobs, leave, on, withdrawn=(), options=()):
     history = {"qualifying": ["wharekura"], "withdrawn": withdrawn, "jobs": jobs, "leave": leave}
     record = json.dumps({"awards": awards, "history": history}, default=str)
-    command = [os.environ["PROGRAM"], "--on", str(on), "--json"]
+    command = [os.environ["PROGRAM"], "--on", str(on), "--json", *options]
     done = subprocess.run(command, input=record, text=True, stdout=subprocess.PIPE, check=True)
     return json.loads(done.stdout)
 
@@ -76,6 +76,22 @@ def test_weekly_repayments():
     assert statement["price"] == 13 * 478, statement
 
 
+def test_credit_of_many_jobs():
+    # Each of 15,000 jobs at 60% is for two days, and shares its first with the job before it.
+    days = [date(1990, 1, 1) + timedelta(n) for n in range(15_001)]
+    jobs = [job(first, last, 60) for first, last in zip(days, days[1:])]
+    statement = assess([award(365, days[0], days[-1])], jobs, [], days[-1], options=["--jobs"])
+    assert [each["credit"] for each in statement["jobs"]] == [1.2] + [1] * 14_999
+    assert statement["credit"] == 15_000.2, statement["credit"]
+
+
+def test_credit_of_whole_calendar():
+    jobs = [job("0000-01-01", None, 60)] * 3
+    statement = assess([], jobs, [], "9999-12-31", options=["--jobs"])
+    assert [each["credit"] for each in statement["jobs"]] == [2_191_455, 1_460_970, 0], statement
+    assert statement["credit"] == 3_652_425, statement
+
+
 def test_whole_calendar():
     first, last = "0000-01-01", "9999-12-31"
     statement = assess([award(3_652_425, first, last)], [job(first, None, 100)], [], last)
@@ -87,4 +103,6 @@ test_many_late_decisions()
 test_many_new_awards()
 test_withdrawal_ends_the_forecast()
 test_weekly_repayments()
+test_credit_of_many_jobs()
+test_credit_of_whole_calendar()
 test_whole_calendar()
