@@ -51,5 +51,10 @@ pub fn assess(graduate: Graduate, today: Date) -> Statement fails Problem {
 // Says what each of the graduate's jobs has earned by the end of `today`, whether or not an award
 // could use it. Jobs that add up to more than full time share each day in their listed order.
 pub fn credit_earned(graduate: Graduate, today: Date) -> Earnings {
+  // It answers just as `earnings_to` does, whose claims say what the answer is.
+  claim never panics
+  claim terminates
+  claim result == earnings_to(graduate.history, today)
+
   earnings_to(graduate.history, today)
 }

@@ -80,16 +80,21 @@ internal spec fn History.counts_on(self, job: Job, date: Date, today: Date) -> B
       and every each in @withdrawn { each.kind != job.kind or date < each.from })
 }
 
+// A job's workload only counts on the days that it's held and qualifies.
+internal spec fn History.counted_workload(self, job: Job, date: Date, today: Date) -> Int {
+  is_held = job.from <= date and (job.to is none or (job.to is some(last) and date <= last))
+  if is_held and @counts_on(job, date, today) { job.percent } else { 0 }
+}
+
 // The workloads of the qualifying jobs that are held on `date`, added up.
 internal spec fn History.workload_on(self, date: Date, today: Date) -> Int {
-  @jobs.sum(job => {
-    is_held = job.from <= date and (job.to is none or (job.to is some(last) and date <= last))
-    if is_held and @counts_on(job, date, today) { job.percent } else { 0 }
-  })
+  @jobs.sum(job => @counted_workload(job, date, today))
 }
 
 // Returns the job's workload if it's held on `date` and qualifies, and otherwise 0.
 internal fn History.workload_of(self, job: Job, date: Date, today: Date) -> Int {
+  claim result == @counted_workload(job, date, today)
+
   if job.covers(date) and @qualifies(job, date, today) { job.percent } else { 0 }
 }
 

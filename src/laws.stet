@@ -21,6 +21,7 @@ import ./decisions {
   divides, has_days_of, has_repayments_of, has_terms, is_decision_day, is_in_time, is_quiet,
   periods_to, service_on, terms_change_only_by_decisions,
 }
+import ./earnings { days_earn_a_day_at_most, earned_by, earned_by_job, earnings_to }
 import ./forecast {
   finishes_on, is_covered_by, outlook, outlook_is_nested, covered_stays_covered, stays_open_longer,
 }
@@ -62,15 +63,6 @@ pub proof fn a_day_counts_once(
   day_is_shared_out(before, periods, day, earned)
 }
 
-// All the credit that was earned on the days up to `last`.
-pub spec fn earned_by(history: History, last: Int, today: Date) -> Int {
-  require last <= calendar_end
-  decreases max(last - calendar_start + 1, 0)
-
-  if last < calendar_start { return 0 }
-  earned_by(history, last - 1, today) + history.credit_on(Date.from_day_number(last), today)
-}
-
 pub proof fn no_more_is_served_than_was_earned(graduate: Graduate, today: Date) {
   claim if assess(graduate, today) returns statement {
     statement.awards.sum(award => award.served.units)
@@ -83,6 +75,68 @@ pub proof fn no_more_is_served_than_was_earned(graduate: Graduate, today: Date) 
     days_add_up(periods, awards.size, graduate.history, today.day_number(), today)
     served_adds_up(statement.awards, served_on(graduate, periods, today))
   }
+}
+
+// The awards never show more days served than the jobs show earned.
+pub proof fn no_more_is_served_than_the_jobs_show(graduate: Graduate, today: Date) {
+  claim if assess(graduate, today) returns statement {
+    statement.awards.sum(award => award.served.units)
+      <= earnings_to(graduate.history, today).jobs.sum(job => job.credit.units)
+  }
+
+  no_more_is_served_than_was_earned(graduate, today)
+}
+
+// However many jobs are held together, they never show more than a day for each day since `first`.
+pub proof fn the_jobs_show_no_more_days_than_have_passed(
+  history: History,
+  first: Date,
+  today: Date,
+) {
+  require first <= today, every job in history.jobs { first <= job.from }
+
+  claim earnings_to(history, today).jobs.sum(job => job.credit.units)
+    <= (today.day_number() - first.day_number() + 1) * 100
+
+  days_earn_a_day_at_most(history, first.day_number(), today.day_number(), today)
+}
+
+// How many of the job's days count, up to and including `last`.
+pub spec fn days_counted(history: History, job: Job, last: Int, today: Date) -> Int {
+  require last <= calendar_end
+  decreases max(last - calendar_start + 1, 0)
+
+  if last < calendar_start { return 0 }
+  date = Date.from_day_number(last)
+  counts = job.from <= date <= (job.to else date)
+    and history.counts_on(job, date, today)
+    and not history.leave.any(away => away.from <= date <= away.to)
+  days_counted(history, job, last - 1, today) + if counts { 1 } else { 0 }
+}
+
+// Says that the qualifying jobs never add up to more than full time while `job` is held, up to
+// `today`.
+pub spec fn is_within_full_time(history: History, job: Job, today: Date) -> Bool {
+  every date: Date {
+    if job.from <= date <= (job.to else date) and date <= today {
+      history.workload_on(date, today) <= 100
+    }
+  }
+}
+
+// A job shows its workload times its days that count. It's only less if it shared a day that was
+// over full time.
+pub proof fn a_job_shows_its_workload_times_its_days(history: History, at: Int, today: Date) {
+  require 0 <= at < history.jobs.size
+
+  spec job = history.jobs[at]
+  spec by_hand = job.percent * days_counted(history, job, today.day_number(), today)
+  claim 0 <= earnings_to(history, today).jobs[at].credit.units <= by_hand
+  claim if is_within_full_time(history, job, today) {
+    earnings_to(history, today).jobs[at].credit.units == by_hand
+  }
+
+  shares_add_up_to_workload(history, at, today.day_number(), today)
 }
 
 // Where the award at `at` comes on a statement of `today`, once it has been made.

@@ -113,3 +113,22 @@ proof fn served_adds_up(awards: [Standing], served: [Int]) {
     every at in 0..awards.size { awards[at].served.units == served[at] }
   claim awards.sum(award => award.served.units) == served.sum()
 }
+
+proof fn shares_add_up_to_workload(history: History, at: Int, last: Int, today: Date) {
+  require 0 <= at < history.jobs.size, last <= today.day_number()
+  decreases max(last - calendar_start + 1, 0)
+
+  spec job = history.jobs[at]
+  spec by_hand = job.percent * days_counted(history, job, last, today)
+  claim 0 <= earned_by_job(history, at, last, today) <= by_hand
+  claim if is_within_full_time(history, job, today) {
+    earned_by_job(history, at, last, today) == by_hand
+  }
+
+  if last >= calendar_start {
+    shares_add_up_to_workload(history, at, last - 1, today)
+    date = Date.from_day_number(last)
+    prove history.jobs[..at + 1].sum(each => history.counted_workload(each, date, today))
+      <= history.workload_on(date, today)
+  }
+}
