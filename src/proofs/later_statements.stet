@@ -10,10 +10,6 @@ proof fn past_work_still_counts(
 ) {
   require earlier <= later, has_same_past(new, was, earlier)
   claim date > earlier or was.workload_on(date, earlier) <= new.workload_on(date, later)
-
-  prove every job in was.jobs {
-    if date <= earlier and was.counts_on(job, date, earlier) { new.counts_on(job, date, later) }
-  }
 }
 
 proof fn later_payment_leaves_the_days(
