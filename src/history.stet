@@ -91,8 +91,9 @@ internal spec fn History.workload_on(self, date: Date, today: Date) -> Int {
   @jobs.sum(job => @counted_workload(job, date, today))
 }
 
-// Returns the job's workload if it's held on `date` and qualifies, and otherwise 0.
-internal fn History.workload_of(self, job: Job, date: Date, today: Date) -> Int {
+// Returns the job's workload if it's held on `date` and qualifies, and otherwise 0. It's inline
+// since it runs for every job on every day.
+internal inline fn History.workload_of(self, job: Job, date: Date, today: Date) -> Int {
   claim result == @counted_workload(job, date, today)
 
   if job.covers(date) and @qualifies(job, date, today) { job.percent } else { 0 }
