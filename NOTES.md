@@ -22,7 +22,6 @@
 Rules 7 to 11 are about what comes later. README.md says which edits correct the record instead.
 
 ## Other rules
-- A job's credit is its workload times its days that count, up to and including the statement's date, whether or not an award could use it. Bought days aren't in it. The one exception is in the open question.
 - A completed award finishes on the first day by which teaching and repayments cover it at the statement's terms, even if it was served in full later. Say that $500 of $1,000 is repaid on day 10 of 100, 50 days are taught, and the service is then cut to 50. It finishes on day 25.
 - Teaching in place of approved leave also gives up the leave, so it isn't only "more service", and can raise a price. Say that 10 days are owed within 10 days, for $1,000. Someone who takes those days as approved leave and then teaches full time owes nothing, and someone who teaches them at half time and then goes full time owes $500. With two awards, even full-time teaching can do it.
 - A decision applies from the start of its own day, so it can change a statement that was issued earlier that day. If one award is completed on the day that an earlier one is extended or agreed, the earlier one takes that day.

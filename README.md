@@ -16,7 +16,7 @@ Build it with `stet build`, which writes tmp/main. Then:
     Finishing date: 2029-12-13, if the trust extends the time allowed
     Price of settling now: $15,567.12
 
-`--on` defaults to today, `--json` prints JSON, and with no file it reads standard input. It exits with 1 for a mistake in the record, 2 for a wrong option or a file or time zone that can't be read, and 3 if output was lost.
+`--on` defaults to today, `--jobs` adds [each job's credit](#each-jobs-credit), `--json` prints JSON, and with no file it reads standard input. It exits with 1 for a mistake in the record, 2 for a wrong option or a file or time zone that can't be read, and 3 if output was lost.
 
 ## The library
 `promise.assess` takes a `Graduate` and a date, and returns a `Statement`. It reads no file and no clock. In your own project, run `stet add DIR trust/promise`, where DIR is this folder. Then:
@@ -28,7 +28,7 @@ Build it with `stet build`, which writes tmp/main. Then:
       promise.assess(Graduate.from_json(record), today).price
     }
 
-[promise.stet](promise.stet) lists all that a caller can use. An `Award` has a list of `Repayment`s, and each `Standing` in the statement has `repaid` and `bought`.
+[promise.stet](promise.stet) lists all that a caller can use. An `Award` has a list of `Repayment`s, and each `Standing` in the statement has `repaid` and `bought`. `promise.credit_earned` takes the same arguments as `assess`, and returns the figures of `--jobs` as `Earnings`, which has a `JobCredit` for each job and their total.
 
 ## A graduate's record
 [examples/hana.json](examples/hana.json) is a whole one. It has `awards`, in the order that they're served, and a `history` with `qualifying`, [`withdrawn`], [`jobs`] and [`leave`]. Fields in brackets are optional, and unknown ones are refused.
@@ -50,6 +50,26 @@ Build it with `stet build`, which writes tmp/main. Then:
 - Teaching at a withdrawn kind counts before `from`, and earns nothing from that day on, even in the middle of a job. The forecast allows for a `from` that's still to come. A job that the trust has accepted still counts in full.
 - Leave earns nothing, and only approved leave moves a deadline. Teaching counts for an award from `starts` to its revised deadline.
 - The price is the award's amount times the share of its service that's unserved, rounded down to the cent, less what has been repaid.
+
+## Each job's credit
+To see where "Served" comes from, add `--jobs`. The statement is the same, and is followed by every job in the record's order:
+
+    $ tmp/main examples/hana.json --on 2027-01-09 --jobs
+    …
+    Price of settling now: $15,567.12
+
+    School            From        To          Workload  Credit
+    Harbour College   2024-01-29  2025-01-27      100%  365.00
+    Te Kura o Awanui  2025-01-28  2026-06-30      100%  338.00
+    Te Kura o Awanui  2026-07-01  -                60%  115.80
+
+    Credit earned: 818.80
+
+With `--json` too, the statement ends with `jobs` and their total, `credit`. Each job has `school`, `from`, `to` (null if it has no last day), `percent` and `credit`.
+
+- A job's credit is its workload times its days that count, up to and including the statement's date. Leave, kinds of school, withdrawals and acceptances decide which days count.
+- A day never earns more than one day. If the jobs that count on a day add up to more than full time, they share it in the record's order, so ten days in two jobs at 60% show 6.00 and 4.00.
+- Credit shows whether or not an award could use it, so the total can be more than was served. Bought days aren't in it.
 
 ## Repaying in parts
 List an award's `repayments` in any order. Give Hana's first award
@@ -82,7 +102,7 @@ In JSON, every award has those last two figures as `repaid` and `bought`.
 - A cut in service passes on the teaching beyond the new total, as if the award had never needed more. A later rise doesn't take it back. No repayment or repricing takes back teaching that an award was given.
 
 ## The statement
-An award is `completed`, `paid_off`, `on_track`, `behind` (the recorded jobs won't finish it in time) or `overdue` (its deadline has passed). One that's served in full is `completed`, even if it has a payment and a later decision filled it in. Otherwise it's `paid_off` once teaching and repayments together cover it, even after its deadline, or once it has a `paid_off`, which closes it to later teaching. It finishes on the first day by which they cover it at the statement's terms, or on its `paid_off` date if that's earlier. If an award is behind or overdue, its finishing date supposes that each award with service remaining is extended on the day after the statement, and so does the overall one. There's no date if the recorded jobs never finish it. `overpaid` shows when more was paid than the price, as happens if an earlier job is accepted afterward.
+An award is `completed`, `paid_off`, `on_track`, `behind` (the recorded jobs won't finish it in time) or `overdue` (its deadline has passed). One that's served in full is `completed`, even if it has a payment and a later decision filled it in. Otherwise it's `paid_off` once teaching and repayments together cover it, even after its deadline, or once it has a `paid_off`, which closes it to later teaching. It finishes on the first day by which they cover it at the statement's terms, or on its `paid_off` date if that's earlier. So does a completed award, even if it was served in full later. If an award is behind or overdue, its finishing date supposes that each award with service remaining is extended on the day after the statement, and so does the overall one. There's no date if the recorded jobs never finish it. `overpaid` shows when more was paid than the price, as happens if an earlier job is accepted afterward.
 
 [NOTES.md](NOTES.md) has the rest of the rules.
 
@@ -92,7 +112,7 @@ To leave what was completed as it is, date each change after the last statement:
 An undated or backdated edit corrects the record, and so can still reopen an award. That includes adding an award with no `agreed`, taking a kind out of `qualifying`, correcting a job, recording past leave, and a decision or withdrawal that's dated on or before the statement. A `paid_off` that's dated before an award was served in full closes it to the teaching that completed it. A repayment that's recorded late, and dated before the statement, can likewise pass teaching since its date to the next award, and turn "completed" into "paid off".
 
 ## What's proved
-The proofs cover `assess`, from the `Graduate` that it's given to the `Statement` that it returns. The claims are beside the code and in src/laws.stet, and their lemmas are in src/proofs.
+The proofs cover `assess`, from the `Graduate` that it's given to the `Statement` that it returns, and `credit_earned` in the same way. The claims are beside the code and in src/laws.stet, and their lemmas are in src/proofs.
 - A statement lists just the awards that have been made by its date, in their order, and all that follows is about those.
 - `assess` always ends and never panics, short of running out of memory. It refuses a record if a deadline would pass the year 9999. Otherwise it returns a statement, at least while the awards' amounts add up to no more than $92 quadrillion.
 - An award's amount is that of the latest variation so far to name one, and of one date the last listed, or else what was signed for. Its service is set in the same way.
@@ -110,14 +130,21 @@ The proofs cover `assess`, from the `Graduate` that it's given to the `Statement
 
 Those last two hold for one record on two dates, whatever decisions it has. They also hold if the later record adds awards and withdrawals that are dated after the earlier statement, and repayments and payoffs that are dated on or after it. So no such repayment takes away teaching, or reopens a completed award. They don't cover any other edit.
 
+Of each job's credit:
+- `credit_earned` always ends and never panics, short of running out of memory. It lists every job in order, with its school, dates and workload as they're recorded, and its total is the sum of their credit.
+- A job's credit is its workload times its days that count, unless it was held on a day when the qualifying jobs added up to more than full time. On such a day it gets its workload only up to what the jobs listed before it leave.
+- The total is just what the days so far have earned, so it's never more than the days since the first job began.
+- The awards together never show more days served than the jobs show earned.
+
 ## What's checked at run time
 Ranges, the order of dates and the kinds in `withdrawn` are checked as a record is read or built. So are the numbers of awards and of variations, whose limits are in the billions, and the sum of an award's payments, whose limit is $92 quadrillion. Those only keep sums from overflowing.
 
 ## What's only tested
-- That the claims say what the rules mean. Whole statements are compared with an independent model (src/model.tests), on records that are crowded into a few weeks (src/weeks.tests) and on careers of several years (src/careers.tests).
+- That the claims say what the rules mean. Whole statements, and each job's credit, are compared with an independent model (src/model.tests), on records that are crowded into a few weeks (src/weeks.tests) and on careers of several years (src/careers.tests).
 - That really agreeing a supposed extension gives the dates that were supposed, that paying a quoted price leaves nothing overpaid, and that a whole statement is the same without the awards and decisions that are dated after it.
 - That a `paid_off` that's backdated to any day since an award was served changes nothing but the overpayment.
 - That an award that repayments have paid off stays so on later statements, or is completed, unless a variation raises its amount or service.
 - Reading a record, printing a statement, and the command, including that they don't panic.
+- That `--jobs` changes nothing else that's printed, as text or as JSON.
 - That another project can add the library and call it.
-- Speed. The work grows with the number of days, past and forecast, times the number of entries, where each date with a decision counts once for every award. 15,000 jobs, 20 awards and 1,500 decisions over 41 years take a second or two. With that many jobs, a forecast of 2,000 years at 1% takes about 20 seconds, and 500 awards that were each agreed on a late date of their own take about 6. Ten years of weekly repayments take about 0.01 s. With 20 such awards and 100 decisions they take about 0.2 s, and with 1,500 decisions over 41 years about 10 seconds.
+- Speed. The work grows with the number of days, past and forecast, times the number of entries, where each date with a decision counts once for every award. 15,000 jobs, 20 awards and 1,500 decisions over 41 years take a second or two. With that many jobs, a forecast of 2,000 years at 1% takes about 20 seconds, and 500 awards that were each agreed on a late date of their own take about 6. Ten years of weekly repayments take about 0.01 s. With 20 such awards and 100 decisions they take about 0.2 s, and with 1,500 decisions over 41 years about 10 seconds. `--jobs` goes through the days once more, from the first job's start. For 15,000 jobs over 41 years that adds about a second, or 20 seconds if one of them began 2,000 years ago.
