@@ -147,4 +147,4 @@ Ranges, the order of dates and the kinds in `withdrawn` are checked as a record 
 - Reading a record, printing a statement, and the command, including that they don't panic.
 - That `--jobs` changes nothing else that's printed, as text or as JSON.
 - That another project can add the library and call it.
-- Speed. The work grows with the number of days, past and forecast, times the number of entries, where each date with a decision counts once for every award. 15,000 jobs, 20 awards and 1,500 decisions over 41 years take a second or two. With that many jobs, a forecast of 2,000 years at 1% takes about 20 seconds, and 500 awards that were each agreed on a late date of their own take about 6. Ten years of weekly repayments take about 0.01 s. With 20 such awards and 100 decisions they take about 0.2 s, and with 1,500 decisions over 41 years about 10 seconds. `--jobs` goes through the days once more, from the first job's start. For 15,000 jobs over 41 years that adds about a second, or 20 seconds if one of them began 2,000 years ago.
+- Speed. The work grows with the number of days, past and forecast, times the number of entries, where each date with a decision counts once for every award. 15,000 jobs, 20 awards and 1,500 decisions over 41 years take a second or two. With that many jobs, a forecast of 2,000 years at 1% takes about 20 seconds, and 500 awards that were each agreed on a late date of their own take about 6. Ten years of weekly repayments take about 0.01 s. With 20 such awards and 100 decisions they take about 0.2 s, and with 1,500 decisions over 41 years about 10 seconds. `--jobs` goes through the days once more, from the first job's start. For 15,000 jobs over 41 years that adds about a second, or 20 to 40 seconds if one of them began 2,000 years ago.
