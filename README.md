@@ -112,28 +112,43 @@ To leave what was completed as it is, date each change after the last statement:
 An undated or backdated edit corrects the record, and so can still reopen an award. That includes adding an award with no `agreed`, taking a kind out of `qualifying`, correcting a job, recording past leave, and a decision or withdrawal that's dated on or before the statement. A `paid_off` that's dated before an award was served in full closes it to the teaching that completed it. A repayment that's recorded late, and dated before the statement, can likewise pass teaching since its date to the next award, and turn "completed" into "paid off".
 
 ## What's proved
-The proofs cover `assess`, from the `Graduate` that it's given to the `Statement` that it returns, and `credit_earned` in the same way. The claims are beside the code and in src/laws.stet, and their lemmas are in src/proofs.
-- A statement lists just the awards that have been made by its date, in their order, and all that follows is about those.
-- `assess` always ends and never panics, short of running out of memory. It refuses a record if a deadline would pass the year 9999. Otherwise it returns a statement, at least while the awards' amounts add up to no more than $92 quadrillion.
-- An award's amount is that of the latest variation so far to name one, and of one date the last listed, or else what was signed for. Its service is set in the same way.
-- A day earns its qualifying workload, up to one day, and adds no more than that across all the awards. A job that hasn't been accepted earns nothing from the day that its kind is withdrawn. A day is shared as "How a day is shared" says, and none is lost while an open award needs it.
-- Approved leave earns nothing. A deadline gives exactly the time that was signed for and added since, not counting approved leave.
-- A price is the unserved share of the amount, rounded down, less the repayments so far and never below $0. The totals are the sums of the awards' figures. An overpayment is what was paid beyond the price of the service that wasn't taught, and all that was repaid after a `paid_off`.
-- The days bought are the most whose rounded-down price the repayments cover, up to those unserved, and none if nothing was repaid. Repayments after a `paid_off` buy none. They come off the days remaining.
-- On an award without a `paid_off`, every cent repaid is off its price or overpaid. A repayment on the day of a statement takes its whole amount off the price that was quoted, and repaying that price leaves nothing owing on that day.
-- An award is completed just when it's served in full, and otherwise paid off just when it has a `paid_off` or its repayments buy all the rest. Either way it has no service remaining, and costs nothing. Any other is overdue once its deadline has passed. Until then it's on track if its finishing date is by its deadline, and otherwise behind.
-- An award's finishing date is the first day by which the recorded jobs and the repayments so far cover it, or that of its `paid_off` if that's earlier. An extension is only supposed if today's terms never get it there, and only for awards with service remaining. The overall date is the first by which every award that's completed or paid off has reached its own date, and every other is covered with the deadlines extended.
-- If the trust decides nothing more, makes no new award and records no payment or repayment, an award that's on track is completed or paid off on its finishing date, and not before. With nothing repaid, it's completed. One that's behind or overdue is never either.
-- With the same awards, repayments and approved leave, more qualifying work never raises any award's price, or the total. That includes adding a job, accepting a past one, and teaching in place of leave that hasn't been approved. Teaching in place of approved leave can raise a price, as NOTES.md explains.
-- Of two statements, the later never shows less served on an award, unless its own service was cut in between. Then it keeps at least the lowest total that it was cut to, or what it had if that's less.
-- An award that's completed is completed on every later statement, unless a variation raises its own service.
+The proofs cover `assess` and `credit_earned`, from the `Graduate` that they're given to the figures that they return. Reading a record and printing a statement are only tested. The claims are beside the code and in src/laws.stet, and their lemmas are in src/proofs.
 
-Those last two hold for one record on two dates, whatever decisions it has. They also hold if the later record adds awards and withdrawals that are dated after the earlier statement, and repayments and payoffs that are dated on or after it. So no such repayment takes away teaching, or reopens a completed award. They don't cover any other edit.
+Getting an answer:
+- Both always end and never panic, short of running out of memory.
+- `assess` refuses a record if a deadline would pass the year 9999. Otherwise it returns a statement, at least while the awards add up to no more than $92 quadrillion.
+- A statement lists just the awards that have been made by its date, in their order. All that follows is about those.
 
-Of each job's credit:
-- `credit_earned` always ends and never panics, short of running out of memory. It lists every job in order, with its school, dates and workload as they're recorded, and its total is the sum of their credit.
-- A job's credit is its workload times its days that count, unless it was held on a day when the qualifying jobs added up to more than full time. On such a day it gets its workload only up to what the jobs listed before it leave.
-- The total is just what the days so far have earned, so it's never more than the days since the first job began.
+Terms and teaching:
+- An award's amount and service are as signed, until a variation changes them. The latest variation so far wins, and of two on one date, the last listed.
+- A deadline gives exactly the time that was signed for and added since, not counting approved leave.
+- A day earns its qualifying workload, up to one day. Leave earns nothing, whether or not it's approved. A job that hasn't been accepted earns nothing from the day that its kind is withdrawn.
+- A day is shared as "How a day is shared" says. The awards together get no more than it earned, and none of it is lost while an open award needs it.
+
+Money:
+- A price is the unserved share of the amount, rounded down, less the repayments so far, and never below $0. The total price and days remaining are the sums of the awards' own.
+- An overpayment is what was paid beyond that unserved share, plus all that was repaid after a `paid_off`.
+- Repayments buy the most days whose rounded-down price they cover, up to those unserved, and these come off the days remaining. Repayments after a `paid_off` buy none.
+- On an award without a `paid_off`, every cent repaid comes off its price or shows as overpaid. Repaying its quoted price on the day of the quote leaves nothing owing on it that day.
+- Extra qualifying teaching never raises any award's price, or the total, if the awards, repayments and approved leave stay the same. That includes adding a job, accepting a past one, and teaching in place of leave that hasn't been approved. Teaching in place of approved leave can raise a price, as NOTES.md explains.
+
+Status and dates:
+- An award is completed just when it's served in full. Otherwise it's paid off just when it has a `paid_off`, or its repayments buy all the rest. Either way it has no service remaining, and costs nothing.
+- Any other award is overdue once its deadline has passed. Until then it's on track if it finishes by its deadline, and otherwise behind.
+- An award finishes on the first day by which the recorded jobs and the repayments so far cover it, or on the day of its `paid_off` if that's earlier. Only if today's terms never get it there does its date suppose that the awards with service remaining are extended.
+- The overall date is the first by which every award has ended, supposing that those with service remaining are extended.
+- The forecast comes true if the jobs and leave go just as they're recorded, and there's no further decision, award or payment. An award that's on track then ends on its finishing date and not before, as completed if nothing was repaid. One that's behind or overdue stays unfinished.
+
+From one statement to a later one:
+- An award never shows less served, unless its own service was cut in between. Then it keeps what it had, up to the lowest total that it was cut to.
+- A completed award stays completed, unless a variation raises its own service.
+
+Those two are proved for one record on two dates, whatever decisions it has. They're also proved if the record has since gained awards or withdrawals that are dated after the first statement, or repayments or a `paid_off` that are dated on or after it. They aren't proved for any other edit. For adding a variation, approval or acceptance that's dated after the first statement, it's only tested that it leaves that statement as it was, and the proof takes over from there. Edits to the jobs and leave themselves aren't covered, and "Changing a record" says which edits can reopen an award.
+
+Each job's credit:
+- Every job is listed in order, with its school, dates and workload as they're recorded.
+- A job's credit is its workload times its days that count. The exception is a day when the qualifying jobs add up to more than full time, when it gets no more than the jobs listed before it leave.
+- The total is the sum of the jobs' credit, and is just what the days so far have earned. So it's never more than the days since the first job began.
 - The awards together never show more days served than the jobs show earned.
 
 ## What's checked at run time
