@@ -108,3 +108,20 @@ test "an award that's still to be agreed can't get a statement refused, or add t
   expect assess(graduate, date("2024-12-31")).awards.is_empty()
   expect assess(graduate, date("2025-01-01")) fails Problem.deadline_too_late("Rumaki")
 }
+
+test "an award whose date may be mistyped is named at the end of the statement" {
+  signed = award("Rumaki", 1_000, 100, "2025-01-01", "2025-12-31")
+  awards = [Award { ..signed, name: "Tohu", agreed: date("2052-01-01") }, signed]
+  expect report.text(statement("2025-06-01", awards, "2025-01-01", "2025-04-10")) == """
+    As of 2025-06-01
+
+    Award   Status     Served  Remaining  Deadline    Finishes    Price
+    Rumaki  completed  100.00       0.00  2025-12-31  2025-04-10  $0.00
+
+    Full-time days remaining: 0.00
+    Finishing date: 2025-04-10
+    Price of settling now: $0.00
+    Not included: Tohu, agreed on 2052-01-01
+
+    """
+}
