@@ -8,6 +8,8 @@ import ./src/earnings { earnings_to }
 import ./src/history
 import ./src/statements
 
+pub type LaterAward = statements.LaterAward
+
 // A graduate's record. `Graduate.from_json` reads one.
 pub type Graduate = statements.Graduate
 pub type Award = awards.Award

@@ -160,6 +160,25 @@ pub proof fn a_statement_lists_the_awards_that_are_made(graduate: Graduate, toda
   rows_line_up(graduate.awards, today, at)
 }
 
+// No award goes missing. Each is either in the table or named as not included, in its order.
+pub proof fn each_award_is_listed_or_named(graduate: Graduate, today: Date, at: Int) {
+  require 0 <= at < graduate.awards.size
+
+  spec award = graduate.awards[at]
+  spec listed_before = row(graduate.awards, at, today)
+  claim if assess(graduate, today) returns statement {
+    statement.awards.size + statement.not_included.size == graduate.awards.size
+      and if award.agreed is some(made) and today < made {
+        named = statement.not_included[at - listed_before]
+        named.name == award.name and named.agreed == made
+      } else {
+        statement.awards[listed_before].name == award.name
+      }
+  }
+
+  rows_line_up(graduate.awards, today, at)
+}
+
 // The two were signed and varied alike.
 pub spec fn has_same_contract(one: Award, other: Award) -> Bool {
   one.name == other.name

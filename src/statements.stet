@@ -46,12 +46,16 @@ pub data Standing {
   bought: Days = 0,   // The unserved days that they take the place of.
 }
 
+// An award that has no part in a statement, since it's agreed after the statement's date.
+pub data LaterAward { name: Text, agreed: Date }
+
 pub data Statement {
   as_of: Date,
   awards: List<Standing>,
   remaining: Days,
   finishes: Date?,  // When the last award ends, if any deadline that's in the way is extended.
   price: Money,     // What it costs to settle every award now.
+  not_included: List<LaterAward> = [],
 }
 
 Standing is Json { writes_null = true }

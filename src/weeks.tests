@@ -5,6 +5,7 @@ import ./earnings { earnings_to }
 import ./fixtures { date }
 import ./history { History, Job, Leave, Percent, SchoolKind, Withdrawal }
 import ./model
+import ./report
 import ./statements { Graduate, Standing, Statement, Status, assess }
 
 type Day = Int where 0 <= it <= 20
@@ -129,6 +130,14 @@ test "teaching as recorded ends an award on the date that was forecast" (world: 
 
 fn standing_of(award: Award, statement: Statement) -> Standing? {
   statement.awards.first_where(standing => standing.name == award.name)
+}
+
+test "each award is printed either in the table or as not included" (world: World) {
+  graduate = world.graduate()
+  printed = report.text(assess(graduate, on(world.today)))
+  for award in graduate.awards {
+    expect printed.count("\n{award.name}  ") + printed.count("\nNot included: {award.name}, ") == 1
+  }
 }
 
 test "no day's decisions take credit from an award, or reopen it unless they raise its service" (
