@@ -18,6 +18,7 @@
 12. On an award without a `paid_off`, every cent that I repay comes off its price or shows as overpaid, and repaying the quoted price leaves nothing owing.
 13. Asking for my jobs changes no other figure on my statement.
 14. My awards never show more days served than my jobs show earned.
+15. Each of my awards is either in my statement's table or named as not included.
 
 Rules 7 to 11 are about what comes later. README.md says which edits correct the record instead.
 

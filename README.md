@@ -28,7 +28,7 @@ Build it with `stet build`, which writes tmp/main. Then:
       promise.assess(Graduate.from_json(record), today).price
     }
 
-[promise.stet](promise.stet) lists all that a caller can use. An `Award` has a list of `Repayment`s, and each `Standing` in the statement has `repaid` and `bought`. `promise.credit_earned` takes the same arguments as `assess`, and returns the figures of `--jobs` as `Earnings`, which has a `JobCredit` for each job and their total.
+[promise.stet](promise.stet) lists all that a caller can use. An `Award` has a list of `Repayment`s, and each `Standing` in the statement has `repaid` and `bought`. The statement's `not_included` is a list of `LaterAward`s. `promise.credit_earned` takes the same arguments as `assess`, and returns the figures of `--jobs` as `Earnings`, which has a `JobCredit` for each job and their total.
 
 ## A graduate's record
 [examples/hana.json](examples/hana.json) is a whole one. It has `awards`, in the order that they're served, and a `history` with `qualifying`, [`withdrawn`], [`jobs`] and [`leave`]. Fields in brackets are optional, and unknown ones are refused.
@@ -45,7 +45,8 @@ Build it with `stet build`, which writes tmp/main. Then:
 | Leave | `from`, `to`, [`approved`, the date of the approval] |
 
 - Days are calendar days, including weekends and school holidays, and a range includes both of its ends. A day at 60% earns 0.60 of a day. For a change of school or hours, end one job and start another.
-- An award, variation, acceptance, approval, repayment or `paid_off` that's dated after the statement is left out, just as if it weren't in the record. The others reach back, as the next section says.
+- An award, variation, acceptance, approval, repayment or `paid_off` that's dated after the statement is left out of its figures, just as if it weren't in the record. The others reach back, as "How a day is shared" says.
+- In case its date is mistyped, each award that's left out is named at the end of the statement, in order: `Not included: Tohu, agreed on 2052-01-01`. In JSON, `not_included` follows the statement's `price`, and lists each one's `name` and `agreed`. Only awards get a line, so a variation, acceptance, approval, repayment or `paid_off` that's dated too late is left out without a word.
 - An award may be `agreed` before or after it starts, as in `"starts": "2022-01-01", "agreed": "2025-06-01"`, but not after one of its variations, its repayments or its `paid_off`. With no `agreed`, it has always been there.
 - Teaching at a withdrawn kind counts before `from`, and earns nothing from that day on, even in the middle of a job. The forecast allows for a `from` that's still to come. A job that the trust has accepted still counts in full.
 - Leave earns nothing, and only approved leave moves a deadline. Teaching counts for an award from `starts` to its revised deadline.
@@ -117,7 +118,7 @@ The proofs cover `assess` and `credit_earned`, from the `Graduate` that they're 
 Getting an answer:
 - Both always end and never panic, short of running out of memory.
 - `assess` refuses a record if a deadline would pass the year 9999. Otherwise it returns a statement, at least while the awards add up to no more than $92 quadrillion.
-- A statement lists just the awards that have been made by its date, in their order. All that follows is about those.
+- A statement lists just the awards that have been made by its date, in their order, and names each of the others as not included, with its date. All that follows is about those that it lists.
 
 Terms and teaching:
 - An award's amount and service are as signed, until a variation changes them. The latest variation so far wins, and of two on one date, the last listed.
@@ -156,7 +157,7 @@ Ranges, the order of dates and the kinds in `withdrawn` are checked as a record 
 
 ## What's only tested
 - That the claims say what the rules mean. Whole statements, and each job's credit, are compared with an independent model (src/model.tests), on records that are crowded into a few weeks (src/weeks.tests) and on careers of several years (src/careers.tests).
-- That really agreeing a supposed extension gives the dates that were supposed, that paying a quoted price leaves nothing overpaid, and that a whole statement is the same without the awards and decisions that are dated after it.
+- That really agreeing a supposed extension gives the dates that were supposed, that paying a quoted price leaves nothing overpaid, and that a whole statement, apart from `not_included`, is the same without the awards and decisions that are dated after it.
 - That a `paid_off` that's backdated to any day since an award was served changes nothing but the overpayment.
 - That an award that repayments have paid off stays so on later statements, or is completed, unless a variation raises its amount or service.
 - Reading a record, printing a statement, and the command, including that they don't panic.

@@ -8,8 +8,6 @@ import ./src/earnings { earnings_to }
 import ./src/history
 import ./src/statements
 
-pub type LaterAward = statements.LaterAward
-
 // A graduate's record. `Graduate.from_json` reads one.
 pub type Graduate = statements.Graduate
 pub type Award = awards.Award
@@ -28,6 +26,7 @@ pub type Percent = history.Percent
 // What `assess` says of it.
 pub type Statement = statements.Statement
 pub type Standing = statements.Standing
+pub type LaterAward = statements.LaterAward
 pub type Status = statements.Status
 pub type Days = statements.Days
 pub type Problem = statements.Problem

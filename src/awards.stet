@@ -52,6 +52,11 @@ pub spec fn made_by(awards: [Award], today: Date) -> [Award] {
   awards.filter(award => award.is_made(today))
 }
 
+// The awards that it only names.
+pub spec fn made_after(awards: [Award], today: Date) -> [Award] {
+  awards.filter(award => not award.is_made(today))
+}
+
 // A change to an award's terms. What it leaves out stays as it was.
 pub data Variation {
   agreed: Date,

@@ -234,9 +234,12 @@ fn known_on(graduate: Graduate, today: Date) -> Graduate {
   known
 }
 
-test "nothing that's decided after a statement's date changes it" (seed: u32) {
+test "nothing that's decided after a statement's date changes it, but for naming an award" (
+  seed: u32,
+) {
   (graduate, today) = draw_career(seed)
-  expect assess(graduate, today) == assess(known_on(graduate, today), today)
+  expect Statement { ..assess(graduate, today), not_included: [] }
+    == assess(known_on(graduate, today), today)
 }
 
 test "withdrawing every kind of school tomorrow leaves what was served, and adds no more" (

@@ -1,8 +1,9 @@
 // Uses the library as another project does, so only its public names can be seen here.
 import json
 import promise {
-  Award, DayCount, Days, Earnings, Graduate, History, Job, JobCredit, Leave, Money, Payment,
-  Percent, Problem, Repayment, SchoolKind, Standing, Statement, Status, Variation, Withdrawal,
+  Award, DayCount, Days, Earnings, Graduate, History, Job, JobCredit, LaterAward, Leave, Money,
+  Payment, Percent, Problem, Repayment, SchoolKind, Standing, Statement, Status, Variation,
+  Withdrawal,
 }
 import time { Date }
 
@@ -49,6 +50,14 @@ test "a caller can record repayments, and read what they bought" {
   expect award.repaid == Money(200) and award.bought == Days(4) and award.price == 800
 }
 
+test "a caller can read which awards a statement doesn't include" {
+  awards = [Award { ..tohu(), agreed: january(3) }]
+  graduate = Graduate { awards, history: History { qualifying: [] } }
+  expect promise.assess(graduate, january(2)).not_included
+    == [LaterAward { name: "Tohu", agreed: january(3) }]
+  expect promise.assess(graduate, january(3)).not_included.is_empty()
+}
+
 test "a caller can read what each job has earned, even with no award" {
   jobs = [Job { school: "Awanui", kind: :wharekura, from: january(1), percent: 50 }]
   graduate = Graduate { awards: [], history: History { qualifying: [:wharekura], jobs } }
@@ -65,6 +74,11 @@ test "a statement that was saved before there were repayments still reads" {
     """
   award = json.decode_strict<Standing>(saved)
   expect award.repaid == 0 and award.bought == 0
+}
+
+test "a statement that was saved before it named later awards still reads" {
+  saved = `{"as_of": "2025-01-01", "awards": [], "remaining": 0, "finishes": null, "price": 0}`
+  expect json.decode_strict<Statement>(saved).not_included.is_empty()
 }
 
 test "a caller can tell why a record was refused" {

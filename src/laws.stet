@@ -15,7 +15,7 @@ import ./accounts {
   is_repaid_within, only_repayments_change_what_is_due, has_awards, has_used, is_nested, need,
   no_more_is_served_than_is_required, nothing_is_served_late, only_needed_credit_is_used, wanted,
 }
-import ./awards { Award, bought_with, made_by }
+import ./awards { Award, bought_with, made_after, made_by }
 import ./deadlines { Absences, calendar_end, calendar_start, days_used, more_days_use_more }
 import ./decisions {
   divides, has_days_of, has_repayments_of, has_terms, is_decision_day, is_in_time, is_quiet,
@@ -177,6 +177,7 @@ pub proof fn each_award_is_listed_or_named(graduate: Graduate, today: Date, at: 
   }
 
   rows_line_up(graduate.awards, today, at)
+  later_awards_line_up(graduate.awards, today, at)
 }
 
 // The two were signed and varied alike.

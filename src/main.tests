@@ -90,6 +90,15 @@ test "repayments are printed, with no control characters from the award's name" 
   })
 }
 
+test "an award that's not included is named before the jobs, with no control characters"
+    with scenarios {
+  record = hana.replace(`"Rumaki"`, `"Rumaki\u001b\n", "agreed": "2027-01-10"`)
+  with_tool(() => {
+    expect run_command("--on 2027-01-09 --jobs", input: record).stdout
+      .contains("\nNot included: Rumaki\u{fffd}\u{fffd}, agreed on 2027-01-10\n\nSchool  ")
+  })
+}
+
 test "--json ends each award with what was repaid and bought, even if that's nothing"
     with scenarios {
   with_tool(() => {
@@ -263,7 +272,7 @@ test "with no jobs, the headings stand alone" with scenarios {
   })
 }
 
-test "--jobs with --json adds the jobs and their total after the price" with scenarios {
+test "--jobs with --json adds the jobs and their total after the statement" with scenarios {
   history = `
     "jobs": [
       {"school": "Hill School", "kind": "english_medium", "from": "2026-01-01", "to": "2026-01-31"},
@@ -291,6 +300,7 @@ test "--jobs with --json adds the jobs and their total after the price" with sce
       "remaining": 96.70,
       "finishes": "2026-12-01",
       "price": 967.00,
+      "not_included": [],
       "jobs": [
         \{
           "school": "Hill School",

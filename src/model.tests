@@ -4,7 +4,7 @@ import time { Date }
 import ./awards { Award, Money, Payment, Repayment, Variation }
 import ./earnings { Earnings, JobCredit }
 import ./history { History, Job }
-import ./statements { Days, Graduate, Standing, Statement, Status }
+import ./statements { Days, Graduate, LaterAward, Standing, Statement, Status }
 
 data Model { graduate: Graduate, today: Date }
 
@@ -243,7 +243,13 @@ fn Model.standing(self, signed: Award, progress: Progress, extended: Progress) -
 // `dates` are the dates to live through, in order. They have to include today, and the day before
 // each decision.
 pub fn statement(graduate: Graduate, today: Date, dates: [Date]) -> Statement {
-  Model(graduate, today).statement(dates)
+  var not_included = List<LaterAward>()
+  for award in graduate.awards {
+    agreed = award.agreed else continue
+    if agreed > today { not_included.push(LaterAward { name: award.name, agreed }) }
+  }
+
+  Statement { ..Model(graduate, today).statement(dates), not_included }
 }
 
 // The last day of teaching that each award gets, past or future.

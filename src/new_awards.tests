@@ -2,7 +2,7 @@
 import ./awards { Award, Variation }
 import ./fixtures { approved_leave, award, date, history_of, kura_job, printed_for }
 import ./report
-import ./statements { Graduate, Problem, Statement, assess }
+import ./statements { Graduate, LaterAward, Problem, Statement, assess }
 
 const record: Str = `
   {
@@ -39,7 +39,7 @@ test "a new award doesn't reopen one that an extension completed" {
     """
 }
 
-test "a statement that's dated before an award was agreed leaves it out" {
+test "a statement that's dated before an award was agreed only names it" {
   expect printed_for(record, "2025-05-31") == """
     As of 2025-05-31
 
@@ -49,6 +49,7 @@ test "a statement that's dated before an award was agreed leaves it out" {
     Full-time days remaining: 0.00
     Finishing date: 2024-12-30
     Price of settling now: $0.00
+    Not included: Rumaki, agreed on 2025-06-01
 
     """
 }
@@ -99,8 +100,11 @@ test "an award that's agreed by the day that it starts is served like one with n
 
 test "an award that's still to be agreed can't get a statement refused, or add to its price" {
   huge = Award { ..rumaki("9999-12-31"), amount: 92_233_720_368_547_758 }
-  expect statement("2023-01-01", [huge, tohu()]) == statement("2023-01-01", [tohu()])
-  expect statement("2023-01-01", [huge]) == statement("2023-01-01", [])
+  not_included = [LaterAward { name: "Rumaki", agreed: date("9999-12-31") }]
+  expect statement("2023-01-01", [huge, tohu()])
+    == Statement { ..statement("2023-01-01", [tohu()]), not_included }
+  expect statement("2023-01-01", [huge])
+    == Statement { ..statement("2023-01-01", []), not_included }
 
   history = history_of([], [approved_leave("2024-02-01", "2024-02-01")])
   endless = Award { ..rumaki("2025-01-01"), deadline: date("9999-12-31") }

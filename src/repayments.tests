@@ -315,7 +315,8 @@ test "an award that's a cent short is still overdue, and its JSON says what was 
       ],
       "remaining": 10.01,
       "finishes": null,
-      "price": 500.01
+      "price": 500.01,
+      "not_included": []
     }
     """
 }

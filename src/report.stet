@@ -18,13 +18,16 @@ pub fn text(statement: Statement) -> Text {
   ]
 
   for award in statement.awards.filter(each => each.repaid > 0) {
-    lines.push(
-      "Repaid on {name(award)}: {dollars(award.repaid)}, in place of {days(award.bought)} days"
-    )
+    name = printable(award.name)
+    lines.push("Repaid on {name}: {dollars(award.repaid)}, in place of {days(award.bought)} days")
   }
 
   for award in statement.awards.filter(each => each.overpaid > 0) {
-    lines.push("Overpaid on {name(award)}: {dollars(award.overpaid)}")
+    lines.push("Overpaid on {printable(award.name)}: {dollars(award.overpaid)}")
+  }
+
+  for award in statement.not_included {
+    lines.push("Not included: {printable(award.name)}, agreed on {award.agreed}")
   }
 
   lines.join("\n") + "\n"
@@ -59,7 +62,7 @@ fn finishing_date(statement: Statement) -> Text {
   if is_late { "{date}, if the trust extends the time allowed" } else { "{date}" }
 }
 
-fn name(award: Standing) -> Text { printf.replace_control_chars(award.name) }
+fn printable(name: Str) -> Text { printf.replace_control_chars(name) }
 
 fn status(status: Status) -> Text { status.name.replace("_", " ") }
 

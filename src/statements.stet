@@ -7,7 +7,7 @@ import ./accounts {
   Credit, Period, after_days, credit_to_date, has_awards, is_nested,
   no_more_is_served_than_is_required,
 }
-import ./awards { Award, Money, bought_with, calendar_days, made_by }
+import ./awards { Award, Money, bought_with, calendar_days, made_after, made_by }
 import ./deadlines { Absences, calendar_end }
 import ./decisions { periods_to }
 import ./forecast { finishes_on, finishing_days, is_covered_by, outlook, outlook_is_nested }
@@ -78,11 +78,26 @@ pub fn Graduate.from_json(source: [u8]) -> Graduate fails json.Error {
   json.decode_strict<Graduate>(source)
 }
 
-// Returns the awards that have been made by `today`. A statement knows of no others.
+// Returns the awards that have been made by `today`. A statement's figures are for those alone.
 internal fn Graduate.awards_on(self, today: Date) -> List<Award> {
   claim result == made_by(@awards, today)
 
   @awards.filter(award => award.is_made(today))
+}
+
+// Returns the rest of the awards, which a statement only names.
+fn Graduate.awards_after(self, today: Date) -> List<LaterAward> {
+  claim names_each(result, made_after(@awards, today))
+
+  @awards
+    .filter(award => not award.is_made(today))
+    .map(award => LaterAward { name: award.name, agreed: award.agreed else panic("it's dated") })
+}
+
+pub spec fn names_each(named: [LaterAward], awards: [Award]) -> Bool {
+  named.size == awards.size and every at, award in awards {
+    named[at].name == award.name and award.agreed == named[at].agreed
+  }
 }
 
 // Says where the graduate stands at the end of `today`. It goes through the whole history again, so
@@ -113,6 +128,10 @@ pub fn assess(graduate: Graduate, today: Date) -> Statement {
   claim if succeeds {
     result.price.units == result.awards.sum(award => award.price.units)
       and result.remaining.units == result.awards.sum(award => award.remaining.units)
+  }
+
+  claim if succeeds {
+    names_each(result.not_included, made_after(graduate.awards, today))
   }
 
   // An award that's completed or paid off owes nothing, and every other one has service left.
@@ -163,6 +182,7 @@ pub fn assess(graduate: Graduate, today: Date) -> Statement {
     finishes,
     price: total_price(standings),
     awards: standings,
+    not_included: graduate.awards_after(today),
   }
 }
 

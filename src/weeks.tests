@@ -170,7 +170,10 @@ test "an award that's added after a statement, anywhere in the list, takes nothi
   enlarged.awards.insert(at, SmallAward { ..added, agreed }.real("Rumaki"))
 
   before = assess(graduate, on(agreed - 1))
-  expect assess(enlarged, on(agreed - 1)) == before
+  var named = assess(enlarged, on(agreed - 1))
+  named.not_included.retain(award => award.name != "Rumaki")
+  expect named == before
+
   after = assess(enlarged, on(agreed))
   for award in graduate.awards {
     was = standing_of(award, before) else continue

@@ -11,6 +11,16 @@ proof fn rows_line_up(awards: [Award], today: Date, at: Int) {
   }
 }
 
+proof fn later_awards_line_up(awards: [Award], today: Date, at: Int) {
+  require 0 <= at < awards.size
+
+  spec later = made_after(awards, today)
+  claim made_by(awards, today).size + later.size == awards.size
+  claim if not awards[at].is_made(today) { later[at - row(awards, at, today)] == awards[at] }
+
+  prove made_after(awards[..at], today).size == at - row(awards, at, today)
+}
+
 proof fn made_awards_stay_made(awards: [Award], earlier: Date, later: Date) {
   require earlier <= later
   decreases awards.size
