@@ -405,6 +405,50 @@ test "a withdrawn kind that isn't in qualifying, or is withdrawn twice, is refus
   })
 }
 
+// A record with an award of $1,000 for 100 days in 2025.
+fn record_of_2025(terms: Str, history: Str) -> Text {
+  tohu_record(`"service_days": 100, ` + terms, history).replace("2026-", "2025-")
+}
+
+fn expect_twice(terms: Str, history: Str, message: Str) {
+  expect run_command("--on 2025-06-01", input: record_of_2025(terms, history))
+    == CommandResult { exit_code: 1, stderr: "promise: {message}\n" }
+}
+
+test "a repayment that's listed twice is refused, however its amount is written" with scenarios {
+  repayments = `
+    "repayments": [
+      {"on": "2025-03-01", "amount": 500}, {"on": "2025-04-01", "amount": 20},
+      {"on": "2025-03-01", "amount": 500.00}
+    ]
+    `
+  with_tool(() => {
+    expect_twice(repayments, `"jobs": []`, `"awards[0]": repayments has the same entry twice`)
+  })
+}
+
+test "a job that's listed twice is refused, even if only one gives its 100 percent" with scenarios {
+  jobs = `
+    "jobs": [
+      {"school": "Awanui", "kind": "kura_kaupapa", "from": "2025-01-01", "to": "2025-02-19"},
+      {"school": "Awanui", "kind": "kura_kaupapa", "from": "2025-03-01", "to": "2025-03-11"},
+      {"school": "Awanui", "kind": "kura_kaupapa", "from": "2025-01-01", "to": "2025-02-19",
+       "percent": 100}
+    ]
+    `
+  with_tool(() => {
+    expect_twice(`"variations": []`, jobs, `"history": jobs has the same entry twice`)
+  })
+}
+
+test "a variation that's listed twice is refused, even before its date" with scenarios {
+  extension = `{"agreed": "2025-07-01", "extra_days": 180}`
+  variations = "\"variations\": [{extension}, {extension}]"
+  with_tool(() => {
+    expect_twice(variations, `"jobs": []`, `"awards[0]": variations has the same entry twice`)
+  })
+}
+
 test "a variation or payment may be on the day that its award is agreed, and no sooner"
     with scenarios {
   (change, message) = each(
