@@ -28,7 +28,7 @@ Rules 7 to 11 are about what comes later. README.md says which edits correct the
 - A decision applies from the start of its own day, so it can change a statement that was issued earlier that day. If one award is completed on the day that an earlier one is extended or agreed, the earlier one takes that day.
 - A job that's accepted after a waiver or `paid_off` is shared as if it had always qualified, so it can go to the closed award and leave all of the next one owing.
 - A variation, repayment or `paid_off` that's dated before its award's `agreed` gets the record refused on any date, even one on which the award would be left out. So does a repayment of $0, and an award whose repayments and `paid_off` add up to more than the $92 quadrillion that an amount can hold.
-- A repayment can be dated before its award starts, so an award can finish before it starts. Repayments of one date are added together.
+- A repayment can be dated before its award starts, so an award can finish before it starts. Repayments of one date are added together, if their amounts differ.
 - Any repayment buys all of an award whose amount is $0.
 - A job that's accepted after a repayment gives the award its days from before the repayment, even though they've been paid for. They show as overpaid, and don't go to the next award.
 - An award that's completed and has a `paid_off` reads "paid off" if its service is then raised, and still owes nothing.

@@ -48,6 +48,7 @@ Build it with `stet build`, which writes tmp/main. Then:
 - An award, variation, acceptance, approval, repayment or `paid_off` that's dated after the statement is left out of its figures, just as if it weren't in the record. The others reach back, as "How a day is shared" says.
 - In case its date is mistyped, each award that's left out is named at the end of the statement, in order: `Not included: Tohu, agreed on 2052-01-01`. In JSON, `not_included` follows the statement's `price`, and lists each one's `name` and `agreed`. Only awards get a line, so a variation, acceptance, approval, repayment or `paid_off` that's dated too late is left out without a word.
 - An award may be `agreed` before or after it starts, as in `"starts": "2022-01-01", "agreed": "2025-06-01"`, but not after one of its variations, its repayments or its `paid_off`. With no `agreed`, it has always been there.
+- A record is refused, on any date, if a job, repayment or variation is the same in every field as another in its own list. Values are compared, so 500 is 500.00, and no `percent` is 100. Enter two real, equal payments of one day as their sum. That only catches exact copies: entries that differ at all, even by a letter in a school's name, both count. Repeated leave isn't refused, and counts once. Nor is a repeated award, which is owed twice.
 - Teaching at a withdrawn kind counts before `from`, and earns nothing from that day on, even in the middle of a job. The forecast allows for a `from` that's still to come. A job that the trust has accepted still counts in full.
 - Leave earns nothing, and only approved leave moves a deadline. Teaching counts for an award from `starts` to its revised deadline.
 - The price is the award's amount times the share of its service that's unserved, rounded down to the cent, less what has been repaid.
@@ -153,7 +154,7 @@ Each job's credit:
 - The awards together never show more days served than the jobs show earned.
 
 ## What's checked at run time
-Ranges, the order of dates and the kinds in `withdrawn` are checked as a record is read or built. So are the numbers of awards and of variations, whose limits are in the billions, and the sum of an award's payments, whose limit is $92 quadrillion. Those only keep sums from overflowing.
+Ranges, the order of dates, the kinds in `withdrawn`, and that no job, repayment or variation is there twice are checked as a record is read or built. Reading a bad one fails with a `json.Error`, and building one in code panics. The numbers of awards and of variations are checked too, with limits in the billions, and so is the sum of an award's payments, whose limit is $92 quadrillion. Those only keep sums from overflowing.
 
 ## What's only tested
 - That the claims say what the rules mean. Whole statements, and each job's credit, are compared with an independent model (src/model.tests), on records that are crowded into a few weeks (src/weeks.tests) and on careers of several years (src/careers.tests).

@@ -1,4 +1,5 @@
 import ./fixtures { approved_leave, date, history_of, kura_job }
+import ./history { Job }
 
 fn account(first: Str, last: Str, required: Credit) -> Account {
   Account { first_day: date(first).day_number(), last_day: date(last).day_number(), required }
@@ -33,10 +34,9 @@ test "an award's last day counts for it, and later days go to the next" {
 
 test "two full-time jobs don't serve two awards at once" {
   opening = [account("2025-01-01", "2025-12-31", 1000), account("2025-01-01", "2025-12-31", 1000)]
-  history = history_of(
-    [kura_job("2025-01-01", none), kura_job("2025-01-01", none)],
-    [approved_leave("2025-01-03", "2025-01-04")],
-  )
+  job = kura_job("2025-01-01", none)
+  history =
+    history_of([job, Job { ..job, school: "Totara" }], [approved_leave("2025-01-03", "2025-01-04")])
 
   expect owed_on("2025-01-10", opening, history) == [200, 1000]
 }

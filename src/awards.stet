@@ -1,7 +1,7 @@
 // An award's terms, and the price of the service that's left under them.
 import time { Date }
 import ./accounts { Credit }
-import ./history { full_day }
+import ./history { full_day, has_duplicates }
 
 pub type Money = Decimal(2) where it >= 0
 
@@ -32,7 +32,9 @@ pub data Award {
     "an award can't be paid off before it's agreed",
     repayments.all(repayment => is_made_by(agreed, repayment.on)),
     "an award can't have repayments before it's agreed",
-    can_be_added(repayments, paid_off), "an award's repayments are too large to add up"
+    can_be_added(repayments, paid_off), "an award's repayments are too large to add up",
+    not has_duplicates(variations), "variations has the same entry twice",
+    not has_duplicates(repayments), "repayments has the same entry twice"
 
 fn can_be_added(repayments: [Repayment], paid_off: Payment?) -> Bool {
   repayments.sum(each => i128(each.amount.units)) + i128(paid_off?.amount.units else 0)

@@ -4,7 +4,7 @@ import random { Rng }
 import time { Date }
 import ./awards { Award, Money, Payment, Repayment, Variation }
 import ./earnings { earnings_to }
-import ./fixtures { date }
+import ./fixtures { date, distinct }
 import ./history { History, Job, Leave, Percent, SchoolKind, Withdrawal }
 import ./model
 import ./statements { Graduate, Statement, Status, assess }
@@ -99,7 +99,7 @@ fn draw_repayments(edit rng: Rng, starts: Date, amount: Money) -> List<Repayment
   }
 
   rng.shuffle(edit repayments)
-  repayments
+  distinct(repayments)
 }
 
 // An award may be made before it starts or years afterward, but not after it's varied or paid on.
@@ -113,7 +113,7 @@ fn draw_award(edit rng: Rng, name: Str, graduated: Date) -> Award {
     service_days,
     starts,
     deadline: after(starts, service_days + rng.below(4 * year)),
-    variations: List.filled_by(rng.below(4), _ => draw_variation(edit rng, graduated)),
+    variations: distinct(List.filled_by(rng.below(4), _ => draw_variation(edit rng, graduated))),
     paid_off: if rng.chance(0.2) { payment } else { none },
   }
 

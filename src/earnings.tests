@@ -43,7 +43,9 @@ test "jobs that add up to more than full time share one day, in the record's ord
   late = kura_job("2025-01-11", "2025-01-30", 70)
   expect credits(history_of([early, late]), "2025-02-01") == [12, 11, 23]
   expect credits(history_of([late, early]), "2025-02-01") == [14, 9, 23]
-  expect credits(history_of([early, early, early]), "2025-02-01") == [12, 8, 0, 20]
+
+  alike = ["Awanui", "Totara", "Rimu"].map(school => Job { ..early, school })
+  expect credits(history_of(alike), "2025-02-01") == [12, 8, 0, 20]
 }
 
 test "a job that doesn't count takes none of the day from one that does" {

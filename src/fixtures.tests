@@ -51,6 +51,9 @@ pub fn award(
 
 pub fn repayment(on: Str, amount: Money) -> Repayment { Repayment { on: date(on), amount } }
 
+// Leaves out each drawn entry that repeats an earlier one, since a record can't have it twice.
+pub fn distinct<T: Key + Copy>(entries: [T]) -> List<T> { Set.of(entries).keys() }
+
 // What the command prints for a record in JSON.
 pub fn printed_for(record: Str, today: Str) -> Text {
   report.text(assess(Graduate.from_json(record), date(today)))

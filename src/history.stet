@@ -42,7 +42,13 @@ pub data History {
 }
   where not has_repeats(withdrawn), "a kind of school can't be withdrawn twice",
     withdrawn.all(each => qualifying.has(each.kind)),
-    "a kind of school that's withdrawn has to stay in qualifying"
+    "a kind of school that's withdrawn has to stay in qualifying",
+    not has_duplicates(jobs), "jobs has the same entry twice"
+
+// Says whether two entries are the same in every field.
+internal fn has_duplicates<T: Key + Copy>(entries: [T]) -> Bool {
+  Set.of(entries).size < entries.size
+}
 
 fn has_repeats(withdrawn: [Withdrawal]) -> Bool {
   withdrawn.any(each => withdrawn.count(other => other.kind == each.kind) > 1)

@@ -62,8 +62,8 @@ test "entries that differ at all each count, and leave may be listed twice" {
 }
 
 test "it's the total that buys service, so small repayments lose nothing to rounding" {
-  cents = List.filled(100, repayment("2024-03-01", 0.01))
-  result = statement("2024-03-01", [tohu(cents)]).awards[0]
+  cents = date("2024-03-01").through(date("2024-06-08")).map(on => Repayment { on, amount: 0.01 })
+  result = statement("2024-06-08", [tohu(cents)]).awards[0]
   expect result.price == 999 and result.bought == 0.10
 }
 

@@ -2,7 +2,7 @@
 import time { Date }
 import ./awards { Award, Money, Payment, Repayment, Variation }
 import ./earnings { earnings_to }
-import ./fixtures { date }
+import ./fixtures { date, distinct }
 import ./history { History, Job, Leave, Percent, SchoolKind, Withdrawal }
 import ./model
 import ./report
@@ -57,6 +57,18 @@ fn money(cents: Int) -> Money { Money.units(cents) }
 // A variation or a payment that's drawn for before the award was made is moved to that day.
 fn SmallAward.real(self, name: Str) -> Award {
   made = @agreed else 0
+  variations = present(@variations).map(variation => Variation {
+    agreed: on(max(variation.agreed, made)),
+    amount: variation.cents.map(cents => money(cents)),
+    service_days: variation.service_days,
+    extra_days: variation.extra_days,
+  })
+
+  repayments = present(@repayments else [none; 3]).map(repayment => Repayment {
+    on: on(max(repayment.on, made)),
+    amount: money(1 + Int(@cents) * repayment.percent / 100),
+  })
+
   Award {
     name,
     amount: money(@cents),
@@ -64,16 +76,8 @@ fn SmallAward.real(self, name: Str) -> Award {
     starts: on(@starts),
     deadline: on(@starts + @length),
     agreed: @agreed.map(day => on(day)),
-    variations: present(@variations).map(variation => Variation {
-      agreed: on(max(variation.agreed, made)),
-      amount: variation.cents.map(cents => money(cents)),
-      service_days: variation.service_days,
-      extra_days: variation.extra_days,
-    }),
-    repayments: present(@repayments else [none; 3]).map(repayment => Repayment {
-      on: on(max(repayment.on, made)),
-      amount: money(1 + Int(@cents) * repayment.percent / 100),
-    }),
+    variations: distinct(variations),
+    repayments: distinct(repayments),
     paid_off: @paid_off.map(((day, cents)) => Payment {
       on: on(max(day, made)),
       amount: money(cents),
@@ -98,7 +102,8 @@ fn World.graduate(self) -> Graduate {
   })
 
   withdrawn = present([@withdrawn]).map(day => Withdrawal { kind: :bilingual_unit, from: on(day) })
-  history = History { qualifying: [:kura_kaupapa, :bilingual_unit], withdrawn, jobs, leave }
+  qualifying: List<SchoolKind> = [:kura_kaupapa, :bilingual_unit]
+  history = History { qualifying, withdrawn, jobs: distinct(jobs), leave }
   awards = present(@awards)
   Graduate { awards: List.filled_by(awards.size, at => awards[at].real("Tohu {at}")), history }
 }

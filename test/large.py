@@ -19,8 +19,8 @@ def award(service_days, starts, deadline):
     return {"name": "Tohu", "amount": 1000, **terms}
 
 
-def job(first, last, percent):
-    return {"school": "Awanui", "kind": "wharekura", "from": first, "to": last, "percent": percent}
+def job(first, last, percent, school="Awanui"):
+    return {"school": school, "kind": "wharekura", "from": first, "to": last, "percent": percent}
 
 
 def test_relief_teacher():
@@ -54,7 +54,7 @@ def test_many_new_awards():
 
 def test_withdrawal_ends_the_forecast():
     # None of these jobs has a last day. A forecast that went on to the year 9999 would take minutes.
-    jobs = [job("2025-01-01", None, 100)] * 15_000
+    jobs = [job("2025-01-01", None, 100, f"Kura {n}") for n in range(15_000)]
     withdrawn = [{"kind": "wharekura", "from": "2025-03-01"}]
     statement = assess([award(365, "2025-01-01", "2026-12-31")], jobs, [], "2025-06-01", withdrawn)
     assert statement["remaining"] == 365 - 59 and statement["finishes"] is None, statement
@@ -86,7 +86,7 @@ def test_credit_of_many_jobs():
 
 
 def test_credit_of_whole_calendar():
-    jobs = [job("0000-01-01", None, 60)] * 3
+    jobs = [job("0000-01-01", None, 60, f"Kura {n}") for n in range(3)]
     statement = assess([], jobs, [], "9999-12-31", options=["--jobs"])
     assert [each["credit"] for each in statement["jobs"]] == [2_191_455, 1_460_970, 0], statement
     assert statement["credit"] == 3_652_425, statement
