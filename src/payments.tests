@@ -1,5 +1,5 @@
-// Whole statements for a graduate who has both served an award in full and paid something on it.
-import ./awards { Award, Payment, Variation }
+// Whole statements for a graduate who has a `paid_off` on an award.
+import ./awards { Award, Money, Payment, Variation }
 import ./fixtures { award, date, history_of, kura_job, other_job }
 import ./history { Job }
 import ./report
@@ -12,8 +12,8 @@ fn paid_rumaki(on: Str) -> Award {
   }
 }
 
-fn statement(today: Str, rumaki: Award, job: Job) -> Statement {
-  assess(Graduate { awards: [rumaki], history: history_of([job]) }, date(today))
+fn statement(today: Str, paid: Award, job: Job) -> Statement {
+  assess(Graduate { awards: [paid], history: history_of([job]) }, date(today))
 }
 
 test "a payment on a completed award leaves it completed, and is overpaid" {
@@ -63,4 +63,44 @@ test "a rise in service after a payment leaves a completed award paid off" {
   result = statement("2025-03-01", raised, kura_job("2022-01-01", "2022-12-31"))
   expect result.awards[0].status == :paid_off and result.price == 0
   expect result.finishes == date("2024-01-01")
+}
+
+// She teaches 50 of the 100 days and pays $1,000, so $500 is overpaid until `variations` change it.
+fn overpaid_after(variations: [Variation], today: Str = "2025-06-01") -> Money {
+  tohu = Award {
+    ..award("Tohu", 1_000, 100, "2025-01-01", "2025-12-31"),
+    variations,
+    paid_off: Payment { on: date("2025-02-19"), amount: 1_000 },
+  }
+
+  statement(today, tohu, kura_job("2025-01-01", "2025-02-19")).awards[0].overpaid
+}
+
+test "a rise after a paid_off takes nothing from the overpayment" {
+  agreed = date("2025-06-01")
+  rise = each(Variation { agreed, amount: 2_000 }, Variation { agreed, service_days: 200 })
+  expect overpaid_after([rise], "2025-05-31") == 500
+  expect overpaid_after([rise]) == 500
+}
+
+test "a cut after a paid_off adds to the overpayment, even once it's undone" {
+  agreed = date("2025-04-01")
+  (cut, overpaid) = each(
+    (Variation { agreed, amount: 600 }, Money(700)),
+    (Variation { agreed, service_days: 50 }, Money(1_000)),
+    (Variation { agreed, service_days: 40 }, Money(1_000)),
+  )
+  undone = Variation { agreed: date("2025-05-01"), amount: 1_000, service_days: 100 }
+  expect overpaid_after([undone, cut], "2025-03-31") == 500
+  expect overpaid_after([undone, cut], each("2025-04-01", "2025-06-01")) == overpaid
+}
+
+test "only terms that stood at the end of a day count, from the day of the paid_off on" {
+  (cut, raised, overpaid) =
+    each(("2025-02-18", "2025-02-19", Money(250)), ("2025-04-01", "2025-04-01", Money(500)))
+  variations = [
+    Variation { agreed: date(cut), amount: 100 },
+    Variation { agreed: date(raised), amount: 1_500 },
+  ]
+  expect overpaid_after(variations) == overpaid
 }
