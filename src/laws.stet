@@ -389,6 +389,34 @@ pub proof fn every_cent_counts(graduate: Graduate, today: Date, at: Int) {
   }
 }
 
+// Once an award has its `paid_off`, no later statement shows less overpaid on it. The record may
+// have been updated since, so long as it has lost no repayment.
+pub proof fn a_closed_award_keeps_its_overpayment(
+  graduate: Graduate,
+  updated: Graduate,
+  earlier: Date,
+  later: Date,
+  at: Int,
+) {
+  require earlier <= later, is_update_of(updated, graduate, earlier)
+  require 0 <= at < updated.awards.size, updated.awards[at].is_made(earlier)
+
+  spec was_at = row(updated.awards, at, earlier)
+  spec now_at = row(updated.awards, at, later)
+  claim if assess(graduate, earlier) returns before and assess(updated, later) returns after {
+    was = made_by(graduate.awards, earlier)[was_at]
+    if was.paid_off is some(payment)
+        and payment.on <= earlier
+        and repaid_by(updated.awards[at].repayments, earlier.day_number())
+          >= repaid_by(was.repayments, earlier.day_number()) {
+      after.awards[now_at].overpaid >= before.awards[was_at].overpaid
+    }
+  }
+
+  rows_line_up(updated.awards, earlier, at)
+  rows_line_up(updated.awards, later, at)
+}
+
 // A repayment on the day of a quote takes its whole amount off that quote, and the rest is
 // overpaid. So repaying the quoted price leaves nothing owing.
 pub proof fn a_repayment_comes_off_the_quote(

@@ -205,10 +205,20 @@ fn Progress.finishes(self, award: Revised) -> Date? {
   award.paid_off?.on
 }
 
+// The unserved share under the terms of each day from the `paid_off` on, or else just of today.
+fn Model.shares(self, award: Award, served: Int) -> List<Int> {
+  first = min(award.paid_off?.on else @today, @today)
+  first.through(@today).map(date => {
+    required = required_on(award, date)
+    if served >= required { 0 } else { cents_on(award, date) * (required - served) / required }
+  })
+}
+
 fn Model.standing(self, signed: Award, progress: Progress, extended: Progress) -> Standing {
   award = @revised(signed, @today)
   untaught = award.required - progress.served
   worth = award.price(untaught)
+  lowest = @shares(signed, progress.served).min() else panic("today has a share")
   repaid = award.repayments.sum(each => each.amount.units)
   counted = award.repaid(@today.day_number())
   paid = counted + (award.paid_off?.amount.units else 0)
@@ -234,7 +244,7 @@ fn Model.standing(self, signed: Award, progress: Progress, extended: Progress) -
     deadline: date_of(award.deadline),
     finishes: progress.finishes(award) else extended.finishes(award),
     price: Money.units(if is_paid { 0 } else { max(worth - counted, 0) }),
-    overpaid: Money.units(max(paid - worth, 0) + repaid - counted),
+    overpaid: Money.units(max(paid - lowest, 0) + repaid - counted),
     repaid: Money.units(repaid),
     bought: Days.units(bought),
   }

@@ -202,3 +202,16 @@ test "an award that's paid off owes again only if its amount or service is raise
     }
   }
 }
+
+test "once an award has its paid_off, no later statement shows less overpaid on it" (world: World) {
+  graduate = world.graduate()
+  statements = List.filled_by(21, day => assess(graduate, on(day)))
+  for day in 1..statements.size {
+    for award in graduate.awards {
+      if not (award.paid_off is some(payment) and payment.on < on(day)) { continue }
+      before = standing_of(award, statements[day - 1]) else panic("it's made before it's paid off")
+      after = standing_of(award, statements[day]) else panic("an award is never dropped")
+      expect after.overpaid >= before.overpaid
+    }
+  }
+}
