@@ -19,8 +19,9 @@
 13. Asking for my jobs changes no other figure on my statement.
 14. My awards never show more days served than my jobs show earned.
 15. Each of my awards is either in my statement's table or named as not included.
+16. Once an award has its `paid_off`, no later statement shows less overpaid on it.
 
-Rules 7 to 11 are about what comes later. README.md says which edits correct the record instead.
+Rules 7 to 11 and 16 are about what comes later. README.md says which edits correct the record instead.
 
 ## Other rules
 - A completed award finishes on the first day by which teaching and repayments cover it at the statement's terms, even if it was served in full later. Say that $500 of $1,000 is repaid on day 10 of 100, 50 days are taught, and the service is then cut to 50. It finishes on day 25.
@@ -34,8 +35,8 @@ Rules 7 to 11 are about what comes later. README.md says which edits correct the
 - An award that's completed and has a `paid_off` reads "paid off" if its service is then raised, and still owes nothing.
 - One list of qualifying schools, each withdrawal, and each job that the trust accepts later, cover all of a graduate's awards.
 - Settling costs the unserved share of the amount, with no interest or penalty.
-- An overpayment is reported, but isn't refunded or set against another award. An award with a `paid_off` stays closed. On any other, it counts toward the price if a variation raises that.
-- Of two variations that were agreed on one date, the one that's listed last wins. So a cut that's undone on its own date passes nothing on.
+- An overpayment is reported, but isn't refunded or set against another award. On an award without a `paid_off`, it counts toward the price if a variation raises that.
+- Of two variations that were agreed on one date, the one that's listed last wins. So a cut that's undone on its own date passes nothing on, and doesn't lower a closed award's share.
 - Overlapping leave counts once. Leave before an award starts, or after its deadline has passed, doesn't move that deadline.
 - Leave is from every job at once. To step away from one of two jobs, end that job.
 - A `paid_off` closes its award whatever its amount, so one of 0 records a waiver. Teaching on the day of the payment still counts for that award, and a later decision can still give it earlier days that no award could use.

@@ -95,6 +95,7 @@ In JSON, every award has those last two figures as `repaid` and `bought`.
 - That total buys the most service, in hundredths of a day, whose rounded-down price it covers, up to what's unserved. Bought days come off the remaining days. They aren't served days, and move no deadline.
 - A statement uses the amount and service in force on its date, so a variation reprices what was repaid. An award that repayments have paid off can owe again if a variation raises either.
 - `paid_off` is for a payment that closes the award, whatever its amount. Repayments up to and including its date are added to it in working out the overpayment. Later ones buy nothing, and are wholly overpaid. `repaid` has all of the repayments, and leaves out `paid_off`.
+- What was paid on an award with a `paid_off` is set against its lowest share. That's the unserved share, going by the served days that the statement shows, at its lowest under the terms in force at the end of the `paid_off`'s date or of any later date up to the statement's. It's $0 if those days reach one of those totals of service. So a later cut still helps the graduate, and a later rise takes nothing back.
 
 ## How a day is shared
 - A day goes first to the awards in their listed order, by their terms as they stood on that day.
@@ -129,7 +130,7 @@ Terms and teaching:
 
 Money:
 - A price is the unserved share of the amount, rounded down, less the repayments so far, and never below $0. The total price and days remaining are the sums of the awards' own.
-- An overpayment is what was paid beyond that unserved share, plus all that was repaid after a `paid_off`.
+- An overpayment is what was paid beyond that unserved share, or beyond the lowest share once there's a `paid_off`, plus all that was repaid after that.
 - Repayments buy the most days whose rounded-down price they cover, up to those unserved, and these come off the days remaining. Repayments after a `paid_off` buy none.
 - On an award without a `paid_off`, every cent repaid comes off its price or shows as overpaid. Repaying its quoted price on the day of the quote leaves nothing owing on it that day.
 - Extra qualifying teaching never raises any award's price, or the total, if the awards, repayments and approved leave stay the same. That includes adding a job, accepting a past one, and teaching in place of leave that hasn't been approved. Teaching in place of approved leave can raise a price, as NOTES.md explains.
@@ -144,8 +145,9 @@ Status and dates:
 From one statement to a later one:
 - An award never shows less served, unless its own service was cut in between. Then it keeps what it had, up to the lowest total that it was cut to.
 - A completed award stays completed, unless a variation raises its own service.
+- Once an award has its `paid_off`, it never shows less overpaid, so long as no repayment is taken out of the record.
 
-Those two are proved for one record on two dates, whatever decisions it has. They're also proved if the record has since gained awards or withdrawals that are dated after the first statement, or repayments or a `paid_off` that are dated on or after it. They aren't proved for any other edit. For adding a variation, approval or acceptance that's dated after the first statement, it's only tested that it leaves that statement as it was, and the proof takes over from there. Edits to the jobs and leave themselves aren't covered, and "Changing a record" says which edits can reopen an award.
+Those three are proved for one record on two dates, whatever decisions it has. They're also proved if the record has since gained awards or withdrawals that are dated after the first statement, or repayments or a `paid_off` that are dated on or after it. They aren't proved for any other edit. For adding a variation, approval or acceptance that's dated after the first statement, it's only tested that it leaves that statement as it was, and the proof takes over from there. Edits to the jobs and leave themselves aren't covered, and "Changing a record" says which edits can reopen an award.
 
 Each job's credit:
 - Every job is listed in order, with its school, dates and workload as they're recorded.

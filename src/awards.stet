@@ -1,5 +1,7 @@
 // An award's terms, and the price of the service that's left under them.
-import time { Date }
+part proofs/awards
+
+import time { Date, DayNumber }
 import ./accounts { Credit }
 import ./history { full_day, has_duplicates }
 
@@ -195,6 +197,64 @@ pub fn Terms.price(self, owed: Credit) -> Money {
   claim if owed == 0 { result == 0 }
 
   @amount.mul_div(owed, @required(), :floor) else panic("a share is no more than the amount")
+}
+
+// The cents that the service beyond `served` is worth, by the terms in force at the end of `day`.
+pub spec fn Award.share_on(self, served: Int, day: DayNumber) -> Int {
+  date = Date.from_day_number(day)
+  required = @service_days_on(date) * 100
+  @amount_on(date).units * max(required - served, 0) / required
+}
+
+fn Award.unserved_share(self, served: Credit, date: Date) -> Money {
+  claim result.units == @share_on(served, date.day_number())
+
+  terms = @terms_on(date)
+  terms.price(max(terms.required() - served, 0))
+}
+
+// The share that an award's payments are set against on `today`.
+pub spec fn Award.share_due(self, served: Int, today: DayNumber) -> Int {
+  spec first = min(@paid_off?.on.day_number() else today, today)
+
+  decreases today - first
+
+  // It's the lowest of any day from the `paid_off` on. Until there is one, it's just today's.
+  claim every day in first..=today { result <= @share_on(served, day) }
+  claim any day in first..=today { result == @share_on(served, day) }
+
+  share = @share_on(served, today)
+  was_closed = @paid_off is some(payment) and payment.on.day_number() < today
+  if was_closed { min(share, @share_due(served, today - 1)) } else { share }
+}
+
+// Returns the unserved share by today's terms, or by any that were lower since a `paid_off`. So a
+// later cut still helps a graduate whose award is closed, and a later rise takes nothing back.
+internal fn Award.lowest_share(self, served: Credit, today: Date) -> Money {
+  claim result.units == @share_due(served, today.day_number())
+
+  first = min(@paid_off?.on else today, today)
+  var lowest = @unserved_share(served, first)
+  dates = @variation_dates()
+  for at, date in dates {
+    invariant @share_due(served, today.day_number()) <= lowest.units
+    invariant lowest.units <= @share_on(served, first.day_number())
+    invariant every done in dates[..at] {
+      if first < done <= today { lowest.units <= @share_on(served, done.day_number()) }
+    }
+
+    if first < date <= today { lowest = min(lowest, @unserved_share(served, date)) }
+  }
+
+  proof only_a_variation_lowers_the_share(self, served, today.day_number())
+  lowest
+}
+
+// Has each date once, however many variations share it.
+fn Award.variation_dates(self) -> List<Date> {
+  claim every each in @variations { result.has(each.agreed) }
+
+  Set.of(@variations.map(each => each.agreed)).keys()
 }
 
 // The service that `cents` of repayments buy, where all of `required` costs `amount` cents.

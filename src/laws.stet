@@ -29,8 +29,8 @@ import ./history { History, Job, Leave }
 import ./ledger { repaid_by, same_repayments_make_same_ledger }
 import ./obligations { Obligation, ledger_on, revise }
 import ./statements {
-  Graduate, Standing, as_agreed, assess, has_right_finish, has_right_status, if_extended, reports,
-  revise_all, served_on,
+  Graduate, Standing, as_agreed, assess, balances, has_right_finish, has_right_status, if_extended,
+  reports, revise_all, served_on,
 }
 
 pub spec fn has_bought_nothing(accounts: [Account], day: Int) -> Bool {
@@ -385,6 +385,8 @@ pub proof fn every_cent_counts(graduate: Graduate, today: Date, at: Int) {
   prove cents == repaid_by(awards[at].repayments, today.day_number())
   if assess(graduate, today) returns statement
       and revise_all(awards, Absences(graduate.history.leave), today) returns revised {
+    prove statement.awards[at].served.units <= service
+    an_open_award_is_priced_today(statement.awards[at], awards[at], today)
     no_price_means_no_service(statement.awards[at], revised[at], statement.awards[at].served.units)
   }
 }
@@ -415,6 +417,29 @@ pub proof fn a_closed_award_keeps_its_overpayment(
 
   rows_line_up(updated.awards, earlier, at)
   rows_line_up(updated.awards, later, at)
+  if assess(graduate, earlier) returns before and assess(updated, later) returns after {
+    award = updated.awards[at]
+    was = made_by(graduate.awards, earlier)[was_at]
+    has = after.awards[now_at].served.units
+    if was.paid_off is some(payment) and payment.on <= earlier {
+      // She only loses teaching to a cut in service, which leaves no share at all.
+      if every day in earlier.day_number()..=later.day_number() { service_on(award, day) > has } {
+        credit_is_never_taken_back(graduate, updated, earlier, later, at, has + 1)
+      }
+
+      prove is_same_award(award, was, earlier)
+      prove balances(before.awards[was_at], was, earlier)
+      prove balances(after.awards[now_at], award, later)
+      overpayments_only_grow(
+        after.awards[now_at],
+        before.awards[was_at],
+        award,
+        was,
+        earlier,
+        later,
+      )
+    }
+  }
 }
 
 // A repayment on the day of a quote takes its whole amount off that quote, and the rest is

@@ -140,16 +140,16 @@ pub fn Obligation.price(self, untaught: Credit) -> Money {
   if @paid_off is none { excess(@terms.price(untaught), @counted()) } else { 0 }
 }
 
-// Returns how much more was paid than the untaught service now turns out to be worth, and all that
-// was repaid after the award was closed.
-pub fn Obligation.overpaid(self, untaught: Credit) -> Money {
-  // Nobody is told that they overpaid more than they paid, or less if they'd taught it all.
+// Returns how much more was paid than the unserved `share` now turns out to be, and all that was
+// repaid after the award was closed.
+pub fn Obligation.overpaid(self, share: Money) -> Money {
+  // Nobody is told that they overpaid more than they paid, or less if they owed nothing.
   claim result <= (@paid_off?.amount else 0) + @ledger.total()
-  claim if untaught == 0 { result == (@paid_off?.amount else 0) + @ledger.total() }
+  claim if share == 0 { result == (@paid_off?.amount else 0) + @ledger.total() }
 
   paid = (@paid_off?.amount else 0) + @counted()
   too_late = @ledger.total() - @counted()
-  excess(paid, @terms.price(untaught)) + too_late
+  excess(paid, share) + too_late
 }
 
 fn excess(amount: Money, limit: Money) -> Money {

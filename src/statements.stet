@@ -41,7 +41,7 @@ pub data Standing {
   deadline: Date,
   finishes: Date?,    // If it's behind or overdue, this supposes an extension on the next day.
   price: Money,       // What it costs to settle now.
-  overpaid: Money,    // How much more has been paid than its price now comes to.
+  overpaid: Money,    // How much more has been paid than its unserved share comes to.
   repaid: Money = 0,  // The repayments so far, without any `paid_off`.
   bought: Days = 0,   // The unserved days that they take the place of.
 }
@@ -126,6 +126,10 @@ pub fn assess(graduate: Graduate, today: Date) -> Statement {
   }
 
   claim if succeeds {
+    every at in 0..made.size { balances(result.awards[at], made[at], today) }
+  }
+
+  claim if succeeds {
     result.price.units == result.awards.sum(award => award.price.units)
       and result.remaining.units == result.awards.sum(award => award.remaining.units)
   }
@@ -171,8 +175,12 @@ pub fn assess(graduate: Graduate, today: Date) -> Statement {
     today,
   )
   prove every at in 0..revised.size { served[at] <= revised[at].terms.service_days * 100 }
-  (standings, finishes) = project(revised, served, periods, graduate.history, today)
+  shares = List.filled_by(awards.size, at => awards[at].lowest_share(served[at], today))
+  (standings, finishes) = project(revised, served, shares, periods, graduate.history, today)
   prove every at in 0..standings.size { standings[at].price <= awards[at].amount_on(today) }
+  prove every at in 0..standings.size { balances(standings[at], awards[at], today) } by {
+    payments_balance(standings[at], awards[at], revised[at], shares[at], absences, today)
+  }
 
   prove every award in standings { 0 <= award.remaining.units <= calendar_days * full_day }
   prove standings.sum(award => award.price.units) <= funded
@@ -203,14 +211,16 @@ pub fn revise_all(awards: [Award], absences: Absences, today: Date) -> List<Obli
 }
 
 // Returns where each award stands once it has been given `served`, and when the last one ends.
+// `shares` has what each one's payments are set against.
 fn project(
   revised: [Obligation],
   served: [Credit],
+  shares: [Money],
   periods: [Period],
   history: History,
   today: Date,
 ) -> (List<Standing>, Date?) {
-  proved require is_nested(periods, revised.size), served.size == revised.size
+  proved require is_nested(periods, revised.size), served.size == shares.size == revised.size
   proved require every at in 0..revised.size {
     periods[periods.size - 1].accounts[at] == revised[at].opening_account()
       and served[at] <= revised[at].terms.service_days * 100
@@ -219,6 +229,7 @@ fn project(
   claim never panics
   claim result.0.size == revised.size and every at, award in result.0 {
     reports(award, revised[at], served[at])
+      and award.overpaid == revised[at].overpaid(shares[at])
       and award.price <= revised[at].terms.amount
       and has_right_status(award, today)
   }
@@ -240,7 +251,8 @@ fn project(
   proof outlook_is_nested(periods, extended)
   at_last = finishing_days(periods, extended, history, today)
   standings = List.filled_by(revised.size, at => {
-    standing(revised[at], untaught[at], revised[at].finishing_day(in_time[at], at_last[at]), today)
+    finish = revised[at].finishing_day(in_time[at], at_last[at])
+    standing(revised[at], untaught[at], shares[at], finish, today)
   })
 
   prove if_extended(periods, revised, standings) == outlook(periods, extended) by {
@@ -266,7 +278,7 @@ pub spec fn served_on(graduate: Graduate, periods: [Period], today: Date) -> [In
   after_days(periods, graduate.awards_on(today).size, graduate.history, today.day_number(), today)
 }
 
-// Says that `award` has the right figures for an obligation that has been given `served`.
+// Says that `award` has the right service and price for an obligation that has been given `served`.
 pub spec fn reports(award: Standing, obligation: Obligation, served: Int) -> Bool {
   required = obligation.terms.service_days * 100
   amount = obligation.terms.amount.units
@@ -275,7 +287,6 @@ pub spec fn reports(award: Standing, obligation: Obligation, served: Int) -> Boo
   counted =
     repaid_by(obligation.ledger.repayments, obligation.paid_off?.on.day_number() else calendar_end)
   bought = min(bought_with(counted, amount, required), required - served)
-  paid = (obligation.paid_off?.amount.units else 0) + counted
   is_closed = obligation.paid_off is not none
   award.name == obligation.name
     and award.deadline.day_number() == obligation.deadline
@@ -288,7 +299,20 @@ pub spec fn reports(award: Standing, obligation: Obligation, served: Int) -> Boo
     and award.bought.units == bought
     and award.remaining.units == (if is_closed { 0 } else { required - served - bought })
     and award.price.units == (if is_closed { 0 } else { max(worth - counted, 0) })
-    and award.overpaid.units == max(paid - worth, 0) + repaid - counted
+}
+
+// What's overpaid is whatever was paid beyond the share that's due, and all that was repaid after
+// a `paid_off`.
+pub spec fn balances(shown: Standing, award: Award, today: Date) -> Bool {
+  opaque
+  share = award.share_due(shown.served.units, today.day_number())
+  repaid = repaid_by(award.repayments, today.day_number())
+  if award.paid_off is some(payment) and payment.on <= today {
+    in_time = repaid_by(award.repayments, payment.on.day_number())
+    shown.overpaid.units == max(payment.amount.units + in_time - share, 0) + repaid - in_time
+  } else {
+    shown.overpaid.units == max(repaid - share, 0)
+  }
 }
 
 // An award with service left is overdue once its deadline has passed. Until then it's on track if
@@ -365,10 +389,17 @@ pub spec fn is_last_finish(
   }
 }
 
-fn standing(obligation: Obligation, untaught: Credit, finish: DayNumber?, today: Date) -> Standing {
+fn standing(
+  obligation: Obligation,
+  untaught: Credit,
+  share: Money,
+  finish: DayNumber?,
+  today: Date,
+) -> Standing {
   proved require untaught <= obligation.terms.service_days * 100
   claim never panics
   claim reports(result, obligation, obligation.terms.service_days * 100 - untaught)
+  claim result.overpaid == obligation.overpaid(share)
   claim result.price <= obligation.terms.amount
   claim result.remaining.units == obligation.remaining(untaught)
   claim has_right_status(result, today)
@@ -382,7 +413,7 @@ fn standing(obligation: Obligation, untaught: Credit, finish: DayNumber?, today:
     deadline: Date.from_day_number(obligation.deadline),
     finishes: finish.map(day => Date.from_day_number(day)),
     price: obligation.price(untaught),
-    overpaid: obligation.overpaid(untaught),
+    overpaid: obligation.overpaid(share),
     repaid: obligation.ledger.total(),
     bought: Days.units(obligation.bought(untaught)),
   }

@@ -76,6 +76,17 @@ def test_weekly_repayments():
     assert statement["price"] == 13 * 478, statement
 
 
+def test_many_variations_after_a_paid_off():
+    # Each of 2,000 days has 5 new amounts, of which only the last counts. The lowest is on day 1,000.
+    days = [date(1990, 1, 1) + timedelta(n) for n in range(2_000)]
+    amounts = [(day, [1, 2, 3, 4, 600 + abs(n - 1_000)]) for n, day in enumerate(days)]
+    variations = [{"agreed": day, "amount": each} for day, listed in amounts for each in listed]
+    paid = {"variations": variations, "paid_off": {"on": days[49], "amount": 1000}}
+    awards = [{**award(100, days[0], days[-1]), **paid}]
+    statement = assess(awards, [job(days[0], None, 100)], [], days[-1])
+    assert statement["awards"][0]["overpaid"] == 700, statement
+
+
 def test_credit_of_many_jobs():
     # Each of 15,000 jobs at 60% is for two days, and shares its first with the job before it.
     days = [date(1990, 1, 1) + timedelta(n) for n in range(15_001)]
@@ -103,6 +114,7 @@ test_many_late_decisions()
 test_many_new_awards()
 test_withdrawal_ends_the_forecast()
 test_weekly_repayments()
+test_many_variations_after_a_paid_off()
 test_credit_of_many_jobs()
 test_credit_of_whole_calendar()
 test_whole_calendar()

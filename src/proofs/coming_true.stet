@@ -159,6 +159,15 @@ proof fn quiet_periods_run_on(
   prove ends.has(ends[was.size - 1])
 }
 
+proof fn quiet_days_earn_the_same(history: History, earlier: Date, later: Date) {
+  require earlier <= later,
+    every job in history.jobs { not (job.accepted is some(made) and earlier < made <= later) }
+
+  claim every date: Date {
+    history.credit_on(date, earlier) == history.credit_on(date, later)
+  }
+}
+
 proof fn quiet_ledgers_stay(award: Award, earlier: Date, later: Date) {
   require earlier <= later, is_unpaid_between(award, earlier, later)
   claim ledger_on(award, later) == ledger_on(award, earlier)
@@ -229,6 +238,7 @@ proof fn the_outlook_comes_true(graduate: Graduate, today: Date, later: Date, at
   quiet_days_make_no_award(graduate.awards, history.leave, today, later)
   prove graduate.awards_on(later) == awards
   prove is_quiet(awards, absences.leave, today.day_number(), later.day_number())
+  prove every award in awards { is_unpaid_between(award, today, later) }
   if assess(graduate, today) returns _
       and assess(graduate, later) returns after
       and revise_all(awards, absences, today) returns revised
@@ -251,6 +261,7 @@ proof fn the_outlook_comes_true(graduate: Graduate, today: Date, later: Date, at
     prove current == revised.map(obligation => obligation.opening_account())
     quiet_periods_run_on(new, was, awards, absences.leave, today.day_number(), later.day_number())
 
+    quiet_days_earn_the_same(history, today, later)
     days_come_true(new, was, awards.size, history, today, later, later.day_number())
     prove reports(after.awards[at], revised_later[at], served_on(graduate, new, later)[at])
   }
