@@ -104,3 +104,24 @@ test "only terms that stood at the end of a day count, from the day of the paid_
   ]
   expect overpaid_after(variations) == overpaid
 }
+
+test "a paid_off of less than the unserved share shows what was waived" {
+  tohu = Award {
+    ..award("Tohu", 1_000, 100, "2025-01-01", "2025-12-31"),
+    paid_off: Payment { on: date("2025-03-01"), amount: 200 },
+  }
+
+  graduate = Graduate { awards: [tohu], history: history_of([]) }
+  expect report.text(assess(graduate, date("2025-06-01"))) == """
+    As of 2025-06-01
+
+    Award  Status    Served  Remaining  Deadline    Finishes    Price
+    Tohu   paid off    0.00       0.00  2025-12-31  2025-03-01  $0.00
+
+    Full-time days remaining: 0.00
+    Finishing date: 2025-03-01
+    Price of settling now: $0.00
+    Waived on Tohu: $800.00
+
+    """
+}
