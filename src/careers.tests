@@ -179,6 +179,7 @@ test "the drawn careers reach every kind of answer" {
   awards = statements.flat_map(statement => statement.awards)
   for status in Status.all { expect awards.count(award => award.status == status) >= 10 }
   expect awards.count(award => award.overpaid > 0) >= 10
+  expect awards.count(award => award.waived > 0) >= 10
   expect awards.count(award => award.bought > 0 and award.remaining > 0) >= 10
   expect awards.count(award => award.bought > 0 and award.status == :paid_off) >= 10
   expect awards.count(award => award.finishes is none) >= 10

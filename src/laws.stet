@@ -391,6 +391,25 @@ pub proof fn every_cent_counts(graduate: Graduate, today: Date, at: Int) {
   }
 }
 
+// On an award with a `paid_off`, what was paid, plus what's waived, less what's overpaid, is
+// exactly the lowest share. Nothing is waived on any other.
+pub proof fn a_closed_award_adds_up(graduate: Graduate, today: Date, at: Int) {
+  spec awards = graduate.awards_on(today)
+
+  require 0 <= at < awards.size
+
+  spec repaid = repaid_by(awards[at].repayments, today.day_number())
+  claim if assess(graduate, today) returns statement {
+    award = statement.awards[at]
+    if awards[at].paid_off is some(payment) and payment.on <= today {
+      payment.amount.units + repaid + award.waived.units - award.overpaid.units
+        == awards[at].share_due(award.served.units, today.day_number())
+    } else {
+      award.waived == 0
+    }
+  }
+}
+
 // Once an award has its `paid_off`, no later statement shows less overpaid on it. The record may
 // have been updated since, so long as it has lost no repayment.
 pub proof fn a_closed_award_keeps_its_overpayment(

@@ -99,10 +99,11 @@ test "an award that's not included is named before the jobs, with no control cha
   })
 }
 
-test "--json ends each award with what was repaid and bought, even if that's nothing"
+test "--json ends each award with what was repaid, bought and waived, even if that's nothing"
     with scenarios {
   with_tool(() => {
-    ending = "\"overpaid\": 0.00,\n      \"repaid\": 0.00,\n      \"bought\": 0.00\n    }"
+    ending = "\"overpaid\": 0.00,\n      \"repaid\": 0.00,\n      \"bought\": 0.00,\n"
+      + "      \"waived\": 0.00\n    }"
     expect run_command("hana.json --on 2027-01-09 --json").stdout.count(ending) == 2
   })
 }
@@ -294,7 +295,8 @@ test "--jobs with --json adds the jobs and their total after the statement" with
           "price": 967.00,
           "overpaid": 0.00,
           "repaid": 0.00,
-          "bought": 0.00
+          "bought": 0.00,
+          "waived": 0.00
         }
       ],
       "remaining": 96.70,

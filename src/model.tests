@@ -247,6 +247,7 @@ fn Model.standing(self, signed: Award, progress: Progress, extended: Progress) -
     overpaid: Money.units(max(paid - lowest, 0) + repaid - counted),
     repaid: Money.units(repaid),
     bought: Days.units(bought),
+    waived: Money.units(if is_paid and paid < lowest { lowest - paid } else { 0 }),
   }
 }
 

@@ -312,7 +312,8 @@ test "an award that's a cent short is still overdue, and its JSON says what was 
           "price": 0.00,
           "overpaid": 0.00,
           "repaid": 666.66,
-          "bought": 2.00
+          "bought": 2.00,
+          "waived": 0.00
         },
         \{
           "name": "Rumaki",
@@ -324,7 +325,8 @@ test "an award that's a cent short is still overdue, and its JSON says what was 
           "price": 0.01,
           "overpaid": 0.00,
           "repaid": 666.65,
-          "bought": 1.99
+          "bought": 1.99,
+          "waived": 0.00
         },
         \{
           "name": "Reo",
@@ -336,7 +338,8 @@ test "an award that's a cent short is still overdue, and its JSON says what was 
           "price": 500.00,
           "overpaid": 0.00,
           "repaid": 0.00,
-          "bought": 0.00
+          "bought": 0.00,
+          "waived": 0.00
         }
       ],
       "remaining": 10.01,

@@ -44,6 +44,7 @@ pub data Standing {
   overpaid: Money,    // How much more has been paid than its unserved share comes to.
   repaid: Money = 0,  // The repayments so far, without any `paid_off`.
   bought: Days = 0,   // The unserved days that they take the place of.
+  waived: Money = 0,  // How far its payments fell short, if a `paid_off` closed it.
 }
 
 // An award that has no part in a statement, since it's agreed after the statement's date.
