@@ -20,6 +20,7 @@
 14. My awards never show more days served than my jobs show earned.
 15. Each of my awards is either in my statement's table or named as not included.
 16. Once an award has its `paid_off`, no later statement shows less overpaid on it.
+17. On an award with a `paid_off`, what I paid, plus what's waived, less what's overpaid, is exactly its lowest share, which README.md defines.
 
 Rules 7 to 11 and 16 are about what comes later. README.md says which edits correct the record instead.
 
@@ -39,6 +40,7 @@ Rules 7 to 11 and 16 are about what comes later. README.md says which edits corr
 - Of two variations that were agreed on one date, the one that's listed last wins. So a cut that's undone on its own date passes nothing on, and doesn't lower a closed award's share.
 - Overlapping leave counts once. Leave before an award starts, or after its deadline has passed, doesn't move that deadline.
 - Leave is from every job at once. To step away from one of two jobs, end that job.
+- A later cut, or a job that's accepted later, lowers what shows as waived, since it lowers the share.
 - A `paid_off` closes its award whatever its amount, so one of 0 records a waiver. Teaching on the day of the payment still counts for that award, and a later decision can still give it earlier days that no award could use.
 - The forecast takes future jobs and leave as they're recorded. A job with no last day carries on, and leave that isn't approved yet uses up the deadline. It supposes no more repayments, even if later ones are recorded.
 - A finishing date that supposes an extension can be in the past, if teaching since the deadline would already have been enough. The overall date can be later than every award's own, or missing though each has one, since an extended award takes days that one on track was counting on.

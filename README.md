@@ -28,7 +28,7 @@ Build it with `stet build`, which writes tmp/main. Then:
       promise.assess(Graduate.from_json(record), today).price
     }
 
-[promise.stet](promise.stet) lists all that a caller can use. An `Award` has a list of `Repayment`s, and each `Standing` in the statement has `repaid` and `bought`. The statement's `not_included` is a list of `LaterAward`s. `promise.credit_earned` takes the same arguments as `assess`, and returns the figures of `--jobs` as `Earnings`, which has a `JobCredit` for each job and their total.
+[promise.stet](promise.stet) lists all that a caller can use. An `Award` has a list of `Repayment`s, and each `Standing` in the statement has `repaid`, `bought` and `waived`. The statement's `not_included` is a list of `LaterAward`s. `promise.credit_earned` takes the same arguments as `assess`, and returns the figures of `--jobs` as `Earnings`, which has a `JobCredit` for each job and their total.
 
 ## A graduate's record
 [examples/hana.json](examples/hana.json) is a whole one. It has `awards`, in the order that they're served, and a `history` with `qualifying`, [`withdrawn`], [`jobs`] and [`leave`]. Fields in brackets are optional, and unknown ones are refused.
@@ -96,6 +96,7 @@ In JSON, every award has those last two figures as `repaid` and `bought`.
 - A statement uses the amount and service in force on its date, so a variation reprices what was repaid. An award that repayments have paid off can owe again if a variation raises either.
 - `paid_off` is for a payment that closes the award, whatever its amount. Repayments up to and including its date are added to it in working out the overpayment. Later ones buy nothing, and are wholly overpaid. `repaid` has all of the repayments, and leaves out `paid_off`.
 - What was paid on an award with a `paid_off` is set against its lowest share. That's the unserved share, going by the served days that the statement shows, at its lowest under the terms in force at the end of the `paid_off`'s date or of any later date up to the statement's. It's $0 if those days reach one of those totals of service. So a later cut still helps the graduate, and a later rise takes nothing back.
+- If a `paid_off` and the repayments up to and including its date come to less than that share, the difference is waived. Later repayments don't lower it. The statement says `Waived on Tohu: $800.00` after any overpayments, and in JSON every award has `waived`, after `bought`.
 
 ## How a day is shared
 - A day goes first to the awards in their listed order, by their terms as they stood on that day.
@@ -131,6 +132,7 @@ Terms and teaching:
 Money:
 - A price is the unserved share of the amount, rounded down, less the repayments so far, and never below $0. The total price and days remaining are the sums of the awards' own.
 - An overpayment is what was paid beyond that unserved share, or beyond the lowest share once there's a `paid_off`, plus all that was repaid after that.
+- What's waived is whatever a `paid_off` and the repayments up to its date leave of the lowest share. So all that was paid, plus what's waived, less what's overpaid, is exactly that share. Nothing is waived on any other award.
 - Repayments buy the most days whose rounded-down price they cover, up to those unserved, and these come off the days remaining. Repayments after a `paid_off` buy none.
 - On an award without a `paid_off`, every cent repaid comes off its price or shows as overpaid. Repaying its quoted price on the day of the quote leaves nothing owing on it that day.
 - Extra qualifying teaching never raises any award's price, or the total, if the awards, repayments and approved leave stay the same. That includes adding a job, accepting a past one, and teaching in place of leave that hasn't been approved. Teaching in place of approved leave can raise a price, as NOTES.md explains.
@@ -160,7 +162,7 @@ Ranges, the order of dates, the kinds in `withdrawn`, and that no job, repayment
 
 ## What's only tested
 - That the claims say what the rules mean. Whole statements, and each job's credit, are compared with an independent model (src/model.tests), on records that are crowded into a few weeks (src/weeks.tests) and on careers of several years (src/careers.tests).
-- That really agreeing a supposed extension gives the dates that were supposed, that paying a quoted price leaves nothing overpaid, and that a whole statement, apart from `not_included`, is the same without the awards and decisions that are dated after it.
+- That really agreeing a supposed extension gives the dates that were supposed, that paying a quoted price leaves nothing overpaid or waived, and that a whole statement, apart from `not_included`, is the same without the awards and decisions that are dated after it.
 - That a `paid_off` that's backdated to any day since an award was served changes nothing but the overpayment.
 - That an award that repayments have paid off stays so on later statements, or is completed, unless a variation raises its amount or service.
 - Reading a record, printing a statement, and the command, including that they don't panic.

@@ -282,7 +282,7 @@ test "really extending the deadlines on the next day gives the dates that were s
   }
 }
 
-test "paying the quoted prices leaves nothing owed, and nothing overpaid" (seed: u32) {
+test "paying the quoted prices leaves nothing owed, overpaid or waived" (seed: u32) {
   (graduate, today) = draw_career(seed)
   var settled = known_on(graduate, today)
   quotes = assess(settled, today).awards
@@ -296,6 +296,7 @@ test "paying the quoted prices leaves nothing owed, and nothing overpaid" (seed:
   expect statement.price == 0 and statement.remaining == 0
   expect statement.awards.map(award => award.served) == quotes.map(award => award.served)
   expect statement.awards.map(award => award.overpaid) == quotes.map(award => award.overpaid)
+  expect statement.awards.map(award => award.waived) == quotes.map(award => award.waived)
 }
 
 test "a payment on a completed award, on any day since it was served, only shows as overpaid" (

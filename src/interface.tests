@@ -50,6 +50,13 @@ test "a caller can record repayments, and read what they bought" {
   expect award.repaid == Money(200) and award.bought == Days(4) and award.price == 800
 }
 
+test "a caller can read what was waived" {
+  awards = [Award { ..tohu(), paid_off: Payment { on: january(2), amount: 200 } }]
+  graduate = Graduate { awards, history: History { qualifying: [] } }
+  expect promise.assess(graduate, january(1)).awards[0].waived == 0
+  expect promise.assess(graduate, january(2)).awards[0].waived == Money(800)
+}
+
 test "a caller can read which awards a statement doesn't include" {
   awards = [Award { ..tohu(), agreed: january(3) }]
   graduate = Graduate { awards, history: History { qualifying: [] } }
@@ -73,7 +80,7 @@ test "a statement that was saved before there were repayments still reads" {
      "finishes": null, "price": 1000, "overpaid": 0}
     """
   award = json.decode_strict<Standing>(saved)
-  expect award.repaid == 0 and award.bought == 0
+  expect award.repaid == 0 and award.bought == 0 and award.waived == 0
 }
 
 test "a statement that was saved before it named later awards still reads" {

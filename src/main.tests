@@ -82,6 +82,14 @@ test "an overpayment is printed, with no control characters from the award's nam
   })
 }
 
+test "a waiver is printed, with no control characters from the award's name" with scenarios {
+  paid = `"Rumaki\u001b", "paid_off": {"on": "2027-01-09", "amount": 0}`
+  with_tool(() => {
+    result = run_command("--on 2027-01-09", input: hana.replace(`"Rumaki"`, paid))
+    expect result.stdout.ends_with("\nWaived on Rumaki\u{fffd}: $8,000.00\n")
+  })
+}
+
 test "repayments are printed, with no control characters from the award's name" with scenarios {
   repaid = `"Tohu\u001b", "repayments": [{"on": "2027-01-09", "amount": 30000}]`
   with_tool(() => {
@@ -325,6 +333,144 @@ test "--jobs with --json adds the jobs and their total after the statement" with
     """
   with_tool(() => {
     expect run_command("--on 2026-02-10 --jobs --json", input: record) == CommandResult { stdout }
+  })
+}
+
+// A record of awards that are each $1,000 for 100 days in 2025, and have these fields too. Its one
+// job is from the start of that year to `taught_to`.
+fn awards_of_2025(fields: [Str], taught_to: Str) -> Text {
+  terms = `"amount": 1000, "service_days": 100, "starts": "2025-01-01", "deadline": "2025-12-31"`
+  record = `
+    {
+      "awards": [AWARDS],
+      "history": {
+        "qualifying": ["kura_kaupapa"],
+        "jobs": [{"school": "Awanui", "kind": "kura_kaupapa", "from": "2025-01-01", "to": "LAST"}]
+      }
+    }
+    `
+  awards = fields.map(each => "\{{terms}, {each}}")
+  record.replace("AWARDS", awards.join(", ")).replace("LAST", taught_to)
+}
+
+test "what's overpaid, waived and not included is printed in that order, before the jobs"
+    with scenarios {
+  tohu = `
+    "name": "Tohu", "paid_off": {"on": "2025-02-19", "amount": 1000},
+    "variations": [{"agreed": "2025-06-01", "amount": 2000, "service_days": 200}]
+    `
+  rumaki = `
+    "name": "Rumaki", "paid_off": {"on": "2025-03-01", "amount": 700},
+    "variations": [{"agreed": "2025-04-01", "amount": 600}, {"agreed": "2025-05-01", "amount": 3000}]
+    `
+  reo = `
+    "name": "Reo", "paid_off": {"on": "2025-03-01", "amount": 300},
+    "variations": [
+      {"agreed": "2025-03-01", "amount": 1500}, {"agreed": "2025-04-01", "amount": 100},
+      {"agreed": "2025-04-01", "amount": 4000}
+    ]
+    `
+  kaiako = `"name": "Kaiako", "agreed": "2025-06-02"`
+  record = awards_of_2025([tohu, rumaki, reo, kaiako], "2025-02-19")
+  stdout = """
+    As of 2025-06-01
+
+    Award   Status    Served  Remaining  Deadline    Finishes    Price
+    Tohu    paid off   50.00       0.00  2025-12-31  2025-02-19  $0.00
+    Rumaki  paid off    0.00       0.00  2025-12-31  2025-03-01  $0.00
+    Reo     paid off    0.00       0.00  2025-12-31  2025-03-01  $0.00
+
+    Full-time days remaining: 0.00
+    Finishing date: 2025-03-01
+    Price of settling now: $0.00
+    Overpaid on Tohu: $500.00
+    Overpaid on Rumaki: $100.00
+    Waived on Reo: $1,200.00
+    Not included: Kaiako, agreed on 2025-06-02
+
+    School  From        To          Workload  Credit
+    Awanui  2025-01-01  2025-02-19      100%   50.00
+
+    Credit earned: 50.00
+
+    """
+  with_tool(() => {
+    expect run_command("--on 2025-06-01 --jobs", input: record) == CommandResult { stdout }
+  })
+}
+
+test "--json gives each waiver, which a later repayment doesn't lower, and what's not included"
+    with scenarios {
+  tohu = `
+    "name": "Tohu", "agreed": "2025-01-01", "paid_off": {"on": "2025-03-01", "amount": 200},
+    "repayments": [{"on": "2025-03-01", "amount": 100}, {"on": "2025-04-01", "amount": 100}]
+    `
+  awards = [
+    `"name": "Reo", "agreed": "2026-01-01"`,
+    tohu,
+    `"name": "Rumaki", "agreed": "2025-06-01"`,
+    `"name": "Kaiako", "agreed": "2025-06-02"`,
+  ]
+  record = awards_of_2025(awards, "2025-01-20")
+  stdout = """
+    \{
+      "as_of": "2025-06-01",
+      "awards": [
+        \{
+          "name": "Tohu",
+          "status": "paid_off",
+          "served": 20.00,
+          "remaining": 0.00,
+          "deadline": "2025-12-31",
+          "finishes": "2025-03-01",
+          "price": 0.00,
+          "overpaid": 100.00,
+          "repaid": 200.00,
+          "bought": 10.00,
+          "waived": 500.00
+        },
+        \{
+          "name": "Rumaki",
+          "status": "behind",
+          "served": 0.00,
+          "remaining": 100.00,
+          "deadline": "2025-12-31",
+          "finishes": null,
+          "price": 1000.00,
+          "overpaid": 0.00,
+          "repaid": 0.00,
+          "bought": 0.00,
+          "waived": 0.00
+        }
+      ],
+      "remaining": 100.00,
+      "finishes": null,
+      "price": 1000.00,
+      "not_included": [
+        \{
+          "name": "Reo",
+          "agreed": "2026-01-01"
+        },
+        \{
+          "name": "Kaiako",
+          "agreed": "2025-06-02"
+        }
+      ],
+      "jobs": [
+        \{
+          "school": "Awanui",
+          "from": "2025-01-01",
+          "to": "2025-01-20",
+          "percent": 100,
+          "credit": 20.00
+        }
+      ],
+      "credit": 20.00
+    }
+
+    """
+  with_tool(() => {
+    expect run_command("--on 2025-06-01 --json --jobs", input: record) == CommandResult { stdout }
   })
 }
 

@@ -147,10 +147,17 @@ pub fn Obligation.overpaid(self, share: Money) -> Money {
   claim result <= (@paid_off?.amount else 0) + @ledger.total()
   claim if share == 0 { result == (@paid_off?.amount else 0) + @ledger.total() }
 
-  paid = (@paid_off?.amount else 0) + @counted()
   too_late = @ledger.total() - @counted()
-  excess(paid, share) + too_late
+  excess(@paid(), share) + too_late
 }
+
+// Returns how much of the unserved `share` the trust gave up by closing the award.
+pub fn Obligation.waived(self, share: Money) -> Money {
+  if @paid_off is none { 0 } else { excess(share, @paid()) }
+}
+
+// Returns all that was paid toward the award, up to and including any `paid_off`.
+fn Obligation.paid(self) -> Money { (@paid_off?.amount else 0) + @counted() }
 
 fn excess(amount: Money, limit: Money) -> Money {
   if amount > limit { amount - limit } else { 0 }

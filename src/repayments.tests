@@ -107,6 +107,7 @@ test "repayments up to a paid_off are added to it, and later ones are wholly ove
     Repaid on Rumaki: $75.00, in place of 0.00 days
     Overpaid on Tohu: $250.00
     Overpaid on Rumaki: $75.00
+    Waived on Rumaki: $3,000.00
 
     """
 }

@@ -26,6 +26,10 @@ pub fn text(statement: Statement) -> Text {
     lines.push("Overpaid on {printable(award.name)}: {dollars(award.overpaid)}")
   }
 
+  for award in statement.awards.filter(each => each.waived > 0) {
+    lines.push("Waived on {printable(award.name)}: {dollars(award.waived)}")
+  }
+
   for award in statement.not_included {
     lines.push("Not included: {printable(award.name)}, agreed on {award.agreed}")
   }

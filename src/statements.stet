@@ -231,6 +231,7 @@ fn project(
   claim result.0.size == revised.size and every at, award in result.0 {
     reports(award, revised[at], served[at])
       and award.overpaid == revised[at].overpaid(shares[at])
+      and award.waived == revised[at].waived(shares[at])
       and award.price <= revised[at].terms.amount
       and has_right_status(award, today)
   }
@@ -303,16 +304,18 @@ pub spec fn reports(award: Standing, obligation: Obligation, served: Int) -> Boo
 }
 
 // What's overpaid is whatever was paid beyond the share that's due, and all that was repaid after
-// a `paid_off`.
+// a `paid_off`. What's waived is whatever a `paid_off` left of that share.
 pub spec fn balances(shown: Standing, award: Award, today: Date) -> Bool {
   opaque
   share = award.share_due(shown.served.units, today.day_number())
   repaid = repaid_by(award.repayments, today.day_number())
   if award.paid_off is some(payment) and payment.on <= today {
     in_time = repaid_by(award.repayments, payment.on.day_number())
-    shown.overpaid.units == max(payment.amount.units + in_time - share, 0) + repaid - in_time
+    paid = payment.amount.units + in_time
+    shown.overpaid.units == max(paid - share, 0) + repaid - in_time
+      and shown.waived.units == max(share - paid, 0)
   } else {
-    shown.overpaid.units == max(repaid - share, 0)
+    shown.overpaid.units == max(repaid - share, 0) and shown.waived == 0
   }
 }
 
@@ -400,7 +403,7 @@ fn standing(
   proved require untaught <= obligation.terms.service_days * 100
   claim never panics
   claim reports(result, obligation, obligation.terms.service_days * 100 - untaught)
-  claim result.overpaid == obligation.overpaid(share)
+  claim result.overpaid == obligation.overpaid(share), result.waived == obligation.waived(share)
   claim result.price <= obligation.terms.amount
   claim result.remaining.units == obligation.remaining(untaught)
   claim has_right_status(result, today)
@@ -417,6 +420,7 @@ fn standing(
     overpaid: obligation.overpaid(share),
     repaid: obligation.ledger.total(),
     bought: Days.units(obligation.bought(untaught)),
+    waived: obligation.waived(share),
   }
 }
 

@@ -1,4 +1,4 @@
-// Lemmas about the date and the overpayment that a statement gives for an award.
+// Lemmas about the date, the overpayment and the waiver that a statement gives for an award.
 part of statements
 
 proof fn finish_is_right(
@@ -28,6 +28,6 @@ proof fn payments_balance(
 ) {
   require obligations.revise(award, ledger_on(award, today), absences, today) == obligation
   require share.units == award.share_due(shown.served.units, today.day_number())
-  require shown.overpaid == obligation.overpaid(share)
+  require shown.overpaid == obligation.overpaid(share), shown.waived == obligation.waived(share)
   claim balances(shown, award, today)
 }
