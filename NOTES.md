@@ -1,7 +1,7 @@
 # Notes
 
 ## Open questions
-1. Which job shows the credit when jobs that are held together add up to more than full time? The ticket for `--jobs` gives each its workload times its days, but then a day would earn more than a day, against rule 1. So on just those days, the jobs share one day in the record's order: ten days in two jobs at 60% show 6.00 and 4.00, and 10.00 in all. Sharing in proportion would show 5.00 each, but needs rounding. The total and the awards are the same either way.
+None.
 
 ## Rules that must always hold
 1. A day's work never earns me more than one day of credit, across all my jobs and awards.
@@ -21,6 +21,7 @@
 15. Each of my awards is either in my statement's table or named as not included.
 16. Once an award has its `paid_off`, no later statement shows less overpaid on it.
 17. On an award with a `paid_off`, what I paid, plus what's waived, less what's overpaid, is exactly its lowest share, which README.md defines.
+18. If my jobs add up to more than full time on a day, they share that day in the record's order.
 
 Rules 7 to 11 and 16 are about what comes later. README.md says which edits correct the record instead.
 
