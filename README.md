@@ -48,7 +48,7 @@ Build it with `stet build`, which writes tmp/main. Then:
 - An award, variation, acceptance, approval, repayment or `paid_off` that's dated after the statement is left out of its figures, just as if it weren't in the record. The others reach back, as "How a day is shared" says.
 - In case its date is mistyped, each award that's left out is named at the end of the statement, in order: `Not included: Tohu, agreed on 2052-01-01`. In JSON, `not_included` follows the statement's `price`, and lists each one's `name` and `agreed`. Only awards get a line, so a variation, acceptance, approval, repayment or `paid_off` that's dated too late is left out without a word.
 - An award may be `agreed` before or after it starts, as in `"starts": "2022-01-01", "agreed": "2025-06-01"`, but not after one of its variations, its repayments or its `paid_off`. With no `agreed`, it has always been there.
-- A record is refused, on any date, if a job, repayment or variation is the same in every field as another in its own list. Values are compared, so 500 is 500.00, and no `percent` is 100. Enter two real, equal payments of one day as their sum. That only catches exact copies: entries that differ at all, even by a letter in a school's name, both count. Repeated leave isn't refused, and counts once. Nor is a repeated award, which is owed twice.
+- A record is refused, on any date, if a job, repayment or variation is the same in every field as another in its own list. Values are compared, so 500 is 500.00, and no `percent` is 100. Enter two real, equal payments of one day as their sum. Only exact copies are caught, so entries that differ at all, even by a letter in a school's name, both count. Leave and awards aren't checked: repeated leave counts once, and a repeated award is owed twice.
 - Teaching at a withdrawn kind counts before `from`, and earns nothing from that day on, even in the middle of a job. The forecast allows for a `from` that's still to come. A job that the trust has accepted still counts in full.
 - Leave earns nothing, and only approved leave moves a deadline. Teaching counts for an award from `starts` to its revised deadline.
 - The price is the award's amount times the share of its service that's unserved, rounded down to the cent, less what has been repaid.
@@ -168,4 +168,4 @@ Ranges, the order of dates, the kinds in `withdrawn`, and that no job, repayment
 - Reading a record, printing a statement, and the command, including that they don't panic.
 - That `--jobs` changes nothing else that's printed, as text or as JSON.
 - That another project can add the library and call it.
-- Speed. The work grows with the number of days, past and forecast, times the number of entries, where each date with a decision counts once for every award. 15,000 jobs, 20 awards and 1,500 decisions over 41 years take a second or two. With that many jobs, a forecast of 2,000 years at 1% takes about 20 seconds, and 500 awards that were each agreed on a late date of their own take about 6. Ten years of weekly repayments take about 0.01 s. With 20 such awards and 100 decisions they take about 0.2 s, and with 1,500 decisions over 41 years about 10 seconds. `--jobs` goes through the days once more, from the first job's start. For 15,000 jobs over 41 years that adds about a second, or 20 to 40 seconds if one of them began 2,000 years ago.
+- Speed. The work grows with the number of days, past and forecast, times the number of entries, where each date with a decision counts once for every award. 15,000 jobs, 20 awards and 1,500 decisions over 41 years take a second or two. With that many jobs, a forecast of 2,000 years at 1% takes about 20 seconds, and 500 awards that were each agreed on a late date of their own take about 6. Ten years of weekly repayments take about 0.01 s. With 20 such awards and 100 decisions they take about 0.2 s, and with 1,500 decisions over 41 years about 10 seconds. Three awards that are each varied on 5,000 dates take about 3 seconds, or twice that if those are after a `paid_off`. `--jobs` goes through the days once more, from the first job's start. For 15,000 jobs over 41 years that adds about a second, or 20 to 40 seconds if one of them began 2,000 years ago.
