@@ -74,6 +74,7 @@ pub fn finishing_days(
   last_repaid = repaid_on.max() else first - 1
   last = max(last_teaching_day(history, today) else first - 1, last_repaid)
   proof nothing_is_served_early(periods, count, history, first - 1, today)
+  prove every day in repaid_on { first <= day <= last_repaid }
   prove every account in accounts { is_repaid_within(account, first, last_repaid) }
   prove every account in accounts { due_after(account, first - 1) > 0 }
 

@@ -183,6 +183,7 @@ pub fn assess(graduate: Graduate, today: Date) -> Statement {
     payments_balance(standings[at], awards[at], revised[at], shares[at], absences, today)
   }
 
+  prove every at in 0..standings.size { standings[at].remaining > 0 or standings[at].price == 0 }
   prove every award in standings { 0 <= award.remaining.units <= calendar_days * full_day }
   prove standings.sum(award => award.price.units) <= funded
   Statement {
