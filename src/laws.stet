@@ -385,7 +385,6 @@ pub proof fn every_cent_counts(graduate: Graduate, today: Date, at: Int) {
   prove cents == repaid_by(awards[at].repayments, today.day_number())
   if assess(graduate, today) returns statement
       and revise_all(awards, Absences(graduate.history.leave), today) returns revised {
-    prove statement.awards[at].served.units <= service
     an_open_award_is_priced_today(statement.awards[at], awards[at], today)
     no_price_means_no_service(statement.awards[at], revised[at], statement.awards[at].served.units)
   }
@@ -446,9 +445,6 @@ pub proof fn a_closed_award_keeps_its_overpayment(
         credit_is_never_taken_back(graduate, updated, earlier, later, at, has + 1)
       }
 
-      prove is_same_award(award, was, earlier)
-      prove balances(before.awards[was_at], was, earlier)
-      prove balances(after.awards[now_at], award, later)
       overpayments_only_grow(
         after.awards[now_at],
         before.awards[was_at],
