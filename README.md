@@ -158,7 +158,7 @@ Each job's credit:
 - The awards together never show more days served than the jobs show earned.
 
 ## What's checked at run time
-Ranges, the order of dates, the kinds in `withdrawn`, and that no job, repayment or variation is there twice are checked as a record is read or built. Reading a bad one fails with a `json.Error`, and building one in code panics. The numbers of awards and of variations are checked too, with limits in the billions, and so is the sum of an award's payments, whose limit is $92 quadrillion. Those only keep sums from overflowing.
+Ranges, the order of dates, the kinds in `withdrawn`, and that no job, repayment or variation is there twice are checked as a record is read or built. Reading a bad one fails with a `json.Error`, and building one in code panics. Each edit to a record checks it again, so make a long list first: pushing 15,000 jobs onto a `History` one by one takes about 6 seconds. The numbers of awards and of variations are checked too, with limits in the billions, and so is the sum of an award's payments, whose limit is $92 quadrillion. Those only keep sums from overflowing.
 
 ## What's only tested
 - That the claims say what the rules mean. Whole statements, and each job's credit, are compared with an independent model (src/model.tests), on records that are crowded into a few weeks (src/weeks.tests) and on careers of several years (src/careers.tests).
