@@ -5,11 +5,12 @@ pub module
 import time { Date }
 import ./src/awards
 import ./src/earnings { earnings_to }
+import ./src/graduates
 import ./src/history
 import ./src/statements
 
 // A graduate's record. `Graduate.from_json` reads one.
-pub type Graduate = statements.Graduate
+pub type Graduate = graduates.Graduate
 pub type Award = awards.Award
 pub type Variation = awards.Variation
 pub type Repayment = awards.Repayment

@@ -1,8 +1,9 @@
 // Whole statements that show how an award's price, overpayment and waiver relate.
 import ./awards { Award, Payment, Variation }
 import ./fixtures { award, date, history_of, kura_job, other_job, repayment }
+import ./graduates { Graduate }
 import ./report
-import ./statements { Graduate, assess }
+import ./statements { assess }
 
 // Each day of service is worth $10.
 fn signed(name: Str) -> Award { award(name, 1_000, 100, "2025-01-01", "2025-12-31") }

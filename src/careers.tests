@@ -5,9 +5,10 @@ import time { Date }
 import ./awards { Award, Money, Payment, Repayment, Variation }
 import ./earnings { earnings_to }
 import ./fixtures { date, distinct }
+import ./graduates { Graduate }
 import ./history { History, Job, Leave, Percent, SchoolKind, Withdrawal }
 import ./model
-import ./statements { Graduate, Statement, Status, assess }
+import ./statements { Statement, Status, assess }
 
 const year = 365
 const qualifying: List<SchoolKind> = [:kura_kaupapa, :kura_a_iwi, :wharekura]

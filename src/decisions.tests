@@ -1,9 +1,10 @@
 // Whole statements for a graduate with two awards, after the trust has made a later decision.
 import ./awards { Award, Money, Payment, Variation }
 import ./fixtures { award, date, history_of, kura_job, other_job, unapproved_leave }
+import ./graduates { Graduate }
 import ./history { History, Job, Leave }
-import ./statements { Days, Graduate, assess }
 import ./report
+import ./statements { Days, assess }
 
 fn tohu() -> Award { award("Tohu", 6_000, 730, "2022-01-01", "2023-12-31") }
 

@@ -1,7 +1,7 @@
 // A record is refused just when a job, repayment or variation is in its list twice.
 import json
 import ./careers { draw_career }
-import ./statements { Graduate }
+import ./graduates { Graduate }
 
 // The message that a record is refused with, if it is.
 fn refusal(record: Str) -> Text? {

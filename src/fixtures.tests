@@ -1,9 +1,10 @@
 // Short ways to write the values that tests need.
 import time { Date }
 import ./awards { Award, DayCount, Money, Repayment }
+import ./graduates { Graduate }
 import ./history { History, Job, Leave, Percent }
 import ./report
-import ./statements { Graduate, assess }
+import ./statements { assess }
 
 pub fn date(text: Str) -> Date { Date.read(text) else panic("a test's dates are valid") }
 

@@ -13,7 +13,7 @@ import time { Date, DayNumber }
 import ./accounts {
   Account, Buyout, Period, after_day, after_days, after_share, credit_only_grows, due_after,
   is_repaid_within, only_repayments_change_what_is_due, has_awards, has_used, is_nested, need,
-  no_more_is_served_than_is_required, nothing_is_served_late, only_needed_credit_is_used, wanted,
+  nothing_is_served_late, only_needed_credit_is_used, wanted,
 }
 import ./awards { Award, bought_with, made_after, made_by }
 import ./deadlines { Absences, calendar_end, calendar_start, days_used, more_days_use_more }
@@ -23,14 +23,15 @@ import ./decisions {
 }
 import ./earnings { days_earn_a_day_at_most, earned_by, earned_by_job, earnings_to }
 import ./forecast {
-  finishes_on, is_covered_by, outlook, outlook_is_nested, covered_stays_covered, stays_open_longer,
+  is_covered_by, outlook, outlook_is_nested, covered_stays_covered, stays_open_longer,
 }
+import ./graduates { Graduate }
 import ./history { History, Job, Leave }
 import ./ledger { repaid_by, same_repayments_make_same_ledger }
 import ./obligations { Obligation, ledger_on, revise }
 import ./statements {
-  Graduate, Standing, as_agreed, assess, balances, has_right_finish, has_right_status, if_extended,
-  reports, revise_all, served_on,
+  Standing, as_agreed, assess, balances, has_right_finish, has_right_status, reports, revise_all,
+  served_on,
 }
 
 pub spec fn has_bought_nothing(accounts: [Account], day: Int) -> Bool {

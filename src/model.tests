@@ -3,8 +3,9 @@
 import time { Date }
 import ./awards { Award, Money, Payment, Repayment, Variation }
 import ./earnings { Earnings, JobCredit }
+import ./graduates { Graduate }
 import ./history { History, Job }
-import ./statements { Days, Graduate, LaterAward, Standing, Statement, Status }
+import ./statements { Days, LaterAward, Standing, Statement, Status }
 
 data Model { graduate: Graduate, today: Date }
 

@@ -1,8 +1,9 @@
 // Whole statements for a graduate who is given an award that starts in the past.
 import ./awards { Award, Variation }
 import ./fixtures { approved_leave, award, date, history_of, kura_job, printed_for }
+import ./graduates { Graduate }
 import ./report
-import ./statements { Graduate, LaterAward, Problem, Statement, assess }
+import ./statements { LaterAward, Problem, Statement, assess }
 
 const record: Str = `
   {

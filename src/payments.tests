@@ -1,9 +1,10 @@
 // Whole statements for a graduate who has a `paid_off` on an award.
 import ./awards { Award, Money, Payment, Variation }
 import ./fixtures { award, date, history_of, kura_job, other_job }
+import ./graduates { Graduate }
 import ./history { Job }
 import ./report
-import ./statements { Graduate, Statement, Status, assess }
+import ./statements { Statement, Status, assess }
 
 fn paid_rumaki(on: Str) -> Award {
   Award {

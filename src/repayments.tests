@@ -2,9 +2,10 @@
 import json
 import ./awards { Award, Money, Payment, Repayment, Variation }
 import ./fixtures { award, date, history_of, kura_job, other_job, repayment, unapproved_leave }
+import ./graduates { Graduate }
 import ./history { Job }
 import ./report
-import ./statements { Days, Graduate, Statement, assess }
+import ./statements { Days, Statement, assess }
 
 // Each day of service is worth $10.
 fn tohu(take repayments: List<Repayment>) -> Award {

@@ -7,20 +7,14 @@ import ./accounts {
   Credit, Period, after_days, credit_to_date, has_awards, is_nested,
   no_more_is_served_than_is_required,
 }
-import ./awards { Award, Money, bought_with, calendar_days, made_after, made_by }
+import ./awards { Award, Money, bought_with, calendar_days, made_after }
 import ./deadlines { Absences, calendar_end }
 import ./decisions { periods_to }
 import ./forecast { finishes_on, finishing_days, is_covered_by, outlook, outlook_is_nested }
+import ./graduates { Graduate }
 import ./history { History, full_day }
 import ./ledger { repaid_by }
 import ./obligations { Obligation, fits_calendar, ledger_on }
-
-// With more than this, which is billions, the service that remains could overflow.
-const most_awards = Int.max_value() / (calendar_days * full_day)
-
-// All that the trust knows of one graduate. The awards are served in the order that they're listed.
-pub data Graduate is Json { awards: List<Award>, history: History }
-  where awards.size <= most_awards, "a graduate has too many awards"
 
 // Days of full-time teaching.
 pub type Days = Decimal(2)
@@ -73,24 +67,11 @@ Problem is Shown {
   }
 }
 
-// Reads a graduate's record. An unknown field is refused, since a misspelled "to" or "approved"
-// would otherwise change what's owed without a word.
-pub fn Graduate.from_json(source: [u8]) -> Graduate fails json.Error {
-  json.decode_strict<Graduate>(source)
-}
+// Returns the awards that haven't been made by `today`, which a statement only names.
+fn later_awards(awards: [Award], today: Date) -> List<LaterAward> {
+  claim names_each(result, made_after(awards, today))
 
-// Returns the awards that have been made by `today`. A statement's figures are for those alone.
-internal fn Graduate.awards_on(self, today: Date) -> List<Award> {
-  claim result == made_by(@awards, today)
-
-  @awards.filter(award => award.is_made(today))
-}
-
-// Returns the rest of the awards, which a statement only names.
-fn Graduate.awards_after(self, today: Date) -> List<LaterAward> {
-  claim names_each(result, made_after(@awards, today))
-
-  @awards
+  awards
     .filter(award => not award.is_made(today))
     .map(award => LaterAward { name: award.name, agreed: award.agreed else panic("it's dated") })
 }
@@ -192,7 +173,7 @@ pub fn assess(graduate: Graduate, today: Date) -> Statement {
     finishes,
     price: total_price(standings),
     awards: standings,
-    not_included: graduate.awards_after(today),
+    not_included: later_awards(graduate.awards, today),
   }
 }
 

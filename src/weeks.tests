@@ -3,10 +3,11 @@ import time { Date }
 import ./awards { Award, Money, Payment, Repayment, Variation }
 import ./earnings { earnings_to }
 import ./fixtures { date, distinct }
+import ./graduates { Graduate }
 import ./history { History, Job, Leave, Percent, SchoolKind, Withdrawal }
 import ./model
 import ./report
-import ./statements { Graduate, Standing, Statement, Status, assess }
+import ./statements { Standing, Statement, Status, assess }
 
 type Day = Int where 0 <= it <= 20
 type Few = Int where 1 <= it <= 6
