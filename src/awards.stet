@@ -206,7 +206,8 @@ pub spec fn Award.share_on(self, served: Int, day: DayNumber) -> Int {
   @amount_on(date).units * max(required - served, 0) / required
 }
 
-fn Award.unserved_share(self, served: Credit, date: Date) -> Money {
+// Returns the price of the service beyond `served`, by the terms in force at the end of `date`.
+internal fn Award.unserved_share(self, served: Credit, date: Date) -> Money {
   claim result.units == @share_on(served, date.day_number())
 
   terms = @terms_on(date)
@@ -228,22 +229,22 @@ pub spec fn Award.share_due(self, served: Int, today: DayNumber) -> Int {
   if was_closed { min(share, @share_due(served, today - 1)) } else { share }
 }
 
-// Returns the unserved share by today's terms, or by any that were lower since a `paid_off`. So a
-// later cut still helps a graduate whose award is closed, and a later rise takes nothing back.
-internal fn Award.lowest_share(self, served: Credit, today: Date) -> Money {
+// Returns the lowest unserved share of any day from `closed`, the date of the `paid_off`, to
+// `today`.
+internal fn Award.lowest_share(self, served: Credit, closed: Date, today: Date) -> Money {
+  proved require @paid_off?.on == closed, closed <= today
   claim result.units == @share_due(served, today.day_number())
 
-  first = min(@paid_off?.on else today, today)
-  var lowest = @unserved_share(served, first)
+  var lowest = @unserved_share(served, closed)
   dates = @variation_dates()
   for at, date in dates {
     invariant @share_due(served, today.day_number()) <= lowest.units
-    invariant lowest.units <= @share_on(served, first.day_number())
+    invariant lowest.units <= @share_on(served, closed.day_number())
     invariant every done in dates[..at] {
-      if first < done <= today { lowest.units <= @share_on(served, done.day_number()) }
+      if closed < done <= today { lowest.units <= @share_on(served, done.day_number()) }
     }
 
-    if first < date <= today { lowest = min(lowest, @unserved_share(served, date)) }
+    if closed < date <= today { lowest = min(lowest, @unserved_share(served, date)) }
   }
 
   proof only_a_variation_lowers_the_share(self, served, today.day_number())

@@ -38,6 +38,18 @@ pub spec fn fits_calendar(award: Award, leave: [Leave], today: Date) -> Bool {
   days_used(leave, award.starts.day_number(), calendar_end, today) >= award.days_allowed_on(today)
 }
 
+// Says that `obligation` has the award's terms, `paid_off` and repayments as they stand on `today`.
+pub spec fn is_revision_of(obligation: Obligation, award: Award, today: Date) -> Bool {
+  is_closed = award.paid_off is some(payment) and payment.on <= today
+  obligation.terms.amount == award.amount_on(today)
+    and obligation.terms.service_days == award.service_days_on(today)
+    and obligation.paid_off == (if is_closed { award.paid_off } else { none })
+    and every day: Int {
+      repaid_by(obligation.ledger.repayments, day)
+        == repaid_by(award.repayments, min(day, today.day_number()))
+    }
+}
+
 // Returns none if the deadline would be past the end of the calendar.
 pub fn revise(
   award: Award,
@@ -121,7 +133,7 @@ pub fn Obligation.finishing_day(self, in_time: DayNumber?, at_last: DayNumber?) 
 }
 
 // Returns the repayments that buy service, which those after a `paid_off` don't.
-fn Obligation.counted(self) -> Money {
+pub fn Obligation.counted(self) -> Money {
   @ledger.total_by(@paid_off?.on.day_number() else calendar_end)
 }
 
@@ -133,32 +145,4 @@ pub fn Obligation.bought(self, untaught: Credit) -> Credit {
 // Returns the service that the graduate still owes, given how much of it wasn't taught.
 pub fn Obligation.remaining(self, untaught: Credit) -> Credit {
   if @paid_off is none { untaught - @bought(untaught) } else { 0 }
-}
-
-// Returns what it costs to settle now.
-pub fn Obligation.price(self, untaught: Credit) -> Money {
-  if @paid_off is none { excess(@terms.price(untaught), @counted()) } else { 0 }
-}
-
-// Returns how much more was paid than the unserved `share` now turns out to be, and all that was
-// repaid after the award was closed.
-pub fn Obligation.overpaid(self, share: Money) -> Money {
-  // Nobody is told that they overpaid more than they paid, or less if they owed nothing.
-  claim result <= (@paid_off?.amount else 0) + @ledger.total()
-  claim if share == 0 { result == (@paid_off?.amount else 0) + @ledger.total() }
-
-  too_late = @ledger.total() - @counted()
-  excess(@paid(), share) + too_late
-}
-
-// Returns how much of the unserved `share` the trust gave up by closing the award.
-pub fn Obligation.waived(self, share: Money) -> Money {
-  if @paid_off is none { 0 } else { excess(share, @paid()) }
-}
-
-// Returns all that was paid toward the award, up to and including any `paid_off`.
-fn Obligation.paid(self) -> Money { (@paid_off?.amount else 0) + @counted() }
-
-fn excess(amount: Money, limit: Money) -> Money {
-  if amount > limit { amount - limit } else { 0 }
 }

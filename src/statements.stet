@@ -8,13 +8,14 @@ import ./accounts {
   no_more_is_served_than_is_required,
 }
 import ./awards { Award, Money, bought_with, calendar_days, made_after }
+import ./balances { Balance }
 import ./deadlines { Absences, calendar_end }
 import ./decisions { periods_to }
 import ./forecast { finishes_on, finishing_days, is_covered_by, outlook, outlook_is_nested }
 import ./graduates { Graduate }
 import ./history { History, full_day }
 import ./ledger { repaid_by }
-import ./obligations { Obligation, fits_calendar, ledger_on }
+import ./obligations { Obligation, fits_calendar, is_revision_of, ledger_on }
 
 // Days of full-time teaching.
 pub type Days = Decimal(2)
@@ -157,13 +158,8 @@ pub fn assess(graduate: Graduate, today: Date) -> Statement {
     today,
   )
   prove every at in 0..revised.size { served[at] <= revised[at].terms.service_days * 100 }
-  shares = List.filled_by(awards.size, at => awards[at].lowest_share(served[at], today))
-  (standings, finishes) = project(revised, served, shares, periods, graduate.history, today)
+  (standings, finishes) = project(awards, revised, served, periods, graduate.history, today)
   prove every at in 0..standings.size { standings[at].price <= awards[at].amount_on(today) }
-  prove every at in 0..standings.size { balances(standings[at], awards[at], today) } by {
-    payments_balance(standings[at], awards[at], revised[at], shares[at], absences, today)
-  }
-
   prove every at in 0..standings.size { standings[at].remaining > 0 or standings[at].price == 0 }
   prove every award in standings { 0 <= award.remaining.units <= calendar_days * full_day }
   prove standings.sum(award => award.price.units) <= funded
@@ -194,26 +190,25 @@ pub fn revise_all(awards: [Award], absences: Absences, today: Date) -> List<Obli
 }
 
 // Returns where each award stands once it has been given `served`, and when the last one ends.
-// `shares` has what each one's payments are set against.
 fn project(
+  awards: [Award],
   revised: [Obligation],
   served: [Credit],
-  shares: [Money],
   periods: [Period],
   history: History,
   today: Date,
 ) -> (List<Standing>, Date?) {
-  proved require is_nested(periods, revised.size), served.size == shares.size == revised.size
+  proved require is_nested(periods, revised.size), served.size == awards.size == revised.size
   proved require every at in 0..revised.size {
     periods[periods.size - 1].accounts[at] == revised[at].opening_account()
+      and is_revision_of(revised[at], awards[at], today)
       and served[at] <= revised[at].terms.service_days * 100
   }
 
   claim never panics
   claim result.0.size == revised.size and every at, award in result.0 {
     reports(award, revised[at], served[at])
-      and award.overpaid == revised[at].overpaid(shares[at])
-      and award.waived == revised[at].waived(shares[at])
+      and balances(award, awards[at], today)
       and award.price <= revised[at].terms.amount
       and has_right_status(award, today)
   }
@@ -236,7 +231,7 @@ fn project(
   at_last = finishing_days(periods, extended, history, today)
   standings = List.filled_by(revised.size, at => {
     finish = revised[at].finishing_day(in_time[at], at_last[at])
-    standing(revised[at], untaught[at], shares[at], finish, today)
+    standing(awards[at], revised[at], served[at], finish, today)
   })
 
   prove if_extended(periods, revised, standings) == outlook(periods, extended) by {
@@ -376,33 +371,35 @@ pub spec fn is_last_finish(
 }
 
 fn standing(
+  award: Award,
   obligation: Obligation,
-  untaught: Credit,
-  share: Money,
+  served: Credit,
   finish: DayNumber?,
   today: Date,
 ) -> Standing {
-  proved require untaught <= obligation.terms.service_days * 100
+  proved require is_revision_of(obligation, award, today), served <= obligation.terms.required()
   claim never panics
-  claim reports(result, obligation, obligation.terms.service_days * 100 - untaught)
-  claim result.overpaid == obligation.overpaid(share), result.waived == obligation.waived(share)
+  claim reports(result, obligation, served)
+  claim balances(result, award, today)
   claim result.price <= obligation.terms.amount
-  claim result.remaining.units == obligation.remaining(untaught)
+  claim result.remaining.units == obligation.remaining(obligation.terms.required() - served)
   claim has_right_status(result, today)
   claim result.finishes?.day_number() == finish
 
+  untaught = obligation.terms.required() - served
+  balance = Balance(award, obligation, served, today)
   Standing {
     name: obligation.name,
     status: status(obligation, untaught, finish, today),
-    served: Days.units(obligation.terms.required() - untaught),
+    served: Days.units(served),
     remaining: Days.units(obligation.remaining(untaught)),
     deadline: Date.from_day_number(obligation.deadline),
     finishes: finish.map(day => Date.from_day_number(day)),
-    price: obligation.price(untaught),
-    overpaid: obligation.overpaid(share),
+    price: balance.price,
+    overpaid: balance.overpaid,
     repaid: obligation.ledger.total(),
     bought: Days.units(obligation.bought(untaught)),
-    waived: obligation.waived(share),
+    waived: balance.waived,
   }
 }
 
