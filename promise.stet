@@ -7,6 +7,7 @@ import ./src/awards
 import ./src/earnings { earnings_to }
 import ./src/graduates
 import ./src/history
+import ./src/standings
 import ./src/statements
 
 // A graduate's record. `Graduate.from_json` reads one.
@@ -26,10 +27,10 @@ pub type Percent = history.Percent
 
 // What `assess` says of it.
 pub type Statement = statements.Statement
-pub type Standing = statements.Standing
+pub type Standing = standings.Standing
 pub type LaterAward = statements.LaterAward
-pub type Status = statements.Status
-pub type Days = statements.Days
+pub type Status = standings.Status
+pub type Days = standings.Days
 pub type Problem = statements.Problem
 
 // What `credit_earned` says of it.

@@ -8,7 +8,8 @@ import ./fixtures { date, distinct }
 import ./graduates { Graduate }
 import ./history { History, Job, Leave, Percent, SchoolKind, Withdrawal }
 import ./model
-import ./statements { Statement, Status, assess }
+import ./standings { Status }
+import ./statements { Statement, assess }
 
 const year = 365
 const qualifying: List<SchoolKind> = [:kura_kaupapa, :kura_a_iwi, :wharekura]

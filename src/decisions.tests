@@ -4,7 +4,8 @@ import ./fixtures { award, date, history_of, kura_job, other_job, unapproved_lea
 import ./graduates { Graduate }
 import ./history { History, Job, Leave }
 import ./report
-import ./statements { Days, assess }
+import ./standings { Days }
+import ./statements { assess }
 
 fn tohu() -> Award { award("Tohu", 6_000, 730, "2022-01-01", "2023-12-31") }
 

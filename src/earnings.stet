@@ -6,7 +6,7 @@ import time { Date }
 import ./accounts { Credit }
 import ./deadlines { calendar_end, calendar_start }
 import ./history { History, Percent }
-import ./statements { Days }
+import ./standings { Days }
 
 // A job as it's recorded, and what it has earned.
 pub data JobCredit { school: Text, from: Date, to: Date?, percent: Percent, credit: Days }

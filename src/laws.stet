@@ -29,10 +29,8 @@ import ./graduates { Graduate }
 import ./history { History, Job, Leave }
 import ./ledger { repaid_by, same_repayments_make_same_ledger }
 import ./obligations { Obligation, ledger_on, revise }
-import ./statements {
-  Standing, as_agreed, assess, balances, has_right_finish, has_right_status, reports, revise_all,
-  served_on,
-}
+import ./standings { Standing, balances, has_right_status, reports }
+import ./statements { as_agreed, assess, has_right_finish, revise_all, served_on }
 
 pub spec fn has_bought_nothing(accounts: [Account], day: Int) -> Bool {
   every account in accounts { due_after(account, day - 1) == account.required }

@@ -5,7 +5,8 @@ import ./awards { Award, Money, Payment, Repayment, Variation }
 import ./earnings { Earnings, JobCredit }
 import ./graduates { Graduate }
 import ./history { History, Job }
-import ./statements { Days, LaterAward, Standing, Statement, Status }
+import ./standings { Days, Standing, Status }
+import ./statements { LaterAward, Statement }
 
 data Model { graduate: Graduate, today: Date }
 

@@ -4,7 +4,8 @@ import ./fixtures { award, date, history_of, kura_job, other_job }
 import ./graduates { Graduate }
 import ./history { Job }
 import ./report
-import ./statements { Statement, Status, assess }
+import ./standings { Status }
+import ./statements { Statement, assess }
 
 fn paid_rumaki(on: Str) -> Award {
   Award {

@@ -5,7 +5,8 @@ import ./fixtures { award, date, history_of, kura_job, other_job, repayment, una
 import ./graduates { Graduate }
 import ./history { Job }
 import ./report
-import ./statements { Days, Statement, assess }
+import ./standings { Days }
+import ./statements { Statement, assess }
 
 // Each day of service is worth $10.
 fn tohu(take repayments: List<Repayment>) -> Award {

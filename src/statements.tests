@@ -1,6 +1,7 @@
 import ./awards { Payment, Variation }
 import ./fixtures { approved_leave, award, date, history_of, kura_job, other_job, unapproved_leave }
 import ./history { Job, Leave }
+import ./standings { Status }
 
 // Each is worth $100 for each day of service, and $50 for the second.
 fn degree() -> Award { award("Degree", 10_000, 100, "2025-01-01", "2025-12-31") }

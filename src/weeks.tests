@@ -7,7 +7,8 @@ import ./graduates { Graduate }
 import ./history { History, Job, Leave, Percent, SchoolKind, Withdrawal }
 import ./model
 import ./report
-import ./statements { Standing, Statement, Status, assess }
+import ./standings { Standing, Status }
+import ./statements { Statement, assess }
 
 type Day = Int where 0 <= it <= 20
 type Few = Int where 1 <= it <= 6
