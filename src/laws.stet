@@ -22,6 +22,7 @@ import ./decisions {
   periods_to, service_on, terms_change_only_by_decisions,
 }
 import ./earnings { days_earn_a_day_at_most, earned_by, earned_by_job, earnings_to }
+import ./finishes { as_agreed, has_right_finish }
 import ./forecast {
   is_covered_by, outlook, outlook_is_nested, covered_stays_covered, stays_open_longer,
 }
@@ -30,7 +31,7 @@ import ./history { History, Job, Leave }
 import ./ledger { repaid_by, same_repayments_make_same_ledger }
 import ./obligations { Obligation, ledger_on, revise }
 import ./standings { Standing, balances, has_right_status, reports }
-import ./statements { as_agreed, assess, has_right_finish, revise_all, served_on }
+import ./statements { assess, revise_all, served_on }
 
 pub spec fn has_bought_nothing(accounts: [Account], day: Int) -> Bool {
   every account in accounts { due_after(account, day - 1) == account.required }

@@ -1,18 +1,15 @@
 // Puts together the statement of where a graduate stands on a date.
-part proofs/statements
-
 import json { Json }
-import time { Date, DayNumber }
+import time { Date }
 import ./accounts {
-  Credit, Period, after_days, credit_to_date, has_awards, is_nested,
-  no_more_is_served_than_is_required,
+  Credit, Period, after_days, credit_to_date, has_awards, no_more_is_served_than_is_required,
 }
 import ./awards { Award, Money, calendar_days, made_after }
-import ./deadlines { Absences, calendar_end }
+import ./deadlines { Absences }
 import ./decisions { periods_to }
-import ./forecast { finishes_on, finishing_days, is_covered_by, outlook, outlook_is_nested }
+import ./finishes { Forecasts, finishes_are_right, has_right_finish, is_last_finish, last_finish }
 import ./graduates { Graduate }
-import ./history { History, full_day }
+import ./history { full_day }
 import ./obligations { Obligation, fits_calendar, is_revision_of, ledger_on }
 import ./standings { Days, Standing, balances, has_right_status, reports, standing }
 
@@ -131,7 +128,10 @@ pub fn assess(graduate: Graduate, today: Date) -> Statement {
     today,
   )
   prove every at in 0..revised.size { served[at] <= revised[at].terms.service_days * 100 }
-  (standings, finishes) = project(awards, revised, served, periods, graduate.history, today)
+  forecasts = Forecasts(revised, served, periods, graduate.history, today)
+  standings = standings_of(awards, revised, served, forecasts, today)
+  finishes = last_finish(standings, forecasts.at_last)
+  proof finishes_are_right(standings, forecasts, revised, served, periods, graduate.history, today)
   prove every at in 0..standings.size { standings[at].price <= awards[at].amount_on(today) }
   prove every at in 0..standings.size { standings[at].remaining > 0 or standings[at].price == 0 }
   prove every award in standings { 0 <= award.remaining.units <= calendar_days * full_day }
@@ -162,65 +162,39 @@ pub fn revise_all(awards: [Award], absences: Absences, today: Date) -> List<Obli
   })
 }
 
-// Returns where each award stands once it has been given `served`, and when the last one ends.
-fn project(
+// Returns where each award stands once it has been given `served`.
+fn standings_of(
   awards: [Award],
   revised: [Obligation],
   served: [Credit],
-  periods: [Period],
-  history: History,
+  forecasts: Forecasts,
   today: Date,
-) -> (List<Standing>, Date?) {
-  proved require is_nested(periods, revised.size), served.size == awards.size == revised.size
-  proved require every at in 0..revised.size {
-    periods[periods.size - 1].accounts[at] == revised[at].opening_account()
-      and is_revision_of(revised[at], awards[at], today)
+) -> List<Standing> {
+  proved require awards.size == revised.size == served.size
+  proved require forecasts.in_time.size == forecasts.at_last.size == awards.size
+  proved require every at in 0..awards.size {
+    is_revision_of(revised[at], awards[at], today)
       and served[at] <= revised[at].terms.service_days * 100
   }
 
   claim never panics
-  claim result.0.size == revised.size and every at, award in result.0 {
+  claim result.size == revised.size and every at, award in result {
     reports(award, revised[at], served[at])
       and balances(award, awards[at], today)
       and award.price <= revised[at].terms.amount
       and has_right_status(award, today)
   }
 
-  claim every at in 0..revised.size {
-    has_right_finish(result.0, at, revised, periods, history, today)
+  claim every at, award in result {
+    award.remaining.units == revised[at].remaining(revised[at].terms.required() - served[at])
+      and award.finishes?.day_number()
+        == revised[at].finishing_day(forecasts.in_time[at], forecasts.at_last[at])
   }
 
-  claim is_last_finish(result.1, result.0, revised, periods, history, today)
-
-  untaught = List<Credit>.filled_by(revised.size, at => revised[at].terms.required() - served[at])
-  current = revised.map(obligation => obligation.opening_account())
-  proof outlook_is_nested(periods, current)
-  in_time = finishing_days(periods, current, history, today)
-  extended = List.filled_by(revised.size, at => {
-    revised[at].extended_account(revised[at].remaining(untaught[at]))
-  })
-
-  proof outlook_is_nested(periods, extended)
-  at_last = finishing_days(periods, extended, history, today)
-  standings = List.filled_by(revised.size, at => {
-    finish = revised[at].finishing_day(in_time[at], at_last[at])
+  List.filled_by(awards.size, at => {
+    finish = revised[at].finishing_day(forecasts.in_time[at], forecasts.at_last[at])
     standing(awards[at], revised[at], served[at], finish, today)
   })
-
-  prove if_extended(periods, revised, standings) == outlook(periods, extended) by {
-    prove every at in 0..revised.size {
-      revised[at].extended_account(standings[at].remaining.units) == extended[at]
-    }
-  }
-
-  prove every at in 0..standings.size {
-    has_right_finish(standings, at, revised, periods, history, today)
-  } by {
-    finish_is_right(standings, at, revised, periods, history, today, in_time[at], at_last[at])
-  }
-
-  finishes = last_finish(standings, at_last)
-  (standings, finishes)
 }
 
 // What each award has been given by the end of `today`.
@@ -228,97 +202,6 @@ pub spec fn served_on(graduate: Graduate, periods: [Period], today: Date) -> [In
   require has_awards(periods, graduate.awards_on(today).size)
 
   after_days(periods, graduate.awards_on(today).size, graduate.history, today.day_number(), today)
-}
-
-// The past, and then today's terms from tomorrow on.
-pub spec fn as_agreed(past: [Period], revised: [Obligation]) -> [Period] {
-  outlook(past, revised.map(obligation => obligation.opening_account()))
-}
-
-// The same, if each award with service remaining is extended tomorrow for as long as it takes.
-pub spec fn if_extended(past: [Period], revised: [Obligation], awards: [Standing]) -> [Period] {
-  require awards.size == revised.size <= Size.max_items()
-
-  outlook(
-    past,
-    List.filled_by(revised.size, at => revised[at].extended_account(awards[at].remaining.units)),
-  )
-}
-
-// An award finishes on the first day by which it's covered, or on that of its `paid_off` if that's
-// earlier. An extension is only supposed if today's terms never get it there.
-pub spec fn has_right_finish(
-  awards: [Standing],
-  at: Int,
-  revised: [Obligation],
-  past: [Period],
-  history: History,
-  today: Date,
-) -> Bool {
-  require 0 <= at < awards.size, awards.size == revised.size <= Size.max_items()
-
-  finish = awards[at].finishes?.day_number()
-  last = revised[at].paid_off?.on.day_number() else calendar_end
-  if is_covered_by(as_agreed(past, revised), history, today, at, last) {
-    finishes_on(as_agreed(past, revised), history, today, at, finish)
-  } else if revised[at].paid_off is some(payment) {
-    awards[at].finishes == payment.on
-  } else {
-    finishes_on(if_extended(past, revised, awards), history, today, at, finish)
-  }
-}
-
-// Says that `finish` is the first day by which every award that has ended has reached its own
-// date, and every other is covered with the deadlines extended. It's none if there's no such
-// day, or no award.
-pub spec fn is_last_finish(
-  finish: Date?,
-  awards: [Standing],
-  revised: [Obligation],
-  past: [Period],
-  history: History,
-  today: Date,
-) -> Bool {
-  opaque
-
-  require awards.size == revised.size <= Size.max_items()
-
-  every day: DayNumber {
-    (finish is some(last) and last.day_number() <= day)
-      == (awards.size > 0 and every at, award in awards {
-        if award.status is :completed | :paid_off {
-          award.finishes is some(date) and date.day_number() <= day
-        } else {
-          is_covered_by(if_extended(past, revised, awards), history, today, at, day)
-        }
-      })
-  }
-}
-
-// Returns none if there are no awards, or if one of them never ends.
-fn last_finish(standings: [Standing], covered_by: [DayNumber?]) -> Date? {
-  require standings.size == covered_by.size
-  claim every day: DayNumber {
-    (result is some(last) and last.day_number() <= day)
-      == (standings.size > 0 and every at, award in standings {
-        last_day(award, covered_by[at]) is some(ends) and ends <= day
-      })
-  }
-
-  var days = List<DayNumber>()
-  for at, award in standings {
-    invariant days.size == at
-      and every done in 0..at { last_day(standings[done], covered_by[done]) == days[done] }
-
-    days.push(try last_day(award, covered_by[at]))
-  }
-
-  days.max().map(day => Date.from_day_number(day))
-}
-
-// An award that has ended keeps its own date, and any other goes on until `covered_by`.
-fn last_day(award: Standing, covered_by: DayNumber?) -> DayNumber? {
-  if award.status is :completed | :paid_off { award.finishes?.day_number() } else { covered_by }
 }
 
 fn total_price(standings: [Standing]) -> Money {
