@@ -1,10 +1,12 @@
 // Whole statements for a graduate with two awards, after the trust has made a later decision.
-import ./awards { Award, Money, Payment, Variation }
-import ./fixtures { award, date, history_of, kura_job, other_job, unapproved_leave }
+import ./awards { Award, Variation }
+import ./fixtures {
+  award, date, history_of, kura_job, other_job, paid_off, prices, served, statement,
+  unapproved_leave,
+}
 import ./graduates { Graduate }
-import ./history { History, Job, Leave }
+import ./history { History, Leave }
 import ./report
-import ./standings { Days }
 import ./statements { assess }
 
 fn tohu() -> Award { award("Tohu", 6_000, 730, "2022-01-01", "2023-12-31") }
@@ -15,14 +17,10 @@ fn extended_tohu() -> Award {
   Award { ..tohu(), variations: [Variation { agreed: date("2025-03-01"), extra_days: 730 }] }
 }
 
-fn printed(today: Str, awards: [Award], jobs: [Job], leave: [Leave] = []) -> Text {
-  report.text(assess(Graduate { awards, history: history_of(jobs, leave) }, date(today)))
-}
-
 test "an extension doesn't reopen the next award" {
   awards = [extended_tohu(), rumaki()]
   jobs = [kura_job("2023-01-01", "2024-12-30")]
-  expect printed("2025-03-01", awards, jobs) == """
+  expect report.text(statement("2025-03-01", awards, jobs)) == """
     As of 2025-03-01
 
     Award   Status     Served  Remaining  Deadline    Finishes        Price
@@ -37,13 +35,10 @@ test "an extension doesn't reopen the next award" {
 }
 
 test "leave that's approved after a payoff doesn't reopen the next award" {
-  awards = [
-    Award { ..tohu(), paid_off: Payment { on: date("2025-01-15"), amount: 3_000 } },
-    rumaki(),
-  ]
+  awards = [paid_off(tohu(), "2025-01-15", 3_000), rumaki()]
   jobs = [kura_job("2023-01-01", "2024-12-30")]
   leave = [Leave { ..unapproved_leave("2022-01-01", "2022-12-31"), approved: date("2025-03-01") }]
-  expect printed("2025-03-01", awards, jobs, leave) == """
+  expect report.text(statement("2025-03-01", awards, jobs, leave)) == """
     As of 2025-03-01
 
     Award   Status     Served  Remaining  Deadline    Finishes    Price
@@ -64,7 +59,7 @@ test "a rise in service gets only the days that the next award didn't need" {
     rumaki(),
   ]
   jobs = [kura_job("2023-01-01", "2025-01-31")]
-  expect printed("2025-03-01", awards, jobs) == """
+  expect report.text(statement("2025-03-01", awards, jobs)) == """
     As of 2025-03-01
 
     Award   Status     Served  Remaining  Deadline    Finishes        Price
@@ -81,7 +76,7 @@ test "a rise in service gets only the days that the next award didn't need" {
 test "an award has its listed place again from the date of the decision" {
   awards = [extended_tohu(), rumaki()]
   jobs = [kura_job("2023-01-01", "2023-12-31"), kura_job("2024-01-01", none, 60)]
-  expect printed("2025-03-10", awards, jobs) == """
+  expect report.text(statement("2025-03-10", awards, jobs)) == """
     As of 2025-03-10
 
     Award   Status    Served  Remaining  Deadline    Finishes        Price
@@ -98,7 +93,7 @@ test "an award has its listed place again from the date of the decision" {
 test "a finishing date supposes an extension that's agreed the next day" {
   awards = [tohu(), rumaki()]
   jobs = [kura_job("2023-01-01", "2024-12-30"), kura_job("2025-02-01", none)]
-  expect printed("2025-02-28", awards, jobs) == """
+  expect report.text(statement("2025-02-28", awards, jobs)) == """
     As of 2025-02-28
 
     Award   Status     Served  Remaining  Deadline    Finishes        Price
@@ -120,7 +115,7 @@ test "what's left of a day goes to the earliest decision first" {
     Award { ..award("Rumaki", 2_000, 10, "2024-01-01", "2024-01-31"), variations: [first] },
   ]
   jobs = [kura_job("2024-03-01", "2024-03-14")]
-  expect printed("2024-07-01", awards, jobs) == """
+  expect report.text(statement("2024-07-01", awards, jobs)) == """
     As of 2024-07-01
 
     Award   Status     Served  Remaining  Deadline    Finishes      Price
@@ -140,7 +135,7 @@ test "a job that's accepted afterward is shared as if it had always qualified" {
     kura_job("2023-01-01", "2023-12-31"),
     other_job("2024-01-01", "2025-01-31", accepted: "2025-06-01"),
   ]
-  expect printed("2025-06-01", awards, jobs) == """
+  expect report.text(statement("2025-06-01", awards, jobs)) == """
     As of 2025-06-01
 
     Award   Status     Served  Remaining  Deadline    Finishes        Price
@@ -162,7 +157,7 @@ test "a rise doesn't take back the surplus that a cut passed on" {
     award("Rumaki", 2_000, 8, "2024-01-01", "2024-12-31"),
   ]
   jobs = [kura_job("2024-01-01", "2024-01-20")]
-  expect printed("2024-04-01", awards, jobs) == """
+  expect report.text(statement("2024-04-01", awards, jobs)) == """
     As of 2024-04-01
 
     Award   Status     Served  Remaining  Deadline    Finishes      Price
@@ -176,21 +171,17 @@ test "a rise doesn't take back the surplus that a cut passed on" {
     """
 }
 
-fn served(today: Str, awards: [Award], jobs: [Job]) -> List<Days> {
-  statement = assess(Graduate { awards, history: history_of(jobs) }, date(today))
-  statement.awards.map(award => award.served)
-}
-
 test "decisions of one date share what's left in the listed order" {
   extension = Variation { agreed: date("2024-06-01"), extra_days: 335 }
   late = Award { ..award("Tohu", 1_000, 10, "2024-01-01", "2024-01-31"), variations: [extension] }
-  expect served("2024-06-01", [late, late], [kura_job("2024-03-01", "2024-03-14")]) == [10, 4]
+  expect served(statement("2024-06-01", [late, late], [kura_job("2024-03-01", "2024-03-14")]))
+    == [10, 4]
 }
 
 test "a cut that's undone on its own date passes nothing on" {
   cut = Variation { agreed: date("2025-03-01"), service_days: 1 }
   undone = Award { ..tohu(), variations: [cut, Variation { ..cut, service_days: 730 }] }
-  expect served("2025-03-01", [undone, rumaki()], [kura_job("2023-01-01", "2023-12-31")])
+  expect served(statement("2025-03-01", [undone, rumaki()], [kura_job("2023-01-01", "2023-12-31")]))
     == [365, 0]
 }
 
@@ -201,53 +192,52 @@ test "a decision may be on the calendar's first or last day" {
   )
   extension = Variation { agreed: date(agreed), extra_days: 2 }
   first = Award { ..award("Tohu", 1, 3, starts, starts), variations: [extension] }
-  result = served(today, [first, award("Rumaki", 1, 3, starts, today)], [kura_job(starts, none)])
+  result = served(
+    statement(today, [first, award("Rumaki", 1, 3, starts, today)], [kura_job(starts, none)])
+  )
   expect result.map(days => days.units) == [expected * 100, 300 - expected * 100]
 }
 
 test "a payment for a completed award leaves it completed, and shows as overpaid" {
-  paid = Award { ..rumaki(), paid_off: Payment { on: date("2025-01-15"), amount: 100 } }
-  graduate = Graduate { awards: [paid], history: history_of([kura_job("2023-01-01", none)]) }
-  expect assess(graduate, date("2025-01-14")).awards[0].status == :completed
+  paid = paid_off(rumaki(), "2025-01-15", 100)
+  jobs = [kura_job("2023-01-01", none)]
+  expect statement("2025-01-14", [paid], jobs).awards[0].status == :completed
 
-  after = assess(graduate, date("2025-01-15")).awards[0]
+  after = statement("2025-01-15", [paid], jobs).awards[0]
   expect after.status == :completed and after.price == 0 and after.overpaid == 100
-}
-
-fn prices(today: Str, awards: [Award], history: History) -> List<Money> {
-  assess(Graduate { awards, history }, date(today)).awards.map(award => award.price)
 }
 
 // The rest are ways that a graduate can lose out, which README.md and NOTES.md give as rules.
 test "a new award with no date corrects the record, and can reopen one that was completed" {
-  history = history_of([kura_job("2023-01-01", "2024-12-30")])
-  expect prices("2025-06-01", [extended_tohu()], history) == [0]
-  expect prices("2025-06-01", [extended_tohu(), rumaki()], history) == [3_000, 0]
+  jobs = [kura_job("2023-01-01", "2024-12-30")]
+  expect prices(statement("2025-06-01", [extended_tohu()], jobs)) == [0]
+  expect prices(statement("2025-06-01", [extended_tohu(), rumaki()], jobs)) == [3_000, 0]
 
   from_today = Award { ..rumaki(), starts: date("2025-06-01") }
-  expect prices("2025-06-01", [extended_tohu(), from_today], history) == [0, 20_000]
+  expect prices(statement("2025-06-01", [extended_tohu(), from_today], jobs)) == [0, 20_000]
 }
 
 test "taking a kind of school off the list corrects the record, and can reopen an award" {
-  history = history_of([kura_job("2023-01-01", "2024-12-30")])
-  expect prices("2025-06-01", [rumaki()], history) == [0]
-  expect prices("2025-06-01", [rumaki()], History { ..history, qualifying: [:wharekura] })
-    == [20_000]
+  jobs = [kura_job("2023-01-01", "2024-12-30")]
+  expect prices(statement("2025-06-01", [rumaki()], jobs)) == [0]
+
+  history = History { ..history_of(jobs), qualifying: [:wharekura] }
+  expect prices(assess(Graduate { awards: [rumaki()], history }, date("2025-06-01"))) == [20_000]
 }
 
 test "an extension that's agreed on the day that the next award was completed takes that day" {
-  history = history_of([kura_job("2023-01-01", "2024-12-30")])
-  expect prices("2024-12-30", [tohu(), rumaki()], history) == [3_000, 0]
+  jobs = [kura_job("2023-01-01", "2024-12-30")]
+  expect prices(statement("2024-12-30", [tohu(), rumaki()], jobs)) == [3_000, 0]
 
   extension = Variation { agreed: date("2024-12-30"), extra_days: 730 }
   extended = Award { ..tohu(), variations: [extension] }
-  expect prices("2024-12-31", [extended, rumaki()], history) == [2_991.78, 54.79]
+  expect prices(statement("2024-12-31", [extended, rumaki()], jobs)) == [2_991.78, 54.79]
 }
 
 test "a job that's accepted after a waiver still goes to the award that was waived" {
-  waived = Award { ..tohu(), paid_off: Payment { on: date("2025-01-15"), amount: 0 } }
-  history = history_of([other_job("2023-01-01", "2023-12-31", accepted: "2025-06-01")])
-  result = assess(Graduate { awards: [waived, rumaki()], history }, date("2025-06-01"))
+  waived = paid_off(tohu(), "2025-01-15", 0)
+  jobs = [other_job("2023-01-01", "2023-12-31", accepted: "2025-06-01")]
+  result = statement("2025-06-01", [waived, rumaki()], jobs)
   expect result.awards[0].served == 365 and result.awards[0].overpaid == 0
   expect result.awards[1].served == 0 and result.price == 20_000
 }

@@ -1,10 +1,11 @@
 // Short ways to write the values that tests need.
 import time { Date }
-import ./awards { Award, DayCount, Money, Repayment }
+import ./awards { Award, DayCount, Money, Payment, Repayment }
 import ./graduates { Graduate }
 import ./history { History, Job, Leave, Percent }
 import ./report
-import ./statements { assess }
+import ./standings { Days }
+import ./statements { Statement, assess }
 
 pub fn date(text: Str) -> Date { Date.read(text) else panic("a test's dates are valid") }
 
@@ -52,8 +53,21 @@ pub fn award(
 
 pub fn repayment(on: Str, amount: Money) -> Repayment { Repayment { on: date(on), amount } }
 
+// The same award, closed by a payment of `amount`.
+pub fn paid_off(open: Award, on: Str, amount: Money) -> Award {
+  Award { ..open, paid_off: Payment { on: date(on), amount } }
+}
+
 // Leaves out each drawn entry that repeats an earlier one, since a record can't have it twice.
 pub fn distinct<T: Key + Copy>(entries: [T]) -> List<T> { Set.of(entries).keys() }
+
+pub fn statement(today: Str, awards: [Award], jobs: [Job] = [], leave: [Leave] = []) -> Statement {
+  assess(Graduate { awards, history: history_of(jobs, leave) }, date(today))
+}
+
+pub fn served(shown: Statement) -> List<Days> { shown.awards.map(each => each.served) }
+
+pub fn prices(shown: Statement) -> List<Money> { shown.awards.map(each => each.price) }
 
 // What the command prints for a record in JSON.
 pub fn printed_for(record: Str, today: Str) -> Text {

@@ -1,7 +1,10 @@
 // Whole statements for a graduate who is given an award that starts in the past.
 import ./awards { Award, Variation }
-import ./fixtures { approved_leave, award, date, history_of, kura_job, printed_for }
+import ./fixtures {
+  approved_leave, award, date, history_of, kura_job, printed_for, served, statement,
+}
 import ./graduates { Graduate }
+import ./history { Job }
 import ./report
 import ./statements { LaterAward, Problem, Statement, assess }
 
@@ -61,12 +64,10 @@ fn rumaki(agreed: Str) -> Award {
   Award { ..tohu(), name: "Rumaki", amount: 2_000, agreed: date(agreed) }
 }
 
-fn statement(today: Str, awards: [Award], from: Str = "2024-01-01", to: Str? = none) -> Statement {
-  assess(Graduate { awards, history: history_of([kura_job(from, to)]) }, date(today))
-}
+fn teaching() -> List<Job> { [kura_job("2024-01-01", none)] }
 
 test "a new award has its listed place from the day that it's agreed" {
-  expect report.text(statement("2024-01-12", [rumaki("2024-01-08"), tohu()])) == """
+  expect report.text(statement("2024-01-12", [rumaki("2024-01-08"), tohu()], teaching())) == """
     As of 2024-01-12
 
     Award   Status    Served  Remaining  Deadline    Finishes        Price
@@ -89,23 +90,23 @@ test "a new award takes its turn among the decisions by date, and in listed orde
     ([rumaki("2024-06-02"), extended], [10, 4]),
     ([rumaki("2024-06-03"), extended], [4, 10]),
   )
-  result = statement("2024-07-01", awards, "2024-03-01", "2024-03-14")
-  expect result.awards.map(each => each.served.units / 100) == expected
+  result = statement("2024-07-01", awards, [kura_job("2024-03-01", "2024-03-14")])
+  expect served(result).map(days => days.units / 100) == expected
 }
 
 test "an award that's agreed by the day that it starts is served like one with no date" {
   dated = rumaki(each("0000-01-01", "2023-06-01", "2024-01-01"))
-  expect statement("2024-01-12", [dated, tohu()])
-    == statement("2024-01-12", [Award { ..dated, agreed: none }, tohu()])
+  expect statement("2024-01-12", [dated, tohu()], teaching())
+    == statement("2024-01-12", [Award { ..dated, agreed: none }, tohu()], teaching())
 }
 
 test "an award that's still to be agreed can't get a statement refused, or add to its price" {
   huge = Award { ..rumaki("9999-12-31"), amount: 92_233_720_368_547_758 }
   not_included = [LaterAward { name: "Rumaki", agreed: date("9999-12-31") }]
-  expect statement("2023-01-01", [huge, tohu()])
-    == Statement { ..statement("2023-01-01", [tohu()]), not_included }
-  expect statement("2023-01-01", [huge])
-    == Statement { ..statement("2023-01-01", []), not_included }
+  expect statement("2023-01-01", [huge, tohu()], teaching())
+    == Statement { ..statement("2023-01-01", [tohu()], teaching()), not_included }
+  expect statement("2023-01-01", [huge], teaching())
+    == Statement { ..statement("2023-01-01", [], teaching()), not_included }
 
   history = history_of([], [approved_leave("2024-02-01", "2024-02-01")])
   endless = Award { ..rumaki("2025-01-01"), deadline: date("9999-12-31") }
@@ -117,7 +118,7 @@ test "an award that's still to be agreed can't get a statement refused, or add t
 test "an award whose date may be mistyped is named at the end of the statement" {
   signed = award("Rumaki", 1_000, 100, "2025-01-01", "2025-12-31")
   awards = [Award { ..signed, name: "Tohu", agreed: date("2052-01-01") }, signed]
-  expect report.text(statement("2025-06-01", awards, "2025-01-01", "2025-04-10")) == """
+  expect report.text(statement("2025-06-01", awards, [kura_job("2025-01-01", "2025-04-10")])) == """
     As of 2025-06-01
 
     Award   Status     Served  Remaining  Deadline    Finishes    Price

@@ -1,26 +1,16 @@
 // Whole statements for a graduate who has a `paid_off` on an award.
-import ./awards { Award, Money, Payment, Variation }
-import ./fixtures { award, date, history_of, kura_job, other_job }
-import ./graduates { Graduate }
-import ./history { Job }
+import ./awards { Award, Money, Variation }
+import ./fixtures { award, date, kura_job, other_job, paid_off, statement }
 import ./report
 import ./standings { Status }
-import ./statements { Statement, assess }
 
-fn paid_rumaki(on: Str) -> Award {
-  Award {
-    ..award("Rumaki", 20_000, 365, "2022-01-01", "2026-12-31"),
-    paid_off: Payment { on: date(on), amount: 100 },
-  }
-}
+fn rumaki() -> Award { award("Rumaki", 20_000, 365, "2022-01-01", "2026-12-31") }
 
-fn statement(today: Str, paid: Award, job: Job) -> Statement {
-  assess(Graduate { awards: [paid], history: history_of([job]) }, date(today))
-}
+fn tohu() -> Award { award("Tohu", 1_000, 100, "2025-01-01", "2025-12-31") }
 
 test "a payment on a completed award leaves it completed, and is overpaid" {
   job = kura_job("2022-01-01", "2022-12-31")
-  expect report.text(statement("2024-06-01", paid_rumaki("2024-01-01"), job)) == """
+  expect report.text(statement("2024-06-01", [paid_off(rumaki(), "2024-01-01", 100)], [job])) == """
     As of 2024-06-01
 
     Award   Status     Served  Remaining  Deadline    Finishes    Price
@@ -35,47 +25,42 @@ test "a payment on a completed award leaves it completed, and is overpaid" {
 }
 
 test "a later decision that fills in an award that was paid off completes it" {
-  paid = paid_rumaki("2024-01-01")
+  paid = paid_off(rumaki(), "2024-01-01", 100)
   cut = Variation { agreed: date("2025-03-01"), service_days: 365 }
   extension = Variation { agreed: date("2025-03-01"), extra_days: 1 }
   job = kura_job("2022-01-01", "2022-12-31")
-  (rumaki, taught) = each(
+  (filled, taught) = each(
     (paid, other_job("2022-01-01", "2022-12-31", accepted: "2025-03-01")),
     (Award { ..paid, service_days: 366, variations: [cut] }, job),
     (Award { ..paid, deadline: date("2022-12-30"), variations: [extension] }, job),
   )
 
-  before = statement("2025-02-28", rumaki, taught)
+  before = statement("2025-02-28", [filled], [taught])
   expect before.awards[0].status == :paid_off and before.finishes == date("2024-01-01")
 
-  after = statement("2025-03-01", rumaki, taught)
+  after = statement("2025-03-01", [filled], [taught])
   expect after.awards[0].status == :completed and after.awards[0].overpaid == 100
   expect after.awards[0].finishes == date("2022-12-31") and after.finishes == date("2022-12-31")
 }
 
 test "teaching on the day of a payment can complete an award, and later teaching can't" {
   (on, status) = each(("2022-12-31", Status.completed), ("2022-12-30", Status.paid_off))
-  result = statement("2024-06-01", paid_rumaki(on), kura_job("2022-01-01", none))
+  result = statement("2024-06-01", [paid_off(rumaki(), on, 100)], [kura_job("2022-01-01", none)])
   expect result.awards[0].status == status and result.finishes == date(on)
 }
 
 test "a rise in service after a payment leaves a completed award paid off" {
   rise = Variation { agreed: date("2025-03-01"), service_days: 730 }
-  raised = Award { ..paid_rumaki("2024-01-01"), variations: [rise] }
-  result = statement("2025-03-01", raised, kura_job("2022-01-01", "2022-12-31"))
+  raised = Award { ..paid_off(rumaki(), "2024-01-01", 100), variations: [rise] }
+  result = statement("2025-03-01", [raised], [kura_job("2022-01-01", "2022-12-31")])
   expect result.awards[0].status == :paid_off and result.price == 0
   expect result.finishes == date("2024-01-01")
 }
 
 // She teaches 50 of the 100 days and pays $1,000, so $500 is overpaid until `variations` change it.
 fn overpaid_after(variations: [Variation], today: Str = "2025-06-01") -> Money {
-  tohu = Award {
-    ..award("Tohu", 1_000, 100, "2025-01-01", "2025-12-31"),
-    variations,
-    paid_off: Payment { on: date("2025-02-19"), amount: 1_000 },
-  }
-
-  statement(today, tohu, kura_job("2025-01-01", "2025-02-19")).awards[0].overpaid
+  awards = [paid_off(Award { ..tohu(), variations }, "2025-02-19", 1_000)]
+  statement(today, awards, [kura_job("2025-01-01", "2025-02-19")]).awards[0].overpaid
 }
 
 test "a rise after a paid_off takes nothing from the overpayment" {
@@ -108,13 +93,7 @@ test "only terms that stood at the end of a day count, from the day of the paid_
 }
 
 test "a paid_off of less than the unserved share shows what was waived" {
-  tohu = Award {
-    ..award("Tohu", 1_000, 100, "2025-01-01", "2025-12-31"),
-    paid_off: Payment { on: date("2025-03-01"), amount: 200 },
-  }
-
-  graduate = Graduate { awards: [tohu], history: history_of([]) }
-  expect report.text(assess(graduate, date("2025-06-01"))) == """
+  expect report.text(statement("2025-06-01", [paid_off(tohu(), "2025-03-01", 200)])) == """
     As of 2025-06-01
 
     Award  Status    Served  Remaining  Deadline    Finishes    Price

@@ -1,12 +1,15 @@
 // Whole statements for a graduate who repays an award in parts.
 import json
-import ./awards { Award, Money, Payment, Repayment, Variation }
-import ./fixtures { award, date, history_of, kura_job, other_job, repayment, unapproved_leave }
+import ./awards { Award, Money, Repayment, Variation }
+import ./fixtures {
+  award, date, history_of, kura_job, other_job, paid_off, repayment, served, statement,
+  unapproved_leave,
+}
 import ./graduates { Graduate }
 import ./history { Job }
 import ./report
 import ./standings { Days }
-import ./statements { Statement, assess }
+import ./statements { assess }
 
 // Each day of service is worth $10.
 fn tohu(take repayments: List<Repayment>) -> Award {
@@ -16,14 +19,6 @@ fn tohu(take repayments: List<Repayment>) -> Award {
 // Each day of service is worth $60.
 fn rumaki(take repayments: List<Repayment> = []) -> Award {
   Award { ..award("Rumaki", 3_000, 50, "2024-01-01", "2024-12-31"), repayments }
-}
-
-fn paid_off(award: Award, on: Str, amount: Money) -> Award {
-  Award { ..award, paid_off: Payment { on: date(on), amount } }
-}
-
-fn statement(today: Str, awards: [Award], jobs: [Job] = []) -> Statement {
-  assess(Graduate { awards, history: history_of(jobs) }, date(today))
 }
 
 test "a repayment lowers the price and what remains from its own date, and moves no deadline" {
@@ -114,20 +109,16 @@ test "repayments up to a paid_off are added to it, and later ones are wholly ove
     """
 }
 
-fn served(today: Str, awards: [Award], jobs: [Job]) -> List<Days> {
-  statement(today, awards, jobs).awards.map(award => award.served)
-}
-
 test "a repayment lets the next award have its turn from the day after" {
   awards = [tohu([repayment("2024-01-10", 1_000)]), rumaki()]
   jobs = [kura_job("2024-01-01", none)]
-  expect served("2024-01-10", awards, jobs) == [10, 0]
-  expect served("2024-01-11", awards, jobs) == [10, 1]
+  expect served(statement("2024-01-10", awards, jobs)) == [10, 0]
+  expect served(statement("2024-01-11", awards, jobs)) == [10, 1]
 }
 
 test "a day is split where the teaching reaches what was bought" {
   awards = [tohu([repayment("2023-12-01", 985)]), rumaki()]
-  expect served("2024-01-02", awards, [kura_job("2024-01-01", none)]) == [1.50, 0.50]
+  expect served(statement("2024-01-02", awards, [kura_job("2024-01-01", none)])) == [1.50, 0.50]
 }
 
 test "repricing takes no teaching back, and a higher price reaches back only for what's left" {
@@ -135,15 +126,15 @@ test "repricing takes no teaching back, and a higher price reaches back only for
   variations = [Variation { agreed: date("2024-06-01"), amount }]
   awards = [Award { ..tohu([repayment("2024-01-10", 500)]), variations }, rumaki()]
   jobs = [kura_job("2024-01-01", "2024-04-19")]
-  expect served("2024-05-31", awards, jobs) == [50, 50]
-  expect served("2024-06-01", awards, jobs) == [expected, 50]
+  expect served(statement("2024-05-31", awards, jobs)) == [50, 50]
+  expect served(statement("2024-06-01", awards, jobs)) == [expected, 50]
 }
 
 test "a cut in service passes on only the teaching beyond the new total" {
   (service_days, expected) = each((80, [Days(50), Days(10)]), (45, [Days(45), Days(15)]))
   variations = [Variation { agreed: date("2024-06-01"), service_days }]
   awards = [Award { ..tohu([repayment("2024-01-10", 500)]), variations }, rumaki()]
-  expect served("2024-06-01", awards, [kura_job("2024-01-01", "2024-02-29")]) == expected
+  expect served(statement("2024-06-01", awards, [kura_job("2024-01-01", "2024-02-29")])) == expected
 }
 
 test "an accepted job fills in the days before a repayment, which is then overpaid" {

@@ -1,16 +1,15 @@
-import ./awards { Payment, Variation }
-import ./fixtures { approved_leave, award, date, history_of, kura_job, other_job, unapproved_leave }
-import ./history { Job, Leave }
+import ./awards { Variation }
+import ./fixtures {
+  approved_leave, award, date, kura_job, other_job, paid_off, prices, served, statement,
+  unapproved_leave,
+}
+import ./history { Leave }
 import ./standings { Status }
 
 // Each is worth $100 for each day of service, and $50 for the second.
 fn degree() -> Award { award("Degree", 10_000, 100, "2025-01-01", "2025-12-31") }
 
 fn diploma() -> Award { award("Diploma", 2_500, 50, "2025-01-01", "2026-12-31") }
-
-fn statement(today: Str, awards: [Award], jobs: [Job], leave: [Leave] = []) -> Statement {
-  assess(Graduate { awards, history: history_of(jobs, leave) }, date(today))
-}
 
 test "part-time work and leave revise what remains, the deadline and the price" {
   jobs = [kura_job("2025-01-01", "2025-01-20"), kura_job("2025-01-21", none, 50)]
@@ -46,11 +45,11 @@ test "accepting a past job can complete an overdue award, and frees later work f
   ]
 
   before = statement("2026-05-31", [degree(), diploma()], jobs)
-  expect before.awards.map(award => award.price) == [6_900, 2_500]
+  expect prices(before) == [6_900, 2_500]
 
   after = statement("2026-06-01", [degree(), diploma()], jobs)
   expect after.awards[0].status == :completed
-  expect after.awards.map(award => award.price) == [0, 1_450]
+  expect prices(after) == [0, 1_450]
 }
 
 test "an extension rescues work that was done after the old deadline, and leave adds to it" {
@@ -72,7 +71,7 @@ test "cutting an award's service below what's been given passes the rest to the 
 
   result = statement("2025-01-30", [cut, diploma()], [kura_job("2025-01-01", none)])
   expect result.awards[0].status == :completed
-  expect result.awards.map(award => award.served) == [20, 10]
+  expect served(result) == [20, 10]
   expect result.price == 2_000
 }
 
@@ -105,14 +104,10 @@ test "teaching full time in place of approved leave can leave the dearer award u
   expect statement("2025-01-31", awards, jobs).price == 5_000
 }
 
-fn degree_paid_off(on: Str, amount: Money) -> Award {
-  Award { ..degree(), paid_off: Payment { on: date(on), amount } }
-}
-
 test "paying the quoted price closes an award, and later work goes to the next" {
   jobs = [kura_job("2025-01-01", none)]
   quote = statement("2025-01-30", [degree(), diploma()], jobs).awards[0].price
-  awards = [degree_paid_off("2025-01-30", quote), diploma()]
+  awards = [paid_off(degree(), "2025-01-30", quote), diploma()]
   expect statement("2025-01-29", awards, jobs)
     == statement("2025-01-29", [degree(), diploma()], jobs)
 
@@ -125,14 +120,14 @@ test "paying the quoted price closes an award, and later work goes to the next" 
 
 test "the trust may take less than the price, even for an overdue award" {
   result =
-    statement("2026-03-01", [degree_paid_off("2026-03-01", 0)], [kura_job("2026-01-01", none)])
+    statement("2026-03-01", [paid_off(degree(), "2026-03-01", 0)], [kura_job("2026-01-01", none)])
   expect result.awards[0].status == :paid_off and result.awards[0].served == 0
   expect result.price == 0 and result.awards[0].overpaid == 0
 }
 
 test "a job that's accepted after an award was paid off shows as an overpayment" {
   jobs = [other_job("2025-01-01", "2025-01-10", accepted: "2025-09-01")]
-  awards = [degree_paid_off("2025-06-01", 10_000), diploma()]
+  awards = [paid_off(degree(), "2025-06-01", 10_000), diploma()]
   expect statement("2025-08-31", awards, jobs).awards[0].overpaid == 0
 
   result = statement("2025-09-01", awards, jobs)
@@ -216,6 +211,6 @@ test "there's no finishing date past the end of the calendar" {
 }
 
 test "an award that's paid off finishes on the day of the payment" {
-  expect statement("2025-06-01", [degree_paid_off("2025-05-01", 10_000)], []).finishes
+  expect statement("2025-06-01", [paid_off(degree(), "2025-05-01", 10_000)], []).finishes
     == date("2025-05-01")
 }
