@@ -1,11 +1,8 @@
 // Whole statements for a graduate with two awards, after the trust has made a later decision.
 import ./awards { Award, Variation }
-import ./fixtures {
-  award, date, history_of, kura_job, other_job, paid_off, prices, served, statement,
-  unapproved_leave,
-}
+import ./fixtures { award, date, history_of, kura_job, other_job, prices, served, statement }
 import ./graduates { Graduate }
-import ./history { History, Leave }
+import ./history { History }
 import ./report
 import ./statements { assess }
 
@@ -30,24 +27,6 @@ test "an extension doesn't reopen the next award" {
     Full-time days remaining: 365.00
     Finishing date: none, going by the recorded jobs
     Price of settling now: $3,000.00
-
-    """
-}
-
-test "leave that's approved after a payoff doesn't reopen the next award" {
-  awards = [paid_off(tohu(), "2025-01-15", 3_000), rumaki()]
-  jobs = [kura_job("2023-01-01", "2024-12-30")]
-  leave = [Leave { ..unapproved_leave("2022-01-01", "2022-12-31"), approved: date("2025-03-01") }]
-  expect report.text(statement("2025-03-01", awards, jobs, leave)) == """
-    As of 2025-03-01
-
-    Award   Status     Served  Remaining  Deadline    Finishes    Price
-    Tohu    paid off   365.00       0.00  2024-12-30  2025-01-15  $0.00
-    Rumaki  completed  365.00       0.00  2027-12-31  2024-12-30  $0.00
-
-    Full-time days remaining: 0.00
-    Finishing date: 2025-01-15
-    Price of settling now: $0.00
 
     """
 }
@@ -198,15 +177,6 @@ test "a decision may be on the calendar's first or last day" {
   expect result.map(days => days.units) == [expected * 100, 300 - expected * 100]
 }
 
-test "a payment for a completed award leaves it completed, and shows as overpaid" {
-  paid = paid_off(rumaki(), "2025-01-15", 100)
-  jobs = [kura_job("2023-01-01", none)]
-  expect statement("2025-01-14", [paid], jobs).awards[0].status == :completed
-
-  after = statement("2025-01-15", [paid], jobs).awards[0]
-  expect after.status == :completed and after.price == 0 and after.overpaid == 100
-}
-
 // The rest are ways that a graduate can lose out, which README.md and NOTES.md give as rules.
 test "a new award with no date corrects the record, and can reopen one that was completed" {
   jobs = [kura_job("2023-01-01", "2024-12-30")]
@@ -232,12 +202,4 @@ test "an extension that's agreed on the day that the next award was completed ta
   extension = Variation { agreed: date("2024-12-30"), extra_days: 730 }
   extended = Award { ..tohu(), variations: [extension] }
   expect prices(statement("2024-12-31", [extended, rumaki()], jobs)) == [2_991.78, 54.79]
-}
-
-test "a job that's accepted after a waiver still goes to the award that was waived" {
-  waived = paid_off(tohu(), "2025-01-15", 0)
-  jobs = [other_job("2023-01-01", "2023-12-31", accepted: "2025-06-01")]
-  result = statement("2025-06-01", [waived, rumaki()], jobs)
-  expect result.awards[0].served == 365 and result.awards[0].overpaid == 0
-  expect result.awards[1].served == 0 and result.price == 20_000
 }

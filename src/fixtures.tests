@@ -51,6 +51,12 @@ pub fn award(
   Award { name, amount, service_days, starts: date(starts), deadline: date(deadline) }
 }
 
+// Each day of service is worth $100.
+pub fn degree() -> Award { award("Degree", 10_000, 100, "2025-01-01", "2025-12-31") }
+
+// Each day of service is worth $50.
+pub fn diploma() -> Award { award("Diploma", 2_500, 50, "2025-01-01", "2026-12-31") }
+
 pub fn repayment(on: Str, amount: Money) -> Repayment { Repayment { on: date(on), amount } }
 
 // The same award, closed by a payment of `amount`.

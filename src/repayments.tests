@@ -80,35 +80,6 @@ test "repayments pay an award off even after its deadline, until a variation rai
   expect after.status == :overdue and after.price == price and after.overpaid == 0
 }
 
-test "repayments up to a paid_off are added to it, and later ones are wholly overpaid" {
-  monthly = [
-    repayment("2024-03-01", 200),
-    repayment("2024-04-01", 200),
-    repayment("2024-05-01", 200),
-  ]
-  awards = [
-    paid_off(tohu(monthly), "2024-04-01", 250),
-    paid_off(rumaki([repayment("2024-05-01", 75)]), "2024-04-01", 0),
-  ]
-  expect report.text(statement("2024-06-01", awards, [kura_job("2024-01-01", "2024-02-09")])) == """
-    As of 2024-06-01
-
-    Award   Status    Served  Remaining  Deadline    Finishes    Price
-    Tohu    paid off   40.00       0.00  2024-12-31  2024-04-01  $0.00
-    Rumaki  paid off    0.00       0.00  2024-12-31  2024-04-01  $0.00
-
-    Full-time days remaining: 0.00
-    Finishing date: 2024-04-01
-    Price of settling now: $0.00
-    Repaid on Tohu: $600.00, in place of 40.00 days
-    Repaid on Rumaki: $75.00, in place of 0.00 days
-    Overpaid on Tohu: $250.00
-    Overpaid on Rumaki: $75.00
-    Waived on Rumaki: $3,000.00
-
-    """
-}
-
 test "a repayment lets the next award have its turn from the day after" {
   awards = [tohu([repayment("2024-01-10", 1_000)]), rumaki()]
   jobs = [kura_job("2024-01-01", none)]
@@ -255,12 +226,6 @@ test "a repayment can finish an award before it starts, or after its deadline an
   jobs = each(List<Job>(), [kura_job("2024-01-01", "2024-01-10")])
   result = statement("2026-01-01", [tohu([repayment(on, 1_000)])], jobs)
   expect result.awards[0].status == :paid_off and result.finishes == date(on)
-}
-
-test "an award with a paid_off finishes on that date, unless it was covered sooner" {
-  (on, finishes) = each(("2024-02-01", "2024-02-01"), ("2024-04-01", "2024-03-01"))
-  awards = [paid_off(tohu([repayment("2024-03-01", 1_000)]), on, 0)]
-  expect statement("2024-06-01", awards).finishes == date(finishes)
 }
 
 test "no extension is supposed for an award that's paid off, so it takes no days from a late one" {

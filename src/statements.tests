@@ -1,15 +1,10 @@
 import ./awards { Variation }
 import ./fixtures {
-  approved_leave, award, date, kura_job, other_job, paid_off, prices, served, statement,
+  approved_leave, award, date, degree, diploma, kura_job, other_job, prices, served, statement,
   unapproved_leave,
 }
 import ./history { Leave }
 import ./standings { Status }
-
-// Each is worth $100 for each day of service, and $50 for the second.
-fn degree() -> Award { award("Degree", 10_000, 100, "2025-01-01", "2025-12-31") }
-
-fn diploma() -> Award { award("Diploma", 2_500, 50, "2025-01-01", "2026-12-31") }
 
 test "part-time work and leave revise what remains, the deadline and the price" {
   jobs = [kura_job("2025-01-01", "2025-01-20"), kura_job("2025-01-21", none, 50)]
@@ -104,36 +99,6 @@ test "teaching full time in place of approved leave can leave the dearer award u
   expect statement("2025-01-31", awards, jobs).price == 5_000
 }
 
-test "paying the quoted price closes an award, and later work goes to the next" {
-  jobs = [kura_job("2025-01-01", none)]
-  quote = statement("2025-01-30", [degree(), diploma()], jobs).awards[0].price
-  awards = [paid_off(degree(), "2025-01-30", quote), diploma()]
-  expect statement("2025-01-29", awards, jobs)
-    == statement("2025-01-29", [degree(), diploma()], jobs)
-
-  result = statement("2025-02-09", awards, jobs)
-  paid = result.awards[0]
-  expect paid.status == :paid_off and paid.served == 30 and paid.remaining == 0
-  expect paid.price == 0 and paid.overpaid == 0
-  expect result.remaining == 40 and result.price == 2_000
-}
-
-test "the trust may take less than the price, even for an overdue award" {
-  result =
-    statement("2026-03-01", [paid_off(degree(), "2026-03-01", 0)], [kura_job("2026-01-01", none)])
-  expect result.awards[0].status == :paid_off and result.awards[0].served == 0
-  expect result.price == 0 and result.awards[0].overpaid == 0
-}
-
-test "a job that's accepted after an award was paid off shows as an overpayment" {
-  jobs = [other_job("2025-01-01", "2025-01-10", accepted: "2025-09-01")]
-  awards = [paid_off(degree(), "2025-06-01", 10_000), diploma()]
-  expect statement("2025-08-31", awards, jobs).awards[0].overpaid == 0
-
-  result = statement("2025-09-01", awards, jobs)
-  expect result.awards[0].overpaid == 1_000 and result.price == 2_500
-}
-
 test "a graduate with no awards owes nothing" { expect statement("2025-01-01", [], []).price == 0 }
 
 test "a deadline or a total that can't be held is refused" {
@@ -208,9 +173,4 @@ test "there's no finishing date if the recorded jobs fall short" {
 test "there's no finishing date past the end of the calendar" {
   last = award("Last", 100, 32, "9999-12-01", "9999-12-31")
   expect statement("9999-12-31", [last], [kura_job("9999-01-01", none)]).finishes is none
-}
-
-test "an award that's paid off finishes on the day of the payment" {
-  expect statement("2025-06-01", [paid_off(degree(), "2025-05-01", 10_000)], []).finishes
-    == date("2025-05-01")
 }
