@@ -147,24 +147,6 @@ test "each award is printed either in the table or as not included" (world: Worl
   }
 }
 
-test "no day's decisions take credit from an award, or reopen it unless they raise its service" (
-  world: World,
-) {
-  graduate = world.graduate()
-  statements = List.filled_by(21, day => assess(graduate, on(day)))
-  for day in 1..statements.size {
-    for award in graduate.awards {
-      before = standing_of(award, statements[day - 1]) else continue
-      after = standing_of(award, statements[day]) else panic("an award is never dropped")
-      required = model.required_on(award, on(day))
-      expect after.served.units >= min(before.served.units, required)
-      if before.status == :completed and required <= before.served.units {
-        expect after.status == :completed and after.price == 0
-      }
-    }
-  }
-}
-
 test "an award that's added after a statement, anywhere in the list, takes nothing that it showed" (
   world: World,
   added: SmallAward,
@@ -189,30 +171,54 @@ test "an award that's added after a statement, anywhere in the list, takes nothi
   }
 }
 
-test "an award that's paid off owes again only if its amount or service is raised" (world: World) {
-  graduate = world.graduate()
+// Where one award stood at the end of two days in a row.
+data Overnight { award: Award, eve: Date, today: Date, before: Standing, after: Standing }
+
+// Goes day by day through the weeks, following each award from the first statement that lists it.
+fn World.overnights(self) -> List<Overnight> {
+  graduate = @graduate()
   statements = List.filled_by(21, day => assess(graduate, on(day)))
+  var nights = List<Overnight>()
   for day in 1..statements.size {
     for award in graduate.awards {
-      before = standing_of(award, statements[day - 1]) else continue
-      after = standing_of(award, statements[day]) else panic("an award is never dropped")
-      is_raised = model.cents_on(award, on(day)) > model.cents_on(award, on(day - 1))
-        or model.required_on(award, on(day)) > model.required_on(award, on(day - 1))
-      if before.status == :paid_off and not is_raised {
-        expect after.remaining == 0 and after.price == 0
+      before = standing_of(award, statements[day - 1]) else {
+        expect not model.is_made(award, on(day - 1))
+        continue
       }
+
+      after = standing_of(award, statements[day]) else panic("an award is never dropped")
+      nights.push(Overnight { award, eve: on(day - 1), today: on(day), before, after })
+    }
+  }
+
+  nights
+}
+
+test "no day's decisions take credit from an award, or reopen it unless they raise its service" (
+  world: World,
+) {
+  for Overnight { award, today, before, after, .. } in world.overnights() {
+    required = model.required_on(award, today)
+    expect after.served.units >= min(before.served.units, required)
+    if before.status == :completed and required <= before.served.units {
+      expect after.status == :completed and after.price == 0
+    }
+  }
+}
+
+test "an award that's paid off owes again only if its amount or service is raised" (world: World) {
+  for Overnight { award, eve, today, before, after } in world.overnights() {
+    is_raised = model.cents_on(award, today) > model.cents_on(award, eve)
+      or model.required_on(award, today) > model.required_on(award, eve)
+    if before.status == :paid_off and not is_raised {
+      expect after.remaining == 0 and after.price == 0
     }
   }
 }
 
 test "once an award has its paid_off, no later statement shows less overpaid on it" (world: World) {
-  graduate = world.graduate()
-  statements = List.filled_by(21, day => assess(graduate, on(day)))
-  for day in 1..statements.size {
-    for award in graduate.awards {
-      if not (award.paid_off is some(payment) and payment.on < on(day)) { continue }
-      before = standing_of(award, statements[day - 1]) else panic("it's made before it's paid off")
-      after = standing_of(award, statements[day]) else panic("an award is never dropped")
+  for Overnight { award, eve, before, after, .. } in world.overnights() {
+    if award.paid_off is some(payment) and payment.on <= eve {
       expect after.overpaid >= before.overpaid
     }
   }
