@@ -1,6 +1,6 @@
 // A record is refused just when a job, repayment or variation is in its list twice.
 import json
-import ./careers { draw_career }
+import ./drawn_careers { draw_career }
 import ./graduates { Graduate }
 
 // The message that a record is refused with, if it is.

@@ -1,7 +1,7 @@
 // These tests run the real main on a simulated machine.
 import time
 import server/scenarios { CommandResult, run_command }
-import ./careers { draw_career }
+import ./drawn_careers { draw_career }
 
 const hana: [u8] = embed "../examples/hana.json"
 
