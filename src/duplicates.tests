@@ -1,5 +1,6 @@
 // A record is refused just when a job, repayment or variation is in its list twice.
 import json
+import ./command { record_of }
 import ./drawn_careers { draw_career }
 import ./graduates { Graduate }
 
@@ -31,15 +32,7 @@ fn expect_copies_refused(record: Str, owner: json.Node, list: Str) {
 
 // A record whose `list` has `entry`, and then a copy with `before` changed to `after`.
 fn with_pair(list: Str, entry: Str, before: Str, after: Str) -> Text {
-  record = `
-    {
-      "awards": [{
-        "name": "Tohu", "amount": 1000, "service_days": 100, "starts": "2025-01-01",
-        "deadline": "2025-12-31", "variations": [], "repayments": []
-      }],
-      "history": {"qualifying": [], "jobs": []}
-    }
-    `
+  record = record_of(2025, [`"name": "Tohu", "variations": [], "repayments": []`], `"jobs": []`)
   expect entry.count(before) == 1
   record.replace("\"{list}\": []", "\"{list}\": [{entry}, {entry.replace(before, after)}]")
 }

@@ -54,7 +54,8 @@ fn json_for(statement: Statement, earnings: Earnings?) -> Text {
   json.pretty(encoded) + "\n"
 }
 
-fn main() -> u8 {
+// It's `internal` so that the tests in other files can run it.
+internal fn main() -> u8 {
   options = cli.read<Options>("promise") catch e { return cli.report(e) }
   today = options.on else (local_date() catch e { return report_error(cannot_start, "{e}") })
   input = read_input(options.file) catch e { return report_error(cannot_start, "{e}") }

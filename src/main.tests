@@ -1,26 +1,8 @@
 // These tests run the real main on a simulated machine.
 import time
 import server/scenarios { CommandResult, run_command }
+import ./command { expect_refusal, hana, hana_statement, record_of, with_tool }
 import ./drawn_careers { draw_career }
-
-const hana: [u8] = embed "../examples/hana.json"
-
-fn with_tool(scene: fn()) {
-  scenarios.run(main, autostart: false, files: [("hana.json", hana)], scene)
-}
-
-const hana_statement: Str = """
-  As of 2027-01-09
-
-  Award         Status    Served  Remaining  Deadline    Finishes        Price
-  Tohu Paetahi  on track  818.80     276.20  2028-07-27  2028-04-14  $7,567.12
-  Rumaki        behind      0.00     365.00  2029-07-28  2029-12-13  $8,000.00
-
-  Full-time days remaining: 641.20
-  Finishing date: 2029-12-13, if the trust extends the time allowed
-  Price of settling now: $15,567.12
-
-  """
 
 test "a statement is printed for a file or for standard input" with scenarios {
   with_tool(() => {
@@ -178,19 +160,6 @@ test "a job that hasn't been accepted or begun yet has a row, with no credit" wi
   })
 }
 
-// A record with an award of $1,000 for 2026. It has `terms` too, and its history has `history`.
-fn tohu_record(terms: Str, history: Str) -> Text {
-  record = `
-    {
-      "awards": [
-        {"name": "Tohu", "amount": 1000, "starts": "2026-01-01", "deadline": "2026-12-31", TERMS}
-      ],
-      "history": {"qualifying": ["kura_kaupapa", "wharekura", "bilingual_unit"], HISTORY}
-    }
-    `
-  record.replace("TERMS", terms).replace("HISTORY", history)
-}
-
 test "jobs are shown in the record's order, less their leave and withdrawn days" with scenarios {
   history = `
     "withdrawn": [{"kind": "bilingual_unit", "from": "2026-02-01"}],
@@ -206,7 +175,7 @@ test "jobs are shown in the record's order, less their leave and withdrawn days"
       {"from": "2026-03-23", "to": "2026-03-26", "approved": "2026-03-01"}
     ]
     `
-  record = tohu_record(`"service_days": 200`, history)
+  record = record_of(2026, [`"name": "Tohu"`], history, service_days: 200)
   stdout = """
     As of 2026-03-31
 
@@ -231,11 +200,12 @@ test "jobs are shown in the record's order, less their leave and withdrawn days"
 }
 
 test "a job shows the credit that no award could use, and no bought days" with scenarios {
-  record = tohu_record(
-    `"service_days": 100, `
-      + `"repayments": [{"on": "2026-01-10", "amount": 500}, {"on": "2026-06-01", "amount": 50}]`,
-    `"jobs": [{"school": "Awanui", "kind": "wharekura", "from": "2023-01-01"}]`,
-  )
+  tohu = `
+    "name": "Tohu",
+    "repayments": [{"on": "2026-01-10", "amount": 500}, {"on": "2026-06-01", "amount": 50}]
+    `
+  jobs = `"jobs": [{"school": "Awanui", "kind": "wharekura", "from": "2023-01-01"}]`
+  record = record_of(2026, [tohu], jobs)
   stdout = """
     As of 2026-06-30
 
@@ -260,7 +230,7 @@ test "a job shows the credit that no award could use, and no bought days" with s
 }
 
 test "with no jobs, the headings stand alone" with scenarios {
-  record = tohu_record(`"service_days": 100`, `"jobs": []`)
+  record = record_of(2026, [`"name": "Tohu"`], `"jobs": []`)
   stdout = """
     As of 2026-02-10
 
@@ -288,7 +258,7 @@ test "--jobs with --json adds the jobs and their total after the statement" with
       {"school": "Awanui", "kind": "wharekura", "from": "2026-02-01", "percent": 33}
     ]
     `
-  record = tohu_record(`"service_days": 100`, history)
+  record = record_of(2026, [`"name": "Tohu"`], history)
   stdout = """
     \{
       "as_of": "2026-02-10",
@@ -336,23 +306,6 @@ test "--jobs with --json adds the jobs and their total after the statement" with
   })
 }
 
-// A record of awards that are each $1,000 for 100 days in 2025, and have these fields too. Its one
-// job is from the start of that year to `taught_to`.
-fn awards_of_2025(fields: [Str], taught_to: Str) -> Text {
-  terms = `"amount": 1000, "service_days": 100, "starts": "2025-01-01", "deadline": "2025-12-31"`
-  record = `
-    {
-      "awards": [AWARDS],
-      "history": {
-        "qualifying": ["kura_kaupapa"],
-        "jobs": [{"school": "Awanui", "kind": "kura_kaupapa", "from": "2025-01-01", "to": "LAST"}]
-      }
-    }
-    `
-  awards = fields.map(each => "\{{terms}, {each}}")
-  record.replace("AWARDS", awards.join(", ")).replace("LAST", taught_to)
-}
-
 test "what's overpaid, waived and not included is printed in that order, before the jobs"
     with scenarios {
   tohu = `
@@ -371,7 +324,10 @@ test "what's overpaid, waived and not included is printed in that order, before 
     ]
     `
   kaiako = `"name": "Kaiako", "agreed": "2025-06-02"`
-  record = awards_of_2025([tohu, rumaki, reo, kaiako], "2025-02-19")
+  jobs = `
+    "jobs": [{"school": "Awanui", "kind": "kura_kaupapa", "from": "2025-01-01", "to": "2025-02-19"}]
+    `
+  record = record_of(2025, [tohu, rumaki, reo, kaiako], jobs)
   stdout = """
     As of 2025-06-01
 
@@ -411,7 +367,10 @@ test "--json gives each waiver, which a later repayment doesn't lower, and what'
     `"name": "Rumaki", "agreed": "2025-06-01"`,
     `"name": "Kaiako", "agreed": "2025-06-02"`,
   ]
-  record = awards_of_2025(awards, "2025-01-20")
+  jobs = `
+    "jobs": [{"school": "Awanui", "kind": "kura_kaupapa", "from": "2025-01-01", "to": "2025-01-20"}]
+    `
+  record = record_of(2025, awards, jobs)
   stdout = """
     \{
       "as_of": "2025-06-01",
@@ -495,42 +454,37 @@ test "a job is printed with no control characters from its school's name" with s
   })
 }
 
-// Makes one change to Hana's record, and expects it to be refused with this message.
-fn expect_refusal(before: Str, after: Str, message: Str) {
-  expect run_command("--on 2027-01-09", input: hana.replace(before, after))
-    == CommandResult { exit_code: 1, stderr: "promise: {message}\n" }
-}
-
 test "a mistake in the record is refused, and the message says where it is" with scenarios {
   with_tool(() => {
-    expect_refusal(": 60", ": 160", `"history.jobs[2].percent": must be 1 to 100`)
-    expect_refusal("30000", "-1", `"awards[0].amount": must be at least 0`)
+    expect_refusal(hana.replace(": 60", ": 160"), `"history.jobs[2].percent": must be 1 to 100`)
+    expect_refusal(hana.replace("30000", "-1"), `"awards[0].amount": must be at least 0`)
     expect_refusal(
-      "30000",
-      "30000.005",
+      hana.replace("30000", "30000.005"),
       `"awards[0].amount": must have at most 2 digits after the point`,
     )
-    expect_refusal(": 60", `: 60, "percent": 100`, `"history.jobs[2].percent": appears twice`)
-    expect_refusal("1095", "0", `"awards[0].service_days": must be 1 to 3652425`)
     expect_refusal(
-      "2025-01-27",
-      "2023-01-01",
+      hana.replace(": 60", `: 60, "percent": 100`),
+      `"history.jobs[2].percent": appears twice`,
+    )
+    expect_refusal(hana.replace("1095", "0"), `"awards[0].service_days": must be 1 to 3652425`)
+    expect_refusal(
+      hana.replace("2025-01-27", "2023-01-01"),
       `"history.jobs[0]": a job can't end before it starts`,
     )
     expect_refusal(
-      "2026-01-01",
-      "2026-07-01",
+      hana.replace("2026-01-01", "2026-07-01"),
       `"history.leave[0]": leave can't end before it starts`,
     )
     expect_refusal(
-      "2028-01-28",
-      "2023-01-01",
+      hana.replace("2028-01-28", "2023-01-01"),
       `"awards[0]": an award's deadline can't be before it starts`,
     )
-    expect_refusal("2029-01-28", "9999-12-31", "the deadline of Rumaki would be after 9999-12-31")
     expect_refusal(
-      `"percent"`,
-      `"percnt"`,
+      hana.replace("2029-01-28", "9999-12-31"),
+      "the deadline of Rumaki would be after 9999-12-31",
+    )
+    expect_refusal(
+      hana.replace(`"percent"`, `"percnt"`),
       `"history.jobs[2]": line 29: percnt isn't allowed here. Did you mean percent?`,
     )
   })
@@ -539,39 +493,32 @@ test "a mistake in the record is refused, and the message says where it is" with
 test "a withdrawn kind that isn't in qualifying, or is withdrawn twice, is refused" with scenarios {
   with_tool(() => {
     expect_refusal(
-      `"jobs"`,
-      `"withdrawn": [{"kind": "bilingual_unit", "from": "2025-03-01"}], "jobs"`,
+      hana.replace(
+        `"jobs"`,
+        `"withdrawn": [{"kind": "bilingual_unit", "from": "2025-03-01"}], "jobs"`,
+      ),
       `"history": a kind of school that's withdrawn has to stay in qualifying`,
     )
     twice =
       `{"kind": "wharekura", "from": "2025-03-01"}, {"kind": "wharekura", "from": "2030-01-01"}`
     expect_refusal(
-      `"jobs"`,
-      "\"withdrawn\": [{twice}], \"jobs\"",
+      hana.replace(`"jobs"`, "\"withdrawn\": [{twice}], \"jobs\""),
       `"history": a kind of school can't be withdrawn twice`,
     )
   })
 }
 
-// A record with an award of $1,000 for 100 days in 2025.
-fn record_of_2025(terms: Str, history: Str) -> Text {
-  tohu_record(`"service_days": 100, ` + terms, history).replace("2026-", "2025-")
-}
-
-fn expect_twice(terms: Str, history: Str, message: Str) {
-  expect run_command("--on 2025-06-01", input: record_of_2025(terms, history))
-    == CommandResult { exit_code: 1, stderr: "promise: {message}\n" }
-}
-
 test "a repayment that's listed twice is refused, however its amount is written" with scenarios {
-  repayments = `
+  tohu = `
+    "name": "Tohu",
     "repayments": [
       {"on": "2025-03-01", "amount": 500}, {"on": "2025-04-01", "amount": 20},
       {"on": "2025-03-01", "amount": 500.00}
     ]
     `
+  record = record_of(2025, [tohu], `"jobs": []`)
   with_tool(() => {
-    expect_twice(repayments, `"jobs": []`, `"awards[0]": repayments has the same entry twice`)
+    expect_refusal(record, `"awards[0]": repayments has the same entry twice`, on: "2025-06-01")
   })
 }
 
@@ -584,16 +531,18 @@ test "a job that's listed twice is refused, even if only one gives its 100 perce
        "percent": 100}
     ]
     `
+  record = record_of(2025, [`"name": "Tohu"`], jobs)
   with_tool(() => {
-    expect_twice(`"variations": []`, jobs, `"history": jobs has the same entry twice`)
+    expect_refusal(record, `"history": jobs has the same entry twice`, on: "2025-06-01")
   })
 }
 
 test "a variation that's listed twice is refused, even before its date" with scenarios {
   extension = `{"agreed": "2025-07-01", "extra_days": 180}`
-  variations = "\"variations\": [{extension}, {extension}]"
+  tohu = "\"name\": \"Tohu\", \"variations\": [{extension}, {extension}]"
+  record = record_of(2025, [tohu], `"jobs": []`)
   with_tool(() => {
-    expect_twice(variations, `"jobs": []`, `"awards[0]": variations has the same entry twice`)
+    expect_refusal(record, `"awards[0]": variations has the same entry twice`, on: "2025-06-01")
   })
 }
 
@@ -606,8 +555,7 @@ test "a variation or payment may be on the day that its award is agreed, and no 
   fields = `"Rumaki", "agreed": "2025-06-01", ` + change
   with_tool(() => {
     expect_refusal(
-      `"Rumaki"`,
-      fields,
+      hana.replace(`"Rumaki"`, fields),
       "\"awards[1]\": an award can't be {message} before it's agreed",
     )
     same_day = hana.replace(`"Rumaki"`, fields.replace("05-31", "06-01"))
@@ -620,13 +568,11 @@ test "a repayment of $0, or from before its award was agreed, is refused" with s
   with_tool(() => {
     expect run_command("--on 2027-01-09", input: hana.replace(`"Rumaki"`, fields)).exit_code == 0
     expect_refusal(
-      `"Rumaki"`,
-      fields.replace(`"on": "2025-06-01"`, `"on": "2025-05-31"`),
+      hana.replace(`"Rumaki"`, fields.replace(`"on": "2025-06-01"`, `"on": "2025-05-31"`)),
       `"awards[1]": an award can't have repayments before it's agreed`,
     )
     expect_refusal(
-      `"Rumaki"`,
-      fields.replace("0.01", "0"),
+      hana.replace(`"Rumaki"`, fields.replace("0.01", "0")),
       `"awards[1].repayments[0]": a repayment has to be more than $0`,
     )
   })
@@ -641,8 +587,7 @@ test "repayments that are too large to add up are refused" with scenarios {
     expect run_command("--on 2027-01-09", input: hana.replace(`"Rumaki"`, fields + "]")).exit_code
       == 0
     expect_refusal(
-      `"Rumaki"`,
-      fields + rest,
+      hana.replace(`"Rumaki"`, fields + rest),
       `"awards[1]": an award's repayments are too large to add up`,
     )
   })
@@ -650,10 +595,7 @@ test "repayments that are too large to add up are refused" with scenarios {
 
 test "prices that are too large to add up are refused" with scenarios {
   huge = hana.replace("30000", "92233720368547758").replace("8000", "92233720368547758")
-  with_tool(() => {
-    expect run_command("--on 2027-01-09", input: huge)
-      == CommandResult { exit_code: 1, stderr: "promise: the total price is too large to hold\n" }
-  })
+  with_tool(() => { expect_refusal(huge, "the total price is too large to hold") })
 }
 
 test "a missing file, a wrong option or an unknown time zone exits with 2" with scenarios {
