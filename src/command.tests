@@ -1,4 +1,5 @@
-// What the tests of the command share. They run the real main on a simulated machine.
+// Helpers that run the real main on a simulated machine, for main.tests, report.tests,
+// jobs_table.tests, json_output.tests, refusals.tests and duplicates.tests.
 import server/scenarios { CommandResult, run_command }
 import ./main
 

@@ -1,8 +1,12 @@
 // A record is refused just when a job, repayment or variation is in its list twice.
 import json
-import ./command { record_of }
+import server/scenarios
+import ./awards { Award }
+import ./command { expect_refusal, record_of, with_tool }
 import ./drawn_careers { draw_career }
+import ./fixtures { award, history_of, kura_job, printed_for, repayment, unapproved_leave }
 import ./graduates { Graduate }
+import ./history { Job }
 
 // The message that a record is refused with, if it is.
 fn refusal(record: Str) -> Text? {
@@ -37,21 +41,21 @@ fn with_pair(list: Str, entry: Str, before: Str, after: Str) -> Text {
   record.replace("\"{list}\": []", "\"{list}\": [{entry}, {entry.replace(before, after)}]")
 }
 
-const job: Str = `{"school": "Awanui", "kind": "other", "from": "2025-01-01", "percent": 100}`
-const repayment: Str = `{"on": "2025-03-01", "amount": 500}`
-const variation: Str = `{"agreed": "2025-07-01", "amount": 900, "extra_days": 180}`
+const job_json: Str = `{"school": "Awanui", "kind": "other", "from": "2025-01-01", "percent": 100}`
+const repayment_json: Str = `{"on": "2025-03-01", "amount": 500}`
+const variation_json: Str = `{"agreed": "2025-07-01", "amount": 900, "extra_days": 180}`
 
 test "an entry is the same however its values are written" {
   (list, entry, before, after) = each(
-    ("jobs", job, `, "percent": 100`, ""),
-    ("jobs", job, "}", `, "to": null, "accepted": null}`),
-    ("jobs", job, "Awanui", `\u0041wanui`),
-    ("repayments", repayment, "500", "500.00"),
-    ("repayments", repayment, "500", "5e2"),
-    ("variations", variation, "900", "900.0"),
+    ("jobs", job_json, `, "percent": 100`, ""),
+    ("jobs", job_json, "}", `, "to": null, "accepted": null}`),
+    ("jobs", job_json, "Awanui", `\u0041wanui`),
+    ("repayments", repayment_json, "500", "500.00"),
+    ("repayments", repayment_json, "500", "5e2"),
+    ("variations", variation_json, "900", "900.0"),
     (
       "variations",
-      variation,
+      variation_json,
       `"amount": 900, "extra_days": 180`,
       `"extra_days": 180, "amount": 900`,
     ),
@@ -62,18 +66,83 @@ test "an entry is the same however its values are written" {
 
 test "an entry that differs in any one field is another entry" {
   (list, entry, before, after) = each(
-    ("jobs", job, "Awanui", "awanui"),
-    ("jobs", job, "other", "wharekura"),
-    ("jobs", job, "01-01", "01-02"),
-    ("jobs", job, "}", `, "to": "9999-12-31"}`),
-    ("jobs", job, "100", "99"),
-    ("jobs", job, "}", `, "accepted": "2025-01-01"}`),
-    ("repayments", repayment, "03-01", "03-02"),
-    ("repayments", repayment, "500", "500.01"),
-    ("variations", variation, "07-01", "07-02"),
-    ("variations", variation, "900", "900.01"),
-    ("variations", variation, "}", `, "service_days": 100}`),
-    ("variations", variation, "180", "181"),
+    ("jobs", job_json, "Awanui", "awanui"),
+    ("jobs", job_json, "other", "wharekura"),
+    ("jobs", job_json, "01-01", "01-02"),
+    ("jobs", job_json, "}", `, "to": "9999-12-31"}`),
+    ("jobs", job_json, "100", "99"),
+    ("jobs", job_json, "}", `, "accepted": "2025-01-01"}`),
+    ("repayments", repayment_json, "03-01", "03-02"),
+    ("repayments", repayment_json, "500", "500.01"),
+    ("variations", variation_json, "07-01", "07-02"),
+    ("variations", variation_json, "900", "900.01"),
+    ("variations", variation_json, "}", `, "service_days": 100}`),
+    ("variations", variation_json, "180", "181"),
   )
   expect refusal(with_pair(list, entry, before, after)) is none
+}
+
+test "a repayment that's listed twice is refused, however its amount is written" with scenarios {
+  tohu = `
+    "name": "Tohu",
+    "repayments": [
+      {"on": "2025-03-01", "amount": 500}, {"on": "2025-04-01", "amount": 20},
+      {"on": "2025-03-01", "amount": 500.00}
+    ]
+    `
+  record = record_of(2025, [tohu], `"jobs": []`)
+  with_tool(() => {
+    expect_refusal(record, `"awards[0]": repayments has the same entry twice`, on: "2025-06-01")
+  })
+}
+
+test "a job that's listed twice is refused, even if only one gives its 100 percent" with scenarios {
+  jobs = `
+    "jobs": [
+      {"school": "Awanui", "kind": "kura_kaupapa", "from": "2025-01-01", "to": "2025-02-19"},
+      {"school": "Awanui", "kind": "kura_kaupapa", "from": "2025-03-01", "to": "2025-03-11"},
+      {"school": "Awanui", "kind": "kura_kaupapa", "from": "2025-01-01", "to": "2025-02-19",
+       "percent": 100}
+    ]
+    `
+  record = record_of(2025, [`"name": "Tohu"`], jobs)
+  with_tool(() => {
+    expect_refusal(record, `"history": jobs has the same entry twice`, on: "2025-06-01")
+  })
+}
+
+test "a variation that's listed twice is refused, even before its date" with scenarios {
+  extension = `{"agreed": "2025-07-01", "extra_days": 180}`
+  tohu = "\"name\": \"Tohu\", \"variations\": [{extension}, {extension}]"
+  record = record_of(2025, [tohu], `"jobs": []`)
+  with_tool(() => {
+    expect_refusal(record, `"awards[0]": variations has the same entry twice`, on: "2025-06-01")
+  })
+}
+
+test "entries that differ at all each count, and leave may be listed twice" {
+  signed = award("Tohu", 1_000, 100, "2024-01-01", "2024-12-31")
+  march = repayment("2024-03-01", 100)
+  april = [repayment("2024-04-01", 100), repayment("2024-04-01", 50)]
+  awards = [
+    Award { ..signed, repayments: [march] + april },
+    Award { ..signed, name: "Rumaki", repayments: [march] },
+  ]
+  job = kura_job("2024-01-01", "2024-02-19", 50)
+  leave = unapproved_leave("2024-01-01", "2024-01-10")
+  history = history_of([job, Job { ..job, school: "Totara" }], [leave, leave])
+  expect printed_for(json.encode(Graduate { awards, history }), "2024-06-01") == """
+    As of 2024-06-01
+
+    Award   Status  Served  Remaining  Deadline    Finishes    Price
+    Tohu    behind   40.00      35.00  2024-12-31  -         $350.00
+    Rumaki  behind    0.00      90.00  2024-12-31  -         $900.00
+
+    Full-time days remaining: 125.00
+    Finishing date: none, going by the recorded jobs
+    Price of settling now: $1,250.00
+    Repaid on Tohu: $250.00, in place of 25.00 days
+    Repaid on Rumaki: $100.00, in place of 10.00 days
+
+    """
 }

@@ -1,15 +1,10 @@
 // Whole statements for a graduate who repays an award in parts.
 import json
 import ./awards { Award, Money, Repayment, Variation }
-import ./fixtures {
-  award, date, history_of, kura_job, other_job, paid_off, repayment, served, statement,
-  unapproved_leave,
-}
-import ./graduates { Graduate }
+import ./fixtures { award, date, kura_job, other_job, paid_off, repayment, served, statement }
 import ./history { Job }
 import ./report
 import ./standings { Days }
-import ./statements { assess }
 
 // Each day of service is worth $10.
 fn tohu(take repayments: List<Repayment>) -> Award {
@@ -30,32 +25,6 @@ test "a repayment lowers the price and what remains from its own date, and moves
   expect result.price == 700 and result.repaid == 200 and result.overpaid == 0
   expect result.served == 10 and result.bought == 20 and result.remaining == 70
   expect result.deadline == date("2024-12-31")
-}
-
-test "entries that differ at all each count, and leave may be listed twice" {
-  march = repayment("2024-03-01", 100)
-  awards = [
-    tohu([march, repayment("2024-04-01", 100), repayment("2024-04-01", 50)]),
-    Award { ..tohu([march]), name: "Rumaki" },
-  ]
-  job = kura_job("2024-01-01", "2024-02-19", 50)
-  leave = unapproved_leave("2024-01-01", "2024-01-10")
-  history = history_of([job, Job { ..job, school: "Totara" }], [leave, leave])
-  graduate = Graduate.from_json(json.encode(Graduate { awards, history }))
-  expect report.text(assess(graduate, date("2024-06-01"))) == """
-    As of 2024-06-01
-
-    Award   Status  Served  Remaining  Deadline    Finishes    Price
-    Tohu    behind   40.00      35.00  2024-12-31  -         $350.00
-    Rumaki  behind    0.00      90.00  2024-12-31  -         $900.00
-
-    Full-time days remaining: 125.00
-    Finishing date: none, going by the recorded jobs
-    Price of settling now: $1,250.00
-    Repaid on Tohu: $250.00, in place of 25.00 days
-    Repaid on Rumaki: $100.00, in place of 10.00 days
-
-    """
 }
 
 test "it's the total that buys service, so small repayments lose nothing to rounding" {
