@@ -115,6 +115,79 @@ test "a job shows the credit that no award could use, and no bought days" with s
   })
 }
 
+test "jobs that overlap get one day between them, and leave that overlaps counts once"
+    with scenarios {
+  record = `
+    {
+      "awards": [{
+        "name": "Tohu", "amount": 1000, "service_days": 20,
+        "starts": "2025-03-01", "deadline": "2025-03-31"
+      }],
+      "history": {
+        "qualifying": ["kura_kaupapa"],
+        "jobs": [
+          {"school": "Awanui", "kind": "kura_kaupapa", "from": "2025-03-01", "to": "2025-03-20",
+           "percent": 60},
+          {"school": "Totara", "kind": "kura_kaupapa", "from": "2025-03-01", "to": "2025-03-20",
+           "percent": 60}
+        ],
+        "leave": [
+          {"from": "2025-02-20", "to": "2025-03-02", "approved": "2025-02-01"},
+          {"from": "2025-03-12", "to": "2025-03-16", "approved": "2025-02-01"},
+          {"from": "2025-03-10", "to": "2025-03-14", "approved": "2025-02-01"},
+          {"from": "2025-05-01", "to": "2025-05-10", "approved": "2025-02-01"}
+        ]
+      }
+    }
+    `
+  stdout = """
+    As of 2025-06-01
+
+    Award  Status   Served  Remaining  Deadline    Finishes    Price
+    Tohu   overdue   11.00       9.00  2025-04-09  -         $450.00
+
+    Full-time days remaining: 9.00
+    Finishing date: none, going by the recorded jobs
+    Price of settling now: $450.00
+
+    School  From        To          Workload  Credit
+    Awanui  2025-03-01  2025-03-20       60%    6.60
+    Totara  2025-03-01  2025-03-20       60%    4.40
+
+    Credit earned: 11.00
+
+    """
+  with_tool(() => {
+    expect run_command("--on 2025-06-01 --jobs", input: record) == CommandResult { stdout }
+  })
+}
+
+test "a job shows its credit even if no award has been made yet" with scenarios {
+  jobs = `
+    "jobs": [{"school": "Awanui", "kind": "kura_kaupapa", "from": "2025-01-01", "to": "2025-01-10"}]
+    `
+  record = record_of(2025, [`"name": "Tohu", "agreed": "2025-06-02"`], jobs)
+  stdout = """
+    As of 2025-06-01
+
+    Award  Status  Served  Remaining  Deadline  Finishes  Price
+
+    Full-time days remaining: 0.00
+    Finishing date: none, going by the recorded jobs
+    Price of settling now: $0.00
+    Not included: Tohu, agreed on 2025-06-02
+
+    School  From        To          Workload  Credit
+    Awanui  2025-01-01  2025-01-10      100%   10.00
+
+    Credit earned: 10.00
+
+    """
+  with_tool(() => {
+    expect run_command("--on 2025-06-01 --jobs", input: record) == CommandResult { stdout }
+  })
+}
+
 test "with no jobs, the headings stand alone" with scenarios {
   record = record_of(2026, [`"name": "Tohu"`], `"jobs": []`)
   stdout = """

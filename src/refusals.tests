@@ -3,7 +3,7 @@ import json
 import promise { Graduate }
 import time { Date }
 import server/scenarios { run_command }
-import ./command { expect_refusal, hana, with_tool }
+import ./command { expect_refusal, hana, record_of, with_tool }
 
 test "a mistake in the record is refused, and the message says where it is" with scenarios {
   with_tool(() => {
@@ -56,6 +56,26 @@ test "a withdrawn kind that isn't in qualifying, or is withdrawn twice, is refus
       hana.replace(`"jobs"`, "\"withdrawn\": [{twice}], \"jobs\""),
       `"history": a kind of school can't be withdrawn twice`,
     )
+  })
+}
+
+test "a second withdrawal of a kind is refused even before its date" with scenarios {
+  history = `
+    "withdrawn": [
+      {"kind": "kura_kaupapa", "from": "2025-03-01"}, {"kind": "kura_kaupapa", "from": "2030-01-01"}
+    ]
+    `
+  record = record_of(2025, [`"name": "Tohu"`], history)
+  with_tool(() => {
+    expect_refusal(record, `"history": a kind of school can't be withdrawn twice`, on: "2025-06-01")
+  })
+}
+
+test "one day of approved leave gets a deadline of 9999-12-31 refused" with scenarios {
+  leave = `"leave": [{"from": "2025-02-01", "to": "2025-02-01", "approved": "2025-01-15"}]`
+  record = record_of(2025, [`"name": "Tohu"`], leave).replace("2025-12-31", "9999-12-31")
+  with_tool(() => {
+    expect_refusal(record, "the deadline of Tohu would be after 9999-12-31", on: "2025-06-01")
   })
 }
 

@@ -1,6 +1,7 @@
 // How the command lays out a statement for a person to read.
 import server/scenarios { CommandResult, run_command }
 import ./command { hana, record_of, with_tool }
+import ./fixtures { award, kura_job, statement }
 
 test "the finishing date has a caveat only if an award is late, and may be missing" with scenarios {
   with_tool(() => {
@@ -11,6 +12,25 @@ test "the finishing date has a caveat only if an award is late, and may be missi
       input: hana.replace(`"percent": 60`, `"to": "2026-12-31"`),
     ).stdout.contains("Finishing date: none, going by the recorded jobs\n")
   })
+}
+
+test "the overall finishing date can be printed as none though each award has one" {
+  awards = [
+    award("Tohu", 1_000, 100, "2025-01-01", "2025-12-31"),
+    award("Rumaki", 1_000, 50, "2025-01-01", "2026-12-31"),
+  ]
+  expect text(statement("2025-06-01", awards, [kura_job("2025-12-22", "2026-03-31")])) == """
+    As of 2025-06-01
+
+    Award   Status    Served  Remaining  Deadline    Finishes        Price
+    Tohu    behind      0.00     100.00  2025-12-31  2026-03-31  $1,000.00
+    Rumaki  on track    0.00      50.00  2026-12-31  2026-02-19  $1,000.00
+
+    Full-time days remaining: 150.00
+    Finishing date: none, going by the recorded jobs
+    Price of settling now: $2,000.00
+
+    """
 }
 
 test "repayments in any order are read from the record, and printed after the price"
