@@ -63,10 +63,11 @@ pub proof fn a_day_counts_once(
   day_is_shared_out(before, periods, day, earned)
 }
 
-pub proof fn no_more_is_served_than_was_earned(graduate: Graduate, today: Date) {
+// The awards never show more days served than the jobs show earned.
+pub proof fn no_more_is_served_than_the_jobs_show(graduate: Graduate, today: Date) {
   claim if assess(graduate, today) returns statement {
     statement.awards.sum(award => award.served.units)
-      <= earned_by(graduate.history, today.day_number(), today)
+      <= earnings_to(graduate.history, today).jobs.sum(job => job.credit.units)
   }
 
   if assess(graduate, today) returns statement
@@ -75,16 +76,6 @@ pub proof fn no_more_is_served_than_was_earned(graduate: Graduate, today: Date) 
     days_add_up(periods, awards.size, graduate.history, today.day_number(), today)
     served_adds_up(statement.awards, served_on(graduate, periods, today))
   }
-}
-
-// The awards never show more days served than the jobs show earned.
-pub proof fn no_more_is_served_than_the_jobs_show(graduate: Graduate, today: Date) {
-  claim if assess(graduate, today) returns statement {
-    statement.awards.sum(award => award.served.units)
-      <= earnings_to(graduate.history, today).jobs.sum(job => job.credit.units)
-  }
-
-  no_more_is_served_than_was_earned(graduate, today)
 }
 
 // However many jobs are held together, they never show more than a day for each day since `first`.
@@ -147,19 +138,6 @@ pub spec fn row(awards: [Award], at: Int, today: Date) -> Int {
   made_by(awards[..at], today).size
 }
 
-pub proof fn a_statement_lists_the_awards_that_are_made(graduate: Graduate, today: Date, at: Int) {
-  require 0 <= at < graduate.awards.size
-
-  spec award = graduate.awards[at]
-  claim if assess(graduate, today) returns statement {
-    statement.awards.size == graduate.awards.count(each => each.is_made(today))
-      and (not award.is_made(today)
-        or statement.awards[row(graduate.awards, at, today)].name == award.name)
-  }
-
-  rows_line_up(graduate.awards, today, at)
-}
-
 // No award goes missing. Each is either in the table or named as not included, in its order.
 pub proof fn each_award_is_listed_or_named(graduate: Graduate, today: Date, at: Int) {
   require 0 <= at < graduate.awards.size
@@ -167,7 +145,8 @@ pub proof fn each_award_is_listed_or_named(graduate: Graduate, today: Date, at: 
   spec award = graduate.awards[at]
   spec listed_before = row(graduate.awards, at, today)
   claim if assess(graduate, today) returns statement {
-    statement.awards.size + statement.not_included.size == graduate.awards.size
+    statement.awards.size == graduate.awards.count(each => each.is_made(today))
+      and statement.awards.size + statement.not_included.size == graduate.awards.size
       and if award.agreed is some(made) and today < made {
         named = statement.not_included[at - listed_before]
         named.name == award.name and named.agreed == made
@@ -669,27 +648,14 @@ pub proof fn accepting_a_job_is_more_service(more: History, less: History, at: I
   claim has_more_service(more, less, today)
 }
 
-// So is teaching in place of any of the days of leave that hasn't been approved.
+// Teaching in place of leave that hasn't been approved is more service, whether that's for some of
+// its days or for all of them.
 pub proof fn less_unapproved_leave_is_more_service(more: History, less: History, today: Date) {
   require has_same_policy(more, less), more.jobs == less.jobs
   require has_same_approvals(more.leave, less.leave, today)
   require every away in more.leave {
     any longer in less.leave { longer.from <= away.from and away.to <= longer.to }
   }
-
-  claim has_more_service(more, less, today)
-}
-
-pub proof fn skipping_unapproved_leave_is_more_service(
-  more: History,
-  less: History,
-  at: Int,
-  today: Date,
-) {
-  require has_same_policy(more, less), more.jobs == less.jobs
-  require 0 <= at < less.leave.size,
-    not less.leave[at].is_approved(today),
-    more.leave == less.leave.without(at)
 
   claim has_more_service(more, less, today)
 }
