@@ -14,6 +14,7 @@ part proofs/coming_true
 part proofs/extending
 part proofs/later_statements
 part proofs/leaving_out
+part proofs/money
 part proofs/new_awards
 part proofs/repaying
 part proofs/same_approvals
