@@ -3,7 +3,7 @@ part proofs/awards
 
 import time { Date, DayNumber }
 import ./accounts { Credit }
-import ./history { full_day, has_duplicates }
+import ./history { full_day, has_entry_twice }
 
 pub type Money = Decimal(2) where it >= 0
 
@@ -35,8 +35,8 @@ pub data Award {
     repayments.all(repayment => is_made_by(agreed, repayment.on)),
     "an award can't have repayments before it's agreed",
     can_be_added(repayments, paid_off), "an award's repayments are too large to add up",
-    not has_duplicates(variations), "variations has the same entry twice",
-    not has_duplicates(repayments), "repayments has the same entry twice"
+    not has_entry_twice(variations), "variations has the same entry twice",
+    not has_entry_twice(repayments), "repayments has the same entry twice"
 
 fn can_be_added(repayments: [Repayment], paid_off: Payment?) -> Bool {
   repayments.sum(each => i128(each.amount.units)) + i128(paid_off?.amount.units else 0)
@@ -69,7 +69,8 @@ pub data Variation {
   extra_days: DayCount? = none,    // Added to the time allowed.
 }
 
-// A payment that the trust took in place of all the service that was left.
+// An award's `paid_off`, which closes it: the trust took this in place of all the service that was
+// left. In comments, an award's "payments" are its `paid_off` and its repayments together.
 pub data Payment { on: Date, amount: Money }
 
 // A part of the price. It takes effect at the end of its day, and doesn't close the award.

@@ -139,7 +139,7 @@ test "paying the quoted prices leaves nothing owed, overpaid or waived" (seed: u
   expect statement.awards.map(award => award.waived) == quotes.map(award => award.waived)
 }
 
-test "a payment on a completed award, on any day since it was served, only shows as overpaid" (
+test "a paid_off on a completed award, on any day since it was served, only shows as overpaid" (
   seed: u32,
   delay: u16,
 ) {

@@ -89,7 +89,7 @@ pub fn periods_to(awards: [Award], absences: Absences, today: Date) -> List<Peri
   claim every at, award in awards {
     if award.is_made(today) {
       obligations.revise(award, ledger_on(award, today), absences, today) is some(obligation)
-        and result[result.size - 1].accounts[at] == obligation.opening_account()
+        and result[result.size - 1].accounts[at] == obligation.account()
     }
   }
 
@@ -177,7 +177,7 @@ fn period_to(
       and obligations.revise(award, ledgers[at], absences, Date.from_day_number(ends))
         is some(obligation)
       and result.accounts[at]
-        == Account { ..obligation.opening_account(), required: result.accounts[at].required }
+        == Account { ..obligation.account(), required: result.accounts[at].required }
   }
 
   accounts = List.filled_by(awards.size, at => account_on(awards[at], ledgers[at], absences, ends))
@@ -239,7 +239,7 @@ fn account_on(award: Award, ledger: Frozen<Ledger>, absences: Absences, day: Day
   claim has_repayments_of(result.buyout, award, day)
   claim result.required == service_on(award, day)
   claim obligations.revise(award, ledger, absences, Date.from_day_number(day)) is some(obligation)
-    and result == Account { ..obligation.opening_account(), required: result.required }
+    and result == Account { ..obligation.account(), required: result.required }
 
   obligation = obligations.revise(award, ledger, absences, Date.from_day_number(day))
     else panic("a deadline is never later than it is today")
@@ -258,7 +258,7 @@ fn account_on(award: Award, ledger: Frozen<Ledger>, absences: Absences, day: Day
   }
 
   // An award needs nothing until it's made, so it reaches back just as a rise in service does.
-  account = obligation.opening_account()
+  account = obligation.account()
   if award.is_made(Date.from_day_number(day)) {
     account
   } else {

@@ -26,14 +26,14 @@ pub fn Forecasts.new(
 ) -> Forecasts {
   proved require is_nested(past, revised.size), served.size == revised.size
   proved require every at in 0..revised.size {
-    past[past.size - 1].accounts[at] == revised[at].opening_account()
+    past[past.size - 1].accounts[at] == revised[at].account()
       and served[at] <= revised[at].terms.service_days * 100
   }
 
   claim never panics
   claim are_forecast(result, revised, served, past, history, today)
 
-  current = revised.map(obligation => obligation.opening_account())
+  current = revised.map(obligation => obligation.account())
   extended = extended_accounts(revised, served)
   proof outlook_is_nested(past, current)
   proof outlook_is_nested(past, extended)
@@ -98,7 +98,7 @@ fn last_day(award: Standing, covered_by: DayNumber?) -> DayNumber? {
 
 // The past, and then today's terms from tomorrow on.
 pub spec fn as_agreed(past: [Period], revised: [Obligation]) -> [Period] {
-  outlook(past, revised.map(obligation => obligation.opening_account()))
+  outlook(past, revised.map(obligation => obligation.account()))
 }
 
 // The same, if each award with service remaining is extended tomorrow for as long as it takes.

@@ -59,7 +59,7 @@ pub fn diploma() -> Award { award("Diploma", 2_500, 50, "2025-01-01", "2026-12-3
 
 pub fn repayment(on: Str, amount: Money) -> Repayment { Repayment { on: date(on), amount } }
 
-// The same award, closed by a payment of `amount`.
+// The same award, closed by a `paid_off` of `amount`.
 pub fn paid_off(open: Award, on: Str, amount: Money) -> Award {
   Award { ..open, paid_off: Payment { on: date(on), amount } }
 }

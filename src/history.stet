@@ -40,17 +40,18 @@ pub data History {
   jobs: List<Job> = [],
   leave: List<Leave> = [],
 }
-  where not has_repeats(withdrawn), "a kind of school can't be withdrawn twice",
+  where not has_kind_twice(withdrawn), "a kind of school can't be withdrawn twice",
     withdrawn.all(each => qualifying.has(each.kind)),
     "a kind of school that's withdrawn has to stay in qualifying",
-    not has_duplicates(jobs), "jobs has the same entry twice"
+    not has_entry_twice(jobs), "jobs has the same entry twice"
 
 // Says whether two entries are the same in every field.
-internal fn has_duplicates<T: Key + Copy>(entries: [T]) -> Bool {
+internal fn has_entry_twice<T: Key + Copy>(entries: [T]) -> Bool {
   Set.of(entries).size < entries.size
 }
 
-fn has_repeats(withdrawn: [Withdrawal]) -> Bool {
+// Says whether two withdrawals are of one kind of school, whatever their dates.
+fn has_kind_twice(withdrawn: [Withdrawal]) -> Bool {
   withdrawn.any(each => withdrawn.count(other => other.kind == each.kind) > 1)
 }
 

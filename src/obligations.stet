@@ -67,7 +67,7 @@ pub fn revise(
       and revised.ledger == ledger
   }
 
-  // A payment counts from the day that it's made.
+  // A `paid_off` counts from the day that it's made.
   claim if result is some(revised) {
     if award.paid_off is some(payment) and payment.on <= today {
       revised.paid_off == payment
@@ -92,8 +92,9 @@ pub fn revise(
   Obligation { name: award.name, terms, first_day, deadline, paid_off, ledger }
 }
 
-// A payment covers what was left at the end of its day, so later work goes to the next award.
-pub fn Obligation.opening_account(self) -> Account {
+// Returns the account at the obligation's terms. A `paid_off` covers what was left at the end of
+// its day, so later work goes to the next award.
+pub fn Obligation.account(self) -> Account {
   claim result.required == @terms.service_days * 100 and result.first_day == @first_day
   claim match result.buyout {
     some(buyout) => buyout.terms == @terms and buyout.ledger == @ledger
@@ -119,10 +120,10 @@ fn Obligation.buyout(self) -> Frozen<Buyout>? {
 // The account as it would be if the trust extended the deadline for as long as it takes. It has no
 // reason to once no service remains.
 pub fn Obligation.extended_account(self, remaining: Int) -> Account {
-  claim result == Account { ..@opening_account(), last_day: result.last_day }
-  claim result.last_day == if remaining > 0 { calendar_end } else { @opening_account().last_day }
+  claim result == Account { ..@account(), last_day: result.last_day }
+  claim result.last_day == if remaining > 0 { calendar_end } else { @account().last_day }
 
-  account = @opening_account()
+  account = @account()
   if remaining > 0 { Account { ..account, last_day: calendar_end } } else { account }
 }
 

@@ -41,7 +41,7 @@ test "the trust may take less than the price, even for an overdue award" {
   expect result.price == 0 and result.awards[0].overpaid == 0
 }
 
-test "an award that's paid off finishes on the day of the payment" {
+test "an award that's paid off finishes on the day of its paid_off" {
   expect statement("2025-06-01", [paid_off(degree(), "2025-05-01", 10_000)], []).finishes
     == date("2025-05-01")
 }
@@ -52,7 +52,7 @@ test "an award with a paid_off finishes on that date, unless it was covered soon
   expect statement("2024-06-01", awards).finishes == date(finishes)
 }
 
-test "leave that's approved after a payoff doesn't reopen the next award" {
+test "leave that's approved after a paid_off doesn't reopen the next award" {
   awards = [paid_off(two_year_tohu(), "2025-01-15", 3_000), rumaki()]
   jobs = [kura_job("2023-01-01", "2024-12-30")]
   leave = [Leave { ..unapproved_leave("2022-01-01", "2022-12-31"), approved: date("2025-03-01") }]
@@ -80,7 +80,7 @@ test "a job that's accepted after a waiver still goes to the award that was waiv
 
 // An award that's served in full as well.
 
-test "a payment on a completed award leaves it completed, and is overpaid" {
+test "a paid_off on a completed award leaves it completed, and is overpaid" {
   awards = [paid_off(rumaki(), "2024-01-01", 100)]
   jobs = [kura_job("2022-01-01", each("2022-12-31", none))]
   expect statement("2023-12-31", awards, jobs).awards[0].status == :completed
@@ -119,13 +119,13 @@ test "a later decision that fills in an award that was paid off completes it" {
   expect after.awards[0].finishes == date("2022-12-31") and after.finishes == date("2022-12-31")
 }
 
-test "teaching on the day of a payment can complete an award, and later teaching can't" {
+test "teaching on the day of a paid_off can complete an award, and later teaching can't" {
   (on, status) = each(("2022-12-31", Status.completed), ("2022-12-30", Status.paid_off))
   result = statement("2024-06-01", [paid_off(rumaki(), on, 100)], [kura_job("2022-01-01", none)])
   expect result.awards[0].status == status and result.finishes == date(on)
 }
 
-test "a rise in service after a payment leaves a completed award paid off" {
+test "a rise in service after a paid_off leaves a completed award paid off" {
   rise = Variation { agreed: date("2025-03-01"), service_days: 730 }
   raised = Award { ..paid_off(rumaki(), "2024-01-01", 100), variations: [rise] }
   result = statement("2025-03-01", [raised], [kura_job("2022-01-01", "2022-12-31")])

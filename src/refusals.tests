@@ -79,7 +79,7 @@ test "one day of approved leave gets a deadline of 9999-12-31 refused" with scen
   })
 }
 
-test "a variation or payment may be on the day that its award is agreed, and no sooner"
+test "a variation or paid_off may be on the day that its award is agreed, and no sooner"
     with scenarios {
   (change, message) = each(
     (`"variations": [{"agreed": "2025-05-31", "extra_days": 10}]`, "varied"),

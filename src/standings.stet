@@ -13,7 +13,7 @@ pub type Days = Decimal(2)
 
 pub type Status =
   | completed  // All of its service has been taught, whether or not anything was paid.
-  | paid_off   // Payments took the place of the service that was left.
+  | paid_off   // A `paid_off` or repayments took the place of the service that was left.
   | on_track   // The recorded jobs will finish it by its deadline.
   | behind     // They won't, but the deadline hasn't passed.
   | overdue
@@ -25,12 +25,14 @@ pub data Standing {
   served: Days,
   remaining: Days,
   deadline: Date,
-  finishes: Date?,    // If it's behind or overdue, this supposes an extension on the next day.
-  price: Money,       // What it costs to settle now.
-  overpaid: Money,    // How much more has been paid than its unserved share comes to.
+  finishes: Date?,  // If it's behind or overdue, this supposes an extension on the next day.
+  price: Money,     // What it costs to settle now.
+  // What was paid beyond its unserved share. Once a `paid_off` has closed it, that's its lowest
+  // share since then, and all that's repaid afterward is overpaid too.
+  overpaid: Money,
   repaid: Money = 0,  // The repayments so far, without any `paid_off`.
   bought: Days = 0,   // The unserved days that they take the place of.
-  waived: Money = 0,  // How far its payments fell short, if a `paid_off` closed it.
+  waived: Money = 0,  // How far the payments up to a `paid_off` fall short of that lowest share.
 }
 
 Standing is Json { writes_null = true }

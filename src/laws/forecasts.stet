@@ -1,7 +1,7 @@
 // The forecast comes true if nothing more is decided or paid.
 part of laws
 
-// Says that no award, variation, approval, acceptance, payment or repayment is dated after
+// Says that no award, variation, approval, acceptance, `paid_off` or repayment is dated after
 // `earlier`, up to and including `later`.
 pub spec fn is_uneventful(graduate: Graduate, earlier: Date, later: Date) -> Bool {
   is_quiet(graduate.awards, graduate.history.leave, earlier.day_number(), later.day_number())
@@ -41,7 +41,7 @@ pub proof fn the_forecast_comes_true(graduate: Graduate, today: Date, later: Dat
       and assess(graduate, later) returns after
       and revise_all(awards, absences, today) returns revised
       and periods_to(awards, absences, today) returns past {
-    prove past[past.size - 1].accounts == revised.map(obligation => obligation.opening_account())
+    prove past[past.size - 1].accounts == revised.map(obligation => obligation.account())
     ahead = as_agreed(past, revised)
     outlook_is_nested(past, past[past.size - 1].accounts)
     if revised[at].paid_off is none {
@@ -71,7 +71,7 @@ pub proof fn the_forecast_comes_true(graduate: Graduate, today: Date, later: Dat
       prove revised[at].paid_off is some(payment) and payment.on <= today
       prove before.awards[at].finishes is some(date) and date <= today
 
-      // The payment closed it, so it gains nothing more.
+      // The `paid_off` closed it, so it gains nothing more.
       nothing_is_served_late(
         ahead,
         awards.size,

@@ -12,7 +12,7 @@ pub spec fn has_same_contract(one: Award, other: Award) -> Bool {
     and one.variations == other.variations
 }
 
-// Says that `new` is `was`, apart from payments and repayments that are dated `today` or later.
+// Says that `new` is `was`, apart from a `paid_off` or repayments dated `today` or later.
 pub spec fn is_same_award(new: Award, was: Award, today: Date) -> Bool {
   has_same_contract(new, was)
     and (every day in calendar_start - 1..today.day_number() {
@@ -31,7 +31,7 @@ pub spec fn has_same_past(new: History, was: History, today: Date) -> Bool {
     and every each in new.withdrawn { today < each.from or was.withdrawn.has(each) }
 }
 
-// Says that `updated` is `graduate` with any awards, withdrawals, payments and repayments since
+// Says that `updated` is `graduate` with any award, withdrawal, `paid_off` or repayment since
 // the statement of `today`.
 pub spec fn is_update_of(updated: Graduate, graduate: Graduate, today: Date) -> Bool {
   new = made_by(updated.awards, today)
@@ -144,8 +144,8 @@ pub proof fn credit_is_never_taken_back(
   }
 }
 
-// No later decision, withdrawal, award, payment or repayment reopens an award, short of a rise in
-// its own service.
+// No later decision, withdrawal, award, `paid_off` or repayment reopens an award, short of a rise
+// in its own service.
 pub proof fn a_completed_award_stays_completed(
   graduate: Graduate,
   updated: Graduate,

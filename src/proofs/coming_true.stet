@@ -258,7 +258,7 @@ proof fn the_outlook_comes_true(graduate: Graduate, today: Date, later: Date, at
     }
 
     current = was[was.size - 1].accounts
-    prove current == revised.map(obligation => obligation.opening_account())
+    prove current == revised.map(obligation => obligation.account())
     quiet_periods_run_on(new, was, awards, absences.leave, today.day_number(), later.day_number())
 
     quiet_days_earn_the_same(history, today, later)
@@ -274,7 +274,7 @@ proof fn figures_follow_the_cover(
   served: Int,
   day: DayNumber,
 ) {
-  spec account = obligation.opening_account()
+  spec account = obligation.account()
 
   require reports(award, obligation, served), obligation.paid_off is none
   require is_repaid_within(account, calendar_start, day)

@@ -184,7 +184,7 @@ proof fn status_follows_the_outlook(
   today: Date,
   day: DayNumber,
 ) {
-  spec agreed = revised.map(obligation => obligation.opening_account())
+  spec agreed = revised.map(obligation => obligation.account())
   spec ahead = as_agreed(past, revised)
   spec award = awards[at]
 

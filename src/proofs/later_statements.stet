@@ -12,7 +12,7 @@ proof fn past_work_still_counts(
   claim date > earlier or was.workload_on(date, earlier) <= new.workload_on(date, later)
 }
 
-proof fn later_payment_leaves_the_days(
+proof fn later_paid_off_leaves_the_days(
   account: Account,
   new: Award,
   was: Award,
@@ -70,7 +70,7 @@ proof fn later_payments_leave_the_periods(
       periods[index].ends,
       today,
     )
-    later_payment_leaves_the_days(
+    later_paid_off_leaves_the_days(
       periods[index].accounts[at],
       new[at],
       was[at],
