@@ -52,7 +52,7 @@ pub fn assess(graduate: Graduate, today: Date) -> Statement fails Problem {
 }
 
 // Says what each of the graduate's jobs has earned by the end of `today`, whether or not an award
-// could use it. Jobs that add up to more than full time share each day in their listed order.
+// could use it. Jobs that add up to more than full time split each day in their listed order.
 pub fn credit_earned(graduate: Graduate, today: Date) -> Earnings {
   // It answers just as `earnings_to` does, whose claims say what the answer is.
   claim never panics

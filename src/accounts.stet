@@ -79,7 +79,7 @@ pub spec fn wanted(accounts: [Account], served: [Int], day: Int) -> Int {
 }
 
 // An account gets whatever the accounts before it can't use, up to what it needs.
-pub spec fn after_share(served: [Int], accounts: [Account], day: Int, credit: Int) -> [Int] {
+pub spec fn after_allotting(served: [Int], accounts: [Account], day: Int, credit: Int) -> [Int] {
   require accounts.size == served.size
 
   range_list(0, served.size).map(at => {
@@ -88,15 +88,15 @@ pub spec fn after_share(served: [Int], accounts: [Account], day: Int, credit: In
   })
 }
 
-// Shares out credit in the listed order, and returns what's left.
-fn share_out(
+// Allots credit to the accounts in the listed order, and returns what's left.
+fn allot(
   edit served: [Credit],
   accounts: [Account],
   day: DayNumber,
   credit: DayCredit,
 ) -> DayCredit {
   require accounts.size == served.size
-  claim served == after_share(old served, accounts, day, credit)
+  claim served == after_allotting(old served, accounts, day, credit)
 
   // The accounts gain no more than the credit, and none is left while one of them wants it.
   claim served.sum() - (old served).sum() == credit - result
@@ -105,9 +105,9 @@ fn share_out(
   var spare: DayCredit = credit
   for at, account in accounts {
     if not account.is_open_on(day) or served[at] >= account.required { continue }
-    share = min(spare, max(account.required_after(day - 1) - served[at], 0))
-    served[at] += share
-    spare -= share
+    portion = min(spare, max(account.required_after(day - 1) - served[at], 0))
+    served[at] += portion
+    spare -= portion
   }
 
   spare
@@ -117,7 +117,7 @@ pub spec fn has_awards(periods: [Period], count: Int) -> Bool {
   every period in periods { period.accounts.size == count }
 }
 
-// The period that `day` is in shares it out first, and then each later one shares what's left.
+// The period that `day` is in allots it first, and then each later one allots what's left.
 pub spec fn after_day(served: [Int], periods: [Period], day: Int, credit: Int) -> [Int] {
   require has_awards(periods, served.size)
   claim result.size == served.size
@@ -125,10 +125,10 @@ pub spec fn after_day(served: [Int], periods: [Period], day: Int, credit: Int) -
   last = periods.last() else return served
   before = after_day(served, periods[..periods.size - 1], day, credit)
   if day > last.ends { return before }
-  after_share(before, last.accounts, day, credit - (before.sum() - served.sum()))
+  after_allotting(before, last.accounts, day, credit - (before.sum() - served.sum()))
 }
 
-// Shares out the credit that one day earned.
+// Allots the credit that one day earned.
 pub fn credit_day(edit served: [Credit], periods: [Period], day: DayNumber, credit: DayCredit) {
   claim if has_awards(periods, served.size) {
     served == after_day(old served, periods, day, credit)
@@ -141,9 +141,7 @@ pub fn credit_day(edit served: [Credit], periods: [Period], day: DayNumber, cred
       served == after_day(old served, periods[..at], day, credit)
     }
 
-    if spare > 0 and day <= period.ends {
-      spare = share_out(edit served, period.accounts, day, spare)
-    }
+    if spare > 0 and day <= period.ends { spare = allot(edit served, period.accounts, day, spare) }
   }
 }
 

@@ -108,7 +108,7 @@ test "what's left of a day goes to the earliest decision first" {
     """
 }
 
-test "a job that's accepted afterward is shared as if it had always qualified" {
+test "a job that's accepted afterward is allotted as if it had always qualified" {
   awards = [extended_tohu(), rumaki()]
   jobs = [
     kura_job("2023-01-01", "2023-12-31"),
@@ -150,7 +150,7 @@ test "a rise doesn't take back the surplus that a cut passed on" {
     """
 }
 
-test "decisions of one date share what's left in the listed order" {
+test "decisions of one date take what's left in the listed order" {
   extension = Variation { agreed: date("2024-06-01"), extra_days: 335 }
   late = Award { ..award("Tohu", 1_000, 10, "2024-01-01", "2024-01-31"), variations: [extension] }
   expect served(statement("2024-06-01", [late, late], [kura_job("2024-03-01", "2024-03-14")]))

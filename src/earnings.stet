@@ -30,7 +30,7 @@ pub spec fn earned_by(history: History, last: Int, today: Date) -> Int {
 }
 
 // Except on leave, the job at `at` gets its workload, up to what the jobs before it leave of a day.
-pub spec fn job_share(history: History, at: Int, date: Date, today: Date) -> Int {
+pub spec fn job_portion(history: History, at: Int, date: Date, today: Date) -> Int {
   require 0 <= at < history.jobs.size
 
   if history.leave.any(away => away.from <= date <= away.to) { return 0 }
@@ -45,7 +45,7 @@ pub spec fn earned_by_job(history: History, at: Int, last: Int, today: Date) -> 
 
   if last < calendar_start { return 0 }
   earned_by_job(history, at, last - 1, today)
-    + job_share(history, at, Date.from_day_number(last), today)
+    + job_portion(history, at, Date.from_day_number(last), today)
 }
 
 // Returns what the jobs have earned by the end of `today`.
@@ -61,7 +61,7 @@ pub fn earnings_to(history: History, today: Date) -> Earnings {
       and shown.credit.units == earned_by_job(history, at, today.day_number(), today)
   }
 
-  // The total is the sum of the jobs' credit, and is just what the awards have to share.
+  // The total is the sum of the jobs' credit, and is just what there is to allot to the awards.
   claim result.credit.units == result.jobs.sum(job => job.credit.units)
   claim result.credit.units == earned_by(history, today.day_number(), today)
 
@@ -106,7 +106,7 @@ fn credit_jobs(edit credits: [Credit], history: History, date: Date, today: Date
   proved require credits.size == history.jobs.size, credits.sum() <= Int.max_value() - 100
   claim never panics
   claim every at in 0..credits.size {
-    credits[at] == (old credits)[at] + job_share(history, at, date, today)
+    credits[at] == (old credits)[at] + job_portion(history, at, date, today)
   }
 
   claim credits.sum() == (old credits).sum() + history.credit_on(date, today)
@@ -122,12 +122,12 @@ fn credit_jobs(edit credits: [Credit], history: History, date: Date, today: Date
     invariant every other in 0..credits.size {
       credits[other]
         == (old credits)[other]
-          + if other < at { job_share(history, other, date, today) } else { 0 }
+          + if other < at { job_portion(history, other, date, today) } else { 0 }
     }
 
     if spare == 0 { break }
-    share = min(spare, history.workload_of(job, date, today))
-    credits[at] += share
-    spare -= share
+    portion = min(spare, history.workload_of(job, date, today))
+    credits[at] += portion
+    spare -= portion
   }
 }

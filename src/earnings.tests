@@ -38,7 +38,7 @@ test "a job at another kind of school, or a withdrawn one, counts in full once i
   expect credits(history, "2025-06-01") == [10, 10, 20]
 }
 
-test "jobs that add up to more than full time share one day, in the record's order" {
+test "jobs that add up to more than full time split one day, in the record's order" {
   early = kura_job("2025-01-01", "2025-01-20", 60)
   late = kura_job("2025-01-11", "2025-01-30", 70)
   expect credits(history_of([early, late]), "2025-02-01") == [12, 11, 23]

@@ -22,7 +22,7 @@ part proofs/staying_ahead
 
 import time { Date, DayNumber }
 import ./accounts {
-  Account, Buyout, Period, after_day, after_days, after_share, credit_only_grows, due_after,
+  Account, Buyout, Period, after_day, after_days, after_allotting, credit_only_grows, due_after,
   is_repaid_within, only_repayments_change_what_is_due, has_awards, has_used, is_nested, need,
   nothing_is_served_late, only_needed_credit_is_used, wanted,
 }

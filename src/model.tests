@@ -1,5 +1,5 @@
 // A slow model of `assess` and `credit_earned`. It shares no code with the library, and goes date
-// by date through what the trust knew, where the library shares out each day once.
+// by date through what the trust knew, where the library allots each day once.
 import time { Date }
 import ./awards { Award, Money, Payment, Repayment, Variation }
 import ./earnings { Earnings, JobCredit }
@@ -138,8 +138,9 @@ fn Model.calendar(self) -> Calendar {
   Calendar { first, credit }
 }
 
-// `given` includes the days to come, and `served` doesn't.
-data Progress { given: Int = 0, served: Int = 0, shares: List<(Int, Int)> = [] }
+// `given` includes the days to come, and `served` doesn't. `portions` has each day that the award
+// was given, and how much of that day's credit.
+data Progress { given: Int = 0, served: Int = 0, portions: List<(Int, Int)> = [] }
 
 // Takes what the award needs from the credit that's left on the days up to `last`, though no more
 // than `limit` in all.
@@ -161,7 +162,7 @@ fn Model.serve(
     credit -= taken
     progress.given += taken
     if day <= today { progress.served += taken }
-    progress.shares.push((day, taken))
+    progress.portions.push((day, taken))
   }
 }
 
@@ -195,10 +196,10 @@ fn date_of(day: Int) -> Date { Date.from_day_number(day) }
 
 fn Progress.finishes(self, award: Revised) -> Date? {
   var given = 0
-  for (day, share) in (
-    @shares + award.repayments.map(each => (Int(each.on.day_number()), 0))
+  for (day, portion) in (
+    @portions + award.repayments.map(each => (Int(each.on.day_number()), 0))
   ).sorted() {
-    given += share
+    given += portion
     if given + award.bought(day) >= award.required {
       return min(date_of(day), award.paid_off?.on else date_of(day))
     }
@@ -208,7 +209,7 @@ fn Progress.finishes(self, award: Revised) -> Date? {
 }
 
 // The unserved share under the terms of each day from the `paid_off` on, or else just of today.
-fn Model.shares(self, award: Award, served: Int) -> List<Int> {
+fn Model.unserved_shares(self, award: Award, served: Int) -> List<Int> {
   first = min(award.paid_off?.on else @today, @today)
   first.through(@today).map(date => {
     required = required_on(award, date)
@@ -220,7 +221,7 @@ fn Model.standing(self, signed: Award, progress: Progress, extended: Progress) -
   award = @revised(signed, @today)
   untaught = award.required - progress.served
   worth = award.price(untaught)
-  lowest = @shares(signed, progress.served).min() else panic("today has a share")
+  lowest = @unserved_shares(signed, progress.served).min() else panic("today has a share")
   repaid = award.repayments.sum(each => each.amount.units)
   counted = award.repaid(@today.day_number())
   paid = counted + (award.paid_off?.amount.units else 0)
@@ -268,7 +269,7 @@ pub fn statement(graduate: Graduate, today: Date, dates: [Date]) -> Statement {
 // The last day of teaching that each award gets, past or future.
 pub fn last_taught(graduate: Graduate, today: Date, dates: [Date]) -> List<Int?> {
   all = Model(graduate, today).progress(dates, has_deadlines: true)
-  all.map(progress => progress.shares.map(((day, _)) => day).max())
+  all.map(progress => progress.portions.map(((day, _)) => day).max())
 }
 
 fn Model.statement(self, dates: [Date]) -> Statement {

@@ -38,8 +38,8 @@ pub spec fn is_within_full_time(history: History, job: Job, today: Date) -> Bool
   }
 }
 
-// A job shows its workload times its days that count. It's only less if it shared a day that was
-// over full time.
+// A job shows its workload times its days that count. It's only less if it was held on a day that
+// was over full time.
 pub proof fn a_job_shows_its_workload_times_its_days(history: History, at: Int, today: Date) {
   require 0 <= at < history.jobs.size
 
@@ -50,5 +50,5 @@ pub proof fn a_job_shows_its_workload_times_its_days(history: History, at: Int, 
     earnings_to(history, today).jobs[at].credit.units == by_hand
   }
 
-  shares_add_up_to_workload(history, at, today.day_number(), today)
+  portions_add_up_to_workload(history, at, today.day_number(), today)
 }

@@ -28,7 +28,7 @@ pub proof fn a_day_counts_once(
   // They get no more than that, unless repayments bought less at earlier terms than they do now.
   claim if has_bought_nothing(latest, day) { added == min(earned, wanted(latest, before, day)) }
 
-  day_is_shared_out(before, periods, day, earned)
+  day_is_allotted(before, periods, day, earned)
 }
 
 // The awards never show more days served than the jobs show earned.

@@ -1,31 +1,23 @@
 // Lemmas that add up what a day's credit gives to the awards.
 part of laws
 
-proof fn credit_is_shared_out(
-  served: [Int],
-  accounts: [Account],
-  day: Int,
-  credit: Int,
-  count: Int,
-) {
+proof fn credit_is_allotted(served: [Int], accounts: [Account], day: Int, credit: Int, count: Int) {
   require accounts.size == served.size, credit >= 0, 0 <= count <= served.size
   decreases count
-  claim after_share(served, accounts, day, credit)[..count].sum() - served[..count].sum()
+  claim after_allotting(served, accounts, day, credit)[..count].sum() - served[..count].sum()
     == min(credit, wanted(accounts[..count], served, day))
 
-  if count > 0 {
-    credit_is_shared_out(served, accounts, day, credit, count - 1)
-  }
+  if count > 0 { credit_is_allotted(served, accounts, day, credit, count - 1) }
 }
 
-// The credit that's left of a day once these periods have shared it out.
+// The credit that's left of a day once these periods have allotted it.
 spec fn left_by(periods: [Period], served: [Int], day: Int, credit: Int) -> Int {
   require has_awards(periods, served.size)
 
   credit - (after_day(served, periods, day, credit).sum() - served.sum())
 }
 
-proof fn periods_share_what_is_left(served: [Int], periods: [Period], day: Int, credit: Int) {
+proof fn periods_allot_what_is_left(served: [Int], periods: [Period], day: Int, credit: Int) {
   require has_awards(periods, served.size), credit >= 0
   claim 0 <= left_by(periods, served, day, credit) <= credit
   claim if periods.last() is some(last) {
@@ -41,8 +33,8 @@ proof fn periods_share_what_is_left(served: [Int], periods: [Period], day: Int, 
 
   if periods.last() is some(last) {
     earlier = periods[..periods.size - 1]
-    periods_share_what_is_left(served, earlier, day, credit)
-    credit_is_shared_out(
+    periods_allot_what_is_left(served, earlier, day, credit)
+    credit_is_allotted(
       after_day(served, earlier, day, credit),
       last.accounts,
       day,
@@ -72,7 +64,7 @@ proof fn used_credit_is_no_longer_wanted(
   }
 }
 
-proof fn day_is_shared_out(served: [Int], periods: [Period], day: Int, credit: Int) {
+proof fn day_is_allotted(served: [Int], periods: [Period], day: Int, credit: Int) {
   require is_nested(periods, served.size), day <= periods[periods.size - 1].ends, credit >= 0
 
   spec latest = periods[periods.size - 1].accounts
@@ -81,7 +73,7 @@ proof fn day_is_shared_out(served: [Int], periods: [Period], day: Int, credit: I
   claim if has_bought_nothing(latest, day) { added == min(credit, wanted(latest, served, day)) }
 
   earlier = periods[..periods.size - 1]
-  periods_share_what_is_left(served, periods, day, credit)
+  periods_allot_what_is_left(served, periods, day, credit)
   only_needed_credit_is_used(served, periods, periods.size - 1, day, credit)
   used_credit_is_no_longer_wanted(
     periods[periods.size - 1].accounts,
@@ -99,7 +91,7 @@ proof fn days_add_up(periods: [Period], count: Int, history: History, last: Int,
 
   if last >= calendar_start {
     days_add_up(periods, count, history, last - 1, today)
-    periods_share_what_is_left(
+    periods_allot_what_is_left(
       after_days(periods, count, history, last - 1, today),
       periods,
       last,
@@ -114,7 +106,7 @@ proof fn served_adds_up(awards: [Standing], served: [Int]) {
   claim awards.sum(award => award.served.units) == served.sum()
 }
 
-proof fn shares_add_up_to_workload(history: History, at: Int, last: Int, today: Date) {
+proof fn portions_add_up_to_workload(history: History, at: Int, last: Int, today: Date) {
   require 0 <= at < history.jobs.size, last <= today.day_number()
   decreases max(last - calendar_start + 1, 0)
 
@@ -126,7 +118,7 @@ proof fn shares_add_up_to_workload(history: History, at: Int, last: Int, today: 
   }
 
   if last >= calendar_start {
-    shares_add_up_to_workload(history, at, last - 1, today)
+    portions_add_up_to_workload(history, at, last - 1, today)
     date = Date.from_day_number(last)
     prove history.jobs[..at + 1].sum(each => history.counted_workload(each, date, today))
       <= history.workload_on(date, today)

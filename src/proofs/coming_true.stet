@@ -1,4 +1,4 @@
-// Lemmas that show that a later statement shares each day as the forecast did, if nothing more is
+// Lemmas that show that a later statement allots each day as the forecast did, if nothing more is
 // decided.
 part of laws
 
@@ -10,7 +10,7 @@ spec fn are_alike_on(one: [Account], other: [Account], day: Int) -> Bool {
   }
 }
 
-proof fn alike_periods_share_alike(
+proof fn alike_periods_allot_alike(
   served: [Int],
   one: [Period],
   other: [Period],
@@ -28,7 +28,7 @@ proof fn alike_periods_share_alike(
 
   end = one.size - 1
   if end >= 0 {
-    alike_periods_share_alike(served, one[..end], other[..end], day, credit)
+    alike_periods_allot_alike(served, one[..end], other[..end], day, credit)
     before = after_day(served, one[..end], day, credit)
     if day <= one[end].ends {
       prove every at in 0..served.size {
@@ -51,13 +51,13 @@ proof fn each_need_is_wanted(served: [Int], accounts: [Account], day: Int) {
   }
 }
 
-proof fn sharing_again_adds_nothing(served: [Int], accounts: [Account], day: Int, credit: Int) {
+proof fn allotting_again_adds_nothing(served: [Int], accounts: [Account], day: Int, credit: Int) {
   require accounts.size == served.size, credit >= 0
 
-  spec once = after_share(served, accounts, day, credit)
-  claim after_share(once, accounts, day, credit - (once.sum() - served.sum())) == once
+  spec once = after_allotting(served, accounts, day, credit)
+  claim after_allotting(once, accounts, day, credit - (once.sum() - served.sum())) == once
 
-  credit_is_shared_out(served, accounts, day, credit, served.size)
+  credit_is_allotted(served, accounts, day, credit, served.size)
   each_need_is_wanted(served, accounts, day)
 }
 
@@ -95,9 +95,9 @@ proof fn day_comes_true(
   claim after_day(served, ahead, day, credit) == after_day(served, new, day, credit)
 
   end = was.size - 1
-  alike_periods_share_alike(served, new[..end], was[..end], day, credit)
-  periods_share_what_is_left(served, was[..end], day, credit)
-  sharing_again_adds_nothing(
+  alike_periods_allot_alike(served, new[..end], was[..end], day, credit)
+  periods_allot_what_is_left(served, was[..end], day, credit)
+  allotting_again_adds_nothing(
     after_day(served, was[..end], day, credit),
     was[end].accounts,
     day,

@@ -39,7 +39,7 @@ proof fn fewer_awards_want_less(
   }
 }
 
-proof fn share_keeps_the_lead(
+proof fn allotting_keeps_the_lead(
   ahead: [Int],
   one: [Account],
   more: Int,
@@ -53,8 +53,8 @@ proof fn share_keeps_the_lead(
     closes_sooner(one, other, agreed, day),
     more >= less
   claim open_awards_lead(
-    after_share(ahead, one, day, more),
-    after_share(behind, other, day, less),
+    after_allotting(ahead, one, day, more),
+    after_allotting(behind, other, day, less),
     agreed,
     day,
   )
@@ -89,8 +89,8 @@ proof fn day_keeps_the_lead(
   end = one.size - 1
   if end >= 0 {
     day_keeps_the_lead(ahead, one[..end], behind, other[..end], agreed, day, credit)
-    periods_share_what_is_left(ahead, one, day, credit)
-    periods_share_what_is_left(behind, other, day, credit)
+    periods_allot_what_is_left(ahead, one, day, credit)
+    periods_allot_what_is_left(behind, other, day, credit)
     if day <= one[end].ends {
       now_ahead = after_day(ahead, one[..end], day, credit)
       now_behind = after_day(behind, other[..end], day, credit)
@@ -103,7 +103,7 @@ proof fn day_keeps_the_lead(
         day,
         agreed.size,
       )
-      share_keeps_the_lead(
+      allotting_keeps_the_lead(
         now_ahead,
         one[end].accounts,
         left_by(one[..end], ahead, day, credit),

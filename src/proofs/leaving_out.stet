@@ -57,7 +57,7 @@ proof fn gaps_want_nothing(
   }
 }
 
-proof fn share_skips_gaps(
+proof fn allotting_skips_gaps(
   served: [Int],
   all: [Account],
   shown: [Int],
@@ -68,8 +68,8 @@ proof fn share_skips_gaps(
 ) {
   require has_same_credit(served, shown, rows), has_same_needs(all, few, rows)
   claim has_same_credit(
-    after_share(served, all, day, credit),
-    after_share(shown, few, day, credit),
+    after_allotting(served, all, day, credit),
+    after_allotting(shown, few, day, credit),
     rows,
   )
   claim wanted(all, served, day) == wanted(few, shown, day)
@@ -104,10 +104,10 @@ proof fn day_skips_gaps(
   end = all.size - 1
   if end >= 0 {
     day_skips_gaps(served, all[..end], shown, few[..end], rows, day, credit)
-    periods_share_what_is_left(served, all, day, credit)
-    periods_share_what_is_left(shown, few, day, credit)
+    periods_allot_what_is_left(served, all, day, credit)
+    periods_allot_what_is_left(shown, few, day, credit)
     if day <= all[end].ends {
-      share_skips_gaps(
+      allotting_skips_gaps(
         after_day(served, all[..end], day, credit),
         all[end].accounts,
         after_day(shown, few[..end], day, credit),

@@ -63,7 +63,7 @@ proof fn less_is_wanted(
 }
 
 // The earlier accounts want less of a larger credit, so more of it reaches each later one.
-proof fn share_stays_ahead(
+proof fn allotting_stays_ahead(
   ahead: [Int],
   new: [Account],
   more: Int,
@@ -78,7 +78,11 @@ proof fn share_stays_ahead(
     has_same_terms(new, was, limits, last),
     day <= last,
     more >= less
-  claim is_ahead(after_share(ahead, new, day, more), after_share(behind, was, day, less), limits)
+  claim is_ahead(
+    after_allotting(ahead, new, day, more),
+    after_allotting(behind, was, day, less),
+    limits,
+  )
 }
 
 // Any periods that `new` has beyond those of `was` only add to what the awards have.
@@ -108,8 +112,8 @@ proof fn day_stays_ahead(
     day_stays_ahead(ahead, new[..end], more, behind, was, less, limits, day, last)
   } else if end >= 0 {
     day_stays_ahead(ahead, new[..end], more, behind, was[..end], less, limits, day, last)
-    periods_share_what_is_left(ahead, new, day, more)
-    periods_share_what_is_left(behind, was, day, less)
+    periods_allot_what_is_left(ahead, new, day, more)
+    periods_allot_what_is_left(behind, was, day, less)
     if day <= was[end].ends {
       now_ahead = after_day(ahead, new[..end], day, more)
       now_behind = after_day(behind, was[..end], day, less)
@@ -124,7 +128,7 @@ proof fn day_stays_ahead(
         until,
         limits.size,
       )
-      share_stays_ahead(
+      allotting_stays_ahead(
         now_ahead,
         new[end].accounts,
         left_by(new[..end], ahead, day, more),
