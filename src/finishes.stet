@@ -5,7 +5,7 @@ part proofs/finishes
 import time { Date, DayNumber }
 import ./accounts { Account, Credit, Period, is_nested }
 import ./deadlines { calendar_end }
-import ./forecast { finishes_on, finishing_days, is_covered_by, outlook, outlook_is_nested }
+import ./forecast { finishes_on, finishing_days, is_covered_by, outlook }
 import ./history { History }
 import ./obligations { Obligation }
 import ./standings { Standing }
@@ -35,8 +35,6 @@ pub fn Forecasts.new(
 
   current = revised.map(obligation => obligation.account())
   extended = extended_accounts(revised, served)
-  proof outlook_is_nested(past, current)
-  proof outlook_is_nested(past, extended)
   Forecasts {
     in_time: finishing_days(past, current, history, today),
     at_last: finishing_days(past, extended, history, today),

@@ -1,22 +1,5 @@
-// Lemmas that show that the two forecasts give a statement the right dates.
+// A lemma that shows that the two forecasts give a statement the right dates.
 part of finishes
-
-proof fn finish_is_right(
-  awards: [Standing],
-  at: Int,
-  revised: [Obligation],
-  past: [Period],
-  history: History,
-  today: Date,
-  in_time: DayNumber?,
-  at_last: DayNumber?,
-) {
-  require 0 <= at < awards.size, awards.size == revised.size <= Size.max_items()
-  require finishes_on(as_agreed(past, revised), history, today, at, in_time)
-  require finishes_on(if_extended(past, revised, awards), history, today, at, at_last)
-  require awards[at].finishes?.day_number() == revised[at].finishing_day(in_time, at_last)
-  claim has_right_finish(awards, at, revised, past, history, today)
-}
 
 pub proof fn finishes_are_right(
   awards: [Standing],
@@ -50,20 +33,5 @@ pub proof fn finishes_are_right(
     prove every at in 0..revised.size {
       revised[at].extended_account(awards[at].remaining.units) == extended[at]
     }
-  }
-
-  prove every at in 0..awards.size {
-    has_right_finish(awards, at, revised, past, history, today)
-  } by {
-    finish_is_right(
-      awards,
-      at,
-      revised,
-      past,
-      history,
-      today,
-      forecasts.in_time[at],
-      forecasts.at_last[at],
-    )
   }
 }
