@@ -45,3 +45,11 @@ Rules 7 to 11 and 16 are about what comes later. README.md says which edits corr
 - A `paid_off` closes its award whatever its amount, so one of 0 records a waiver. Teaching on the day of the payment still counts for that award, and a later decision can still give it earlier days that no award could use.
 - The forecast takes future jobs and leave as they're recorded. A job with no last day carries on, and leave that isn't approved yet uses up the deadline. It supposes no more repayments, even if later ones are recorded.
 - A finishing date that supposes an extension can be in the past, if teaching since the deadline would already have been enough. The overall date can be later than every award's own, or missing though each has one, since an extended award takes days that one on track was counting on.
+- An approval of leave or an extension can raise the total price, since it keeps an earlier, cheaper award open for days that would have gone to a dearer one.
+- `extra_days` count from the old deadline, and not from the day that they're agreed. So an extension can have run out before it's agreed.
+- A mistaken cut in service has to be deleted, or undone on its own date. Undone a day later, it has already passed teaching on, and can leave a completed award owing.
+- Repaying can leave a graduate owing more if the award's amount is later raised, since the teaching that it freed stays with the next award.
+- Teaching just what's left after a repayment can show a few cents overpaid, since days are bought in whole hundredths.
+- A `paid_off` that's dated after a completed award's finishing date, but before it was served in full, still turns it into "paid off".
+- Leave needs a last day, and 9999-12-31 can't stand for "no end" or "no deadline". If approved leave moves any listed award's deadline past that date, the whole record is refused, even if that award has already ended.
+- Accepting a job can take credit from the row of an overlapping one that's listed after it. The table of jobs doesn't say why a job is short.
